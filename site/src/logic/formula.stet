@@ -1,0 +1,52 @@
+// The structure of a mathematical statement, and its negation. Only the logic is taken apart. The
+// mathematics inside it stays as the person's own words.
+
+pub type Name = Text
+pub type Quantifier = universal | existential
+pub type Connective = both | either | implies | equivalent
+
+// In "for every real number ε > 0", the name is "ε", the kind "real number" and the limit "> 0".
+pub data Binder { name: Name, kind: Text = "", limit: Text = "" }
+
+// A statement with no logic left in it. `opposite` is how its negation reads, or is empty if
+// there's nothing better to say than that it's false.
+pub data Plain { text: Text, opposite: Text = "" }
+
+pub type Formula =
+  | unread(Text)  // These words haven't been taken apart yet.
+  | plain(Plain)
+  | denied(Formula)
+  | joined(Connective, Formula, Formula)
+  | quantified(Quantifier, Binder, Formula)
+
+pub fn Binder.is_restricted(self) -> Bool { @kind != "" or @limit != "" }
+
+pub table flipped(quantifier: Quantifier) -> Quantifier {
+  :universal   => :existential
+  :existential => :universal
+}
+
+// Pushes a "not" inward, past every quantifier and connective that it meets.
+pub fn Formula.negated(self) -> Formula {
+  // Putting "not" in front would be true too, but no help. truth.stet proves what the result means.
+  claim if self is :quantified(before, _, _) {
+    result is :quantified(after, _, _) and after != before
+  }
+
+  claim if self is :joined(:both | :equivalent, _, _) { result is :joined(:either, _, _) }
+  claim if self is :joined(:either | :implies, _, _) { result is :joined(:both, _, _) }
+
+  match self {
+    :unread(_) | :plain(_) => :denied(self)
+    :denied(inner) => inner
+    :joined(:both, a, b) => :joined(:either, a.negated(), b.negated())
+    :joined(:either, a, b) => :joined(:both, a.negated(), b.negated())
+    :joined(:implies, a, b) => :joined(:both, a, b.negated())
+    :joined(:equivalent, a, b) => {
+      :joined(:either, :joined(:both, a, b.negated()), :joined(:both, a.negated(), b))
+    }
+    :quantified(quantifier, binder, body) => {
+      :quantified(flipped(quantifier), binder, body.negated())
+    }
+  }
+}

@@ -1,0 +1,54 @@
+// What it means for a formula to be true. Nothing here runs: it's the standard that the page's
+// logic is proved against.
+import ./formula { Binder, Formula }
+
+// A World decides the mathematics. The proofs hold for every World, so they don't depend on what
+// anyone's words mean. Each object is numbered, and `values` has the objects that the enclosing
+// variables stand for, outermost first.
+pub trait World {
+  spec is_true(self, words: Str, values: [Int]) -> Bool
+
+  // Whether the last of the values is of the binder's kind, and within its limit.
+  spec is_in_range(self, binder: Binder, values: [Int]) -> Bool
+}
+
+pub spec fn admits<W: World>(world: W, binder: Binder, values: [Int]) -> Bool {
+  (binder.kind == "" and binder.limit == "") or world.is_in_range(binder, values)
+}
+
+pub spec fn holds<W: World>(world: W, formula: Formula, values: [Int]) -> Bool {
+  match formula {
+    :unread(words) => world.is_true(words, values)
+    :plain(plain) => world.is_true(plain.text, values)
+    :denied(inner) => not holds(world, inner, values)
+    :joined(:both, a, b) => holds(world, a, values) and holds(world, b, values)
+    :joined(:either, a, b) => holds(world, a, values) or holds(world, b, values)
+    :joined(:implies, a, b) => not holds(world, a, values) or holds(world, b, values)
+    :joined(:equivalent, a, b) => holds(world, a, values) == holds(world, b, values)
+    :quantified(:universal, binder, body) => every x: Int {
+      if admits(world, binder, values + [x]) { holds(world, body, values + [x]) }
+    }
+    :quantified(:existential, binder, body) => any x: Int {
+      admits(world, binder, values + [x]) and holds(world, body, values + [x])
+    }
+  }
+}
+
+// A negation is true exactly when the original is false.
+pub proof fn negation_is_opposite<W: World>(world: W, formula: Formula, values: [Int]) {
+  claim holds(world, formula.negated(), values) == not holds(world, formula, values)
+
+  unfold Formula.negated
+  if formula is :joined(_, a, b) {
+    negation_is_opposite(world, a, values)
+    negation_is_opposite(world, b, values)
+  }
+
+  if formula is :quantified(_, _, body) {
+    prove every x: Int {
+      holds(world, body.negated(), values + [x]) == not holds(world, body, values + [x])
+    } by {
+      negation_is_opposite(world, body, values + [x])
+    }
+  }
+}
