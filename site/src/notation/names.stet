@@ -1,0 +1,92 @@
+// Finds the variables in a person's words. A name is one letter, perhaps with a subscript number.
+import ./runs { is_among, is_digit, is_latin, is_one_letter, is_subscript, is_word, run_at, runs }
+import ./tidy { in_small_digits, subscript_digits }
+
+pub type Piece = name(Text) | words(Text)
+
+// These are words wherever they stand.
+const fixed_words = """
+  sin cos tan cot sec log ln exp min max gcd lcm mod det dim ker sup inf lim deg abs arg ord sgn tr
+  Re Im and the for all any not odd one two sum set its has are iff
+  """
+
+// These are words unless they stand in a formula, as "by" does in "ax + by = 1".
+const short_words = "am an as at be by do go if in is it no of on or so to up we th"
+
+// After one of these, "a" is a variable: compare "a divides b" with "a prime".
+const linking_words = """
+  is are be in and or then such with for has have does divides equals lies belongs mod times plus
+  minus if iff implies to by of squared satisfies converges contains exceeds whenever only where
+  """
+
+pub fn pieces(text: Str) -> List<Piece> {
+  all = runs(text)
+  var found = List<Piece>()
+  for at, run in all {
+    if is_made_of_names(all, at) {
+      for letter in run.chars { found.push(:name("{letter}")) }
+      continue
+    }
+
+    is_index = run.char_list().all(is_subscript)
+    match found.pop() {
+      some(:name(name)) if is_index => found.push(:name(name + run))
+      some(:words(words)) => found.push(:words(words + run))
+      some(other) => found.append([other, :words(run)])
+      none => found.push(:words(run))
+    }
+  }
+
+  found
+}
+
+pub fn names_in(text: Str) -> List<Text> {
+  pieces(text).filter_map(piece => if piece is :name(name) { some(name) } else { none })
+}
+
+pub fn is_name(text: Str) -> Bool { pieces(text) is [:name(_)] }
+
+// Returns `wanted` if it's free, and otherwise the same letter with the first subscript that is.
+pub fn fresh_name(wanted: Str, taken: [Text]) -> Text {
+  claim not taken.has(result)
+  claim if not taken.has(wanted) { result == wanted }
+
+  var name: Text = wanted, number = 0
+  while taken.has(name) {
+    invariant taken.has(wanted) or name == wanted
+
+    number += 1
+    name = wanted.first_chars(1) + in_small_digits("{number}", subscript_digits)
+  }
+
+  name
+}
+
+// Whether a run is a variable, or a product of variables such as "ab".
+fn is_made_of_names(all: [Text], at: Int) -> Bool {
+  run = all[at]
+  if is_article(all, at) or is_among(run, fixed_words) { return false }
+  if run_at(all, at - 1) is "'" | "’" and is_word(run_at(all, at - 2)) { return false }
+  if is_one_letter(run) { return true }
+  if not run.char_list().all(is_latin) { return false }
+
+  lower = run.lower_ascii()
+  if run.size <= 3 and is_in_formula(all, at) { return true }
+  if run.size == 2 { return not is_among(lower, short_words) }
+  "abcd xyz".contains(lower) or not lower.char_list().any(c => "aeiouy".contains("{c}"))
+}
+
+fn is_article(all: [Text], at: Int) -> Bool {
+  if all[at] is not "a" | "A" | "an" or run_at(all, at + 1) != " " { return false }
+  next = run_at(all, at + 2)
+  is_word(next) and not is_among(next, linking_words)
+}
+
+fn is_in_formula(all: [Text], at: Int) -> Bool {
+  (before, after) = (run_at(all, at - 1), run_at(all, at + 1))
+  left = if before == " " { run_at(all, at - 2) } else { before }
+  right = if after == " " { run_at(all, at + 2) } else { after }
+  is_digit(before)
+    or is_among(left, "+ − = ≠ < > ≤ ≥ · * / ^")
+    or is_among(right, "+ = ≠ < > ≤ ≥ · * / ^ ² ³")
+}

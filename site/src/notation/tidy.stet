@@ -1,0 +1,98 @@
+// Turns what's easy to type, such as "eps <= x_1^2", into what's easy to read: "ε ≤ x₁²".
+import ./runs { is_digit, is_one_letter, run_at, runs }
+
+// Longer spellings come first, so that "<=>" isn't read as "<=" and ">".
+const operators: List<(Str, Str)> = [
+  ("<=>", "⇔"), ("<->", "↔"), ("<=", "≤"), (">=", "≥"), ("!=", "≠"), ("=>", "⇒"), ("->", "→"),
+  ("ₙ", "_n"), ("ₘ", "_m"), ("ₖ", "_k"), ("ᵢ", "_i"), ("ⁿ", "^n"), ("ϵ", "ε"),
+]
+
+// These work with or without a backslash.
+const letters: List<(Str, Str)> = [
+  ("alpha", "α"), ("beta", "β"), ("gamma", "γ"), ("delta", "δ"), ("epsilon", "ε"), ("eps", "ε"),
+  ("varepsilon", "ε"), ("eta", "η"), ("theta", "θ"), ("lambda", "λ"), ("mu", "μ"), ("pi", "π"),
+  ("sigma", "σ"), ("phi", "φ"), ("omega", "ω"), ("sqrt", "√"), ("forall", "∀"),
+]
+
+// These need their backslash, as in LaTeX.
+const commands: List<(Str, Str)> = [
+  ("exists", "∃"), ("in", "∈"), ("notin", "∉"), ("subseteq", "⊆"), ("cup", "∪"), ("cap", "∩"),
+  ("le", "≤"), ("leq", "≤"), ("ge", "≥"), ("geq", "≥"), ("ne", "≠"), ("neq", "≠"), ("to", "→"),
+  ("land", "∧"), ("lor", "∨"), ("neg", "¬"), ("implies", "⇒"), ("iff", "⇔"), ("cdot", "·"),
+  ("mid", "∣"), ("equiv", "≡"), ("infty", "∞"), ("emptyset", "∅"), ("N", "ℕ"), ("Z", "ℤ"),
+  ("Q", "ℚ"), ("R", "ℝ"), ("C", "ℂ"),
+]
+
+pub const subscript_digits = "₀₁₂₃₄₅₆₇₈₉"
+pub const superscript_digits = "⁰¹²³⁴⁵⁶⁷⁸⁹"
+
+pub fn tidy(typed: Str) -> Text {
+  var text = typed.words().list().join(" ")
+  for (spelling, symbol) in operators { text = text.replace(spelling, symbol) }
+  with_minus_signs(with_small_digits(with_symbols(text)))
+}
+
+// Rewrites a run of digits in one of the two small alphabets above.
+pub fn in_small_digits(digits: Str, alphabet: Str) -> Text {
+  small = alphabet.char_list()
+  digits.char_list().filter_map(c => c.to_digit(10)).map(digit => "{small[digit]}").join("")
+}
+
+fn look_up(spellings: [(Str, Str)], word: Str) -> Text? {
+  spellings.first_where(entry => entry.0 == word).map(entry => "{entry.1}")
+}
+
+fn with_symbols(text: Str) -> Text {
+  var output = ""
+  for run in runs(text) {
+    has_backslash = output.ends_with("\\")
+    symbol = if has_backslash { look_up(commands + letters, run) } else { look_up(letters, run) }
+    if has_backslash and symbol is not none { output.truncate(output.size - 1) }
+    output.add(symbol else run)
+  }
+
+  output
+}
+
+fn with_small_digits(text: Str) -> Text {
+  all = runs(text)
+  var output = "", alphabet: Str? = none
+  for at, run in all {
+    is_before_digit = is_digit(run_at(all, at + 1))
+    if is_before_digit and run is "^" | "_" {
+      alphabet = if run == "^" { superscript_digits } else { subscript_digits }
+    } else if is_digit(run) and alphabet is some(small) {
+      output.add(in_small_digits(run, small))
+    } else {
+      output.add(run)
+      alphabet = if is_before_digit and is_one_letter(run) { subscript_digits } else { none }
+    }
+  }
+
+  output
+}
+
+// A hyphen between words, as in "one-to-one", stays a hyphen.
+fn with_minus_signs(text: Str) -> Text {
+  all = runs(text)
+  var output = ""
+  for at, run in all {
+    (before, after) = (run_at(all, at - 1), run_at(all, at + 1))
+    is_hyphen = before.char_count() + after.char_count() > 4
+    output.add(if run == "-" and not is_hyphen { "−" } else { run })
+  }
+
+  output
+}
+
+test "typed shorthand becomes notation" {
+  expect tidy("  eps <= x_1^2 \n+ y2 ") == "ε ≤ x₁² + y₂"
+  expect tidy(`\forall n \in \N, n^10 != \delta`) == "∀ n ∈ ℕ, n¹⁰ ≠ δ"
+  expect tidy("P <=> Q => R") == "P ⇔ Q ⇒ R"
+  expect tidy("|x-a| is one-to-one") == "|x−a| is one-to-one"
+}
+
+test "ordinary words are left alone" {
+  expect tidy("there exists a step in the pipeline") == "there exists a step in the pipeline"
+  expect tidy("a_n < 2^n + 12") == "a_n < 2^n + 12"
+}
