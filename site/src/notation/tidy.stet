@@ -43,15 +43,16 @@ fn look_up(spellings: [(Str, Str)], word: Str) -> Text? {
 }
 
 fn with_symbols(text: Str) -> Text {
-  var output = ""
+  var parts = List<Text>()
   for run in runs(text) {
-    has_backslash = output.ends_with("\\")
-    symbol = if has_backslash { look_up(commands + letters, run) } else { look_up(letters, run) }
-    if has_backslash and symbol is not none { output.truncate(output.size - 1) }
-    output.add(symbol else run)
+    has_backslash = parts.last() == "\\"
+    command = if has_backslash { look_up(commands, run) } else { none }
+    symbol = if command is none { look_up(letters, run) } else { command }
+    if has_backslash and symbol is not none { parts.pop() }
+    parts.push(symbol else run)
   }
 
-  output
+  parts.join("")
 }
 
 fn with_small_digits(text: Str) -> Text {
