@@ -50,3 +50,20 @@ pub fn Formula.negated(self) -> Formula {
     }
   }
 }
+
+// The same statement, with no "not" on the outside of a quantifier or a connective.
+pub fn Formula.opened(self) -> Formula {
+  match self {
+    :denied(:denied(inner)) => inner.opened()
+    :denied(inner) => inner.negated()
+    else => self
+  }
+}
+
+// The links of a chain such as "A and B and C". Any other formula is a chain of one.
+pub fn Formula.links(self, connective: Connective) -> List<Formula> {
+  match @opened() {
+    :joined(found, a, b) if found == connective => a.links(connective) + b.links(connective)
+    other => [other]
+  }
+}

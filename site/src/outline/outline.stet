@@ -1,0 +1,32 @@
+// An outline is the tree of moves that a claim and a plan lead to.
+import ../logic/formula { Formula }
+import ./moves { Approach, Move, advance }
+import ./task { Task }
+
+// The approach that was picked at each place.
+pub type Plan = Map<Text, Approach>
+
+pub type Outline {
+  pub readonly task: Task,
+  pub readonly approach: Approach?,
+  pub readonly move: Move,
+  pub readonly parts: List<Outline>,
+}
+  // Every node follows from its task by a rule, and has a part for each task that the rule leaves.
+  claim @move == advance(@task, @approach)
+  claim @parts.size == @move.next.size
+  claim every at, part in @parts { part.task == @move.next[at] }
+
+pub fn Outline.of(formula: Formula, plan: Plan) -> Outline {
+  claim result.task == Task.for_claim(formula)
+
+  grow(Task.for_claim(formula), plan)
+}
+
+fn grow(task: Task, plan: Plan) -> Outline {
+  claim result.task == task
+
+  approach = copy plan.get(task.place)
+  move = advance(task, approach)
+  Outline { task, approach, move, parts: move.next.map(next => grow(next, plan)) }
+}
