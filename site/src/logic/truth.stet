@@ -52,3 +52,63 @@ pub proof fn negation_is_opposite<W: World>(world: W, formula: Formula, values: 
     }
   }
 }
+
+pub proof fn opening_changes_nothing<W: World>(world: W, formula: Formula, values: [Int]) {
+  claim holds(world, formula.opened(), values) == holds(world, formula, values)
+
+  unfold Formula.opened
+  if formula is :denied(inner) {
+    negation_is_opposite(world, inner, values)
+    if inner is :denied(core) { opening_changes_nothing(world, core, values) }
+  }
+}
+
+// A chain of "and" is true when all of its links are, and a chain of "or" when any is.
+pub proof fn links_make_the_chain<W: World>(world: W, formula: Formula, values: [Int]) {
+  decreases layers(formula)
+  claim holds(world, formula, values)
+    == every link in formula.links(:both) { holds(world, link, values) }
+  claim holds(world, formula, values)
+    == any link in formula.links(:either) { holds(world, link, values) }
+
+  unfold Formula.links
+  opening_changes_nothing(world, formula, values)
+  opening_adds_no_layers(formula)
+  if formula.opened() is :joined(_, a, b) {
+    links_make_the_chain(world, a, values)
+    links_make_the_chain(world, b, values)
+  }
+}
+
+// A measure for induction, which a negation never raises.
+spec fn layers(formula: Formula) -> Int {
+  claim result >= 0
+
+  match formula {
+    :unread(_) | :plain(_) => 0
+    :denied(inner) => layers(inner)
+    :joined(:equivalent, a, b) => 2 + max(layers(a), layers(b))
+    :joined(_, a, b) => 1 + max(layers(a), layers(b))
+    :quantified(_, _, _) => 0
+  }
+}
+
+proof fn negation_adds_no_layers(formula: Formula) {
+  claim layers(formula.negated()) <= layers(formula)
+
+  unfold Formula.negated
+  if formula is :joined(_, a, b) {
+    negation_adds_no_layers(a)
+    negation_adds_no_layers(b)
+  }
+}
+
+proof fn opening_adds_no_layers(formula: Formula) {
+  claim layers(formula.opened()) <= layers(formula)
+
+  unfold Formula.opened
+  if formula is :denied(inner) {
+    negation_adds_no_layers(inner)
+    if inner is :denied(core) { opening_adds_no_layers(core) }
+  }
+}

@@ -35,7 +35,7 @@ pub fn tidy(typed: Str) -> Text {
 // Rewrites a run of digits in one of the two small alphabets above.
 pub fn in_small_digits(digits: Str, alphabet: Str) -> Text {
   small = alphabet.char_list()
-  digits.char_list().filter_map(c => c.to_digit(10)).map(digit => "{small[digit]}").join("")
+  digits.char_list().filter_map(c => small.get(try c.to_digit(10))).map(c => "{c}").join("")
 }
 
 fn look_up(spellings: [(Str, Str)], word: Str) -> Text? {

@@ -5,6 +5,8 @@ import ../logic/naming { free_names }
 import ../notation/names { fresh_name }
 import ./task { Binding, Goal, Heading, Opening, Statement, Task, Variable, bindings_for }
 
+part proofs/moves
+
 // "A or B" is proved as "if not A, then B", so it has a direct and a contrapositive approach too.
 pub type Approach =
   | direct
@@ -25,8 +27,20 @@ pub type Step =
 
 pub data Move { step: Step, next: List<Task> }
 
+// The name that a step brings into scope, as a list of one or none.
+pub fn Step.new_names(self) -> List<Name> {
+  match self {
+    :fix(name, _) | :obtain(name, _, _) | :choose(name, _, _) => [name]
+    else => []
+  }
+}
+
 // An approach that doesn't fit the task, as after the claim was edited, counts as none.
 pub fn advance(task: Task, approach: Approach?) -> Move {
+  claim every name in result.step.new_names() { not task.scope.has(name) }
+  claim every next in result.next { next.scope == task.scope + result.step.new_names() }
+  claim if result.step is :gap | :undecided { result.next.is_empty() }
+
   if task.opening is some(opening) { return begin(task, opening) }
   if task.goal is :in_range(_) | :covers(_) { return Move { step: :gap, next: [] } }
   if obtain(task) is some(move) { return move }
@@ -214,4 +228,8 @@ fn branch(task: Task, route: Str, goal: Goal, opening: Opening?) -> Task {
   Task { ..task, goal, opening, place: "{task.place}/{route}", has_approach: true }
 }
 
-fn without(facts: [Statement], at: Size) -> List<Statement> { facts[..at] + facts[at + 1..] }
+fn without(facts: [Statement], at: Size) -> List<Statement> {
+  proved require at < facts.size
+
+  facts[..at] + facts[at + 1..]
+}

@@ -13,9 +13,12 @@ pub type Outline {
   pub readonly parts: List<Outline>,
 }
   // Every node follows from its task by a rule, and has a part for each task that the rule leaves.
-  claim @move == advance(@task, @approach)
+  claim advance(@task, @approach) returns _, advance(@task, @approach) == @move
   claim @parts.size == @move.next.size
   claim every at, part in @parts { part.task == @move.next[at] }
+  // A scope has just the names that were introduced above it, and none is introduced again.
+  claim every part in @parts { part.task.scope == @task.scope + @move.step.new_names() }
+  claim every name in @move.step.new_names() { not @task.scope.has(name) }
 
 pub fn Outline.of(formula: Formula, plan: Plan) -> Outline {
   claim result.task == Task.for_claim(formula)

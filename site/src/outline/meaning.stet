@@ -1,0 +1,93 @@
+// What tasks and moves mean. Nothing here runs: it's the standard that the moves are proved
+// against.
+import ../logic/truth { World, admits, holds }
+import ./moves { Move, Step }
+import ./task { Binding, Goal, Statement, Task, Variable }
+
+// `objects` has an object for each name in scope. These are the ones that some bindings stand for.
+pub spec fn values_of(bindings: [Binding], objects: [Int]) -> [Int] {
+  bindings.map(binding => objects.get(binding.slot) else 0)
+}
+
+pub spec fn is_true<W: World>(world: W, statement: Statement, objects: [Int]) -> Bool {
+  holds(world, statement.formula, values_of(statement.bindings, objects))
+}
+
+pub spec fn is_in_range<W: World>(world: W, variable: Variable, objects: [Int]) -> Bool {
+  admits(world, variable.binder, values_of(variable.bindings, objects))
+}
+
+pub spec fn is_reached<W: World>(world: W, goal: Goal, objects: [Int]) -> Bool {
+  match goal {
+    :show(statement) | :covers(statement) => is_true(world, statement, objects)
+    :in_range(variable) => is_in_range(world, variable, objects)
+    :contradiction => false
+  }
+}
+
+pub spec fn are_true<W: World>(world: W, facts: [Statement], objects: [Int]) -> Bool {
+  every fact in facts { is_true(world, fact, objects) }
+}
+
+// A task is done if its goal follows from its facts.
+pub spec fn is_done<W: World>(world: W, task: Task, objects: [Int]) -> Bool {
+  is_reached(world, task.goal, objects)
+    or not are_true(world, task.facts, objects)
+    or (task.opening?.premise is some(premise) and not is_true(world, premise, objects))
+}
+
+pub spec fn are_done<W: World>(world: W, tasks: [Task], objects: [Int]) -> Bool {
+  every task in tasks { is_done(world, task, objects) }
+}
+
+// The tasks that a move leaves are done, in the sense that its line gives them.
+pub spec fn is_carried_out<W: World>(world: W, task: Task, move: Move, objects: [Int]) -> Bool {
+  match move.step {
+    :gap | :undecided => is_done(world, task, objects)
+    :begin(opening) => if opening.premise is some(premise)
+        and not is_true(world, premise, objects) {
+      true
+    } else {
+      are_done(world, move.next, objects)
+    }
+    :argue(_) => are_done(world, move.next, objects)
+    :fix(_, variable) => every x: Int {
+      if is_in_range(world, variable, objects + [x]) { are_done(world, move.next, objects + [x]) }
+    }
+    :obtain(_, variable, such_that) => every x: Int {
+      if is_in_range(world, variable, objects + [x]) and is_true(world, such_that, objects + [x]) {
+        are_done(world, move.next, objects + [x])
+      }
+    }
+    :choose(_, _, _) => any x: Int { are_done(world, move.next, objects + [x]) }
+  }
+}
+
+// The person's own cases may leave something out, and a fact may not apply. Those moves are
+// guesses, which can leave a gap that's false though the claim is true.
+pub spec fn is_guess(step: Step) -> Bool {
+  step is :argue(:cases(_) | :apply(_)) | :choose(_, _, some(_))
+}
+
+// A move leaves enough to do, and unless it's a guess, no more than enough.
+pub spec fn is_faithful<W: World>(world: W, task: Task, move: Move, objects: [Int]) -> Bool {
+  (if is_carried_out(world, task, move, objects) { is_done(world, task, objects) })
+    and (if is_done(world, task, objects) and not is_guess(move.step) {
+      is_carried_out(world, task, move, objects)
+    })
+}
+
+pub spec fn are_bound(bindings: [Binding], scope_size: Int) -> Bool {
+  every binding in bindings { binding.slot < scope_size }
+}
+
+// Nothing in the task mentions a variable that hasn't been introduced yet.
+pub spec fn is_grounded(task: Task) -> Bool {
+  size = task.scope.size
+  (every fact in task.facts { are_bound(fact.bindings, size) })
+    and (if task.goal is :show(statement) | :covers(statement) {
+      are_bound(statement.bindings, size)
+    })
+    and (if task.goal is :in_range(variable) { are_bound(variable.bindings, size) })
+    and (if task.opening?.premise is some(premise) { are_bound(premise.bindings, size) })
+}

@@ -1,0 +1,345 @@
+part of moves
+
+// A lemma for each rule of inference, which says that it's faithful to the task that it starts
+// from.
+import ../../logic/truth {
+  World, admits, holds, links_make_the_chain, negation_is_opposite, opening_changes_nothing,
+}
+import ../meaning {
+  are_bound, are_done, are_true, is_done, is_faithful, is_grounded, is_in_range, is_reached,
+  is_true, values_of,
+}
+
+pub proof fn stays_grounded(task: Task, approach: Approach?) {
+  require is_grounded(task)
+  claim every next in advance(task, approach).next { is_grounded(next) }
+}
+
+proof fn links_are_true<W: World>(world: W, statement: Statement, objects: [Int]) {
+  claim is_true(world, statement, objects) == are_true(world, statement.links(:both), objects)
+  claim is_true(world, statement, objects)
+    == any link in statement.links(:either) { is_true(world, link, objects) }
+
+  links_make_the_chain(world, statement.formula, values_of(statement.bindings, objects))
+}
+
+proof fn facts_add_up<W: World>(world: W, first: [Statement], second: [Statement], objects: [Int]) {
+  claim are_true(world, first + second, objects)
+    == (are_true(world, first, objects) and are_true(world, second, objects))
+}
+
+proof fn fact_comes_out<W: World>(world: W, facts: List<Statement>, at: Size, objects: [Int]) {
+  require at < facts.size
+  claim are_true(world, facts, objects)
+    == (is_true(world, facts[at], objects) and are_true(world, without(facts, at), objects))
+}
+
+proof fn new_object_is_unseen(bindings: [Binding], objects: [Int], x: Int) {
+  require are_bound(bindings, objects.size)
+  claim values_of(bindings, objects + [x]) == values_of(bindings, objects)
+}
+
+proof fn facts_stay<W: World>(world: W, facts: [Statement], objects: [Int], x: Int) {
+  require every fact in facts { are_bound(fact.bindings, objects.size) }
+  claim are_true(world, facts, objects + [x]) == are_true(world, facts, objects)
+
+  prove every fact in facts {
+    is_true(world, fact, objects + [x]) == is_true(world, fact, objects)
+  } by {
+    new_object_is_unseen(fact.bindings, objects, x)
+  }
+}
+
+// A new variable stands for the new object, and changes nothing else.
+proof fn introduces<W: World>(
+  world: W,
+  task: Task,
+  statement: Statement,
+  binder: Binder,
+  objects: [Int],
+  x: Int,
+) {
+  require is_grounded(task),
+    objects.size == task.scope.size,
+    are_bound(statement.bindings, objects.size)
+  claim values_of(introduce(task, statement, binder).1.bindings, objects + [x])
+    == values_of(statement.bindings, objects) + [x]
+  claim are_true(world, task.facts, objects + [x]) == are_true(world, task.facts, objects)
+  claim is_reached(world, task.goal, objects + [x]) == is_reached(world, task.goal, objects)
+
+  facts_stay(world, task.facts, objects, x)
+  new_object_is_unseen(statement.bindings, objects, x)
+  if task.goal is :show(goal) | :covers(goal) { new_object_is_unseen(goal.bindings, objects, x) }
+  if task.goal is :in_range(variable) { new_object_is_unseen(variable.bindings, objects, x) }
+}
+
+proof fn begins<W: World>(world: W, task: Task, opening: Opening, objects: [Int]) {
+  claim is_faithful(world, Task { ..task, opening }, begin(task, opening), objects)
+
+  if opening.premise is some(premise) {
+    links_are_true(world, premise, objects)
+    facts_add_up(world, task.facts, premise.links(:both), objects)
+  }
+}
+
+proof fn contradicts<W: World>(world: W, task: Task, objects: [Int]) {
+  require task.opening is none
+  claim if contradict(task) is some(move) { is_faithful(world, task, move, objects) }
+
+  if task.goal is :show(goal) {
+    negation_is_opposite(world, goal.formula, values_of(goal.bindings, objects))
+  }
+}
+
+proof fn assumes_first<W: World>(world: W, task: Task, objects: [Int]) {
+  require task.opening is none
+  claim if assume_first(task) is some(move) { is_faithful(world, task, move, objects) }
+
+  if task.goal is :show(goal)
+      and goal.formula.opened() is :joined(:implies, hypothesis, conclusion) {
+    opening_changes_nothing(world, goal.formula, values_of(goal.bindings, objects))
+    opening = Opening { heading: :assumption, premise: goal.about(hypothesis) }
+    begins(world, Task { ..task, goal: :show(goal.about(conclusion)) }, opening, objects)
+  }
+}
+
+proof fn cases_are_done<W: World>(
+  world: W,
+  task: Task,
+  cases: Statement,
+  route: Str,
+  objects: [Int],
+) {
+  require task.opening is none
+  claim are_done(world, cases_of(task, cases, route), objects)
+    == (is_done(world, task, objects) or not is_true(world, cases, objects))
+
+  links_are_true(world, cases, objects)
+}
+
+proof fn obtains<W: World>(world: W, task: Task, objects: [Int]) {
+  require task.opening is none, is_grounded(task), objects.size == task.scope.size
+  claim if obtain(task) is some(move) { is_faithful(world, task, move, objects) }
+
+  if task.facts.find_where(fact => fact.formula is :quantified(:existential, _, _)) is some(at)
+      and task.facts[at].formula is :quantified(_, binder, body)
+      and obtain(task) is some(move) {
+    fact = task.facts[at]
+    others = without(task.facts, at)
+    such_that = Statement { formula: body, bindings: introduce(task, fact, binder).1.bindings }
+    fact_comes_out(world, task.facts, at, objects)
+    prove every x: Int {
+      are_done(world, move.next, objects + [x])
+        == (is_reached(world, task.goal, objects)
+          or not are_true(world, others, objects)
+          or not is_true(world, such_that, objects + [x]))
+    } by {
+      introduces(world, task, fact, binder, objects, x)
+      facts_stay(world, others, objects, x)
+      links_are_true(world, such_that, objects + [x])
+      facts_add_up(world, others, such_that.links(:both), objects + [x])
+    }
+
+    prove every x: Int {
+      values_of(such_that.bindings, objects + [x]) == values_of(fact.bindings, objects) + [x]
+    } by {
+      introduces(world, task, fact, binder, objects, x)
+    }
+  }
+}
+
+proof fn splits<W: World>(world: W, task: Task, at: Size, objects: [Int]) {
+  require task.opening is none
+  claim if split(task, at) is some(move) { is_faithful(world, task, move, objects) }
+
+  if at < task.facts.size {
+    fact_comes_out(world, task.facts, at, objects)
+    rest = Task { ..task, facts: without(task.facts, at) }
+    cases_are_done(world, rest, task.facts[at], "s{at}.", objects)
+  }
+}
+
+proof fn splits_own<W: World>(world: W, task: Task, formula: Formula, objects: [Int]) {
+  require task.opening is none
+  claim if split_own(task, formula) is some(move) { is_faithful(world, task, move, objects) }
+
+  cases_are_done(
+    world,
+    task,
+    Statement { formula, bindings: bindings_for(task.scope) },
+    "k",
+    objects,
+  )
+}
+
+// The check on a chosen value is done just when the value is in range.
+proof fn range_is_checked<W: World>(world: W, rest: Task, variable: Variable, objects: [Int]) {
+  claim are_done(world, range_check(rest, variable) + [rest], objects)
+    == (is_done(world, rest, objects)
+      and (is_in_range(world, variable, objects) or not are_true(world, rest.facts, objects)))
+}
+
+proof fn applies<W: World>(world: W, task: Task, at: Size, objects: [Int]) {
+  require task.opening is none, is_grounded(task), objects.size == task.scope.size
+  claim if apply(task, at) is some(move) { is_faithful(world, task, move, objects) }
+
+  if apply(task, at) is some(move)
+      and task.facts[at].formula is :quantified(:universal, binder, _) {
+    prove every x: Int {
+      if are_done(world, move.next, objects + [x]) { is_done(world, task, objects) }
+    } by {
+      introduces(world, task, task.facts[at], binder, objects, x)
+      range_is_checked(
+        world,
+        move.next[move.next.size - 1],
+        introduce(task, task.facts[at], binder).1,
+        objects + [x],
+      )
+    }
+  }
+}
+
+proof fn argues<W: World>(
+  world: W,
+  task: Task,
+  given: Statement,
+  wanted: Statement,
+  approach: Approach?,
+  objects: [Int],
+) {
+  require task.opening is none
+  require is_reached(world, task.goal, objects)
+    == (is_true(world, wanted, objects) or not is_true(world, given, objects))
+  claim is_faithful(world, task, conditional(task, given, wanted, approach), objects)
+
+  negation_is_opposite(world, given.formula, values_of(given.bindings, objects))
+  negation_is_opposite(world, wanted.formula, values_of(wanted.bindings, objects))
+}
+
+proof fn proves_each_part<W: World>(world: W, task: Task, goal: Statement, objects: [Int]) {
+  require task.opening is none,
+    is_reached(world, task.goal, objects) == is_true(world, goal, objects)
+  claim is_faithful(world, task, each_part(task, goal), objects)
+
+  links_are_true(world, goal, objects)
+}
+
+proof fn fixes<W: World>(
+  world: W,
+  task: Task,
+  goal: Statement,
+  binder: Binder,
+  body: Formula,
+  objects: [Int],
+) {
+  require is_ready(world, task, goal, objects),
+    goal.formula == :quantified(:universal, binder, body)
+  claim if fix(task, goal, binder, body) returns move { is_faithful(world, task, move, objects) }
+
+  if fix(task, goal, binder, body) returns move and move.step is :fix(_, variable) {
+    values = values_of(goal.bindings, objects)
+    prove every x: Int {
+      is_in_range(world, variable, objects + [x]) == admits(world, binder, values + [x])
+        and are_done(world, move.next, objects + [x])
+          == (holds(world, body, values + [x]) or not are_true(world, task.facts, objects))
+    } by {
+      introduces(world, task, goal, binder, objects, x)
+    }
+  }
+}
+
+proof fn chooses<W: World>(
+  world: W,
+  task: Task,
+  goal: Statement,
+  binder: Binder,
+  body: Formula,
+  is_picked: Bool,
+  objects: [Int],
+) {
+  require is_ready(world, task, goal, objects),
+    goal.formula == :quantified(:existential, binder, body)
+  claim if choose(task, goal, binder, body, is_picked) returns move {
+    is_faithful(world, task, move, objects)
+  }
+
+  if choose(task, goal, binder, body, is_picked) returns move
+      and move.step is :choose(_, variable, _) {
+    values = values_of(goal.bindings, objects)
+    prove every x: Int {
+      are_done(world, move.next, objects + [x])
+        == ((admits(world, binder, values + [x]) and holds(world, body, values + [x]))
+          or not are_true(world, task.facts, objects))
+    } by {
+      introduces(world, task, goal, binder, objects, x)
+      range_is_checked(world, move.next[move.next.size - 1], variable, objects + [x])
+    }
+
+    prove are_true(world, task.facts, objects) or are_done(world, move.next, objects + [0])
+  }
+}
+
+// The task has begun, and `goal` is another way to put what it has to show.
+spec fn is_ready<W: World>(world: W, task: Task, goal: Statement, objects: [Int]) -> Bool {
+  task.opening is none
+    and is_grounded(task)
+    and objects.size == task.scope.size
+    and are_bound(goal.bindings, objects.size)
+    and is_reached(world, task.goal, objects) == is_true(world, goal, objects)
+}
+
+proof fn follows_shape<W: World>(
+  world: W,
+  task: Task,
+  goal: Statement,
+  approach: Approach?,
+  objects: [Int],
+) {
+  require is_ready(world, task, goal, objects)
+  claim if follow_shape(task, goal, approach) returns move {
+    is_faithful(world, task, move, objects)
+  }
+
+  if goal.formula is :quantified(:universal, binder, body) {
+    fixes(world, task, goal, binder, body, objects)
+  }
+
+  if goal.formula is :quantified(:existential, binder, body) {
+    chooses(world, task, goal, binder, body, approach is some(:direct), objects)
+  }
+
+  proves_each_part(world, task, goal, objects)
+  if goal.formula is :joined(:implies, a, b) {
+    argues(world, task, goal.about(a), goal.about(b), approach, objects)
+  }
+
+  if goal.formula is :joined(:either, a, b) {
+    negation_is_opposite(world, a, values_of(goal.bindings, objects))
+    argues(world, task, goal.about(a.negated()), goal.about(b), approach, objects)
+  }
+}
+
+pub proof fn advances_faithfully<W: World>(
+  world: W,
+  task: Task,
+  approach: Approach?,
+  objects: [Int],
+) {
+  require is_grounded(task), objects.size == task.scope.size
+  claim if advance(task, approach) returns move { is_faithful(world, task, move, objects) }
+
+  if task.opening is some(opening) {
+    begins(world, task, opening, objects)
+  } else {
+    obtains(world, task, objects)
+    contradicts(world, task, objects)
+    assumes_first(world, task, objects)
+    if approach is some(:split(at)) { splits(world, task, at, objects) }
+    if approach is some(:cases(formula)) { splits_own(world, task, formula, objects) }
+    if approach is some(:apply(at)) { applies(world, task, at, objects) }
+    if task.goal is :show(goal) {
+      opening_changes_nothing(world, goal.formula, values_of(goal.bindings, objects))
+      follows_shape(world, task, goal.about(goal.formula.opened()), approach, objects)
+    }
+  }
+}
