@@ -3,12 +3,13 @@ import ./formula { Binder, Connective, Formula }
 
 // `logic` is a quantifier or a connective, `math` is what the person wrote, and `prose` is the
 // rest.
-pub type Tone = prose | logic | math | unread
+pub type Tone = prose | logic | math | unread | label
 pub data Span { tone: Tone, text: Text }
 pub type Phrase = List<Span>
 
 pub fn prose(text: Str) -> Phrase { [Span { tone: :prose, text }] }
 pub fn math(text: Str) -> Phrase { [Span { tone: :math, text }] }
+pub fn label(text: Str) -> Phrase { [Span { tone: :label, text }] }
 
 fn logic(text: Str) -> Phrase { [Span { tone: :logic, text }] }
 

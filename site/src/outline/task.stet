@@ -1,7 +1,7 @@
 // A task is where a proof stands: the variables and facts that are in hand, and what's left to
 // show.
 import ../logic/formula { Binder, Connective, Formula, Name }
-import ../logic/naming { Alias, free_names, spelled, spelled_binder }
+import ../logic/naming { Alias, free_names, is_well_named, reused_name, spelled, spelled_binder }
 
 // Ties a variable, as the claim spells it, to a position in the task's scope. A formula is never
 // rewritten when one of its variables gets a new name, so renaming can't change what it means.
@@ -35,9 +35,14 @@ pub data Task {
   has_approach: Bool = false,
 }
 
-// The claim's free names are in scope from the start.
+pub const constants: List<Name> = ["π", "e", "i"]
+
+// The claim's free names are in scope from the start, and so is each constant whose letter the
+// claim has no other use for.
 pub fn Task.for_claim(formula: Formula) -> Task {
-  scope = free_names(formula)
+  given = free_names(formula)
+  scope =
+    given + constants.filter(name => not given.has(name) and reused_name(formula, [name]) is none)
   Task { scope, facts: [], goal: :show(Statement { formula, bindings: bindings_for(scope) }) }
 }
 
@@ -58,9 +63,11 @@ pub fn Statement.links(self, connective: Connective) -> List<Statement> {
   @formula.links(connective).map(link => @about(link))
 }
 
-// The statement in the names that it goes by in this scope.
+// The statement in the names that it goes by in this scope, with no "not" on the outside.
 pub fn Statement.shown(self, scope: [Name]) -> Formula {
-  spelled(@formula, aliases(@bindings, scope), scope)
+  claim is_well_named(result, scope)
+
+  spelled(@formula.opened(), aliases(@bindings, scope), scope)
 }
 
 pub fn Variable.shown(self, scope: [Name]) -> Binder {

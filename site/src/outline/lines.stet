@@ -1,0 +1,94 @@
+// Lays an outline out as the indented lines that are drawn and exported.
+import ../logic/formula { Formula, Name }
+import ../logic/naming { free_names }
+import ../logic/wording { Phrase, text_of }
+import ./gaps { Answers, Gap, gap_for, names_in_value }
+import ./moves { Step }
+import ./outline { Outline, Plan }
+import ./phrasing { phrase_for }
+import ./task { Task }
+
+pub type Role = given | arbitrary | chosen | obtained
+pub data Known { name: Name, role: Role }
+
+pub type Line {
+  pub readonly task: Task,
+  pub readonly step: Step,
+  pub readonly depth: Int,
+  pub readonly phrase: Phrase,
+  pub readonly gap: Gap?,
+  // The variables that were introduced above this line, and those that are introduced under it.
+  pub readonly earlier: List<Known>,
+  pub readonly later: List<Name>,
+}
+  // A line has a gap just when it leaves something to show, to decide or to choose.
+  claim (@gap is not none) == (@step is :gap | :undecided | :choose(_, _, _))
+  // A chosen value names only what was introduced before it.
+  claim if @step is :choose(_, _, _) and @gap?.status is some(:filled(value)) {
+    every name in names_in_value(value) { @task.scope.has(name) }
+  }
+
+// What a line takes from the lines that it's under.
+data Above { depth: Int, known: List<Known>, basis: Text }
+
+spec fn moves_in(outline: Outline) -> [(Task, Step)] {
+  [(outline.task, outline.move.step)] + outline.parts.flat_map(part => moves_in(part))
+}
+
+pub fn lines_for(formula: Formula, plan: Plan, answers: Answers) -> List<Line> {
+  // There's a line for every move of the outline, in order, and no other.
+  claim result.map(line => (line.task, line.step)) == moves_in(Outline.of(formula, plan))
+
+  known = free_names(formula).map(name => Known { name, role: :given })
+  lay_out(Outline.of(formula, plan), Above { depth: 0, known, basis: "" }, answers)
+}
+
+// The variables that this line can mention, including one that it introduces.
+pub fn Line.variables(self) -> List<Known> { @earlier + introduced_by(@step) }
+
+fn lay_out(outline: Outline, above: Above, answers: Answers) -> List<Line> {
+  claim result.map(line => (line.task, line.step)) == moves_in(outline)
+
+  line = line_for(outline, above, answers)
+  chosen = if line.gap?.status is some(:filled(value)) { value } else { "" }
+  basis = "{above.basis}{text_of(line.phrase)} {chosen}\n"
+  var lines: List<Line> = [line]
+  for at, part in outline.parts {
+    depth = above.depth + if is_indented(outline.move.step, at, part.move.step) { 1 } else { 0 }
+    lines += lay_out(part, Above { depth, known: line.variables(), basis }, answers)
+  }
+
+  lines
+}
+
+fn line_for(outline: Outline, above: Above, answers: Answers) -> Line {
+  (task, step) = (outline.task, outline.move.step)
+  phrase = phrase_for(task, step)
+  gap = gap_for(task, step, above.basis + text_of(phrase), answers)
+  later = outline.parts.flat_map(part => names_under(part))
+  Line { task, step, depth: above.depth, phrase, gap, earlier: above.known, later }
+}
+
+fn names_under(outline: Outline) -> List<Name> {
+  outline.move.step.new_names() + outline.parts.flat_map(part => names_under(part))
+}
+
+fn introduced_by(step: Step) -> List<Known> {
+  match step {
+    :fix(name, _) => [Known { name, role: :arbitrary }]
+    :choose(name, _, _) => [Known { name, role: :chosen }]
+    :obtain(name, _, _) => [Known { name, role: :obtained }]
+    else => []
+  }
+}
+
+// Indenting shows how far a variable or an assumption reaches. A run of "Let" lines shares one
+// level.
+fn is_indented(step: Step, at: Int, next: Step) -> Bool {
+  match step {
+    :fix(_, _) => next is not :fix(_, _)
+    :begin(opening) => opening.heading != :consequence
+    :argue(:apply(_)) => at == 0
+    else => false
+  }
+}

@@ -1,0 +1,63 @@
+import ../logic/formula { Binder, said }
+import ./gaps { Answer }
+
+fn continuity() -> Formula {
+  inside = Formula.joined(:implies, said("|x − a| < δ"), said("|3x − 3a| < ε"))
+  all_x = Formula.quantified(:universal, Binder { name: "x", kind: "real number" }, inside)
+  some_delta = Formula.quantified(:existential, Binder { name: "δ", limit: "> 0" }, all_x)
+  :quantified(:universal, Binder { name: "ε", limit: "> 0" }, some_delta)
+}
+
+fn direct_lines(answers: Answers) -> List<Line> {
+  var plan = Plan()
+  plan["/v/v/v"] = :direct
+  lines_for(continuity(), plan, answers)
+}
+
+fn gaps_with(answers: Answers) -> List<Gap> { direct_lines(answers).filter_map(line => line.gap) }
+
+fn write(edit answers: Answers, at: Int, text: Str) {
+  gap = copy gaps_with(answers)[at]
+  answers[gap.key] = Answer { text, basis: gap.basis }
+}
+
+test "lines are indented under the variables and assumptions that they rely on" {
+  drawn = direct_lines(Answers()).map(line => {
+    "  ".repeat(line.depth) + text_of(line.phrase) + if line.gap is none { "" } else { " GAP" }
+  })
+
+  expect drawn == [
+    "Let ε > 0 be arbitrary.",
+    "  Choose δ > 0. GAP",
+    "  Check that δ > 0. GAP",
+    "  Let x be an arbitrary real number.",
+    "    Argue directly.",
+    "    Assume that |x − a| < δ.",
+    "      Show that |3x − 3a| < ε. GAP",
+  ]
+}
+
+test "a value can use earlier variables and constants, and nothing else" {
+  for (value, is_allowed) in [
+    ("ε/3", true), ("min(1, aε/π)", true), ("x/3", false), ("δ/2", false), ("ε/M", false),
+    ("2ax", false),
+  ] {
+    var answers = Answers()
+    write(edit answers, 0, value)
+    expect gaps_with(answers)[0].is_open() == not is_allowed
+  }
+}
+
+test "changing a value opens the gaps that relied on it" {
+  var answers = Answers()
+  for at, text in ["ε/3", "Since ε > 0.", "Multiply by 3."] { write(edit answers, at, text) }
+  expect gaps_with(answers).count(gap => gap.is_open()) == 0
+  write(edit answers, 0, "ε")
+  expect gaps_with(answers).map(gap => gap.status)
+    == [:filled("ε"), :stale("Since ε > 0."), :stale("Multiply by 3.")]
+}
+
+test "a constant's letter is off limits once the claim uses it for a variable" {
+  all_i = Formula.quantified(:universal, Binder { name: "i" }, said("i < N"))
+  expect Task.for_claim(:quantified(:existential, Binder { name: "N" }, all_i)).scope == ["π", "e"]
+}
