@@ -23,7 +23,7 @@ pub fn worded(formula: Formula) -> Phrase {
     :denied(:plain(plain)) if plain.text.char_count() == 1 => logic("not ") + math(plain.text)
     :denied(inner) => logic("not ") + bracketed(inner)
     :joined(:implies, a, b) => {
-      hypothesis = if a is :joined(:implies | :equivalent, _, _) { bracketed(a) } else { worded(a) }
+      hypothesis = if says_if(a) { bracketed(a) } else { worded(a) }
       logic("if ") + hypothesis + prose(", ") + logic("then ") + worded(b)
     }
     :joined(connective, a, b) => {
@@ -111,6 +111,13 @@ fn side(formula: Formula, connective: Connective) -> Phrase {
     :joined(inner, _, _) if inner == connective and inner != :equivalent => worded(formula)
     :joined(_, _, _) | :quantified(_, _, _) => bracketed(formula)
     else => worded(formula)
+  }
+}
+
+fn says_if(formula: Formula) -> Bool {
+  match formula {
+    :quantified(_, _, body) => says_if(body)
+    else => formula is :joined(:implies | :equivalent, _, _)
   }
 }
 

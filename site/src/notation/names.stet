@@ -17,6 +17,7 @@ const short_words = "am an as at be by do go if in is it no of on or so to up we
 const linking_words = """
   is are be in and or then such with for has have does divides equals lies belongs mod times plus
   minus if iff implies to by of squared satisfies converges contains exceeds whenever only where
+  there we
   """
 
 pub fn pieces(text: Str) -> List<Piece> {

@@ -1,0 +1,120 @@
+// Guesses the outermost shape of a sentence. It's only a suggestion, which the person confirms.
+import ../logic/formula { Connective, Formula, Plain }
+import ../notation/names { names_in }
+import ../notation/runs { is_word, runs }
+import ../notation/tidy { tidy }
+import ./marks { Mark, after_opening, inside_brackets, marks }
+import ./opposites { opposite_of }
+import ./quantifiers { existential_openings, read_quantified, universal_openings }
+
+const symbols: List<(Str, Str)> = [
+  ("∀", " for every "), ("∃", " there exists "), ("∧", " and "), ("∨", " or "), ("¬", " not "),
+  ("⇔", " iff "), ("↔", " iff "), ("⇒", " implies "),
+]
+
+const denials: List<Str> = ["it is not the case that ", "it is not true that ", "it is false that "]
+const trailing_quantifiers: List<Str> = [" for some ", " for every ", " for all ", " for each "]
+
+// The parts of the result are unread.
+pub fn read_outermost(words: Str) -> Formula {
+  text = cleaned(words)
+  read_opening(text)
+    else read_implication(text)
+    else read_trailing_quantifier(text, only_if_alone: true)
+    else split(text, :either, [" or "])
+    else split(text, :both, [" and ", " but "])
+    else read_trailing_quantifier(text, only_if_alone: false)
+    else after_opening(text, ["not "]).map(rest => Formula.denied(:unread(rest)))
+    else :plain(Plain { text, opposite: opposite_of(text) })
+}
+
+fn cleaned(words: Str) -> Text {
+  var text = tidy(words)
+  for (symbol, spelling) in symbols { text = text.replace(symbol, spelling) }
+  text = text.words().list().join(" ").trim_suffix(".")
+  text = after_opening(text, ["prove that ", "show that ", "either "]) else text
+  while inside_brackets(text) is some(inner) { text = inner }
+  text
+}
+
+fn read_opening(text: Str) -> Formula? {
+  if after_opening(text, denials) is some(rest) { return :denied(:unread(rest)) }
+  if after_opening(text, ["there is no ", "there are no ", "there exists no "]) is some(rest) {
+    return :denied(:unread("there exists {rest}"))
+  }
+
+  if after_opening(text, universal_openings + ["every "]) is some(rest) {
+    return read_quantified(:universal, rest)
+  }
+
+  if after_opening(text, existential_openings) is some(rest) {
+    return read_quantified(:existential, rest)
+  }
+
+  rest = try after_opening(text, ["if ", "whenever "])
+  mark = marks(rest, [" then "]).first() else try marks(rest, [","]).last()
+  joined(:implies, mark.before(rest), mark.after(rest))
+}
+
+fn read_implication(text: Str) -> Formula? {
+  if split(text, :equivalent, [" if and only if ", " iff "]) is some(found) { return found }
+  if split(text, :implies, [" implies that ", " implies ", " only if ", "→"]) is some(found) {
+    return found
+  }
+
+  mark = try first_split(text, [" whenever ", " if "])
+  joined(:implies, mark.after(text), mark.before(text))
+}
+
+// In "a = 2k and b = 3k for some k", a quantifier that's alone covers the whole sentence.
+fn read_trailing_quantifier(text: Str, only_if_alone: Bool = false) -> Formula? {
+  all = marks(text, trailing_quantifiers)
+  mark = try all.last()
+  head = mark.after(text)
+  if mark.start >= reach(text) { return none }
+  is_last = [" and ", " or "].all(word => first_split(head, [word]) is none)
+  if only_if_alone and (all.size > 1 or not is_last) { return none }
+  is_some = text[mark.start..].lower_ascii().starts_with(" for some ")
+  read_quantified(if is_some { :existential } else { :universal }, "{head}, {mark.before(text)}")
+}
+
+fn split(text: Str, connective: Connective, phrases: [Str]) -> Formula? {
+  mark = try first_split(text, phrases)
+  joined(connective, mark.before(text), mark.after(text))
+}
+
+fn joined(connective: Connective, left: Str, right: Str) -> Formula {
+  :joined(connective, :unread(left), :unread(right))
+}
+
+// The "and" of "a and b are even" doesn't split it, since "a" isn't a statement.
+fn first_split(text: Str, phrases: [Str]) -> Mark? {
+  end = reach(text)
+  marks(text, phrases).first_where(mark => {
+    (left, right) = (mark.before(text), mark.after(text))
+    mark.start <= end
+      and is_statement(left)
+      and is_statement(right)
+      and not (left.size == 1 and right.contains(" are "))
+  })
+}
+
+// A quantifier or an "if" that follows a connective takes all the rest of the sentence. This is
+// where that connective stands.
+fn reach(text: Str) -> Int {
+  openings = universal_openings + existential_openings + ["if "]
+  connectives = marks(text, [" and ", " or ", " implies ", " if and only if ", " iff ", "→"])
+  connectives.first_where(mark => after_opening(mark.after(text), openings) is not none)?.start
+    else text.size
+}
+
+fn is_statement(text: Str) -> Bool {
+  parts = runs(text)
+  word_count = text.words().list().size
+  is_predicate = text.get(0) is some('A'..='Z') and (text.size == 1 or text[1] == '(')
+  is_predicate
+    or inside_brackets(text) is not none
+    or parts.any(part => "= ≠ < > ≤ ≥ ∈ ∉ ⊆ ⊂ ∣ ∤ ≡ →".words().any(it => it == part))
+    or (parts.any(part => is_word(part))
+      and word_count >= if names_in(text).is_empty() { 3 } else { 2 })
+}

@@ -1,0 +1,128 @@
+import ../logic/formula { Binder, Quantifier }
+import ../logic/wording { sentence }
+
+fn read_all(formula: Formula) -> Formula {
+  match formula {
+    :unread("") | :plain(_) => formula
+    :unread(words) => read_all(read_outermost(words))
+    :denied(inner) => :denied(read_all(inner))
+    :joined(connective, a, b) => :joined(connective, read_all(a), read_all(b))
+    :quantified(quantifier, binder, body) => :quantified(quantifier, binder, read_all(body))
+  }
+}
+
+// Takes a sentence apart by accepting every suggestion.
+pub fn parsed(words: Str) -> Formula { read_all(:unread(words)) }
+
+// Shows a formula's structure, with every bracket.
+fn diagram(formula: Formula) -> Text {
+  match formula {
+    :unread(_) => "?"
+    :plain(plain) => "[{plain.text}]"
+    :denied(inner) => "not {diagram(inner)}"
+    :joined(connective, a, b) => "({diagram(a)} {connective.name} {diagram(b)})"
+    :quantified(quantifier, binder, body) => {
+      symbol = if quantifier == :universal { "∀" } else { "∃" }
+      "{symbol}{binder.name}<{binder.kind}|{binder.limit}> {diagram(body)}"
+    }
+  }
+}
+
+fn shape(words: Str) -> Text { diagram(parsed(words)) }
+
+test "quantifiers are read with their kinds and limits" {
+  expect shape("For every eps > 0 there is a natural number N such that for all n >= N, 1/n < eps.")
+    == "∀ε<|> 0> ∃N<natural number|> ∀n<|≥ N> [1/n < ε]"
+  expect shape("there exists x in [0, 1) with f(x) = 0") == "∃x<|in [0, 1)> [f(x) = 0]"
+  expect shape("for every x such that x is odd, x > 0") == "∀x<|with x is odd> [x > 0]"
+  expect shape("Every prime p > 2 is odd") == "∀p<prime|> 2> [p is odd]"
+  expect shape("for every triangle, the angles add to π") == "∀<triangle|> [the angles add to π]"
+}
+
+test "each of several variables gets a quantifier" {
+  expect shape("for all integers a, b and c, a + b > c")
+    == "∀a<integer|> ∀b<integer|> ∀c<integer|> [a + b > c]"
+  expect shape("for all x, y > 0, xy > 0") == "∀x<|> 0> ∀y<|> 0> [xy > 0]"
+  expect shape("for all x, y > 0") == "∀x<|> [y > 0]"
+  expect shape("there exist integers x and y such that ax + by = 1")
+    == "∃x<integer|> ∃y<integer|> [ax + by = 1]"
+}
+
+test "a quantifier can come last" {
+  expect shape("if n = 2k for some integer k, then n is even")
+    == "(∃k<integer|> [n = 2k] implies [n is even])"
+  expect shape("a = 2k and b = 3k for some k") == "∃k<|> ([a = 2k] both [b = 3k])"
+  expect shape("n = 2k for some k or n = 2k + 1 for some k")
+    == "(∃k<|> [n = 2k] either ∃k<|> [n = 2k + 1])"
+}
+
+test "symbols work as well as words" {
+  expect shape("∀x ∃y (x < y ∧ ¬P(y))") == "∀x<|> ∃y<|> ([x < y] both not [P(y)])"
+  expect shape("∀ε > 0 ∃δ > 0 (δ < ε)") == "∀ε<|> 0> ∃δ<|> 0> [δ < ε]"
+  expect shape("P -> Q <=> not Q => not P")
+    == "(([P] implies [Q]) equivalent (not [Q] implies not [P]))"
+}
+
+test "the direction of an implication is kept" {
+  for words in [
+    "if x > 1, x > 0",
+    "x > 1 only if x > 0",
+    "x > 0 if x > 1",
+    "x > 0 whenever x > 1",
+  ] {
+    expect shape(words) == "([x > 1] implies [x > 0])"
+  }
+}
+
+test "an and or an arrow inside a plain statement doesn't split it" {
+  for words in [
+    "a and b are even",
+    "A and B are disjoint",
+    "x lies between a and b",
+    "n is even or odd",
+    "f(x) → L",
+  ] {
+    expect shape(words) == "[{words}]"
+  }
+}
+
+test "there is no means not there is" {
+  expect shape("There is no rational r with r^2 = 2") == "not ∃r<rational|> [r² = 2]"
+}
+
+type Sketch =
+  | atom(Bool)
+  | denied(Sketch)
+  | joined(Connective, Sketch, Sketch)
+  | quantified(Quantifier, Bool, Sketch)
+
+fn drawn(sketch: Sketch) -> Formula {
+  match sketch {
+    :atom(is_wordy) => :plain(Plain { text: if is_wordy { "f converges" } else { "P(x)" } })
+    :denied(inner) => :denied(drawn(inner))
+    :joined(connective, a, b) => :joined(connective, drawn(a), drawn(b))
+    :quantified(quantifier, is_limited, body) => {
+      binder = Binder { name: "x", kind: "integer", limit: if is_limited { "> 0" } else { "" } }
+      :quantified(quantifier, binder, drawn(body))
+    }
+  }
+}
+
+// The diagram with each chain of "and" or of "or" leaning right, as the reader builds them.
+fn leaning_right(formula: Formula) -> Formula {
+  match formula {
+    :joined(outer, :joined(inner, a, b), c) if outer == inner and outer is :both | :either => {
+      leaning_right(:joined(outer, a, :joined(outer, b, c)))
+    }
+    :joined(connective, a, b) => :joined(connective, leaning_right(a), leaning_right(b))
+    :denied(inner) => :denied(leaning_right(inner))
+    :quantified(quantifier, binder, body) => :quantified(quantifier, binder, leaning_right(body))
+    else => formula
+  }
+}
+
+test "the page's own sentences read back with the same structure" (sketch: Sketch) {
+  expect shape(sentence(drawn(sketch))) == diagram(leaning_right(drawn(sketch)))
+}
+
+test "any text gets a suggestion" (text: Text) { _ = read_outermost(text) }
