@@ -1,0 +1,58 @@
+// Common words that hide a quantifier. Writing the definition out is often how a proof gets going.
+import ../logic/formula { Name }
+import ../notation/names { fresh_name, names_in }
+import ../notation/runs { is_word, runs }
+
+// Returns a sentence that means the same, with variables that avoid the names in `taken`.
+pub fn definition_of(text: Str, taken: [Name]) -> Text? {
+  used = taken + names_in(text)
+  (k, p, q, x) =
+    (unused("kmj", used), unused("pac", used), unused("qbd", used), unused("xyz", used))
+  if subject(text, " is even") is some(n) {
+    return "there exists an integer {k} such that {n} = 2{k}"
+  }
+
+  if subject(text, " is odd") is some(n) {
+    return "there exists an integer {k} such that {n} = 2{k} + 1"
+  }
+
+  if subject(text, " is rational") is some(r) {
+    return "there exists an integer {p} such that there exists an integer {q} ≠ 0 such that {r} = {p}/{q}"
+  }
+
+  if sides(text, " divides ") is some((d, n)) {
+    return "there exists an integer {k} such that {n} = {if d.char_count() == 1 { d } else { "({d})" }}{k}"
+  }
+
+  (inner, outer) = try sides(text, " ⊆ ")
+  "for every {x}, if {x} ∈ {inner}, then {x} ∈ {outer}"
+}
+
+fn unused(letters: Str, used: [Name]) -> Name {
+  names = letters.char_list().map(letter => "{letter}")
+  names.first_where(name => not used.has(name)) else fresh_name(names[0], used)
+}
+
+fn subject(text: Str, ending: Str) -> Text? {
+  found = try text.strip_suffix(ending)
+  if is_expression(found) { some(found) } else { none }
+}
+
+fn sides(text: Str, middle: Str) -> (Text, Text)? {
+  (left, some(right)) = text.cut_text(middle) else return none
+  if is_expression(left) and is_expression(right) { some((left, right)) } else { none }
+}
+
+fn is_expression(text: Str) -> Bool { runs(text).all(run => not is_word(run) or run.size == 2) }
+
+test "a definition is written out with a name that's free" {
+  expect definition_of("n² is odd", []) == "there exists an integer k such that n² = 2k + 1"
+  expect definition_of("k is even", ["m"]) == "there exists an integer j such that k = 2j"
+  expect definition_of("a + 1 divides b", []) == "there exists an integer k such that b = (a + 1)k"
+  expect definition_of("A ∩ B ⊆ A", ["x"]) == "for every y, if y ∈ A ∩ B, then y ∈ A"
+}
+
+test "a statement in words has no definition to offer" {
+  expect definition_of("the number of primes is even", []) is none
+  expect definition_of("x < 1", []) is none
+}

@@ -1,0 +1,157 @@
+// A draft is the form that answers "What's the outermost shape?", while it's being filled in.
+import ../logic/formula { Binder, Connective, Formula, Name, Plain, Quantifier }
+import ../logic/wording { sentence }
+import ../notation/names { fresh_name, is_name }
+import ../notation/tidy { tidy }
+import ../reading/opposites { opposite_of }
+import ../reading/reader { read_outermost }
+import ./claims { Claim, Path, Refusal, parts_of }
+
+pub table Shape | label: Str        | symbol: Str | first_label: Str          | second_label: Str {
+  universal     | "For every"       | "∀"         | "What’s claimed about it" | ""
+  existential   | "There exists"    | "∃"         | "Such that"               | ""
+  implies       | "If … then"       | "⇒"         | "If"                      | "Then"
+  equivalent    | "If and only if"  | "⇔"         | "One side"                | "The other side"
+  both          | "And"             | "∧"         | "First part"              | "Second part"
+  either        | "Or"              | "∨"         | "Either"                  | "Or else"
+  denied        | "Not"             | "¬"         | "What’s denied"           | ""
+  plain         | "Plain statement" | "="         | "The statement"           | ""
+}
+
+// A blank `opposite` stands for the suggested one.
+pub data Draft {
+  shape: Shape,
+  name: Text = "",
+  kind: Text = "",
+  limit: Text = "",
+  first: Text = "",
+  second: Text = "",
+  opposite: Text = "",
+}
+
+// `advice` says what's wrong, and how to mend it.
+pub data Mistake { advice: Text }
+
+// Unread words get the reader's suggestion, and any other part gets the answer that it has.
+pub fn Draft.for_part(part: Formula) -> Draft {
+  match part {
+    :unread(words) => Draft.for_part(read_outermost(words))
+    :plain(plain) => {
+      is_suggested = plain.opposite == opposite_of(plain.text)
+      Draft {
+        shape: :plain,
+        first: plain.text,
+        opposite: if is_suggested { "" } else { plain.opposite },
+      }
+    }
+    :denied(inner) => Draft { shape: :denied, first: words_of(inner) }
+    :joined(connective, a, b) => {
+      Draft { shape: shape_of(connective), first: words_of(a), second: words_of(b) }
+    }
+    :quantified(quantifier, binder, body) => Draft {
+      shape: if quantifier == :universal { :universal } else { :existential },
+      name: binder.name,
+      kind: binder.kind,
+      limit: binder.limit,
+      first: words_of(body),
+    }
+  }
+}
+
+// The form after another shape is picked. What's in it stays if it still has the right fields.
+pub fn Draft.reshaped(self, shape: Shape, part: Formula) -> Draft {
+  suggested = Draft.for_part(part)
+  if shape.has_same_fields(@shape) { return Draft { ..self, shape } }
+  if shape.has_same_fields(suggested.shape) { return Draft { ..suggested, shape } }
+  whole = words_of(part)
+  Draft { shape, first: if whole == "" { @first } else { whole } }
+}
+
+pub fn Shape.is_quantifier(self) -> Bool { self is :universal | :existential }
+
+fn Shape.has_same_fields(self, other: Shape) -> Bool {
+  self == other
+    or (@is_quantifier() and other.is_quantifier())
+    or (@second_label != "" and other.second_label != "")
+}
+
+pub fn words_of(part: Formula) -> Text {
+  if part is :unread(words) { words } else { sentence(part) }
+}
+
+// Returns the claim with the draft as the answer for one part.
+pub fn Draft.applied(self, take claimed: Claim, path: Path) -> Claim fails Mistake {
+  before = claimed.part_at(path) else return claimed
+  answer = @formula_replacing(before)
+  claimed.replace_part(path, answer) catch refusal {
+    fail Mistake { advice: explained(refusal, claimed.names_around(path)) }
+  }
+
+  claimed
+}
+
+fn Draft.formula_replacing(self, before: Formula) -> Formula fails Mistake {
+  (first, second) = (part_for(@first, before), part_for(@second, before))
+  match @shape {
+    :universal => :quantified(:universal, @binder(), first)
+    :existential => :quantified(:existential, @binder(), first)
+    :implies => :joined(:implies, first, second)
+    :equivalent => :joined(:equivalent, first, second)
+    :both => :joined(:both, first, second)
+    :either => :joined(:either, first, second)
+    :denied => :denied(first)
+    :plain => :plain(@plain())
+  }
+}
+
+// Words that haven't changed keep the answers that were already given about them.
+fn part_for(typed: Str, before: Formula) -> Formula {
+  words = tidy(typed)
+  (parts_of(before) + [before]).first_where(part => words_of(part) == words) else :unread(words)
+}
+
+fn Draft.binder(self) -> Binder fails Mistake {
+  name = tidy(@name)
+  if not is_name(name) {
+    fail Mistake {
+      advice: "Name the variable with one letter, such as n, ε or x₁. You can type eps for ε, and x1 for x₁.",
+    }
+  }
+
+  Binder { name, kind: tidy(@kind), limit: tidy(@limit) }
+}
+
+fn Draft.plain(self) -> Plain fails Mistake {
+  text: Text = tidy(@first).trim_suffix(".")
+  if text == "" {
+    fail Mistake { advice: "Write the statement, such as “n is even” or “x < 1”." }
+  }
+
+  Plain { text, opposite: if @opposite.is_blank() { opposite_of(text) } else { tidy(@opposite) } }
+}
+
+fn explained(refusal: Refusal, names_around: [Name]) -> Text {
+  match refusal {
+    :reused(name) => {
+      other = fresh_name(name, names_around + [name])
+      "The name {name} would be introduced twice, one inside the other. Give this one a name of its own, such as {other}."
+    }
+    :too_large => "That’s more than one outline can hold. Try proving a piece of it first, as a claim of its own."
+  }
+}
+
+table shape_of(connective: Connective) -> Shape {
+  :both       => :both
+  :either     => :either
+  :implies    => :implies
+  :equivalent => :equivalent
+}
+
+// Accepts each suggestion in turn, and stops at one that the person has to mend.
+pub fn with_every_suggestion(take claimed: Claim) -> Claim {
+  while claimed.first_unread() is some(path) and claimed.part_at(path) is some(part) {
+    claimed = Draft.for_part(part).applied(copy claimed, path) catch _ { break }
+  }
+
+  claimed
+}
