@@ -1,13 +1,16 @@
-import ./logic/truth
-
-var name = ""
-
-live greeting = if @name.is_blank() { "Hello!" } else { "Hello, {@name.trim()}!" }
+// A proof adviser, which takes a claim apart and writes the outline of its proof.
+import ./interview/examples { showpiece }
+import ./views/sheet { GapWords, Sheet }
 
 view Page() {
-  <main class="flow narrow">
-    <h1>{@greeting}</h1>
-    <label>"Your name" <input value={edit @name}/></label>
-    <button disabled={@name.is_empty()} on.click={@name = ""}>"Clear"</button>
+  live proof = showpiece()
+
+  <main class="flow">
+    <h1>"How to Start This Proof"</h1>
+    <Sheet proof={@proof} lines={@proof.lines()}>
+      view gap(line, found) {
+        <div class="gap" class.is-open={found.is_open()}><GapWords line={line} gap={found}/></div>
+      }
+    </Sheet>
   </main>
 }

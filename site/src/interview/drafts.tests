@@ -1,5 +1,3 @@
-import ../logic/formula { said }
-
 pub fn taken_apart(words: Str) -> Claim { with_every_suggestion(Claim.of_words(words)) }
 
 test "the questions work inward, and from left to right" {

@@ -86,11 +86,11 @@ pub fn requirement(binder: Binder) -> Phrase {
 }
 
 // As in "a, b and c".
-pub fn listed(names: [Text]) -> Phrase {
+pub fn listed(names: [Text], last_word: Str = "and") -> Phrase {
   var phrase = List<Span>()
   for at, name in names {
     if at > 0 {
-      phrase += prose(if at == names.size - 1 { " and " } else { ", " })
+      phrase += prose(if at == names.size - 1 { " {last_word} " } else { ", " })
     }
 
     phrase += math(name)

@@ -1,0 +1,50 @@
+// Everything that the person has said about one claim. The outline is worked out from it afresh.
+import ../logic/formula { Formula }
+import ../logic/naming { free_names, spelled }
+import ../notation/tidy { tidy }
+import ../outline/gaps { Answer, Answers, Gap }
+import ../outline/lines { Line, lines_for }
+import ../outline/moves { Approach }
+import ../outline/outline { Plan }
+import ./claims { Claim }
+
+pub data Work { plan: Plan = Plan(), answers: Answers = Answers() }
+
+// Proving and disproving each keep their own work, so nothing is lost by trying the other.
+pub data Proof {
+  claimed: Claim,
+  is_disproof: Bool = false,
+  proving: Work = Work {},
+  disproving: Work = Work {},
+}
+
+pub fn Proof.of_words(words: Str) -> Proof { Proof { claimed: Claim.of_words(tidy(words)) } }
+
+// What the outline has to show.
+pub fn Proof.target(self) -> Formula {
+  if @is_disproof { @claimed.formula.negated() } else { @claimed.formula }
+}
+
+// A quantifier is renamed here if it has the name of something that's fixed throughout.
+pub fn Proof.shown_target(self) -> Formula { spelled(@target(), [], free_names(@target())) }
+
+pub fn Proof.lines(self) -> List<Line> { lines_for(@target(), @work().plan, @work().answers) }
+
+pub fn Proof.picked_at(self, place: Str) -> Approach? { @work().plan.get(place) }
+
+pub fn Proof.pick(edit self, place: Str, approach: Approach) { @work().plan[place] = approach }
+
+// Blank text opens the gap again.
+pub fn Proof.fill(edit self, gap: Gap, text: Str) {
+  if text.is_blank() {
+    _ = @work().answers.swap_remove(gap.key)
+  } else {
+    @work().answers[gap.key] = Answer { text, basis: gap.basis }
+  }
+}
+
+fn Proof.work(self) -> edit Work {
+  if @is_disproof { @disproving } else { @proving }
+}
+
+pub fn open_gaps(lines: [Line]) -> Int { lines.count(line => line.gap?.is_open() == true) }
