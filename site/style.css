@@ -21,7 +21,9 @@
   --gap-fill: light-dark(#fff6dc, #322b19);
 }
 
-body { background: var(--desk) }
+html, body { background: var(--desk) }
+h2, h3 { font-family: var(--serif) }
+p { margin: 0 }
 
 /* Mathematics */
 
@@ -57,3 +59,31 @@ var[data-role="obtained"] { color: var(--obtained); font-weight: 600 }
 
 .gap .tag { margin-inline-end: .3rem; font-size: .7rem; font-weight: 700; letter-spacing: .08em; text-transform: uppercase }
 .gap.is-open var { font-size: 1.15em }
+
+/* The bar along the top */
+
+.bar { display: flex; align-items: center; gap: .4rem; max-width: 80rem; min-height: 4rem; margin-inline: auto; padding: .5rem 1.5rem }
+.bar .name { display: flex; align-items: center; gap: .6rem; margin-inline-end: auto; color: inherit; font: 600 1.15rem/1.1 var(--serif); text-decoration: none }
+.bar .mark { padding: .35rem .4rem; border-radius: 6px; background: var(--foreground); color: var(--desk); font-size: .95rem; font-weight: 400 }
+.bar .button { flex: none }
+
+/* The adviser's card, whose questions are in several files */
+
+.adviser { padding: 1.1rem 1.4rem 1.4rem; border: 1px solid var(--rule); border-radius: 12px; background: var(--paper); box-shadow: var(--lift); overflow-wrap: anywhere }
+.adviser > form, .adviser > div { display: grid; grid-template-columns: minmax(0, 1fr); gap: .75rem }
+.adviser h2 { margin: 0; font-size: 1.35rem; font-weight: 600; line-height: 1.2; outline: none; scroll-margin-top: 5rem }
+.adviser blockquote { margin: 0; padding: .1rem 0 .1rem .9rem; border-inline-start: 3px solid var(--logic); color: inherit; font: 1.15rem/1.45 var(--serif) }
+.adviser .hint { color: var(--muted-foreground); font-size: .85rem }
+.adviser .math { font: 1.1rem/1.4 var(--serif) }
+.adviser .buttons { display: flex; flex-wrap: wrap; gap: .5rem; margin-top: .2rem }
+
+.stages { display: flex; gap: .4rem; margin: 0 0 1.1rem; padding: 0; list-style: none }
+.stages li { flex: 1; margin: 0; padding-top: .35rem; border-top: 3px solid var(--rule); color: var(--muted-foreground); font-size: .75rem }
+.stages .is-past { border-color: var(--obtained) }
+.stages [aria-current] { border-color: var(--primary); color: inherit; font-weight: 600 }
+
+@media (max-width: 40rem) {
+  .bar { gap: 0; padding-inline: .75rem }
+  .bar .name { font-size: .95rem }
+  .adviser { padding-inline: 1rem }
+}

@@ -1,6 +1,22 @@
-import test_tabs { css, open_tab }
+import test_tabs { BrowserTab, css, open_tab }
 
 with test_tabs
+
+pub fn start_with(words: Str) -> BrowserTab {
+  tab = open_tab("/")
+  tab.type("What do you want to prove?", words)
+  tab.click("Take it apart")
+  tab
+}
+
+// Starts a proof, and accepts all of the adviser's guesses about its shape.
+pub fn guessed(words: Str) -> BrowserTab {
+  tab = start_with(words)
+  tab.click("Guess the rest for me")
+  tab
+}
+
+pub fn outline(tab: BrowserTab) -> List<Text> { tab.texts(css(".lines .words")) }
 
 test "the first screen shows an outline that's under way" {
   tab = open_tab("/")
@@ -15,4 +31,31 @@ test "the first screen shows an outline that's under way" {
   ]
   expect tab.texts(css(".lines .note")) == ["It may depend on ε, but not on x."]
   expect tab.texts(css(".gap")) == ["δ = ε/3", "Gap Your argument", "Gap Your argument"]
+}
+
+test "undo and redo go back and forth through the answers" {
+  tab = start_with("for all x, x^2 >= 0")
+  expect tab.is_disabled("Undo")
+  tab.click("That’s right")
+  expect outline(tab) == ["Let x be arbitrary.", "Show that x² ≥ 0."]
+  tab.click("Undo")
+  expect outline(tab) == ["Show that for all x, x² ≥ 0."]
+  expect tab.value("Name") == "x"
+  tab.press("control+shift+z")
+  expect outline(tab) == ["Let x be arbitrary.", "Show that x² ≥ 0."]
+}
+
+test "undo never reaches into another proof" {
+  tab = guessed("for all x, x^2 >= 0")
+  tab.click("New claim")
+  tab.click("A limit")
+  expect tab.is_disabled("Undo")
+}
+
+test "a proof is still there after a reload, however deep its claim" {
+  tab = guessed("not ".repeat(119) + "P")
+  before = outline(tab)
+  tab.reload()
+  expect outline(tab) == before
+  expect before == ["Show that not P."]
 }

@@ -1,4 +1,5 @@
 // The claim that's being taken apart, and the ways to find and change its parts.
+import json { Json }
 import ../logic/formula { Formula, Name }
 import ../logic/naming { free_names, is_well_named, reused_name }
 
@@ -13,6 +14,9 @@ pub type Refusal = reused(Name) | too_large
 pub type Claim { pub readonly formula: Formula }
   claim is_well_named(@formula, [])
   claim weight(@formula) <= max_weight
+
+// A saved claim is tested against those rules as it's read.
+pub Claim is Json
 
 pub fn Claim.of_words(words: Str) -> Claim { Claim { formula: :unread(words) } }
 

@@ -1,6 +1,8 @@
 // The structure of a mathematical statement, and its negation. Only the logic is taken apart. The
 // mathematics inside it stays as the person's own words.
 
+part saving
+
 pub type Name = Text
 pub type Quantifier = universal | existential
 pub type Connective = both | either | implies | equivalent

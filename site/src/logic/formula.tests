@@ -19,3 +19,12 @@ test "an equivalence fails when just one side holds" {
   expect Formula.joined(:equivalent, p, q).negated()
     == :joined(:either, :joined(:both, p, :denied(q)), :joined(:both, :denied(p), q))
 }
+
+test "a saved formula reads back the same" (formula: Formula) {
+  expect Formula.from_stand_in(formula.stand_in()) == formula
+}
+
+test "a damaged list of nodes isn't a formula" {
+  expect Formula.from_stand_in([:denied]) is none
+  expect Formula.from_stand_in([:unread("P"), :unread("Q")]) is none
+}

@@ -1,0 +1,79 @@
+// The page's state: the proofs that are saved in this browser, and the one that's open.
+import json { Json }
+import router
+import storage
+import extra/undo
+import ./interview/claims { Claim }
+import ./interview/proof { Proof }
+import ./interview/questions { Focus, question_for }
+
+pub data Entry { key id: Int, proof: Proof }
+
+data Notebook { entries: List<Entry> = [], next_id: Int = 1 }
+Notebook is Json
+
+var history = undo.History<Proof>.new(max_steps: 200)
+var focus = Focus.next
+
+// Undoing past another tab's change would erase it.
+live notebook = storage.slot("proofs", Notebook {}, on.outside_change: @history.clear())
+live open_id = router.query("proof")?.to_int()
+
+pub live entries = @notebook.value.entries
+pub live entry = @entries.first_where(it => it.id == @open_id)
+pub live lines = @entry?.proof.lines() else []
+pub live question = @entry.map(it => question_for(it.proof.claimed, @lines, @focus)) else :finished
+pub live can_undo = @history.can_undo()
+pub live can_redo = @history.can_redo()
+
+task start_afresh {
+  restart on @open_id
+
+  @history.clear()
+  @focus = :next
+}
+
+pub fn begin(words: Str) {
+  proof = Proof.of_words(words)
+  id = @notebook.change(it => {
+    it.entries.insert(0, Entry { id: it.next_id, proof })
+    it.next_id += 1
+    it.next_id - 1
+  })
+
+  router.push("?proof={id}")
+}
+
+pub fn look_at(take wanted: Focus) {
+  @focus = wanted
+  Window.focus("question")
+}
+
+pub fn set_claim(claimed: Claim) {
+  change(proof => proof.claimed = claimed)
+  look_at(:next)
+}
+
+pub fn step_back() { travel(proof => @history.undo(edit proof)) }
+pub fn step_forward() { travel(proof => @history.redo(edit proof)) }
+
+fn travel(move: fn(edit Proof) -> Bool) {
+  var proof = copy @entry?.proof else return
+  if move(edit proof) { save(proof) }
+  @focus = :next
+}
+
+fn change(make_change: fn(edit Proof)) {
+  var proof = copy @entry?.proof else return
+  @history.change(edit proof, make_change)
+  save(proof)
+}
+
+fn save(proof: Proof) {
+  id = @open_id
+  @notebook.change(it => {
+    for edit saved in it.entries {
+      if saved.id == id { saved.proof = proof }
+    }
+  })
+}

@@ -1,0 +1,62 @@
+// The first screen, where a claim is written or picked.
+import icons { Icon }
+import ../desk
+import ../interview/examples { examples, showpiece }
+import ./sheet { GapWords, Sheet }
+import ./typeset { Math }
+
+pub view Start() {
+  var words = ""
+
+  <main class="start">
+    <section class="pitch">
+      <h1>"Stuck before the " <em>"first line?"</em></h1>
+      <p class="lead">
+        "The shape of a claim tells you how its proof begins. Answer a few questions, and get an outline of what to assume, what to choose and what’s left to show."
+      </p>
+      <form on.submit={desk.begin(@words)}>
+        <label>
+          "What do you want to prove?"
+          <textarea
+            rows="2"
+            aria-describedby="typing"
+            maxlength="600"
+            placeholder="For every integer n, if n^2 is even, then n is even"
+            value={edit @words}
+            on.keydown.enter.prevent={desk.begin(@words)}
+          ></textarea>
+        </label>
+        <small id="typing" class="muted">
+          "Use words or symbols. Type eps for ε, <= for ≤ and x^2 for x²."
+        </small>
+        <button class="primary">"Take it apart" <Icon name={icons.arrow_right}/></button>
+      </form>
+    </section>
+    <Showpiece/>
+    <section class="shelf">
+      <h2>"Or try one of these"</h2>
+      <ul class="examples">
+        for example in examples key example.title {
+          <li>
+            <button class="plain" aria-label={example.title} on.click={desk.begin(example.words)}>
+              <small>{example.title}</small>
+              <span><Math text={example.words}/></span>
+            </button>
+          </li>
+        }
+      </ul>
+    </section>
+  </main>
+}
+
+view Showpiece() {
+  live proof = showpiece()
+
+  <figure class="showpiece" aria-label="An example of an outline">
+    <Sheet proof={@proof} lines={@proof.lines()}>
+      view gap(line, found) {
+        <div class="gap" class.is-open={found.is_open()}><GapWords line={line} gap={found}/></div>
+      }
+    </Sheet>
+  </figure>
+}

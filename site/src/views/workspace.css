@@ -1,0 +1,13 @@
+.workspace {
+  display: grid;
+  grid-template-columns: minmax(0, 29rem) minmax(0, 1fr);
+  align-items: start;
+  gap: 2rem;
+  max-width: 80rem;
+  margin-inline: auto;
+  padding: .5rem 1.5rem 4rem;
+}
+
+@media (max-width: 56rem) {
+  .workspace { grid-template-columns: minmax(0, 1fr); gap: 1.25rem; padding-inline: .75rem }
+}
