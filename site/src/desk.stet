@@ -6,6 +6,7 @@ import extra/undo
 import ./interview/claims { Claim }
 import ./interview/proof { Proof }
 import ./interview/questions { Focus, question_for }
+import ./outline/moves { Approach }
 
 pub data Entry { key id: Int, proof: Proof }
 
@@ -51,6 +52,11 @@ pub fn look_at(take wanted: Focus) {
 
 pub fn set_claim(claimed: Claim) {
   change(proof => proof.claimed = claimed)
+  look_at(:next)
+}
+
+pub fn pick(place: Str, approach: Approach) {
+  change(proof => proof.pick(place, approach))
   look_at(:next)
 }
 

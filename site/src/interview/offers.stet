@@ -5,6 +5,7 @@ import ../notation/tidy { tidy }
 import ../outline/moves { Approach, advance }
 import ../outline/phrasing { shown_goal }
 import ../outline/task { Task }
+import ../logic/wording { sentence }
 import ../notation/names { names_in }
 import ../reading/opposites { opposite_of }
 import ./drafts { Mistake }
@@ -75,6 +76,15 @@ pub fn own_cases(typed: [Text], task: Task) -> Approach fails Mistake {
   }
 
   :cases(any_of(texts))
+}
+
+// The cases that an approach has, as they'd be typed.
+pub fn typed_cases(approach: Approach?) -> List<Text> {
+  if approach is some(:cases(formula)) {
+    formula.links(:either).map(link => sentence(link))
+  } else {
+    ["", ""]
+  }
 }
 
 fn any_of(texts: [Text]) -> Formula {

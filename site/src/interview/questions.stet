@@ -1,6 +1,7 @@
 // Decides what the adviser asks next.
 import ../outline/lines { Line }
 import ./claims { Claim, Path }
+import ./offers { is_conditional }
 
 // What the person has asked to work on. `next` leaves that to the adviser.
 pub type Focus = next | part(Path) | approach(place: Text) | gap(key: Text)
@@ -37,6 +38,15 @@ pub fn focus_below(lines: [Line], at: Size) -> Focus {
   }
 
   :next
+}
+
+// Whether a line is the result of an approach that the person picked, and so can change.
+pub fn is_decision(line: Line) -> Bool {
+  match line.step {
+    :argue(:direct) => is_conditional(line.task)
+    :argue(_) | :choose(_, _, some(_)) => true
+    else => false
+  }
 }
 
 fn question_at(lines: [Line], at: Size) -> Question {

@@ -11,3 +11,8 @@
 @media (max-width: 56rem) {
   .workspace { grid-template-columns: minmax(0, 1fr); gap: 1.25rem; padding-inline: .75rem }
 }
+
+.change { font: .8125rem var(--font-sans) }
+.gap:disabled { opacity: 1 }
+.gap:enabled:hover { border-color: var(--primary) }
+.gap[aria-current] { border-style: solid; border-color: var(--gap-edge); box-shadow: 0 0 0 3px color-mix(in srgb, var(--gap-edge) 35%, transparent) }

@@ -1,0 +1,100 @@
+import test_tabs { BrowserTab, css, role }
+import ../app { guessed, outline }
+
+with test_tabs
+
+pub fn pick(tab: BrowserTab, title: Str) { tab.click(css(".offer strong", text: title)) }
+
+test "each approach shows what it gives, and the outline follows the one that's picked" {
+  tab = guessed("for every integer n, if n^2 is even, then n is even")
+  expect tab.texts(css(".gap")) == ["Gap Pick an approach"]
+  expect tab.texts(css(".offer .heading"))
+    == ["Direct", "Contrapositive Looks easiest", "Contradiction"]
+  expect tab.texts(css(".offer .fact"))
+    == ["n² is even", "n is not even", "n² is even and n is not even"]
+  expect tab.texts(css(".offer .aim")) == ["n is even", "n² is not even", "a contradiction"]
+  pick(tab, "Contrapositive")
+  expect outline(tab) == [
+    "Let n be an arbitrary integer.",
+    "Prove the contrapositive: if n is not even, then n² is not even.",
+    "Assume that n is not even.",
+    "Show that n² is not even.",
+  ]
+
+  tab.click(css(".change"))
+  expect tab.texts(css(".offer[aria-pressed=true] strong")) == ["Contrapositive"]
+  pick(tab, "Direct")
+  expect outline(tab)[1..] == ["Argue directly.", "Assume that n² is even.", "Show that n is even."]
+}
+
+test "an or in the hypothesis can be taken case by case, and that can be changed" {
+  tab = guessed("if x > 2 or x < -2, then x^2 > 4")
+  pick(tab, "Case by case")
+  expect outline(tab) == [
+    "Assume that x > 2 or x < −2.",
+    "Split into cases, since x > 2 or x < −2.",
+    "Case 1. Assume that x > 2.",
+    "Show that x² > 4.",
+    "Case 2. Assume that x < −2.",
+    "Show that x² > 4.",
+  ]
+
+  tab.click(css(".change"))
+  pick(tab, "Contrapositive")
+  expect outline(tab)[1..] == [
+    "Assume that x² ≤ 4.",
+    "Prove each part in turn.",
+    "Part 1. x ≤ 2.",
+    "Show that x ≤ 2.",
+    "Part 2. x ≥ −2.",
+    "Show that x ≥ −2.",
+  ]
+}
+
+test "cases of one's own come before the choice, and need a check that none is missing" {
+  tab = guessed("for every integer n, there is k such that n^2 + n = 2k")
+  tab.click("Case by case, with cases of your own")
+  tab.type("Case 1", "n is even")
+  tab.type("Case 2", "k > 0")
+  tab.click("Use these cases")
+  expect tab.has_text(role(:alert), "can’t mention k")
+  tab.type("Case 2", "n is odd")
+  tab.click("Add a case")
+  tab.click("Use these cases")
+  expect outline(tab)[1..] == [
+    "Split into cases.",
+    "Check that no case is missing: n is even or n is odd.",
+    "Case 1. Assume that n is even.",
+    "Choose k.",
+    "Show that n² + n = 2k.",
+    "Case 2. Assume that n is odd.",
+    "Choose k.",
+    "Show that n² + n = 2k.",
+  ]
+
+  tab.click(css(".change"))
+  expect (tab.value("Case 1"), tab.value("Case 2")) == ("n is even", "n is odd")
+}
+
+test "each direction of an equivalence gets its own approach" {
+  tab = guessed("x = 0 iff x^2 = 0")
+  pick(tab, "Direct")
+  pick(tab, "Contrapositive")
+  expect outline(tab) == [
+    "Prove both directions.",
+    "(⇒) If x = 0, then x² = 0.",
+    "Argue directly.",
+    "Assume that x = 0.",
+    "Show that x² = 0.",
+    "(⇐) If x² = 0, then x = 0.",
+    "Prove the contrapositive: if x ≠ 0, then x² ≠ 0.",
+    "Assume that x ≠ 0.",
+    "Show that x² ≠ 0.",
+  ]
+}
+
+test "an or is proved by ruling out one side" {
+  tab = guessed("x < 1 or x > 0")
+  pick(tab, "Rule out the other side")
+  expect outline(tab)[1..] == ["Assume that x ≤ 0.", "Show that x < 1."]
+}
