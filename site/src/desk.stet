@@ -5,10 +5,13 @@ import storage
 import extra/undo
 import ./interview/claims { Claim }
 import ./interview/proof { Proof }
-import ./interview/questions { Focus, question_for }
+import ./interview/questions { Focus, focus_below, question_for }
+import ./outline/gaps { Gap }
 import ./outline/moves { Approach }
 
-pub data Entry { key id: Int, proof: Proof }
+// `unsaved` has what's been typed for a gap but not yet put in it, so that looking elsewhere loses
+// nothing.
+pub data Entry { key id: Int, proof: Proof, unsaved: Map<Text, Text> = Map() }
 
 data Notebook { entries: List<Entry> = [], next_id: Int = 1 }
 Notebook is Json
@@ -60,6 +63,22 @@ pub fn pick(place: Str, approach: Approach) {
   look_at(:next)
 }
 
+pub fn typed_for(gap: Gap) -> Text { @entry?.unsaved.get(unsaved_key(gap)) else gap.text() }
+
+pub fn keep_typed(gap: Gap, text: Text) {
+  key = unsaved_key(gap)
+  change_entry(it => it.unsaved[key] = text)
+}
+
+pub fn fill(at: Size, gap: Gap, text: Text) {
+  key = unsaved_key(gap)
+  change_entry(it => _ = it.unsaved.swap_remove(key))
+  change(proof => proof.fill(gap, text))
+  skip_past(at)
+}
+
+pub fn skip_past(at: Size) { look_at(focus_below(@lines, at)) }
+
 pub fn step_back() { travel(proof => @history.undo(edit proof)) }
 pub fn step_forward() { travel(proof => @history.redo(edit proof)) }
 
@@ -75,11 +94,15 @@ fn change(make_change: fn(edit Proof)) {
   save(proof)
 }
 
-fn save(proof: Proof) {
+fn save(proof: Proof) { change_entry(it => it.proof = proof) }
+
+fn change_entry(make_change: pure fn(edit Entry)) {
   id = @open_id
   @notebook.change(it => {
     for edit saved in it.entries {
-      if saved.id == id { saved.proof = proof }
+      if saved.id == id { make_change(edit saved) }
     }
   })
 }
+
+fn unsaved_key(gap: Gap) -> Text { "{@entry?.proof.is_disproof == true}{gap.key}" }

@@ -19,10 +19,8 @@ pub fn phrase_for(task: Task, step: Step) -> Phrase {
     }
     :choose(_, variable, none) => prose("Choose ") + one(variable.shown(inside))
     :choose(_, variable, some(at)) => {
-      prose("Choose ")
-        + one(variable.shown(inside))
-        + prose(" to apply this to: ")
-        + stated(task.facts[at], task.scope)
+      fact = stated(task.facts[at], task.scope)
+      prose("To use the fact that ") + fact + prose(", choose ") + one(variable.shown(inside))
     }
   }
 

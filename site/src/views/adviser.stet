@@ -2,6 +2,7 @@
 import ../desk
 import ../interview/proof { Proof }
 import ./approach_question { ApproachQuestion }
+import ./gap_question { GapQuestion }
 import ./shape_question { ShapeQuestion }
 
 const stages: List<Str> = ["Take it apart", "Pick an approach", "Fill the gaps"]
@@ -22,15 +23,26 @@ pub view Adviser(proof: Proof) {
         </li>
       }
     </ol>
-    if desk.question is :shape(path) and proof.claimed.part_at(path) is some(part) {
-      <ShapeQuestion key={(path, part)} claimed={proof.claimed} path={path} part={part}/>
-    }
-    if desk.question is :approach(at) and desk.lines.get(at) is some(line) {
-      <ApproachQuestion
-        key={(proof.is_disproof, line.task)}
-        line={line}
-        picked={proof.picked_at(line.task.place)}
-      />
+    match desk.question {
+      :shape(path) => if proof.claimed.part_at(path) is some(part) {
+        <ShapeQuestion key={(path, part)} claimed={proof.claimed} path={path} part={part}/>
+      }
+      :approach(at) => if desk.lines.get(at) is some(line) {
+        <ApproachQuestion key={line.task} line={line} picked={proof.picked_at(line.task.place)}/>
+      }
+      :gap(at) => if desk.lines.get(at) is some(line) and line.gap is some(gap) {
+        <GapQuestion key={gap} at={at} line={line} gap={gap}/>
+      }
+      :finished => <Finished/>
     }
   </section>
+}
+
+view Finished() {
+  <div>
+    <h2 id="question" tabindex="-1">"Every gap is filled."</h2>
+    <p>
+      "If what you wrote in each one is right, you have a proof. This page can’t check the mathematics, so read it through as a doubter would, and then show it to someone."
+    </p>
+  </div>
 }

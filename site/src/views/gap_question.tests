@@ -1,0 +1,113 @@
+import test_tabs { BrowserTab, css, open_tab, role }
+import ../app { guessed, outline }
+import ./approach_question { pick }
+
+with test_tabs
+
+const limit = "for every eps > 0 there is N such that for all n >= N, 1/n < eps"
+
+pub fn fill(tab: BrowserTab, field: Str, text: Str) {
+  tab.type(field, text)
+  tab.click("Fill the gap")
+}
+
+pub fn limit_outline() -> BrowserTab {
+  tab = guessed(limit)
+  pick(tab, "Direct")
+  tab
+}
+
+test "a value can't depend on what comes later, on itself or on a stranger" {
+  tab = limit_outline()
+  fill(tab, "Value of N", "n + 1")
+  expect tab.has_text(role(:alert), "N can’t depend on n, which is introduced after it.")
+  fill(tab, "Value of N", "2N")
+  expect tab.has_text(role(:alert), "in terms of itself")
+  fill(tab, "Value of N", "M/eps")
+  expect tab.has_text(role(:alert), "M, which hasn’t been introduced")
+  expect tab.texts(css(".gap")) == ["Gap Your value for N", "Gap Your argument"]
+  fill(tab, "Value of N", "N = 2/eps")
+  expect tab.texts(css(".gap")) == ["N = 2/ε", "Gap Your argument"]
+}
+
+test "the proof is finished only while every gap is filled" {
+  tab = limit_outline()
+  tab.click("Fill the gap")
+  expect tab.has_text(role(:alert), "Write something first")
+  fill(tab, "Value of N", "2/eps")
+  fill(tab, "Your argument", "1/n <= eps/2")
+  expect tab.is_visible("Every gap is filled.")
+
+  tab.click(css(".gap", text: "N = 2/ε"))
+  fill(tab, "Value of N", "1/eps")
+  expect not tab.is_visible("Every gap is filled.")
+  expect tab.texts(css(".gap"))
+    == ["N = 1/ε", "Gap Something above has changed. Check your answer."]
+  expect tab.value("Your argument") == "1/n ≤ ε/2"
+  fill(tab, "Your argument", " ")
+  expect tab.texts(css(".gap")) == ["N = 1/ε", "Gap Your argument"]
+}
+
+test "what's half typed outlasts a look at another gap, and a reload" {
+  tab = limit_outline()
+  tab.type("Value of N", "2/")
+  tab.click("Skip for now")
+  expect tab.value("Your argument") == ""
+  tab.reload()
+  expect tab.value("Value of N") == "2/"
+  expect tab.texts(css(".gap")) == ["Gap Your value for N", "Gap Your argument"]
+}
+
+test "an object from the hypothesis keeps its name, and the one to choose gets another" {
+  tab = guessed("if n = 2k for some integer k, then n^2 = 2k for some integer k")
+  pick(tab, "Direct")
+  expect outline(tab)[2..] == [
+    "Take an integer k such that n = 2k.",
+    "Choose an integer k₁.",
+    "Check that k₁ is an integer.",
+    "Show that n² = 2k₁.",
+  ]
+  expect tab.texts(css(".lines .note"))[1]
+    == "It may depend on n and k. It’s called k₁ because k is taken."
+  expect tab.texts(css(".facts li")) == ["n = 2k"]
+  fill(tab, "Value of k₁", "2k^2")
+  expect tab.texts(css(".gap var[data-role=obtained]")) == ["k"]
+}
+
+test "a for-every that was assumed can be applied, and hands over its object" {
+  tab = guessed("if for all eps > 0 there is N with a_N < eps, then there is M such that a_M < 1")
+  pick(tab, "Direct")
+  tab.click("Try another way")
+  pick(tab, "Use a fact")
+  fill(tab, "Value of ε", "1")
+  expect outline(tab)[2..] == [
+    "To use the fact that for every ε > 0, there exists N such that aN < ε, choose ε > 0.",
+    "Check that ε > 0.",
+    "It follows that there exists N such that aN < ε.",
+    "Take N such that aN < ε.",
+    "Choose M.",
+    "Show that aM < 1.",
+  ]
+  expect tab.texts(css(".lines .note")).last() == "It may depend on a, ε and N."
+}
+
+test "work on one approach is still there after trying another" {
+  tab = guessed("if x > 1, then x > 0")
+  pick(tab, "Direct")
+  fill(tab, "Your argument", "Since 1 > 0.")
+  tab.click(css(".change"))
+  pick(tab, "Contrapositive")
+  expect tab.texts(css(".gap")) == ["Gap Your argument"]
+  tab.click(css(".change"))
+  pick(tab, "Direct")
+  expect tab.texts(css(".gap")) == ["Since 1 > 0."]
+}
+
+test "two tabs work on one proof, and undo can't erase the other's answer" {
+  first = limit_outline()
+  second = open_tab(first.address())
+  fill(second, "Value of N", "2/eps")
+  expect first.is_disabled("Undo")
+  fill(first, "Your argument", "Clear.")
+  expect second.texts(css(".gap")) == ["N = 2/ε", "Clear."]
+}
