@@ -10,8 +10,7 @@ pub type Phrase = List<Span>
 pub fn prose(text: Str) -> Phrase { [Span { tone: :prose, text }] }
 pub fn math(text: Str) -> Phrase { [Span { tone: :math, text }] }
 pub fn label(text: Str) -> Phrase { [Span { tone: :label, text }] }
-
-fn logic(text: Str) -> Phrase { [Span { tone: :logic, text }] }
+pub fn logic(text: Str) -> Phrase { [Span { tone: :logic, text }] }
 
 pub fn text_of(phrase: [Span]) -> Text { phrase.map(span => span.text).join("") }
 

@@ -8,6 +8,8 @@
   padding: .5rem 1.5rem 4rem;
 }
 
+.side { display: grid; grid-template-columns: minmax(0, 1fr); gap: 1.25rem }
+
 @media (max-width: 56rem) {
   .workspace { grid-template-columns: minmax(0, 1fr); gap: 1.25rem; padding-inline: .75rem }
 }

@@ -7,11 +7,12 @@ import ../outline/gaps { Gap }
 import ../outline/lines { Line }
 import ./adviser { Adviser }
 import ./sheet { GapWords, Sheet }
+import ./structure { Structure }
 
 pub view Workspace(proof: Proof) {
   <main class="workspace">
     <h1 class="sr-only">"Your proof"</h1>
-    <div class="side"><Adviser proof={proof}/></div>
+    <div class="side"><Adviser proof={proof}/><Structure claimed={proof.claimed}/></div>
     <Sheet proof={proof} lines={desk.lines}>
       view gap(line, found) { <GapButton line={line} gap={found}/> }
       view controls(line) {

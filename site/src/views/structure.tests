@@ -1,0 +1,58 @@
+import test_tabs { css }
+import ../app { guessed, outline }
+import ./gap_question { fill, limit_outline }
+
+with test_tabs
+
+test "the layers are listed from the outside in" {
+  tab = guessed("for all x > 0, if x < 1 or not P, then there is y such that y^2 = x")
+  expect tab.texts(css(".structure li")) == [
+    "for every x > 0, …",
+    "if …, then …",
+    "… or …",
+    "x < 1",
+    "not …",
+    "P",
+    "there exists y such that …",
+    "y² = x",
+  ]
+  expect not tab.is_visible(css(".structure .alert"))
+}
+
+test "changing a layer opens the gaps that it touches, and cancelling changes nothing" {
+  tab = limit_outline()
+  fill(tab, "Value of N", "2/eps")
+  fill(tab, "Your argument", "Clear.")
+  tab.click("1/n < ε")
+  tab.type("The statement", "1/n < eps^2")
+  tab.click("Cancel")
+  expect tab.is_visible("Every gap is filled.")
+
+  tab.click("1/n < ε")
+  tab.type("The statement", "1/n < eps^2")
+  tab.click("That’s right")
+  expect outline(tab).last() == "Show that 1/n < ε²."
+  expect tab.texts(css(".gap"))
+    == ["N = 2/ε", "Gap Something above has changed. Check your answer."]
+}
+
+test "a value is withdrawn when the variable that it used is gone" {
+  tab = limit_outline()
+  fill(tab, "Value of N", "2/eps")
+  tab.click("for every ε > 0, …")
+  tab.type("Name", "t")
+  tab.type("What’s claimed about it", "there is N such that for all eps, eps < N")
+  tab.click("That’s right")
+  tab.click("Guess the rest for me")
+  expect tab.value("Value of N") == "2/ε"
+  tab.click("Fill the gap")
+  expect tab.has_text(css("[role=alert]"), "N can’t depend on ε")
+  expect tab.count(css(".gap.is-open")) == 2
+}
+
+test "a name that has escaped its quantifier gets a warning, and the two are told apart" {
+  tab = guessed("if n = 2k for some k, then k < n")
+  expect tab.has_text(css(".structure .alert"), "You use k outside")
+  expect tab.texts(css(".statement"))
+    == ["Claim. If there exists k₁ such that n = 2k₁, then k < n."]
+}
