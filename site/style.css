@@ -34,6 +34,16 @@ var[data-role="obtained"] { color: var(--obtained); font-weight: 600 }
 .logic { color: var(--logic) }
 .unread { color: var(--muted-foreground) }
 
+.paper {
+  padding: 1.75rem 2.25rem 1.25rem;
+  border: 1px solid var(--rule);
+  border-radius: 4px;
+  background: var(--paper);
+  box-shadow: var(--lift);
+  font: 1.15rem/1.5 var(--serif);
+  overflow-wrap: anywhere;
+}
+
 /* A gap is drawn by whichever screen shows the sheet, so its rules are shared. */
 
 .gap {
@@ -86,4 +96,5 @@ var[data-role="obtained"] { color: var(--obtained); font-weight: 600 }
   .bar { gap: 0; padding-inline: .75rem }
   .bar .name { font-size: .95rem }
   .adviser { padding-inline: 1rem }
+  .paper { padding: 1.1rem 1rem .6rem; font-size: 1.05rem }
 }

@@ -63,6 +63,11 @@ pub fn pick(place: Str, approach: Approach) {
   look_at(:next)
 }
 
+pub fn switch_sides() {
+  change(proof => proof.is_disproof = not proof.is_disproof)
+  look_at(:next)
+}
+
 pub fn typed_for(gap: Gap) -> Text { @entry?.unsaved.get(unsaved_key(gap)) else gap.text() }
 
 pub fn keep_typed(gap: Gap, text: Text) {

@@ -1,7 +1,7 @@
 // The claim that's being taken apart, and the ways to find and change its parts.
 import json { Json }
 import ../logic/formula { Formula, Name }
-import ../logic/naming { free_names, is_well_named, reused_name }
+import ../logic/naming { free_names, is_well_named, reused_name, spelled }
 
 // The branch to take at each level, from the outside in.
 pub type Path = List<Int>
@@ -30,6 +30,9 @@ pub fn Claim.replace_part(edit self, path: [Int], part: Formula) {
   if weight(changed) > max_weight { fail Refusal.too_large }
   @formula = changed
 }
+
+// A quantifier is renamed here if it has the name of something that's fixed throughout.
+pub fn Claim.shown(self) -> Formula { spelled(@formula, [], free_names(@formula)) }
 
 pub fn Claim.part_at(self, path: [Int]) -> Formula? { part_in(@formula, path) }
 

@@ -1,6 +1,5 @@
 // Everything that the person has said about one claim. The outline is worked out from it afresh.
 import ../logic/formula { Formula }
-import ../logic/naming { free_names, spelled }
 import ../notation/tidy { tidy }
 import ../outline/gaps { Answer, Answers, Gap }
 import ../outline/lines { Line, lines_for }
@@ -25,8 +24,9 @@ pub fn Proof.target(self) -> Formula {
   if @is_disproof { @claimed.formula.negated() } else { @claimed.formula }
 }
 
-// A quantifier is renamed here if it has the name of something that's fixed throughout.
-pub fn Proof.shown_target(self) -> Formula { spelled(@target(), [], free_names(@target())) }
+pub fn Proof.shown_target(self) -> Formula {
+  if @is_disproof { @claimed.shown().negated() } else { @claimed.shown() }
+}
 
 pub fn Proof.lines(self) -> List<Line> { lines_for(@target(), @work().plan, @work().answers) }
 

@@ -1,14 +1,4 @@
-.sheet {
-  --indent: 1.4rem;
-  padding: 2rem 2.25rem 1.25rem;
-  border: 1px solid var(--rule);
-  border-radius: 4px;
-  background: var(--paper);
-  box-shadow: var(--lift);
-  font: 1.15rem/1.5 var(--serif);
-  overflow-wrap: anywhere;
-}
-
+.sheet { --indent: 1.4rem }
 .statement { margin-bottom: .9rem; padding-bottom: .9rem; border-bottom: 1px solid var(--rule) }
 .lines { margin: .3rem 0 0; padding: 0; list-style: none }
 
@@ -30,5 +20,5 @@
 .end.is-done { color: inherit }
 
 @media (max-width: 40rem) {
-  .sheet { --indent: .8rem; padding: 1.1rem 1rem .6rem; font-size: 1.05rem }
+  .sheet { --indent: .8rem }
 }

@@ -9,10 +9,10 @@ import ./typeset { Math, Words }
 
 // `gap` draws each gap, and `controls` anything that follows a line's words.
 pub view Sheet(proof: Proof, lines: List<Line>, gap: view(Line, Gap), controls: view(Line)) {
-  <div class="sheet">
+  <div class="paper sheet">
     <p class="statement">
       <strong>
-        if proof.is_disproof { "The opposite claim. " } else { "Claim. " }
+        if proof.is_disproof { "Negation of the claim. " } else { "Claim. " }
       </strong>
       <Words phrase={capitalized(worded(proof.shown_target()))}/>
       "."

@@ -1,4 +1,5 @@
 // The screen for one proof: the adviser on one side, and what it has written on the other.
+import widgets/tabs
 import ../desk
 import ../interview/proof { Proof }
 import ../interview/questions { is_decision }
@@ -6,28 +7,62 @@ import ../logic/wording { text_of }
 import ../outline/gaps { Gap }
 import ../outline/lines { Line }
 import ./adviser { Adviser }
+import ./negation { Negation }
 import ./sheet { GapWords, Sheet }
 import ./structure { Structure }
 
+table Page | title: Str {
+  outline  | "Outline"
+  negation | "Negation"
+}
+
 pub view Workspace(proof: Proof) {
+  var page = Page.outline
+
   <main class="workspace">
     <h1 class="sr-only">"Your proof"</h1>
     <div class="side"><Adviser proof={proof}/><Structure claimed={proof.claimed}/></div>
-    <Sheet proof={proof} lines={desk.lines}>
-      view gap(line, found) { <GapButton line={line} gap={found}/> }
-      view controls(line) {
-        if is_decision(line) {
-          <button
-            class="link change"
-            aria-label="Change “{text_of(line.phrase)}”"
-            on.click={desk.look_at(:approach(line.task.place))}
-          >
-            "Change"
-          </button>
+    <div class="pages">
+      <tabs.Tabs
+        id="pages"
+        aria-label="Pages"
+        items={Page.all}
+        selected={@page}
+        on.select={@page = value}
+      >
+        view label(tab) { "{tab.title}" }
+      </tabs.Tabs>
+      <tabs.Panel id="pages">
+        match @page {
+          :outline => <LiveSheet proof={proof}/>
+          :negation => <Negation
+            proof={proof}
+            on.switch={
+              desk.switch_sides()
+              @page = :outline
+            }
+          />
         }
-      }
-    </Sheet>
+      </tabs.Panel>
+    </div>
   </main>
+}
+
+view LiveSheet(proof: Proof) {
+  <Sheet proof={proof} lines={desk.lines}>
+    view gap(line, found) { <GapButton line={line} gap={found}/> }
+    view controls(line) {
+      if is_decision(line) {
+        <button
+          class="link change"
+          aria-label="Change “{text_of(line.phrase)}”"
+          on.click={desk.look_at(:approach(line.task.place))}
+        >
+          "Change"
+        </button>
+      }
+    }
+  </Sheet>
 }
 
 // A gap waits until the whole claim has been taken apart, since its line may still change.

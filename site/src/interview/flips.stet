@@ -1,0 +1,45 @@
+// Explains a negation, one layer at a time.
+import ../logic/formula { Formula, Plain }
+import ./claims { parts_of }
+
+// The negation of `before` is `after`. A and B stand for the parts further in.
+pub data Flip { before: Formula, after: Formula, reason: Text }
+
+// The flips that a "not" makes on its way in. It never enters a hypothesis, or another "not".
+pub fn flips(formula: Formula) -> List<Flip> {
+  before = outer_layer(formula)
+  entered: List<Formula> = match formula {
+    :denied(_) => []
+    :joined(:implies, _, conclusion) => [conclusion]
+    else => parts_of(formula)
+  }
+
+  flip = Flip { before, after: before.negated(), reason: reason_for(formula) }
+  [flip] + entered.flat_map(part => flips(part))
+}
+
+fn outer_layer(formula: Formula) -> Formula {
+  (a, b) = (Formula.plain(Plain { text: "A" }), Formula.plain(Plain { text: "B" }))
+  match formula {
+    :unread(_) | :plain(_) => formula
+    :denied(_) => :denied(a)
+    :joined(connective, _, _) => :joined(connective, a, b)
+    :quantified(quantifier, binder, _) => :quantified(quantifier, binder, a)
+  }
+}
+
+fn reason_for(formula: Formula) -> Text {
+  match formula {
+    :unread(_) => "This part hasn’t been taken apart yet."
+    :plain(_) => "A plain statement becomes its opposite."
+    :denied(_) => "Two nots cancel."
+    :joined(:both, _, _) => "It’s enough for one part to fail."
+    :joined(:either, _, _) => "Both sides have to fail."
+    :joined(:implies, _, _) => "The hypothesis stays as it is, and only the conclusion fails."
+    :joined(:equivalent, _, _) => "One side holds without the other."
+    :quantified(:universal, _, _) =>
+      "One counterexample is enough. Its kind and limit don’t change."
+    :quantified(:existential, _, _) =>
+      "Every candidate has to fail. Their kind and limit don’t change."
+  }
+}

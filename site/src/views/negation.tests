@@ -1,0 +1,57 @@
+import test_tabs { css }
+import ../app { guessed, outline }
+import ./approach_question { pick }
+import ./gap_question { fill }
+
+with test_tabs
+
+test "the negation of continuity flips each layer but the hypothesis" {
+  tab = guessed(
+    "for all eps > 0 there is delta > 0 such that for all x, if |x| < delta then |f(x)| < eps"
+  )
+  tab.click("Negation")
+  expect tab.texts(css(".negation")) == [
+    "Negation. There exists ε > 0 such that for every δ > 0, there exists x such that |x| < δ and |f(x)| ≥ ε.",
+  ]
+  expect tab.texts(css(".flips .before")) == [
+    "for every ε > 0, A",
+    "there exists δ > 0 such that A",
+    "for every x, A",
+    "if A, then B",
+    "|f(x)| < ε",
+  ]
+  expect tab.texts(css(".flips .after")) == [
+    "there exists ε > 0 such that not A",
+    "for every δ > 0, not A",
+    "there exists x such that not A",
+    "A and not B",
+    "|f(x)| ≥ ε",
+  ]
+}
+
+test "the person's own opposite is the one that's used" {
+  tab = guessed("H <= G or n is even")
+  tab.click("H ≤ G")
+  tab.type("Its opposite", "H is not a subgroup of G")
+  tab.click("That’s right")
+  tab.click("Negation")
+  expect tab.texts(css(".negation")) == ["Negation. H is not a subgroup of G and n is not even."]
+}
+
+test "disproving swaps who chooses, and each side keeps its own work" {
+  tab = guessed("there is y such that for all x, x < y")
+  pick(tab, "Direct")
+  fill(tab, "Value of y", "1000")
+  tab.click("Negation")
+  tab.click("Disprove the claim instead")
+  pick(tab, "Direct")
+  expect outline(tab) == ["Let y be arbitrary.", "Choose x.", "Show that x ≥ y."]
+  expect tab.texts(css(".statement"))
+    == ["Negation of the claim. For every y, there exists x such that x ≥ y."]
+  fill(tab, "Value of x", "y")
+  expect tab.texts(css(".gap")) == ["x = y", "Gap Your argument"]
+
+  tab.click("Negation")
+  tab.click("Prove the claim after all")
+  expect tab.texts(css(".gap")) == ["y = 1000", "Gap Your argument"]
+}
