@@ -98,3 +98,9 @@ var[data-role="obtained"] { color: var(--obtained); font-weight: 600 }
   .adviser { padding-inline: 1rem }
   .paper { padding: 1.1rem 1rem .6rem; font-size: 1.05rem }
 }
+
+@media print {
+  html, body { background: none }
+  .bar { display: none }
+  .paper { padding: 0; border: 0; box-shadow: none }
+}

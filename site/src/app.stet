@@ -2,6 +2,7 @@
 import icons { Icon }
 import site
 import widgets/shortcuts
+import widgets/toasts
 import ./desk
 import ./views/start { Start }
 import ./views/workspace { Workspace }
@@ -54,5 +55,6 @@ view Page() {
     } else {
       <Start/>
     }
+    <toasts.ToastList/>
   </div>
 }

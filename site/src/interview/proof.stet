@@ -24,6 +24,10 @@ pub fn Proof.target(self) -> Formula {
   if @is_disproof { @claimed.formula.negated() } else { @claimed.formula }
 }
 
+pub fn Proof.heading(self) -> Text {
+  if @is_disproof { "Negation of the claim." } else { "Claim." }
+}
+
 pub fn Proof.shown_target(self) -> Formula {
   if @is_disproof { @claimed.shown().negated() } else { @claimed.shown() }
 }

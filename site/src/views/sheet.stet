@@ -11,9 +11,7 @@ import ./typeset { Math, Words }
 pub view Sheet(proof: Proof, lines: List<Line>, gap: view(Line, Gap), controls: view(Line)) {
   <div class="paper sheet">
     <p class="statement">
-      <strong>
-        if proof.is_disproof { "Negation of the claim. " } else { "Claim. " }
-      </strong>
+      <strong>"{proof.heading()} "</strong>
       <Words phrase={capitalized(worded(proof.shown_target()))}/>
       "."
     </p>

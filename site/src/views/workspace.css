@@ -18,3 +18,14 @@
 .gap:disabled { opacity: 1 }
 .gap:enabled:hover { border-color: var(--primary) }
 .gap[aria-current] { border-style: solid; border-color: var(--gap-edge); box-shadow: 0 0 0 3px color-mix(in srgb, var(--gap-edge) 35%, transparent) }
+
+.controls { display: flex; flex-wrap: wrap; align-items: center; justify-content: space-between; gap: .4rem; margin-bottom: .6rem }
+.pages :global([role="tabpanel"]) { margin: 0; padding: 0 }
+
+/* On paper, an open gap is room to write in. */
+@media print {
+  .workspace { display: block; padding: 0 }
+  .side, .controls, .change { display: none }
+  .gap.is-open { min-height: 5rem; align-content: start }
+  .gap[aria-current] { border-style: dashed; box-shadow: none }
+}

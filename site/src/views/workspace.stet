@@ -10,6 +10,7 @@ import ./adviser { Adviser }
 import ./negation { Negation }
 import ./sheet { GapWords, Sheet }
 import ./structure { Structure }
+import ./toolbar { Key, Toolbar }
 
 table Page | title: Str {
   outline  | "Outline"
@@ -23,15 +24,18 @@ pub view Workspace(proof: Proof) {
     <h1 class="sr-only">"Your proof"</h1>
     <div class="side"><Adviser proof={proof}/><Structure claimed={proof.claimed}/></div>
     <div class="pages">
-      <tabs.Tabs
-        id="pages"
-        aria-label="Pages"
-        items={Page.all}
-        selected={@page}
-        on.select={@page = value}
-      >
-        view label(tab) { "{tab.title}" }
-      </tabs.Tabs>
+      <div class="controls">
+        <tabs.Tabs
+          id="pages"
+          aria-label="Pages"
+          items={Page.all}
+          selected={@page}
+          on.select={@page = value}
+        >
+          view label(tab) { "{tab.title}" }
+        </tabs.Tabs>
+        <Toolbar proof={proof}/>
+      </div>
       <tabs.Panel id="pages">
         match @page {
           :outline => <LiveSheet proof={proof}/>
@@ -63,6 +67,7 @@ view LiveSheet(proof: Proof) {
       }
     }
   </Sheet>
+  <Key/>
 }
 
 // A gap waits until the whole claim has been taken apart, since its line may still change.
