@@ -1,6 +1,7 @@
 // A proof adviser, which takes a claim apart and writes the outline of its proof.
 import icons { Icon }
 import site
+import widgets/dialog
 import widgets/shortcuts
 import widgets/toasts
 import ./desk
@@ -55,6 +56,7 @@ view Page() {
     } else {
       <Start/>
     }
+    <dialog.ConfirmDialog/>
     <toasts.ToastList/>
   </div>
 }

@@ -25,6 +25,7 @@ live open_id = router.query("proof")?.to_int()
 
 pub live entries = @notebook.value.entries
 pub live entry = @entries.first_where(it => it.id == @open_id)
+pub live is_missing = @open_id is not none and @entry is none
 pub live lines = @entry?.proof.lines() else []
 pub live question = @entry.map(it => question_for(it.proof.claimed, @lines, @focus)) else :finished
 pub live can_undo = @history.can_undo()
@@ -46,6 +47,10 @@ pub fn begin(words: Str) {
   })
 
   router.push("?proof={id}")
+}
+
+pub fn delete(id: Int) {
+  @notebook.change(it => it.entries.retain(saved => saved.id != id))
 }
 
 pub fn look_at(take wanted: Focus) {

@@ -1,5 +1,4 @@
 // The claim that's being taken apart, and the ways to find and change its parts.
-import json { Json }
 import ../logic/formula { Formula, Name }
 import ../logic/naming { free_names, is_well_named, reused_name, spelled }
 
@@ -15,8 +14,16 @@ pub type Claim { pub readonly formula: Formula }
   claim is_well_named(@formula, [])
   claim weight(@formula) <= max_weight
 
-// A saved claim is tested against those rules as it's read.
-pub Claim is Json
+// A saved claim may have been changed by hand, so it has to pass the same checks as an answer.
+pub Claim is StandIn {
+  fn stand_in(self) -> Formula { @formula }
+
+  fn from_stand_in(take formula: Formula) -> Claim? {
+    var claimed = Claim.of_words("")
+    claimed.replace_part([], formula) catch _ { return none }
+    claimed
+  }
+}
 
 pub fn Claim.of_words(words: Str) -> Claim { Claim { formula: :unread(words) } }
 

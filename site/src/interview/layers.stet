@@ -7,7 +7,7 @@ pub data Layer { path: Path, formula: Formula }
 
 pub fn layers_of(formula: Formula, path: Path = []) -> List<Layer> {
   var layers: List<Layer> = [Layer { path, formula }]
-  for branch, part in parts_of(formula) { layers += layers_of(part, path + [Int(branch)]) }
+  for branch, part in parts_of(formula) { layers += layers_of(part, copy path + [Int(branch)]) }
   layers
 }
 

@@ -97,14 +97,15 @@ fn premises(tasks: [Task]) -> List<Formula> {
 }
 
 fn assuming(task: Task, approach: Approach) -> Offer {
-  next = advance(task, approach).next
+  next = advance(task, copy approach).next
   starts = premises(next)
   ease = ease_of(starts[0])
-  title = match (shown_goal(task), approach) {
-    (some(:joined(:either, _, _)), :direct) => "Rule out the first side"
-    (some(:joined(:either, _, _)), _) => "Rule out the other side"
-    (_, :direct) => "Direct"
-    else => "Contrapositive"
+  is_either = shown_goal(task) is some(:joined(:either, _, _))
+  title = match (is_either, approach == :direct) {
+    (true, true) => "Rule out the first side"
+    (true, false) => "Rule out the other side"
+    (false, true) => "Direct"
+    (false, false) => "Contrapositive"
   }
 
   Offer {

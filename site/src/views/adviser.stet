@@ -25,7 +25,7 @@ pub view Adviser(proof: Proof) {
     </ol>
     match desk.question {
       :shape(path) => if proof.claimed.part_at(path) is some(part) {
-        <ShapeQuestion key={(path, part)} claimed={proof.claimed} path={path} part={part}/>
+        <ShapeQuestion key={(path, copy part)} claimed={proof.claimed} path={path} part={part}/>
       }
       :approach(at) => if desk.lines.get(at) is some(line) {
         <ApproachQuestion key={line.task} line={line} picked={proof.picked_at(line.task.place)}/>

@@ -8,6 +8,7 @@
 }
 
 .pitch { align-self: center }
+.missing { margin-bottom: 1.5rem }
 h1 { font-size: clamp(2.2rem, 5vw, 3.5rem); font-weight: 500; line-height: 1.05; letter-spacing: -.02em }
 h1 em { color: var(--chosen); white-space: nowrap }
 .lead { margin-block: 1.1rem 1.8rem; color: var(--muted-foreground); font-size: 1.1rem; line-height: 1.55 }

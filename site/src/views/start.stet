@@ -2,6 +2,7 @@
 import icons { Icon }
 import ../desk
 import ../interview/examples { examples, showpiece }
+import ./saved { SavedProofs }
 import ./sheet { GapWords, Sheet }
 import ./typeset { Math }
 
@@ -10,6 +11,11 @@ pub view Start() {
 
   <main class="start">
     <section class="pitch">
+      if desk.is_missing {
+        <p class="alert warning missing">
+          "That proof isn’t here. Proofs are kept only in the browser that they were written in."
+        </p>
+      }
       <h1>"Stuck before the " <em>"first line?"</em></h1>
       <p class="lead">
         "The shape of a claim tells you how its proof begins. Answer a few questions, and get an outline of what to assume, what to choose and what’s left to show."
@@ -33,6 +39,7 @@ pub view Start() {
       </form>
     </section>
     <Showpiece/>
+    <SavedProofs/>
     <section class="shelf">
       <h2>"Or try one of these"</h2>
       <ul class="examples">
