@@ -1,7 +1,7 @@
 // Lays an outline out as the indented lines that are drawn and exported.
 import ../logic/formula { Formula, Name }
 import ../logic/naming { free_names }
-import ../logic/wording { Phrase, text_of }
+import ../logic/wording { Phrase, math, requirement, text_of }
 import ./gaps { Answers, Gap, gap_for, names_in_value }
 import ./moves { Step }
 import ./outline { Outline, Plan }
@@ -20,6 +20,8 @@ pub type Line {
   // The variables that were introduced above this line, and those that are introduced under it.
   pub readonly earlier: List<Known>,
   pub readonly later: List<Name>,
+  // The limits on the earlier variables, and the values that were chosen for them.
+  pub readonly settled: List<Phrase>,
 }
   // A line has a gap just when it leaves something to show, to decide or to choose.
   claim (@gap is not none) == (@step is :gap | :undecided | :choose(_, _, _))
@@ -29,7 +31,7 @@ pub type Line {
   }
 
 // What a line takes from the lines that it's under.
-data Above { depth: Int, known: List<Known>, basis: Text }
+data Above { depth: Int, known: List<Known>, settled: List<Phrase>, basis: Text }
 
 spec fn moves_in(outline: Outline) -> [(Task, Step)] {
   [(outline.task, outline.move.step)] + outline.parts.flat_map(part => moves_in(part))
@@ -40,7 +42,7 @@ pub fn lines_for(formula: Formula, plan: Plan, answers: Answers) -> List<Line> {
   claim result.map(line => (line.task, line.step)) == moves_in(Outline.of(formula, plan))
 
   known = free_names(formula).map(name => Known { name, role: :given })
-  lay_out(Outline.of(formula, plan), Above { depth: 0, known, basis: "" }, answers)
+  lay_out(Outline.of(formula, plan), Above { depth: 0, known, settled: [], basis: "" }, answers)
 }
 
 // The variables that this line can mention, including one that it introduces.
@@ -52,10 +54,11 @@ fn lay_out(outline: Outline, above: Above, answers: Answers) -> List<Line> {
   line = line_for(outline, above, answers)
   chosen = if line.gap?.status is some(:filled(value)) { value } else { "" }
   basis = "{above.basis}{text_of(line.phrase)} {chosen}\n"
+  settled = above.settled + settled_by(line)
   var lines: List<Line> = [line]
   for at, part in outline.parts {
     depth = above.depth + if is_indented(outline.move.step, at, part.move.step) { 1 } else { 0 }
-    lines += lay_out(part, Above { depth, known: line.variables(), basis }, answers)
+    lines += lay_out(part, Above { depth, known: line.variables(), settled, basis }, answers)
   }
 
   lines
@@ -66,7 +69,27 @@ fn line_for(outline: Outline, above: Above, answers: Answers) -> Line {
   phrase = phrase_for(task, step)
   gap = gap_for(task, step, above.basis + text_of(phrase), answers)
   later = outline.parts.flat_map(part => names_under(part))
-  Line { task, step, depth: above.depth, phrase, gap, earlier: above.known, later }
+  Line {
+    task,
+    step,
+    depth: above.depth,
+    phrase,
+    gap,
+    earlier: above.known,
+    later,
+    settled: above.settled,
+  }
+}
+
+// A chosen value's own limit isn't here, since it has still to be checked.
+fn settled_by(line: Line) -> List<Phrase> {
+  match line.step {
+    :fix(name, variable) | :obtain(name, variable, _) if variable.binder.is_restricted() => {
+      [requirement(variable.shown(line.task.scope + [name]))]
+    }
+    :choose(name, _, _) if line.gap?.status is some(:filled(value)) => [math("{name} = {value}")]
+    else => []
+  }
 }
 
 fn names_under(outline: Outline) -> List<Name> {

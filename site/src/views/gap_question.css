@@ -3,4 +3,4 @@ h3 { margin: 0; color: var(--muted-foreground); font: 600 .8rem/1.6 var(--font-s
 ul { margin: 0; padding-inline-start: 1.1rem }
 li { margin: .1rem 0 }
 textarea { min-height: 6.5rem }
-p :global(var) { font-size: 1.15em }
+p:not(.math) :global(var) { font-size: 1.15em }

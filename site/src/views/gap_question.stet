@@ -5,8 +5,8 @@ import ../logic/formula { Name }
 import ../outline/gaps { Gap }
 import ../outline/lines { Line }
 import ../outline/notes { note_for }
-import ../outline/phrasing { stated }
-import ./typeset { Math, Words }
+import ../outline/phrasing { shown_goal, stated }
+import ./typeset { Math, Sentence, Words }
 
 pub view GapQuestion(at: Size, line: Line, gap: Gap) {
   var mistake = ""
@@ -82,9 +82,10 @@ view ValuePrompt(line: Line, name: Name) {
   <blockquote><Words phrase={line.phrase} known={line.variables()}/></blockquote>
   <p><Words phrase={note_for(line)} known={line.variables()}/></p>
   <Facts line={line}/>
-  <p class="hint">
-    "Work backward on scrap paper: look at what you’ll have to show, and solve it for the value."
-  </p>
+  if line.step is :choose(_, _, none) and shown_goal(line.task) is some(:quantified(_, _, body)) {
+    <p class="hint">"Work backward on scrap paper. What value would make this true?"</p>
+    <p class="math aim"><Sentence formula={body} known={line.variables()}/></p>
+  }
 }
 
 view ArgumentPrompt(line: Line) {
@@ -94,12 +95,14 @@ view ArgumentPrompt(line: Line) {
 }
 
 view Facts(line: Line) {
-  if not line.task.facts.is_empty() {
+  live facts = line.settled + line.task.facts.map(fact => stated(fact, line.task.scope))
+
+  if not @facts.is_empty() {
     <section class="facts">
       <h3>"You can use"</h3>
       <ul>
-        for at, fact in line.task.facts key at {
-          <li class="math"><Words phrase={stated(fact, line.task.scope)} known={line.earlier}/></li>
+        for at, fact in @facts key at {
+          <li class="math"><Words phrase={fact} known={line.earlier}/></li>
         }
       </ul>
     </section>

@@ -69,9 +69,11 @@ test "an object from the hypothesis keeps its name, and the one to choose gets a
   ]
   expect tab.texts(css(".lines .note"))[1]
     == "It may depend on n and k. It’s called k₁ because k is taken."
-  expect tab.texts(css(".facts li")) == ["n = 2k"]
+  expect tab.texts(css(".facts li")) == ["k is an integer", "n = 2k"]
+  expect tab.texts(css(".aim")) == ["n² = 2k₁"]
   fill(tab, "Value of k₁", "2k^2")
   expect tab.texts(css(".gap var[data-role=obtained]")) == ["k"]
+  expect tab.texts(css(".facts li")) == ["k is an integer", "k₁ = 2k²", "n = 2k"]
 }
 
 test "a for-every that was assumed can be applied, and hands over its object" {
