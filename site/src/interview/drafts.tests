@@ -24,7 +24,7 @@ test "changing one answer keeps the answers inside it" {
   claimed = taken_apart("for all x, there is y such that x < y")
   flipped =
     Draft.for_part(claimed.formula).reshaped(:existential, claimed.formula).applied(claimed, [])
-  expect sentence(flipped.formula) == "there exists x such that there exists y such that x < y"
+  expect sentence(flipped.formula) == "there exist x and y such that x < y"
   expect flipped.first_unread() is none
 
   wrapped = Draft.for_part(claimed.formula).reshaped(:denied, claimed.formula).applied(claimed, [])

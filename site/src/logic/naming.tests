@@ -19,6 +19,5 @@ test "a name outside its quantifier is free" {
 
 test "a quantifier gives way to a name that's in use, without capturing another" {
   formula = for_some("k", for_some("k₁", said("mk < k₁")))
-  expect sentence(spelled(formula, [], ["k", "m"]))
-    == "there exists k₁ such that there exists k₂ such that mk₁ < k₂"
+  expect sentence(spelled(formula, [], ["k", "m"])) == "there exist k₁ and k₂ such that mk₁ < k₂"
 }

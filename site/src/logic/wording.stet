@@ -1,5 +1,5 @@
 // Puts a formula into English.
-import ./formula { Binder, Connective, Formula }
+import ./formula { Binder, Connective, Formula, Quantifier }
 
 // `logic` is a quantifier or a connective, `math` is what the person wrote, and `prose` is the
 // rest.
@@ -28,6 +28,7 @@ pub fn worded(formula: Formula) -> Phrase {
     :joined(connective, a, b) => {
       side(a, connective) + logic(" {word_for(connective)} ") + side(b, connective)
     }
+    :quantified(_, _, _) if grouped(formula) is some(phrase) => phrase
     :quantified(:universal, binder, body) => {
       logic("for every ") + described(binder) + prose(", ") + worded(body)
     }
@@ -96,6 +97,36 @@ pub fn listed(names: [Text], last_word: Str = "and") -> Phrase {
   }
 
   phrase
+}
+
+// A run of like quantifiers reads as one: "for all integers a, b and c". The kind has to be one
+// whose plural is sure.
+fn grouped(formula: Formula) -> Phrase? {
+  :quantified(quantifier, binder, _) = formula else return none
+  has_plural = ["integer", "number", "set", "function", "prime", "point", "vector"].any(
+    noun => binder.kind.ends_with(noun)
+  )
+  (names, body) = run_of(formula, quantifier, binder.kind)
+  if names.size < 2 or not (has_plural or binder.kind == "") { return none }
+
+  group = math(if has_plural { "{binder.kind}s " } else { "" }) + listed(names)
+  match quantifier {
+    :universal => logic("for all ") + group + prose(", ") + worded(body)
+    :existential => logic("there exist ") + group + prose(" such that ") + worded(body)
+  }
+}
+
+// The names in a run of like quantifiers that have no limits, and what's inside them.
+fn run_of(formula: Formula, quantifier: Quantifier, kind: Str) -> (List<Text>, Formula) {
+  if formula is :quantified(found, binder, body)
+      and found == quantifier
+      and binder.kind == kind
+      and binder.limit == "" {
+    (names, inside) = run_of(body, quantifier, kind)
+    return ([binder.name] + names, inside)
+  }
+
+  ([], formula)
 }
 
 fn article_for(kind: Str) -> Str {

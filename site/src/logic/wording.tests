@@ -32,3 +32,15 @@ test "a binder's requirement is a statement" {
 
   for (binder, expected) in wording_of { expect text_of(requirement(binder)) == expected }
 }
+
+test "like quantifiers are grouped, and unlike ones aren't" {
+  (a, b) = (Binder { name: "a", kind: "integer" }, Binder { name: "b", kind: "integer" })
+  both = Formula.quantified(:universal, a, :quantified(:universal, b, said("P")))
+  expect sentence(both) == "for all integers a and b, P"
+  expect sentence(both.negated()) == "there exist integers a and b such that not P"
+  expect sentence(:quantified(:universal, a, :quantified(:existential, b, said("P"))))
+    == "for every integer a, there exists an integer b such that P"
+  expect sentence(
+    :quantified(:universal, a, :quantified(:universal, Binder { ..b, limit: "> 0" }, said("P")))
+  ) == "for every integer a, for every integer b > 0, P"
+}

@@ -58,7 +58,11 @@ fn lay_out(outline: Outline, above: Above, answers: Answers) -> List<Line> {
   var lines: List<Line> = [line]
   for at, part in outline.parts {
     depth = above.depth + if is_indented(outline.move.step, at, part.move.step) { 1 } else { 0 }
-    lines += lay_out(part, Above { depth, known: line.variables(), settled, basis }, answers)
+    lines += lay_out(
+      part,
+      Above { depth, known: line.variables(), settled: copy settled, basis },
+      answers,
+    )
   }
 
   lines

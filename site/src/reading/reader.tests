@@ -96,14 +96,20 @@ type Sketch =
   | joined(Connective, Sketch, Sketch)
   | quantified(Quantifier, Bool, Sketch)
 
-fn drawn(sketch: Sketch) -> Formula {
+// Each quantifier is named for its depth, so that no name is reused in its own scope.
+fn drawn(sketch: Sketch, depth: Int = 0) -> Formula {
   match sketch {
     :atom(is_wordy) => :plain(Plain { text: if is_wordy { "f converges" } else { "P(x)" } })
-    :denied(inner) => :denied(drawn(inner))
-    :joined(connective, a, b) => :joined(connective, drawn(a), drawn(b))
+    :denied(inner) => :denied(drawn(inner, depth))
+    :joined(connective, a, b) => :joined(connective, drawn(a, depth), drawn(b, depth))
     :quantified(quantifier, is_limited, body) => {
-      binder = Binder { name: "x", kind: "integer", limit: if is_limited { "> 0" } else { "" } }
-      :quantified(quantifier, binder, drawn(body))
+      binder = Binder {
+        name: tidy("x{depth}"),
+        kind: "integer",
+        limit: if is_limited { "> 0" } else { "" },
+      }
+
+      :quantified(quantifier, binder, drawn(body, depth + 1))
     }
   }
 }
