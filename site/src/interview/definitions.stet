@@ -1,13 +1,18 @@
 // Common words that hide a quantifier. Writing the definition out is often how a proof gets going.
-import ../logic/formula { Name }
+import ../logic/formula { Formula, Name }
+import ../logic/naming { Alias, renamed, spelled_binder }
+import ../logic/wording { sentence }
 import ../notation/names { fresh_name, names_in }
 import ../notation/runs { is_word, runs }
+import ../reading/marks { after_opening }
+import ../reading/quantifiers { read_quantified }
 
 // Returns a sentence that means the same, with variables that avoid the names in `taken`.
 pub fn definition_of(text: Str, taken: [Name]) -> Text? {
   used = taken + names_in(text)
   (k, p, q, x) =
     (unused("kmj", used), unused("pac", used), unused("qbd", used), unused("xyz", used))
+  if uniqueness(text, used) is some(definition) { return definition }
   if subject(text, " is even") is some(n) {
     return "there exists an integer {k} such that {n} = 2{k}"
   }
@@ -26,6 +31,28 @@ pub fn definition_of(text: Str, taken: [Name]) -> Text? {
 
   (inner, outer) = try sides(text, " ⊆ ")
   "for every {x}, if {x} ∈ {inner}, then {x} ∈ {outer}"
+}
+
+// One thing has the property, and anything that has it is that thing.
+fn uniqueness(text: Str, used: [Name]) -> Text? {
+  openings = [
+    "there exists a unique ",
+    "there is a unique ",
+    "there is exactly one ",
+    "there exists exactly one ",
+  ]
+  rest = try after_opening(text, openings)
+  :quantified(_, binder, :unread(property)) =
+    try read_quantified(:existential, rest) else return none
+  other = unused("yzw", used)
+  aliases = [Alias { written: binder.name, shown: other }]
+  rival = Formula.joined(
+    :implies,
+    :unread(renamed(property, aliases)),
+    :unread("{other} = {binder.name}"),
+  )
+  alone = Formula.quantified(:universal, spelled_binder(binder, other, aliases), rival)
+  sentence(:quantified(:existential, binder, :joined(:both, :unread("({property})"), alone)))
 }
 
 fn unused(letters: Str, used: [Name]) -> Name {
@@ -50,6 +77,11 @@ test "a definition is written out with a name that's free" {
   expect definition_of("k is even", ["m"]) == "there exists an integer j such that k = 2j"
   expect definition_of("a + 1 divides b", []) == "there exists an integer k such that b = (a + 1)k"
   expect definition_of("A ∩ B ⊆ A", ["x"]) == "for every y, if y ∈ A ∩ B, then y ∈ A"
+}
+
+test "a unique thing exists, and has no rival" {
+  expect definition_of("there is a unique integer x such that x + y = 0", [])
+    == "there exists an integer x such that (x + y = 0) and (for every integer z, if z + y = 0, then z = x)"
 }
 
 test "a statement in words has no definition to offer" {

@@ -63,8 +63,11 @@ pub fn Draft.reshaped(self, shape: Shape, part: Formula) -> Draft {
   suggested = Draft.for_part(part)
   if shape.has_same_fields(@shape) { return Draft { ..self, shape } }
   if shape.has_same_fields(suggested.shape) { return Draft { ..suggested, shape } }
-  whole = words_of(part)
-  Draft { shape, first: if whole == "" { @first } else { whole } }
+  if words_of(part) != "" { return Draft { shape, first: words_of(part) } }
+
+  // The part had no words of its own, so go by what has just been typed.
+  typed = Draft.for_part(:unread(@first))
+  if typed.shape == shape { typed } else { Draft { shape, first: @first } }
 }
 
 pub fn Shape.is_quantifier(self) -> Bool { self is :universal | :existential }

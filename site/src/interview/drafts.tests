@@ -51,3 +51,8 @@ test "a name that's used outside its quantifier is noticed" {
   expect taken_apart("if n = 2k for some k, then k < n").escaped_names() == ["k"]
   expect taken_apart("if n = 2k for some k, then n² = 2k for some k").escaped_names().is_empty()
 }
+
+test "words that were typed into a blank part are sorted into the shape that's picked" {
+  typed = Draft { shape: :plain, first: "if P then Q" }
+  expect typed.reshaped(:implies, :unread("")) == Draft { shape: :implies, first: "P", second: "Q" }
+}

@@ -84,7 +84,7 @@ pub fn spelled_binder(binder: Binder, name: Str, aliases: [Alias]) -> Binder {
 }
 
 // Every name is replaced at once, so one that's just been put in is never replaced again.
-fn renamed(text: Str, aliases: [Alias]) -> Text {
+pub fn renamed(text: Str, aliases: [Alias]) -> Text {
   pieces(text)
     .map(piece => match piece {
       :name(name) => aliases.last_where(alias => alias.written == name)?.shown else name

@@ -8,6 +8,7 @@ pub type Piece = name(Text) | words(Text)
 const fixed_words = """
   sin cos tan cot sec log ln exp min max gcd lcm mod det dim ker sup inf lim deg abs arg ord sgn tr
   Re Im and the for all any not odd one two sum set its has are iff
+  zero half true false area size mean rank trace floor ceil sinh cosh tanh
   """
 
 // These are words unless they stand in a formula, as "by" does in "ax + by = 1".
@@ -72,9 +73,12 @@ fn is_made_of_names(all: [Text], at: Int) -> Bool {
   if not run.char_list().all(is_latin) { return false }
 
   lower = run.lower_ascii()
-  if run.size <= 3 and is_in_formula(all, at) { return true }
+  vowels = lower.char_list().count(c => "aeiouy".contains("{c}"))
+  starts_phrase = run_at(all, at + 1) == " " and is_word(run_at(all, at + 2))
+  could_be_product = run.size <= 3 or (run.size <= 5 and vowels <= 2 and not starts_phrase)
+  if could_be_product and is_in_formula(all, at) { return true }
   if run.size == 2 { return not is_among(lower, short_words) }
-  "abcd xyz".contains(lower) or not lower.char_list().any(c => "aeiouy".contains("{c}"))
+  "abcd xyz".contains(lower) or vowels == 0
 }
 
 fn is_article(all: [Text], at: Int) -> Bool {

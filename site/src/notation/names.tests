@@ -11,6 +11,8 @@ test "letters that are multiplied are each a name" {
   expect names_in("ax + by = 1") == ["a", "x", "b", "y"]
   expect names_in("n is divisible by km") == ["n", "k", "m"]
   expect names_in("c = akl") == ["c", "a", "k", "l"]
+  expect names_in("c = 2axyz") == ["c", "a", "x", "y", "z"]
+  expect names_in("c = half of floor(x)") == ["c", "x"]
   expect names_in("abc is even") == ["a", "b", "c"]
 }
 

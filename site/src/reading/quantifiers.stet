@@ -1,12 +1,12 @@
 // Reads what follows "for every" or "there exists".
 import ../logic/formula { Binder, Formula, Quantifier }
-import ../notation/names { pieces }
+import ../notation/names { fresh_name, names_in, pieces }
 import ./marks { after_opening, marks }
 
 pub const universal_openings: List<Str> = ["for every ", "for all ", "for each ", "for any "]
 
 pub const existential_openings: List<Str> = [
-  "there exists ", "there exist ", "there is ", "there are ", "there's ", "for some ",
+  "there exists ", "there exist ", "there is ", "there are ", "there's ", "for some ", "exists ",
 ]
 
 const limit_openings: List<Str> = [
@@ -15,25 +15,22 @@ const limit_openings: List<Str> = [
 
 const separators: List<Str> = [",", ":", " such that ", " so that ", " for which ", " we have "]
 
+const verbs: List<Str> = [" is ", " has "]
+
 // These end a limit too, but they belong to the body.
-const body_openings: List<Str> = [" there ", " for every ", " for all ", " if ", " is ", " has "]
+const body_openings: List<Str> = [
+  " there ", " exists ", " for every ", " for all ", " if ", " is ", " has ",
+]
 
 // The text looks like "integers a and b > 0, a + b > 0". The first variable is taken, and any
 // others go back into the body, each to have a quantifier of its own.
-pub fn read_quantified(quantifier: Quantifier, text: Str) -> Formula {
+pub fn read_quantified(quantifier: Quantifier, text: Str) -> Formula? {
   (kind, name, rest) = first_variable(text)
-  if name == "" {
-    mark = marks(text, separators).first() else return quantified(quantifier, Binder { name }, text)
-    return quantified(
-      quantifier,
-      Binder { name, kind: singular(mark.before(text)) },
-      mark.after(text),
-    )
-  }
+  if name == "" { return read_nameless(quantifier, text) }
 
   (others, tail) = more_names(name, rest)
   (limit, said) = limit_and_body(quantifier, tail)
-  body = if said.starts_with("is ") or said.starts_with("has ") { "{name} {said}" } else { said }
+  body = with_subject(name, said)
   if others.is_empty() {
     return quantified(quantifier, Binder { name, kind, limit }, body)
   }
@@ -49,6 +46,22 @@ pub fn read_quantified(quantifier: Quantifier, text: Str) -> Formula {
   quantified(quantifier, Binder { name, kind, limit: own_limit }, inner)
 }
 
+// "Every integer is even or odd" has no variable, so it's given one.
+fn read_nameless(quantifier: Quantifier, text: Str) -> Formula? {
+  mark = try marks(text, separators + verbs).first()
+  name = fresh_name("x", names_in(text))
+  is_verb = verbs.has(text[mark.start..mark.end])
+  body = if is_verb { name + text[mark.start..] } else { mark.after(text) }
+  quantified(quantifier, Binder { name, kind: singular(mark.before(text)) }, body)
+}
+
+fn with_subject(name: Str, said: Str) -> Text {
+  if said.starts_with("between ") { return "{name} is {said}" }
+  if after_opening(" {said}", verbs) is none { said } else { "{name} {said}" }
+}
+
+fn is_lower(name: Str) -> Bool { name.lower_ascii() == name }
+
 fn quantified(quantifier: Quantifier, binder: Binder, body: Str) -> Formula {
   :quantified(quantifier, binder, :unread(body))
 }
@@ -57,7 +70,7 @@ fn quantified(quantifier: Quantifier, binder: Binder, body: Str) -> Formula {
 fn first_variable(text: Str) -> (Text, Text, Text) {
   (kind, name) = match pieces(text) {
     [:name(name), ..] => ("", name)
-    [:words(kind), :name(name), ..] if marks(kind, separators).is_empty() => (kind, name)
+    [:words(kind), :name(name), ..] if marks(kind, separators + verbs).is_empty() => (kind, name)
     else => return ("", "", "")
   }
 
@@ -77,7 +90,7 @@ fn more_names(first: Str, text: Str) -> (List<Text>, Text) {
     [:name(name), ..] = pieces(next) else break
     tail: Text = next[name.size..].trim()
     is_listed = after_opening(" {tail}", [" ,", " such that ", " there "]) is not none
-      or (tail.starts_with("and ") and name.lower_ascii() == name)
+      or (tail.starts_with("and ") and is_lower(name) == is_lower(first))
       or (after_opening(tail, limit_openings) is not none
         and not marks(tail, separators).is_empty())
     if not is_listed or name == first or names.has(name) { break }
@@ -91,6 +104,13 @@ fn more_names(first: Str, text: Str) -> (List<Text>, Text) {
 fn limit_and_body(quantifier: Quantifier, text: Str) -> (Text, Text) {
   if quantifier == :universal and after_opening(text, ["such that "]) is some(condition) {
     return limit_and_body(quantifier, "with {condition}")
+  }
+
+  // This is a function's signature, as in "f: A → B, …".
+  if text.starts_with(":")
+      and marks(text, [",", " such that "]).first() is some(mark)
+      and mark.before(text).contains("→") {
+    return (mark.before(text), mark.after(text))
   }
 
   if after_opening(text, limit_openings) is none {

@@ -15,14 +15,23 @@ const symbols: List<(Str, Str)> = [
 const denials: List<Str> = ["it is not the case that ", "it is not true that ", "it is false that "]
 const trailing_quantifiers: List<Str> = [" for some ", " for every ", " for all ", " for each "]
 
+// After "there is" or "for all", these make something that isn't negated as either of those is.
+const counting_words: List<Str> = [
+  "a unique ", "unique ", "exactly ", "only ", "at most ", "at least two ", "two ", "infinitely ",
+  "finitely ", "but ", "sufficiently ", "large enough ",
+]
+
 // The parts of the result are unread.
 pub fn read_outermost(words: Str) -> Formula {
   text = cleaned(words)
+  if counts_things(text) { return :plain(Plain { text }) }
+
   read_opening(text)
+    else read_supposition(text)
     else read_implication(text)
     else read_trailing_quantifier(text, only_if_alone: true)
     else split(text, :either, [" or "])
-    else split(text, :both, [" and ", " but "])
+    else split(text, :both, [" and ", ", but "])
     else read_trailing_quantifier(text, only_if_alone: false)
     else after_opening(text, ["not "]).map(rest => Formula.denied(:unread(rest)))
     else :plain(Plain { text, opposite: opposite_of(text) })
@@ -40,7 +49,12 @@ fn cleaned(words: Str) -> Text {
 fn read_opening(text: Str) -> Formula? {
   if after_opening(text, denials) is some(rest) { return :denied(:unread(rest)) }
   if after_opening(text, ["there is no ", "there are no ", "there exists no "]) is some(rest) {
+    _ = try read_quantified(:existential, rest)
     return :denied(:unread("there exists {rest}"))
+  }
+
+  if after_opening(text, ["neither "]) is some(rest) {
+    return :denied(:unread(rest.replace_first(" nor ", " or ")))
   }
 
   if after_opening(text, universal_openings + ["every "]) is some(rest) {
@@ -54,6 +68,24 @@ fn read_opening(text: Str) -> Formula? {
   rest = try after_opening(text, ["if ", "whenever "])
   mark = marks(rest, [" then "]).first() else try marks(rest, [","]).last()
   joined(:implies, mark.before(rest), mark.after(rest))
+}
+
+fn counts_things(text: Str) -> Bool {
+  rest = after_opening(text, universal_openings + existential_openings) else return false
+  after_opening(rest, counting_words) is not none
+}
+
+// A textbook often sets the scene in a sentence of its own: "Let n be an integer. Then …".
+fn read_supposition(text: Str) -> Formula? {
+  mark = try marks(text, [". then ", ". "]).first()
+  (scene, rest) = (mark.before(text), mark.after(text))
+  if after_opening(scene, ["let "]) is some(subject) {
+    (names, kind) = subject.cut_text(" be ")
+    return read_quantified(:universal, "{kind else ""} {names}, {rest}".trim())
+  }
+
+  hypothesis = try after_opening(scene, ["suppose that ", "suppose ", "assume that ", "assume "])
+  joined(:implies, hypothesis, rest)
 }
 
 fn read_implication(text: Str) -> Formula? {
@@ -71,7 +103,7 @@ fn read_trailing_quantifier(text: Str, only_if_alone: Bool = false) -> Formula? 
   all = marks(text, trailing_quantifiers)
   mark = try all.last()
   head = mark.after(text)
-  if mark.start >= reach(text) { return none }
+  if mark.start >= reach(text) or after_opening(head, counting_words) is not none { return none }
   is_last = [" and ", " or "].all(word => first_split(head, [word]) is none)
   if only_if_alone and (all.size > 1 or not is_last) { return none }
   is_some = text[mark.start..].lower_ascii().starts_with(" for some ")

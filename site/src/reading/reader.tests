@@ -36,7 +36,7 @@ test "quantifiers are read with their kinds and limits" {
   expect shape("there exists x in [0, 1) with f(x) = 0") == "∃x<|in [0, 1)> [f(x) = 0]"
   expect shape("for every x such that x is odd, x > 0") == "∀x<|with x is odd> [x > 0]"
   expect shape("Every prime p > 2 is odd") == "∀p<prime|> 2> [p is odd]"
-  expect shape("for every triangle, the angles add to π") == "∀<triangle|> [the angles add to π]"
+  expect shape("for every triangle, the angles add to π") == "∀x<triangle|> [the angles add to π]"
 }
 
 test "each of several variables gets a quantifier" {
@@ -84,6 +84,35 @@ test "an and or an arrow inside a plain statement doesn't split it" {
   ] {
     expect shape(words) == "[{words}]"
   }
+}
+
+test "a textbook's phrasing is understood" {
+  readings = [
+    (
+      "Let n be an integer. If n is odd, then n^2 is odd.",
+      "∀n<integer|> ([n is odd] implies [n² is odd])",
+    ),
+    ("Suppose x > 0. Then 1/x > 0", "([x > 0] implies [1/x > 0])"),
+    ("Every multiple of 4 is even", "∀x<multiple of 4|> [x is even]"),
+    ("for every function f: A -> B, f is onto", "∀f<function|: A → B> [f is onto]"),
+    ("there is a prime p between n and 2n", "∃p<prime|> [p is between n and 2n]"),
+    ("for all sets A, B and C, A ⊆ B", "∀A<set|> ∀B<set|> ∀C<set|> [A ⊆ B]"),
+    ("neither P nor Q", "not ([P] either [Q])"),
+  ]
+
+  for (words, expected) in readings { expect shape(words) == expected }
+}
+
+test "a count isn't mistaken for a quantifier, since its negation would be wrong" {
+  counts = [
+    "there exists a unique x such that x > 0 and x² = 1",
+    "there are infinitely many primes",
+    "there is no largest integer",
+    "for all sufficiently large n, n > 5",
+    "n > 5 for all but finitely many n",
+  ]
+
+  for words in counts { expect parsed(words) == :plain(Plain { text: words }) }
 }
 
 test "there is no means not there is" {
