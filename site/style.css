@@ -31,6 +31,7 @@ var { font-family: var(--serif) }
 var[data-role="arbitrary"] { color: var(--arbitrary); font-weight: 600 }
 var[data-role="chosen"] { color: var(--chosen); font-weight: 600 }
 var[data-role="obtained"] { color: var(--obtained); font-weight: 600 }
+.is-short { white-space: nowrap }
 .logic { color: var(--logic) }
 .unread { color: var(--muted-foreground) }
 
@@ -59,6 +60,8 @@ var[data-role="obtained"] { color: var(--obtained); font-weight: 600 }
   text-align: start;
   white-space: pre-wrap;
 }
+
+.gap .is-short { white-space: inherit }
 
 .gap.is-open {
   border: 1px dashed var(--gap-edge);

@@ -1,4 +1,4 @@
-import test_tabs { BrowserTab, css, open_tab }
+import test_tabs { BrowserTab, css, open_tab, role }
 
 with test_tabs
 
@@ -58,4 +58,34 @@ test "a proof is still there after a reload, however deep its claim" {
   tab.reload()
   expect outline(tab) == before
   expect before == ["Show that not P."]
+}
+
+test "each screen fits a phone" {
+  set_time_limit(120s)
+  tab = open_tab("/")
+  tab.resize(360, 740)
+  expect not tab.overflows_horizontally(css("html"))
+  for step in ["Divisibility", "Guess the rest for me", "Negation", "New claim"] {
+    tab.click(step)
+    expect not tab.overflows_horizontally(css("html"))
+  }
+}
+
+test "a full disk is reported, and the work on the screen goes on" {
+  tab = open_tab("/")
+  tab.set_storage_full(true)
+  tab.click("A limit")
+  tab.click("That’s right")
+  expect outline(tab)[0] == "Let ε > 0 be arbitrary."
+  expect tab.has_text(role(:alert), "saved")
+}
+
+test "random clicks and typing never break the page" {
+  set_time_limit(120s)
+  for example in ["A limit", "Two ways to be far from 0", "Divisibility"] {
+    tab = open_tab("/", browser: example)
+    tab.click(example)
+    tab.click("Guess the rest for me")
+    tab.run_random_steps(80)
+  }
 }

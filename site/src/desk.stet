@@ -26,7 +26,11 @@ live open_id = router.query("proof")?.to_int()
 pub live entries = @notebook.value.entries
 pub live entry = @entries.first_where(it => it.id == @open_id)
 pub live is_missing = @open_id is not none and @entry is none
-pub live lines = @entry?.proof.lines() else []
+
+// This doesn't change with each key that's typed, as the entry does, so nor do the lines.
+live open_proof = @entry?.proof
+
+pub live lines = @open_proof?.lines() else []
 pub live question = @entry.map(it => question_for(it.proof.claimed, @lines, @focus)) else :finished
 pub live can_undo = @history.can_undo()
 pub live can_redo = @history.can_redo()
@@ -47,6 +51,7 @@ pub fn begin(words: Str) {
   })
 
   router.push("?proof={id}")
+  Window.focus("question")
 }
 
 pub fn delete(id: Int) {

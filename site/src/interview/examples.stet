@@ -1,4 +1,5 @@
 // Claims to try, each of which shows off a different kind of outline.
+import ../logic/wording { Phrase, capitalized, text_of, worded }
 import ./drafts { with_every_suggestion }
 import ./proof { Proof }
 
@@ -25,6 +26,10 @@ pub const examples: List<Example> = [
   },
 ]
 
+pub fn Example.phrase(self) -> Phrase {
+  capitalized(worded(with_every_suggestion(Proof.of_words(@words).claimed).formula))
+}
+
 // A proof that's under way, for the first screen.
 pub fn showpiece() -> Proof {
   var proof = Proof.of_words(
@@ -40,5 +45,6 @@ pub fn showpiece() -> Proof {
 test "every example can be taken apart by its suggestions" {
   for example in examples {
     expect with_every_suggestion(Proof.of_words(example.words).claimed).first_unread() is none
+    expect text_of(example.phrase()) == example.words
   }
 }

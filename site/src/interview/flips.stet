@@ -1,5 +1,6 @@
 // Explains a negation, one layer at a time.
 import ../logic/formula { Formula, Plain }
+import ../notation/names { fresh_name, names_in }
 import ./claims { parts_of }
 
 // The negation of `before` is `after`. A and B stand for the parts further in.
@@ -24,7 +25,10 @@ fn outer_layer(formula: Formula) -> Formula {
     :unread(_) | :plain(_) => formula
     :denied(_) => :denied(a)
     :joined(connective, _, _) => :joined(connective, a, b)
-    :quantified(quantifier, binder, _) => :quantified(quantifier, binder, a)
+    :quantified(quantifier, binder, _) => {
+      body = fresh_name("A", [binder.name] + names_in(binder.limit))
+      :quantified(quantifier, binder, :plain(Plain { text: body }))
+    }
   }
 }
 
@@ -37,9 +41,9 @@ fn reason_for(formula: Formula) -> Text {
     :joined(:either, _, _) => "Both sides have to fail."
     :joined(:implies, _, _) => "The hypothesis stays as it is, and only the conclusion fails."
     :joined(:equivalent, _, _) => "One side holds without the other."
-    :quantified(:universal, _, _) =>
-      "One counterexample is enough. Its kind and limit don’t change."
-    :quantified(:existential, _, _) =>
-      "Every candidate has to fail. Their kind and limit don’t change."
+    :quantified(_, binder, _) if binder.limit != "" =>
+      "The quantifier flips, but its limit stays as it is."
+    :quantified(:universal, _, _) => "One counterexample is enough."
+    :quantified(:existential, _, _) => "Every candidate has to fail."
   }
 }

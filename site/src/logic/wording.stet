@@ -109,7 +109,7 @@ fn grouped(formula: Formula) -> Phrase? {
   (names, body) = run_of(formula, quantifier, binder.kind)
   if names.size < 2 or not (has_plural or binder.kind == "") { return none }
 
-  group = math(if has_plural { "{binder.kind}s " } else { "" }) + listed(names)
+  group = prose(if has_plural { "{binder.kind}s " } else { "" }) + listed(names)
   match quantifier {
     :universal => logic("for all ") + group + prose(", ") + worded(body)
     :existential => logic("there exist ") + group + prose(" such that ") + worded(body)

@@ -22,7 +22,7 @@ pub view ApproachQuestion(line: Line, picked: Approach?) {
         <li>
           <button
             class="plain offer"
-            aria-pressed={offer.approach == picked and line.step != :undecided}
+            aria-pressed={offer.approach == (picked else :direct) and line.step != :undecided}
             on.click={desk.pick(line.task.place, offer.approach)}
           >
             <Comparison offer={offer} is_best={offer.approach == @best} known={line.earlier}/>

@@ -33,4 +33,5 @@
   font-size: .9rem;
 }
 
+.definition button { border: 1px solid var(--obtained); background: var(--paper) }
 .definition :global(var) { font-size: 1.15em }

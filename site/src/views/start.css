@@ -28,6 +28,7 @@ li { margin: 0 }
 
 .examples button {
   display: grid;
+  grid-template-columns: minmax(0, 1fr);
   align-content: start;
   gap: .25rem;
   width: 100%;
@@ -41,7 +42,7 @@ li { margin: 0 }
 
 .examples button:hover { border-color: var(--primary); box-shadow: var(--lift) }
 .examples small { color: var(--muted-foreground); font-weight: 600 }
-.examples span { font: 1.1rem/1.4 var(--serif) }
+.examples button > span { font: 1.1rem/1.4 var(--serif) }
 
 @media (max-width: 56rem) {
   .start { grid-template-columns: minmax(0, 1fr); gap: 2rem; padding-inline: 1rem }

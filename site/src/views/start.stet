@@ -4,7 +4,7 @@ import ../desk
 import ../interview/examples { examples, showpiece }
 import ./saved { SavedProofs }
 import ./sheet { GapWords, Sheet }
-import ./typeset { Math }
+import ./typeset { Words }
 
 pub view Start() {
   var words = ""
@@ -47,7 +47,7 @@ pub view Start() {
           <li>
             <button class="plain" aria-label={example.title} on.click={desk.begin(example.words)}>
               <small>{example.title}</small>
-              <span><Math text={example.words}/></span>
+              <span><Words phrase={example.phrase()}/></span>
             </button>
           </li>
         }

@@ -4,13 +4,16 @@ import ../logic/wording { Phrase, worded }
 import ../notation/glyphs { Glyphs, glyphs }
 import ../outline/lines { Known }
 
+// Mathematics up to this many characters is kept on one line.
+const longest_unbroken = 20
+
 pub view Words(phrase: Phrase, known: List<Known> = []) {
   for at, span in phrase key at {
     match span.tone {
       :prose => "{span.text}"
       :logic => <span class="logic">{span.text}</span>
       :label => <strong>{span.text}</strong>
-      :unread => <span class="unread">{span.text}</span>
+      :unread => <span class="unread"><Math text={span.text} known={known}/></span>
       :math => <Math text={span.text} known={known}/>
     }
   }
@@ -21,13 +24,15 @@ pub view Sentence(formula: Formula, known: List<Known> = []) {
 }
 
 pub view Math(text: Text, known: List<Known> = []) {
-  for at, part in glyphs(text) key at {
-    match part.level {
-      :normal => <Symbol part={part} known={known}/>
-      :lowered => <sub><Symbol part={part} known={known}/></sub>
-      :raised => <sup><Symbol part={part} known={known}/></sup>
+  <span class.is-short={text.char_count() <= longest_unbroken}>
+    for at, part in glyphs(text) key at {
+      match part.level {
+        :normal => <Symbol part={part} known={known}/>
+        :lowered => <sub><Symbol part={part} known={known}/></sub>
+        :raised => <sup><Symbol part={part} known={known}/></sup>
+      }
     }
-  }
+  </span>
 }
 
 view Symbol(part: Glyphs, known: List<Known>) {

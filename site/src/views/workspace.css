@@ -8,7 +8,10 @@
   padding: .5rem 1.5rem 4rem;
 }
 
-.side { display: grid; grid-template-columns: minmax(0, 1fr); gap: 1.25rem }
+/* The question stays in sight beside a long outline. */
+@media (min-width: 56.01rem) and (min-height: 46rem) {
+  .side { position: sticky; top: 0; max-height: 100dvh; margin: -.75rem -1.25rem 0; padding: .75rem 1.25rem 1.75rem; overflow-y: auto }
+}
 
 @media (max-width: 56rem) {
   .workspace { grid-template-columns: minmax(0, 1fr); gap: 1.25rem; padding-inline: .75rem }

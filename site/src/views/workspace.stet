@@ -22,7 +22,7 @@ pub view Workspace(proof: Proof) {
 
   <main class="workspace">
     <h1 class="sr-only">"Your proof"</h1>
-    <div class="side"><Adviser proof={proof}/><Structure claimed={proof.claimed}/></div>
+    <div class="side"><Adviser proof={proof}/></div>
     <div class="pages">
       <div class="controls">
         <tabs.Tabs
@@ -48,6 +48,7 @@ pub view Workspace(proof: Proof) {
           />
         }
       </tabs.Panel>
+      <Structure claimed={proof.claimed}/>
     </div>
   </main>
 }

@@ -1,0 +1,86 @@
+// The proofs are about the outline's tree. These tests check the words and the indenting that it's
+// written with, on generated claims and choices.
+import ../logic/formula { Binder, Connective, Plain, Quantifier }
+import ../logic/wording { text_of }
+import ../notation/names { names_in }
+import ./offers { offers_for, own_cases }
+
+// With so few letters, names often clash.
+type Letter = k | m | n
+
+type Sketch =
+  | atom(Letter, Letter)
+  | denied(Sketch)
+  | joined(Connective, Sketch, Sketch)
+  | quantified(Quantifier, Letter, Bool, Sketch)
+
+fn drawn(sketch: Sketch, around: [Letter] = []) -> Formula {
+  match sketch {
+    :atom(a, b) => :plain(Plain { text: "{a.name} < 2{b.name}" })
+    :denied(inner) => :denied(drawn(inner, around))
+    :joined(connective, a, b) => :joined(connective, drawn(a, around), drawn(b, around))
+    :quantified(_, letter, _, body) if around.has(letter) => drawn(body, around)
+    :quantified(quantifier, letter, is_limited, body) => {
+      binder = Binder { name: letter.name, limit: if is_limited { "> 0" } else { "" } }
+      :quantified(quantifier, binder, drawn(body, around + [letter]))
+    }
+  }
+}
+
+// Each choice picks a gap, and one of the approaches that the page would offer there.
+fn worked_on(sketch: Sketch, is_disproof: Bool, choices: [(u8, u8)]) -> Proof {
+  var proof = Proof {
+    claimed: Claim.from_stand_in(drawn(sketch)) else Claim.of_words(""),
+    is_disproof,
+  }
+
+  for (where_at, which) in choices[..min(choices.size, 6)] {
+    lines = proof.lines()
+      .filter(line => line.gap is not none and line.task.goal is :show(_) | :contradiction)
+    task = copy lines[Int(where_at) % lines.size].task
+    approaches =
+      offers_for(task).map(offer => offer.approach) + [own_cases(["π > 3", "π < 4"], task)]
+    proof.pick(task.place, approaches[Int(which) % approaches.size])
+  }
+
+  proof
+}
+
+test "a reader who goes by the indenting sees each line's own scope" (
+  sketch: Sketch,
+  is_disproof: Bool,
+  choices: List<(u8, u8)>,
+) {
+  set_time_limit(120s)
+  lines = worked_on(sketch, is_disproof, choices).lines()
+  var in_sight = List<(Int, Text)>()
+  for line in lines {
+    in_sight.retain(((depth, _)) => depth <= line.depth)
+    expect lines[0].task.scope + in_sight.map(it => it.1) == line.task.scope
+    for name in line.step.new_names() { in_sight.push((line.depth, name)) }
+  }
+}
+
+test "no line mentions a variable before it's introduced" (
+  sketch: Sketch,
+  is_disproof: Bool,
+  choices: List<(u8, u8)>,
+) {
+  set_time_limit(120s)
+  for line in worked_on(sketch, is_disproof, choices).lines() {
+    text = text_of(line.phrase)
+    if ["for every", "for all", "there exist"].any(words => text.lower_ascii().contains(words)) {
+      continue
+    }
+
+    in_scope = line.task.scope + line.step.new_names()
+    mentioned = line.phrase.filter(span => span.tone == :math).flat_map(span => names_in(span.text))
+    expect mentioned.all(name => in_scope.has(name))
+  }
+}
+
+test "each gap takes its own answer" (sketch: Sketch, is_disproof: Bool, choices: List<(u8, u8)>) {
+  set_time_limit(120s)
+  keys = worked_on(sketch, is_disproof, choices).lines().filter_map(line => line.gap?.key)
+  expect Set.of(keys).size == keys.size
+}
