@@ -3,6 +3,7 @@
 import ../logic/formula { Binder, Connective, Plain, Quantifier }
 import ../logic/wording { text_of }
 import ../notation/names { names_in }
+import ../outline/task { constants }
 import ./offers { offers_for, own_cases }
 
 // With so few letters, names often clash.
@@ -57,6 +58,8 @@ test "a reader who goes by the indenting sees each line's own scope" (
   for line in lines {
     in_sight.retain(((depth, _)) => depth <= line.depth)
     expect lines[0].task.scope + in_sight.map(it => it.1) == line.task.scope
+    expect line.earlier.map(known => known.name)
+      == line.task.scope.filter(name => not constants.has(name))
     for name in line.step.new_names() { in_sight.push((line.depth, name)) }
   }
 }

@@ -113,3 +113,21 @@ test "two tabs work on one proof, and undo can't erase the other's answer" {
   fill(first, "Your argument", "Clear.")
   expect second.texts(css(".gap")) == ["N = 2/ε", "Clear."]
 }
+
+test "an if-then that was assumed is used by showing its hypothesis" {
+  tab = guessed("if (if P(k) for some k, then Q) then R")
+  pick(tab, "Direct")
+  tab.click("Try another way")
+  pick(tab, "Use a fact")
+  tab.click("Copy")
+  expect (tab.copied() else "").lines()[5..] == [
+    "  Use the fact that if there exists k such that P(k), then Q.",
+    "    Choose k.",
+    "      [GAP: a value for k. It may depend on P, Q and R.]",
+    "    Show that P(k).",
+    "      [GAP]",
+    "  It follows that Q.",
+    "  Show that R.",
+    "    [GAP]",
+  ]
+}

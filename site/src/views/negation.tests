@@ -55,3 +55,20 @@ test "disproving swaps who chooses, and each side keeps its own work" {
   tab.click("Prove the claim after all")
   expect tab.texts(css(".gap")) == ["y = 1000", "Gap Your argument"]
 }
+
+test "two nots cancel, and what's under them is left alone" {
+  tab = guessed("not (P and Q)")
+  tab.click("Negation")
+  expect tab.texts(css(".negation")) == ["Negation. P and Q."]
+  expect tab.texts(css(".flips .after")) == ["A"]
+}
+
+test "what's half typed for a proof doesn't turn up in the disproof" {
+  tab = guessed("x < 1")
+  pick(tab, "Direct")
+  tab.type("Your argument", "Half a thought")
+  tab.click("Negation")
+  tab.click("Disprove the claim instead")
+  pick(tab, "Direct")
+  expect tab.value("Your argument") == ""
+}

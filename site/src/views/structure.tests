@@ -1,5 +1,6 @@
 import test_tabs { css }
 import ../app { guessed, outline }
+import ./approach_question { pick }
 import ./gap_question { fill, limit_outline }
 
 with test_tabs
@@ -55,4 +56,6 @@ test "a name that has escaped its quantifier gets a warning, and the two are tol
   expect tab.has_text(css(".structure .alert"), "You use k outside")
   expect tab.texts(css(".statement"))
     == ["Claim. If there exists k₁ such that n = 2k₁, then k < n."]
+  pick(tab, "Direct")
+  expect outline(tab)[2..] == ["Take k₁ such that n = 2k₁.", "Show that k < n."]
 }
