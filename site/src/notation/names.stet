@@ -55,8 +55,6 @@ pub fn fresh_name(wanted: Str, taken: [Text]) -> Text {
 
   var name: Text = wanted, number = 0
   while taken.has(name) {
-    invariant taken.has(wanted) or name == wanted
-
     number += 1
     name = wanted.first_chars(1) + in_small_digits("{number}", subscript_digits)
   }

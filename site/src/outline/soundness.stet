@@ -75,15 +75,11 @@ proof fn part_matches_task<W: World>(world: W, outline: Outline, objects: [Int])
     prove every part in outline.parts { matches_task(world, part, objects) } by {
       part_matches_task(world, part, objects)
     }
-
-    parts_match_tasks(world, outline, objects)
   } else {
     prove every x: Int { parts_match(world, outline, objects + [x]) } by {
       prove every part in outline.parts { matches_task(world, part, objects + [x]) } by {
         part_matches_task(world, part, objects + [x])
       }
-
-      parts_match_tasks(world, outline, objects + [x])
     }
   }
 }
@@ -92,9 +88,4 @@ spec fn parts_match<W: World>(world: W, outline: Outline, objects: [Int]) -> Boo
   are_filled = every part in outline.parts { gaps_are_true(world, part, objects) }
   (if are_filled { are_done(world, outline.move.next, objects) })
     and (if are_done(world, outline.move.next, objects) and has_no_guesses(outline) { are_filled })
-}
-
-proof fn parts_match_tasks<W: World>(world: W, outline: Outline, objects: [Int]) {
-  require every part in outline.parts { matches_task(world, part, objects) }
-  claim parts_match(world, outline, objects)
 }

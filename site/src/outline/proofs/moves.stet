@@ -34,20 +34,9 @@ proof fn fact_comes_out<W: World>(world: W, facts: List<Statement>, at: Size, ob
     == (is_true(world, facts[at], objects) and are_true(world, without(facts, at), objects))
 }
 
-proof fn new_object_is_unseen(bindings: [Binding], objects: [Int], x: Int) {
-  require are_bound(bindings, objects.size)
-  claim values_of(bindings, objects + [x]) == values_of(bindings, objects)
-}
-
 proof fn facts_stay<W: World>(world: W, facts: [Statement], objects: [Int], x: Int) {
   require every fact in facts { are_bound(fact.bindings, objects.size) }
   claim are_true(world, facts, objects + [x]) == are_true(world, facts, objects)
-
-  prove every fact in facts {
-    is_true(world, fact, objects + [x]) == is_true(world, fact, objects)
-  } by {
-    new_object_is_unseen(fact.bindings, objects, x)
-  }
 }
 
 // A new variable stands for the new object, and changes nothing else.
@@ -66,29 +55,12 @@ proof fn introduces<W: World>(
     == values_of(statement.bindings, objects) + [x]
   claim are_true(world, task.facts, objects + [x]) == are_true(world, task.facts, objects)
   claim is_reached(world, task.goal, objects + [x]) == is_reached(world, task.goal, objects)
-
-  facts_stay(world, task.facts, objects, x)
-  new_object_is_unseen(statement.bindings, objects, x)
-  if task.goal is :show(goal) | :covers(goal) { new_object_is_unseen(goal.bindings, objects, x) }
-  if task.goal is :in_range(variable) { new_object_is_unseen(variable.bindings, objects, x) }
 }
 
 proof fn begins<W: World>(world: W, task: Task, opening: Opening, objects: [Int]) {
   claim is_faithful(world, Task { ..task, opening }, begin(task, opening), objects)
 
-  if opening.premise is some(premise) {
-    links_are_true(world, premise, objects)
-    facts_add_up(world, task.facts, premise.links(:both), objects)
-  }
-}
-
-proof fn contradicts<W: World>(world: W, task: Task, objects: [Int]) {
-  require task.opening is none
-  claim if contradict(task) is some(move) { is_faithful(world, task, move, objects) }
-
-  if task.goal is :show(goal) {
-    negation_is_opposite(world, goal.formula, values_of(goal.bindings, objects))
-  }
+  if opening.premise is some(premise) { links_are_true(world, premise, objects) }
 }
 
 proof fn assumes_first<W: World>(world: W, task: Task, objects: [Int]) {
@@ -153,7 +125,6 @@ proof fn splits<W: World>(world: W, task: Task, at: Size, objects: [Int]) {
   claim if split(task, at) is some(move) { is_faithful(world, task, move, objects) }
 
   if at < task.facts.size {
-    fact_comes_out(world, task.facts, at, objects)
     rest = Task { ..task, facts: without(task.facts, at) }
     cases_are_done(world, rest, task.facts[at], "s{at}.", objects)
   }
@@ -172,13 +143,6 @@ proof fn splits_own<W: World>(world: W, task: Task, formula: Formula, objects: [
   )
 }
 
-// The check on a chosen value is done just when the value is in range.
-proof fn range_is_checked<W: World>(world: W, rest: Task, variable: Variable, objects: [Int]) {
-  claim are_done(world, range_check(rest, variable) + [rest], objects)
-    == (is_done(world, rest, objects)
-      and (is_in_range(world, variable, objects) or not are_true(world, rest.facts, objects)))
-}
-
 proof fn applies<W: World>(world: W, task: Task, at: Size, objects: [Int]) {
   require task.opening is none, is_grounded(task), objects.size == task.scope.size
   claim if apply(task, at) is some(move) { is_faithful(world, task, move, objects) }
@@ -189,31 +153,8 @@ proof fn applies<W: World>(world: W, task: Task, at: Size, objects: [Int]) {
       if are_done(world, move.next, objects + [x]) { is_done(world, task, objects) }
     } by {
       introduces(world, task, task.facts[at], binder, objects, x)
-      range_is_checked(
-        world,
-        move.next[move.next.size - 1],
-        introduce(task, task.facts[at], binder).1,
-        objects + [x],
-      )
     }
   }
-}
-
-proof fn argues<W: World>(
-  world: W,
-  task: Task,
-  given: Statement,
-  wanted: Statement,
-  approach: Approach?,
-  objects: [Int],
-) {
-  require task.opening is none
-  require is_reached(world, task.goal, objects)
-    == (is_true(world, wanted, objects) or not is_true(world, given, objects))
-  claim is_faithful(world, task, conditional(task, given, wanted, approach), objects)
-
-  negation_is_opposite(world, given.formula, values_of(given.bindings, objects))
-  negation_is_opposite(world, wanted.formula, values_of(wanted.bindings, objects))
 }
 
 proof fn proves_each_part<W: World>(world: W, task: Task, goal: Statement, objects: [Int]) {
@@ -272,10 +213,7 @@ proof fn chooses<W: World>(
           or not are_true(world, task.facts, objects))
     } by {
       introduces(world, task, goal, binder, objects, x)
-      range_is_checked(world, move.next[move.next.size - 1], variable, objects + [x])
     }
-
-    prove are_true(world, task.facts, objects) or are_done(world, move.next, objects + [0])
   }
 }
 
@@ -309,13 +247,9 @@ proof fn follows_shape<W: World>(
   }
 
   proves_each_part(world, task, goal, objects)
-  if goal.formula is :joined(:implies, a, b) {
-    argues(world, task, goal.about(a), goal.about(b), approach, objects)
-  }
 
   if goal.formula is :joined(:either, a, b) {
     negation_is_opposite(world, a, values_of(goal.bindings, objects))
-    argues(world, task, goal.about(a.negated()), goal.about(b), approach, objects)
   }
 }
 
@@ -332,7 +266,6 @@ pub proof fn advances_faithfully<W: World>(
     begins(world, task, opening, objects)
   } else {
     obtains(world, task, objects)
-    contradicts(world, task, objects)
     assumes_first(world, task, objects)
     if approach is some(:split(at)) { splits(world, task, at, objects) }
     if approach is some(:cases(formula)) { splits_own(world, task, formula, objects) }
