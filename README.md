@@ -33,10 +33,10 @@ opposite, such as "x ≥ 1" for "x < 1", is a tested suggestion that the person 
 
 **Every open obligation appears as a gap.** It's proved that if what every gap asks for is true, so
 is the claim (`outline/soundness.stet`). That includes checking that a chosen value is in range, and
-that no case is missing. Conversely, a true claim leads only to gaps that can be filled, unless the
-person adds cases of their own or applies a fact. It's also proved that each step gets a line, that
-each obligation's line has a gap, and that the adviser never says it's finished while one is open.
-That an answer's gap opens again when something above it changes is only tested.
+that no case is missing. Conversely, if the claim is true then so is every gap, given the right
+values, unless the person adds cases of their own or applies a fact. It's also proved that each step
+gets a line, that each obligation's line has a gap, and that the adviser never says it's finished
+while one is open. That an answer's gap opens again when something above it changes is only tested.
 
 **A chosen value depends only on variables introduced before it.** It's proved that a line's scope
 holds just the names introduced above it, along with those that are fixed from the start, and that a
@@ -44,10 +44,11 @@ value is accepted exactly when the names found in it are all in that scope (`out
 `interview/filling.stet`). It's proved too that no line shows a value that breaks this, even after
 the claim is edited (`outline/lines.stet`). Finding the names in typed text is only tested.
 
-**No name is reused within its scope.** It's proved that an answer is refused exactly when it would
-introduce a name inside that name's own scope, or make the claim too large (`interview/claims.stet`),
-and that the outline never introduces a name that's in scope. Where two parts of a claim both say k,
-the second becomes k₁. Putting the new name into the person's words is only tested.
+**No name is reused within its scope.** It's proved that a change to the claim is refused exactly
+when it would introduce a name inside that name's own scope, or make the claim too large
+(`interview/claims.stet`), and that the outline never introduces a name that's in scope. Where two
+parts of a claim both say k, the second becomes k₁. Putting the new name into the person's words is
+only tested.
 
 Everything else is only tested: the guesses at a sentence's shape, the advice on which approach looks
 easiest, the English and the indenting of each line, saving, undo, and all that's drawn.

@@ -1,7 +1,7 @@
 part of moves
 
-// A lemma for each rule of inference, which says that it's faithful to the task that it starts
-// from.
+// Lemmas that each rule of inference is faithful to the task that it starts from. The simplest
+// rules need none.
 import ../../logic/truth {
   World, admits, holds, links_make_the_chain, negation_is_opposite, opening_changes_nothing,
 }
@@ -63,6 +63,17 @@ proof fn begins<W: World>(world: W, task: Task, opening: Opening, objects: [Int]
   if opening.premise is some(premise) { links_are_true(world, premise, objects) }
 }
 
+// To refute a goal's negation is to prove the goal.
+proof fn contradicts<W: World>(world: W, task: Task, objects: [Int]) {
+  require task.opening is none
+  claim if contradict(task) is some(move) { is_faithful(world, task, move, objects) }
+
+  // The assumption is false just when the goal is true.
+  if task.goal is :show(goal) {
+    negation_is_opposite(world, goal.formula, values_of(goal.bindings, objects))
+  }
+}
+
 proof fn assumes_first<W: World>(world: W, task: Task, objects: [Int]) {
   require task.opening is none
   claim if assume_first(task) is some(move) { is_faithful(world, task, move, objects) }
@@ -75,6 +86,7 @@ proof fn assumes_first<W: World>(world: W, task: Task, objects: [Int]) {
   }
 }
 
+// Doing every case does the task, as long as one of the cases holds.
 proof fn cases_are_done<W: World>(
   world: W,
   task: Task,
@@ -89,6 +101,7 @@ proof fn cases_are_done<W: World>(
   links_are_true(world, cases, objects)
 }
 
+// The "there exists" is traded for a fact about the new object.
 proof fn obtains<W: World>(world: W, task: Task, objects: [Int]) {
   require task.opening is none, is_grounded(task), objects.size == task.scope.size
   claim if obtain(task) is some(move) { is_faithful(world, task, move, objects) }
@@ -266,6 +279,7 @@ pub proof fn advances_faithfully<W: World>(
     begins(world, task, opening, objects)
   } else {
     obtains(world, task, objects)
+    contradicts(world, task, objects)  // The prover doesn't need this, but a reader may.
     assumes_first(world, task, objects)
     if approach is some(:split(at)) { splits(world, task, at, objects) }
     if approach is some(:cases(formula)) { splits_own(world, task, formula, objects) }
