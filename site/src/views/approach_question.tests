@@ -98,3 +98,13 @@ test "an or is proved by ruling out one side" {
   pick(tab, "Rule out the other side")
   expect outline(tab)[1..] == ["Assume that x ≤ 0.", "Show that x < 1."]
 }
+
+test "cases of one's own can't be about a sufficiently large n" {
+  tab = guessed("There exists C such that f(n) <= C g(n) for all sufficiently large n")
+  tab.click("Case by case, with cases of your own")
+  tab.type("Case 1", "n is even")
+  tab.type("Case 2", "n is odd")
+  tab.click("Use these cases")
+  expect tab.has_text(role(:alert), "can’t mention n")
+  expect tab.texts(css(".gap")) == ["Gap Pick an approach"]
+}

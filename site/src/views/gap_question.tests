@@ -131,3 +131,24 @@ test "an if-then that was assumed is used by showing its hypothesis" {
     "    [GAP]",
   ]
 }
+
+test "a sufficiently large n isn't fixed, so a value can't use it" {
+  tab = guessed("There exists C such that f(n) <= C g(n) for all sufficiently large n")
+  pick(tab, "Direct")
+  expect tab.texts(css(".preamble")) == ["Proof. Throughout, f and g are fixed."]
+  expect tab.texts(css(".lines .note")) == ["It may depend on f and g, but not on n."]
+  fill(tab, "Value of C", "f(n)/g(n)")
+  expect tab.has_text(role(:alert), "C can’t depend on n, which is introduced after it.")
+  fill(tab, "Value of C", "f(1) + 1")
+  expect tab.texts(css(".gap")) == ["C = f(1) + 1", "Gap Your argument"]
+}
+
+test "nor can a value use one of infinitely many n" {
+  tab = guessed("There exists c such that a_n > c for infinitely many n")
+  pick(tab, "Direct")
+  expect tab.texts(css(".preamble")) == ["Proof. Throughout, a is fixed."]
+  fill(tab, "Value of c", "a_n - 1")
+  expect tab.has_text(role(:alert), "c can’t depend on n")
+  fill(tab, "Value of c", "0")
+  expect tab.texts(css(".gap")) == ["c = 0", "Gap Your argument"]
+}

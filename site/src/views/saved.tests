@@ -1,4 +1,4 @@
-import test_tabs { css, open_tab, role }
+import test_tabs { BrowserTab, css, open_tab, role }
 import ../app { outline }
 import ./gap_question { fill, limit_outline }
 
@@ -38,4 +38,38 @@ test "a saved claim that reuses a name isn't loaded" {
   tab.store(:local, "proofs", saved.replace(`"name":"N"`, `"name":"n"`))
   tab.reload()
   expect tab.is_visible(css(".missing"))
+}
+
+// Opens a proof that an earlier version of the page saved, given the JSON of its parts.
+fn saved_earlier(claimed: Str, plan: Str, answers: Str) -> BrowserTab {
+  proof = `{"claimed":[` + claimed + `],"proving":{"plan":` + plan + `,"answers":` + answers + `}}`
+  tab = open_tab("/")
+  tab.store(:local, "proofs", `{"entries":[{"id":1,"proof":` + proof + `}],"next_id":2}`)
+  tab.visit("/?proof=1")
+  tab
+}
+
+test "a saved value that uses a sufficiently large n is a gap again" {
+  tab = saved_earlier(
+    `{"plain":{"text":"f(n) ≤ C g(n) for all sufficiently large n","opposite":""}},`
+      + `{"quantified":["existential",{"name":"C","kind":"","limit":""}]}`,
+    plan: `{"":"direct"}`,
+    answers: `{"=":{"text":"f(n)/g(n)","basis":"Choose C."}}`,
+  )
+
+  expect tab.count(css(".gap.is-open")) == 2
+  expect tab.value("Value of C") == "f(n)/g(n)"
+}
+
+test "a saved claim whose unique y reuses a name opens, and asks about that part again" {
+  tab = saved_earlier(
+    `{"plain":{"text":"there is a unique y such that y > 0","opposite":""}},`
+      + `{"quantified":["universal",{"name":"y","kind":"","limit":""}]}`,
+    plan: `{"/v":"direct"}`,
+    answers: `{}`,
+  )
+
+  expect tab.texts(css(".statement"))
+    == ["Claim. For every y, there is a unique y such that y > 0."]
+  expect tab.has_text(role(:alert), "y would be introduced twice")
 }

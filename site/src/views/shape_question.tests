@@ -1,5 +1,5 @@
 import test_tabs { css, role }
-import ../app { outline, start_with }
+import ../app { guessed, outline, start_with }
 
 with test_tabs
 
@@ -53,4 +53,27 @@ test "a definition can be written out in place of a word" {
   tab.click("Guess the rest for me")
   expect tab.texts(css(".statement")) == ["Claim. There exists an integer k such that n = 2k + 1."]
   expect tab.texts(css(".preamble")) == ["Proof. Throughout, n is fixed."]
+}
+
+test "a unique y isn't fixed, and its definition still has y chosen after x" {
+  tab = guessed("For every nonzero real x there is a unique y such that xy = 1")
+  expect tab.texts(css(".preamble")) == ["Proof."]
+  tab.click(css(".structure button", text: "there is a unique y such that xy = 1"))
+  tab.click("Use the definition")
+  tab.click("That’s right")
+  tab.click("Guess the rest for me")
+  expect tab.texts(css(".preamble")) == ["Proof."]
+  expect outline(tab)[..2] == ["Let x be an arbitrary nonzero real.", "Choose y."]
+  expect tab.texts(css(".lines .note")) == ["It may depend on x, but not on z."]
+}
+
+test "a unique y is refused inside another y's scope, with another name to use" {
+  tab = guessed("for every y, there is a unique y such that y > 0")
+  expect tab.has_text(role(:alert), "y would be introduced twice")
+  tab.click("That’s right")
+  expect tab.has_text(role(:alert), "such as y₁")
+  expect tab.texts(css(".gap")) == ["Gap Still to be taken apart"]
+  tab.type("The statement", "there is a unique y1 such that y1 > y")
+  tab.click("That’s right")
+  expect outline(tab)[1] == "Show that there is a unique y₁ such that y₁ > y."
 }
