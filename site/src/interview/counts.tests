@@ -1,0 +1,116 @@
+// Whatever way a statement counts a letter, the letter belongs to that statement alone. Each case
+// is built from its parts, so which letters are fixed is known without reading the words.
+import ../logic/naming { free_names }
+import ../logic/wording { sentence }
+import ./drafts { Mistake, taken_apart }
+import ./filling { accepted }
+import ./offers { own_cases }
+import ./proof { Proof }
+
+// ONE and MANY stand for the letter and its kind, # for the bare letter, and BODY for what's said.
+const counts: List<Str> = [
+  "there is a unique ONE such that BODY",
+  "there exists exactly one ONE with BODY",
+  "exactly one ONE satisfies BODY",
+  "there are infinitely many MANY such that BODY",
+  "for infinitely many MANY, BODY",
+  "for all sufficiently large MANY, BODY",
+  "for large enough MANY, BODY",
+  "for MANY large enough, BODY",
+  "for every ONE sufficiently large, BODY",
+  "BODY for a unique ONE",
+  "BODY for exactly one ONE",
+  "BODY for infinitely many MANY",
+  "BODY for infinitely many values of #",
+  "BODY for every sufficiently large ONE",
+  "BODY for large enough MANY",
+  "BODY for all MANY large enough",
+]
+
+// These introduce their letter only if nothing else has.
+const conditions: List<Str> = [
+  "if # is large enough, then BODY",
+  "BODY when # is large enough",
+  "BODY whenever # is sufficiently large",
+]
+
+table Letter | text: Str {
+  latin      | "n"
+  greek      | "θ"
+  numbered   | "n₁"
+  constant   | "i"
+}
+
+table Kind | one: Str                 | many: Str {
+  unnamed  | "#"                      | "#"
+  noun     | "integer #"              | "integers #"
+  worded   | "positive real number #" | "positive real numbers #"
+  hyphened | "non-negative #"         | "non-negative #"
+}
+
+table Body   | text: Str {
+  simple     | "f(#) ≤ C"
+  both       | "f(#) > 0 and f(#) ≤ C"
+  either     | "f(#) < 0 or f_# ≤ C"
+  quantified | "f(#) ≤ C + x for every x"
+}
+
+table Opening | text: Str {
+  bare        | "there exists C such that"
+  limited     | "there exists C > 0 such that"
+}
+
+fn written(pattern: Str, letter: Letter, kind: Kind, body: Body) -> Text {
+  pattern
+    .replace("BODY", body.text)
+    .replace("ONE", kind.one)
+    .replace("MANY", kind.many)
+    .replace("#", letter.text)
+}
+
+test "a counted letter is never fixed, and no value or case can use it" (
+  opening: Opening,
+  letter: Letter,
+  kind: Kind,
+  body: Body,
+) {
+  set_time_limit(120s)
+  for pattern in counts + conditions {
+    claimed = taken_apart("{opening.text} {written(pattern, letter, kind, body)}")
+    expect claimed.first_unread() is none
+    expect free_names(claimed.formula) == ["f"]
+
+    var proof = Proof { claimed }
+    proof.pick("", :direct)
+    line = copy proof.lines()[0]
+    gap = line.gap else panic("C has to be chosen")
+    expect accepted("f(1) + 1", line, gap) == "f(1) + 1"
+    expect accepted("f({letter.text})", line, gap) fails Mistake { .. }
+    expect own_cases(["f(1) > 0", "f(1) ≤ 0"], line.task) is :cases(_)
+    expect own_cases(["{letter.text} > 0", "{letter.text} ≤ 0"], line.task) fails Mistake { .. }
+  }
+}
+
+test "a counted letter can't reuse a name from around it, but can one from beside it" (
+  letter: Letter,
+  kind: Kind,
+  body: Body,
+) {
+  set_time_limit(120s)
+  for pattern in counts {
+    statement = written(pattern, letter, kind, body)
+    expect taken_apart("for every {letter.text} > 0, {statement}").first_unread() is not none
+    expect taken_apart("for every m > 0, {statement}").first_unread() is none
+    expect taken_apart("({statement}) implies ({statement})").first_unread() is none
+  }
+}
+
+test "a counted letter gives way to a name that the outline has in scope" (kind: Kind, body: Body) {
+  set_time_limit(120s)
+  for pattern in counts {
+    claimed = taken_apart("(n > 0) and ({written(pattern, :latin, kind, body)})")
+    renamed = taken_apart("(n > 0) and ({written(pattern, :numbered, kind, body)})")
+    expect claimed.escaped_names() == ["n"]
+    expect sentence(claimed.shown()) == sentence(renamed.formula)
+  }
+}
