@@ -42,13 +42,15 @@ while one is open. That an answer's gap opens again when something above it chan
 holds just the names introduced above it, along with those that are fixed from the start, and that a
 value is accepted exactly when the names found in it are all in that scope (`outline/outline.stet`,
 `interview/filling.stet`). It's proved too that no line shows a value that breaks this, even after
-the claim is edited (`outline/lines.stet`). Finding the names in typed text is only tested.
+the claim is edited (`outline/lines.stet`). Finding the names in typed text, and telling which of
+them are fixed, are only tested.
 
 **No name is reused within its scope.** It's proved that a change to the claim is refused exactly
-when it would introduce a name inside that name's own scope, or make the claim too large
-(`interview/claims.stet`), and that the outline never introduces a name that's in scope. Where two
-parts of a claim both say k, the second becomes k₁. Putting the new name into the person's words is
-only tested.
+when a quantifier, or a count that was found such as "a unique y", would introduce a name inside that
+name's own scope, or when the claim would be too large (`interview/claims.stet`). It's proved too
+that no line of the outline introduces a name that's in scope. Where two parts of a claim both say k,
+the second becomes k₁. Finding the counts, and putting a new name into the person's words, are only
+tested.
 
 Everything else is only tested: the guesses at a sentence's shape, the advice on which approach looks
 easiest, the English and the indenting of each line, saving, undo, and all that's drawn.
@@ -59,18 +61,31 @@ easiest, the English and the indenting of each line, saving, undo, and all that'
   sequence's first term is written `x_{1}`. A prime isn't part of a name, so f′ counts as using f.
 - A short run of letters in a formula is a product, so "ab" uses a and b. A longer run, or a common
   word, is a word. The outline shows each name in italics, so a wrong guess can be seen.
-- A letter that no quantifier introduces is fixed throughout. So are π, e and i, unless the claim
+- A letter that nothing introduces is fixed throughout. So are π, e and i, unless the claim
   uses them as variables. A value can't use any other letter, even as a dummy index.
 - The suggested opposite of "<" is "≥", which is right for numbers but not for every ordering.
-- "Exactly one", "infinitely many" and "sufficiently large" stay inside a plain statement. There's a
-  definition on offer for the first. There's no outline for induction.
+- A *count* is "a unique", "exactly one", "infinitely many", "sufficiently large" or "large enough".
+  It stays inside a plain statement, and the letter that it introduces belongs to that statement
+  alone. So does the letter of any "for every" or "there exists" in the same statement. Such a letter
+  isn't fixed, no value or case can use it, and it can't reuse a name from around the statement.
+  - The letter has to follow the count and its noun, as in "infinitely many primes p", or stand as in
+    "for n large enough". So "infinitely many multiples of n" introduces nothing.
+  - "When n is large enough" is about the n that's already there, if there is one.
+  - A count at the end covers an "and" or an "or" that uses its letter, but not an "if". A letter
+    that's also used outside its statement is fixed out there, and the page warns of it.
+  - Two letters that are introduced in one plain statement aren't compared with each other.
+  - A saved claim whose count reuses a name opens with that part to be answered again.
+- **No other way of binding a letter is noticed** in a plain statement: a sum's index, the variable
+  of a limit, an integral or a set, "at most one x", "sufficiently small h" or "all but finitely many
+  n". Such a letter is listed as fixed, and a value may use it, so check the proof's first line.
+- There's a definition on offer for "a unique" and "exactly one". There's no outline for induction.
 - A claim can have 120 parts, and the sides of an "if and only if" count twice.
 
 ## The code
 
 | In site/src | |
 |-|-|
-| notation/ | Tidies typed mathematics, and finds its names |
+| notation/ | Tidies typed mathematics, and finds its names and counts |
 | logic/ | Formulas: their negation, their meaning and their English |
 | reading/ | Guesses a sentence's shape |
 | outline/ | The rules of inference, the outline that they grow, and its proofs |

@@ -1,6 +1,9 @@
 // The claim that's being taken apart, and the ways to find and change its parts.
 import ../logic/formula { Formula, Name }
-import ../logic/naming { free_names, is_well_named, reused_name, spelled }
+import ../logic/naming {
+  free_names, is_well_counted, is_well_named, recounted, reused_name, spelled,
+}
+import ../logic/wording { sentence }
 
 // The branch to take at each level, from the outside in.
 pub type Path = List<Int>
@@ -12,6 +15,7 @@ pub type Refusal = reused(Name) | too_large
 
 pub type Claim { pub readonly formula: Formula }
   claim is_well_named(@formula, [])
+  claim is_well_counted(@formula, [])
   claim weight(@formula) <= max_weight
 
 // A saved claim may have been changed by hand, so it has to pass the same checks as an answer.
@@ -20,8 +24,30 @@ pub Claim is StandIn {
 
   fn from_stand_in(take formula: Formula) -> Claim? {
     var claimed = Claim.of_words("")
-    claimed.replace_part([], formula) catch _ { return none }
+    claimed.replace_part([], reopened(formula, [])) catch _ { return none }
     claimed
+  }
+}
+
+// An older page saved counts that reuse a name. Such a part is asked about again.
+fn reopened(formula: Formula, taken: [Name]) -> Formula {
+  // So a claim that the older page accepted is never turned away.
+  claim is_well_counted(result, taken)
+  claim if is_well_named(formula, taken) { is_well_named(result, taken) }
+  claim weight(result) <= weight(formula)
+  claim if is_well_counted(formula, taken) { result == formula }
+
+  match formula {
+    :plain(plain) if recounted(plain.text, taken) is not none => :unread(plain.text)
+    :unread(_) | :plain(_) => formula
+    :denied(inner) => :denied(reopened(inner, taken))
+    :joined(connective, a, b) => :joined(connective, reopened(a, taken), reopened(b, taken))
+    :quantified(_, binder, _) if recounted(binder.limit, taken) is not none => {
+      :unread(sentence(formula))
+    }
+    :quantified(quantifier, binder, body) => {
+      :quantified(quantifier, binder, reopened(body, taken + [binder.name]))
+    }
   }
 }
 
@@ -29,7 +55,8 @@ pub fn Claim.of_words(words: Str) -> Claim { Claim { formula: :unread(words) } }
 
 pub fn Claim.replace_part(edit self, path: [Int], part: Formula) {
   spec wanted = with_part((old self).formula, path, part)
-  claim succeeds == (is_well_named(wanted, []) and weight(wanted) <= max_weight)
+  claim succeeds
+    == (is_well_named(wanted, []) and is_well_counted(wanted, []) and weight(wanted) <= max_weight)
   claim if succeeds { @formula == wanted } else { identical(self, old self) }
 
   changed = with_part(@formula, path, part)
@@ -38,7 +65,7 @@ pub fn Claim.replace_part(edit self, path: [Int], part: Formula) {
   @formula = changed
 }
 
-// A quantifier is renamed here if it has the name of something that's fixed throughout.
+// A variable is renamed here if it has the name of something that's fixed throughout.
 pub fn Claim.shown(self) -> Formula { spelled(@formula, [], free_names(@formula)) }
 
 pub fn Claim.part_at(self, path: [Int]) -> Formula? { part_in(@formula, path) }

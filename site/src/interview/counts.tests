@@ -114,3 +114,37 @@ test "a counted letter gives way to a name that the outline has in scope" (kind:
     expect sentence(claimed.shown()) == sentence(renamed.formula)
   }
 }
+
+test "a condition on a letter that's already there introduces nothing" (body: Body) {
+  for pattern in conditions {
+    claimed = taken_apart("for every n, {written(pattern, :latin, :unnamed, body)}")
+    expect claimed.first_unread() is none
+    expect sentence(claimed.shown()) == sentence(claimed.formula)
+  }
+
+  expect taken_apart("for every n, if n is large enough, then n > 5").part_at([0])
+    is some(:joined(:implies, _, _))
+}
+
+test "a count in a quantifier's limit keeps its letter too" {
+  for words in [
+    "for every x with x < f(n) for infinitely many n, x < 1",
+    "for every x > 0 and all sufficiently large n, f(n) < x",
+    "there exists C > 0 with f(n) ≤ C for all sufficiently large n",
+  ] {
+    expect free_names(taken_apart(words).formula) == ["f"]
+  }
+
+  reused = "for every n, for every x with x < f(n) for infinitely many n, x < 1"
+  expect taken_apart(reused).first_unread() == some([0])
+}
+
+test "a sentence is still split where the count leaves the other side alone" {
+  expect taken_apart("x > 0 and a_n > x for infinitely many n").formula is :joined(:both, _, _)
+}
+
+test "a case may count a letter of its own" {
+  task = Proof { claimed: taken_apart("f is bounded") }.lines()[0].task
+  cases: List<Text> = ["f(n) > 0 for infinitely many n", "f(n) ≤ 0 for all sufficiently large n"]
+  expect own_cases(cases, task) is :cases(_)
+}

@@ -33,9 +33,10 @@ pub data Draft {
 pub data Mistake { advice: Text }
 
 // Unread words get the reader's suggestion, and any other part gets the answer that it has.
-pub fn Draft.for_part(part: Formula) -> Draft {
+// `around` has the names that are introduced around the part.
+pub fn Draft.for_part(part: Formula, around: [Name] = []) -> Draft {
   match part {
-    :unread(words) => Draft.for_part(read_outermost(words))
+    :unread(words) => Draft.for_part(read_outermost(words, around))
     :plain(plain) => {
       is_suggested = plain.opposite == opposite_of(plain.text)
       Draft {
@@ -59,14 +60,14 @@ pub fn Draft.for_part(part: Formula) -> Draft {
 }
 
 // The form after another shape is picked. What's in it stays if it still has the right fields.
-pub fn Draft.reshaped(self, shape: Shape, part: Formula) -> Draft {
-  suggested = Draft.for_part(part)
+pub fn Draft.reshaped(self, shape: Shape, part: Formula, around: [Name] = []) -> Draft {
+  suggested = Draft.for_part(part, around)
   if shape.has_same_fields(@shape) { return Draft { ..self, shape } }
   if shape.has_same_fields(suggested.shape) { return Draft { ..suggested, shape } }
   if words_of(part) != "" { return Draft { shape, first: words_of(part) } }
 
   // The part had no words of its own, so go by what has just been typed.
-  typed = Draft.for_part(:unread(@first))
+  typed = Draft.for_part(:unread(@first), around)
   if typed.shape == shape { typed } else { Draft { shape, first: @first } }
 }
 
@@ -150,10 +151,20 @@ table shape_of(connective: Connective) -> Shape {
   :equivalent => :equivalent
 }
 
+// What's wrong with the suggestion for a part, or "" if it can be accepted.
+pub fn objection_to(claimed: Claim, path: Path) -> Text {
+  :unread(words) = claimed.part_at(path) else return ""
+  if words == "" { return "" }
+  draft = Draft.for_part(:unread(words), claimed.names_around(path))
+  _ = draft.applied(claimed, path) catch e { return e.advice }
+  ""
+}
+
 // Accepts each suggestion in turn, and stops at one that the person has to mend.
 pub fn with_every_suggestion(take claimed: Claim) -> Claim {
   while claimed.first_unread() is some(path) and claimed.part_at(path) is some(part) {
-    claimed = Draft.for_part(part).applied(copy claimed, path) catch _ { break }
+    draft = Draft.for_part(part, claimed.names_around(path))
+    claimed = draft.applied(copy claimed, path) catch _ { break }
   }
 
   claimed

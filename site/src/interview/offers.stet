@@ -6,7 +6,7 @@ import ../outline/moves { Approach, advance }
 import ../outline/phrasing { shown_goal }
 import ../outline/task { Task }
 import ../logic/wording { sentence }
-import ../notation/names { names_in }
+import ../notation/counts { loose_names }
 import ../reading/opposites { opposite_of }
 import ./drafts { Mistake }
 import ./ease { ease_of }
@@ -69,7 +69,8 @@ pub fn own_cases(typed: [Text], task: Task) -> Approach fails Mistake {
   }
 
   scope = ready_for_cases(task).scope
-  if texts.flat_map(text => names_in(text)).first_where(name => not scope.has(name)) is some(name) {
+  if texts.flat_map(text => loose_names(text)).first_where(name => not scope.has(name))
+      is some(name) {
     fail Mistake {
       advice: "The cases can’t mention {name}, which hasn’t been introduced at this point.",
     }

@@ -1,5 +1,6 @@
 // Which names a formula uses, and how to keep them apart.
-import ../notation/names { fresh_name, names_in, pieces }
+import ../notation/counts { counted_in, introduced_in, loose_names }
+import ../notation/names { fresh_name, pieces }
 import ./formula { Binder, Formula, Name, Plain }
 
 // A variable's name as the person wrote it, and as it's shown.
@@ -17,20 +18,53 @@ pub spec fn is_well_named(formula: Formula, taken: [Name]) -> Bool {
   }
 }
 
-// The first name that's introduced inside its own scope.
-pub fn reused_name(formula: Formula, taken: [Name]) -> Name? {
-  claim (result is none) == is_well_named(formula, taken)
-
+// Nor does a phrase such as "a unique y", in a plain statement or in a quantifier's limit.
+pub spec fn is_well_counted(formula: Formula, taken: [Name]) -> Bool {
   match formula {
-    :unread(_) | :plain(_) => none
-    :denied(inner) => reused_name(inner, taken)
-    :joined(_, a, b) => reused_name(a, taken) else try reused_name(b, taken)
-    :quantified(_, binder, _) if taken.has(binder.name) => binder.name
-    :quantified(_, binder, body) => reused_name(body, taken + [binder.name])
+    :unread(_) => true
+    :plain(plain) => every name in counted_in(plain.text) { not taken.has(name) }
+    :denied(inner) => is_well_counted(inner, taken)
+    :joined(_, a, b) => is_well_counted(a, taken) and is_well_counted(b, taken)
+    :quantified(_, binder, body) => {
+      (every name in counted_in(binder.limit) { not taken.has(name) })
+        and is_well_counted(body, taken + [binder.name])
+    }
   }
 }
 
-// The names that no quantifier introduces, in the order that they first appear.
+// The first name that's introduced inside its own scope.
+pub fn reused_name(formula: Formula, taken: [Name]) -> Name? {
+  claim (result is none) == (is_well_named(formula, taken) and is_well_counted(formula, taken))
+
+  match formula {
+    :unread(_) => none
+    :plain(plain) => recounted(plain.text, taken)
+    :denied(inner) => reused_name(inner, taken)
+    :joined(_, a, b) => reused_name(a, taken) else try reused_name(b, taken)
+    :quantified(_, binder, _) if taken.has(binder.name) => binder.name
+    :quantified(_, binder, body) => {
+      recounted(binder.limit, taken) else try reused_name(body, taken + [binder.name])
+    }
+  }
+}
+
+// The first letter that some words count, though its name is taken.
+pub fn recounted(text: Str, taken: [Name]) -> Name? {
+  counted_in(text).first_where(name => taken.has(name))
+}
+
+// The letters that a formula's words keep to themselves, which no line of an outline introduces.
+pub fn inner_names(formula: Formula) -> List<Name> {
+  match formula {
+    :unread(_) => []
+    :plain(plain) => introduced_in(plain.text)
+    :denied(inner) => inner_names(inner)
+    :joined(_, a, b) => inner_names(a) + inner_names(b)
+    :quantified(_, binder, body) => introduced_in(binder.limit) + inner_names(body)
+  }
+}
+
+// The names that nothing in the formula introduces, in the order that they first appear.
 pub fn free_names(formula: Formula) -> List<Name> {
   claim every later in 0..result.size { not result[..later].has(result[later]) }
 
@@ -45,27 +79,30 @@ pub fn free_names(formula: Formula) -> List<Name> {
 fn free_mentions(formula: Formula) -> List<Name> {
   match formula {
     :unread(_) => []
-    :plain(plain) => names_in(plain.text) + names_in(plain.opposite)
+    :plain(plain) => {
+      own = introduced_in(plain.text)
+      (loose_names(plain.text) + loose_names(plain.opposite)).filter(name => not own.has(name))
+    }
     :denied(inner) => free_mentions(inner)
     :joined(_, a, b) => free_mentions(a) + free_mentions(b)
     :quantified(_, binder, body) => {
-      mentions = names_in(binder.kind) + names_in(binder.limit) + free_mentions(body)
+      mentions = loose_names(binder.kind) + loose_names(binder.limit) + free_mentions(body)
       mentions.filter(name => name != binder.name)
     }
   }
 }
 
-// The formula as it's shown where the names in `taken` are in use. Its own quantifiers get new
-// names if they need them.
+// The formula as it's shown where the names in `taken` are in use. Its own quantifiers and counted
+// letters get new names if they need them.
 pub fn spelled(formula: Formula, aliases: [Alias], taken: [Name]) -> Formula {
   claim is_well_named(result, taken)
 
   match formula {
     :unread(words) => :unread(renamed(words, aliases))
-    :plain(plain) => :plain(Plain {
-      text: renamed(plain.text, aliases),
-      opposite: renamed(plain.opposite, aliases),
-    })
+    :plain(plain) => {
+      inside = aliases + counted_aliases(plain.text, taken)
+      :plain(Plain { text: renamed(plain.text, inside), opposite: renamed(plain.opposite, inside) })
+    }
     :denied(inner) => :denied(spelled(inner, aliases, taken))
     :joined(connective, a, b) => {
       :joined(connective, spelled(a, aliases, taken), spelled(b, aliases, taken))
@@ -77,6 +114,17 @@ pub fn spelled(formula: Formula, aliases: [Alias], taken: [Name]) -> Formula {
       :quantified(quantifier, shown, spelled(body, inside, taken + [name]))
     }
   }
+}
+
+fn counted_aliases(text: Str, taken: [Name]) -> List<Alias> {
+  var found = List<Alias>()
+  for written in counted_in(text) {
+    if found.any(alias => alias.written == written) { continue }
+    shown = fresh_name(written, taken + found.map(alias => alias.shown))
+    found.push(Alias { written, shown })
+  }
+
+  found
 }
 
 pub fn spelled_binder(binder: Binder, name: Str, aliases: [Alias]) -> Binder {

@@ -1,11 +1,11 @@
 // Lays an outline out as the indented lines that are drawn and exported.
 import ../logic/formula { Formula, Name }
-import ../logic/naming { free_names }
+import ../logic/naming { free_names, inner_names }
 import ../logic/wording { Phrase, math, requirement, text_of }
 import ./gaps { Answers, Gap, gap_for, names_in_value }
 import ./moves { Step }
 import ./outline { Outline, Plan }
-import ./phrasing { phrase_for }
+import ./phrasing { phrase_for, shown_goal }
 import ./task { Task }
 
 pub type Role = given | arbitrary | chosen | obtained
@@ -72,7 +72,7 @@ fn line_for(outline: Outline, above: Above, answers: Answers) -> Line {
   (task, step) = (outline.task, outline.move.step)
   phrase = phrase_for(task, step)
   gap = gap_for(task, step, above.basis + text_of(phrase), answers)
-  later = outline.parts.flat_map(part => names_under(part))
+  later = outline.parts.flat_map(part => names_under(part)) + counted_under(task, step)
   Line {
     task,
     step,
@@ -98,6 +98,13 @@ fn settled_by(line: Line) -> List<Phrase> {
 
 fn names_under(outline: Outline) -> List<Name> {
   outline.move.step.new_names() + outline.parts.flat_map(part => names_under(part))
+}
+
+// The letters that are counted inside the goal that a value is chosen for.
+fn counted_under(task: Task, step: Step) -> List<Name> {
+  if step is not :choose(_, _, none) { return [] }
+  goal = shown_goal(task) else return []
+  inner_names(goal).filter(name => not task.scope.has(name))
 }
 
 fn introduced_by(step: Step) -> List<Known> {

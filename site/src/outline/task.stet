@@ -1,7 +1,9 @@
 // A task is where a proof stands: the variables and facts that are in hand, and what's left to
 // show.
 import ../logic/formula { Binder, Connective, Formula, Name }
-import ../logic/naming { Alias, free_names, is_well_named, reused_name, spelled, spelled_binder }
+import ../logic/naming {
+  Alias, free_names, inner_names, is_well_named, reused_name, spelled, spelled_binder,
+}
 
 // Ties a variable, as the claim spells it, to a position in the task's scope. A formula is never
 // rewritten when one of its variables gets a new name, so renaming can't change what it means.
@@ -41,8 +43,9 @@ pub const constants: List<Name> = ["π", "e", "i"]
 // claim has no other use for.
 pub fn Task.for_claim(formula: Formula) -> Task {
   given = free_names(formula)
+  used = given + inner_names(formula)
   scope =
-    given + constants.filter(name => not given.has(name) and reused_name(formula, [name]) is none)
+    given + constants.filter(name => not used.has(name) and reused_name(formula, [name]) is none)
   Task { scope, facts: [], goal: :show(Statement { formula, bindings: bindings_for(scope) }) }
 }
 

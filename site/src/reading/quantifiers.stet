@@ -1,5 +1,6 @@
 // Reads what follows "for every" or "there exists".
 import ../logic/formula { Binder, Formula, Quantifier }
+import ../notation/counts { has_count }
 import ../notation/names { fresh_name, names_in, pieces }
 import ./marks { after_opening, marks }
 
@@ -117,7 +118,14 @@ fn limit_and_body(quantifier: Quantifier, text: Str) -> (Text, Text) {
     return ("", after_opening(" {text}", [" ,", " :", " ."] + separators) else text)
   }
 
-  endings = if text.starts_with("with ") { copy separators } else { separators + body_openings }
+  // In "C > 0 with f(n) ≤ C for all large enough n", the count belongs to what follows "with".
+  is_counted_with = quantifier == :existential and text.contains(" with ") and has_count(text)
+  endings = if text.starts_with("with ") or is_counted_with {
+    copy separators
+  } else {
+    separators + body_openings
+  }
+
   if marks(text, endings).first() is some(mark) {
     opens_body = body_openings.has(text[mark.start..mark.end].lower_ascii())
     return (

@@ -1,5 +1,6 @@
 // Guesses the outermost shape of a sentence. It's only a suggestion, which the person confirms.
-import ../logic/formula { Connective, Formula, Plain }
+import ../logic/formula { Connective, Formula, Name, Plain }
+import ../notation/counts { conditioned_in, counted_in, loose_names, opens_with_count }
 import ../notation/names { names_in }
 import ../notation/runs { is_word, runs }
 import ../notation/tidy { tidy }
@@ -21,11 +22,15 @@ const counting_words: List<Str> = [
   "finitely ", "but ", "sufficiently ", "large enough ",
 ]
 
-// The parts of the result are unread.
-pub fn read_outermost(words: Str) -> Formula {
+// The parts of the result are unread. `around` has the names that are introduced around the words.
+pub fn read_outermost(words: Str, around: [Name] = []) -> Formula {
   text = cleaned(words)
   if counts_things(text) { return :plain(Plain { text }) }
+  guess = read_shape(text)
+  if strands_a_letter(text, guess, around) { :plain(Plain { text }) } else { guess }
+}
 
+fn read_shape(text: Str) -> Formula {
   read_opening(text)
     else read_supposition(text)
     else read_implication(text)
@@ -71,8 +76,29 @@ fn read_opening(text: Str) -> Formula? {
 }
 
 fn counts_things(text: Str) -> Bool {
+  if opens_with_count(text) { return true }
   rest = after_opening(text, universal_openings + existential_openings) else return false
   after_opening(rest, counting_words) is not none
+}
+
+// Whether a guess would cut a letter off from the phrase that introduces it, and so leave it fixed.
+fn strands_a_letter(text: Str, guess: Formula, around: [Name]) -> Bool {
+  match guess {
+    :joined(connective, :unread(left), :unread(right)) => {
+      // A count at the end covers an "and" or an "or", as a quantifier there does.
+      is_covered = connective is :both | :either
+        and after_opening(right, universal_openings + existential_openings) is none
+        and inside_brackets(right) is none
+        and not opens_with_count(right)
+      own = conditioned_in(text).filter(name => not around.has(name))
+        + if is_covered { counted_in(right) } else { [] }
+      (loose_names(left) + loose_names(right)).any(name => own.has(name))
+    }
+    :quantified(_, binder, :unread(body)) => {
+      counted_in(binder.limit).any(name => loose_names(body).has(name))
+    }
+    else => false
+  }
 }
 
 // A textbook often sets the scene in a sentence of its own: "Let n be an integer. Then …".
@@ -104,6 +130,7 @@ fn read_trailing_quantifier(text: Str, only_if_alone: Bool = false) -> Formula? 
   mark = try all.last()
   head = mark.after(text)
   if mark.start >= reach(text) or after_opening(head, counting_words) is not none { return none }
+  if opens_with_count(text[mark.start..]) { return none }
   is_last = [" and ", " or "].all(word => first_split(head, [word]) is none)
   if only_if_alone and (all.size > 1 or not is_last) { return none }
   is_some = text[mark.start..].lower_ascii().starts_with(" for some ")

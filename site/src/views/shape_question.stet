@@ -2,7 +2,7 @@
 import ../desk
 import ../interview/claims { Claim, Path }
 import ../interview/definitions { definition_of }
-import ../interview/drafts { Draft, Shape, with_every_suggestion, words_of }
+import ../interview/drafts { Draft, Shape, objection_to, with_every_suggestion, words_of }
 import ../logic/formula { Formula }
 import ../logic/naming { free_names }
 import ../notation/tidy { tidy }
@@ -10,12 +10,13 @@ import ../reading/opposites { opposite_of }
 import ./typeset { Math }
 
 pub view ShapeQuestion(claimed: Claim, path: Path, part: Formula) {
-  var draft = Draft.for_part(part)
-  var mistake = ""
+  var draft = Draft.for_part(part, claimed.names_around(path))
+  var mistake = objection_to(claimed, path)
 
+  live around = claimed.names_around(path)
   live words = words_of(part)
   live is_suggested =
-    part is :unread(_) and @words != "" and @draft.shape == Draft.for_part(part).shape
+    part is :unread(_) and @words != "" and @draft.shape == Draft.for_part(part, @around).shape
 
   fn submit(accepts_rest: Bool = false) {
     answered = @draft.applied(claimed, path) catch e {
@@ -27,7 +28,7 @@ pub view ShapeQuestion(claimed: Claim, path: Path, part: Formula) {
   }
 
   fn reshape(shape: Shape) {
-    @draft = @draft.reshaped(shape, part)
+    @draft = @draft.reshaped(shape, part, @around)
     @mistake = ""
   }
 
@@ -61,7 +62,7 @@ pub view ShapeQuestion(claimed: Claim, path: Path, part: Formula) {
       {meaning_of(@draft.shape)}
     </p>
     <Fields draft={edit @draft}/>
-    taken = claimed.names_around(path) + free_names(claimed.formula)
+    taken = @around + free_names(claimed.formula)
     if @draft.shape == :plain and definition_of(tidy(@draft.first), taken) is some(definition) {
       <div class="definition">
         <p>"For numbers and sets, that usually means: " <Math text={definition}/> "."</p>

@@ -1,0 +1,217 @@
+// Finds the letters that a plain statement introduces for itself, as "for infinitely many n" does.
+import ./names { is_name, names_in }
+import ./runs { is_among, is_subscript, is_word, run_at, runs }
+
+const counts: List<Str> = ["a unique", "for unique", "exactly one", "infinitely many"]
+const sizes: List<Str> = ["sufficiently large", "large enough"]
+
+const conditions: List<Str> = [
+  "if", "when", "whenever", "once", "provided", "provided that", "long as",
+]
+
+const quantifiers: List<Str> = [
+  "for every", "for all", "for each", "for any", "for some", "there exists", "there exist",
+  "there is", "there are", "∀", "∃",
+]
+
+// These end a description, so "infinitely many primes above n" doesn't introduce n.
+const closing_words = """
+  of to in on at by as for from with within than above below between beyond near over under through
+  inside outside around after before per mod modulo such so that which where when whenever if iff
+  then and or but except is are has have infinitely
+  """
+
+// Any other word with this ending is a verb, as in "a unique prime dividing n".
+const nouns_in_ing = "ring subring string mapping coloring colouring ordering matching embedding"
+
+// A quantifier counts only in a statement with a count, which keeps it from being taken apart.
+type Way = count | quantifier | condition
+
+// `start` is the position of the phrase's first token.
+data Introduction { way: Way, start: Int, names: List<Text> }
+
+// The letters that belong to the statement alone.
+pub fn counted_in(text: Str) -> List<Text> {
+  introductions(text).filter(it => it.way != :condition).flat_map(it => it.names)
+}
+
+// The n of "when n is large enough". It's the statement's own only if there's no other n.
+pub fn conditioned_in(text: Str) -> List<Text> {
+  introductions(text).filter(it => it.way == :condition).flat_map(it => it.names)
+}
+
+pub fn introduced_in(text: Str) -> List<Text> { introductions(text).flat_map(it => it.names) }
+
+// The names that a statement uses, and that have to come from outside it.
+pub fn loose_names(text: Str) -> List<Text> {
+  own = introduced_in(text)
+  names_in(text).filter(name => not own.has(name))
+}
+
+pub fn has_count(text: Str) -> Bool {
+  lower = text.lower_ascii()
+  lower.contains("unique") or (counts + sizes).any(phrase => lower.contains(phrase))
+}
+
+// Whether the text starts as "for large enough n" or "exactly one x" does.
+pub fn opens_with_count(text: Str) -> Bool {
+  introductions(text).any(it => {
+    it.way == :count and tokens(text)[..it.start].all(token => is_one_of(token, "for a all"))
+  })
+}
+
+fn introductions(text: Str) -> List<Introduction> {
+  if not has_count(text) { return [] }
+  all = tokens(text)
+  var found = List<Introduction>()
+  for start in 0..all.size {
+    for (way, names) in [
+      (Way.count, counted_at(all, start)),
+      (Way.quantifier, quantified_at(all, start)),
+      (Way.condition, conditioned_at(all, start)),
+    ] {
+      if names is some(listed) { found.push(Introduction { way, start, names: listed }) }
+    }
+  }
+
+  found
+}
+
+// A letter keeps its number, and a word its hyphens. Spaces are left out.
+fn tokens(text: Str) -> List<Text> {
+  var found = List<Text>(), previous = " "
+  for run in runs(text) {
+    is_joined = run == "-" or previous == "-" or run.char_list().all(is_subscript)
+    if is_joined and previous != " " and run != " " and edit found.last() is some(last) {
+      last.add(run)
+    } else if run != " " {
+      found.push(copy run)
+    }
+
+    previous = run
+  }
+
+  found
+}
+
+fn counted_at(all: [Text], start: Int) -> List<Text>? {
+  before = run_at(all, start - 1)
+  if after_phrase(all, start, counts) is some(from) {
+    count = run_at(all, from - 1).lower_ascii()
+    at = try first_letter(all, from)
+
+    // "Exactly one prime divides n" has a verb where a noun would be.
+    if count != "many" and is_plural(run_at(all, at - 1)) and not is_one_of(before, "for") {
+      return none
+    }
+
+    // "Infinitely many a_n" counts the indexes, but "there is a unique x_n" names a term.
+    counts_terms = count != "unique" and not is_one_of(before, "is exists")
+    is_indexed = run_at(all, at + 1) == "_" and is_name(run_at(all, at + 2))
+    return letters_from(all, if counts_terms and is_indexed { at + 2 } else { at }).0
+  }
+
+  if after_phrase(all, start, sizes) is some(from)
+      and (start == 0 or is_one_of(before, "for a all every each any some and")) {
+    return letters_from(all, try first_letter(all, from)).0
+  }
+
+  // This is the order of "for all n large enough".
+  from = past_article(all, try after_phrase(all, start, ["for"]))
+  (names, end) = letters_from(all, try first_letter(all, from))
+  _ = try after_phrase(all, end, sizes)
+  names
+}
+
+fn quantified_at(all: [Text], start: Int) -> List<Text>? {
+  from = try after_phrase(all, start, quantifiers)
+  is_existential = is_one_of(run_at(all, start), "there")
+  letters_from(
+    all,
+    try first_letter(all, if is_existential { past_article(all, from) } else { from }),
+  ).0
+}
+
+fn conditioned_at(all: [Text], start: Int) -> List<Text>? {
+  from = try after_phrase(all, start, conditions)
+  at = if run_at(all, from) == "|" { from + 1 } else { from }
+  if not is_name(run_at(all, at)) { return none }
+  (names, end) = letters_from(all, at)
+  _ = try after_phrase(all, after_phrase(all, end, ["is", "are"]) else end, sizes)
+  names
+}
+
+// The position after the longest of the phrases that stands at `start`.
+fn after_phrase(all: [Text], start: Int, phrases: [Str]) -> Int? {
+  phrases
+    .filter_map(phrase => {
+      var at = start
+      for word in phrase.words() {
+        if not run_at(all, at).equals_no_case_ascii(word) { return none }
+        at += 1
+      }
+
+      some(at)
+    })
+    .max()
+}
+
+fn past_article(all: [Text], at: Int) -> Int {
+  // Compare "for a large enough n" with "for a large enough, …".
+  next = run_at(all, at + 1)
+  ends_there = after_phrase(all, at + 1, sizes) is some(end) and run_at(all, end) is "" | ","
+  is_described = is_word(next) and not is_one_of(next, closing_words) and not ends_there
+  if run_at(all, at) == "a" and is_described { at + 1 } else { at }
+}
+
+// Skips a description such as "positive real numbers" or "n × n matrix", to the letter after it.
+fn first_letter(all: [Text], from: Int) -> Int? {
+  for at in from..all.size {
+    (before, token) = (if at == from { "" } else { run_at(all, at - 1) }, run_at(all, at))
+    if token is "(" | "|" | "×" or before == "×" or run_at(all, at + 1) == "×" { continue }
+    if is_name(token) {
+      is_verb = before.ends_with("ing") and not is_one_of(before, nouns_in_ing)
+      return if is_verb { none } else { some(at) }
+    }
+
+    if token == "of" and is_one_of(before.trim_suffix("s"), "value choice pair triple") { continue }
+    if not is_word(token) or is_one_of(token, closing_words) or is_plural(before) { return none }
+  }
+
+  none
+}
+
+// The letters of a list such as "m, n and k", and the position after it. The x of "for large enough
+// n, x > 0" starts a statement, so it isn't in the list.
+fn letters_from(all: [Text], first: Int) -> (List<Text>, Int) {
+  var names: List<Text> = [run_at(all, first)], listed = 1, at = first + 1, end = first + 1
+  while after_phrase(all, at, [",", "and", ", and"]) is some(next)
+      and is_name(run_at(all, next))
+      and is_lower(run_at(all, next)) == is_lower(run_at(all, first)) {
+    names.push(run_at(all, next))
+    at = next + 1
+    if ends_list(all, at) {
+      listed = names.size
+      end = at
+    }
+  }
+
+  (names[..listed], if run_at(all, end) == "|" { end + 1 } else { end })
+}
+
+fn ends_list(all: [Text], at: Int) -> Bool {
+  has_limit = is_one_of(run_at(all, at), "∈ in > ≥")
+  at == all.size
+    or is_one_of(run_at(all, if has_limit { at + 2 } else { at }), ", ) such with satisfying")
+    or after_phrase(all, after_phrase(all, at, ["are"]) else at, sizes) is not none
+}
+
+fn is_one_of(token: Str, words: Str) -> Bool { is_among(token.lower_ascii(), words) }
+
+fn is_lower(name: Str) -> Bool { name.lower_ascii() == name }
+
+fn is_plural(word: Str) -> Bool {
+  is_word(word)
+    and word.ends_with("s")
+    and not ["ss", "is", "us", "series"].any(ending => word.ends_with(ending))
+}
