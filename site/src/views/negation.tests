@@ -72,3 +72,46 @@ test "what's half typed for a proof doesn't turn up in the disproof" {
   pick(tab, "Direct")
   expect tab.value("Your argument") == ""
 }
+
+fn negation_of(words: Str) -> List<Text> {
+  tab = guessed(words)
+  tab.click("Negation")
+  tab.texts(css(".negation"))
+}
+
+test "a statement whose words may hide a quantifier is only denied" {
+  for words in [
+    "f(x) > 0 on [0, 1]",
+    "f(x) = 0 everywhere",
+    "f(x) = 0 somewhere",
+    "a_n > 0 infinitely often",
+    "f is zero somewhere",
+  ] {
+    expect negation_of(words) == ["Negation. Not ({words.replace("_", "")})."]
+  }
+
+  tab = guessed("f(x) > 0 on [0, 1]")
+  pick(tab, "Contradiction")
+  expect outline(tab)[1] == "Assume that not (f(x) > 0 on [0, 1])."
+}
+
+test "a function's name, a mod or an is doesn't stop a flip" {
+  for (words, opposite) in [
+    ("gcd(a, b) = 1", "gcd(a, b) ≠ 1"),
+    ("a ≡ b (mod n)", "a ≢ b (mod n)"),
+    ("x < sin y", "x ≥ sin y"),
+    ("f is continuous on [0, 1]", "f is not continuous on [0, 1]"),
+  ] {
+    expect negation_of(words) == ["Negation. {opposite}."]
+  }
+}
+
+test "an opposite that was typed outlasts a reload, even if the page wouldn't suggest it" {
+  tab = guessed("x > 0 in ℝ")
+  tab.click(css(".structure button"))
+  tab.type("Its opposite", "x <= 0 in ℝ")
+  tab.click("That’s right")
+  tab.reload()
+  tab.click("Negation")
+  expect tab.texts(css(".negation")) == ["Negation. x ≤ 0 in ℝ."]
+}

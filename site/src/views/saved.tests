@@ -73,3 +73,20 @@ test "a saved claim whose unique y reuses a name opens, and asks about that part
     == ["Claim. For every y, there is a unique y such that y > 0."]
   expect tab.has_text(role(:alert), "y would be introduced twice")
 }
+
+test "a wrong opposite that the page once suggested is withdrawn, and a typed one is kept" {
+  for (opposite, assumed, open_gaps) in [
+    ("f(x) ≤ 0 on [0, 1]", "not (f(x) > 0 on [0, 1])", 1),
+    ("f has a root", "f has a root", 0),
+  ] {
+    basis = `Argue by contradiction. \nAssume that ` + opposite + `. \nReach a contradiction.`
+    tab = saved_earlier(
+      `{"plain":{"text":"f(x) > 0 on [0, 1]","opposite":"` + opposite + `"}}`,
+      plan: `{"":"contradiction"}`,
+      answers: `{"/x":{"text":"Clear.","basis":"` + basis + `"}}`,
+    )
+
+    expect outline(tab)[1] == "Assume that {assumed}."
+    expect tab.count(css(".gap.is-open")) == open_gaps
+  }
+}
