@@ -63,7 +63,17 @@ easiest, the English and the indenting of each line, saving, undo, and all that'
   word, is a word. The outline shows each name in italics, so a wrong guess can be seen.
 - A letter that nothing introduces is fixed throughout. So are π, e and i, unless the claim
   uses them as variables. A value can't use any other letter, even as a dummy index.
-- The suggested opposite of "<" is "≥", which is right for numbers but not for every ordering.
+- A plain statement's opposite is suggested by one rule. A symbol such as > or = is flipped only if
+  the statement has just one relation and **no ordinary word**. A function's name, such as sin or gcd,
+  isn't an ordinary word, and nor is "mod". A lone "is" or "divides" is denied, unless the statement
+  says "somewhere", "everywhere" or "often", or has a word such as "every" or "or", or a subject in
+  words. Otherwise the page says "not (…)". An opposite that you type stays as you typed it.
+  - The page doesn't know what words mean, so "f is positive on A" becomes "f is not positive on A",
+    which has to be read as denying the whole. Other words that hide a quantifier, as "nowhere" does,
+    can make a suggestion with "is" or "divides" wrong.
+  - A flip takes both sides to be defined. And the opposite of "<" is "≥", which is right for numbers
+    but not for every ordering, such as that of functions.
+  - A saved proof loses a suggestion that breaks the rule, and the gaps that relied on it open again.
 - A *count* is "a unique", "exactly one", "infinitely many", "sufficiently large" or "large enough".
   It stays inside a plain statement, and the letter that it introduces belongs to that statement
   alone. So does the letter of any "for every" or "there exists" in the same statement. Such a letter

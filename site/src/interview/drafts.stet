@@ -131,7 +131,8 @@ fn Draft.plain(self) -> Plain fails Mistake {
     fail Mistake { advice: "Write the statement, such as “n is even” or “x < 1”." }
   }
 
-  Plain { text, opposite: if @opposite.is_blank() { opposite_of(text) } else { tidy(@opposite) } }
+  is_typed = not @opposite.is_blank()
+  Plain { text, opposite: if is_typed { tidy(@opposite) } else { opposite_of(text) }, is_typed }
 }
 
 fn explained(refusal: Refusal, names_around: [Name]) -> Text {

@@ -11,8 +11,8 @@ pub type Connective = both | either | implies | equivalent
 pub data Binder { name: Name, kind: Text = "", limit: Text = "" }
 
 // A statement with no logic left in it. `opposite` is how its negation reads, or is empty if
-// there's nothing better to say than that it's false.
-pub data Plain { text: Text, opposite: Text = "" }
+// there's nothing better to say than that it's false. `is_typed` says that the person wrote it.
+pub data Plain { text: Text, opposite: Text = "", is_typed: Bool = false }
 
 pub type Formula =
   | unread(Text)  // These words haven't been taken apart yet.

@@ -101,7 +101,11 @@ pub fn spelled(formula: Formula, aliases: [Alias], taken: [Name]) -> Formula {
     :unread(words) => :unread(renamed(words, aliases))
     :plain(plain) => {
       inside = aliases + counted_aliases(plain.text, taken)
-      :plain(Plain { text: renamed(plain.text, inside), opposite: renamed(plain.opposite, inside) })
+      :plain(Plain {
+        ..plain,
+        text: renamed(plain.text, inside),
+        opposite: renamed(plain.opposite, inside),
+      })
     }
     :denied(inner) => :denied(spelled(inner, aliases, taken))
     :joined(connective, a, b) => {

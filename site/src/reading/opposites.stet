@@ -1,7 +1,8 @@
 // Suggests how a plain statement's negation reads. The person sees the suggestion and can change
 // it.
+import ../notation/names { has_ordinary_word }
 import ../notation/runs { is_word, runs }
-import ./marks { marks }
+import ./marks { Mark, marks }
 
 const opposite_pairs: List<(Str, Str)> = [
   (" is not ", " is "),
@@ -21,22 +22,50 @@ const logical_words: List<Str> = [
   "where", "but", "unless", "always", "never", "sometimes", "eventually", "either", "neither", "as",
 ]
 
+// These may stand for a quantifier or a connective.
+const logical_signs: List<Str> = ["∀", "∃", "∧", "∨", "¬", "⇒", "⇔", "↔"]
+
+// "f is zero somewhere" and "f is not zero somewhere" can both be true.
+const adverbs: List<Str> = ["somewhere", "everywhere", "often"]
+
 // Returns "" unless the statement has exactly one relation, which can be flipped safely.
 pub fn opposite_of(text: Str) -> Text {
-  if runs(text).any(run => logical_words.has(run.lower_ascii())) { return "" }
-  if ["±", "→", "⊂", ","].any(it => not marks(text, [it]).is_empty()) { return "" }
-  [mark] = marks(text, opposite_pairs.flat_map(pair => [pair.0, pair.1])) else return ""
-
-  // A subject in words, as in "a prime is odd", may stand for many things at once.
-  subject = text[..mark.start]
-  if subject.is_blank()
-      or subject.words().any(word => runs(word) is [run] and run.size > 2 and is_word(run)) {
-    return ""
+  mark = only_relation(text) else return ""
+  is_verb = text[mark.start..].starts_with(" ")
+  is_safe = if is_verb {
+    not has_wordy_subject(text, mark) and not runs(text).any(run => adverbs.has(run.lower_ascii()))
+  } else {
+    // Where there's no limit, "lim a_n = L" and "lim a_n ≠ L" are both false.
+    not has_ordinary_word(text)
+      and not logical_signs.any(sign => text.contains(sign))
+      and not text[..mark.start].words().any(word => word == "lim")
   }
 
+  if is_safe { flipped_at(text, mark) } else { "" }
+}
+
+// Whether this is the opposite that the page's first version suggested, which flipped more freely.
+pub fn was_suggested(text: Str, opposite: Str) -> Bool {
+  mark = only_relation(text) else return false
+  not has_wordy_subject(text, mark) and opposite == flipped_at(text, mark)
+}
+
+fn only_relation(text: Str) -> Mark? {
+  if runs(text).any(run => logical_words.has(run.lower_ascii())) { return none }
+  if ["±", "→", "⊂", ","].any(it => not marks(text, [it]).is_empty()) { return none }
+  [mark] = marks(text, opposite_pairs.flat_map(pair => [pair.0, pair.1])) else return none
+  if text[..mark.start].is_blank() { none } else { some(mark) }
+}
+
+// A subject in words, as in "a prime is odd", may stand for many things at once.
+fn has_wordy_subject(text: Str, mark: Mark) -> Bool {
+  text[..mark.start].words().any(word => runs(word) is [run] and run.size > 2 and is_word(run))
+}
+
+fn flipped_at(text: Str, mark: Mark) -> Text {
   relation = text[mark.start..mark.end].lower_ascii()
   pair = opposite_pairs.first_where(it => it.0 == relation or it.1 == relation) else return ""
-  "{subject}{if pair.0 == relation { pair.1 } else { pair.0 }}{text[mark.end..]}"
+  "{text[..mark.start]}{if pair.0 == relation { pair.1 } else { pair.0 }}{text[mark.end..]}"
 }
 
 test "one relation is flipped" {
@@ -57,6 +86,8 @@ test "nothing is suggested where a flip could be wrong" {
     "a, b > 0",
     "f converges",
     "a_n is eventually 0",
+    "lim a_n = L",
+    "f(x) = const",
   ] {
     expect opposite_of(text) == ""
   }
