@@ -152,3 +152,24 @@ test "nor can a value use one of infinitely many n" {
   fill(tab, "Value of c", "0")
   expect tab.texts(css(".gap")) == ["c = 0", "Gap Your argument"]
 }
+
+test "bars, brackets and a function's arguments don't hide a later variable" {
+  tab = guessed("There exists M such that for every n, |a_n| <= M")
+  pick(tab, "Direct")
+  for value in ["an + 1", "|an| + 1", "max(an, 1)", "(an)^2"] {
+    fill(tab, "Value of M", value)
+    expect tab.has_text(role(:alert), "M can’t depend on n")
+  }
+
+  fill(tab, "Value of M", "an upper bound of a")
+  expect tab.texts(css(".gap")) == ["M = an upper bound of a", "Gap Your argument"]
+}
+
+test "a letter before a function's name is a variable" {
+  tab = guessed("There exists M such that for every a > 0, ln a < M")
+  pick(tab, "Direct")
+  fill(tab, "Value of M", "a ln 2")
+  expect tab.has_text(role(:alert), "M can’t depend on a")
+  fill(tab, "Value of M", "a number above 2")
+  expect tab.texts(css(".gap")) == ["M = a number above 2", "Gap Your argument"]
+}

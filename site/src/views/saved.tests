@@ -90,3 +90,16 @@ test "a wrong opposite that the page once suggested is withdrawn, and a typed on
     expect tab.count(css(".gap.is-open")) == open_gaps
   }
 }
+
+test "a saved value that hid a later variable in bars is a gap again" {
+  tab = saved_earlier(
+    `{"plain":{"text":"|a_n| ≤ M","opposite":"|a_n| > M"}},`
+      + `{"quantified":["universal",{"name":"n","kind":"","limit":""}]},`
+      + `{"quantified":["existential",{"name":"M","kind":"","limit":""}]}`,
+    plan: `{"":"direct"}`,
+    answers: `{"=":{"text":"|an| + 1","basis":"Choose M."}}`,
+  )
+
+  expect tab.count(css(".gap.is-open")) == 2
+  expect tab.value("Value of M") == "|an| + 1"
+}
