@@ -61,6 +61,11 @@ easiest, the English and the indenting of each line, saving, undo, and all that'
   sequence's first term is written `x_{1}`. A prime isn't part of a name, so f′ counts as using f.
 - A short run of letters in a formula is a product, so "ab" uses a and b. A longer run, or a common
   word, is a word. The outline shows each name in italics, so a wrong guess can be seen.
+  - A value's products are found inside bars, brackets and a function's arguments just as outside
+    them. A letter before a function that has an argument is a variable: "a ln 2" uses a, and "a max
+    of f" doesn't.
+  - A product of more than five letters is missed. So is one that could be English and has no
+    operator beside it, as in "2 by" or "twice akn". Write "2by" or "2·akn".
 - A letter that nothing introduces is fixed throughout. So are π, e and i, unless the claim
   uses them as variables. A value can't use any other letter, even as a dummy index.
 - A plain statement's opposite is suggested by one rule. A symbol such as > or = is flipped only if

@@ -1,35 +1,20 @@
 // Finds the variables in a person's words. A name is one letter, perhaps with a subscript number.
+import ./places { Place, closers, places }
 import ./runs { is_among, is_digit, is_latin, is_one_letter, is_subscript, is_word, run_at, runs }
 import ./tidy { in_small_digits, subscript_digits }
+import ./vocabulary {
+  fixed_words, is_function, is_operator, is_prose, leading_operators, linking_words, product_words,
+  short_words,
+}
 
 pub type Piece = name(Text) | words(Text)
 
-// "mod" isn't a function's name, but it belongs in a formula just as they do.
-const functions = """
-  sin cos tan cot sec csc arcsin arccos arctan sinh cosh tanh log ln exp min max gcd lcm mod det dim
-  ker sup inf lim deg abs arg ord sgn tr Re Im rank trace floor ceil
-  """
-
-// These are words wherever they stand, and so is a function's name.
-const fixed_words = """
-  and the for all any not odd one two sum set its has are iff zero half true false area size mean
-  """
-
-// These are words unless they stand in a formula, as "by" does in "ax + by = 1".
-const short_words = "am an as at be by do go if in is it no of on or so to up we th"
-
-// After one of these, "a" is a variable: compare "a divides b" with "a prime".
-const linking_words = """
-  is are be in and or then such with for has have does divides equals lies belongs mod times plus
-  minus if iff implies to by of squared satisfies converges contains exceeds whenever only where
-  there we
-  """
-
 pub fn pieces(text: Str) -> List<Piece> {
   all = runs(text)
+  placed = places(all)
   var found = List<Piece>()
   for at, run in all {
-    if is_made_of_names(all, at) {
+    if is_made_of_names(all, at, placed[at]) {
       for letter in run.chars { found.push(:name("{letter}")) }
       continue
     }
@@ -55,10 +40,11 @@ pub fn is_name(text: Str) -> Bool { pieces(text) is [:name(_)] }
 // Whether there's a word that isn't a function's name. An abbreviation such as "a.e." is one.
 pub fn has_ordinary_word(text: Str) -> Bool {
   all = runs(text)
+  placed = places(all)
   for at, run in all {
     is_abbreviated =
       is_one_letter(run) and run_at(all, at + 1) == "." and is_one_letter(run_at(all, at + 2))
-    if is_abbreviated or (is_word(run) and not is_notation(all, at)) { return true }
+    if is_abbreviated or (is_word(run) and not is_notation(all, at, placed[at])) { return true }
   }
 
   false
@@ -79,26 +65,39 @@ pub fn fresh_name(wanted: Str, taken: [Text]) -> Text {
 }
 
 // Whether a run is a variable, or a product of variables such as "ab".
-fn is_made_of_names(all: [Text], at: Int) -> Bool {
+fn is_made_of_names(all: [Text], at: Int, place: Place) -> Bool {
   run = all[at]
-  if is_article(all, at) or is_among(run, fixed_words) or is_among(run, functions) { return false }
+  if run == " " or is_article(all, at) { return false }
+  if is_word(run) and (is_among(run, fixed_words) or is_function(run)) { return false }
   if run_at(all, at - 1) is "'" | "’" and is_word(run_at(all, at - 2)) { return false }
   if is_one_letter(run) { return true }
   if not run.char_list().all(is_latin) { return false }
 
   lower = run.lower_ascii()
-  vowels = lower.char_list().count(c => "aeiouy".contains("{c}"))
-  starts_phrase = run_at(all, at + 1) == " " and is_word(run_at(all, at + 2))
-  could_be_product = run.size <= 3 or (run.size <= 5 and vowels <= 2 and not starts_phrase)
-  if could_be_product and is_in_formula(all, at) { return true }
+  if could_be_product(all, at) and (is_in_formula(all, at) or fills_place(all, at, place)) {
+    return true
+  }
+
+  // No noun follows the "an" of "twice an" or "an is even".
+  if run == "an" { return ends_operand(all, at) or is_word(run_at(all, at + 2)) }
   if run.size == 2 { return not is_among(lower, short_words) }
-  "abcd xyz".contains(lower) or vowels == 0
+  "abcd xyz".contains(lower) or vowels_in(run) == 0
+}
+
+fn could_be_product(all: [Text], at: Int) -> Bool {
+  run = run_at(all, at)
+  starts_phrase = run_at(all, at + 1) == " " and is_prose(run_at(all, at + 2))
+  run.size <= 3 or (run.size <= 5 and vowels_in(run) <= 2 and not starts_phrase)
+}
+
+fn vowels_in(run: Str) -> Int {
+  run.lower_ascii().char_list().count(c => "aeiouy".contains("{c}"))
 }
 
 // Whether a run of several letters is surely a function's name or a product.
-fn is_notation(all: [Text], at: Int) -> Bool {
+fn is_notation(all: [Text], at: Int, place: Place) -> Bool {
   run = all[at]
-  if is_among(run, functions) or not names_in(run).is_empty() { return true }
+  if is_function(run) or not names_in(run).is_empty() { return true }
 
   // This is the "area" of "x = area(T)", but not the "near" of "x > 0 near(0)".
   is_applied = run_at(all, at + 1) is "(" | "\{" and not is_among(run.lower_ascii(), short_words)
@@ -109,17 +108,46 @@ fn is_notation(all: [Text], at: Int) -> Bool {
   has_sign =
     run_at(all, at + 1) == " " and run_at(all, at + 2) == "+" and run_at(all, at + 3) != " "
   is_short = run.size <= 3 or is_digit(run_at(all, at - 1))
-  is_short and not has_sign and is_made_of_names(all, at)
-}
-
-fn is_operator(run: Str) -> Bool {
-  is_among(run, "+ − = ≠ < > ≤ ≥ · * / ^ × ∈ ∉ ⊆ ⊈ ∪ ∩ ≡ ≢ ∣ ∤")
+  is_short and not has_sign and is_made_of_names(all, at, place)
 }
 
 fn is_article(all: [Text], at: Int) -> Bool {
   if all[at] is not "a" | "A" | "an" or run_at(all, at + 1) != " " { return false }
   next = run_at(all, at + 2)
-  is_word(next) and not is_among(next, linking_words)
+  if is_among(next, linking_words) { return false }
+  if is_function(next) { not has_argument(all, at + 2) } else { is_prose(next) }
+}
+
+// Compare "a max(x, y)" and "a ln 2" with "a max of f".
+fn has_argument(all: [Text], at: Int) -> Bool {
+  after = run_at(all, at + 1)
+  if after != " " { return after is not "" | "," | "." | ")" }
+  not is_prose(run_at(all, at + 2))
+    or (could_be_product(all, at + 2) and fills_place(all, at + 2, :argument))
+}
+
+// Whether a run stands where its place calls for a formula.
+fn fills_place(all: [Text], at: Int, place: Place) -> Bool {
+  run = run_at(all, at)
+  next = if run_at(all, at + 1) == " " { run_at(all, at + 2) } else { "" }
+  if place == :operand {
+    // This leaves the words of "max(1, 2, up to n)" alone.
+    is_english = is_prose(next) and not is_among(next, "times plus minus squared")
+    return not (is_english and is_among(run.lower_ascii(), short_words))
+  }
+
+  // Compare "2 (akn)" with "2 (say)".
+  is_remark = place == :aside and run.bytes.find_last_where(c => "aeiou".has(c)) is some(1..=4)
+  if place == :anywhere or is_remark or run is "of" | "is" { return false }
+  ends_operand(all, at) or (is_function(next) and is_among(run, product_words))
+}
+
+// Whether what follows a run would follow a formula, and not a word in the middle of a phrase.
+fn ends_operand(all: [Text], at: Int) -> Bool {
+  if run_at(all, at + 1) != " " { return run_at(all, at + 1) is not "-" | "'" | "’" | ":" }
+  (next, beyond) = (run_at(all, at + 2), run_at(all, at + 3))
+  if next is "−" | "|" | "‖" { return not is_one_letter(beyond) and not is_digit(beyond) }
+  is_operator(next) or is_among(next, closers)
 }
 
 fn is_in_formula(all: [Text], at: Int) -> Bool {
@@ -127,6 +155,6 @@ fn is_in_formula(all: [Text], at: Int) -> Bool {
   left = if before == " " { run_at(all, at - 2) } else { before }
   right = if after == " " { run_at(all, at + 2) } else { after }
   is_digit(before)
-    or is_among(left, "+ − = ≠ < > ≤ ≥ · * / ^")
+    or is_among(left, leading_operators)
     or is_among(right, "+ = ≠ < > ≤ ≥ · * / ^ ² ³")
 }

@@ -22,6 +22,21 @@ test "the article isn't the variable a" {
   expect names_in("a is an integer") == ["a"]
 }
 
+test "a statement's products are found in bars and brackets, and its words aren't" {
+  for (text, expected) in [
+    ("|an| < |by|", "anby"),
+    ("(by − 1)² > max(0, at)", "byat"),
+    ("an is even", "an"),
+    ("|x| is |y|", "xy"),
+    ("(if P, then Q) or ((if R) is in S)", "PQRS"),
+    ("P is an n-gon, and f has a max on A", "PnfA"),
+    ("|Aut(G)| ∈ dom f", "Gf"),
+    ("f is small (in A)", "fA"),
+  ] {
+    expect (text, names_in(text).join("")) == (text, expected)
+  }
+}
+
 test "a name is one letter with an optional number" {
   expect ["x", "ε", "N₁₂", "a"].all(name => is_name(name))
   expect not ["", "xy", "2", "x y", "₁", "size"].any(name => is_name(name))

@@ -33,4 +33,6 @@ pub fn is_word(run: Str) -> Bool { run.char_count() > 1 }
 
 pub fn is_digit(run: Str) -> Bool { run.char_list() is ['0'..='9'] }
 
-pub fn is_among(run: Str, words: Str) -> Bool { words.words().any(word => word == run) }
+pub fn is_among(run: Str, words: Str) -> Bool {
+  words.contains(run) and words.words().any(word => word == run)
+}

@@ -63,6 +63,7 @@ test "a description in words uses no variable that it doesn't name" {
     "any number (say 5)",
     "1 (or more)",
     "5 (say)",
+    "10 (given)",
     "an integer (even)",
     "a bound (at least 2, to be safe)",
     "max(1, an upper bound)",

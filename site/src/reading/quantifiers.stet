@@ -2,6 +2,7 @@
 import ../logic/formula { Binder, Formula, Quantifier }
 import ../notation/counts { has_count }
 import ../notation/names { fresh_name, names_in, pieces }
+import ../notation/vocabulary { is_function }
 import ./marks { after_opening, marks }
 
 pub const universal_openings: List<Str> = ["for every ", "for all ", "for each ", "for any "]
@@ -69,6 +70,11 @@ fn quantified(quantifier: Quantifier, binder: Binder, body: Str) -> Formula {
 
 // Returns the kind, the name and what's left. The name is empty if none comes before the body.
 fn first_variable(text: Str) -> (Text, Text, Text) {
+  // Where a kind is due, "a gcd d" isn't a product.
+  if after_opening(text, ["a ", "an "]) is some(rest) and is_function(rest.cut(' ').0) {
+    return first_variable(rest)
+  }
+
   (kind, name) = match pieces(text) {
     [:name(name), ..] => ("", name)
     [:words(kind), :name(name), ..] if marks(kind, separators + verbs).is_empty() => (kind, name)

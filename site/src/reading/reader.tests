@@ -97,6 +97,7 @@ test "a textbook's phrasing is understood" {
     ("for every function f: A -> B, f is onto", "∀f<function|: A → B> [f is onto]"),
     ("there is a prime p between n and 2n", "∃p<prime|> [p is between n and 2n]"),
     ("for all sets A, B and C, A ⊆ B", "∀A<set|> ∀B<set|> ∀C<set|> [A ⊆ B]"),
+    ("there exists a gcd d such that d > 0", "∃d<gcd|> [d > 0]"),
     ("neither P nor Q", "not ([P] either [Q])"),
   ]
 

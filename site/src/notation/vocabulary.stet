@@ -1,0 +1,42 @@
+// The words and signs that tell a formula from English.
+import ./runs { is_among, is_word }
+
+// "mod" isn't a function's name, but it belongs in a formula just as they do.
+const functions = """
+  sin cos tan cot sec csc arcsin arccos arctan sinh cosh tanh log ln exp min max gcd lcm mod det dim
+  ker sup inf lim deg abs arg ord sgn tr Re Im rank trace floor ceil round dist diam span Aut Var
+  """
+
+// These are words wherever they stand, and so is a function's name.
+pub const fixed_words = """
+  and the for all any not odd one two sum set its has are iff zero half true false area size mean
+  """
+
+// These are words unless they stand in a formula, as "by" does in "ax + by = 1".
+pub const short_words = "am an as at be by do go if in is it no of on or so to up we th"
+
+// After one of these, "a" is a variable: compare "a divides b" with "a prime".
+pub const linking_words = """
+  is are be in and or then such with for has have does divides equals lies belongs mod times plus
+  minus if iff implies to by of squared satisfies converges contains exceeds whenever only where
+  there we
+  """
+
+// These short words are everyday products too.
+pub const product_words = "am an at by"
+
+pub fn is_function(run: Str) -> Bool { run.size > 1 and is_among(run, functions) }
+
+// Whether a run could be an English word. A pair such as "kn" couldn't.
+pub fn is_prose(run: Str) -> Bool {
+  is_word(run)
+    and not is_function(run)
+    and (run.size > 2 or is_among(run.lower_ascii(), short_words))
+}
+
+// What follows one of these is a formula.
+pub const leading_operators = "+ − = ≠ < > ≤ ≥ · * / ^"
+
+pub fn is_operator(run: Str) -> Bool {
+  is_among(run, leading_operators) or is_among(run, "× ∈ ∉ ⊆ ⊈ ∪ ∩ ≡ ≢ ∣ ∤")
+}
