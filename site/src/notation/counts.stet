@@ -125,11 +125,8 @@ fn counted_at(all: [Text], start: Int) -> List<Text>? {
 
 fn quantified_at(all: [Text], start: Int) -> List<Text>? {
   from = try after_phrase(all, start, quantifiers)
-  is_existential = is_one_of(run_at(all, start), "there")
-  letters_from(
-    all,
-    try first_letter(all, if is_existential { past_article(all, from) } else { from }),
-  ).0
+  described = if is_one_of(run_at(all, start), "there") { past_article(all, from) } else { from }
+  letters_from(all, try first_letter(all, described)).0
 }
 
 fn conditioned_at(all: [Text], start: Int) -> List<Text>? {
@@ -143,8 +140,10 @@ fn conditioned_at(all: [Text], start: Int) -> List<Text>? {
 
 // The position after the longest of the phrases that stands at `start`.
 fn after_phrase(all: [Text], start: Int, phrases: [Str]) -> Int? {
+  first = run_at(all, start).lower_ascii()
   phrases
     .filter_map(phrase => {
+      if not phrase.starts_with(first) { return none }
       var at = start
       for word in phrase.words() {
         if not run_at(all, at).equals_no_case_ascii(word) { return none }
@@ -156,8 +155,8 @@ fn after_phrase(all: [Text], start: Int, phrases: [Str]) -> Int? {
     .max()
 }
 
+// Skips the "a" of "for a large enough n", but not that of "for a large enough, …".
 fn past_article(all: [Text], at: Int) -> Int {
-  // Compare "for a large enough n" with "for a large enough, …".
   next = run_at(all, at + 1)
   ends_there = after_phrase(all, at + 1, sizes) is some(end) and run_at(all, end) is "" | ","
   is_described = is_word(next) and not is_one_of(next, closing_words) and not ends_there
@@ -168,7 +167,8 @@ fn past_article(all: [Text], at: Int) -> Int {
 fn first_letter(all: [Text], from: Int) -> Int? {
   for at in from..all.size {
     (before, token) = (if at == from { "" } else { run_at(all, at - 1) }, run_at(all, at))
-    if token is "(" | "|" | "×" or before == "×" or run_at(all, at + 1) == "×" { continue }
+    opens_tuple = token == "(" and run_at(all, at + 2) == ","
+    if opens_tuple or token == "|" or is_in_adjective(all, at) { continue }
     if is_name(token) {
       is_verb = before.ends_with("ing") and not is_one_of(before, nouns_in_ing)
       return if is_verb { none } else { some(at) }
@@ -179,6 +179,12 @@ fn first_letter(all: [Text], from: Int) -> Int? {
   }
 
   none
+}
+
+// The letters of "n × n" and "n-th" describe a thing, and don't name it.
+fn is_in_adjective(all: [Text], at: Int) -> Bool {
+  [at - 1, at, at + 1].any(near => run_at(all, near) == "×")
+    or [at, at + 1].any(near => run_at(all, near) == "−" and is_word(run_at(all, near + 1)))
 }
 
 // The letters of a list such as "m, n and k", and the position after it. The x of "for large enough

@@ -14,6 +14,7 @@ test "a count introduces the letters that follow its description" {
     ("for all sufficiently large m, n, |a_m − a_n| < ε", "mn"),
     ("|a_m − a_n| < ε when m and n are large enough", "mn"),
     ("there is a unique n × n matrix B such that AB = I", "B"),
+    ("there is a unique n−th root r of x", "r"),
     ("there is a unique one-to-one mapping f with f(0) = c", "f"),
     ("there is a unique a satisfying a + b = 0", "a"),
     ("x² = c has exactly one positive solution x", "x"),
@@ -40,6 +41,7 @@ test "a letter that only stands near a count isn't introduced by it" {
     "there is a unique line through P and Q",
     "exactly one of a and b is even",
     "f has exactly one root in [a, b]",
+    "f has exactly one root (n being odd)",
     "x is unique modulo n",
     "M is large enough to bound f",
     "n is sufficiently large",
