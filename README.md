@@ -52,8 +52,11 @@ that no line of the outline introduces a name that's in scope. Where two parts o
 the second becomes k₁. Finding the counts, and putting a new name into the person's words, are only
 tested.
 
+It's also proved that a saved claim isn't turned away as long as its quantifiers reuse no name and it
+isn't too large, so the rule about counts locks no older proof out (`interview/claims.stet`).
+
 Everything else is only tested: the guesses at a sentence's shape, the advice on which approach looks
-easiest, the English and the indenting of each line, saving, undo, and all that's drawn.
+easiest, the English and the indenting of each line, the rest of saving, undo, and all that's drawn.
 
 ## What it takes for granted
 
@@ -70,7 +73,8 @@ easiest, the English and the indenting of each line, saving, undo, and all that'
   uses them as variables. A value can't use any other letter, even as a dummy index.
 - A plain statement's opposite is suggested by one rule. A symbol such as > or = is flipped only if
   the statement has just one relation and **no ordinary word**. A function's name, such as sin or gcd,
-  isn't an ordinary word, and nor is "mod". A lone "is" or "divides" is denied, unless the statement
+  isn't an ordinary word, and nor is "mod", or a short run that's shown in italics as a product.
+  A lone "is" or "divides" is denied, unless the statement
   says "somewhere", "everywhere" or "often", or has a word such as "every" or "or", or a subject in
   words. Otherwise the page says "not (…)". An opposite that you type stays as you typed it.
   - The page doesn't know what words mean, so "f is positive on A" becomes "f is not positive on A",
@@ -81,7 +85,7 @@ easiest, the English and the indenting of each line, saving, undo, and all that'
   - A saved proof loses a suggestion that breaks the rule, and the gaps that relied on it open again.
 - A *count* is "a unique", "exactly one", "infinitely many", "sufficiently large" or "large enough".
   It stays inside a plain statement, and the letter that it introduces belongs to that statement
-  alone. So does the letter of any "for every" or "there exists" in the same statement. Such a letter
+  alone. So does the letter after a "for every" or "there exists" in the same statement. Such a letter
   isn't fixed, no value or case can use it, and it can't reuse a name from around the statement.
   - The letter has to follow the count and its noun, as in "infinitely many primes p", or stand as in
     "for n large enough". So "infinitely many multiples of n" introduces nothing.
