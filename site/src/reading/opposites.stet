@@ -16,6 +16,9 @@ const opposite_pairs: List<(Str, Str)> = [
   ("∣", "∤"),
 ]
 
+// These relate two things as well, but the page has no opposite for them.
+const other_relations = "≈≅∼~≃≪≫≺≻≼≽⩽⩾≮≯≰≱⊂⊃⊇⊊⊋⊄⊉∋∌∥∦⊥∝→↦"
+
 // With one of these in it, a statement may hide some logic that a flipped symbol would get wrong.
 const logical_words: List<Str> = [
   "and", "or", "if", "every", "each", "all", "any", "some", "no", "for", "when", "whenever",
@@ -30,7 +33,15 @@ const adverbs: List<Str> = ["somewhere", "everywhere", "often"]
 
 // Returns "" unless the statement has exactly one relation, which can be flipped safely.
 pub fn opposite_of(text: Str) -> Text {
-  mark = only_relation(text) else return ""
+  // A side condition, as in "n! > 2^n (n ≥ 4)", is a second relation, and so hides a quantifier.
+  claim if result != "" {
+    text.char_list().count(
+      c => c is '=' | '≠' | '<' | '>' | '≤' | '≥' | '∈' | '∉' | '⊆' | '⊈' | '≡' | '≢' | '∣' | '∤'
+    ) <= 1
+  }
+
+  mark = outer_relation(text) else return ""
+  if relations_in(text) != 1 or has_alternatives(text) { return "" }
   is_verb = text[mark.start..].starts_with(" ")
   is_safe = if is_verb {
     not has_wordy_subject(text, mark) and not runs(text).any(run => adverbs.has(run.lower_ascii()))
@@ -38,19 +49,39 @@ pub fn opposite_of(text: Str) -> Text {
     // Where there's no limit, "lim a_n = L" and "lim a_n ≠ L" are both false.
     not has_ordinary_word(text)
       and not logical_signs.any(sign => text.contains(sign))
-      and not text[..mark.start].words().any(word => word == "lim")
+      and not runs(text).has("lim")
   }
 
   if is_safe { flipped_at(text, mark) } else { "" }
 }
 
-// Whether this is the opposite that the page's first version suggested, which flipped more freely.
+// Whether this is the opposite that an older page suggested, which flipped more freely.
 pub fn was_suggested(text: Str, opposite: Str) -> Bool {
-  mark = only_relation(text) else return false
-  not has_wordy_subject(text, mark) and opposite == flipped_at(text, mark)
+  mark = outer_relation(text) else return false
+  is_left_alone = has_wordy_subject(text, mark) and has_ordinary_word(text)
+  not is_left_alone and opposite == flipped_at(text, mark)
 }
 
-fn only_relation(text: Str) -> Mark? {
+// Those in brackets count too, and so does a bar without a partner, as in "d | n".
+fn relations_in(text: Str) -> Int {
+  chars = text.char_list()
+  verbs = runs(text).count(run => run.lower_ascii() is "is" | "divides" | "divide")
+  others = chars.count(c => other_relations.contains("{c}")) + chars.count(c => c == '|') % 2
+  chars.count(is_flippable) + verbs + others
+}
+
+fn is_flippable(c: Char) -> Bool {
+  c is '=' | '≠' | '<' | '>' | '≤' | '≥' | '∈' | '∉' | '⊆' | '⊈' | '≡' | '≢' | '∣' | '∤'
+}
+
+// "x = (1 ± √5)/2" is two statements in one, and so is "x > 0; P(x)".
+fn has_alternatives(text: Str) -> Bool {
+  text.contains("±") or text.contains("∓") or not marks(text, [";"]).is_empty()
+}
+
+// The only relation that stands outside all brackets. Older pages went by this alone, so
+// `was_suggested` needs it to stay as it is.
+fn outer_relation(text: Str) -> Mark? {
   if runs(text).any(run => logical_words.has(run.lower_ascii())) { return none }
   if ["±", "→", "⊂", ","].any(it => not marks(text, [it]).is_empty()) { return none }
   [mark] = marks(text, opposite_pairs.flat_map(pair => [pair.0, pair.1])) else return none

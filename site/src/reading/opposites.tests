@@ -61,3 +61,42 @@ test "a verb is denied unless the statement says somewhere, everywhere or often"
     expect opposite_of(verb + remark) == ""
   }
 }
+
+// # stands for a second relation.
+table Aside | text: Str {
+  round     | "(#)"
+  square    | "[#]"
+  curly     | "\{#}"
+  nested    | "((#))"
+  set       | "· |\{k : #}|"
+  subscript | "+ max_\{#} a_k"
+}
+
+test "a second relation stops a flip, however it's bracketed" (
+  left: Term,
+  relation: Relation,
+  second: Relation,
+  aside: Aside,
+) {
+  for symbol in [second.symbol, "|", "≈", "⊂", "⊇", "→", "is", "divides"] {
+    condition = aside.text.replace("#", "k {symbol} 4")
+    for statement in ["{left.text} {relation.symbol} 2", "f is even", "p does not divide q"] {
+      expect opposite_of("{statement} {condition}") == ""
+      expect opposite_of("{condition} {statement}") == ""
+    }
+  }
+}
+
+test "a chain, a choice of sign or a limit isn't flipped" {
+  for text in [
+    "x ≈ y > 0",
+    "d | n > 0",
+    "A ⊇ B = C",
+    "x = (1 ± √5)/2",
+    "x > 0; P(x)",
+    "lim_\{n} a_n = L",
+    "L = lim a_n",
+  ] {
+    expect (text, opposite_of(text)) == (text, "")
+  }
+}

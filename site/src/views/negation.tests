@@ -95,6 +95,10 @@ test "a statement whose words may hide a quantifier is only denied" {
   expect outline(tab)[1] == "Assume that not (f(x) > 0 on [0, 1])."
 }
 
+test "a statement with a side condition in brackets is only denied" {
+  expect negation_of("n! > 2^n (n >= 4)") == ["Negation. Not (n! > 2n (n ≥ 4))."]
+}
+
 test "a function's name, a mod or an is doesn't stop a flip" {
   for (words, opposite) in [
     ("gcd(a, b) = 1", "gcd(a, b) ≠ 1"),

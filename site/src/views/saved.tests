@@ -91,6 +91,24 @@ test "a wrong opposite that the page once suggested is withdrawn, and a typed on
   }
 }
 
+test "a flip past a side condition is withdrawn, unless the person typed it" {
+  for (text, opposite) in [
+    ("n! > 2 (n ≥ 4)", "n! ≤ 2 (n ≥ 4)"),
+    ("sin x < x (x > 0)", "sin x ≥ x (x > 0)"),
+  ] {
+    is_typed = each(false, true)
+    basis = `Argue by contradiction. \nAssume that ` + opposite + `. \nReach a contradiction.`
+    tab = saved_earlier(
+      `{"plain":{"text":"` + text + `","opposite":"` + opposite + `","is_typed":` + "{is_typed}}}",
+      plan: `{"":"contradiction"}`,
+      answers: `{"/x":{"text":"Clear.","basis":"` + basis + `"}}`,
+    )
+
+    expect outline(tab)[1] == "Assume that {if is_typed { opposite } else { "not ({text})" }}."
+    expect tab.count(css(".gap.is-open")) == if is_typed { 0 } else { 1 }
+  }
+}
+
 test "a saved value that hid a later variable in bars is a gap again" {
   tab = saved_earlier(
     `{"plain":{"text":"|a_n| ≤ M","opposite":"|a_n| > M"}},`
