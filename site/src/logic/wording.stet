@@ -1,5 +1,7 @@
 // Puts a formula into English.
-import ./formula { Binder, Connective, Formula, Quantifier }
+import ../reading/clauses { has_logic, has_pause }
+import ./formula { Binder, Connective, Formula }
+import ./tokens { Token, own_words, tokens }
 
 // `logic` is a quantifier or a connective, `math` is what the person wrote, and `prose` is the
 // rest.
@@ -14,26 +16,23 @@ pub fn logic(text: Str) -> Phrase { [Span { tone: :logic, text }] }
 
 pub fn text_of(phrase: [Span]) -> Text { phrase.map(span => span.text).join("") }
 
-pub fn worded(formula: Formula) -> Phrase {
-  match formula {
-    :unread(words) => [Span { tone: :unread, text: if words == "" { "…" } else { words } }]
-    :plain(plain) => math(plain.text)
-    :denied(:plain(plain)) if plain.opposite != "" => math(plain.opposite)
-    :denied(:plain(plain)) if plain.text.char_count() == 1 => logic("not ") + math(plain.text)
-    :denied(inner) => logic("not ") + bracketed(inner)
-    :joined(:implies, a, b) => {
-      hypothesis = if says_if(a) { bracketed(a) } else { worded(a) }
-      logic("if ") + hypothesis + prose(", ") + logic("then ") + worded(b)
-    }
-    :joined(connective, a, b) => {
-      side(a, connective) + logic(" {word_for(connective)} ") + side(b, connective)
-    }
-    :quantified(_, _, _) if grouped(formula) is some(phrase) => phrase
-    :quantified(:universal, binder, body) => {
-      logic("for every ") + described(binder) + prose(", ") + worded(body)
-    }
-    :quantified(:existential, binder, body) => {
-      logic("there exists ") + one(binder) + prose(" such that ") + worded(body)
+pub fn worded(formula: Formula) -> Phrase { tokens(formula).flat_map(token => spans_for(token)) }
+
+fn spans_for(token: Token) -> Phrase {
+  match token {
+    :words(:unread(words)) => [Span { tone: :unread, text: if words == "" { "…" } else { words } }]
+    :words(part) => math(own_words(part) else panic("this part has layers"))
+    :open => prose("(")
+    :close => prose(")")
+    :denial => logic("not ")
+    :supposing => logic("if ")
+    :then => prose(", ") + logic("then ")
+    :connective(connective) => logic(" {word_for(connective)} ")
+    :quantifier(:universal, binder) => logic("for every ") + described(binder) + prose(", ")
+    :quantifier(:existential, binder) => logic("there exists ") + one(binder) + prose(" such that ")
+    :quantifiers(:universal, kind, names) => logic("for all ") + several(kind, names) + prose(", ")
+    :quantifiers(:existential, kind, names) => {
+      logic("there exist ") + several(kind, names) + prose(" such that ")
     }
   }
 }
@@ -59,7 +58,13 @@ pub table word_for(connective: Connective) -> Str {
 
 // As in "real number ε > 0".
 pub fn described(binder: Binder) -> Phrase {
-  math([binder.kind, binder.name, binder.limit].filter(part => part != "").join(" "))
+  limit = if binder.limit.strip_prefix("with ") is some(condition) and has_pause(condition) {
+    "with ({condition})"
+  } else {
+    binder.limit
+  }
+
+  math([binder.kind, binder.name, limit].filter(part => part != "").join(" "))
 }
 
 // As in "a real number ε > 0".
@@ -82,7 +87,7 @@ pub fn requirement(binder: Binder) -> Phrase {
     math("{name} {limit}")
   }
 
-  if kind == "" { within } else { of_kind + prose(" and ") + within }
+  if kind == "" { within } else { kept_apart(of_kind) + prose(" and ") + kept_apart(within) }
 }
 
 // As in "a, b and c".
@@ -99,34 +104,9 @@ pub fn listed(names: [Text], last_word: Str = "and") -> Phrase {
   phrase
 }
 
-// A run of like quantifiers reads as one: "for all integers a, b and c". The kind has to be one
-// whose plural is sure.
-fn grouped(formula: Formula) -> Phrase? {
-  :quantified(quantifier, binder, _) = formula else return none
-  has_plural = ["integer", "number", "set", "function", "prime", "point", "vector"].any(
-    noun => binder.kind.ends_with(noun)
-  )
-  (names, body) = run_of(formula, quantifier, binder.kind)
-  if names.size < 2 or not (has_plural or binder.kind == "") { return none }
-
-  group = prose(if has_plural { "{binder.kind}s " } else { "" }) + listed(names)
-  match quantifier {
-    :universal => logic("for all ") + group + prose(", ") + worded(body)
-    :existential => logic("there exist ") + group + prose(" such that ") + worded(body)
-  }
-}
-
-// The names in a run of like quantifiers that have no limits, and what's inside them.
-fn run_of(formula: Formula, quantifier: Quantifier, kind: Str) -> (List<Text>, Formula) {
-  if formula is :quantified(found, binder, body)
-      and found == quantifier
-      and binder.kind == kind
-      and binder.limit == "" {
-    (names, inside) = run_of(body, quantifier, kind)
-    return ([binder.name] + names, inside)
-  }
-
-  ([], formula)
+// As in "integers a, b and c".
+fn several(kind: Str, names: [Text]) -> Phrase {
+  prose(if kind == "" { "" } else { "{kind}s " }) + listed(names)
 }
 
 fn article_for(kind: Str) -> Str {
@@ -135,20 +115,7 @@ fn article_for(kind: Str) -> Str {
   if has_vowel_sound { "an" } else { "a" }
 }
 
-// A side needs brackets unless it's a simple statement, or goes on a chain of "and" or of "or".
-fn side(formula: Formula, connective: Connective) -> Phrase {
-  match formula {
-    :joined(inner, _, _) if inner == connective and inner != :equivalent => worded(formula)
-    :joined(_, _, _) | :quantified(_, _, _) => bracketed(formula)
-    else => worded(formula)
-  }
+// A phrase that's about to stand beside an "and".
+fn kept_apart(take phrase: Phrase) -> Phrase {
+  if has_logic(text_of(phrase)) { prose("(") + phrase + prose(")") } else { phrase }
 }
-
-fn says_if(formula: Formula) -> Bool {
-  match formula {
-    :quantified(_, _, body) => says_if(body)
-    else => formula is :joined(:implies | :equivalent, _, _)
-  }
-}
-
-fn bracketed(formula: Formula) -> Phrase { prose("(") + worded(formula) + prose(")") }

@@ -1,4 +1,4 @@
-import ../logic/formula { Binder, Quantifier }
+import ../logic/formula { Binder, Quantifier, said }
 import ../logic/wording { sentence }
 
 fn read_all(formula: Formula) -> Formula {
@@ -159,6 +159,56 @@ fn leaning_right(formula: Formula) -> Formula {
 
 test "the page's own sentences read back with the same structure" (sketch: Sketch) {
   expect shape(sentence(drawn(sketch))) == diagram(leaning_right(drawn(sketch)))
+}
+
+// The person may call any part a plain statement, whatever logic it has.
+type Answered =
+  | whole(Sketch)
+  | opposite(Sketch)
+  | unread(Sketch)
+  | count(Count)
+  | denied(Answered)
+  | joined(Connective, Answered, Answered)
+  | quantified(Quantifier, Answered)
+
+table Count | text: Str {
+  unique    | "there is a unique y such that P(y)"
+  leading   | "for all sufficiently large n, P(n)"
+  trailing  | "P(n) for infinitely many n"
+  lumped    | "n is even or odd"
+}
+
+// Returns the formula that the page holds, and the one that the person means by it.
+fn held_and_meant(answered: Answered, depth: Int = 0) -> (Formula, Formula) {
+  match answered {
+    :whole(sketch) => (said(sentence(drawn(sketch, depth))), drawn(sketch, depth))
+    :unread(sketch) => (:unread(sentence(drawn(sketch, depth))), drawn(sketch, depth))
+    :opposite(sketch) => {
+      plain = Plain { text: "Q", opposite: sentence(drawn(sketch, depth)) }
+      (:denied(:plain(plain)), drawn(sketch, depth))
+    }
+    :count(count) => (said(count.text), said(count.text))
+    :denied(inner) => {
+      (held, meant) = held_and_meant(inner, depth)
+      (:denied(held), :denied(meant))
+    }
+    :joined(connective, a, b) => {
+      (left, right) = (held_and_meant(a, depth), held_and_meant(b, depth))
+      (:joined(connective, left.0, right.0), :joined(connective, left.1, right.1))
+    }
+    :quantified(quantifier, body) => {
+      binder = Binder { name: tidy("x{depth}"), kind: "integer" }
+      (held, meant) = held_and_meant(body, depth + 1)
+      (:quantified(quantifier, binder, held), :quantified(quantifier, binder, meant))
+    }
+  }
+}
+
+test "they read back the same when a plain statement has logic of its own" (answered: Answered) {
+  set_time_limit(120s)
+  (held, meant) = held_and_meant(answered)
+  expect (sentence(held), diagram(leaning_right(parsed(sentence(held)))))
+    == (sentence(held), diagram(leaning_right(meant)))
 }
 
 test "any text gets a suggestion" (text: Text) { _ = read_outermost(text) }

@@ -79,6 +79,20 @@ fn negation_of(words: Str) -> List<Text> {
   tab.texts(css(".negation"))
 }
 
+test "an or inside a plain statement doesn't run into the negation's and" {
+  expect negation_of("For every real x, if x is positive or negative then x^2 > 0")
+    == ["Negation. There exists a real x such that (x is positive or negative) and x² ≤ 0."]
+}
+
+test "a count shows how far it reaches" {
+  for words in [
+    "(there is a unique x such that P(x)) and Q",
+    "there is a unique x such that P(x) and Q",
+  ] {
+    expect guessed(words).texts(css(".statement")) == ["Claim. {words}."]
+  }
+}
+
 test "a statement whose words may hide a quantifier is only denied" {
   for words in [
     "f(x) > 0 on [0, 1]",
