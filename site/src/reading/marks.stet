@@ -42,6 +42,18 @@ pub fn inside_brackets(text: Str) -> Text? {
   none
 }
 
+// The text without the brackets that begin a clause, as in "not (…) or (…)", or what's in them.
+pub fn outside_clauses(text: Str) -> Text {
+  var kept = "", depth = 0
+  for c in text.chars {
+    is_clause =
+      c == '(' and (kept == "" or ["not ", "and ", "or "].any(word => kept.ends_with(word)))
+    if depth == 0 and not is_clause { kept.push_char(c) } else { depth += depth_change("{c}"[0]) }
+  }
+
+  kept
+}
+
 // Any bracket closes any other, as in the interval [0, 1).
 table depth_change(byte: u8) -> Int {
   '(' or '[' or '{' => 1

@@ -1,10 +1,10 @@
 // Guesses the outermost shape of a sentence. It's only a suggestion, which the person confirms.
 import ../logic/formula { Connective, Formula, Name, Plain }
-import ../notation/counts { conditioned_in, counted_in, loose_names, opens_with_count }
+import ../notation/counts { conditioned_in, counted_in, has_count, loose_names, opens_with_count }
 import ../notation/names { names_in }
 import ../notation/runs { is_word, runs }
 import ../notation/tidy { tidy }
-import ./marks { Mark, after_opening, inside_brackets, marks }
+import ./marks { Mark, after_opening, inside_brackets, marks, outside_clauses }
 import ./opposites { opposite_of }
 import ./quantifiers { existential_openings, read_quantified, universal_openings }
 
@@ -89,6 +89,7 @@ fn strands_a_letter(text: Str, guess: Formula, around: [Name]) -> Bool {
       is_covered = connective is :both | :either
         and after_opening(right, universal_openings + existential_openings) is none
         and inside_brackets(right) is none
+        and has_count(outside_clauses(right))
         and not opens_with_count(right)
       own = conditioned_in(text).filter(name => not around.has(name))
         + if is_covered { counted_in(right) } else { [] }

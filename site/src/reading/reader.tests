@@ -116,6 +116,20 @@ test "a count isn't mistaken for a quantifier, since its negation would be wrong
   for words in counts { expect parsed(words) == :plain(Plain { text: words }) }
 }
 
+test "a count doesn't reach out of the brackets around its clause" {
+  expect shape("P(n) and not (Q(n) for infinitely many n)")
+    == "([P(n)] both not [Q(n) for infinitely many n])"
+  expect shape("P(n) or (Q(n) for infinitely many n) or R")
+    == "([P(n)] either ([Q(n) for infinitely many n] either [R]))"
+
+  for words in [
+    "P(n) and Q(n) (for infinitely many n)",
+    "P(n) and (n + 1)² > c for large enough n",
+  ] {
+    expect shape(words) == "[{words}]"
+  }
+}
+
 test "there is no means not there is" {
   expect shape("There is no rational r with r^2 = 2") == "not ∃r<rational|> [r² = 2]"
 }
