@@ -2,6 +2,9 @@
 import ../reading/clauses { has_condition, has_logic, opens_with_list }
 import ./formula { Binder, Connective, Formula, Name, Quantifier }
 
+part grammar
+part proofs/grammar
+
 pub type Token =
   | words(Formula)  // This is a part that's shown in the person's own words.
   | open
@@ -87,6 +90,8 @@ fn has_sure_plural(kind: Str) -> Bool {
 
 // The names in a run of like quantifiers that have no limits, and what's inside them.
 fn run_of(formula: Formula, quantifier: Quantifier, kind: Str) -> (List<Name>, Formula) {
+  claim under_each(quantifier, kind, result.0, result.1) == formula
+
   if formula is :quantified(found, binder, body)
       and found == quantifier
       and binder.kind == kind

@@ -44,14 +44,14 @@ pub fn inside_brackets(text: Str) -> Text? {
 
 // The text without the brackets that begin a clause, as in "not (…) or (…)", or what's in them.
 pub fn outside_clauses(text: Str) -> Text {
-  var kept = "", depth = 0
-  for c in text.chars {
+  var kept = List<u8>(), depth = 0
+  for at, byte in text.bytes {
     is_clause =
-      c == '(' and (kept == "" or ["not ", "and ", "or "].any(word => kept.ends_with(word)))
-    if depth == 0 and not is_clause { kept.push_char(c) } else { depth += depth_change("{c}"[0]) }
+      byte == '(' and (at == 0 or ["not ", "and ", "or "].any(it => text.bytes[..at].ends_with(it)))
+    if depth == 0 and not is_clause { kept.push(byte) } else { depth += depth_change(byte) }
   }
 
-  kept
+  kept.utf8_lossy()
 }
 
 // Any bracket closes any other, as in the interval [0, 1).
