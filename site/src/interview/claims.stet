@@ -1,9 +1,8 @@
 // The claim that's being taken apart, and the ways to find and change its parts.
 import ../logic/formula { Formula, Name, Plain }
-import ../logic/naming {
-  free_names, is_well_counted, is_well_named, recounted, reused_name, spelled,
-}
+import ../logic/naming { free_names, is_well_counted, is_well_named, recounted, reused_name }
 import ../logic/wording { sentence }
+import ../outline/task { shown_claim }
 import ../reading/opposites { opposite_of, was_suggested }
 
 // The branch to take at each level, from the outside in.
@@ -103,8 +102,7 @@ pub fn Claim.replace_part(edit self, path: [Int], part: Formula) {
   @formula = changed
 }
 
-// A variable is renamed here if it has the name of something that's fixed throughout.
-pub fn Claim.shown(self) -> Formula { spelled(@formula, [], free_names(@formula)) }
+pub fn Claim.shown(self) -> Formula { shown_claim(@formula) }
 
 pub fn Claim.part_at(self, path: [Int]) -> Formula? { part_in(@formula, path) }
 

@@ -1,6 +1,6 @@
 // Common words that hide a quantifier. Writing the definition out is often how a proof gets going.
 import ../logic/formula { Formula, Name }
-import ../logic/naming { Alias, renamed, spelled_binder }
+import ../logic/spelling { Alias, renamed, spelled_binder }
 import ../logic/wording { sentence }
 import ../notation/names { fresh_name, names_in }
 import ../notation/runs { is_word, runs }
@@ -51,7 +51,7 @@ fn uniqueness(text: Str, used: [Name]) -> Text? {
     :unread(renamed(property, aliases)),
     :unread("{other} = {binder.name}"),
   )
-  alone = Formula.quantified(:universal, spelled_binder(binder, other, aliases), rival)
+  alone = Formula.quantified(:universal, spelled_binder(binder, other, aliases, [other]), rival)
   sentence(:quantified(:existential, binder, :joined(:both, :unread("({property})"), alone)))
 }
 

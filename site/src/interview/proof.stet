@@ -5,6 +5,7 @@ import ../outline/gaps { Answer, Answers, Gap }
 import ../outline/lines { Line, lines_for }
 import ../outline/moves { Approach }
 import ../outline/outline { Plan }
+import ../outline/task { shown_claim }
 import ./claims { Claim }
 
 pub data Work { plan: Plan = Plan(), answers: Answers = Answers() }
@@ -28,9 +29,7 @@ pub fn Proof.heading(self) -> Text {
   if @is_disproof { "Negation of the claim." } else { "Claim." }
 }
 
-pub fn Proof.shown_target(self) -> Formula {
-  if @is_disproof { @claimed.shown().negated() } else { @claimed.shown() }
-}
+pub fn Proof.shown_target(self) -> Formula { shown_claim(@target()) }
 
 pub fn Proof.lines(self) -> List<Line> { lines_for(@target(), @work().plan, @work().answers) }
 

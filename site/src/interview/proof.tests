@@ -29,11 +29,8 @@ fn drawn(sketch: Sketch, around: [Letter] = []) -> Formula {
 }
 
 // Each choice picks a gap, and one of the approaches that the page would offer there.
-fn worked_on(sketch: Sketch, is_disproof: Bool, choices: [(u8, u8)]) -> Proof {
-  var proof = Proof {
-    claimed: Claim.from_stand_in(drawn(sketch)) else Claim.of_words(""),
-    is_disproof,
-  }
+pub fn worked_on(formula: Formula, is_disproof: Bool, choices: [(u8, u8)]) -> Proof {
+  var proof = Proof { claimed: Claim.from_stand_in(formula) else Claim.of_words(""), is_disproof }
 
   for (where_at, which) in choices[..min(choices.size, 6)] {
     lines = proof.lines()
@@ -53,7 +50,7 @@ test "a reader who goes by the indenting sees each line's own scope" (
   choices: List<(u8, u8)>,
 ) {
   set_time_limit(120s)
-  lines = worked_on(sketch, is_disproof, choices).lines()
+  lines = worked_on(drawn(sketch), is_disproof, choices).lines()
   var in_sight = List<(Int, Text)>()
   for line in lines {
     in_sight.retain(((depth, _)) => depth <= line.depth)
@@ -70,7 +67,7 @@ test "no line mentions a variable before it's introduced" (
   choices: List<(u8, u8)>,
 ) {
   set_time_limit(120s)
-  for line in worked_on(sketch, is_disproof, choices).lines() {
+  for line in worked_on(drawn(sketch), is_disproof, choices).lines() {
     text = text_of(line.phrase)
     if ["for every", "for all", "there exist"].any(words => text.lower_ascii().contains(words)) {
       continue
@@ -84,6 +81,6 @@ test "no line mentions a variable before it's introduced" (
 
 test "each gap takes its own answer" (sketch: Sketch, is_disproof: Bool, choices: List<(u8, u8)>) {
   set_time_limit(120s)
-  keys = worked_on(sketch, is_disproof, choices).lines().filter_map(line => line.gap?.key)
+  keys = worked_on(drawn(sketch), is_disproof, choices).lines().filter_map(line => line.gap?.key)
   expect Set.of(keys).size == keys.size
 }

@@ -1,10 +1,6 @@
-// Which names a formula uses, and how to keep them apart.
+// Which names a formula uses, and whether it uses any twice.
 import ../notation/counts { counted_in, introduced_in, loose_names }
-import ../notation/names { fresh_name, pieces }
-import ./formula { Binder, Formula, Name, Plain }
-
-// A variable's name as the person wrote it, and as it's shown.
-pub data Alias { written: Name, shown: Name }
+import ./formula { Formula, Name }
 
 // No quantifier uses a name that's taken, or that a quantifier around it has introduced.
 pub spec fn is_well_named(formula: Formula, taken: [Name]) -> Bool {
@@ -90,57 +86,4 @@ fn free_mentions(formula: Formula) -> List<Name> {
       mentions.filter(name => name != binder.name)
     }
   }
-}
-
-// The formula as it's shown where the names in `taken` are in use. Its own quantifiers and counted
-// letters get new names if they need them.
-pub fn spelled(formula: Formula, aliases: [Alias], taken: [Name]) -> Formula {
-  claim is_well_named(result, taken)
-
-  match formula {
-    :unread(words) => :unread(renamed(words, aliases))
-    :plain(plain) => {
-      inside = aliases + counted_aliases(plain.text, taken)
-      :plain(Plain {
-        ..plain,
-        text: renamed(plain.text, inside),
-        opposite: renamed(plain.opposite, inside),
-      })
-    }
-    :denied(inner) => :denied(spelled(inner, aliases, taken))
-    :joined(connective, a, b) => {
-      :joined(connective, spelled(a, aliases, taken), spelled(b, aliases, taken))
-    }
-    :quantified(quantifier, binder, body) => {
-      name = fresh_name(binder.name, taken)
-      inside = aliases + [Alias { written: binder.name, shown: name }]
-      shown = spelled_binder(binder, name, inside)
-      :quantified(quantifier, shown, spelled(body, inside, taken + [name]))
-    }
-  }
-}
-
-fn counted_aliases(text: Str, taken: [Name]) -> List<Alias> {
-  var found = List<Alias>()
-  for written in counted_in(text) {
-    if found.any(alias => alias.written == written) { continue }
-    shown = fresh_name(written, taken + found.map(alias => alias.shown))
-    found.push(Alias { written, shown })
-  }
-
-  found
-}
-
-pub fn spelled_binder(binder: Binder, name: Str, aliases: [Alias]) -> Binder {
-  Binder { name, kind: renamed(binder.kind, aliases), limit: renamed(binder.limit, aliases) }
-}
-
-// Every name is replaced at once, so one that's just been put in is never replaced again.
-pub fn renamed(text: Str, aliases: [Alias]) -> Text {
-  pieces(text)
-    .map(piece => match piece {
-      :name(name) => aliases.last_where(alias => alias.written == name)?.shown else name
-      :words(words) => words
-    })
-    .join("")
 }

@@ -1,7 +1,6 @@
-import ./formula { said }
-import ./wording { sentence }
+import ./formula { Binder, said }
 
-fn for_some(name: Str, body: Formula) -> Formula {
+pub fn for_some(name: Str, body: Formula) -> Formula {
   :quantified(:existential, Binder { name }, body)
 }
 
@@ -15,9 +14,4 @@ test "a name can be used again beside its scope, but not inside it" {
 test "a name outside its quantifier is free" {
   expect free_names(:joined(:both, for_some("k", said("n = 2k")), said("m > n"))) == ["n", "m"]
   expect free_names(:joined(:both, for_some("k", said("n = 2k")), said("k > 0"))) == ["n", "k"]
-}
-
-test "a quantifier gives way to a name that's in use, without capturing another" {
-  formula = for_some("k", for_some("k₁", said("mk < k₁")))
-  expect sentence(spelled(formula, [], ["k", "m"])) == "there exist k₁ and k₂ such that mk₁ < k₂"
 }

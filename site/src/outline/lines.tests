@@ -61,3 +61,12 @@ test "a constant's letter is off limits once the claim uses it for a variable" {
   all_i = Formula.quantified(:universal, Binder { name: "i" }, said("i < N"))
   expect Task.for_claim(:quantified(:existential, Binder { name: "N" }, all_i)).scope == ["π", "e"]
 }
+
+test "a large enough n isn't mistaken for an n that the proof was handed" {
+  handed = Formula.quantified(:existential, Binder { name: "n" }, said("P(n)"))
+  var plan = Plan()
+  plan[""] = :direct
+  lines = lines_for(:joined(:implies, handed, said("Q(n) when n is large enough")), plan, Answers())
+  expect lines[2..].map(line => text_of(line.phrase))
+    == ["Take n such that P(n).", "Show that Q(n₁) when n₁ is large enough."]
+}

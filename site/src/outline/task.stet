@@ -1,9 +1,8 @@
 // A task is where a proof stands: the variables and facts that are in hand, and what's left to
 // show.
 import ../logic/formula { Binder, Connective, Formula, Name }
-import ../logic/naming {
-  Alias, free_names, inner_names, is_well_named, reused_name, spelled, spelled_binder,
-}
+import ../logic/naming { free_names, inner_names, is_well_named, reused_name }
+import ../logic/spelling { Alias, spelled, spelled_binder }
 
 // Ties a variable, as the claim spells it, to a position in the task's scope. A formula is never
 // rewritten when one of its variables gets a new name, so renaming can't change what it means.
@@ -39,14 +38,23 @@ pub data Task {
 
 pub const constants: List<Name> = ["π", "e", "i"]
 
+pub fn Task.for_claim(formula: Formula) -> Task {
+  scope = fixed_names(formula)
+  Task { scope, facts: [], goal: :show(Statement { formula, bindings: bindings_for(scope) }) }
+}
+
 // The claim's free names are in scope from the start, and so is each constant whose letter the
 // claim has no other use for.
-pub fn Task.for_claim(formula: Formula) -> Task {
+pub fn fixed_names(formula: Formula) -> List<Name> {
   given = free_names(formula)
   used = given + inner_names(formula)
-  scope =
-    given + constants.filter(name => not used.has(name) and reused_name(formula, [name]) is none)
-  Task { scope, facts: [], goal: :show(Statement { formula, bindings: bindings_for(scope) }) }
+  given + constants.filter(name => not used.has(name) and reused_name(formula, [name]) is none)
+}
+
+// A variable is renamed here if it has the name of something that's fixed throughout.
+pub fn shown_claim(formula: Formula) -> Formula {
+  scope = fixed_names(formula)
+  spelled(formula, aliases(bindings_for(scope), scope), scope)
 }
 
 // The bindings for words that were written with the scope's own names.
@@ -75,7 +83,7 @@ pub fn Statement.shown(self, scope: [Name]) -> Formula {
 
 pub fn Variable.shown(self, scope: [Name]) -> Binder {
   name = scope[@bindings[@bindings.size - 1].slot]
-  spelled_binder(@binder, name, aliases(@bindings, scope))
+  spelled_binder(@binder, name, aliases(@bindings, scope), scope)
 }
 
 fn aliases(bindings: [Binding], scope: [Name]) -> List<Alias> {
