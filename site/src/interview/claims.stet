@@ -79,7 +79,7 @@ fn reopened(formula: Formula, taken: [Name]) -> Formula {
     :unread(_) | :plain(_) => formula
     :denied(inner) => :denied(reopened(inner, taken))
     :joined(connective, a, b) => :joined(connective, reopened(a, taken), reopened(b, taken))
-    :quantified(_, binder, _) if recounted(binder.limit, taken) is not none => {
+    :quantified(_, binder, _) if recounted(binder.limit, taken + [binder.name]) is not none => {
       :unread(sentence(formula))
     }
     :quantified(quantifier, binder, body) => {

@@ -115,6 +115,14 @@ test "a counted letter gives way to a name that the outline has in scope" (kind:
   }
 }
 
+test "a counted a is renamed wherever it's the variable, and nowhere else" (kind: Kind) {
+  for pattern in counts {
+    statement = written(pattern, :greek, kind, :simple)
+    claimed = taken_apart("(a > 0) and ({statement.replace("θ", "a")})")
+    expect sentence(claimed.shown()) == "a > 0 and ({statement.replace("θ", "a₁")})"
+  }
+}
+
 test "a condition on a letter that's already there introduces nothing" (body: Body) {
   for pattern in conditions {
     claimed = taken_apart("for every n, {written(pattern, :latin, :unnamed, body)}")
@@ -137,6 +145,8 @@ test "a count in a quantifier's limit keeps its letter too" {
 
   reused = "for every n, for every x with x < f(n) for infinitely many n, x < 1"
   expect taken_apart(reused).first_unread() == some([0])
+  expect taken_apart("for every n with f(n) > 0 for infinitely many n, P").first_unread()
+    == some([])
 }
 
 test "a sentence is still split where the count leaves the other side alone" {

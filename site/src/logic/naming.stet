@@ -22,7 +22,7 @@ pub spec fn is_well_counted(formula: Formula, taken: [Name]) -> Bool {
     :denied(inner) => is_well_counted(inner, taken)
     :joined(_, a, b) => is_well_counted(a, taken) and is_well_counted(b, taken)
     :quantified(_, binder, body) => {
-      (every name in counted_in(binder.limit) { not taken.has(name) })
+      (every name in counted_in(binder.limit) { not taken.has(name) and name != binder.name })
         and is_well_counted(body, taken + [binder.name])
     }
   }
@@ -39,7 +39,8 @@ pub fn reused_name(formula: Formula, taken: [Name]) -> Name? {
     :joined(_, a, b) => reused_name(a, taken) else try reused_name(b, taken)
     :quantified(_, binder, _) if taken.has(binder.name) => binder.name
     :quantified(_, binder, body) => {
-      recounted(binder.limit, taken) else try reused_name(body, taken + [binder.name])
+      inside = taken + [binder.name]
+      recounted(binder.limit, inside) else try reused_name(body, inside)
     }
   }
 }

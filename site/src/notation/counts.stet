@@ -1,6 +1,7 @@
 // Finds the letters that a plain statement introduces for itself, as "for infinitely many n" does.
 import ./names { is_name, names_in }
 import ./runs { is_among, is_subscript, is_word, run_at, runs }
+import ./vocabulary { ends_in_s }
 
 const counts: List<Str> = ["a unique", "for unique", "exactly one", "infinitely many"]
 const sizes: List<Str> = ["sufficiently large", "large enough"]
@@ -101,7 +102,7 @@ fn counted_at(all: [Text], start: Int) -> List<Text>? {
     at = try first_letter(all, from)
 
     // "Exactly one prime divides n" has a verb where a noun would be.
-    if count != "many" and is_plural(run_at(all, at - 1)) and not is_one_of(before, "for") {
+    if count != "many" and ends_in_s(run_at(all, at - 1)) and not is_one_of(before, "for") {
       return none
     }
 
@@ -175,7 +176,7 @@ fn first_letter(all: [Text], from: Int) -> Int? {
     }
 
     if token == "of" and is_one_of(before.trim_suffix("s"), "value choice pair triple") { continue }
-    if not is_word(token) or is_one_of(token, closing_words) or is_plural(before) { return none }
+    if not is_word(token) or is_one_of(token, closing_words) or ends_in_s(before) { return none }
   }
 
   none
@@ -215,9 +216,3 @@ fn ends_list(all: [Text], at: Int) -> Bool {
 fn is_one_of(token: Str, words: Str) -> Bool { is_among(token.lower_ascii(), words) }
 
 fn is_lower(name: Str) -> Bool { name.lower_ascii() == name }
-
-fn is_plural(word: Str) -> Bool {
-  is_word(word)
-    and word.ends_with("s")
-    and not ["ss", "is", "us", "series"].any(ending => word.ends_with(ending))
-}

@@ -3,8 +3,8 @@ import ./places { Place, closers, places }
 import ./runs { is_among, is_digit, is_latin, is_one_letter, is_subscript, is_word, run_at, runs }
 import ./tidy { in_small_digits, subscript_digits }
 import ./vocabulary {
-  fixed_words, is_function, is_operator, is_prose, leading_operators, linking_words, product_words,
-  short_words,
+  ends_in_s, fixed_words, is_function, is_operator, is_prose, leading_operators, linking_words,
+  product_words, short_words,
 }
 
 pub type Piece = name(Text) | words(Text)
@@ -114,8 +114,20 @@ fn is_notation(all: [Text], at: Int, place: Place) -> Bool {
 fn is_article(all: [Text], at: Int) -> Bool {
   if all[at] is not "a" | "A" | "an" or run_at(all, at + 1) != " " { return false }
   next = run_at(all, at + 2)
-  if is_among(next, linking_words) { return false }
+  if is_among(next, linking_words) or (all[at] != "an" and is_variable_by_grammar(all, at)) {
+    return false
+  }
+
   if is_function(next) { not has_argument(all, at + 2) } else { is_prose(next) }
+}
+
+// No article stands as the first "a" does in "a unique a", "a generates G" or "for a large enough".
+fn is_variable_by_grammar(all: [Text], at: Int) -> Bool {
+  next = run_at(all, at + 2)
+  is_verb = is_prose(next) and ends_in_s(next) and next.lower_ascii() == next
+  is_size = is_among("{next}_{run_at(all, at + 4)}", "large_enough sufficiently_large")
+    and run_at(all, at + 5) is "" | "," | ")"
+  is_verb or is_size or is_among(run_at(all, at - 2), "unique every")
 }
 
 // Compare "a max(x, y)" and "a ln 2" with "a max of f".
@@ -155,6 +167,7 @@ fn is_in_formula(all: [Text], at: Int) -> Bool {
   left = if before == " " { run_at(all, at - 2) } else { before }
   right = if after == " " { run_at(all, at + 2) } else { after }
   is_digit(before)
+    or [before, after].any(run => run.char_list() is [c] and is_subscript(c))
     or is_among(left, leading_operators)
     or is_among(right, "+ = ≠ < > ≤ ≥ · * / ^ ² ³")
 }

@@ -20,6 +20,12 @@ test "the article isn't the variable a" {
   expect names_in("p is a prime") == ["p"]
   expect names_in("a divides b") == ["a", "b"]
   expect names_in("a is an integer") == ["a"]
+  expect names_in("a generates G, and A spans V") == ["a", "G", "A", "V"]
+  expect names_in("there is a unique a making P true") == ["a", "P"]
+  expect names_in("for a large enough, P") == ["a", "P"]
+  for noun in ["series", "basis", "class", "continuous map", "Stokes line", "large enough prime"] {
+    expect names_in("x is a {noun}") == ["x"]
+  }
 }
 
 test "a statement's products are found in bars and brackets, and its words aren't" {

@@ -19,7 +19,7 @@ pub const short_words = "am an as at be by do go if in is it no of on or so to u
 pub const linking_words = """
   is are be in and or then such with for has have does divides equals lies belongs mod times plus
   minus if iff implies to by of squared satisfies converges contains exceeds whenever only where
-  there we
+  there we satisfying
   """
 
 // These short words are everyday products too.
@@ -32,6 +32,13 @@ pub fn is_prose(run: Str) -> Bool {
   is_word(run)
     and not is_function(run)
     and (run.size > 2 or is_among(run.lower_ascii(), short_words))
+}
+
+// Whether a word ends as a plural does, or a verb such as "generates".
+pub fn ends_in_s(word: Str) -> Bool {
+  is_word(word)
+    and word.ends_with("s")
+    and not ["ss", "is", "us", "series"].any(ending => word.ends_with(ending))
 }
 
 // What follows one of these is a formula.

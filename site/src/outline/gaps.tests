@@ -1,4 +1,5 @@
 // Each value is built from its parts, so the variables in it are known without reading it.
+import ../logic/spelling { Alias, renamed }
 import ../notation/tidy { tidy }
 
 // Most of these could be taken for English.
@@ -52,6 +53,23 @@ test "a value's variables are the same however it's wrapped" (
   var value: Text = product.text
   for wrapper in wrappers[..min(wrappers.size, 4)] { value = wrapper.text.replace("#", value) }
   expect (value, names_in_value(tidy(value)).join("")) == (value, product.letters)
+}
+
+test "a formula's variables are still found after one has been renamed" (
+  product: Product,
+  wrappers: List<Wrapper>,
+) {
+  // A subscript cuts the second of these into "k₁" and "an".
+  for inside in [product.text, "1 + kan"] {
+    var value: Text = inside
+    for wrapper in wrappers[..min(wrappers.size, 4)] { value = wrapper.text.replace("#", value) }
+    statement = "0 = {tidy(value)}"
+    for written in names_in(statement) {
+      shown = renamed(statement, [Alias { written, shown: "{written}₁" }])
+      expected = names_in(statement).map(name => if name == written { "{name}₁" } else { name })
+      expect (shown, names_in(shown)) == (shown, expected)
+    }
+  }
 }
 
 test "a description in words uses no variable that it doesn't name" {
