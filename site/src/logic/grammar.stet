@@ -5,10 +5,10 @@ part of tokens
 //
 // This reader never guesses. It gives up on "A and B or C", on a quantifier or an "if" beside a
 // connective, and on a statement whose own logic could run into the words around it.
-import ./truth { World, holds }
+import ./truth { Value, World, holds }
 
 // A reader who goes by the brackets finds just one way to read a sentence, and it's what was meant.
-pub proof fn sentence_says_what_is_meant<W: World>(world: W, formula: Formula, values: [Int]) {
+pub proof fn sentence_says_what_is_meant<W: World>(world: W, formula: Formula, values: [Value]) {
   claim if tokens(formula) returns written {
     read_sentence(written, is_hypothesis: false) is some((found, rest))
       and rest.is_empty()

@@ -1,22 +1,28 @@
 // What it means for a formula to be true. Nothing here runs: it's the standard that the page's
 // logic is proved against.
-import ./formula { Binder, Formula }
+import ./formula { Binder, Formula, Name }
+
+// A variable, and the object that it stands for. Each object is numbered.
+pub data Value { name: Name, object: Int }
 
 // A World decides the mathematics. The proofs hold for every World, so they don't depend on what
-// anyone's words mean. Each object is numbered, and `values` has the objects that the enclosing
-// variables stand for, outermost first.
+// anyone's words mean. `values` has the enclosing variables, outermost first.
 pub trait World {
-  spec is_true(self, words: Str, values: [Int]) -> Bool
+  spec is_true(self, words: Str, values: [Value]) -> Bool
 
   // Whether the last of the values is of the binder's kind, and within its limit.
-  spec is_in_range(self, binder: Binder, values: [Int]) -> Bool
+  spec is_in_range(self, binder: Binder, values: [Value]) -> Bool
 }
 
-pub spec fn admits<W: World>(world: W, binder: Binder, values: [Int]) -> Bool {
+pub spec fn standing_for(binder: Binder, object: Int) -> Value {
+  Value { name: binder.name, object }
+}
+
+pub spec fn admits<W: World>(world: W, binder: Binder, values: [Value]) -> Bool {
   (binder.kind == "" and binder.limit == "") or world.is_in_range(binder, values)
 }
 
-pub spec fn holds<W: World>(world: W, formula: Formula, values: [Int]) -> Bool {
+pub spec fn holds<W: World>(world: W, formula: Formula, values: [Value]) -> Bool {
   match formula {
     :unread(words) => world.is_true(words, values)
     :plain(plain) => world.is_true(plain.text, values)
@@ -26,16 +32,19 @@ pub spec fn holds<W: World>(world: W, formula: Formula, values: [Int]) -> Bool {
     :joined(:implies, a, b) => not holds(world, a, values) or holds(world, b, values)
     :joined(:equivalent, a, b) => holds(world, a, values) == holds(world, b, values)
     :quantified(:universal, binder, body) => every x: Int {
-      if admits(world, binder, values + [x]) { holds(world, body, values + [x]) }
+      if admits(world, binder, values + [standing_for(binder, x)]) {
+        holds(world, body, values + [standing_for(binder, x)])
+      }
     }
     :quantified(:existential, binder, body) => any x: Int {
-      admits(world, binder, values + [x]) and holds(world, body, values + [x])
+      admits(world, binder, values + [standing_for(binder, x)])
+        and holds(world, body, values + [standing_for(binder, x)])
     }
   }
 }
 
 // A negation is true exactly when the original is false.
-pub proof fn negation_is_opposite<W: World>(world: W, formula: Formula, values: [Int]) {
+pub proof fn negation_is_opposite<W: World>(world: W, formula: Formula, values: [Value]) {
   claim holds(world, formula.negated(), values) == not holds(world, formula, values)
 
   unfold Formula.negated
@@ -44,16 +53,17 @@ pub proof fn negation_is_opposite<W: World>(world: W, formula: Formula, values: 
     negation_is_opposite(world, b, values)
   }
 
-  if formula is :quantified(_, _, body) {
+  if formula is :quantified(_, binder, body) {
     prove every x: Int {
-      holds(world, body.negated(), values + [x]) == not holds(world, body, values + [x])
+      holds(world, body.negated(), values + [standing_for(binder, x)])
+        == not holds(world, body, values + [standing_for(binder, x)])
     } by {
-      negation_is_opposite(world, body, values + [x])
+      negation_is_opposite(world, body, values + [standing_for(binder, x)])
     }
   }
 }
 
-pub proof fn opening_changes_nothing<W: World>(world: W, formula: Formula, values: [Int]) {
+pub proof fn opening_changes_nothing<W: World>(world: W, formula: Formula, values: [Value]) {
   claim holds(world, formula.opened(), values) == holds(world, formula, values)
 
   unfold Formula.opened
@@ -64,7 +74,7 @@ pub proof fn opening_changes_nothing<W: World>(world: W, formula: Formula, value
 }
 
 // A chain of "and" is true when all of its links are, and a chain of "or" when any is.
-pub proof fn links_make_the_chain<W: World>(world: W, formula: Formula, values: [Int]) {
+pub proof fn links_make_the_chain<W: World>(world: W, formula: Formula, values: [Value]) {
   decreases layers(formula)
   claim holds(world, formula, values)
     == every link in formula.links(:both) { holds(world, link, values) }

@@ -1,12 +1,18 @@
 // What tasks and moves mean. Nothing here runs: it's the standard that the moves are proved
 // against.
-import ../logic/truth { World, admits, holds }
+import ../logic/formula { Name }
+import ../logic/truth { Value, World, admits, holds }
 import ./moves { Move, Step }
 import ./task { Binding, Goal, Statement, Task, Variable }
 
 // `objects` has an object for each name in scope. These are the ones that some bindings stand for.
-pub spec fn values_of(bindings: [Binding], objects: [Int]) -> [Int] {
-  bindings.map(binding => objects.get(binding.slot) else 0)
+pub spec fn values_of(bindings: [Binding], objects: [Int]) -> [Value] {
+  bindings.map(binding => Value { name: binding.written, object: objects.get(binding.slot) else 0 })
+}
+
+// The same objects, under the names that the page shows.
+pub spec fn in_sight(scope: [Name], objects: [Int]) -> [Value] {
+  range_list(0, scope.size).map(at => Value { name: scope[at], object: objects.get(at) else 0 })
 }
 
 pub spec fn is_true<W: World>(world: W, statement: Statement, objects: [Int]) -> Bool {

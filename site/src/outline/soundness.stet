@@ -1,7 +1,9 @@
 // Proves that an outline leaves nothing out, and asks for nothing false.
 import ../logic/formula { Formula }
 import ../logic/truth { World, holds }
-import ./meaning { are_done, is_done, is_grounded, is_guess, is_in_range, is_true, values_of }
+import ./meaning {
+  are_done, in_sight, is_done, is_grounded, is_guess, is_in_range, is_true, values_of,
+}
 import ./moves { advances_faithfully, stays_grounded }
 import ./outline { Outline, Plan }
 import ./task { bindings_for }
@@ -43,18 +45,19 @@ pub proof fn outline_matches_claim<W: World>(
   givens: [Int],
 ) {
   spec outline = Outline.of(formula, plan)
+  spec fixed = in_sight(outline.task.scope, givens)
 
   require givens.size == outline.task.scope.size
 
   // Whoever fills every gap has proved the claim, so no obligation is missing.
-  claim if gaps_are_true(world, outline, givens) { holds(world, formula, givens) }
+  claim if gaps_are_true(world, outline, givens) { holds(world, formula, fixed) }
 
   // A true claim never leads to a false gap, except by a guess of the person's own.
-  claim if holds(world, formula, givens) and has_no_guesses(outline) {
+  claim if holds(world, formula, fixed) and has_no_guesses(outline) {
     gaps_are_true(world, outline, givens)
   }
 
-  prove values_of(bindings_for(outline.task.scope), givens) == givens
+  prove values_of(bindings_for(outline.task.scope), givens) == fixed
   part_matches_task(world, outline, givens)
 }
 

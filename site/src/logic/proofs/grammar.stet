@@ -1,7 +1,7 @@
 part of tokens
 
 // Lemmas that each kind of formula is read back as it was written, whatever follows it.
-import ../truth { World, holds }
+import ../truth { Value, World, holds, standing_for }
 
 // What the reader finds. It differs only in that "(A and B) and C" is read as "A and (B and C)".
 spec fn leaning(formula: Formula) -> Formula {
@@ -38,7 +38,7 @@ spec fn parts_in(formula: Formula) -> Int {
   }
 }
 
-proof fn leaning_changes_nothing<W: World>(world: W, formula: Formula, values: [Int]) {
+proof fn leaning_changes_nothing<W: World>(world: W, formula: Formula, values: [Value]) {
   decreases (parts_in(formula), 0)
   claim holds(world, leaning(formula), values) == holds(world, formula, values)
 
@@ -49,11 +49,12 @@ proof fn leaning_changes_nothing<W: World>(world: W, formula: Formula, values: [
     if connective is :both | :either { chaining_joins(world, connective, a, leaning(b), values) }
   }
 
-  if formula is :quantified(_, _, body) {
+  if formula is :quantified(_, binder, body) {
     prove every x: Int {
-      holds(world, leaning(body), values + [x]) == holds(world, body, values + [x])
+      holds(world, leaning(body), values + [standing_for(binder, x)])
+        == holds(world, body, values + [standing_for(binder, x)])
     } by {
-      leaning_changes_nothing(world, body, values + [x])
+      leaning_changes_nothing(world, body, values + [standing_for(binder, x)])
     }
   }
 }
@@ -63,7 +64,7 @@ proof fn chaining_joins<W: World>(
   connective: Connective,
   chain: Formula,
   tail: Formula,
-  values: [Int],
+  values: [Value],
 ) {
   decreases (parts_in(chain), 1)
   require connective is :both | :either

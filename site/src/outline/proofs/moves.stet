@@ -4,6 +4,7 @@ part of moves
 // rules need none.
 import ../../logic/truth {
   World, admits, holds, links_make_the_chain, negation_is_opposite, opening_changes_nothing,
+  standing_for,
 }
 import ../meaning {
   are_bound, are_done, are_true, is_done, is_faithful, is_grounded, is_in_range, is_reached,
@@ -52,7 +53,7 @@ proof fn introduces<W: World>(
     objects.size == task.scope.size,
     are_bound(statement.bindings, objects.size)
   claim values_of(introduce(task, statement, binder).1.bindings, objects + [x])
-    == values_of(statement.bindings, objects) + [x]
+    == values_of(statement.bindings, objects) + [standing_for(binder, x)]
   claim are_true(world, task.facts, objects + [x]) == are_true(world, task.facts, objects)
   claim is_reached(world, task.goal, objects + [x]) == is_reached(world, task.goal, objects)
 }
@@ -126,7 +127,8 @@ proof fn obtains<W: World>(world: W, task: Task, objects: [Int]) {
     }
 
     prove every x: Int {
-      values_of(such_that.bindings, objects + [x]) == values_of(fact.bindings, objects) + [x]
+      values_of(such_that.bindings, objects + [x])
+        == values_of(fact.bindings, objects) + [standing_for(binder, x)]
     } by {
       introduces(world, task, fact, binder, objects, x)
     }
@@ -193,9 +195,11 @@ proof fn fixes<W: World>(
   if fix(task, goal, binder, body) returns move and move.step is :fix(_, variable) {
     values = values_of(goal.bindings, objects)
     prove every x: Int {
-      is_in_range(world, variable, objects + [x]) == admits(world, binder, values + [x])
+      is_in_range(world, variable, objects + [x])
+          == admits(world, binder, values + [standing_for(binder, x)])
         and are_done(world, move.next, objects + [x])
-          == (holds(world, body, values + [x]) or not are_true(world, task.facts, objects))
+          == (holds(world, body, values + [standing_for(binder, x)])
+            or not are_true(world, task.facts, objects))
     } by {
       introduces(world, task, goal, binder, objects, x)
     }
@@ -222,7 +226,8 @@ proof fn chooses<W: World>(
     values = values_of(goal.bindings, objects)
     prove every x: Int {
       are_done(world, move.next, objects + [x])
-        == ((admits(world, binder, values + [x]) and holds(world, body, values + [x]))
+        == ((admits(world, binder, values + [standing_for(binder, x)])
+            and holds(world, body, values + [standing_for(binder, x)]))
           or not are_true(world, task.facts, objects))
     } by {
       introduces(world, task, goal, binder, objects, x)
