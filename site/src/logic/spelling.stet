@@ -2,7 +2,9 @@
 import ../notation/counts { counted_in }
 import ../notation/names { Piece, fresh_name, pieces }
 import ./formula { Binder, Formula, Name, Plain }
-import ./naming { is_well_named }
+
+part likeness
+part proofs/likeness
 
 // A variable's name as the person wrote it, and as it's shown.
 pub data Alias { written: Name, shown: Name }
@@ -10,17 +12,10 @@ pub data Alias { written: Name, shown: Name }
 // The formula as it's shown where the names in `taken` are in use. `aliases` has every variable
 // around it. Its own quantifiers and letters get new names if they need them.
 pub fn spelled(formula: Formula, aliases: [Alias], taken: [Name]) -> Formula {
-  claim is_well_named(result, taken)
-
   match formula {
     // Nobody has said yet how far a count in these words reaches.
     :unread(words) => :unread(joined(respelled(words, [], aliases, taken)))
-    :plain(plain) => {
-      counted = counted_in(plain.text)
-      text = respelled(plain.text, counted, aliases, taken)
-      opposite = respelled(plain.opposite, counted + counted_in(plain.opposite), aliases, taken)
-      :plain(Plain { ..plain, text: joined(text), opposite: joined(opposite) })
-    }
+    :plain(plain) => :plain(spelled_plain(plain, aliases, taken))
     :denied(inner) => :denied(spelled(inner, aliases, taken))
     :joined(connective, a, b) => {
       :joined(connective, spelled(a, aliases, taken), spelled(b, aliases, taken))
@@ -34,6 +29,17 @@ pub fn spelled(formula: Formula, aliases: [Alias], taken: [Name]) -> Formula {
   }
 }
 
+fn spelled_plain(plain: Plain, aliases: [Alias], taken: [Name]) -> Plain {
+  text = respelled(plain.text, counted_in(plain.text), aliases, taken)
+  opposite = respelled(plain.opposite, counted_in_opposite(plain), aliases, taken)
+  Plain { ..plain, text: joined(text), opposite: joined(opposite) }
+}
+
+// The opposite of "for infinitely many n" is about the same n, however it's worded.
+fn counted_in_opposite(plain: Plain) -> List<Name> {
+  if plain.opposite == "" { [] } else { counted_in(plain.text) + counted_in(plain.opposite) }
+}
+
 // Here `aliases` and `taken` have the binder's own variable too.
 pub fn spelled_binder(binder: Binder, name: Str, aliases: [Alias], taken: [Name]) -> Binder {
   kind = respelled(binder.kind, counted_in(binder.kind), aliases, taken)
@@ -44,20 +50,42 @@ pub fn spelled_binder(binder: Binder, name: Str, aliases: [Alias], taken: [Name]
 // Every name is replaced at once, so one that's just been put in is never replaced again.
 pub fn renamed(text: Str, aliases: [Alias]) -> Text { joined(with_aliases(pieces(text), aliases)) }
 
-// A letter that's counted, or that nothing around the words introduces, belongs to the words alone.
-// It gives way to any name that's taken, or else it would be read as that variable.
 fn respelled(words: Str, counted: [Name], aliases: [Alias], taken: [Name]) -> List<Piece> {
   written = pieces(words)
+  with_aliases(written, aliases_for(written, counted, aliases, taken))
+}
+
+// A letter that's counted, or that nothing around the words introduces, belongs to the words alone.
+// It gives way to any name that's taken, or else it would be read as that variable.
+fn aliases_for(written: [Piece], counted: [Name], around: [Alias], taken: [Name]) -> List<Alias> {
+  claim every piece in written {
+    if piece is :name(name) {
+      any alias in result { alias.written == name }
+    }
+  }
+
+  claim every alias in result { is_fitting(alias, counted, around, taken) }
+  claim if are_apart(around, taken) { are_one_to_one(result) }
+
   var found = List<Alias>()
-  for piece in written {
+  for at, piece in written {
+    invariant every done in written[..at] {
+      if done is :name(name) {
+        any alias in found { alias.written == name }
+      }
+    }
+
+    invariant every alias in found { is_fitting(alias, counted, around, taken) }
+    invariant if are_apart(around, taken) { are_one_to_one(found) }
+
     :name(name) = piece else continue
-    if shown_as(name, found) is not none { continue }
-    outer = if counted.has(name) { none } else { shown_as(name, aliases) }
+    if found.any(alias => alias.written == name) { continue }
+    outer = if counted.has(name) { none } else { shown_as(name, around) }
     shown = outer else fresh_name(name, taken + found.map(alias => alias.shown))
     found.push(Alias { written: name, shown })
   }
 
-  with_aliases(written, found)
+  found
 }
 
 // An inner variable hides an outer one that was written the same way.

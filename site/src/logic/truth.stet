@@ -10,7 +10,7 @@ pub data Value { name: Name, object: Int }
 pub trait World {
   spec is_true(self, words: Str, values: [Value]) -> Bool
 
-  // Whether the last of the values is of the binder's kind, and within its limit.
+  // Whether the binder's variable is of its kind, and within its limit.
   spec is_in_range(self, binder: Binder, values: [Value]) -> Bool
 }
 

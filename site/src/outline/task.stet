@@ -2,7 +2,7 @@
 // show.
 import ../logic/formula { Binder, Connective, Formula, Name }
 import ../logic/naming { free_names, inner_names, is_well_named, reused_name }
-import ../logic/spelling { Alias, spelled, spelled_binder }
+import ../logic/spelling { Alias, spelled, spelled_binder, spelling_reuses_no_name }
 
 // Ties a variable, as the claim spells it, to a position in the task's scope. A formula is never
 // rewritten when one of its variables gets a new name, so renaming can't change what it means.
@@ -53,8 +53,12 @@ pub fn fixed_names(formula: Formula) -> List<Name> {
 
 // A variable is renamed here if it has the name of something that's fixed throughout.
 pub fn shown_claim(formula: Formula) -> Formula {
+  claim is_well_named(result, fixed_names(formula))
+
   scope = fixed_names(formula)
-  spelled(formula, aliases(bindings_for(scope), scope), scope)
+  around = aliases(bindings_for(scope), scope)
+  proof spelling_reuses_no_name(formula, around, scope)
+  spelled(formula, around, scope)
 }
 
 // The bindings for words that were written with the scope's own names.
@@ -78,7 +82,9 @@ pub fn Statement.links(self, connective: Connective) -> List<Statement> {
 pub fn Statement.shown(self, scope: [Name]) -> Formula {
   claim is_well_named(result, scope)
 
-  spelled(@formula.opened(), aliases(@bindings, scope), scope)
+  (formula, around) = (@formula.opened(), aliases(@bindings, scope))
+  proof spelling_reuses_no_name(formula, around, scope)
+  spelled(formula, around, scope)
 }
 
 pub fn Variable.shown(self, scope: [Name]) -> Binder {
