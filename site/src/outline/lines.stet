@@ -33,7 +33,7 @@ pub type Line {
 // What a line takes from the lines that it's under.
 data Above { depth: Int, known: List<Known>, settled: List<Phrase>, basis: Text }
 
-spec fn moves_in(outline: Outline) -> [(Task, Step)] {
+pub spec fn moves_in(outline: Outline) -> [(Task, Step)] {
   [(outline.task, outline.move.step)] + outline.parts.flat_map(part => moves_in(part))
 }
 

@@ -83,8 +83,11 @@ pub spec fn is_faithful<W: World>(world: W, task: Task, move: Move, objects: [In
     })
 }
 
+// Each binding has a variable of the scope to itself.
 pub spec fn are_bound(bindings: [Binding], scope_size: Int) -> Bool {
-  every binding in bindings { binding.slot < scope_size }
+  every at, binding in bindings {
+    binding.slot < scope_size and every before in 0..at { bindings[before].slot < binding.slot }
+  }
 }
 
 // Nothing in the task mentions a variable that hasn't been introduced yet.
@@ -96,4 +99,15 @@ pub spec fn is_grounded(task: Task) -> Bool {
     })
     and (if task.goal is :in_range(variable) { are_bound(variable.bindings, size) })
     and (if task.opening?.premise is some(premise) { are_bound(premise.bindings, size) })
+}
+
+// Nor does a step, apart from the variable that it introduces.
+pub spec fn speaks_in_scope(step: Step, scope_size: Int) -> Bool {
+  (if step is :begin(opening) and opening.premise is some(premise) {
+    are_bound(premise.bindings, scope_size)
+  })
+    and (if step is :fix(_, variable) | :obtain(_, variable, _) | :choose(_, variable, _) {
+      are_bound(variable.bindings, scope_size + 1)
+    })
+    and (if step is :obtain(_, _, such_that) { are_bound(such_that.bindings, scope_size + 1) })
 }

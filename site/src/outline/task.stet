@@ -13,6 +13,7 @@ pub data Statement { formula: Formula, bindings: List<Binding> }
 
 // A variable that has just been introduced. It's the last of the bindings.
 pub data Variable { binder: Binder, bindings: List<Binding> }
+  where bindings.last()?.written == binder.name
 
 pub type Goal =
   | show(Statement)
@@ -46,6 +47,8 @@ pub fn Task.for_claim(formula: Formula) -> Task {
 // The claim's free names are in scope from the start, and so is each constant whose letter the
 // claim has no other use for.
 pub fn fixed_names(formula: Formula) -> List<Name> {
+  claim every later in 0..result.size { not result[..later].has(result[later]) }
+
   given = free_names(formula)
   used = given + inner_names(formula)
   given + constants.filter(name => not used.has(name) and reused_name(formula, [name]) is none)
@@ -92,6 +95,6 @@ pub fn Variable.shown(self, scope: [Name]) -> Binder {
   spelled_binder(@binder, name, aliases(@bindings, scope), scope)
 }
 
-fn aliases(bindings: [Binding], scope: [Name]) -> List<Alias> {
+pub fn aliases(bindings: [Binding], scope: [Name]) -> List<Alias> {
   bindings.map(binding => Alias { written: binding.written, shown: scope[binding.slot] })
 }

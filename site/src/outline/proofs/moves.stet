@@ -8,12 +8,17 @@ import ../../logic/truth {
 }
 import ../meaning {
   are_bound, are_done, are_true, is_done, is_faithful, is_grounded, is_in_range, is_reached,
-  is_true, values_of,
+  is_true, speaks_in_scope, values_of,
 }
 
 pub proof fn stays_grounded(task: Task, approach: Approach?) {
   require is_grounded(task)
   claim every next in advance(task, approach).next { is_grounded(next) }
+}
+
+pub proof fn step_is_grounded(task: Task, approach: Approach?) {
+  require is_grounded(task)
+  claim if advance(task, approach) returns move { speaks_in_scope(move.step, task.scope.size) }
 }
 
 proof fn links_are_true<W: World>(world: W, statement: Statement, objects: [Int]) {
