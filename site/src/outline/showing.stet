@@ -5,7 +5,7 @@ import ../logic/spelling {
   are_linked, ignores_letters, is_alike, is_legible, is_legible_binder, object_of,
   spelling_keeps_the_meaning, spelling_keeps_the_range,
 }
-import ../logic/truth { World, admits, holds, opening_changes_nothing }
+import ../logic/truth { World, admits, holds, negation_is_opposite, opening_changes_nothing }
 import ./gaps { Answers }
 import ./lines { lines_for, moves_in }
 import ./meaning {
@@ -29,6 +29,10 @@ pub proof fn shown_claim_means_the_same<W: World>(world: W, formula: Formula, gi
   claim is_alike(shown_claim(formula), fixed, formula, fixed)
   claim holds(world, shown_claim(formula), fixed) == holds(world, formula, fixed)
 
+  // This is the negation on the Negation tab.
+  claim holds(world, shown_claim(formula).negated(), fixed) == not holds(world, formula, fixed)
+
+  negation_is_opposite(world, shown_claim(formula), fixed)
   bindings_link(bindings_for(scope), scope, givens)
   prove values_of(bindings_for(scope), givens) == fixed
   spelling_keeps_the_meaning(
