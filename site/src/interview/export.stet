@@ -19,7 +19,7 @@ pub fn as_text(proof: Proof) -> Text {
 
 fn rows_for(line: Line) -> List<Text> {
   indent = "  ".repeat(line.depth)
-  words = indent + text_of(line.phrase)
+  words = indent + line.words
   gap = line.gap else return [words]
   [words] + gap_text(line, gap).lines().map(row => "{indent}  {row}")
 }

@@ -39,6 +39,13 @@ pub fn Proof.pick(edit self, place: Str, approach: Approach) { @work().plan[plac
 
 // Blank text opens the gap again.
 pub fn Proof.fill(edit self, gap: Gap, text: Str) {
+  // An answer is kept with what the outline said when it was written, and no other is touched.
+  claim @work().answers.get(gap.key)
+    == if text.is_blank() { none } else { some(Answer { text, basis: gap.basis }) }
+  claim every key: Text {
+    key == gap.key or @work().answers.get(key) == (old self).work().answers.get(key)
+  }
+
   if text.is_blank() {
     _ = @work().answers.swap_remove(gap.key)
   } else {
@@ -50,4 +57,10 @@ fn Proof.work(self) -> edit Work {
   if @is_disproof { @disproving } else { @proving }
 }
 
-pub fn open_gaps(lines: [Line]) -> Int { lines.count(line => line.gap?.is_open() == true) }
+pub fn open_gaps(lines: [Line]) -> Int {
+  // "No gaps left" and the tombstone go by this.
+  claim (result == 0)
+    == every line in lines { line.gap is none or line.gap?.status is some(:filled(_)) }
+
+  lines.count(line => line.gap?.is_open() == true)
+}

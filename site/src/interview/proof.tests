@@ -3,7 +3,9 @@
 import ../logic/formula { Binder, Connective, Plain, Quantifier }
 import ../logic/wording { text_of }
 import ../notation/names { names_in }
+import ../outline/phrasing { stated }
 import ../outline/task { constants }
+import ./layers { layers_of }
 import ./offers { offers_for, own_cases }
 
 // With so few letters, names often clash.
@@ -83,4 +85,50 @@ test "each gap takes its own answer" (sketch: Sketch, is_disproof: Bool, choices
   set_time_limit(120s)
   keys = worked_on(drawn(sketch), is_disproof, choices).lines().filter_map(line => line.gap?.key)
   expect Set.of(keys).size == keys.size
+}
+
+// All that an argument may have relied on, as the adviser lists it beside the gap.
+fn obligation(line: Line) -> List<Text> {
+  facts = line.settled + line.task.facts.map(fact => stated(fact, line.task.scope))
+  facts.map(fact => text_of(fact)) + [line.words]
+}
+
+// The gaps are filled from the top down, so that each is filled under the values above it.
+fn fill_every_gap(edit proof: Proof) {
+  for at in 0..proof.lines().size {
+    if proof.lines()[at].gap is some(gap) { proof.fill(copy gap, "1") }
+  }
+}
+
+test "an argument never outlasts a change to its goal, its facts or a value above it" (
+  sketch: Sketch,
+  choices: List<(u8, u8)>,
+  where_at: u8,
+  part: Sketch,
+  changes_value: Bool,
+) {
+  set_time_limit(120s)
+  var proof = worked_on(drawn(sketch), false, choices)
+  fill_every_gap(edit proof)
+  before = proof.lines()
+  expect before.all(
+    line => line.gap?.is_open() != true or line.step == :undecided or line.gap?.need == :structure
+  )
+
+  values = before.filter_map(line => line.gap).filter(gap => gap.need is :value(_))
+  if changes_value and not values.is_empty() {
+    proof.fill(values[Int(where_at) % values.size], "2")
+  } else {
+    layers = layers_of(proof.claimed.formula)
+    proof.claimed.replace_part(layers[Int(where_at) % layers.size].path, drawn(part)) catch _ {
+      return
+    }
+  }
+
+  for line in proof.lines() {
+    gap = line.gap else continue
+    if gap.need != :argument or gap.is_open() { continue }
+    expect before.first_where(it => it.gap?.key == gap.key).map(it => obligation(it))
+      == obligation(line)
+  }
 }

@@ -97,3 +97,7 @@ test "ordinary words are left alone" {
   expect tidy("there exists a step in the pipeline") == "there exists a step in the pipeline"
   expect tidy("a_n < 2^n + 12") == "a_n < 2^n + 12"
 }
+
+test "tidied text is all on one line" (before: Text, after: Text) {
+  expect not tidy("{before}\n{after}").has('\n')
+}

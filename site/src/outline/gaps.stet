@@ -38,9 +38,20 @@ pub fn stray_name(value: Str, scope: [Name]) -> Name? {
 pub fn gap_for(task: Task, step: Step, basis: Str, answers: Answers) -> Gap? {
   claim (result is not none) == (step is :gap | :undecided | :choose(_, _, _))
 
+  claim if result is some(gap) { gap.basis == basis }
+
   // A gap is closed only by an answer that was written for just what it asks now.
   claim if result is some(gap) and gap.status is :filled(text) {
     answers.get(gap.key) == Answer { text, basis }
+  }
+
+  // And such an answer does close it, as long as a value's names are in scope.
+  claim if result is some(gap) and answers.get(gap.key) is some(answer) and answer.basis == basis {
+    (gap.status == :filled(answer.text)) == match gap.need {
+      :argument => true
+      :value(_) => every name in names_in_value(answer.text) { task.scope.has(name) }
+      :approach | :structure => false
+    }
   }
 
   claim if step is :choose(_, _, _) and result?.status is some(:filled(value)) {

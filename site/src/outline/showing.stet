@@ -1,3 +1,5 @@
+part of lines
+
 // Proves that the claim and each line, in the names that they're shown with, mean what
 // soundness.stet takes them to mean.
 import ../logic/formula { Formula, Name }
@@ -7,7 +9,6 @@ import ../logic/spelling {
 }
 import ../logic/truth { World, admits, holds, negation_is_opposite, opening_changes_nothing }
 import ./gaps { Answers }
-import ./lines { lines_for, moves_in }
 import ./meaning {
   are_bound, in_sight, is_grounded, is_in_range, is_true, speaks_in_scope, values_of,
 }

@@ -3,7 +3,6 @@ import widgets/tabs
 import ../desk
 import ../interview/proof { Proof }
 import ../interview/questions { is_decision }
-import ../logic/wording { text_of }
 import ../outline/gaps { Gap }
 import ../outline/lines { Line }
 import ./adviser { Adviser }
@@ -60,7 +59,7 @@ view LiveSheet(proof: Proof) {
       if is_decision(line) {
         <button
           class="link change"
-          aria-label="Change “{text_of(line.phrase)}”"
+          aria-label="Change “{line.words}”"
           on.click={desk.look_at(:approach(line.task.place))}
         >
           "Change"
