@@ -29,7 +29,7 @@ pub type Line {
   // The lines that lead down to this one.
   trail: ProofOnly<List<Passed>>,
 }
-  claim @words == text_of(@phrase)
+  claim @phrase == phrase_for(@task, @step), @words == text_of(@phrase)
   // A gap's basis has every line that leads to it, and then its own.
   claim if @gap is some(gap) { gap.basis.bytes == transcript(@trail) + @words.bytes }
   // A line has a gap just when it leaves something to show, to decide or to choose.

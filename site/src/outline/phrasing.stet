@@ -1,10 +1,21 @@
 // The sentence that each move is written as.
 import ../logic/formula { Binder, Formula, Name }
-import ../logic/wording { Phrase, capitalized, label, math, one, prose, requirement, worded }
+import ../logic/wording { Phrase, Span, capitalized, label, math, one, prose, requirement, worded }
 import ./moves { Approach, Step }
 import ./task { Opening, Statement, Task }
 
 pub fn phrase_for(task: Task, step: Step) -> Phrase {
+  // What a line asks for or assumes is put just as showing.stet and grammar.stet take it to be.
+  claim if step is :gap | :undecided and task.goal is :show(goal) | :covers(goal) {
+    ends_by_saying(result, goal.shown(task.scope))
+  }
+
+  claim if step is :begin(opening)
+      and opening.heading is :assumption | :consequence | :case(_)
+      and opening.premise is some(premise) {
+    ends_by_saying(result, premise.shown(task.scope))
+  }
+
   inside = task.scope + step.new_names()
   words = match step {
     :gap | :undecided => asked_for(task)
@@ -25,6 +36,12 @@ pub fn phrase_for(task: Task, step: Step) -> Phrase {
   }
 
   words + prose(".")
+}
+
+spec fn ends_by_saying(phrase: [Span], formula: Formula) -> Bool {
+  said = worded(formula)
+  start = phrase.size - 1 - said.size
+  start >= 0 and phrase[start..phrase.size - 1] == said
 }
 
 pub fn stated(statement: Statement, scope: [Name]) -> Phrase { worded(statement.shown(scope)) }
