@@ -203,7 +203,6 @@ pub proof fn spelling_keeps_the_range<W: World>(
   claim if ignores_letters(world) { admits(world, shown, seen) == admits(world, binder, meant) }
 
   binder_is_alike(binder, name, aliases, taken, seen, meant)
-  if ignores_letters(world) { ignores_them_here(world, Sights { seen, meant }) }
 }
 
 // No quantifier is shown with a name that's taken, or with that of a quantifier around it.

@@ -68,16 +68,7 @@ fn aliases_for(written: [Piece], counted: [Name], around: [Alias], taken: [Name]
   claim if are_apart(around, taken) { are_one_to_one(result) }
 
   var found = List<Alias>()
-  for at, piece in written {
-    invariant every done in written[..at] {
-      if done is :name(name) {
-        any alias in found { alias.written == name }
-      }
-    }
-
-    invariant every alias in found { is_fitting(alias, counted, around, taken) }
-    invariant if are_apart(around, taken) { are_one_to_one(found) }
-
+  for piece in written {
     :name(name) = piece else continue
     if found.any(alias => alias.written == name) { continue }
     outer = if counted.has(name) { none } else { shown_as(name, around) }

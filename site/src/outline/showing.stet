@@ -4,8 +4,8 @@ part of lines
 // soundness.stet takes them to mean.
 import ../logic/formula { Formula, Name }
 import ../logic/spelling {
-  are_linked, ignores_letters, is_alike, is_legible, is_legible_binder, object_of,
-  spelling_keeps_the_meaning, spelling_keeps_the_range,
+  are_linked, ignores_letters, is_alike, is_legible, is_legible_binder, spelling_keeps_the_meaning,
+  spelling_keeps_the_range,
 }
 import ../logic/truth { World, admits, holds, negation_is_opposite, opening_changes_nothing }
 import ./gaps { Answers }
@@ -34,8 +34,6 @@ pub proof fn shown_claim_means_the_same<W: World>(world: W, formula: Formula, gi
   claim holds(world, shown_claim(formula).negated(), fixed) == not holds(world, formula, fixed)
 
   negation_is_opposite(world, shown_claim(formula), fixed)
-  bindings_link(bindings_for(scope), scope, givens)
-  prove values_of(bindings_for(scope), givens) == fixed
   spelling_keeps_the_meaning(
     world,
     formula,
@@ -69,7 +67,7 @@ pub proof fn shown_line_means_the_same<W: World>(
   moves_are_in_scope(Outline.of(formula, plan))
   prove moves_in(Outline.of(formula, plan))[at] == (task, step)
   task_is_shown(world, task, objects)
-  step_is_shown(world, step, task.scope, objects, x)
+  step_is_shown(world, step, task.scope, objects, x)  // A reader needs this half too.
 }
 
 // This is a line's goal, and the facts that it can use.
@@ -149,6 +147,8 @@ proof fn task_is_shown<W: World>(world: W, task: Task, objects: [Int]) {
   }
 
   if task.goal is :in_range(variable) { range_is_shown(world, variable, task.scope, objects) }
+
+  // A premise and the facts are shown just as a goal is.
   if task.opening?.premise is some(premise) {
     statement_is_shown(world, premise, task.scope, objects)
   }
@@ -190,6 +190,8 @@ proof fn statement_is_shown<W: World>(
       and statement.shown(scope) returns _
       and is_legible(statement.formula.opened(), aliases(statement.bindings, scope), scope) {
     meant = values_of(statement.bindings, objects)
+
+    // The scope's names stand for the same objects as the statement's own.
     bindings_link(statement.bindings, scope, objects)
     opening_changes_nothing(world, statement.formula, meant)
     spelling_keeps_the_meaning(
@@ -234,8 +236,4 @@ proof fn bindings_link(bindings: List<Binding>, scope: List<Name>, objects: [Int
     in_sight(scope, objects),
     values_of(bindings, objects),
   )
-
-  prove every at, name in scope {
-    object_of(name, in_sight(scope, objects)) == some(objects[at])
-  }
 }

@@ -88,10 +88,6 @@ spec fn is_answered_from(line: Line, answers: Answers) -> Bool {
 proof fn stays_traced(lines: [Line], under: [Line], start: [Passed]) {
   require lines.size > 0, are_traced(lines, start), are_traced(under, start + [passed(lines[0])])
   claim are_traced(lines + under, start)
-
-  prove every line in lines { extends(line.trail, start, lines + under) }
-  prove (lines + under)[0] == lines[0]
-  prove every line in under { extends(line.trail, start, lines + under) }
 }
 
 // A basis can be cut into rows in only one way.
@@ -101,23 +97,8 @@ proof fn transcripts_differ(a: [Passed], a_words: [u8], b: [Passed], b_words: [u
   require transcript(a) + a_words == transcript(b) + b_words
   claim a_words == b_words and are_same_rows(a, b)
 
-  last_rows_match(transcript(a), a_words, transcript(b), b_words)
   if a.last() is some(a_last) and b.last() is some(b_last) {
     (a_rest, b_rest) = (a[..a.size - 1], b[..b.size - 1])
-    prove transcript(a_rest) + row_for(a_last) == transcript(a)[..transcript(a).size - 1]
-    prove transcript(b_rest) + row_for(b_last) == transcript(b)[..transcript(b).size - 1]
     transcripts_differ(a_rest, row_for(a_last), b_rest, row_for(b_last))
   }
-}
-
-proof fn last_rows_match(a: [u8], a_row: [u8], b: [u8], b_row: [u8]) {
-  require a.is_empty() or a[a.size - 1] == '\n', not a_row.has('\n')
-  require b.is_empty() or b[b.size - 1] == '\n', not b_row.has('\n')
-  require a + a_row == b + b_row
-  claim a == b and a_row == b_row
-
-  if a.size < b.size { prove (a + a_row)[b.size - 1] == a_row[b.size - 1 - a.size] }
-  if b.size < a.size { prove (b + b_row)[a.size - 1] == b_row[a.size - 1 - b.size] }
-  prove a.size == b.size
-  prove (a + a_row)[..a.size] == a and (a + a_row)[a.size..] == a_row
 }

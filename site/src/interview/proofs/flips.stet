@@ -131,5 +131,4 @@ proof fn connective_is_flipped(connective: Connective, left: Formula, right: For
     ) == whole.negated()
 
   unfold Formula.negated
-  cases connective
 }

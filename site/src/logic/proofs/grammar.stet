@@ -98,9 +98,8 @@ proof fn sentence_reads_back(formula: Formula, rest: [Token], is_hypothesis: Boo
   require not is_hypothesis or (says_if(formula) returns _ and not says_if(formula))
   claim read_sentence(tokens(formula) + rest, is_hypothesis) == some((leaning(formula), rest))
 
-  if own_words(formula) is not none {
-    prove tokens(formula) == [Token.words(formula)]
-  } else if formula is :denied(_) {
+  if own_words(formula) is not none { return }
+  if formula is :denied(_) {
     denial_reads_back(formula, rest)
   } else if formula is :joined(:implies, a, b) {
     conditional_reads_back(a, b, rest)
@@ -119,7 +118,6 @@ proof fn brackets_read_back(formula: Formula, rest: [Token]) {
   claim read_side(enclosed(true, tokens(formula)) + rest) == some((leaning(formula), rest))
 
   sentence_reads_back(formula, [Token.close] + rest, false)
-  prove (enclosed(true, tokens(formula)) + rest)[1..] == tokens(formula) + ([Token.close] + rest)
 }
 
 proof fn denial_reads_back(formula: Formula, rest: [Token]) {
@@ -128,14 +126,7 @@ proof fn denial_reads_back(formula: Formula, rest: [Token]) {
   claim read_side(tokens(formula) + rest) == some((leaning(formula), rest))
   claim tokens(formula).first() == Token.denial
 
-  if formula is :denied(inner) {
-    if inner is :plain(plain) and plain.text.char_count() == 1 {
-      prove tokens(formula) == [Token.denial, Token.words(inner)]
-    } else {
-      brackets_read_back(inner, rest)
-      prove (tokens(formula) + rest)[1..] == enclosed(true, tokens(inner)) + rest
-    }
-  }
+  if formula is :denied(inner) { brackets_read_back(inner, rest) }
 }
 
 proof fn conditional_reads_back(a: Formula, b: Formula, rest: [Token]) {
@@ -148,7 +139,6 @@ proof fn conditional_reads_back(a: Formula, b: Formula, rest: [Token]) {
   prove (tokens(:joined(:implies, a, b)) + rest)
     == [Token.supposing] + (enclosed(says_if(a), tokens(a)) + after)
   if says_if(a) { brackets_read_back(a, after) } else { sentence_reads_back(a, after, true) }
-  prove read_sentence(enclosed(says_if(a), tokens(a)) + after, true) == some((leaning(a), after))
   sentence_reads_back(b, rest, false)
 }
 
@@ -161,8 +151,6 @@ proof fn side_reads_back(side: Formula, connective: Connective, rest: [Token]) {
     brackets_read_back(side, rest)
   } else if own_words(side) is none {
     denial_reads_back(side, rest)
-  } else {
-    prove tokens(side) == [Token.words(side)]
   }
 }
 
@@ -206,7 +194,6 @@ proof fn two_links_read_back(
   claim read_sentence(tokens(:joined(connective, a, b)) + rest, is_hypothesis)
     == some((leaning(:joined(connective, a, b)), rest))
 
-  joins_sides(connective, a, b, rest)
   chain_ends(b, connective, rest)
   chain_goes_on(a, connective, side_of(b, connective) + rest, leaning(b), rest)
 }
@@ -248,7 +235,6 @@ proof fn chain_ends(chain: Formula, connective: Connective, rest: [Token]) {
   claim read_chain(side_of(chain, connective) + rest, connective) == some((leaning(chain), rest))
 
   if chain is :joined(inner, a, b) and inner == connective {
-    joins_sides(connective, a, b, rest)
     chain_ends(b, connective, rest)
     chain_goes_on(a, connective, side_of(b, connective) + rest, leaning(b), rest)
   } else {
@@ -275,15 +261,8 @@ proof fn words_stand_alone(formula: Formula, rest: [Token]) {
   }
 
   if formula is :joined(connective, a, b) and connective != :implies {
-    joins_sides(connective, a, b, rest)
     more = [Token.connective(connective)] + (side_of(b, connective) + rest)
     words_stand_alone(a, more)
-    if stands_apart(a, connective) {
-      prove (tokens(formula) + rest)[0] == Token.open
-    } else {
-      prove tokens(formula) + rest == tokens(a) + more
-      prove if own_words(a) is not none { (tokens(a) + more)[1] == Token.connective(connective) }
-    }
   }
 }
 

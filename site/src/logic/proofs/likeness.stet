@@ -115,9 +115,6 @@ proof fn spelling_is_alike(
     (inside, used) = (aliases + [alias], taken + [name])
     prove is_legible_binder(binder, name, inside, used) and is_legible(body, inside, used)
     other = spelled_binder(binder, name, inside, used)
-    prove other.name == name
-    prove spelled(formula, aliases, taken)
-      == :quantified(quantifier, other, spelled(body, inside, used))
     prove every x: Int {
       binds_alike(other, seen + [standing_for(other, x)], binder, meant + [standing_for(binder, x)])
         and is_alike(
@@ -162,11 +159,6 @@ proof fn statement_is_alike(
   words_are_alike(plain.opposite, counted_in_opposite(plain), aliases, taken, seen, meant)
 }
 
-proof fn ignores_them_here<W: World>(world: W, sights: Sights) {
-  require ignores_letters(world)
-  claim ignores_letters_in(world, sights.seen, sights.meant)
-}
-
 proof fn likeness_keeps_truth<W: World>(
   world: W,
   shown: Formula,
@@ -177,7 +169,6 @@ proof fn likeness_keeps_truth<W: World>(
   require ignores_letters(world), is_alike(shown, seen, formula, meant)
   claim holds(world, shown, seen) == holds(world, formula, meant)
 
-  ignores_them_here(world, Sights { seen, meant })
   if formula is :denied(inner) and shown is :denied(other) {
     likeness_keeps_truth(world, other, seen, inner, meant)
   }
@@ -194,11 +185,6 @@ proof fn likeness_keeps_truth<W: World>(
         and holds(world, inside, seen + [standing_for(other, x)])
           == holds(world, body, meant + [standing_for(binder, x)])
     } by {
-      ignores_them_here(world, Sights {
-        seen: seen + [standing_for(other, x)],
-        meant: meant + [standing_for(binder, x)],
-      })
-
       likeness_keeps_truth(
         world,
         inside,
