@@ -79,9 +79,14 @@ spec fn extends(trail: [Passed], start: [Passed], lines: [Line]) -> Bool {
   }
 }
 
+// Only an answer with the gap's own basis fills it, and an argument that has that basis always
+// does.
 spec fn is_answered_from(line: Line, answers: Answers) -> Bool {
-  if line.gap is some(gap) and gap.status is :filled(text) {
+  gap = line.gap else return true
+  if gap.status is :filled(text) {
     answers.get(gap.key) == Answer { text, basis: gap.basis }
+  } else {
+    gap.need != :argument or answers.get(gap.key)?.basis != gap.basis
   }
 }
 
