@@ -23,20 +23,34 @@ It's written in Stet, whose pages are experimental and have been tried mostly in
 
 ## The rules, and what's proved
 
-The proofs are about a claim's structure, as the person's answers gave it. They hold whatever its
-plain statements mean, and cover the calls that return: nothing proves that the code never panics.
+The proofs are about a claim's structure, as the person's answers gave it, and about how that's
+shown. They hold whatever its plain statements mean, and cover the calls that return: nothing proves
+that the code never panics.
 
 **Negating a claim flips its quantifiers and connectives correctly.** It's proved that a negation is
 true exactly when the claim is false, that "for every" and "there exists" trade places, and that
-"and" and "or" do too (`logic/truth.stet`, `logic/formula.stet`). The wording of a plain statement's
-opposite, such as "x ≥ 1" for "x < 1", is a tested suggestion that the person can correct.
+"and" and "or" do too (`logic/truth.stet`, `logic/formula.stet`). It's proved that each step on the
+Negation tab is right, and that following them in order gives the negation that's shown
+(`interview/proofs/flips.stet`). The reason beside each step isn't covered.
+
+The wording of a plain statement's opposite, such as "x ≥ 1" for "x < 1", is a suggestion that the
+person can correct, and every proof here takes it to be right. It's proved that none is suggested for
+a statement with two of the signs = ≠ < > ≤ ≥ ∈ ∉ ⊆ ⊈ ≡ ≢ ∣ ∤, wherever they stand
+(`reading/opposites.stet`). The rest of its rule is only tested.
 
 **Every open obligation appears as a gap.** It's proved that if what every gap asks for is true, so
 is the claim (`outline/soundness.stet`). That includes checking that a chosen value is in range, and
 that no case is missing. Conversely, if the claim is true then so is every gap, given the right
 values, unless the person adds cases of their own or applies a fact. It's also proved that each step
-gets a line, that each obligation's line has a gap, and that the adviser never says it's finished
-while one is open. That an answer's gap opens again when something above it changes is only tested.
+gets a line, that each obligation's line has a gap, and that the adviser never says it's finished,
+nor the count of gaps reaches 0, while one is open.
+
+**An answer's gap opens again when something above it changes.** It's proved that an answer fills a
+gap only while the gap's own line, every line that leads to it, and the values chosen on those lines
+all read as they did when it was written (`outline/staleness.stet`). It's proved too that an argument
+does fill its gap while they do (`outline/gaps.stet`). This goes by the lines' text, and takes each to
+have no line break, which is tested. That the text names every fact that an argument can use is only
+tested. Another case or part doesn't lead to a gap, so a change there leaves it filled.
 
 **A chosen value depends only on variables introduced before it.** It's proved that a line's scope
 holds just the names introduced above it, along with those that are fixed from the start, and that a
@@ -49,14 +63,30 @@ them are fixed, are only tested.
 when a quantifier, or a count that was found such as "a unique y", would introduce a name inside that
 name's own scope, or when the claim would be too large (`interview/claims.stet`). It's proved too
 that no line of the outline introduces a name that's in scope. Where two parts of a claim both say k,
-the second becomes k₁. Finding the counts, and putting a new name into the person's words, are only
-tested.
+the second becomes k₁. Finding the counts is only tested.
+
+**What's shown means what's proved.** This has two parts.
+
+- *Names.* It's proved that after any renaming, each letter stands for the variable that it did, and
+  one that a statement keeps to itself has no name that's in scope (`logic/likeness.stet`). So the
+  claim, its negation, and each line's goal, facts, assumption and limit are as true as the originals
+  (`outline/showing.stet`). The proof takes it that mathematics doesn't care which letters are used,
+  and that the names are found again in the renamed words. Finding the names, before and after, is
+  only tested, and a variable that's taken for a word isn't renamed.
+- *Brackets.* A formula is written out as its connectives, quantifiers, brackets and plain statements.
+  It's proved that a reader who gives up at any doubt, such as "A and B or C", can read it, and finds
+  something that's true exactly when the formula is (`logic/grammar.stet`). That reader also gives up
+  where a statement's own logic could run into the words around it. Finding that logic is only tested
+  (`reading/clauses.stet`). So are the English for each of those pieces, and the brackets in a limit.
+
+It's proved that a line which asks for a part of the claim, or assumes one, ends with just that
+wording (`outline/phrasing.stet`). How the other lines are put together is only tested.
 
 It's also proved that a saved claim isn't turned away as long as its quantifiers reuse no name and it
 isn't too large, so the rule about counts locks no older proof out (`interview/claims.stet`).
 
 Everything else is only tested: the guesses at a sentence's shape, the advice on which approach looks
-easiest, the English and the indenting of each line, the rest of saving, undo, and all that's drawn.
+easiest, the notes and the indenting of each line, the rest of saving, undo, and all that's drawn.
 
 ## What it takes for granted
 
@@ -69,6 +99,8 @@ easiest, the English and the indenting of each line, the rest of saving, undo, a
     of f" doesn't.
   - A product of more than five letters is missed. So is one that could be English and has no
     operator beside it, as in "2 by" or "twice akn". Write "2by" or "2·akn".
+  - "a" or "A" before a word is the article, unless the word is one such as "is" or "generates", or
+    the "a" follows "unique" or "every". So the variable is missed in "a can be inverted".
 - A letter that nothing introduces is fixed throughout. So are π, e and i, unless the claim
   uses them as variables. A value can't use any other letter, even as a dummy index.
 - A plain statement's opposite is suggested by one rule. A symbol such as > or = is flipped only if
@@ -77,19 +109,30 @@ easiest, the English and the indenting of each line, the rest of saving, undo, a
   A lone "is" or "divides" is denied, unless the statement
   says "somewhere", "everywhere" or "often", or has a word such as "every" or "or", or a subject in
   words. Otherwise the page says "not (…)". An opposite that you type stays as you typed it.
+  - A relation in brackets counts, so "n! > 2^n (n ≥ 4)" has two, and so has "P(X > 0) = 1". So does
+    one that has no opposite here, such as ≈, ⊂, → or a bar with no partner. A statement with a ± isn't
+    flipped, and nor is a symbol in one with a "lim".
   - The page doesn't know what words mean, so "f is positive on A" becomes "f is not positive on A",
     which has to be read as denying the whole. Other words that hide a quantifier, as "nowhere" does,
     can make a suggestion with "is" or "divides" wrong.
   - A flip takes both sides to be defined. And the opposite of "<" is "≥", which is right for numbers
     but not for every ordering, such as that of functions.
   - A saved proof loses a suggestion that breaks the rule, and the gaps that relied on it open again.
+- A plain statement, its opposite or an unread part gets brackets beside an "and", an "or" or an "if
+  and only if" when it has logic of its own. That's a word such as "or", "if", "for" or "unique", a
+  comma outside brackets, or an equation or inequality with words beside it, as in "f > 0 on A". After
+  "if", only one with a condition of its own gets them.
+  - A quantifier or a "then" reaches to the end of its sentence or its brackets.
+  - The person's own brackets are taken to pair up.
+  - If a line of a saved proof gains brackets or a new name, the gaps under it open again.
 - A *count* is "a unique", "exactly one", "infinitely many", "sufficiently large" or "large enough".
   It stays inside a plain statement, and the letter that it introduces belongs to that statement
   alone. So does the letter after a "for every" or "there exists" in the same statement. Such a letter
   isn't fixed, no value or case can use it, and it can't reuse a name from around the statement.
+  A count in a quantifier's limit can't reuse that quantifier's name either.
   - The letter has to follow the count and its noun, as in "infinitely many primes p", or stand as in
     "for n large enough". So "infinitely many multiples of n" introduces nothing.
-  - "When n is large enough" is about the n that's already there, if there is one.
+  - "When n is large enough" is about the n that's already there in the claim, if there is one.
   - A count at the end covers an "and" or an "or" that uses its letter, but not an "if". A letter
     that's also used outside its statement is fixed out there, and the page warns of it.
   - Two letters that are introduced in one plain statement aren't compared with each other.
@@ -105,8 +148,8 @@ easiest, the English and the indenting of each line, the rest of saving, undo, a
 | In site/src | |
 |-|-|
 | notation/ | Tidies typed mathematics, and finds its names and counts |
-| logic/ | Formulas: their negation, their meaning and their English |
-| reading/ | Guesses a sentence's shape |
+| logic/ | Formulas: their negation, their meaning, their names and their English |
+| reading/ | Guesses a sentence's shape and its opposite, and finds the logic left in it |
 | outline/ | The rules of inference, the outline that they grow, and its proofs |
 | interview/ | The questions, and the checks on their answers |
 | desk.stet, views/ | The page's state, and what it draws |
