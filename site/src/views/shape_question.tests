@@ -77,3 +77,18 @@ test "a unique y is refused inside another y's scope, with another name to use" 
   tab.click("That’s right")
   expect outline(tab)[1] == "Show that there is a unique y₁ such that y₁ > y."
 }
+
+test "the a of there exists a δ isn't the variable" {
+  tab = guessed(
+    "For every eps > 0 there exists a delta > 0 such that for all x, if |x| < delta then |2x| < eps"
+  )
+
+  expect tab.texts(css(".preamble")) == ["Proof."]
+  expect outline(tab)[..2] == ["Let ε > 0 be arbitrary.", "Choose δ > 0."]
+}
+
+test "a second variable with a limit of its own is introduced too" {
+  tab = guessed("There exists C such that for all x > 0 and y > 0, if x < y then f(x, y) < C")
+  expect tab.texts(css(".preamble")) == ["Proof. Throughout, f is fixed."]
+  expect tab.texts(css(".lines .note")) == ["It may depend on f, but not on x or y."]
+}
