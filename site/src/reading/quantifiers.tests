@@ -1,0 +1,106 @@
+// Each sentence is built from its parts, so its variables are known without reading it.
+import ../logic/naming { free_names }
+import ./reader { parsed }
+
+table Letters | first: Str | second: Str {
+  latin       | "x"        | "y"
+  greek       | "ε"        | "δ"
+  numbered    | "x₁"       | "x₂"
+  with_a      | "a"        | "b"
+}
+
+table Kind | text: Str {
+  unnamed  | ""
+  noun     | "integer "
+  worded   | "real number "
+}
+
+table Limit | text: Str {
+  unlimited | ""
+  positive  | " > 0"
+  member    | " ∈ ℝ"
+  inside    | " in [0, 1]"
+}
+
+data Described { kind: Kind, limit: Limit }
+
+// `again` is how the second variable is led in.
+table Wording | quantifier: Quantifier | opening: Str      | again: Str    | closing: Str {
+  every       | :universal             | "for every "      | " and every " | ","
+  all         | :universal             | "for all "        | " and "       | ","
+  listed      | :universal             | "for all "        | ", "          | ","
+  given       | :universal             | "given "          | " and any "   | ","
+  exist       | :existential           | "there exist "    | " and "       | " such that"
+  article     | :existential           | "there exists a " | " and a "     | " such that"
+  satisfying  | :existential           | "there is a "     | " and some "  | " satisfying"
+}
+
+fn binders_in(formula: Formula) -> List<(Quantifier, Text)> {
+  :quantified(quantifier, binder, body) = formula else return []
+  [(quantifier, copy binder.name)] + binders_in(body)
+}
+
+fn innermost(formula: Formula) -> Formula {
+  if formula is :quantified(_, _, body) { innermost(body) } else { formula }
+}
+
+fn expect_reading(words: Str, wording: Wording, names: [Str], statement: Str) {
+  formula = parsed(words)
+  expect (words, binders_in(formula)) == (words, names.map(it => (wording.quantifier, "{it}")))
+  expect (words, free_names(formula)) == (words, ["P"])
+  expect innermost(formula) is :plain(plain) and plain.text == statement
+}
+
+test "each variable that a sentence introduces gets its quantifier, and none is left fixed" (
+  wording: Wording,
+  letters: Letters,
+  first: Described,
+  second: Described,
+) {
+  (x, y) = (letters.first, letters.second)
+  head = "{wording.opening}{first.kind.text}{x}{first.limit.text}"
+  expect_reading("{head}{wording.closing} P({x})", wording, [x], "P({x})")
+
+  // Words after a bare comma begin the statement, as in "for all x, if y > 0, …".
+  kind = if wording == :listed { "" } else { second.kind.text }
+  both = "{head}{wording.again}{kind}{y}{second.limit.text}"
+  expect_reading("{both}{wording.closing} P({x}, {y})", wording, [x, y], "P({x}, {y})")
+}
+
+test "a limit that compares two variables waits until both are introduced" (letters: Letters) {
+  (x, y) = (letters.first, letters.second)
+  for limit in ["≠ {x}", "with {x} < {y}", "in ℝ with {x} < {y}", "> 0 with {x} < {y}"] {
+    words = "for all {x}, {y} {limit}, P({x}, {y})"
+    expect_reading(words, :all, [x, y], "P({x}, {y})")
+    expect parsed(words) is :quantified(_, binder, _) and names_in(binder.limit).is_empty()
+  }
+}
+
+test "a condition ends where the statement begins" {
+  for condition in ["with x < 1", "> 0 with x < 1", "> 0 such that x < 1", "satisfying x < 1"] {
+    for pause in [", ", " "] {
+      formula = parsed("for every x {condition}{pause}there is y such that P(x, y)")
+      expect binders_in(formula) == [(:universal, "x"), (:existential, "y")]
+      expect formula is :quantified(_, binder, _) and binder.limit.ends_with("with x < 1")
+    }
+  }
+
+  for words in [
+    "there is x > 0 with P(x, y) for all y",
+    "there is x satisfying P(x, y) for all y",
+  ] {
+    expect binders_in(parsed(words)) == [(:existential, "x"), (:universal, "y")]
+  }
+}
+
+test "a letter that only begins the statement isn't introduced" {
+  for statement in [
+    "y > 0",
+    "y is positive, and x < y",
+    "if y > 0, then x < y",
+    "y > x implies there is z such that z < y",
+    "y > x or for all z, z < y",
+  ] {
+    expect (statement, free_names(parsed("for all x > 0, {statement}"))) == (statement, ["y"])
+  }
+}
