@@ -1,9 +1,9 @@
 // Reads what follows "for every" or "there exists".
 import ../logic/formula { Binder, Formula, Quantifier }
-import ../notation/counts { has_count }
 import ../notation/names { fresh_name, names_in, pieces }
 import ../notation/vocabulary { is_function }
-import ./marks { after_opening, marks }
+import ./clauses { has_logic }
+import ./marks { Mark, after_opening, marks }
 
 pub const universal_openings: List<Str> = ["for every ", "for all ", "for each ", "for any "]
 
@@ -15,7 +15,12 @@ const limit_openings: List<Str> = [
   "<", ">", "≤", "≥", "≠", "∈", "∉", "⊆", "⊂", "in ", "of ", "with ",
 ]
 
-const separators: List<Str> = [",", ":", " such that ", " so that ", " for which ", " we have "]
+const separators: List<Str> = [
+  ",", ":", " such that ", " satisfying ", " so that ", " for which ", " we have ",
+]
+
+// After "for every x", these lead to a condition on x, and not to what's claimed of it.
+const conditions: List<Str> = ["such that ", "satisfying ", "for which ", "with "]
 
 const verbs: List<Str> = [" is ", " has "]
 
@@ -31,14 +36,17 @@ pub fn read_quantified(quantifier: Quantifier, text: Str) -> Formula? {
   if name == "" { return read_nameless(quantifier, text) }
 
   (others, tail) = more_names(name, rest)
-  (limit, said) = limit_and_body(quantifier, tail)
+  (limit, said) =
+    limit_and_body(quantifier, with_next_variable(quantifier, kind, [name] + others, tail))
   body = with_subject(name, said)
   if others.is_empty() {
     return quantified(quantifier, Binder { name, kind, limit }, body)
   }
 
-  // A condition in words may mention every variable, so it waits for the last.
-  own_limit = if limit.starts_with("with ") { "" } else { limit }
+  // A condition in words may mention every variable, so it waits for the last. So does the "≠ x" of
+  // "x, y ≠ x".
+  shared: Text = " {limit}".cut_text(" with ").0.trim()
+  own_limit = if names_in(shared).has(name) { "" } else { shared }
   head = [kind, others.join(", "), limit].filter(part => part != "").join(" ")
   inner = match quantifier {
     :universal => "for every {head}, {body}"
@@ -70,8 +78,9 @@ fn quantified(quantifier: Quantifier, binder: Binder, body: Str) -> Formula {
 
 // Returns the kind, the name and what's left. The name is empty if none comes before the body.
 fn first_variable(text: Str) -> (Text, Text, Text) {
-  // Where a kind is due, "a gcd d" isn't a product.
-  if after_opening(text, ["a ", "an "]) is some(rest) and is_function(rest.cut(' ').0) {
+  // Where a kind is due, neither "a gcd d" nor "a δ" is a product.
+  if after_opening(text, ["a ", "an "]) is some(rest)
+      and (is_function(rest.cut(' ').0) or pieces(rest) is [:name(_), ..]) {
     return first_variable(rest)
   }
 
@@ -108,11 +117,57 @@ fn more_names(first: Str, text: Str) -> (List<Text>, Text) {
   (names, rest)
 }
 
-fn limit_and_body(quantifier: Quantifier, text: Str) -> (Text, Text) {
-  if quantifier == :universal and after_opening(text, ["such that "]) is some(condition) {
-    return limit_and_body(quantifier, "with {condition}")
+// Spells out the second quantifier of "x > 0 and y > 0, …" or "n and every real x, …", which would
+// otherwise be left inside the first one's limit.
+fn with_next_variable(quantifier: Quantifier, kind: Str, names: [Text], text: Str) -> Text {
+  padded = " {text}"
+  joints: List<Str> = [", and ", " and ", ","]
+  for mark in marks(padded, joints + separators + body_openings + [" with "]) {
+    joint = padded[mark.start..mark.end].lower_ascii()
+    if not joints.has(joint) { break }
+    if next_variable(quantifier, kind, names, mark.after(padded), joint == ",") is some(next) {
+      pause = if quantifier == :universal { "," } else { " such that" }
+      return "{mark.before(padded)}{pause} {next}".trim()
+    }
+
+    if joint != " and " { break }
   }
 
+  text
+}
+
+// The text with a quantifier in front, if it starts by introducing a variable. One with no
+// description of its own is of the same kind as the last.
+fn next_variable(
+  last: Quantifier,
+  last_kind: Str,
+  names: [Text],
+  text: Str,
+  follows_comma: Bool,
+) -> Text? {
+  for_every = after_opening(text, ["every ", "all ", "each ", "any "])
+  for_some = after_opening(text, ["some "])
+  described = for_every else for_some else text
+  (kind, name, rest) = first_variable(described)
+  is_bare = text.starts_with(name) and text[name.size..].trim() == rest
+  if name == "" or names.has(name) or has_logic(kind) or (follows_comma and not is_bare) {
+    return none
+  }
+
+  // In "for all x > 0, y > x", no statement follows the y, so that's the statement itself.
+  endings = if follows_comma { copy separators } else { separators + [" there ", " with "] }
+  limit = (try marks(" {rest}", endings).first()).before(" {rest}")
+  is_limit = limit == "" or after_opening(limit, limit_openings + ["and "]) is not none
+  if not is_limit or not marks(limit, [" implies ", " iff ", " if ", " or "]).is_empty() {
+    return none
+  }
+
+  is_universal = for_every is not none or (for_some is none and last == :universal)
+  head = if is_bare { "{last_kind} {described}" } else { described }
+  "{if is_universal { "for every" } else { "there exists" }} {head.trim()}"
+}
+
+fn limit_and_body(quantifier: Quantifier, text: Str) -> (Text, Text) {
   // This is a function's signature, as in "f: A → B, …".
   if text.starts_with(":")
       and marks(text, [",", " such that "]).first() is some(mark)
@@ -120,31 +175,40 @@ fn limit_and_body(quantifier: Quantifier, text: Str) -> (Text, Text) {
     return (mark.before(text), mark.after(text))
   }
 
-  if after_opening(text, limit_openings) is none {
-    return ("", after_opening(" {text}", [" ,", " :", " ."] + separators) else text)
+  padded = " {text}"
+  openings: List<Str> = if quantifier == :universal { copy conditions } else { ["with "] }
+  if after_opening(text, limit_openings + openings) is none {
+    return ("", after_opening(padded, [" ,", " :", " ."] + separators) else text)
   }
 
-  // In "C > 0 with f(n) ≤ C for all large enough n", the count belongs to what follows "with".
-  is_counted_with = quantifier == :existential and text.contains(" with ") and has_count(text)
-  endings = if text.starts_with("with ") or is_counted_with {
-    copy separators
-  } else {
-    separators + body_openings
-  }
+  mark =
+    marks(padded, separators + body_openings + [" with "]).first() else return cut_at_bracket(text)
 
-  if marks(text, endings).first() is some(mark) {
-    opens_body = body_openings.has(text[mark.start..mark.end].lower_ascii())
-    return (
-      mark.before(text),
-      if opens_body { text[mark.start..].trim() } else { mark.after(text) },
-    )
-  }
+  rest = after_opening(padded[mark.start + 1..], openings) else return cut_at(padded, mark)
+  with_condition(quantifier, mark.before(padded), rest)
+}
 
-  if marks(" {text}", [" with "]).first() is some(mark) and quantifier == :existential {
-    return (mark.before(" {text}").trim(), mark.after(" {text}"))
-  }
+// The text starts with a condition on the variable, which joins its limit if a statement follows.
+fn with_condition(quantifier: Quantifier, limit: Str, text: Str) -> (Text, Text) {
+  endings: List<Str> = if quantifier == :universal { [",", ":", " we have "] } else { separators }
+  end = marks(text, endings + [" there "]).first()
 
-  // This is the style of "∀x > 0 (x² > 0)".
+  // In "there is C with f(n) ≤ C for all n", the condition is the statement.
+  is_cut = end is some(mark) and text[mark.start..mark.end] != " there "
+  if quantifier == :existential and not is_cut { return (limit, text) }
+
+  found = if end is none { marks(text, body_openings).last() } else { end }
+  (condition, body) = found.map(mark => cut_at(text, mark)) else cut_at_bracket(text)
+  ("{limit} with {condition}".trim(), body)
+}
+
+fn cut_at(text: Str, mark: Mark) -> (Text, Text) {
+  opens_body = body_openings.has(text[mark.start..mark.end].lower_ascii())
+  (mark.before(text), if opens_body { text[mark.start..].trim() } else { mark.after(text) })
+}
+
+// This is the style of "∀x > 0 (x² > 0)".
+fn cut_at_bracket(text: Str) -> (Text, Text) {
   mark = marks(text, [" ("]).last() else return (text, "")
   (mark.before(text), text[mark.start..].trim())
 }

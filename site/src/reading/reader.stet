@@ -66,6 +66,10 @@ fn read_opening(text: Str) -> Formula? {
     return read_quantified(:universal, rest)
   }
 
+  if after_opening(text, ["given any ", "given "]) is some(rest) and not rest.starts_with("that ") {
+    return read_quantified(:universal, rest)
+  }
+
   if after_opening(text, existential_openings) is some(rest) {
     return read_quantified(:existential, rest)
   }
