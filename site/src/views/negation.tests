@@ -133,3 +133,12 @@ test "an opposite that was typed outlasts a reload, even if the page wouldn't su
   tab.click("Negation")
   expect tab.texts(css(".negation")) == ["Negation. x ≤ 0 in ℝ."]
 }
+
+test "∃! isn't negated as a bare there exists" {
+  expect negation_of("∃!x (x^2 = 1)") == ["Negation. Not (there exists a unique x (x² = 1))."]
+}
+
+test "a group that's only mentioned isn't taken for the variable" {
+  expect negation_of("Every subgroup of G is normal")
+    == ["Negation. There exists a subgroup x of G such that x is not normal."]
+}
