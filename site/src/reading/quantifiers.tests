@@ -104,3 +104,65 @@ test "a letter that only begins the statement isn't introduced" {
     expect (statement, free_names(parsed("for all x > 0, {statement}"))) == (statement, ["y"])
   }
 }
+
+// Each of these says how many, or denies, so it has no place in a kind.
+const amounts: List<Str> = [
+  "precisely one", "one and only one", "just one", "three", "3", "at least three", "at most two",
+  "more than one", "fewer than five", "many", "several", "uncountably many", "not one", "not a",
+  "never a", "almost no",
+]
+
+test "a sentence that says how many isn't guessed as a bare quantifier" (kind: Kind, limit: Limit) {
+  for amount in amounts {
+    described = "{amount} {kind.text}x{limit.text}"
+    for words in [
+      "there is {described} such that P(x) and Q(x)",
+      "there exist {described} with P(x)",
+      "for any {described}, P(x) or Q(x)",
+    ] {
+      expect (words, parsed(words) is :plain(_)) == (words, true)
+    }
+  }
+
+  variable = "{kind.text}x{limit.text} such that P(x)"
+  expect parsed("there is at least one {variable}") == parsed("there is {variable}")
+  expect parsed("∄{variable}") == :denied(parsed("∃{variable}"))
+  expect parsed("∃!{variable}") == parsed("there exists a unique {variable}")
+}
+
+test "a letter that a description only mentions stays fixed" {
+  for (noun, limit) in [
+    ("subgroup", "of G"),
+    ("point", "in G"),
+    ("function", "on G"),
+    ("prime", "greater than G"),
+    ("set", "containing G"),
+  ] {
+    for words in [
+      "every {noun} {limit} is nice",
+      "for every {noun} x {limit}, x is nice",
+      "Let x be a {noun} {limit}. Then x is nice",
+    ] {
+      expect parsed(words) is :quantified(_, binder, _)
+        and binder == Binder { name: "x", kind: noun, limit }
+      expect (words, free_names(parsed(words))) == (words, ["G"])
+    }
+  }
+}
+
+test "a bound before the letter is a part of its limit" {
+  for bounds in ["0 < x < 1", "1 ≤ x ≤ 9", "0 ≠ x"] {
+    expect parsed("for all {bounds}, P(x)") == parsed("for all x with {bounds}, P(x)")
+  }
+
+  expect parsed("for all (x, y) in A, P(x, y)") is :plain(_)
+}
+
+test "what's said of several variables together is a statement about them all" (kind: Kind) {
+  for word in ["distinct", "coprime", "disjoint", "consecutive"] {
+    expect parsed("there exist {word} {kind.text}x and y such that P(x, y)")
+      == parsed("there exist {kind.text}x and y such that (x and y are {word}) and P(x, y)")
+    expect parsed("for all {word} {kind.text}x, y, P(x, y)")
+      == parsed("for all {kind.text}x, y, if (x and y are {word}), then P(x, y)")
+  }
+}
