@@ -25,6 +25,13 @@ pub const linking_words = """
 // These short words are everyday products too.
 pub const product_words = "am an at by"
 
+const number_words = "one two three four five six seven eight nine ten"
+
+// Whether a word is a whole number, in figures or spelled out.
+pub fn is_number(word: Str) -> Bool {
+  word.parse_digits(10) is not none or is_among(word.lower_ascii(), number_words)
+}
+
 pub fn is_function(run: Str) -> Bool { run.size > 1 and is_among(run, functions) }
 
 // Whether a run could be an English word. A pair such as "kn" couldn't.

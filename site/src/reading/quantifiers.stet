@@ -1,6 +1,8 @@
 // Reads what follows "for every" or "there exists".
 import ../logic/formula { Binder, Formula, Quantifier }
-import ../notation/names { fresh_name, names_in, pieces }
+import ../logic/wording { listed, text_of }
+import ../notation/names { fresh_name, has_ordinary_word, names_in, pieces }
+import ../notation/runs { is_among }
 import ../notation/vocabulary { is_function }
 import ./clauses { has_logic }
 import ./marks { Mark, after_opening, marks }
@@ -11,9 +13,16 @@ pub const existential_openings: List<Str> = [
   "there exists ", "there exist ", "there is ", "there are ", "there's ", "for some ", "exists ",
 ]
 
-const limit_openings: List<Str> = [
-  "<", ">", "≤", "≥", "≠", "∈", "∉", "⊆", "⊂", "in ", "of ", "with ",
+const limit_signs: List<Str> = ["<", ">", "≤", "≥", "≠", "∈", "∉", "⊆", "⊂"]
+
+const limit_words: List<Str> = [
+  "in ", "of ", "on ", "with ", "greater than ", "less than ", "containing ", "dividing ",
 ]
+
+const limit_openings: List<Str> = limit_signs + limit_words
+
+// These are said of several things together, so they aren't a kind that each one is of.
+const mutual_words = "distinct different coprime disjoint consecutive"
 
 const separators: List<Str> = [
   ",", ":", " such that ", " satisfying ", " so that ", " for which ", " we have ",
@@ -35,6 +44,11 @@ pub fn read_quantified(quantifier: Quantifier, text: Str) -> Formula? {
   (kind, name, rest) = first_variable(text)
   if name == "" { return read_nameless(quantifier, text) }
 
+  // The "0 <" of "0 < x < 1" is a part of the limit.
+  if limit_signs.any(sign => kind.ends_with(sign)) and not has_ordinary_word(kind) {
+    return read_quantified(quantifier, "{name} with {text}")
+  }
+
   (others, tail) = more_names(name, rest)
   (limit, said) =
     limit_and_body(quantifier, with_next_variable(quantifier, kind, [name] + others, tail))
@@ -43,17 +57,41 @@ pub fn read_quantified(quantifier: Quantifier, text: Str) -> Formula? {
     return quantified(quantifier, Binder { name, kind, limit }, body)
   }
 
+  (adjective, noun) = kind.cut(' ')
+  if is_among(adjective, mutual_words) and body != "" {
+    together = "({text_of(listed([name] + others))} are {adjective})"
+    meant = match quantifier {
+      :universal => "if {together}, then {body}"
+      :existential => "{together} and ({body})"
+    }
+
+    return several(quantifier, Binder { name, kind: noun else "", limit }, others, meant)
+  }
+
+  several(quantifier, Binder { name, kind, limit }, others, body)
+}
+
+// The others share the first variable's kind and limit.
+fn several(quantifier: Quantifier, first: Binder, others: [Text], body: Str) -> Formula {
   // A condition in words may mention every variable, so it waits for the last. So does the "≠ x" of
   // "x, y ≠ x".
-  shared: Text = " {limit}".cut_text(" with ").0.trim()
-  own_limit = if names_in(shared).has(name) { "" } else { shared }
-  head = [kind, others.join(", "), limit].filter(part => part != "").join(" ")
+  shared: Text = " {first.limit}".cut_text(" with ").0.trim()
+  own_limit = if names_in(shared).has(first.name) { "" } else { shared }
+  head = [first.kind, others.join(", "), first.limit].filter(part => part != "").join(" ")
   inner = match quantifier {
     :universal => "for every {head}, {body}"
     :existential => "there exists {head} such that {body}"
   }
 
-  quantified(quantifier, Binder { name, kind, limit: own_limit }, inner)
+  quantified(quantifier, Binder { ..first, limit: own_limit }, inner)
+}
+
+// Cuts "subgroup of G" into a kind and a limit. A description with no letter in it is all kind.
+pub fn kind_and_limit(description: Str) -> (Text, Text) {
+  phrases = limit_words.map(word => " {word}")
+  if names_in(description).is_empty() { return (description, "") }
+  mark = marks(description, phrases.map(it => it[..])).first() else return (description, "")
+  (mark.before(description), description[mark.start..].trim())
 }
 
 // "Every integer is even or odd" has no variable, so it's given one.
@@ -62,7 +100,8 @@ fn read_nameless(quantifier: Quantifier, text: Str) -> Formula? {
   name = fresh_name("x", names_in(text))
   is_verb = verbs.has(text[mark.start..mark.end])
   body = if is_verb { name + text[mark.start..] } else { mark.after(text) }
-  quantified(quantifier, Binder { name, kind: singular(mark.before(text)) }, body)
+  (kind, limit) = kind_and_limit(mark.before(text))
+  quantified(quantifier, Binder { name, kind: singular(kind), limit }, body)
 }
 
 fn with_subject(name: Str, said: Str) -> Text {
@@ -84,11 +123,16 @@ fn first_variable(text: Str) -> (Text, Text, Text) {
     return first_variable(rest)
   }
 
+  if after_opening(text, ["value of ", "values of "]) is some(rest) { return first_variable(rest) }
+
   (kind, name) = match pieces(text) {
     [:name(name), ..] => ("", name)
     [:words(kind), :name(name), ..] if marks(kind, separators + verbs).is_empty() => (kind, name)
     else => return ("", "", "")
   }
+
+  // "A subgroup of G" only mentions G.
+  if limit_words.any(word => " {kind}".ends_with(" {word}")) { return ("", "", "") }
 
   (singular(kind.trim()), name, text[kind.size + name.size..].trim())
 }

@@ -2,14 +2,16 @@
 import ../logic/formula { Connective, Formula, Name, Plain }
 import ../notation/counts { conditioned_in, counted_in, has_count, loose_names, opens_with_count }
 import ../notation/names { names_in }
-import ../notation/runs { is_word, runs }
+import ../notation/runs { is_one_letter, is_word, runs }
 import ../notation/tidy { tidy }
+import ../notation/vocabulary { is_number }
 import ./marks { Mark, after_opening, inside_brackets, marks, outside_clauses }
 import ./opposites { opposite_of }
-import ./quantifiers { existential_openings, read_quantified, universal_openings }
+import ./quantifiers { existential_openings, kind_and_limit, read_quantified, universal_openings }
 
 const symbols: List<(Str, Str)> = [
-  ("∀", " for every "), ("∃", " there exists "), ("∧", " and "), ("∨", " or "), ("¬", " not "),
+  ("∀", " for every "), ("∃!", " there exists a unique "), ("∃", " there exists "),
+  ("∄", " there is no "), ("∧", " and "), ("∨", " or "), ("¬", " not "),
   ("⇔", " iff "), ("↔", " iff "), ("⇒", " implies "),
 ]
 
@@ -18,8 +20,10 @@ const trailing_quantifiers: List<Str> = [" for some ", " for every ", " for all 
 
 // After "there is" or "for all", these make something that isn't negated as either of those is.
 const counting_words: List<Str> = [
-  "a unique ", "unique ", "exactly ", "only ", "at most ", "at least two ", "two ", "infinitely ",
-  "finitely ", "but ", "sufficiently ", "large enough ",
+  "a unique ", "unique ", "exactly ", "precisely ", "only ", "just ", "at most ", "at least ",
+  "more than ", "fewer than ", "less than ", "infinitely ", "finitely ", "countably ",
+  "uncountably ", "many ", "several ", "almost ", "but ", "not ", "never ", "sufficiently ",
+  "large enough ",
 ]
 
 // The parts of the result are unread. `around` has the names that are introduced around the words.
@@ -48,7 +52,9 @@ fn cleaned(words: Str) -> Text {
   text = text.words().list().join(" ").trim_suffix(".")
   text = after_opening(text, ["prove that ", "show that ", "either "]) else text
   while inside_brackets(text) is some(inner) { text = inner }
-  text
+  after_opening(text, ["there is at least one ", "there exists at least one "])
+      .map(rest => "there exists {rest}")
+    else text
 }
 
 fn read_opening(text: Str) -> Formula? {
@@ -82,7 +88,15 @@ fn read_opening(text: Str) -> Formula? {
 fn counts_things(text: Str) -> Bool {
   if opens_with_count(text) { return true }
   rest = after_opening(text, universal_openings + existential_openings) else return false
-  after_opening(rest, counting_words) is not none
+  opens_with_amount(rest)
+}
+
+// A number counts things if a word or a letter follows it, as none does in "0 < x < 1".
+fn opens_with_amount(text: Str) -> Bool {
+  (first, rest) = text.cut(' ')
+  next = runs(rest else "").first() else ""
+  after_opening(text, counting_words) is not none
+    or (is_number(first) and (is_word(next) or is_one_letter(next)))
 }
 
 // Whether a guess would cut a letter off from the phrase that introduces it, and so leave it fixed.
@@ -100,7 +114,9 @@ fn strands_a_letter(text: Str, guess: Formula, around: [Name]) -> Bool {
       (loose_names(left) + loose_names(right)).any(name => own.has(name))
     }
     :quantified(_, binder, :unread(body)) => {
-      counted_in(binder.limit).any(name => loose_names(body).has(name))
+      // A kind that ends in a bracket has cut a pair such as "(x, y)" in two.
+      binder.kind.ends_with("(")
+        or counted_in(binder.limit).any(name => loose_names(body).has(name))
     }
     else => false
   }
@@ -111,8 +127,9 @@ fn read_supposition(text: Str) -> Formula? {
   mark = try marks(text, [". then ", ". "]).first()
   (scene, rest) = (mark.before(text), mark.after(text))
   if after_opening(scene, ["let "]) is some(subject) {
-    (names, kind) = subject.cut_text(" be ")
-    return read_quantified(:universal, "{kind else ""} {names}, {rest}".trim())
+    (names, description) = subject.cut_text(" be ")
+    (kind, limit) = kind_and_limit(description else "")
+    return read_quantified(:universal, "{"{kind} {names} {limit}".trim()}, {rest}")
   }
 
   hypothesis = try after_opening(scene, ["suppose that ", "suppose ", "assume that ", "assume "])
@@ -134,7 +151,7 @@ fn read_trailing_quantifier(text: Str, only_if_alone: Bool = false) -> Formula? 
   all = marks(text, trailing_quantifiers)
   mark = try all.last()
   head = mark.after(text)
-  if mark.start >= reach(text) or after_opening(head, counting_words) is not none { return none }
+  if mark.start >= reach(text) or opens_with_amount(head) { return none }
   if opens_with_count(text[mark.start..]) { return none }
   is_last = [" and ", " or "].all(word => first_split(head, [word]) is none)
   if only_if_alone and (all.size > 1 or not is_last) { return none }
