@@ -142,3 +142,14 @@ test "a group that's only mentioned isn't taken for the variable" {
   expect negation_of("Every subgroup of G is normal")
     == ["Negation. There exists a subgroup x of G such that x is not normal."]
 }
+
+test "a flip doesn't reach past a connective or a quantifier that's left in a statement" {
+  expect negation_of("P & x > 0") == ["Negation. Not (P & x > 0)."]
+
+  tab = guessed("P")
+  tab.click(css(".structure button"))
+  tab.type("The statement", "∃n n is even")
+  tab.click("That’s right")
+  tab.click("Negation")
+  expect tab.texts(css(".negation")) == ["Negation. Not (∃n n is even)."]
+}
