@@ -40,6 +40,13 @@ pub fn opposite_of(text: Str) -> Text {
     ) <= 1
   }
 
+  // A flip changes one relation, so it would leave a quantifier or a connective as it was.
+  claim if result != "" {
+    every c in text.char_list() {
+      c is not '∀' | '∃' | '∄' | '∧' | '∨' | '¬' | '&' | '⇒' | '⇐' | '⇔' | '↔' | '⟹' | '⟸' | '⟺'
+    }
+  }
+
   mark = outer_relation(text) else return ""
   if relations_in(text) != 1 or has_alternatives(text) { return "" }
   is_verb = text[mark.start..].starts_with(" ")

@@ -1,5 +1,6 @@
 // Each statement is built from its parts, so whether it has an ordinary word is known without
 // reading it.
+import ./clauses { has_logic }
 
 table Term  | text: Str {
   letter    | "x"
@@ -99,4 +100,23 @@ test "a chain, a choice of sign or a limit isn't flipped" {
   ] {
     expect (text, opposite_of(text)) == (text, "")
   }
+}
+
+const connectives: List<Str> = [
+  "∧", "∨", "⊻", "⇒", "⇐", "⇔", "↔", "⟹", "⟸", "⟺", "⟷", "&", "&&", "||", `/\`, `\/`, "and", "or",
+  "nor", "iff", "implies", "only if", "unless", "provided", `\wedge`, `\vee`, `\Rightarrow`,
+]
+
+test "a statement with logic in it is never flipped, and is kept apart from its neighbors" (
+  left: Term,
+  relation: Relation,
+) {
+  for statement in ["{left.text} {relation.symbol} 2", "n is even", "p does not divide q"] {
+    joined = connectives.flat_map(it => ["P {it} {statement}", "{statement} {it} P"])
+    for text in joined + ["∀n", "∃n", "∄n", "¬"].map(it => "{it} {statement}") {
+      expect (text, opposite_of(text), has_logic(text)) == (text, "", true)
+    }
+  }
+
+  expect opposite_of("||x|| {relation.symbol} 2") == "||x|| {relation.flipped} 2"
 }
