@@ -4,20 +4,43 @@ import ../notation/names { has_ordinary_word }
 import ../notation/runs { is_among, runs }
 import ./marks { after_opening, inside_brackets, marks }
 
-const conditional_words = "if iff then implies when whenever unless provided ⇒ ⇔ ↔ ⇐ ⟹ ⟺"
+const conditional_words = "if iff then implies when whenever unless provided ⇒ ⇔ ↔ ⇐ ⟹ ⟺ ⟸ ⟷"
 
-const joining_words = "and or nor but either neither that where while except ∧ ∨ ¬ → ;"
+const joining_words = "and or nor but either neither that where while except → ;"
 
 const quantifying_words = """
   for every each all any some no there exist exists unique exactly many infinitely sufficiently
-  enough always never sometimes eventually somewhere everywhere nowhere often ∀ ∃ ∄
+  enough always never sometimes eventually somewhere everywhere nowhere often
   """
+
+// These are the ways to type a connective that `tidy` leaves as they are.
+const typed_connectives: List<Str> = [
+  " || ",
+  `/\`,
+  `\/`,
+  `\wedge`,
+  `\vee`,
+  `\lnot`,
+  `\Rightarrow`,
+  `\Leftarrow`,
+  `\Leftrightarrow`,
+]
+
+// Whether there's a sign that may stand for a quantifier or a connective.
+pub fn has_logical_sign(words: Str) -> Bool {
+  words.char_list().any(is_logical_sign) or typed_connectives.any(it => words.contains(it))
+}
+
+fn is_logical_sign(c: Char) -> Bool {
+  c is '∀' | '∃' | '∄' | '∧' | '∨' | '⊻' | '¬' | '&' | '↔' | '⇍'..='⇔' | '⟷'..='⟺'
+}
 
 // Whether an "and" or an "or" beside the words could be taken for a part of them.
 pub fn has_logic(words: Str) -> Bool {
   if is_enclosed(words) { return false }
   all = runs(words.lower_ascii())
   all.any(run => [conditional_words, joining_words, quantifying_words].any(it => is_among(run, it)))
+    or has_logical_sign(words)
     or after_opening(words, ["not ", "at most ", "at least ", "only "]) is not none
     or has_comma(words)
     or has_remark(words, all)

@@ -2,6 +2,7 @@
 // it.
 import ../notation/names { has_ordinary_word }
 import ../notation/runs { is_word, runs }
+import ./clauses { has_logical_sign }
 import ./marks { Mark, marks }
 
 const opposite_pairs: List<(Str, Str)> = [
@@ -25,8 +26,8 @@ const logical_words: List<Str> = [
   "where", "but", "unless", "always", "never", "sometimes", "eventually", "either", "neither", "as",
 ]
 
-// These may stand for a quantifier or a connective.
-const logical_signs: List<Str> = ["∀", "∃", "∧", "∨", "¬", "⇒", "⇔", "↔"]
+// These join two statements too. They aren't among the words above, since older pages let them by.
+const joining_words: List<Str> = ["implies", "iff", "nor", "provided"]
 
 // "f is zero somewhere" and "f is not zero somewhere" can both be true.
 const adverbs: List<Str> = ["somewhere", "everywhere", "often"]
@@ -49,14 +50,16 @@ pub fn opposite_of(text: Str) -> Text {
 
   mark = outer_relation(text) else return ""
   if relations_in(text) != 1 or has_alternatives(text) { return "" }
+  if has_logical_sign(text) or runs(text).any(run => joining_words.has(run.lower_ascii())) {
+    return ""
+  }
+
   is_verb = text[mark.start..].starts_with(" ")
   is_safe = if is_verb {
     not has_wordy_subject(text, mark) and not runs(text).any(run => adverbs.has(run.lower_ascii()))
   } else {
     // Where there's no limit, "lim a_n = L" and "lim a_n ≠ L" are both false.
-    not has_ordinary_word(text)
-      and not logical_signs.any(sign => text.contains(sign))
-      and not runs(text).has("lim")
+    not has_ordinary_word(text) and not runs(text).has("lim")
   }
 
   if is_safe { flipped_at(text, mark) } else { "" }

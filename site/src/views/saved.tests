@@ -91,12 +91,14 @@ test "a wrong opposite that the page once suggested is withdrawn, and a typed on
   }
 }
 
-test "a flip past a side condition is withdrawn, unless the person typed it" {
+test "a flip past a side condition or a connective is withdrawn, unless the person typed it" {
+  is_typed = each(false, true)
   for (text, opposite) in [
     ("n! > 2 (n ≥ 4)", "n! ≤ 2 (n ≥ 4)"),
     ("sin x < x (x > 0)", "sin x ≥ x (x > 0)"),
+    ("P & x > 0", "P & x ≤ 0"),
+    ("P ⇒ n is even", "P ⇒ n is not even"),
   ] {
-    is_typed = each(false, true)
     basis = `Argue by contradiction. \nAssume that ` + opposite + `. \nReach a contradiction.`
     tab = saved_earlier(
       `{"plain":{"text":"` + text + `","opposite":"` + opposite + `","is_typed":` + "{is_typed}}}",
