@@ -173,3 +173,28 @@ test "a letter before a function's name is a variable" {
   fill(tab, "Value of M", "a number above 2")
   expect tab.texts(css(".gap")) == ["M = a number above 2", "Gap Your argument"]
 }
+
+test "a value can't use a letter that a plain statement binds in some other way" {
+  (words, value) = each(
+    ("There exists C such that |f(h)| <= C|h| for all sufficiently small h", "|f(h)/h|"),
+    ("There exists C such that |f(h)| <= C for any h", "|f(h)|"),
+    ("There exists C such that |f(h)| <= C for h >= 1", "|f(h)|"),
+    (`There exists C such that lim_{h -> 0} f(h) = C`, "f(h)"),
+  )
+
+  tab = guessed(words)
+  pick(tab, "Direct")
+  expect tab.texts(css(".preamble")) == ["Proof. Throughout, f is fixed."]
+  fill(tab, "Value of C", value)
+  expect tab.has_text(role(:alert), "C can’t depend on h, which is introduced after it.")
+}
+
+test "nor can it use one that a typed opposite binds" {
+  tab = guessed("There exists M such that f is bounded by M")
+  tab.click("f is bounded by M")
+  tab.type("Its opposite", "|f(x)| > M for some x")
+  tab.click("That’s right")
+  pick(tab, "Direct")
+  fill(tab, "Value of M", "|f(x)|")
+  expect tab.has_text(role(:alert), "M can’t depend on x")
+}
