@@ -1,7 +1,9 @@
 // Whatever way a statement counts a letter, the letter belongs to that statement alone. Each case
 // is built from its parts, so which letters are fixed is known without reading the words.
-import ../logic/naming { free_names }
+import ../logic/formula { Binder, Formula, Plain }
+import ../logic/naming { free_names, recounted }
 import ../logic/wording { sentence }
+import ../outline/task { fixed_names }
 import ./drafts { Mistake, taken_apart }
 import ./filling { accepted }
 import ./offers { own_cases }
@@ -25,6 +27,15 @@ const counts: List<Str> = [
   "BODY for every sufficiently large ONE",
   "BODY for large enough MANY",
   "BODY for all MANY large enough",
+  "there is at most one ONE such that BODY",
+  "there are at least three MANY such that BODY",
+  "there does not exist ONE such that BODY",
+  "for all sufficiently small MANY, BODY",
+  "for no ONE, BODY",
+  "BODY for all but finitely many MANY",
+  "BODY for at most 2 MANY",
+  "BODY for MANY small enough",
+  "BODY for arbitrarily large MANY",
 ]
 
 // These introduce their letter only if nothing else has.
@@ -32,6 +43,8 @@ const conditions: List<Str> = [
   "if # is large enough, then BODY",
   "BODY when # is large enough",
   "BODY whenever # is sufficiently large",
+  "BODY when # is small enough",
+  "for # ≥ 1, BODY",
 ]
 
 table Letter | text: Str {
@@ -151,6 +164,38 @@ test "a count in a quantifier's limit keeps its letter too" {
 
 test "a sentence is still split where the count leaves the other side alone" {
   expect taken_apart("x > 0 and a_n > x for infinitely many n").formula is :joined(:both, _, _)
+}
+
+// These are quantifiers that the person may leave whole, and notations that bind a letter.
+const bindings: List<Str> = [
+  "for every ONE, f(#) ≤ C", "f(#) ≤ C for any ONE", "f(#) ≤ C (for all MANY)",
+  "f(#) > C for some ONE", "there is a ONE with f(#) = C", "there exist MANY such that f(#) = C",
+  "there is no ONE with f(#) = C", "not every ONE has f(#) = C", "∀# f(#) ≤ C", "∄# f(#) = C",
+  `Σ_{#=1}^9 f(#) ≤ C`, `∏_{1 ≤ # ≤ 9} f(#) ≤ C`, `\sum_{# = 1}^∞ f(#) ≤ C`,
+  `lim_{# → 0} f(#) = C`, `sup_{# ∈ ℝ} f(#) = C`, `C ∈ {# : f(#) > 0}`,
+  `C = min {# ∈ ℕ | f(#) > 0}`,
+]
+
+fn chosen_for(plain: Plain) -> Formula {
+  :quantified(:existential, Binder { name: "C" }, :plain(plain))
+}
+
+test "a letter that's bound in a statement or its opposite is never fixed" (
+  letter: Letter,
+  kind: Kind,
+) {
+  for pattern in bindings + ["f(#) ≤ C for # in ℕ", "max_# f(#) = C"] {
+    text = written(pattern, letter, kind, :simple)
+    for plain in [Plain { text }, Plain { text: "f is below C", opposite: text, is_typed: true }] {
+      expect (text, free_names(chosen_for(plain))) == (text, ["f"])
+    }
+
+    expect not fixed_names(chosen_for(Plain { text })).has(letter.text)
+  }
+
+  for pattern in bindings {
+    expect recounted(written(pattern, letter, kind, :simple), [letter.text]) == letter.text
+  }
 }
 
 test "a case may count a letter of its own" {

@@ -26,6 +26,10 @@ test "a count introduces the letters that follow its description" {
     ("Infinitely many a_n exceed c", "n"),
     ("there is a unique x_n such that f(x_n) = n", "x"),
     ("there is a unique e such that for every x, ex = x", "ex"),
+    ("for any two integers a and b, a + b = b + a", "ab"),
+    ("there is a y such that x < y", "y"),
+    ("there are x and y with x < y", "xy"),
+    ("∫_0^t f(x) dx = t", "x"),
   ] {
     expect (text, own(text)) == (text, expected)
   }
@@ -45,6 +49,19 @@ test "a letter that only stands near a count isn't introduced by it" {
     "x is unique modulo n",
     "M is large enough to bound f",
     "n is sufficiently large",
+    "there are n primes below m",
+    "there are exactly n + 1 subsets",
+    "there are at least n",
+    "there is a path from x to y",
+    "there is a k-cycle in G",
+    "for every prime dividing n, P",
+    "x is at most 2n",
+    "x is exactly one plus y",
+    "M is an upper bound for f in A",
+    "P holds for n",
+    "P(n) for n = 1",
+    `x ∈ {a, b}`,
+    `a_{n | m} > 0`,
   ] {
     expect (text, own(text)) == (text, "")
   }
