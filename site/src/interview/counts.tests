@@ -35,6 +35,7 @@ const counts: List<Str> = [
   "BODY for all but finitely many MANY",
   "BODY for at most 2 MANY",
   "BODY for MANY small enough",
+  "BODY for large MANY",
   "BODY for arbitrarily large MANY",
 ]
 

@@ -54,7 +54,7 @@ pub fn recounted(text: Str, taken: [Name]) -> Name? {
 pub fn inner_names(formula: Formula) -> List<Name> {
   match formula {
     :unread(_) => []
-    :plain(plain) => introduced_in(plain.text)
+    :plain(plain) => introduced_in(plain.text) + introduced_in(plain.opposite)
     :denied(inner) => inner_names(inner)
     :joined(_, a, b) => inner_names(a) + inner_names(b)
     :quantified(_, binder, body) => introduced_in(binder.limit) + inner_names(body)

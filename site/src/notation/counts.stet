@@ -1,10 +1,32 @@
 // Finds the letters that a plain statement introduces for itself, as "for infinitely many n" does.
+import ./indexes { index_at, may_have_index, possible_index_at }
 import ./names { is_name, names_in }
-import ./runs { is_among, is_subscript, is_word, run_at, runs }
-import ./vocabulary { ends_in_s }
+import ./runs { is_among, is_digit, is_subscript, is_word, run_at, runs }
+import ./vocabulary { ends_in_s, is_number, sizes }
 
-const counts: List<Str> = ["a unique", "for unique", "exactly one", "infinitely many"]
-const sizes: List<Str> = ["sufficiently large", "large enough"]
+const counts: List<Str> = [
+  "a unique", "for unique", "exactly one", "precisely one", "at most one", "at least one",
+  "infinitely many", "finitely many",
+]
+
+// Any description may follow one of these.
+const loose_counts: List<Str> = [
+  "for no",
+  "for large",
+  "for small",
+  "there does not exist",
+  "there do not exist",
+]
+
+// These may stand before a number, as in "there are at least three primes p".
+const hedges: List<Str> = [
+  "at most", "at least", "more than", "fewer than", "less than", "exactly", "precisely", "only",
+  "just", "one and only", "but",
+]
+
+const amounts: List<Str> = [
+  "finitely many", "countably many", "uncountably many", "almost all", "almost every",
+]
 
 const conditions: List<Str> = [
   "if", "when", "whenever", "once", "provided", "provided that", "long as",
@@ -12,21 +34,29 @@ const conditions: List<Str> = [
 
 const quantifiers: List<Str> = [
   "for every", "for all", "for each", "for any", "for some", "there exists", "there exist",
-  "there is", "there are", "∀", "∃",
+  "there is", "there are", "not every", "not all", "at every", "at each", "at some", "∀", "∃",
+  "∃ !", "∄",
+]
+
+// Every phrase above has one of these in it.
+const telltales: List<Str> = [
+  "for ", "there ", "unique", " one", "many", "sufficiently", "enough", "arbitrarily", "every",
+  "each", "some", "not all", "∀", "∃", "∄",
 ]
 
 // These end a description, so "infinitely many primes above n" doesn't introduce n.
 const closing_words = """
   of to in on at by as for from with within than above below between beyond near over under through
   inside outside around after before per mod modulo such so that which where when whenever if iff
-  then and or but except is are has have infinitely
+  then and or but except is are has have infinitely plus minus times into onto along across
   """
 
 // Any other word with this ending is a verb, as in "a unique prime dividing n".
 const nouns_in_ing = "ring subring string mapping coloring colouring ordering matching embedding"
 
-// A quantifier counts only in a statement with a count, which keeps it from being taken apart.
-type Way = count | quantifier | condition
+// A count keeps a sentence from being taken apart. A condition's letter may be one that's already
+// there.
+type Way = count | quantifier | index | condition
 
 // `start` is the position of the phrase's first token.
 data Introduction { way: Way, start: Int, names: List<Text> }
@@ -36,7 +66,8 @@ pub fn counted_in(text: Str) -> List<Text> {
   introductions(text).filter(it => it.way != :condition).flat_map(it => it.names)
 }
 
-// The n of "when n is large enough". It's the statement's own only if there's no other n.
+// The n of "when n is large enough" or "for n ≥ 1". It's the statement's own only if there's no
+// other n.
 pub fn conditioned_in(text: Str) -> List<Text> {
   introductions(text).filter(it => it.way == :condition).flat_map(it => it.names)
 }
@@ -49,10 +80,7 @@ pub fn loose_names(text: Str) -> List<Text> {
   names_in(text).filter(name => not own.has(name))
 }
 
-pub fn has_count(text: Str) -> Bool {
-  lower = text.lower_ascii()
-  lower.contains("unique") or (counts + sizes).any(phrase => lower.contains(phrase))
-}
+pub fn has_count(text: Str) -> Bool { introductions(text).any(it => it.way == :count) }
 
 // Whether the text starts as "for large enough n" or "exactly one x" does.
 pub fn opens_with_count(text: Str) -> Bool {
@@ -62,14 +90,20 @@ pub fn opens_with_count(text: Str) -> Bool {
 }
 
 fn introductions(text: Str) -> List<Introduction> {
-  if not has_count(text) { return [] }
+  lower = text.lower_ascii()
+  if not telltales.any(it => lower.contains(it)) and not may_have_index(text) { return [] }
+
   all = tokens(text)
   var found = List<Introduction>()
   for start in 0..all.size {
     for (way, names) in [
       (Way.count, counted_at(all, start)),
       (Way.quantifier, quantified_at(all, start)),
+      (Way.count, numbered_at(all, start)),
+      (Way.index, index_at(all, start).map(name => List.filled(1, name))),
       (Way.condition, conditioned_at(all, start)),
+      (Way.condition, limited_at(all, start)),
+      (Way.condition, possible_index_at(all, start).map(name => List.filled(1, name))),
     ] {
       if names is some(listed) { found.push(Introduction { way, start, names: listed }) }
     }
@@ -124,10 +158,47 @@ fn counted_at(all: [Text], start: Int) -> List<Text>? {
   names
 }
 
+// This is "for at most two x", "there are three primes p" or "for no x".
+fn numbered_at(all: [Text], start: Int) -> List<Text>? {
+  if after_phrase(all, start, loose_counts) is some(at) {
+    return named_after(all, at, past_article(all, at))
+  }
+
+  from = try after_phrase(all, start, quantifiers + ["for"])
+  var end = after_phrase(all, from, hedges) else from
+  if after_phrase(all, end, amounts) is some(at) { return named_after(all, from, at) }
+  if not is_number(run_at(all, end)) or is_in_adjective(all, end) { return none }
+  while is_digit(run_at(all, end + 1)) { end += 1 }
+  named_after(all, from, end + 1)
+}
+
 fn quantified_at(all: [Text], start: Int) -> List<Text>? {
   from = try after_phrase(all, start, quantifiers)
   described = if is_one_of(run_at(all, start), "there") { past_article(all, from) } else { from }
-  letters_from(all, try first_letter(all, described)).0
+  named_after(all, from, described)
+}
+
+// The letters of a phrase that ends before `from`, and whose description starts at `described`.
+fn named_after(all: [Text], from: Int, described: Int) -> List<Text>? {
+  at = try first_letter(all, described)
+  next = run_at(all, at + 1)
+
+  // The letter only starts a formula in "there is a map A → B", and is a number in "there are n
+  // primes".
+  is_number_of_things = is_one_of(run_at(all, from - 1), "are exist")
+    and not ends_in_s(run_at(all, at - 1))
+    and not is_one_of(next, ", and such with satisfying for ∈ in > < ≥ ≤ ≠")
+  if is_number_of_things or is_among(next, "→ + ^ /") { return none }
+  letters_from(all, at).0
+}
+
+// This is "for n ≥ 1" or "for x in A". The f of "a bound for f in A" isn't used again.
+fn limited_at(all: [Text], start: Int) -> List<Text>? {
+  from = try after_phrase(all, start, ["for"])
+  if not is_name(run_at(all, from)) { return none }
+  (names, end) = letters_from(all, from)
+  is_used = names_in(all.join(" ")).count(name => name == names[0]) > 1
+  if is_used and is_among(run_at(all, end), "∈ in > < ≥ ≤ ≠") { names } else { none }
 }
 
 fn conditioned_at(all: [Text], start: Int) -> List<Text>? {
@@ -160,7 +231,8 @@ fn after_phrase(all: [Text], start: Int, phrases: [Str]) -> Int? {
 fn past_article(all: [Text], at: Int) -> Int {
   next = run_at(all, at + 1)
   ends_there = after_phrase(all, at + 1, sizes) is some(end) and run_at(all, end) is "" | ","
-  is_described = is_word(next) and not is_one_of(next, closing_words) and not ends_there
+  is_described =
+    is_name(next) or (is_word(next) and not is_one_of(next, closing_words) and not ends_there)
   if run_at(all, at) == "a" and is_described { at + 1 } else { at }
 }
 
@@ -169,7 +241,8 @@ fn first_letter(all: [Text], from: Int) -> Int? {
   for at in from..all.size {
     (before, token) = (if at == from { "" } else { run_at(all, at - 1) }, run_at(all, at))
     opens_tuple = token == "(" and run_at(all, at + 2) == ","
-    if opens_tuple or token == "|" or is_in_adjective(all, at) { continue }
+    is_article = token == "a" and is_one_of(before, "not never always also")
+    if opens_tuple or is_article or token == "|" or is_in_adjective(all, at) { continue }
     if is_name(token) {
       is_verb = before.ends_with("ing") and not is_one_of(before, nouns_in_ing)
       return if is_verb { none } else { some(at) }
@@ -182,10 +255,13 @@ fn first_letter(all: [Text], from: Int) -> Int? {
   none
 }
 
-// The letters of "n × n" and "n-th" describe a thing, and don't name it.
+// The letters of "n × n", "n-th" and "degree n polynomial" describe a thing, and don't name it.
 fn is_in_adjective(all: [Text], at: Int) -> Bool {
   [at - 1, at, at + 1].any(near => run_at(all, near) == "×")
     or [at, at + 1].any(near => run_at(all, near) == "−" and is_word(run_at(all, near + 1)))
+    or (is_one_of(run_at(all, at - 1), "degree order dimension length rank")
+      and is_word(run_at(all, at + 1))
+      and not is_one_of(run_at(all, at + 1), closing_words))
 }
 
 // The letters of a list such as "m, n and k", and the position after it. The x of "for large enough

@@ -27,6 +27,8 @@ test "a count introduces the letters that follow its description" {
     ("there is a unique x_n such that f(x_n) = n", "x"),
     ("there is a unique e such that for every x, ex = x", "ex"),
     ("for any two integers a and b, a + b = b + a", "ab"),
+    ("there is a degree n polynomial p with p(0) = 1", "p"),
+    ("there is not a rational r with r² = 2", "r"),
     ("there is a y such that x < y", "y"),
     ("there are x and y with x < y", "xy"),
     ("∫_0^t f(x) dx = t", "x"),
@@ -54,6 +56,7 @@ test "a letter that only stands near a count isn't introduced by it" {
     "there are at least n",
     "there is a path from x to y",
     "there is a k-cycle in G",
+    "there is a bijection A → B",
     "for every prime dividing n, P",
     "x is at most 2n",
     "x is exactly one plus y",

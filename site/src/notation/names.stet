@@ -4,7 +4,7 @@ import ./runs { is_among, is_digit, is_latin, is_one_letter, is_subscript, is_wo
 import ./tidy { in_small_digits, subscript_digits }
 import ./vocabulary {
   ends_in_s, fixed_words, is_function, is_operator, is_prose, leading_operators, linking_words,
-  product_words, short_words,
+  product_words, short_words, sizes,
 }
 
 pub type Piece = name(Text) | words(Text)
@@ -118,6 +118,8 @@ fn is_article(all: [Text], at: Int) -> Bool {
     return false
   }
 
+  // "There is a y" has no product in it.
+  if is_one_letter(next) and run_at(all, at - 4).lower_ascii() == "there" { return true }
   if is_function(next) { not has_argument(all, at + 2) } else { is_prose(next) }
 }
 
@@ -125,8 +127,7 @@ fn is_article(all: [Text], at: Int) -> Bool {
 fn is_variable_by_grammar(all: [Text], at: Int) -> Bool {
   next = run_at(all, at + 2)
   is_verb = is_prose(next) and ends_in_s(next) and next.lower_ascii() == next
-  is_size = is_among("{next}_{run_at(all, at + 4)}", "large_enough sufficiently_large")
-    and run_at(all, at + 5) is "" | "," | ")"
+  is_size = sizes.has("{next} {run_at(all, at + 4)}") and run_at(all, at + 5) is "" | "," | ")"
   is_verb or is_size or is_among(run_at(all, at - 2), "unique every")
 }
 

@@ -25,6 +25,12 @@ pub const linking_words = """
 // These short words are everyday products too.
 pub const product_words = "am an at by"
 
+// "For all sufficiently small h" is about every h past some point.
+pub const sizes: List<Str> = [
+  "sufficiently large", "sufficiently small", "sufficiently close", "large enough", "small enough",
+  "close enough", "arbitrarily large", "arbitrarily small",
+]
+
 const number_words = "one two three four five six seven eight nine ten"
 
 // Whether a word is a whole number, in figures or spelled out.

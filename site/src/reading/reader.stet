@@ -16,7 +16,10 @@ const symbols: List<(Str, Str)> = [
 ]
 
 const denials: List<Str> = ["it is not the case that ", "it is not true that ", "it is false that "]
-const trailing_quantifiers: List<Str> = [" for some ", " for every ", " for all ", " for each "]
+
+const trailing_quantifiers: List<Str> = [
+  " for some ", " for every ", " for all ", " for each ", " for any ",
+]
 
 // After "there is" or "for all", these make something that isn't negated as either of those is.
 const counting_words: List<Str> = [
