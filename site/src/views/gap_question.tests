@@ -198,3 +198,12 @@ test "nor can it use one that a typed opposite binds" {
   fill(tab, "Value of M", "|f(x)|")
   expect tab.has_text(role(:alert), "M can’t depend on x")
 }
+
+test "neither a word after it nor the way that it's written hides a later variable" {
+  tab = guessed("There exists M such that for every a > 0, for every k, k ln a < M")
+  pick(tab, "Direct")
+  for (value, name) in [("a over 2", "a"), ("a cubed", "a"), ("2ᵏ", "k"), ("𝑘 + 1", "k")] {
+    fill(tab, "Value of M", value)
+    expect tab.has_text(role(:alert), "M can’t depend on {name}")
+  }
+}

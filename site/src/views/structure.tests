@@ -59,3 +59,9 @@ test "a name that has escaped its quantifier gets a warning, and the two are tol
   pick(tab, "Direct")
   expect outline(tab)[2..] == ["Take k₁ such that n = 2k₁.", "Show that k < n."]
 }
+
+test "the a of a can be inverted is renamed with the others" {
+  tab = guessed("if ab = 1 and a can be inverted for some a, then a > 0")
+  expect tab.texts(css(".statement"))
+    == ["Claim. If there exists a₁ such that a₁b = 1 and a₁ can be inverted, then a > 0."]
+}
