@@ -1,3 +1,5 @@
+import ./tidy { tidy }
+
 test "letters are names, and words aren't" {
   expect names_in("|f(x) − L| < ε") == ["f", "x", "L", "ε"]
   expect names_in("n² is odd") == ["n"]
@@ -61,4 +63,47 @@ test "cutting text into pieces loses nothing" (text: Text) {
       })
       .join("")
     == text
+}
+
+// None of these could follow an article.
+const after_a_variable: List<Str> = [
+  "can be inverted", "cannot be 0", "must be odd", "may vanish", "will do", "was chosen", "over 2",
+  "from above", "at 0", "on top", "between 1 and 2", "itself", "which is odd", "but odd",
+  "cubed", "halved", "divided by 2", "rounded up", "raised to 3", "factorial", "greater than 1",
+  "larger than 2", "modulo 5",
+]
+
+const after_an_article: List<Str> = [
+  "prime", "closed set", "closed, bounded set", "closed and bounded set", "greater number",
+  "hundred", "seed", "number above 2", "fixed point of order 2", "rounded value",
+]
+
+test "a is a variable or an article by what follows it, wherever it stands" {
+  for before in ["", "= ", "if ", "1 > 0 and ", "twice "] {
+    for after in after_a_variable {
+      expect (after, names_in("{before}a {after}")) == (after, ["a"])
+    }
+
+    for after in after_an_article { expect (after, names_in("{before}a {after}")) == (after, []) }
+  }
+}
+
+test "a capital A is an article only where a sentence starts" {
+  for after in after_an_article {
+    expect ["", "= ", "So it is. "].all(before => names_in("{before}A {after}").is_empty())
+    expect ["every set ", "if ", "1 ∈ "].all(before => names_in("{before}A {after}") == ["A"])
+  }
+}
+
+test "a letter is found whether it's plain, small or pasted from a typeset page" {
+  for (letters, written) in [
+    ("abdefghijklmnoprstuvwxyz", "ᵃᵇᵈᵉᶠᵍʰⁱʲᵏˡᵐⁿᵒᵖʳˢᵗᵘᵛʷˣʸᶻ"),
+    ("aehijklmnoprstuvx", "ₐₑₕᵢⱼₖₗₘₙₒₚᵣₛₜᵤᵥₓ"),
+    ("abcdefghijklmnopqrstuvwxyz", "𝑎𝑏𝑐𝑑𝑒𝑓𝑔ℎ𝑖𝑗𝑘𝑙𝑚𝑛𝑜𝑝𝑞𝑟𝑠𝑡𝑢𝑣𝑤𝑥𝑦𝑧"),
+    ("ABMNZαδεεμω", "𝐴𝐵𝑀𝑁𝑍𝛼𝛿𝜀𝜖µ𝜔"),
+  ] {
+    for at, letter in written.char_list() {
+      expect names_in(tidy("2{letter} + 1")) == ["{letters.char_list()[at]}"]
+    }
+  }
 }
