@@ -3,8 +3,8 @@ import ./places { Place, closers, places }
 import ./runs { is_among, is_digit, is_latin, is_one_letter, is_subscript, is_word, run_at, runs }
 import ./tidy { in_small_digits, subscript_digits }
 import ./vocabulary {
-  ends_in_s, fixed_words, is_function, is_operator, is_prose, leading_operators, linking_words,
-  product_words, short_words, sizes,
+  ends_in_s, fixed_words, helping_words, is_function, is_operator, is_prose, leading_operators,
+  linking_words, product_words, short_words, sizes,
 }
 
 pub type Piece = name(Text) | words(Text)
@@ -123,12 +123,28 @@ fn is_article(all: [Text], at: Int) -> Bool {
   if is_function(next) { not has_argument(all, at + 2) } else { is_prose(next) }
 }
 
-// No article stands as the first "a" does in "a unique a", "a generates G" or "for a large enough".
+// No article stands as the first "a" does in "a unique a", "a generates G", "a can be inverted",
+// "a greater than 1" or "for a large enough". Nor does the A of "a set A containing x".
 fn is_variable_by_grammar(all: [Text], at: Int) -> Bool {
-  next = run_at(all, at + 2)
+  (before, next) = (run_at(all, at - 2), run_at(all, at + 2))
   is_verb = is_prose(next) and ends_in_s(next) and next.lower_ascii() == next
   is_size = sizes.has("{next} {run_at(all, at + 4)}") and run_at(all, at + 5) is "" | "," | ")"
-  is_verb or is_size or is_among(run_at(all, at - 2), "unique every")
+  is_mid_sentence = run_at(all, at - 1) == " " and before is not "=" | "." | ":"
+  is_verb
+    or is_size
+    or is_among(before, "unique every")
+    or (is_among(next, helping_words) and run_at(all, at + 3) != "-")
+    or (is_prose(next) and run_at(all, at + 4) == "than")
+    or is_lone_participle(all, at + 2)
+    or (run_at(all, at) == "A" and is_mid_sentence)
+}
+
+// Compare "a cubed" and "a divided by 2" with "a closed set".
+fn is_lone_participle(all: [Text], at: Int) -> Bool {
+  word = run_at(all, at)
+  if not word.ends_with("ed") or word.ends_with("eed") or word == "hundred" { return false }
+  (run_at(all, at + 1) != "," and ends_operand(all, at))
+    or is_among(run_at(all, at + 2), "by to up down")
 }
 
 // Compare "a max(x, y)" and "a ln 2" with "a max of f".

@@ -4,7 +4,17 @@ import ./runs { is_digit, is_one_letter, run_at, runs }
 // Longer spellings come first, so that "<=>" isn't read as "<=" and ">".
 const operators: List<(Str, Str)> = [
   ("<=>", "⇔"), ("<->", "↔"), ("<=", "≤"), (">=", "≥"), ("!=", "≠"), ("=>", "⇒"), ("->", "→"),
-  ("ₙ", "_n"), ("ₘ", "_m"), ("ₖ", "_k"), ("ᵢ", "_i"), ("ⁿ", "^n"), ("ϵ", "ε"),
+]
+
+// Each row has some forms of letters, the plain letters that they stand for, and the sign that goes
+// before those. The italics come with text that's pasted from a typeset page. ᶜ is left out, since
+// it marks a complement.
+const letter_forms: List<(Str, Str, Str)> = [
+  ("ᵃᵇᵈᵉᶠᵍʰⁱʲᵏˡᵐⁿᵒᵖʳˢᵗᵘᵛʷˣʸᶻ", "abdefghijklmnoprstuvwxyz", "^"),
+  ("ₐₑₕᵢⱼₖₗₘₙₒₚᵣₛₜᵤᵥₓ", "aehijklmnoprstuvx", "_"),
+  ("𝑎𝑏𝑐𝑑𝑒𝑓𝑔ℎ𝑖𝑗𝑘𝑙𝑚𝑛𝑜𝑝𝑞𝑟𝑠𝑡𝑢𝑣𝑤𝑥𝑦𝑧", "abcdefghijklmnopqrstuvwxyz", ""),
+  ("𝐴𝐵𝐶𝐷𝐸𝐹𝐺𝐻𝐼𝐽𝐾𝐿𝑀𝑁𝑂𝑃𝑄𝑅𝑆𝑇𝑈𝑉𝑊𝑋𝑌𝑍", "ABCDEFGHIJKLMNOPQRSTUVWXYZ", ""),
+  ("𝛼𝛽𝛾𝛿𝜀𝜁𝜂𝜃𝜄𝜅𝜆𝜇𝜈𝜉𝜋𝜌𝜎𝜏𝜐𝜑𝜒𝜓𝜔𝜖ϵµ", "αβγδεζηθικλμνξπρστυφχψωεεμ", ""),
 ]
 
 // These work with or without a backslash.
@@ -27,7 +37,7 @@ pub const subscript_digits = "₀₁₂₃₄₅₆₇₈₉"
 pub const superscript_digits = "⁰¹²³⁴⁵⁶⁷⁸⁹"
 
 pub fn tidy(typed: Str) -> Text {
-  var text = typed.words().list().join(" ")
+  var text = with_plain_letters(typed.words().list().join(" "))
   for (spelling, symbol) in operators { text = text.replace(spelling, symbol) }
   with_minus_signs(with_small_digits(with_symbols(text)))
 }
@@ -40,6 +50,20 @@ pub fn in_small_digits(digits: Str, alphabet: Str) -> Text {
 
 fn look_up(spellings: [(Str, Str)], word: Str) -> Text? {
   spellings.first_where(entry => entry.0 == word).map(entry => "{entry.1}")
+}
+
+fn with_plain_letters(text: Str) -> Text {
+  var output = ""
+  for c in text.chars {
+    row = if c > '~' { letter_forms.first_where(it => it.0.contains("{c}")) } else { none }
+    if row is some((forms, plain, sign)) and forms.char_list().find(c) is some(at) {
+      output.add("{sign}{plain.char_list()[at]}")
+    } else {
+      output.push_char(c)
+    }
+  }
+
+  output
 }
 
 fn with_symbols(text: Str) -> Text {

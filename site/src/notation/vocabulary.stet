@@ -22,6 +22,12 @@ pub const linking_words = """
   there we satisfying
   """
 
+// Nor does "a" stand before one of these as an article, though "an" may: "an onto function".
+pub const helping_words = """
+  can cannot could must may might will would should was were over under from at on into between
+  above below as but nor when while unless that which itself also never factorial modulo
+  """
+
 // These short words are everyday products too.
 pub const product_words = "am an at by"
 
