@@ -92,3 +92,8 @@ test "a second variable with a limit of its own is introduced too" {
   expect tab.texts(css(".preamble")) == ["Proof. Throughout, f is fixed."]
   expect tab.texts(css(".lines .note")) == ["It may depend on f, but not on x or y."]
 }
+
+test "no definition is offered that would leave a part of the statement out" {
+  words = each("A ⊆ B ⊆ C", "there is a unique pair q, r such that a = bq + r", "p divides a or b")
+  expect not start_with(words).is_visible("Use the definition")
+}
