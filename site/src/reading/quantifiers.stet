@@ -150,9 +150,10 @@ fn more_names(first: Str, text: Str) -> (List<Text>, Text) {
     [:name(name), ..] = pieces(next) else break
     tail: Text = next[name.size..].trim()
     is_listed = after_opening(" {tail}", [" ,", " such that ", " there "]) is not none
+      or after_opening(tail, conditions) is not none
       or (tail.starts_with("and ") and is_lower(name) == is_lower(first))
       or (after_opening(tail, limit_openings) is not none
-        and not marks(tail, separators).is_empty())
+        and not marks(tail, separators + [" with "]).is_empty())
     if not is_listed or name == first or names.has(name) { break }
     names.push(name)
     rest = tail
@@ -199,7 +200,7 @@ fn next_variable(
   }
 
   // In "for all x > 0, y > x", no statement follows the y, so that's the statement itself.
-  endings = if follows_comma { copy separators } else { separators + [" there ", " with "] }
+  endings = separators + [" with "] + if follows_comma { [] } else { [" there "] }
   limit = (try marks(" {rest}", endings).first()).before(" {rest}")
   is_limit = limit == "" or after_opening(limit, limit_openings + ["and "]) is not none
   if not is_limit or not marks(limit, [" implies ", " iff ", " if ", " or "]).is_empty() {

@@ -33,6 +33,7 @@ table Wording | quantifier: Quantifier | opening: Str      | again: Str    | clo
   exist       | :existential           | "there exist "    | " and "       | " such that"
   article     | :existential           | "there exists a " | " and a "     | " such that"
   satisfying  | :existential           | "there is a "     | " and some "  | " satisfying"
+  having      | :existential           | "there exist "    | ", "          | " with"
 }
 
 fn binders_in(formula: Formula) -> List<(Quantifier, Text)> {
@@ -62,7 +63,7 @@ test "each variable that a sentence introduces gets its quantifier, and none is 
   expect_reading("{head}{wording.closing} P({x})", wording, [x], "P({x})")
 
   // Words after a bare comma begin the statement, as in "for all x, if y > 0, …".
-  kind = if wording == :listed { "" } else { second.kind.text }
+  kind = if wording.again == ", " { "" } else { second.kind.text }
   both = "{head}{wording.again}{kind}{y}{second.limit.text}"
   expect_reading("{both}{wording.closing} P({x}, {y})", wording, [x, y], "P({x}, {y})")
 }
