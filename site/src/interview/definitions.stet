@@ -2,9 +2,12 @@
 import ../logic/formula { Formula, Name }
 import ../logic/spelling { Alias, renamed, spelled_binder }
 import ../logic/wording { sentence }
-import ../notation/names { fresh_name, names_in }
+import ../notation/names { fresh_name, has_ordinary_word, names_in }
 import ../notation/runs { is_word, runs }
+import ../notation/vocabulary { is_function }
+import ../reading/clauses { has_logic }
 import ../reading/marks { after_opening }
+import ../reading/opposites { has_relation }
 import ../reading/quantifiers { read_quantified }
 
 // Returns a sentence that means the same, with variables that avoid the names in `taken`.
@@ -26,7 +29,9 @@ pub fn definition_of(text: Str, taken: [Name]) -> Text? {
   }
 
   if sides(text, " divides ") is some((d, n)) {
-    return "there exists an integer {k} such that {n} = {if d.char_count() == 1 { d } else { "({d})" }}{k}"
+    // Side by side, I and m would be the function Im.
+    factor = if d.char_count() > 1 or is_function("{d}{k}") { "({d})" } else { d }
+    return "there exists an integer {k} such that {n} = {factor}{k}"
   }
 
   (inner, outer) = try sides(text, " ⊆ ")
@@ -44,6 +49,14 @@ fn uniqueness(text: Str, used: [Name]) -> Text? {
   rest = try after_opening(text, openings)
   :quantified(_, binder, :unread(property)) =
     try read_quantified(:existential, rest) else return none
+
+  // Words that were rearranged, or that no pause sets off, have more than this one variable in
+  // them.
+  head = try rest.strip_suffix(property)
+  is_set_off =
+    [" that ", " with ", " satisfying ", " which ", ", ", ": "].any(it => head.ends_with(it))
+  if binder.kind.ends_with("(") or not (is_set_off or property.starts_with("(")) { return none }
+
   other = unused("yzw", used)
   aliases = [Alias { written: binder.name, shown: other }]
   rival = Formula.joined(
@@ -70,7 +83,14 @@ fn sides(text: Str, middle: Str) -> (Text, Text)? {
   if is_expression(left) and is_expression(right) { some((left, right)) } else { none }
 }
 
-fn is_expression(text: Str) -> Bool { runs(text).all(run => not is_word(run) or run.size == 2) }
+// A definition is put around its terms, so each has to be one term, with no relation or logic in
+// it.
+fn is_expression(text: Str) -> Bool {
+  runs(text).all(run => not is_word(run) or run.size == 2)
+    and not has_ordinary_word(text)
+    and not has_logic(text)
+    and not has_relation(text)
+}
 
 test "a definition is written out with a name that's free" {
   expect definition_of("n² is odd", []) == "there exists an integer k such that n² = 2k + 1"

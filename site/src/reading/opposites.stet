@@ -72,6 +72,8 @@ pub fn was_suggested(text: Str, opposite: Str) -> Bool {
   not is_left_alone and opposite == flipped_at(text, mark)
 }
 
+pub fn has_relation(text: Str) -> Bool { relations_in(text) > 0 }
+
 // Those in brackets count too, and so does a bar without a partner, as in "d | n".
 fn relations_in(text: Str) -> Int {
   chars = text.char_list()
