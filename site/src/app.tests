@@ -89,3 +89,8 @@ test "random clicks and typing never break the page" {
     tab.run_random_steps(80)
   }
 }
+
+test "the whole of an exponent is raised" {
+  tab = guessed("x^0.5 > 10^-10")
+  expect tab.texts(css(".statement sup")) == ["0.5", "−10"]
+}
