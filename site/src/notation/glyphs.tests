@@ -1,0 +1,33 @@
+import ./tidy { superscript_digits, tidy }
+
+// What's drawn on the line, and what's drawn above it.
+fn by_height(typed: Str) -> (Text, Text) {
+  var on_line = "", above = ""
+  for part in glyphs(tidy(typed)) {
+    for c in part.text.chars {
+      if superscript_digits.char_list().find(c) is some(digit) {
+        above.add("{digit}")
+      } else if part.level == :raised {
+        above.push_char(c)
+      } else {
+        on_line.push_char(c)
+      }
+    }
+  }
+
+  (on_line, above)
+}
+
+test "an exponent is raised whole, and nothing after it is" (
+  is_negative: Bool,
+  whole: u16,
+  fraction: u8?,
+) {
+  number = "{whole}{fraction.map(digits => ".{digits}") else ""}"
+  for size in [number, "n", "|n|", "|n + {number}|", "√n", "√{number}"] {
+    exponent = "{if is_negative { "−" } else { "" }}{size}"
+    for after in ["", " + 1", ". So", ", 2"] {
+      expect by_height("x^{exponent}{after}") == ("x{after}", exponent)
+    }
+  }
+}
