@@ -84,7 +84,7 @@ fn with_small_digits(text: Str) -> Text {
   var output = "", alphabet: Str? = none
   for at, run in all {
     is_before_digit = is_digit(run_at(all, at + 1))
-    if is_before_digit and run is "^" | "_" {
+    if is_before_digit and (run == "_" or (run == "^" and not is_decimal(all, at + 1))) {
       alphabet = if run == "^" { superscript_digits } else { subscript_digits }
     } else if is_digit(run) and alphabet is some(small) {
       output.add(in_small_digits(run, small))
@@ -95,6 +95,13 @@ fn with_small_digits(text: Str) -> Text {
   }
 
   output
+}
+
+// There's no small decimal point, so "x^0.5" stays as it's typed.
+fn is_decimal(all: [Text], start: Int) -> Bool {
+  var at = start
+  while is_digit(run_at(all, at)) { at += 1 }
+  run_at(all, at) == "." and is_digit(run_at(all, at + 1))
 }
 
 // A hyphen between words, as in "one-to-one", stays a hyphen.
