@@ -1,4 +1,4 @@
-import test_tabs { css }
+import test_tabs { BrowserTab, css }
 import ../app { guessed, outline }
 import ./approach_question { pick }
 import ./gap_question { fill }
@@ -152,4 +152,20 @@ test "a flip doesn't reach past a connective or a quantifier that's left in a st
   tab.click("That’s right")
   tab.click("Negation")
   expect tab.texts(css(".negation")) == ["Negation. Not (∃n n is even)."]
+}
+
+fn with_typed_opposite() -> BrowserTab {
+  tab = guessed("H <= G")
+  tab.click("H ≤ G")
+  tab.type("Its opposite", "H is not a subgroup of G")
+  tab.click("That’s right")
+  tab.click("H ≤ G")
+  tab
+}
+
+test "changing a statement warns that its typed opposite was for the old one" {
+  tab = with_typed_opposite()
+  tab.type("The statement", "K <= G")
+  expect tab.texts(css(".adviser .alert"))
+    == ["You wrote this opposite for “H ≤ G”. Change it or clear it, unless it still fits."]
 }
