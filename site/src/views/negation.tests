@@ -169,3 +169,17 @@ test "changing a statement warns that its typed opposite was for the old one" {
   expect tab.texts(css(".adviser .alert"))
     == ["You wrote this opposite for “H ≤ G”. Change it or clear it, unless it still fits."]
 }
+
+test "the warning is there just while a new statement has the old opposite, which is kept" {
+  (statement, is_new) = each(("H <= G", false), (" H ≤ G.", false), ("G <= H", true))
+  (opposite, is_old) =
+    each(("H is not a subgroup of G", true), ("G is no subgroup of H", false), ("", false))
+
+  tab = with_typed_opposite()
+  tab.type("The statement", statement)
+  tab.type("Its opposite", opposite)
+  expect tab.is_visible(css(".adviser .alert")) == (is_new and is_old)
+  tab.click("That’s right")
+  tab.click(css(".structure button"))
+  expect tab.value("Its opposite") == opposite
+}
