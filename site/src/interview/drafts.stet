@@ -125,8 +125,18 @@ fn Draft.binder(self) -> Binder fails Mistake {
   Binder { name, kind: tidy(@kind), limit: tidy(@limit) }
 }
 
+// Whether the statement has been changed, and still has the opposite that was typed for `before`.
+pub fn Draft.has_old_opposite(self, before: Plain) -> Bool {
+  @shape == :plain
+    and @statement() != before.text
+    and not @opposite.is_blank()
+    and tidy(@opposite) == before.opposite
+}
+
+fn Draft.statement(self) -> Text { tidy(@first).trim_suffix(".") }
+
 fn Draft.plain(self) -> Plain fails Mistake {
-  text: Text = tidy(@first).trim_suffix(".")
+  text = @statement()
   if text == "" {
     fail Mistake { advice: "Write the statement, such as “n is even” or “x < 1”." }
   }

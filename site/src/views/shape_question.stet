@@ -62,6 +62,11 @@ pub view ShapeQuestion(claimed: Claim, path: Path, part: Formula) {
       {meaning_of(@draft.shape)}
     </p>
     <Fields draft={edit @draft}/>
+    if part is :plain(before) and @draft.has_old_opposite(before) {
+      <p class="alert warning" role="status">
+        "You wrote this opposite for “{before.text}”. Change it or clear it, unless it still fits."
+      </p>
+    }
     taken = @around + free_names(claimed.formula)
     if @draft.shape == :plain and definition_of(tidy(@draft.first), taken) is some(definition) {
       <div class="definition">
