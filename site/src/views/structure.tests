@@ -65,3 +65,16 @@ test "the a of a can be inverted is renamed with the others" {
   expect tab.texts(css(".statement"))
     == ["Claim. If there exists a₁ such that a₁b = 1 and a₁ can be inverted, then a > 0."]
 }
+
+test "an argument can still be read after the claim gains a quantifier" {
+  tab = guessed("if x > 1, then x > 0")
+  pick(tab, "Direct")
+  fill(tab, "Your argument", "Since 1 > 0.")
+  tab.click("if …, then …")
+  tab.click("For every")
+  tab.type("Name", "x")
+  tab.click("That’s right")
+  tab.reload()
+  tab.click("Writing that’s set aside")
+  expect tab.texts(css(".set-aside li")) == ["Since 1 > 0."]
+}
