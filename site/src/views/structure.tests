@@ -78,3 +78,29 @@ test "an argument can still be read after the claim gains a quantifier" {
   tab.click("Writing that’s set aside")
   expect tab.texts(css(".set-aside li")) == ["Since 1 > 0."]
 }
+
+const argument = "Take 2 away."
+
+test "whatever is changed, what was written is in its gap or is set aside, and not both" {
+  is_saved = each(true, false)
+  clicks: List<Str> = each(
+    ["if …, then …", "And", "That’s right"],
+    ["if …, then …", "Not", "That’s right"],
+    ["if …, then …", "Plain statement", "That’s right"],
+    ["n is even", "Use the definition", "That’s right"],
+    ["n + 2 is even", "Use the definition", "That’s right"],
+    ["Change “Argue directly.”", "Keep it as it is"],
+  )
+
+  tab = guessed("if n + 2 is even, then n is even")
+  pick(tab, "Direct")
+  if is_saved { fill(tab, "Your argument", argument) } else { tab.type("Your argument", argument) }
+  for label in clicks { tab.click(label) }
+  tab.reload()
+  if tab.is_visible("Guess the rest for me") { tab.click("Guess the rest for me") }
+  if tab.is_visible(css(".set-aside")) { tab.click("Writing that’s set aside") }
+
+  is_in_gap = tab.texts(css(".gap")).has(argument)
+    or (tab.is_visible("Your argument") and tab.value("Your argument") == argument)
+  expect tab.texts(css(".set-aside li")) == if is_in_gap { [] } else { [argument] }
+}
