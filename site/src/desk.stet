@@ -6,6 +6,7 @@ import extra/undo
 import ./interview/claims { Claim }
 import ./interview/proof { Proof }
 import ./interview/questions { Focus, focus_below, question_for }
+import ./interview/set_aside { Writing, set_aside }
 import ./outline/gaps { Gap }
 import ./outline/moves { Approach }
 
@@ -32,6 +33,7 @@ live open_proof = @entry?.proof
 
 pub live lines = @open_proof?.lines() else []
 pub live question = @entry.map(it => question_for(it.proof.claimed, @lines, @focus)) else :finished
+pub live writing_set_aside = @entry.map(it => set_aside(it.writing(), @lines)) else []
 pub live can_undo = @history.can_undo()
 pub live can_redo = @history.can_redo()
 
@@ -121,3 +123,14 @@ fn change_entry(make_change: pure fn(edit Entry)) {
 }
 
 fn unsaved_key(gap: Gap) -> Text { "{@entry?.proof.is_disproof == true}{gap.key}" }
+
+// All that's been typed for the side that's being worked on.
+fn Entry.writing(self) -> List<Writing> {
+  var found = @proof.answers().map((key, answer) => Writing { key, text: answer.text })
+  for side_and_key, text in @unsaved {
+    key = side_and_key.strip_prefix("{@proof.is_disproof}") else continue
+    found.push(Writing { key, text })
+  }
+
+  found
+}

@@ -33,6 +33,8 @@ pub fn Proof.shown_target(self) -> Formula { shown_claim(@target()) }
 
 pub fn Proof.lines(self) -> List<Line> { lines_for(@target(), @work().plan, @work().answers) }
 
+pub fn Proof.answers(self) -> read Answers { @work().answers }
+
 pub fn Proof.picked_at(self, place: Str) -> Approach? { @work().plan.get(place) }
 
 pub fn Proof.pick(edit self, place: Str, approach: Approach) { @work().plan[place] = approach }

@@ -101,6 +101,6 @@ test "whatever is changed, what was written is in its gap or is set aside, and n
   if tab.is_visible(css(".set-aside")) { tab.click("Writing that’s set aside") }
 
   is_in_gap = tab.texts(css(".gap")).has(argument)
-    or (tab.is_visible("Your argument") and tab.value("Your argument") == argument)
+    or (tab.is_visible(css("textarea")) and tab.value("Your argument") == argument)
   expect tab.texts(css(".set-aside li")) == if is_in_gap { [] } else { [argument] }
 }

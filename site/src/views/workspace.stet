@@ -7,6 +7,7 @@ import ../outline/gaps { Gap }
 import ../outline/lines { Line }
 import ./adviser { Adviser }
 import ./negation { Negation }
+import ./set_aside { SetAside }
 import ./sheet { GapWords, Sheet }
 import ./structure { Structure }
 import ./toolbar { Key, Toolbar }
@@ -47,6 +48,7 @@ pub view Workspace(proof: Proof) {
           />
         }
       </tabs.Panel>
+      <SetAside/>
       <Structure claimed={proof.claimed}/>
     </div>
   </main>
