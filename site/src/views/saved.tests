@@ -123,3 +123,15 @@ test "a saved value that hid a later variable in bars is a gap again" {
   expect tab.count(css(".gap.is-open")) == 2
   expect tab.value("Value of M") == "|an| + 1"
 }
+
+test "saved proofs that can't be read are reported, and a copy is kept" {
+  tab = limit_outline()
+  damaged = (tab.stored(:local, "proofs") else "").replace(`"name":"N"`, `"name":"n"`)
+  tab.click("New claim")
+  expect not tab.is_visible(role(:alert))
+  tab.store(:local, "proofs", damaged)
+  tab.reload()
+  expect tab.has_text(role(:alert), "couldn’t be read")
+  tab.click("A limit")
+  expect tab.stored(:local, "proofs.unread") == damaged
+}
