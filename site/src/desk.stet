@@ -26,6 +26,7 @@ live open_id = router.query("proof")?.to_int()
 
 pub live entries = @notebook.value.entries
 pub live entry = @entries.first_where(it => it.id == @open_id)
+pub live is_unreadable = @notebook.is_unreadable
 pub live is_missing = @open_id is not none and @entry is none
 
 // This doesn't change with each key that's typed, as the entry does, so nor do the lines.

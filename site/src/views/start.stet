@@ -11,7 +11,11 @@ pub view Start() {
 
   <main class="start">
     <section class="pitch">
-      if desk.is_missing {
+      if desk.is_unreadable {
+        <p class="alert danger missing" role="alert">
+          "The proofs that are saved in this browser couldn’t be read. If you begin another, they’re moved to “proofs.unread” in the browser’s storage."
+        </p>
+      } else if desk.is_missing {
         <p class="alert warning missing">
           "That proof isn’t here. Proofs are kept only in the browser that they were written in."
         </p>
