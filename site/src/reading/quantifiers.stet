@@ -49,7 +49,7 @@ pub fn read_quantified(quantifier: Quantifier, text: Str) -> Formula? {
     return read_quantified(quantifier, "{name} with {text}")
   }
 
-  (others, tail) = more_names(name, rest)
+  (others, tail) = more_names(quantifier, name, rest)
   (limit, said) =
     limit_and_body(quantifier, with_next_variable(quantifier, kind, [name] + others, tail))
   body = with_subject(name, said)
@@ -88,10 +88,11 @@ fn several(quantifier: Quantifier, first: Binder, others: [Text], body: Str) -> 
 
 // Cuts "subgroup of G" into a kind and a limit. A description with no letter in it is all kind.
 pub fn kind_and_limit(description: Str) -> (Text, Text) {
-  phrases = limit_words.map(word => " {word}")
   if names_in(description).is_empty() { return (description, "") }
-  mark = marks(description, phrases.map(it => it[..])).first() else return (description, "")
-  (mark.before(description), description[mark.start..].trim())
+  mark = marks(description, [" "])
+      .first_where(it => after_opening(it.after(description), limit_words) is not none)
+    else return (description, "")
+  (mark.before(description), mark.after(description))
 }
 
 // "Every integer is even or odd" has no variable, so it's given one.
@@ -117,9 +118,7 @@ fn quantified(quantifier: Quantifier, binder: Binder, body: Str) -> Formula {
 
 // Returns the kind, the name and what's left. The name is empty if none comes before the body.
 fn first_variable(text: Str) -> (Text, Text, Text) {
-  // Where a kind is due, neither "a gcd d" nor "a δ" is a product.
-  if after_opening(text, ["a ", "an "]) is some(rest)
-      and (is_function(rest.cut(' ').0) or pieces(rest) is [:name(_), ..]) {
+  if after_opening(text, ["a ", "an "]) is some(rest) and follows_article(rest) {
     return first_variable(rest)
   }
 
@@ -137,6 +136,28 @@ fn first_variable(text: Str) -> (Text, Text, Text) {
   (singular(kind.trim()), name, text[kind.size + name.size..].trim())
 }
 
+// Where a kind is due, neither "a gcd d" nor "a δ" is a product. But the first a of "∀a a + 0 = a"
+// is the variable.
+fn follows_article(text: Str) -> Bool {
+  if is_function(text.cut(' ').0) { return true }
+  [:name(name), ..] = pieces(text) else return false
+  not names_in(text).has("a")
+    or starts_with_limit(text[name.size..].trim(), endings_for(:existential))
+}
+
+// Whether the text has a limit, or nothing, and then one of the endings.
+fn starts_with_limit(text: Str, endings: [Str]) -> Bool {
+  end = marks(" {text}", endings).first() else return false
+  limit = end.before(" {text}")
+  (limit == "" or after_opening(limit, limit_openings + ["and "]) is not none)
+    and marks(limit, [" implies ", " iff ", " if ", " or "]).is_empty()
+}
+
+// What may end a limit, with a statement still to come.
+fn endings_for(quantifier: Quantifier) -> List<Str> {
+  if quantifier == :existential { separators + [" with "] } else { copy separators }
+}
+
 fn singular(kind: Str) -> Text {
   noun = after_opening("{kind} ", ["a ", "an ", "some "]) else kind
   if ["ss", "is", "us", "ies"].any(ending => noun.ends_with(ending)) { return noun }
@@ -144,7 +165,7 @@ fn singular(kind: Str) -> Text {
 }
 
 // In "for all x, y > 0, …" the y is another variable. In "for all x, y > 0" it starts the body.
-fn more_names(first: Str, text: Str) -> (List<Text>, Text) {
+fn more_names(quantifier: Quantifier, first: Str, text: Str) -> (List<Text>, Text) {
   var names = List<Text>(), rest: Text = text
   while after_opening(rest, [", and ", ",", "and "]) is some(next) {
     [:name(name), ..] = pieces(next) else break
@@ -153,7 +174,7 @@ fn more_names(first: Str, text: Str) -> (List<Text>, Text) {
       or after_opening(tail, conditions) is not none
       or (tail.starts_with("and ") and is_lower(name) == is_lower(first))
       or (after_opening(tail, limit_openings) is not none
-        and not marks(tail, separators + [" with "]).is_empty())
+        and not marks(tail, endings_for(quantifier)).is_empty())
     if not is_listed or name == first or names.has(name) { break }
     names.push(name)
     rest = tail
@@ -200,12 +221,8 @@ fn next_variable(
   }
 
   // In "for all x > 0, y > x", no statement follows the y, so that's the statement itself.
-  endings = separators + [" with "] + if follows_comma { [] } else { [" there "] }
-  limit = (try marks(" {rest}", endings).first()).before(" {rest}")
-  is_limit = limit == "" or after_opening(limit, limit_openings + ["and "]) is not none
-  if not is_limit or not marks(limit, [" implies ", " iff ", " if ", " or "]).is_empty() {
-    return none
-  }
+  endings = endings_for(last) + if follows_comma { [] } else { [" there "] }
+  if not starts_with_limit(rest, endings) { return none }
 
   is_universal = for_every is not none or (for_some is none and last == :universal)
   head = if is_bare { "{last_kind} {described}" } else { described }

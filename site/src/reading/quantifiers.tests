@@ -100,9 +100,21 @@ test "a letter that only begins the statement isn't introduced" {
     "y is positive, and x < y",
     "if y > 0, then x < y",
     "y > x implies there is z such that z < y",
+    "y > x with probability 1",
     "y > x or for all z, z < y",
   ] {
     expect (statement, free_names(parsed("for all x > 0, {statement}"))) == (statement, ["y"])
+  }
+}
+
+test "an a right after a quantifier is the variable only if no other is being introduced" {
+  for statement in ["a + 0 = a", "a > 0", "b + a = a + b"] {
+    expect parsed("∀a {statement}") == parsed("for every a, {statement}")
+    expect parsed("∃a {statement}") == parsed("there exists a such that {statement}")
+  }
+
+  for rest in ["δ > 0 such that |x − a| < δ", "y with y > a", "y > x"] {
+    expect parsed("there is a {rest}") == parsed("there is {rest}")
   }
 }
 
