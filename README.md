@@ -21,6 +21,24 @@ It's written in Stet, whose pages are experimental and have been tried mostly in
     stet prove          # proves the claims
     stet release        # writes the site to site/dist
 
+## Open questions
+
+Each of these can give a wrong answer or lose some typing, and the spec doesn't settle it.
+
+- **Should the page ask about a letter that nothing introduces?** In "there is N such that |a_n| < 1
+  whenever n ≥ N", n is meant to be arbitrary. The page calls it fixed, and accepts N = n + 1. It
+  can't tell such a letter from a constant, but could ask "fixed, or for every?" about each one.
+- **Should x₁ count as using x?** In "there is M such that for every sequence x, x_1 ≤ M", x₁ is a
+  fixed name of its own, so M = x₁ is accepted. The page could warn when both are in one claim.
+- **Should "is" be denied only when no other words follow its adjective?** "f is zero at a point"
+  gets the opposite "f is not zero at a point", and both can be true. So it is with "at least once",
+  and "f is not zero on A". Saying "not (…)" would be safe, but would lose "f is not continuous on A".
+- **Should "<" be flipped between capitals?** "H ≤ G" gets "H > G", which is wrong for subgroups.
+- **Should the forms be saved as they're typed?** Text for a gap is. Text in the first box, a shape's
+  form or the cases is lost on a reload or a click elsewhere, until its button is pressed.
+- **Should each value at one place be kept?** A value for "Use a fact" is written over one that was
+  chosen on the same line before. The old one is shown in the box first, and Undo brings it back.
+
 ## The rules, and what's proved
 
 The proofs are about a claim's structure, as the person's answers gave it, and about how that's
@@ -35,8 +53,8 @@ Negation tab is right, and that following them in order gives the negation that'
 
 The wording of a plain statement's opposite, such as "x ≥ 1" for "x < 1", is a suggestion that the
 person can correct, and every proof here takes it to be right. It's proved that none is suggested for
-a statement with two of the signs = ≠ < > ≤ ≥ ∈ ∉ ⊆ ⊈ ≡ ≢ ∣ ∤, wherever they stand
-(`reading/opposites.stet`). The rest of its rule is only tested.
+a statement with two of the signs = ≠ < > ≤ ≥ ∈ ∉ ⊆ ⊈ ≡ ≢ ∣ ∤, wherever they stand, or with
+any of ∀ ∃ ∄ ∧ ∨ ¬ & ⇒ ⇐ ⇔ ↔ ⟹ ⟸ ⟺ (`reading/opposites.stet`). The rest of its rule is only tested.
 
 **Every open obligation appears as a gap.** It's proved that if what every gap asks for is true, so
 is the claim (`outline/soundness.stet`). That includes checking that a chosen value is in range, and
@@ -60,10 +78,11 @@ the claim is edited (`outline/lines.stet`). Finding the names in typed text, and
 them are fixed, are only tested.
 
 **No name is reused within its scope.** It's proved that a change to the claim is refused exactly
-when a quantifier, or a count that was found such as "a unique y", would introduce a name inside that
+when a quantifier, or a phrase that was found such as "a unique y", would introduce a name inside that
 name's own scope, or when the claim would be too large (`interview/claims.stet`). It's proved too
 that no line of the outline introduces a name that's in scope. Where two parts of a claim both say k,
-the second becomes k₁. Finding the counts is only tested.
+the second becomes k₁. Finding those phrases is only tested. One in a kind or a typed opposite isn't
+refused, and its letter is renamed instead.
 
 **What's shown means what's proved.** This has two parts.
 
@@ -85,13 +104,21 @@ wording (`outline/phrasing.stet`). How the other lines are put together is only 
 It's also proved that a saved claim isn't turned away as long as its quantifiers reuse no name and it
 isn't too large, so the rule about counts locks no older proof out (`interview/claims.stet`).
 
-Everything else is only tested: the guesses at a sentence's shape, the advice on which approach looks
-easiest, the notes and the indenting of each line, the rest of saving, undo, and all that's drawn.
+Writing that the outline no longer has a gap for is listed under it, as set aside. It's proved that
+each piece that's passed to that list is in it or has a gap (`interview/set_aside.stet`). Gathering
+the pieces is only tested.
+
+Everything else is only tested: the guesses at a sentence's shape, the definitions, the advice on
+which approach looks easiest, the notes and the indenting of each line, the rest of saving, undo, and
+all that's drawn. A guess can be wrong, as it is for "for every n × n matrix A", and every proof here
+is about the claim as it was guessed. So read the claim at the top of the outline.
 
 ## What it takes for granted
 
 - A name is one letter, with an optional number: n, ε or x₁. So x₁ is a name of its own, and a
   sequence's first term is written `x_{1}`. A prime isn't part of a name, so f′ counts as using f.
+  A raised, lowered or italic letter, as in 2ᵏ or 𝑛, is read as a plain one.
+- "!=" is always ≠, so a factorial needs a space before an equals sign.
 - A short run of letters in a formula is a product, so "ab" uses a and b. A longer run, or a common
   word, is a word. The outline shows each name in italics, so a wrong guess can be seen.
   - A value's products are found inside bars, brackets and a function's arguments just as outside
@@ -99,16 +126,21 @@ easiest, the notes and the indenting of each line, the rest of saving, undo, and
     of f" doesn't.
   - A product of more than five letters is missed. So is one that could be English and has no
     operator beside it, as in "2 by" or "twice akn". Write "2by" or "2·akn".
-  - "a" or "A" before a word is the article, unless the word is one such as "is" or "generates", or
-    the "a" follows "unique" or "every". So the variable is missed in "a can be inverted".
+  - "a" before a word is the article, unless the words are such as "is", "generates", "can", "over",
+    "cubed" or "greater than", or the "a" follows "unique" or "every". So the variable is missed
+    before a bare adjective, as in "with a even". "A" is an article only where a sentence starts.
 - A letter that nothing introduces is fixed throughout. So are π, e and i, unless the claim
-  uses them as variables. A value can't use any other letter, even as a dummy index.
+  uses them as variables. A value can't use any other letter, even as a dummy index, so a limit or
+  a maximum has to be described in words.
 - A plain statement's opposite is suggested by one rule. A symbol such as > or = is flipped only if
   the statement has just one relation and **no ordinary word**. A function's name, such as sin or gcd,
   isn't an ordinary word, and nor is "mod", or a short run that's shown in italics as a product.
   A lone "is" or "divides" is denied, unless the statement
   says "somewhere", "everywhere" or "often", or has a word such as "every" or "or", or a subject in
-  words. Otherwise the page says "not (…)". An opposite that you type stays as you typed it.
+  words. Otherwise the page says "not (…)". An opposite that you type stays as you typed it, and
+  the page warns if you change its statement.
+  - Nothing is flipped in a statement with a logical sign, or with "implies", "iff", "nor" or
+    "provided".
   - A relation in brackets counts, so "n! > 2^n (n ≥ 4)" has two, and so has "P(X > 0) = 1". So does
     one that has no opposite here, such as ≈, ⊂, → or a bar with no partner. A statement with a ± isn't
     flipped, and nor is a symbol in one with a "lim".
@@ -125,29 +157,36 @@ easiest, the notes and the indenting of each line, the rest of saving, undo, and
   - A quantifier or a "then" reaches to the end of its sentence or its brackets.
   - The person's own brackets are taken to pair up.
   - If a line of a saved proof gains brackets or a new name, the gaps under it open again.
-- A *count* is "a unique", "exactly one", "infinitely many", "sufficiently large" or "large enough".
+- A *count* says how many or how large: "a unique", "at most one", "there are three", "for no",
+  "infinitely many", "all but finitely many", "sufficiently small", "large enough" and the like.
   It stays inside a plain statement, and the letter that it introduces belongs to that statement
-  alone. So does the letter after a "for every" or "there exists" in the same statement. Such a letter
-  isn't fixed, no value or case can use it, and it can't reuse a name from around the statement.
-  A count in a quantifier's limit can't reuse that quantifier's name either.
+  alone. So does the letter of a "for every" or "there exists" that's left in a plain statement or an
+  opposite, and that of `Σ_{k=1}`, `lim_{n → ∞}`, `max_{k ≤ n}` or `{x : …}`. Such a letter isn't
+  fixed, no value or case can use it, and it can't reuse a name from around the statement. A count
+  in a quantifier's limit can't reuse that quantifier's name either.
   - The letter has to follow the count and its noun, as in "infinitely many primes p", or stand as in
     "for n large enough". So "infinitely many multiples of n" introduces nothing.
   - "When n is large enough" is about the n that's already there in the claim, if there is one.
+    So are "for n ≥ 1", `max_n` and an integral's dn.
   - A count at the end covers an "and" or an "or" that uses its letter, but not an "if". A letter
     that's also used outside its statement is fixed out there, and the page warns of it.
   - Two letters that are introduced in one plain statement aren't compared with each other.
   - A saved claim whose count reuses a name opens with that part to be answered again.
-- **No other way of binding a letter is noticed** in a plain statement: a sum's index, the variable
-  of a limit, an integral or a set, "at most one x", "sufficiently small h" or "all but finitely many
-  n". Such a letter is listed as fixed, and a value may use it, so check the proof's first line.
-- There's a definition on offer for "a unique" and "exactly one". There's no outline for induction.
+- **No other way of binding a letter is noticed** in a plain statement, such as the k of
+  `{2k : k ∈ ℤ}`, the j of `Σ_{i < j}`, or the x of "x ↦ x²". Such a letter is listed as fixed, and a
+  value may use it, so check the proof's first line.
+- There's a definition on offer for "a unique" and "exactly one", if it's about one variable. The
+  others are offered only for single terms, and so not for "A ⊆ B ⊆ C". There's no outline for
+  induction.
+- If one saved proof can't be read, none can. The first screen says so, and the browser's storage
+  keeps a copy under "proofs.unread".
 - A claim can have 120 parts, and the sides of an "if and only if" count twice.
 
 ## The code
 
 | In site/src | |
 |-|-|
-| notation/ | Tidies typed mathematics, and finds its names and counts |
+| notation/ | Tidies typed mathematics, and finds its names, counts and indexes |
 | logic/ | Formulas: their negation, their meaning, their names and their English |
 | reading/ | Guesses a sentence's shape and its opposite, and finds the logic left in it |
 | outline/ | The rules of inference, the outline that they grow, and its proofs |
