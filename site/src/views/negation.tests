@@ -183,3 +183,24 @@ test "the warning is there just while a new statement has the old opposite, whic
   tab.click(css(".structure button"))
   expect tab.value("Its opposite") == opposite
 }
+
+// The claim and its negation, as the Negation tab words them.
+pub fn both_sides(tab: BrowserTab) -> List<Text> {
+  tab.click("Negation")
+  shown = tab.texts(css(".paper > p"))
+  tab.click("Outline")
+  shown
+}
+
+test "a not before for all is kept, so the outline chooses its x" {
+  tab = guessed(each("¬∀x P(x)", "~∀x P(x)", "not for all x, P(x)"))
+  expect both_sides(tab) == ["Claim. Not (for every x, P(x)).", "Negation. For every x, P(x)."]
+  pick(tab, "Direct")
+  expect outline(tab) == ["Choose x.", "Show that not (P(x))."]
+}
+
+test "it's kept inside a longer claim too" {
+  expect both_sides(guessed("∃x ¬∀y R(x,y)"))[1] == "Negation. For all x and y, R(x,y)."
+  expect both_sides(guessed("¬∀x P(x) ↔ ∃x ¬P(x)"))[0]
+    == "Claim. Not (for every x, P(x)) if and only if (there exists x such that not (P(x)))."
+}
