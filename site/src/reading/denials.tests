@@ -1,0 +1,75 @@
+// Each sentence is built from its parts, so what its "not" covers is known without reading it.
+import ../logic/formula { Formula }
+import ./reader { parsed }
+
+const signs: List<Str> = ["¬", "¬ ", "~", "~ ", "not ", "Not "]
+
+// Each of these needs all of its words.
+const quantified: List<Str> = [
+  "∀x P(x)",
+  "∃x P(x)",
+  "∀x ∃y R(x, y)",
+  "∃x ∀y R(x, y)",
+  "∀x ¬∀y R(x, y)",
+  "∀x (P(x) → Q)",
+  "∀x P(x) ∧ R(x)",
+  "∀x ∃y P(x) ∨ R(y)",
+  "for all x, P(x)",
+  "for some x, P(x)",
+  "for each integer x > 0, x is even or odd",
+  "for all x and y, P(y)",
+  "for any x, if P(x) and Q then R",
+  "for all x, P(x) whenever x > 0",
+  "for every x there is y such that R(x, y, z) for all z",
+  "there exists x such that P(x) or R(x)",
+]
+
+// # stands for the denied part.
+const surroundings: List<Str> = [
+  "#", "¬#", "# ∧ S", "S ∧ #", "# ∨ S ∧ T", "S ∧ # ∨ T", "# → S", "S → #", "# ↔ ∃x ¬P(x)", "# ∨ #",
+  "S, but #", "# only if S", "S whenever #", "if #, then S", "if S then #", "∃t #", "∀t > 0 #",
+  "for all t, #", "there is t > 0 such that #", "for all t with t > 0 #", "Suppose S. Then #",
+]
+
+test "a not before a quantifier denies all that the quantifier says" {
+  for words in quantified {
+    for sign in signs {
+      expect (sign, words, parsed("{sign}{words}")) == (sign, words, Formula.denied(parsed(words)))
+      expect parsed("{sign}{sign}{words}") == :denied(:denied(parsed(words)))
+    }
+  }
+}
+
+test "it stands in a longer claim as any other statement does" {
+  for around in surroundings {
+    for words in quantified {
+      // An "if" reaches to the end of the sentence.
+      if words.contains(" if ") and around.cut('#').1 != "" { continue }
+      for sign in ["¬", "~", "not "] {
+        claimed = around.replace("#", "{sign}{words}")
+        expect (claimed, parsed(claimed))
+          == (claimed, with_stand_in(around, :denied(parsed(words))))
+      }
+    }
+  }
+}
+
+// Reads the surroundings with a simple statement in them, and puts the part in its place.
+fn with_stand_in(around: Str, part: Formula) -> Formula {
+  swapped(parsed(around.replace("0 #", "0, #").replace("#", "Z(0)")), part)
+}
+
+fn swapped(formula: Formula, part: Formula) -> Formula {
+  match formula {
+    :plain(plain) if plain.text == "Z(0)" => part
+    :unread(_) | :plain(_) => formula
+    :denied(inner) => :denied(swapped(inner, part))
+    :joined(connective, a, b) => :joined(connective, swapped(a, part), swapped(b, part))
+    :quantified(quantifier, binder, body) => :quantified(quantifier, binder, swapped(body, part))
+  }
+}
+
+test "a quantifier at the end doesn't cover the words that deny it" {
+  expect parsed("P(x) holds not for all x") is :plain(_)
+  expect parsed("P(x), but not for all x") == parsed("P(x) and not (for all x)")
+}
