@@ -132,6 +132,9 @@ is about the claim as it was guessed. So read the claim at the top of the outlin
 - A letter that nothing introduces is fixed throughout. So are π, e and i, unless the claim
   uses them as variables. A value can't use any other letter, even as a dummy index, so a limit or
   a maximum has to be described in words.
+- A "not", ¬ or ~ before a quantifier denies it. The quantifier then ends at the first connective
+  after which its letters aren't used, or at the end if it has an "if". So "¬∀x P(x) → Q" is an
+  if-then, and "¬∀x P(x) → Q(x)" is a denial. No other ~ is read as "not".
 - A plain statement's opposite is suggested by one rule. A symbol such as > or = is flipped only if
   the statement has just one relation and **no ordinary word**. A function's name, such as sin or gcd,
   isn't an ordinary word, and nor is "mod", or a short run that's shown in italics as a product.

@@ -28,7 +28,7 @@ const quantified: List<Str> = [
 const surroundings: List<Str> = [
   "#", "¬#", "# ∧ S", "S ∧ #", "# ∨ S ∧ T", "S ∧ # ∨ T", "# → S", "S → #", "# ↔ ∃x ¬P(x)", "# ∨ #",
   "S, but #", "# only if S", "S whenever #", "if #, then S", "if S then #", "∃t #", "∀t > 0 #",
-  "for all t, #", "there is t > 0 such that #", "for all t with t > 0 #", "Suppose S. Then #",
+  "for all t, #", "there is t > 0 such that #", "for all t with t > 0, #", "Suppose S. Then #",
 ]
 
 test "a not before a quantifier denies all that the quantifier says" {
@@ -72,4 +72,17 @@ fn swapped(formula: Formula, part: Formula) -> Formula {
 test "a quantifier at the end doesn't cover the words that deny it" {
   expect parsed("P(x) holds not for all x") is :plain(_)
   expect parsed("P(x), but not for all x") == parsed("P(x) and not (for all x)")
+}
+
+test "a not isn't left behind in a limit or a condition" {
+  for head in ["∀t > 0", "for all t with t > 0"] {
+    for words in ["¬∃x P(x)", "¬¬∃x P(x)", "¬∀x P(x)", "¬(P(t) ∧ Q)"] {
+      expect (head, words, parsed("{head} {words}")) == (head, words, parsed("{head}, {words}"))
+    }
+  }
+}
+
+test "any other tilde is left alone" {
+  expect parsed("x ~ y for all y") == parsed("for all y, x ~ y")
+  expect parsed("x ~ y") is :plain(plain) and plain.text == "x ~ y"
 }

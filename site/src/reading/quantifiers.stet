@@ -35,7 +35,7 @@ const verbs: List<Str> = [" is ", " has "]
 
 // These end a limit too, but they belong to the body.
 const body_openings: List<Str> = [
-  " there ", " exists ", " for every ", " for all ", " if ", " is ", " has ",
+  " there ", " exists ", " for every ", " for all ", " not for ", " if ", " is ", " has ",
 ]
 
 // The text looks like "integers a and b > 0, a + b > 0". The first variable is taken, and any
@@ -266,11 +266,19 @@ fn with_condition(quantifier: Quantifier, limit: Str, text: Str) -> (Text, Text)
 
 fn cut_at(text: Str, mark: Mark) -> (Text, Text) {
   opens_body = body_openings.has(text[mark.start..mark.end].lower_ascii())
-  (mark.before(text), if opens_body { text[mark.start..].trim() } else { mark.after(text) })
+  if opens_body { cut_before(text, mark.start) } else { (mark.before(text), mark.after(text)) }
 }
 
 // This is the style of "∀x > 0 (x² > 0)".
 fn cut_at_bracket(text: Str) -> (Text, Text) {
   mark = marks(text, [" ("]).last() else return (text, "")
-  (mark.before(text), text[mark.start..].trim())
+  cut_before(text, mark.start)
 }
+
+// The "not" of "∀ε > 0 ¬∀x P(x)" goes with the body.
+fn cut_before(text: Str, at: Int) -> (Text, Text) {
+  if ends_in_denial(text[..at]) and at > " not".size { return cut_before(text, at - " not".size) }
+  (text[..at].trim().trim_suffix(","), text[at..].trim())
+}
+
+pub fn ends_in_denial(text: Str) -> Bool { " {text}".lower_ascii().ends_with(" not") }

@@ -5,9 +5,12 @@ import ../notation/names { names_in }
 import ../notation/runs { is_one_letter, is_word, runs }
 import ../notation/tidy { tidy }
 import ../notation/vocabulary { is_number }
+import ./denials { with_denials_bracketed, with_tildes_read }
 import ./marks { Mark, after_opening, inside_brackets, marks, outside_clauses }
 import ./opposites { opposite_of }
-import ./quantifiers { existential_openings, kind_and_limit, read_quantified, universal_openings }
+import ./quantifiers {
+  ends_in_denial, existential_openings, kind_and_limit, read_quantified, universal_openings,
+}
 
 const symbols: List<(Str, Str)> = [
   ("∀", " for every "), ("∃!", " there exists a unique "), ("∃", " there exists "),
@@ -15,7 +18,11 @@ const symbols: List<(Str, Str)> = [
   ("⇔", " iff "), ("↔", " iff "), ("⇒", " implies "),
 ]
 
-const denials: List<Str> = ["it is not the case that ", "it is not true that ", "it is false that "]
+const denying_openings: List<Str> = [
+  "it is not the case that ",
+  "it is not true that ",
+  "it is false that ",
+]
 
 const trailing_quantifiers: List<Str> = [
   " for some ", " for every ", " for all ", " for each ", " for any ",
@@ -40,19 +47,23 @@ pub fn read_outermost(words: Str, around: [Name] = []) -> Formula {
 fn read_shape(text: Str) -> Formula {
   read_opening(text)
     else read_supposition(text)
-    else read_implication(text)
+    else read_connective(with_denials_bracketed(text))
+    else :plain(Plain { text, opposite: opposite_of(text) })
+}
+
+fn read_connective(text: Str) -> Formula? {
+  read_implication(text)
     else read_trailing_quantifier(text, only_if_alone: true)
     else split(text, :either, [" or "])
     else split(text, :both, [" and ", ", but "])
     else read_trailing_quantifier(text, only_if_alone: false)
-    else after_opening(text, ["not "]).map(rest => Formula.denied(:unread(rest)))
-    else :plain(Plain { text, opposite: opposite_of(text) })
+    else :denied(:unread(try after_opening(text, ["not "])))
 }
 
 fn cleaned(words: Str) -> Text {
   var text = tidy(words)
   for (symbol, spelling) in symbols { text = text.replace(symbol, spelling) }
-  text = text.words().list().join(" ").trim_suffix(".")
+  text = with_tildes_read(text.words().list().join(" ").trim_suffix("."))
   text = after_opening(text, ["prove that ", "show that ", "either "]) else text
   while inside_brackets(text) is some(inner) { text = inner }
   after_opening(text, ["there is at least one ", "there exists at least one "])
@@ -60,8 +71,8 @@ fn cleaned(words: Str) -> Text {
     else text
 }
 
-fn read_opening(text: Str) -> Formula? {
-  if after_opening(text, denials) is some(rest) { return :denied(:unread(rest)) }
+pub fn read_opening(text: Str) -> Formula? {
+  if after_opening(text, denying_openings) is some(rest) { return :denied(:unread(rest)) }
   if after_opening(text, ["there is no ", "there are no ", "there exists no "]) is some(rest) {
     _ = try read_quantified(:existential, rest)
     return :denied(:unread("there exists {rest}"))
@@ -155,7 +166,7 @@ fn read_trailing_quantifier(text: Str, only_if_alone: Bool = false) -> Formula? 
   mark = try all.last()
   head = mark.after(text)
   if mark.start >= reach(text) or opens_with_amount(head) { return none }
-  if opens_with_count(text[mark.start..]) { return none }
+  if opens_with_count(text[mark.start..]) or ends_in_denial(mark.before(text)) { return none }
   is_last = [" and ", " or "].all(word => first_split(head, [word]) is none)
   if only_if_alone and (all.size > 1 or not is_last) { return none }
   is_some = text[mark.start..].lower_ascii().starts_with(" for some ")
@@ -185,14 +196,14 @@ fn first_split(text: Str, phrases: [Str]) -> Mark? {
 
 // A quantifier or an "if" that follows a connective takes all the rest of the sentence. This is
 // where that connective stands.
-fn reach(text: Str) -> Int {
+pub fn reach(text: Str) -> Int {
   openings = universal_openings + existential_openings + ["if "]
   connectives = marks(text, [" and ", " or ", " implies ", " if and only if ", " iff ", "→"])
   connectives.first_where(mark => after_opening(mark.after(text), openings) is not none)?.start
     else text.size
 }
 
-fn is_statement(text: Str) -> Bool {
+pub fn is_statement(text: Str) -> Bool {
   parts = runs(text)
   word_count = text.words().list().size
   is_predicate = text.get(0) is some('A'..='Z') and (text.size == 1 or text[1] == '(')

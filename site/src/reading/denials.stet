@@ -1,0 +1,72 @@
+// Works out how far the "not" of "not for all x" reaches.
+import ../notation/counts { counted_in, loose_names }
+import ./marks { after_opening, marks }
+import ./quantifiers { existential_openings, universal_openings }
+import ./reader { is_statement, reach, read_opening }
+
+const openings: List<Str> = universal_openings + existential_openings
+
+const connectives: List<Str> = [
+  " and ", ", but ", " or ", " implies that ", " implies ", " only if ", "→", " if and only if ",
+  " iff ", " whenever ", " if ",
+]
+
+// A tilde before a quantifier is a "not". Any other may be a relation, as in "x ~ y".
+pub fn with_tildes_read(text: Str) -> Text {
+  (before, some(after)) = text.cut('~') else return text
+  rest = with_tildes_read(after)
+  if after_opening(past_denials(rest), openings) is none { return "{before}~{rest}" }
+  "{before.trim_end()} not {rest.trim()}".trim()
+}
+
+// Turns "not for all x, P(x) or Q" into "not (for all x, P(x)) or Q", so that no later guess cuts
+// the quantifier off from its "not", or from its statement.
+pub fn with_denials_bracketed(text: Str) -> Text {
+  denial = marks(text, ["not "]).first_where(mark => {
+    after_opening(mark.after(text), openings) is not none and starts_clause(text[..mark.start])
+  }) else return text
+
+  // A later part of the sentence gets its own turn.
+  if denial.start > reach(text) { return text }
+
+  denied = text[denial.end..]
+  end = end_of_quantified(denied)
+  "{text[..denial.end]}({denied[..end]}){with_denials_bracketed(denied[end..])}"
+}
+
+fn starts_clause(before: Str) -> Bool {
+  lower = before.lower_ascii()
+  before == "" or (connectives + ["→ ", "not "]).any(it => lower.ends_with(it))
+}
+
+// It ends at the first connective between two statements, unless its letters are used again.
+fn end_of_quantified(text: Str) -> Int {
+  for mark in marks(text, connectives) {
+    (left, right) = (mark.before(text), mark.after(text))
+    next = marks(right, connectives).first()?.before(right) else right
+    if not is_statement(next) or not is_whole(left) { continue }
+
+    // A later quantifier may take the letter over, but only from there on.
+    ahead = marks(right, openings).first()?.before(right) else ""
+    own = counted_in(left)
+    if not (loose_names(ahead) + loose_names(right)).any(name => own.has(name)) {
+      return mark.start
+    }
+  }
+
+  text.size
+}
+
+// A quantifier needs a statement, and an "if" takes all the rest of the sentence.
+fn is_whole(words: Str) -> Bool {
+  text = past_denials(words)
+  if after_opening(text, ["if ", "whenever "]) is not none { return false }
+  match read_opening(text) {
+    some(:quantified(_, _, :unread(body)) | :denied(:unread(body))) => is_whole(body)
+    else => is_statement(text)
+  }
+}
+
+fn past_denials(text: Str) -> Text {
+  after_opening(text.trim(), ["not "]).map(rest => past_denials(rest)) else text.trim()
+}
