@@ -1,5 +1,6 @@
 import test_tabs { css, role }
 import ../app { guessed, outline, start_with }
+import ./negation { both_sides }
 
 with test_tabs
 
@@ -96,4 +97,35 @@ test "a second variable with a limit of its own is introduced too" {
 test "no definition is offered that would leave a part of the statement out" {
   words = each("A ⊆ B ⊆ C", "there is a unique pair q, r such that a = bq + r", "p divides a or b")
   expect not start_with(words).is_visible("Use the definition")
+}
+
+test "a size belongs to the kind, and isn't the variable" {
+  tab = guessed("For every n × n matrix A, if A is invertible then det(A) ≠ 0")
+  expect tab.texts(css(".preamble")) == ["Proof. Throughout, n is fixed."]
+  expect outline(tab)[0] == "Let A be an arbitrary n × n matrix."
+  expect both_sides(tab)[1]
+    == "Negation. There exists an n × n matrix A such that A is invertible and det(A) = 0."
+}
+
+test "a size may use a letter that's already there, and may be typed with an x" {
+  tab = guessed("For every n, for every n x n matrix A, A + A = 2A")
+  expect not tab.is_visible(role(:alert))
+  expect tab.texts(css(".preamble")) == ["Proof."]
+  expect outline(tab)
+    == ["Let n be arbitrary.", "Let A be an arbitrary n × n matrix.", "Show that A + A = 2A."]
+}
+
+test "the letter before a hyphenated word belongs to the kind" {
+  tab = guessed("For every k-regular graph G, G has a cycle")
+  expect tab.texts(css(".preamble")) == ["Proof. Throughout, k is fixed."]
+  expect outline(tab) == ["Let G be an arbitrary k-regular graph.", "Show that G has a cycle."]
+}
+
+test "a size that's typed into the form has no x in it either" {
+  tab = start_with("A = A")
+  tab.click("For every")
+  tab.type("Kind of thing", "m x n matrix")
+  tab.type("Name", "A")
+  tab.click("That’s right")
+  expect tab.texts(css(".preamble")) == ["Proof. Throughout, m and n are fixed."]
 }
