@@ -1,5 +1,6 @@
 // Each sentence is built from its parts, so its variables are known without reading it.
 import ../logic/naming { free_names }
+import ../logic/wording { sentence }
 import ./reader { parsed }
 
 table Letters | first: Str | second: Str {
@@ -178,4 +179,67 @@ test "what's said of several variables together is a statement about them all" (
     expect parsed("for all {word} {kind.text}x, y, P(x, y)")
       == parsed("for all {kind.text}x, y, if (x and y are {word}), then P(x, y)")
   }
+}
+
+// Each of these describes a thing, and has letters that don't name it.
+table Adjective | typed: Str        | shown: Str        | letters: Str {
+  square        | "n × n"           | "n × n"           | "n"
+  tight         | "m×n"             | "m×n"             | "mn"
+  with_x        | "m x n"           | "m × n"           | "mn"
+  figures       | "2 x 2"           | "2 × 2"           | ""
+  doubled       | "2n x 2"          | "2n × 2"          | "n"
+  bracketed     | "(n + 1) x (k+1)" | "(n + 1) × (k+1)" | "nk"
+  cube          | "k x m x n"       | "k × m × n"       | "kmn"
+  regular       | "k-regular"       | "k-regular"       | "k"
+  short         | "k-ary"           | "k-ary"           | "k"
+  ordinal       | "n-th"            | "n-th"            | "n"
+  greek         | "sigma-finite"    | "σ-finite"        | "σ"
+  shifted       | "(k+1)-colorable" | "(k+1)-colorable" | "k"
+  both          | "k-sparse n x n"  | "k-sparse n × n"  | "kn"
+}
+
+// # stands for the description.
+const described_things: List<Str> = [
+  "for every # thing A, P(A)",
+  "for every real # thing A > 0, P(A, a)",
+  "there exists a # thing A such that P(A, a)",
+  "there is an # real thing A with P(A, a)",
+  "for all # things A and B, P(A, B)",
+  "for all t and every # thing A, P(A, t)",
+  "P(A) for some # thing A",
+  "Let A be a # thing. Then P(A, a)",
+  "every # thing is nice",
+  "there is no # thing A such that P(A)",
+]
+
+test "a description's letters are fixed, and the sentence reads as it would without them" {
+  for adjective in Adjective.all {
+    for template in described_things {
+      words = template.replace("#", adjective.typed)
+      (found, usual) = (parsed(words), parsed(template.replace("#", "usual")))
+      expect (words, binders_in(found)) == (words, binders_in(usual))
+      expect sentence(found).replace("an ", "a ")
+        == sentence(usual).replace("usual", adjective.shown).replace("an ", "a ")
+      letters = adjective.letters.char_list().map(letter => "{letter}")
+      expect (words, free_names(found).sorted()) == (words, (free_names(usual) + letters).sorted())
+    }
+  }
+}
+
+test "a size inside a count has no variable x" {
+  expect free_names(parsed("there is a unique n x n matrix B such that AB = I")) == ["n", "A", "I"]
+}
+
+test "a product isn't a size, and a difference isn't a hyphenated word" {
+  for statement in ["a × b = c", "a × b is even", "a x b divides c", "a-th is small", "a-b > 0"] {
+    expect parsed("∀a {statement}")
+      == :quantified(:universal, Binder { name: "a" }, parsed(statement))
+    expect (statement, free_names(parsed(statement)).has("x")) == (statement, statement.has('x'))
+  }
+
+  for limit in ["∈ A × B", "in A × B", "∈A×B"] {
+    expect binders_in(parsed("for every x {limit}, P(x)")) == [(:universal, "x")]
+  }
+
+  expect free_names(parsed("every subgroup of G × H is abelian")) == ["G", "H"]
 }
