@@ -110,8 +110,8 @@ the pieces is only tested.
 
 Everything else is only tested: the guesses at a sentence's shape, the definitions, the advice on
 which approach looks easiest, the notes and the indenting of each line, the rest of saving, undo, and
-all that's drawn. A guess can be wrong, as it is for "for every n × n matrix A", and every proof here
-is about the claim as it was guessed. So read the claim at the top of the outline.
+all that's drawn. A guess can be wrong, as it is for "for every degree n polynomial p", and every
+proof here is about the claim as it was guessed. So read the claim at the top of the outline.
 
 ## What it takes for granted
 
@@ -135,6 +135,9 @@ is about the claim as it was guessed. So read the claim at the top of the outlin
 - A "not", ¬ or ~ before a quantifier denies it. The quantifier then ends at the first connective
   after which its letters aren't used, or at the end if it has an "if". So "¬∀x P(x) → Q" is an
   if-then, and "¬∀x P(x) → Q(x)" is a denial. No other ~ is read as "not".
+- A letter in a size such as "n × n", or before a hyphenated word as in "k-regular", belongs to the
+  kind, and is fixed unless the claim has introduced it. A size needs a noun after it, and an x is
+  read as × only there, with spaces around it. "nxn", "n by n" and "degree n polynomial" are misread.
 - A plain statement's opposite is suggested by one rule. A symbol such as > or = is flipped only if
   the statement has just one relation and **no ordinary word**. A function's name, such as sin or gcd,
   isn't an ordinary word, and nor is "mod", or a short run that's shown in italics as a product.
@@ -159,7 +162,8 @@ is about the claim as it was guessed. So read the claim at the top of the outlin
   "if", only one with a condition of its own gets them.
   - A quantifier or a "then" reaches to the end of its sentence or its brackets.
   - The person's own brackets are taken to pair up.
-  - If a line of a saved proof gains brackets or a new name, the gaps under it open again.
+  - If a line of a saved proof gains brackets, a new name or the "an" of "an n × n matrix", the gaps
+    under it open again.
 - A *count* says how many or how large: "a unique", "at most one", "there are three", "for no",
   "infinitely many", "all but finitely many", "sufficiently small", "large enough" and the like.
   It stays inside a plain statement, and the letter that it introduces belongs to that statement

@@ -3,6 +3,7 @@ import ../logic/formula { Binder, Connective, Formula, Name, Plain, Quantifier }
 import ../logic/wording { sentence }
 import ../notation/names { fresh_name, is_name }
 import ../notation/tidy { tidy }
+import ../reading/adjectives { with_times_signs }
 import ../reading/opposites { opposite_of }
 import ../reading/reader { read_outermost }
 import ./claims { Claim, Path, Refusal, parts_of }
@@ -122,7 +123,9 @@ fn Draft.binder(self) -> Binder fails Mistake {
     }
   }
 
-  Binder { name, kind: tidy(@kind), limit: tidy(@limit) }
+  // A kind is read as it would be after an article.
+  kind = with_times_signs("a {tidy(@kind)}").trim_prefix("a ")
+  Binder { name, kind, limit: tidy(@limit) }
 }
 
 // Whether the statement has been changed, and still has the opposite that was typed for `before`.

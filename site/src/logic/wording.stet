@@ -1,7 +1,10 @@
 // Puts a formula into English.
+import ../notation/runs { is_among, is_word, run_at, runs }
 import ../reading/clauses { has_logic, has_pause }
 import ./formula { Binder, Connective, Formula }
 import ./tokens { Token, own_words, tokens }
+
+const vowel_names = "a e f h i l m n o r s x α ε η ι ω 8"
 
 // `logic` is a quantifier or a connective, `math` is what the person wrote, and `prose` is the
 // rest.
@@ -112,7 +115,11 @@ fn several(kind: Str, names: [Text]) -> Phrase {
 fn article_for(kind: Str) -> Str {
   has_vowel_sound = kind.get(0) is some('a' | 'e' | 'i' | 'o' | 'u')
     and not ["uni", "one"].any(start => kind.starts_with(start))
-  if has_vowel_sound { "an" } else { "a" }
+
+  // The letter of "n × n matrix" is said by its name.
+  first = run_at(runs(kind), 0).lower_ascii()
+  is_an = if is_word(first) { has_vowel_sound } else { is_among(first, vowel_names) }
+  if is_an { "an" } else { "a" }
 }
 
 // A phrase that's about to stand beside an "and".

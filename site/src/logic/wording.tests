@@ -80,3 +80,12 @@ test "like quantifiers are grouped, and unlike ones aren't" {
     :quantified(:universal, a, :quantified(:universal, Binder { ..b, limit: "> 0" }, said("P")))
   ) == "for every integer a, for every integer b > 0, P"
 }
+
+test "the article goes by how a kind's first letter is said" {
+  for words in [
+    "an n × n matrix", "a k-regular graph", "an R-module", "a u-substitution", "a ring",
+  ] {
+    kind = words.cut(' ').1 else ""
+    expect text_of(one(Binder { name: "A", kind })) == "{words} A"
+  }
+}

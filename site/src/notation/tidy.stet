@@ -1,5 +1,6 @@
 // Turns what's easy to type, such as "eps <= x_1^2", into what's easy to read: "ε ≤ x₁²".
-import ./runs { is_digit, is_one_letter, run_at, runs }
+import ./runs { is_among, is_digit, is_one_letter, run_at, runs }
+import ./vocabulary { could_be_noun }
 
 // Longer spellings come first, so that "<=>" isn't read as "<=" and ">".
 const operators: List<(Str, Str)> = [
@@ -32,6 +33,9 @@ const commands: List<(Str, Str)> = [
   ("mid", "∣"), ("equiv", "≡"), ("infty", "∞"), ("emptyset", "∅"), ("N", "ℕ"), ("Z", "ℤ"),
   ("Q", "ℚ"), ("R", "ℝ"), ("C", "ℂ"),
 ]
+
+// These follow a letter and a hyphen, as in "k-ary", and are short enough to look like products.
+const short_endings = "ary gon set net map cut"
 
 pub const subscript_digits = "₀₁₂₃₄₅₆₇₈₉"
 pub const superscript_digits = "⁰¹²³⁴⁵⁶⁷⁸⁹"
@@ -109,12 +113,19 @@ fn with_minus_signs(text: Str) -> Text {
   all = runs(text)
   var output = ""
   for at, run in all {
-    (before, after) = (run_at(all, at - 1), run_at(all, at + 1))
-    is_hyphen = before.char_count() + after.char_count() > 4
-    output.add(if run == "-" and not is_hyphen { "−" } else { run })
+    output.add(if run == "-" and not is_hyphen(all, at) { "−" } else { run })
   }
 
   output
+}
+
+fn is_hyphen(all: [Text], at: Int) -> Bool {
+  (before, after) = (run_at(all, at - 1), run_at(all, at + 1))
+  if before.char_count() + after.char_count() > 4 { return true }
+
+  // Compare "n-th root" with "f(x-th)".
+  is_ordinal = after == "th" and run_at(all, at + 2) == " " and could_be_noun(run_at(all, at + 3))
+  before is not "" | " " and (is_ordinal or is_among(after, short_endings))
 }
 
 test "typed shorthand becomes notation" {

@@ -53,6 +53,11 @@ pub fn is_prose(run: Str) -> Bool {
     and (run.size > 2 or is_among(run.lower_ascii(), short_words))
 }
 
+// Whether a word could come after an adjective, as "matrix" could and "divides" couldn't.
+pub fn could_be_noun(run: Str) -> Bool {
+  is_prose(run) and not is_among(run, linking_words) and not is_among(run, helping_words)
+}
+
 // Whether a word ends as a plural does, or a verb such as "generates".
 pub fn ends_in_s(word: Str) -> Bool {
   is_word(word)

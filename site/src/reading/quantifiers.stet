@@ -4,6 +4,7 @@ import ../logic/wording { listed, text_of }
 import ../notation/names { fresh_name, has_ordinary_word, names_in, pieces }
 import ../notation/runs { is_among }
 import ../notation/vocabulary { is_function }
+import ./adjectives { adjectives_in, opens_with_adjective }
 import ./clauses { has_logic }
 import ./marks { Mark, after_opening, marks }
 
@@ -32,6 +33,8 @@ const separators: List<Str> = [
 const conditions: List<Str> = ["such that ", "satisfying ", "for which ", "with "]
 
 const verbs: List<Str> = [" is ", " has "]
+
+const kind_endings: List<Str> = separators + verbs
 
 // These end a limit too, but they belong to the body.
 const body_openings: List<Str> = [
@@ -97,7 +100,7 @@ pub fn kind_and_limit(description: Str) -> (Text, Text) {
 
 // "Every integer is even or odd" has no variable, so it's given one.
 fn read_nameless(quantifier: Quantifier, text: Str) -> Formula? {
-  mark = try marks(text, separators + verbs).first()
+  mark = try marks(text, kind_endings).first()
   name = fresh_name("x", names_in(text))
   is_verb = verbs.has(text[mark.start..mark.end])
   body = if is_verb { name + text[mark.start..] } else { mark.after(text) }
@@ -124,22 +127,30 @@ fn first_variable(text: Str) -> (Text, Text, Text) {
 
   if after_opening(text, ["value of ", "values of "]) is some(rest) { return first_variable(rest) }
 
-  (kind, name) = match pieces(text) {
-    [:name(name), ..] => ("", name)
-    [:words(kind), :name(name), ..] if marks(kind, separators + verbs).is_empty() => (kind, name)
-    else => return ("", "", "")
+  adjectives = adjectives_in(text)
+  var kind = ""
+  for piece in pieces(text) {
+    if piece is :name(name) {
+      // "A subgroup of G" only mentions G.
+      is_mentioned = limit_words.any(word => " {kind}".ends_with(" {word}"))
+      if is_mentioned or not marks(kind, kind_endings).is_empty() { break }
+      if not adjectives.any(it => it.start <= kind.size < it.end) {
+        return (singular(kind.trim()), name, text[kind.size + name.size..].trim())
+      }
+    }
+
+    match piece {
+      :name(words) | :words(words) => kind.add(words)
+    }
   }
 
-  // "A subgroup of G" only mentions G.
-  if limit_words.any(word => " {kind}".ends_with(" {word}")) { return ("", "", "") }
-
-  (singular(kind.trim()), name, text[kind.size + name.size..].trim())
+  ("", "", "")
 }
 
 // Where a kind is due, neither "a gcd d" nor "a δ" is a product. But the first a of "∀a a + 0 = a"
 // is the variable.
 fn follows_article(text: Str) -> Bool {
-  if is_function(text.cut(' ').0) { return true }
+  if is_function(text.cut(' ').0) or opens_with_adjective(text) { return true }
   [:name(name), ..] = pieces(text) else return false
   not names_in(text).has("a")
     or starts_with_limit(text[name.size..].trim(), endings_for(:existential))
@@ -161,7 +172,7 @@ fn endings_for(quantifier: Quantifier) -> List<Str> {
 fn singular(kind: Str) -> Text {
   noun = after_opening("{kind} ", ["a ", "an ", "some "]) else kind
   if ["ss", "is", "us", "ies"].any(ending => noun.ends_with(ending)) { return noun }
-  noun.trim_suffix("s")
+  if noun.strip_suffix("matrices") is some(start) { "{start}matrix" } else { noun.trim_suffix("s") }
 }
 
 // In "for all x, y > 0, …" the y is another variable. In "for all x, y > 0" it starts the body.

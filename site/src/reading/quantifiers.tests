@@ -187,6 +187,8 @@ table Adjective | typed: Str        | shown: Str        | letters: Str {
   tight         | "m×n"             | "m×n"             | "mn"
   with_x        | "m x n"           | "m × n"           | "mn"
   figures       | "2 x 2"           | "2 × 2"           | ""
+  tens          | "10 × 10"         | "10 × 10"         | ""
+  even          | "2k-regular"      | "2k-regular"      | "k"
   doubled       | "2n x 2"          | "2n × 2"          | "n"
   bracketed     | "(n + 1) x (k+1)" | "(n + 1) × (k+1)" | "nk"
   cube          | "k x m x n"       | "k × m × n"       | "kmn"

@@ -5,6 +5,7 @@ import ../notation/names { names_in }
 import ../notation/runs { is_one_letter, is_word, runs }
 import ../notation/tidy { tidy }
 import ../notation/vocabulary { is_number }
+import ./adjectives { opens_with_adjective, with_times_signs }
 import ./denials { with_denials_bracketed, with_tildes_read }
 import ./marks { Mark, after_opening, inside_brackets, marks, outside_clauses }
 import ./opposites { opposite_of }
@@ -63,7 +64,7 @@ fn read_connective(text: Str) -> Formula? {
 fn cleaned(words: Str) -> Text {
   var text = tidy(words)
   for (symbol, spelling) in symbols { text = text.replace(symbol, spelling) }
-  text = with_tildes_read(text.words().list().join(" ").trim_suffix("."))
+  text = with_times_signs(with_tildes_read(text.words().list().join(" ").trim_suffix(".")))
   text = after_opening(text, ["prove that ", "show that ", "either "]) else text
   while inside_brackets(text) is some(inner) { text = inner }
   after_opening(text, ["there is at least one ", "there exists at least one "])
@@ -100,9 +101,10 @@ pub fn read_opening(text: Str) -> Formula? {
 }
 
 fn counts_things(text: Str) -> Bool {
-  if opens_with_count(text) { return true }
-  rest = after_opening(text, universal_openings + existential_openings) else return false
-  opens_with_amount(rest)
+  rest = after_opening(text, universal_openings + existential_openings) else ""
+
+  // The number of "for every 10 × 10 matrix" counts nothing.
+  not opens_with_adjective(rest) and (opens_with_count(text) or opens_with_amount(rest))
 }
 
 // A number counts things if a word or a letter follows it, as none does in "0 < x < 1".
@@ -165,8 +167,8 @@ fn read_trailing_quantifier(text: Str, only_if_alone: Bool = false) -> Formula? 
   all = marks(text, trailing_quantifiers)
   mark = try all.last()
   head = mark.after(text)
-  if mark.start >= reach(text) or opens_with_amount(head) { return none }
-  if opens_with_count(text[mark.start..]) or ends_in_denial(mark.before(text)) { return none }
+  if mark.start >= reach(text) or counts_things(text[mark.start..].trim()) { return none }
+  if ends_in_denial(mark.before(text)) { return none }
   is_last = [" and ", " or "].all(word => first_split(head, [word]) is none)
   if only_if_alone and (all.size > 1 or not is_last) { return none }
   is_some = text[mark.start..].lower_ascii().starts_with(" for some ")
