@@ -1,5 +1,6 @@
 import test_tabs { css, role }
 import ../app { guessed, outline, start_with }
+import ./approach_question { pick }
 import ./negation { both_sides }
 
 with test_tabs
@@ -128,4 +129,23 @@ test "a size that's typed into the form has no x in it either" {
   tab.type("Name", "A")
   tab.click("That’s right")
   expect tab.texts(css(".preamble")) == ["Proof. Throughout, m and n are fixed."]
+}
+
+test "between a and b is the variable's limit, which a chosen value has to meet" {
+  tab = guessed("There exists c between a and b such that f(c) = 0")
+  expect tab.texts(css(".preamble")) == ["Proof. Throughout, a, b and f are fixed."]
+  expect both_sides(tab)[1] == "Negation. For every c between a and b, f(c) ≠ 0."
+  pick(tab, "Direct")
+  expect outline(tab)
+    == ["Choose c between a and b.", "Check that c is between a and b.", "Show that f(c) = 0."]
+  expect tab.texts(css(".gap"))
+    == ["Gap Your value for c", "Gap Your argument", "Gap Your argument"]
+}
+
+test "an arbitrary x is taken to be between its bounds" {
+  tab = guessed("For every x between 0 and 1, x^2 <= x")
+  pick(tab, "Direct")
+  expect outline(tab)[1..] == ["Show that x² ≤ x."]
+  expect tab.count(css(".gap")) == 1
+  expect tab.texts(css(".facts li")) == ["x is between 0 and 1"]
 }
