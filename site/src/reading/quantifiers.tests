@@ -245,3 +245,63 @@ test "a product isn't a size, and a difference isn't a hyphenated word" {
 
   expect free_names(parsed("every subgroup of G × H is abelian")) == ["G", "H"]
 }
+
+// Each of these could be taken for a variable, a statement or a bracketed body.
+const upper_bounds: List<Str> = [
+  "a", "b", "B", "0", "2n", "f(b)", "(n + 1)", "(n + 1)²", "min(a, b)", "twice b",
+]
+
+// # stands for the limit.
+const limited_things: List<Str> = [
+  "for every x #, P(x)",
+  "there exists a real x # such that P(x) and Q(x)",
+  "there is x # with P(x)",
+  "for all x, y #, P(x, y)",
+  "there exist x and y # such that P(x, y)",
+  "for all x # and y #, P(x, y)",
+  "for all x # and every real y, P(x, y)",
+  "P(x) for some x #",
+  "∀x # ∃y # (P(x, y))",
+  "every x # is nice",
+  "for all x # with Q(x), P(x)",
+  "Let x be a number #. Then P(x)",
+  "there is no x # such that P(x)",
+  "not for all x #, P(x) or Q",
+  "if x is # and Q(x), then P(x)",
+  "there is a unique x # such that P(x)",
+]
+
+test "between and its two bounds are read as any other limit is" {
+  for low in ["a", "0", "f(a)"] {
+    for high in upper_bounds {
+      for template in limited_things {
+        for opening in ["between", "strictly between"] {
+          limit = "{opening} {low} and {high}"
+          words = template.replace("#", limit)
+          usual = parsed(template.replace("#", "in Z"))
+          expect (words, binders_in(parsed(words))) == (words, binders_in(usual))
+          expect sentence(parsed(words)).replace("(", "").replace(")", "")
+            == sentence(usual).replace("in Z", limit).replace("(", "").replace(")", "")
+        }
+      }
+    }
+  }
+}
+
+test "with no statement after it, between is all that's claimed" {
+  for high in upper_bounds {
+    expect parsed("there is a prime p between n and {high}")
+        is :quantified(_, binder, :plain(plain))
+      and binder == Binder { name: "p", kind: "prime" }
+      and plain.text == "p is between n and {high}"
+  }
+}
+
+test "a between that has no and of its own takes no other" {
+  for words in [
+    "the gap between them is small and x > 0",
+    "|x| < the gap between them, and x > 0",
+  ] {
+    expect (words, parsed(words) is :joined(:both, _, _)) == (words, true)
+  }
+}
