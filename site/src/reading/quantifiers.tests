@@ -228,6 +228,12 @@ test "a description's letters are fixed, and the sentence reads as it would with
   }
 }
 
+test "an adjective doesn't hide the count that follows it" {
+  for adjective in ["non-negative", "k-smooth", "n × n real"] {
+    expect parsed("for every {adjective} x sufficiently large, P(x)") is :plain(_)
+  }
+}
+
 test "a size inside a count has no variable x" {
   expect free_names(parsed("there is a unique n x n matrix B such that AB = I")) == ["n", "A", "I"]
 }

@@ -104,7 +104,8 @@ fn counts_things(text: Str) -> Bool {
   rest = after_opening(text, universal_openings + existential_openings) else ""
 
   // The number of "for every 10 × 10 matrix" counts nothing.
-  not opens_with_adjective(rest) and (opens_with_count(text) or opens_with_amount(rest))
+  if is_number(rest.first_chars(1)) and opens_with_adjective(rest) { return false }
+  opens_with_count(text) or opens_with_amount(rest)
 }
 
 // A number counts things if a word or a letter follows it, as none does in "0 < x < 1".
