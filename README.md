@@ -138,6 +138,8 @@ proof here is about the claim as it was guessed. So read the claim at the top of
 - A letter in a size such as "n × n", or before a hyphenated word as in "k-regular", belongs to the
   kind, and is fixed unless the claim has introduced it. A size needs a noun after it, and an x is
   read as × only there, with spaces around it. "nxn", "n by n" and "degree n polynomial" are misread.
+- "Between … and …" right after a variable is its limit. With no statement after it, as in "there is
+  a prime p between n and 2n", it's the statement. No sentence is split at that "and".
 - A plain statement's opposite is suggested by one rule. A symbol such as > or = is flipped only if
   the statement has just one relation and **no ordinary word**. A function's name, such as sin or gcd,
   isn't an ordinary word, and nor is "mod", or a short run that's shown in italics as a product.

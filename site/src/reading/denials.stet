@@ -1,6 +1,6 @@
 // Works out how far the "not" of "not for all x" reaches.
 import ../notation/counts { counted_in, loose_names }
-import ./marks { after_opening, marks }
+import ./marks { after_opening, joining_marks, marks }
 import ./quantifiers { existential_openings, universal_openings }
 import ./reader { is_statement, reach, read_opening }
 
@@ -41,7 +41,7 @@ fn starts_clause(before: Str) -> Bool {
 
 // It ends at the first connective between two statements, unless its letters are used again.
 fn end_of_quantified(text: Str) -> Int {
-  for mark in marks(text, connectives) {
+  for mark in joining_marks(text, connectives) {
     (left, right) = (mark.before(text), mark.after(text))
     next = marks(right, connectives).first()?.before(right) else right
     if not is_statement(next) or not is_whole(left) { continue }

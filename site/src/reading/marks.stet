@@ -1,5 +1,10 @@
 // Finds the phrases that hold a sentence together.
 
+// None of these is in the first bound of a "between".
+const bound_endings: List<Str> = [
+  " and ", " is ", " are ", " has ", ",", "=", "≠", "<", ">", "≤", "≥",
+]
+
 // Where a phrase starts and ends, in bytes.
 pub data Mark { start: Int, end: Int }
 
@@ -19,6 +24,19 @@ pub fn marks(text: Str, phrases: [Str]) -> List<Mark> {
   }
 
   found
+}
+
+// The same, but for the "and" of "between a and b", which joins no statements and no variables.
+pub fn joining_marks(text: Str, phrases: [Str]) -> List<Mark> {
+  marks(text, phrases).filter(mark => not is_in_between(text, mark))
+}
+
+fn is_in_between(text: Str, mark: Mark) -> Bool {
+  before = text[..mark.start].lower_ascii()
+  if not text[mark.start..mark.end].equals_no_case_ascii(" and ") { return false }
+  if not before.contains("between ") { return false }
+  last = marks(before, ["between "] + bound_endings).last() else return false
+  before[last.start..last.end] == "between "
 }
 
 // What follows the first of the phrases that the text starts with.

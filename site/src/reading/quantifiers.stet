@@ -6,7 +6,7 @@ import ../notation/runs { is_among }
 import ../notation/vocabulary { is_function }
 import ./adjectives { adjectives_in, opens_with_adjective }
 import ./clauses { has_logic }
-import ./marks { Mark, after_opening, marks }
+import ./marks { Mark, after_opening, inside_brackets, joining_marks, marks }
 
 pub const universal_openings: List<Str> = ["for every ", "for all ", "for each ", "for any "]
 
@@ -16,9 +16,10 @@ pub const existential_openings: List<Str> = [
 
 const limit_signs: List<Str> = ["<", ">", "≤", "≥", "≠", "∈", "∉", "⊆", "⊂"]
 
-const limit_words: List<Str> = [
-  "in ", "of ", "on ", "with ", "greater than ", "less than ", "containing ", "dividing ",
-]
+const betweens: List<Str> = ["between ", "strictly between "]
+
+const limit_words: List<Str> = betweens
+  + ["in ", "of ", "on ", "with ", "greater than ", "less than ", "containing ", "dividing "]
 
 const limit_openings: List<Str> = limit_signs + limit_words
 
@@ -89,9 +90,14 @@ fn several(quantifier: Quantifier, first: Binder, others: [Text], body: Str) -> 
   quantified(quantifier, Binder { ..first, limit: own_limit }, inner)
 }
 
-// Cuts "subgroup of G" into a kind and a limit. A description with no letter in it is all kind.
+// Cuts "subgroup of G" into a kind and a limit. A description with no letter or bounds in it is all
+// kind.
 pub fn kind_and_limit(description: Str) -> (Text, Text) {
-  if names_in(description).is_empty() { return (description, "") }
+  if after_opening(description, betweens) is not none { return ("", description) }
+  if names_in(description).is_empty() and marks(description, betweens).is_empty() {
+    return (description, "")
+  }
+
   mark = marks(description, [" "])
       .first_where(it => after_opening(it.after(description), limit_words) is not none)
     else return (description, "")
@@ -109,7 +115,7 @@ fn read_nameless(quantifier: Quantifier, text: Str) -> Formula? {
 }
 
 fn with_subject(name: Str, said: Str) -> Text {
-  if said.starts_with("between ") { return "{name} is {said}" }
+  if after_opening(said, betweens) is not none { return "{name} is {said}" }
   if after_opening(" {said}", verbs) is none { said } else { "{name} {said}" }
 }
 
@@ -199,7 +205,7 @@ fn more_names(quantifier: Quantifier, first: Str, text: Str) -> (List<Text>, Tex
 fn with_next_variable(quantifier: Quantifier, kind: Str, names: [Text], text: Str) -> Text {
   padded = " {text}"
   joints: List<Str> = [", and ", " and ", ","]
-  for mark in marks(padded, joints + separators + body_openings + [" with "]) {
+  for mark in joining_marks(padded, joints + separators + body_openings + [" with "]) {
     joint = padded[mark.start..mark.end].lower_ascii()
     if not joints.has(joint) { break }
     if next_variable(quantifier, kind, names, mark.after(padded), joint == ",") is some(next) {
@@ -254,11 +260,21 @@ fn limit_and_body(quantifier: Quantifier, text: Str) -> (Text, Text) {
     return ("", after_opening(padded, [" ,", " :", " ."] + separators) else text)
   }
 
+  if quantifier == :existential and is_only_between(text) { return ("", text) }
+
   mark =
     marks(padded, separators + body_openings + [" with "]).first() else return cut_at_bracket(text)
 
   rest = after_opening(padded[mark.start + 1..], openings) else return cut_at(padded, mark)
   with_condition(quantifier, mark.before(padded), rest)
+}
+
+// In "there is a prime p between n and 2n", no statement follows, so the bounds are the statement.
+fn is_only_between(text: Str) -> Bool {
+  if after_opening(text, betweens) is none { return false }
+  (limit, body) = cut_at_bracket(text)
+  ends_in_bracket = inside_brackets(body) is not none and not limit.ends_with(" and")
+  not ends_in_bracket and marks(text, endings_for(:existential) + [" there ", " for "]).is_empty()
 }
 
 // The text starts with a condition on the variable, which joins its limit if a statement follows.

@@ -294,6 +294,10 @@ test "between and its two bounds are read as any other limit is" {
   }
 }
 
+test "it's the limit of a variable that's only let be" {
+  expect parsed("Let x be between a and b. Then P(x)") == parsed("for all x between a and b, P(x)")
+}
+
 test "with no statement after it, between is all that's claimed" {
   for high in upper_bounds {
     expect parsed("there is a prime p between n and {high}")

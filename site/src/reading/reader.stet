@@ -7,7 +7,7 @@ import ../notation/tidy { tidy }
 import ../notation/vocabulary { is_number }
 import ./adjectives { opens_with_adjective, with_times_signs }
 import ./denials { with_denials_bracketed, with_tildes_read }
-import ./marks { Mark, after_opening, inside_brackets, marks, outside_clauses }
+import ./marks { Mark, after_opening, inside_brackets, joining_marks, marks, outside_clauses }
 import ./opposites { opposite_of }
 import ./quantifiers {
   ends_in_denial, existential_openings, kind_and_limit, read_quantified, universal_openings,
@@ -188,7 +188,7 @@ fn joined(connective: Connective, left: Str, right: Str) -> Formula {
 // The "and" of "a and b are even" doesn't split it, since "a" isn't a statement.
 fn first_split(text: Str, phrases: [Str]) -> Mark? {
   end = reach(text)
-  marks(text, phrases).first_where(mark => {
+  joining_marks(text, phrases).first_where(mark => {
     (left, right) = (mark.before(text), mark.after(text))
     mark.start <= end
       and is_statement(left)
