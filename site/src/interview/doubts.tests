@@ -1,8 +1,11 @@
 // A plain model of the rule, which lists each use of a letter with the quantifiers around it. Each
 // claim is built from its parts, so the model never reads any words.
-import ../logic/formula { Binder, Connective, Formula, Plain, Quantifier }
+import ../logic/formula { Connective, Plain }
+import ../logic/wording { sentence }
 import ../notation/tidy { tidy }
-import ./claims { Claim, Path }
+import ./claims { Path }
+import ./drafts { taken_apart }
+import ./layers { layers_of }
 import ./proof { Proof }
 import ./questions { question_for }
 
@@ -97,4 +100,96 @@ test "approaches and gaps are asked about just when no letter is in doubt" (sket
   proof = Proof { claimed }
   question = question_for(proof.claimed, proof.lines(), :next)
   expect (question is :approach(_) | :gap(_)) == modeled_doubts(sketch).is_empty()
+}
+
+// Uses with the same outermost "there exists" go together, under the innermost that has them all.
+fn modeled_holders(sketch: Sketch, letter: Letter) -> List<Path> {
+  own = uses_in(sketch).filter(it => it.letter == letter)
+  var found = List<Path>()
+  for first in own {
+    together = own.filter(it => it.inside[0] == first.inside[0])
+    holder =
+      first.inside.last_where(path => together.all(it => it.inside.has(path))) else panic("none")
+    if not found.has(holder) { found.push(copy holder) }
+  }
+
+  found
+}
+
+test "the letters in doubt and their values are those of the model" (sketch: Sketch) {
+  claimed = Claim.from_stand_in(drawn(sketch)) else return
+  expect doubts_in(claimed.formula) == modeled_doubts(sketch).map(letter => Doubt {
+    letter: letter.name,
+    values: modeled_holders(sketch, letter).filter_map(path => {
+      if claimed.part_at(path) is some(:quantified(_, binder, _)) {
+        some(binder.name)
+      } else {
+        none
+      }
+    }),
+  })
+}
+
+test "each for every goes where the model puts it, and nothing else changes" (
+  body: Sketch,
+  is_inside: Bool,
+  left_out: Letter?,
+) {
+  // Few claims would have a doubt without a "there exists" around them.
+  sketch = if is_inside { Sketch.quantified(:existential, none, none, body) } else { body }
+  before = Claim.from_stand_in(drawn(sketch)) else return
+  letters = modeled_doubts(sketch).filter(letter => left_out != letter)
+  layers = layers_of(before.formula)
+  if layers.size > 12 { return }
+
+  // Later and deeper parts change first, so that the other paths stay as they are.
+  var wanted = copy before
+  if letters.any(letter => before.escaped_names().has(letter.name)) {
+    wanted.replace_part([], before.shown())
+  }
+
+  for layer in reverse layers {
+    for letter in reverse letters {
+      if not modeled_holders(sketch, letter).has(layer.path) { continue }
+      part = wanted.part_at(layer.path + [0]) else panic("a quantifier has a body")
+      wanted.replace_part(
+        layer.path + [0],
+        :quantified(:universal, Binder { name: letter.name }, part),
+      ) catch _ {
+        return
+      }
+    }
+  }
+
+  claimed = with_for_every(before, letters.map(letter => "{letter.name}"))
+  expect claimed.formula == wanted.formula
+  expect free_names(claimed.formula)
+    == free_names(before.formula).filter(name => not letters.any(letter => letter.name == name))
+}
+
+fn for_every_doubt(words: Str) -> Text {
+  claimed = taken_apart(words)
+  sentence(with_for_every(claimed, doubts_in(claimed.formula).map(doubt => doubt.letter)).formula)
+}
+
+test "several letters go in order, each under its own innermost there exists" {
+  expect for_every_doubt("there is M such that t < M and there is K such that y + x < K + t")
+    == "there exists M such that for every t, t < M and (there exists K such that for all y and x, y + x < K + t)"
+}
+
+test "a variable that shares the letter keeps the name that it was shown with" {
+  expect for_every_doubt("there is M such that f(x) < M and for all x, g(x) < M")
+    == "there exists M such that for every x, f(x) < M and (for every x₁, g(x₁) < M)"
+  expect for_every_doubt(`there is M such that a_n < M and Σ_{n=1}^9 a_n < M`)
+    == `there exists M such that for every n, a_n < M and Σ_{n₁=1}⁹ a_n₁ < M`
+}
+
+test "a letter in a kind, a limit or a typed opposite is a use like any other" {
+  expect for_every_doubt("there is C such that for every n × n matrix A, det(A) < C")
+    == "there exists C such that for every n, for every n × n matrix A, det(A) < C"
+  expect doubts_in(taken_apart("there is N > n such that a_n < N").formula).is_empty()
+
+  plain = Plain { text: "f(0) is small", opposite: "f(0) > t", is_typed: true }
+  expect doubts_in(:quantified(:existential, Binder { name: "f" }, :plain(plain)))
+    == [Doubt { letter: "t", values: ["f"] }]
 }

@@ -1,4 +1,5 @@
 // Which names a formula uses, and whether it uses any twice.
+import ../notation/applications { unapplied_in }
 import ../notation/counts { counted_in, introduced_in, loose_names }
 import ./formula { Formula, Name }
 
@@ -73,18 +74,28 @@ pub fn free_names(formula: Formula) -> List<Name> {
   found
 }
 
-fn free_mentions(formula: Formula) -> List<Name> {
+// The free names that somewhere stand for themselves, as f doesn't in f(x).
+pub fn unapplied_names(formula: Formula) -> List<Name> { free_mentions(formula, skips_applied: true) }
+
+fn free_mentions(formula: Formula, skips_applied: Bool = false) -> List<Name> {
   match formula {
     :unread(_) => []
     :plain(plain) => {
       own = introduced_in(plain.text)
-      (loose_names(plain.text) + loose_names(plain.opposite)).filter(name => not own.has(name))
+      mentions = mentions_in(plain.text, skips_applied) + mentions_in(plain.opposite, skips_applied)
+      mentions.filter(name => not own.has(name))
     }
-    :denied(inner) => free_mentions(inner)
-    :joined(_, a, b) => free_mentions(a) + free_mentions(b)
+    :denied(inner) => free_mentions(inner, skips_applied)
+    :joined(_, a, b) => free_mentions(a, skips_applied) + free_mentions(b, skips_applied)
     :quantified(_, binder, body) => {
-      mentions = loose_names(binder.kind) + loose_names(binder.limit) + free_mentions(body)
+      mentions = mentions_in(binder.kind, skips_applied) + mentions_in(binder.limit, skips_applied) + free_mentions(body, skips_applied)
       mentions.filter(name => name != binder.name)
     }
   }
+}
+
+fn mentions_in(text: Str, skips_applied: Bool) -> List<Name> {
+  if not skips_applied { return loose_names(text) }
+  unapplied = unapplied_in(text)
+  loose_names(text).filter(name => unapplied.has(name))
 }

@@ -1,0 +1,73 @@
+// The letters that look fixed, but that one value may have to work for. In "there is N such that
+// |a_n| < 1 whenever n ≥ N", the words don't say whether n is given before N is chosen.
+import ../logic/formula { Binder, Formula, Name, Quantifier }
+import ../logic/naming { free_names, reused_name, unapplied_names }
+import ../notation/counts { loose_names }
+import ./claims { Claim }
+
+// `values` has the variable of each "there exists" that a "for every" would follow.
+pub data Doubt { letter: Name, values: List<Name> }
+
+// These are in order of first appearance.
+pub fn doubts_in(formula: Formula) -> List<Doubt> {
+  unapplied = unapplied_names(formula)
+  free_names(formula).filter_map(letter => {
+    if not unapplied.has(letter) { return none }
+    Doubt { letter, values: try holders(formula, letter) }
+  })
+}
+
+// Makes each value work for every one of the letters, which have to be in order.
+pub fn with_for_every(take claimed: Claim, letters: [Name]) -> Claim {
+  // A variable that shares its name with one of them keeps the other name that it's shown with.
+  is_shared = letters.any(letter => reused_name(claimed.formula, [letter]) is not none)
+  apart = if is_shared { claimed.shown() } else { copy claimed.formula }
+  claimed.replace_part([], with_universals(apart, letters))
+  claimed
+}
+
+// The variable of the innermost "there exists" that holds all the uses of a letter, or of each one
+// where there's none around them all. It's none if some use is outside them all.
+fn holders(formula: Formula, letter: Name) -> List<Name>? {
+  match formula {
+    :unread(_) | :plain(_) => if free_names(formula).has(letter) { none } else { some([]) }
+    :denied(inner) => holders(inner, letter)
+    :joined(_, a, b) => (try holders(a, letter)) + (try holders(b, letter))
+    :quantified(_, binder, _) if binder.name == letter => some([])
+    :quantified(_, binder, _) if mentions(binder, letter) => none
+    :quantified(quantifier, binder, body) => {
+      inside = holders(body, letter)
+      if may_hold(quantifier) and needs_holder(inside) { some([binder.name]) } else { inside }
+    }
+  }
+}
+
+fn mentions(binder: Binder, letter: Name) -> Bool {
+  loose_names(binder.kind).has(letter) or loose_names(binder.limit).has(letter)
+}
+
+fn may_hold(quantifier: Quantifier) -> Bool { quantifier == :existential }
+
+// Whether a body uses the letter, and no single "there exists" inside it holds all of those uses.
+fn needs_holder(inside: read List<Name>?) -> Bool { inside is not some([] | [_]) }
+
+fn with_universals(formula: Formula, letters: [Name]) -> Formula {
+  match formula {
+    :unread(_) | :plain(_) => formula
+    :denied(inner) => :denied(with_universals(inner, letters))
+    :joined(connective, a, b) => {
+      :joined(connective, with_universals(a, letters), with_universals(b, letters))
+    }
+    :quantified(quantifier, binder, body) => {
+      loose = letters.filter(letter => letter != binder.name)
+      held = loose.filter(letter => may_hold(quantifier) and needs_holder(holders(body, letter)))
+      inside = with_universals(body, loose.filter(letter => not held.has(letter)))
+      :quantified(quantifier, binder, for_every(held, inside))
+    }
+  }
+}
+
+fn for_every(letters: [Name], take body: Formula) -> Formula {
+  name = letters.first() else return body
+  :quantified(:universal, Binder { name }, for_every(letters[1..], body))
+}
