@@ -21,9 +21,32 @@ pub fn doubts_in(formula: Formula) -> List<Doubt> {
 pub fn with_for_every(take claimed: Claim, letters: [Name]) -> Claim {
   // A variable that shares its name with one of them keeps the other name that it's shown with.
   is_shared = letters.any(letter => reused_name(claimed.formula, [letter]) is not none)
-  apart = if is_shared { claimed.shown() } else { copy claimed.formula }
+  apart = if is_shared {
+    with_origins(claimed.shown(), claimed.formula)
+  } else {
+    copy claimed.formula
+  }
+
   claimed.replace_part([], with_universals(apart, letters))
   claimed
+}
+
+// A formula that's shown has forgotten which of its quantifiers came from definitions.
+fn with_origins(shown: Formula, written: Formula) -> Formula {
+  match (shown, written) {
+    (:denied(inner), :denied(source)) => :denied(with_origins(inner, source))
+    (:joined(connective, a, b), :joined(_, left, right)) => {
+      :joined(connective, with_origins(a, left), with_origins(b, right))
+    }
+    (:quantified(quantifier, binder, body), :quantified(_, origin, source)) => {
+      :quantified(
+        quantifier,
+        Binder { ..binder, is_defined: origin.is_defined },
+        with_origins(body, source),
+      )
+    }
+    else => shown
+  }
 }
 
 // The variable of the innermost "there exists" that holds all the uses of a letter, or of each one
@@ -37,7 +60,11 @@ fn holders(formula: Formula, letter: Name) -> List<Name>? {
     :quantified(_, binder, _) if mentions(binder, letter) => none
     :quantified(quantifier, binder, body) => {
       inside = holders(body, letter)
-      if may_hold(quantifier) and needs_holder(inside) { some([binder.name]) } else { inside }
+      if may_hold(quantifier, binder) and needs_holder(inside) {
+        some([binder.name])
+      } else {
+        inside
+      }
     }
   }
 }
@@ -46,7 +73,10 @@ fn mentions(binder: Binder, letter: Name) -> Bool {
   loose_names(binder.kind).has(letter) or loose_names(binder.limit).has(letter)
 }
 
-fn may_hold(quantifier: Quantifier) -> Bool { quantifier == :existential }
+// The k of "n = 2k", which the page wrote for "n is even", is meant to depend on n.
+fn may_hold(quantifier: Quantifier, binder: Binder) -> Bool {
+  quantifier == :existential and not binder.is_defined
+}
 
 // Whether a body uses the letter, and no single "there exists" inside it holds all of those uses.
 fn needs_holder(inside: read List<Name>?) -> Bool { inside is not some([] | [_]) }
@@ -60,7 +90,8 @@ fn with_universals(formula: Formula, letters: [Name]) -> Formula {
     }
     :quantified(quantifier, binder, body) => {
       loose = letters.filter(letter => letter != binder.name)
-      held = loose.filter(letter => may_hold(quantifier) and needs_holder(holders(body, letter)))
+      held =
+        loose.filter(letter => may_hold(quantifier, binder) and needs_holder(holders(body, letter)))
       inside = with_universals(body, loose.filter(letter => not held.has(letter)))
       :quantified(quantifier, binder, for_every(held, inside))
     }

@@ -4,7 +4,8 @@ import ../logic/formula { Connective, Plain }
 import ../logic/wording { sentence }
 import ../notation/tidy { tidy }
 import ./claims { Path }
-import ./drafts { taken_apart }
+import ./definitions { definition_of }
+import ./drafts { Draft, taken_apart, with_every_suggestion }
 import ./layers { layers_of }
 import ./proof { Proof }
 import ./questions { question_for }
@@ -192,4 +193,61 @@ test "a letter in a kind, a limit or a typed opposite is a use like any other" {
   plain = Plain { text: "f(0) is small", opposite: "f(0) > t", is_typed: true }
   expect doubts_in(:quantified(:existential, Binder { name: "f" }, :plain(plain)))
     == [Doubt { letter: "t", values: ["f"] }]
+}
+
+fn definition_at(claimed: Claim, path: Path) -> Draft {
+  statement = claimed.part_at(path).map(part => sentence(part)) else ""
+  taken = claimed.names_around(path) + free_names(claimed.formula)
+  Draft.for_definition(
+    definition_of(statement, taken) else panic("“{statement}” has no definition")
+  )
+}
+
+fn answered(draft: Draft, claimed: Claim, path: Path = []) -> Claim {
+  with_every_suggestion(draft.applied(claimed, path))
+}
+
+fn letters_of(claimed: Claim) -> List<Name> {
+  doubts_in(claimed.formula).map(doubt => doubt.letter)
+}
+
+test "a definition raises no doubt, though the same words do if they're typed" {
+  for words in [
+    "n is even",
+    "n is odd",
+    "n is rational",
+    "d divides n",
+    "there is a unique x such that x + n = 0",
+  ] {
+    draft = definition_at(taken_apart(words), [])
+    claimed = answered(draft, taken_apart(words))
+    expect (words, letters_of(claimed)) == (words, [])
+    expect letters_of(taken_apart(draft.definition)).has("n")
+
+    // Nor does it once its layers have been looked at again.
+    for layer in layers_of(claimed.formula) {
+      expect answered(Draft.for_part(layer.formula), claimed, layer.path) == claimed
+    }
+  }
+}
+
+test "a definition is still the page's with another variable, but not with another statement" {
+  claimed = taken_apart("n is even")
+  draft = definition_at(claimed, [])
+  expect letters_of(answered(Draft { ..draft, name: "j", first: "n = 2j" }, claimed)) == []
+  expect letters_of(answered(Draft { ..draft, first: "f(t) < k" }, claimed)) == ["t"]
+  expect letters_of(answered(Draft { ..draft, first: "there is q such that t < kq" }, claimed))
+    == ["t"]
+}
+
+test "a for every goes outside a definition, and leaves it a definition" {
+  written = taken_apart("(there is M such that x + M is even and for all x, x < M) or n is odd")
+  inner = answered(definition_at(written, [0, 0, 0]), written, [0, 0, 0])
+  claimed = answered(definition_at(inner, [1]), inner, [1])
+  expect doubts_in(claimed.formula) == [Doubt { letter: "x", values: ["M"] }]
+
+  changed = with_for_every(claimed, ["x"])
+  expect sentence(changed.formula)
+    .starts_with("(there exists M such that for every x, (there exists an integer k")
+  expect letters_of(changed) == []
 }

@@ -1,5 +1,6 @@
 // A draft is the form that answers "What's the outermost shape?", while it's being filled in.
 import ../logic/formula { Binder, Connective, Formula, Name, Plain, Quantifier }
+import ../logic/spelling { Alias, renamed }
 import ../logic/wording { sentence }
 import ../notation/names { fresh_name, is_name }
 import ../notation/tidy { tidy }
@@ -19,7 +20,8 @@ pub table Shape | label: Str        | symbol: Str | first_label: Str          | 
   plain         | "Plain statement" | "="         | "The statement"           | ""
 }
 
-// A blank `opposite` stands for the suggested one.
+// A blank `opposite` stands for the suggested one. `definition` has the words that the form was
+// filled from, if the page wrote them.
 pub data Draft {
   shape: Shape,
   name: Text = "",
@@ -28,6 +30,7 @@ pub data Draft {
   first: Text = "",
   second: Text = "",
   opposite: Text = "",
+  definition: Text = "",
 }
 
 // `advice` says what's wrong, and how to mend it.
@@ -60,6 +63,10 @@ pub fn Draft.for_part(part: Formula, around: [Name] = []) -> Draft {
   }
 }
 
+pub fn Draft.for_definition(definition: Text) -> Draft {
+  Draft { ..Draft.for_part(:unread(definition)), definition }
+}
+
 // The form after another shape is picked. What's in it stays if it still has the right fields.
 pub fn Draft.reshaped(self, shape: Shape, part: Formula, around: [Name] = []) -> Draft {
   suggested = Draft.for_part(part, around)
@@ -87,7 +94,7 @@ pub fn words_of(part: Formula) -> Text {
 // Returns the claim with the draft as the answer for one part.
 pub fn Draft.applied(self, take claimed: Claim, path: Path) -> Claim fails Mistake {
   before = claimed.part_at(path) else return claimed
-  answer = @formula_replacing(before)
+  answer = @formula_replacing(before, @is_defined(claimed, path))
   claimed.replace_part(path, answer) catch refusal {
     fail Mistake { advice: explained(refusal, claimed.names_around(path)) }
   }
@@ -95,11 +102,34 @@ pub fn Draft.applied(self, take claimed: Claim, path: Path) -> Claim fails Mista
   claimed
 }
 
-fn Draft.formula_replacing(self, before: Formula) -> Formula fails Mistake {
+// Whether the form has a "there exists" that the page wrote, and that still says what it did.
+fn Draft.is_defined(self, claimed: Claim, path: Path) -> Bool {
+  before = claimed.part_at(path) else return false
+
+  // The definition of "rational" has a second one, which is taken apart after the first.
+  layer = if before is :unread(_) and not path.is_empty() {
+    path[..path.size - 1]
+  } else {
+    path[..]
+  }
+
+  written = if @definition != "" {
+    Draft.for_definition(@definition)
+  } else if claimed.part_at(layer) is some(:quantified(_, binder, _)) and binder.is_defined {
+    Draft.for_part(before)
+  } else {
+    return false
+  }
+
+  aliases = [Alias { written: written.name, shown: tidy(@name) }]
+  written.shape == :existential and tidy(renamed(written.first, aliases)) == tidy(@first)
+}
+
+fn Draft.formula_replacing(self, before: Formula, is_defined: Bool) -> Formula fails Mistake {
   (first, second) = (part_for(@first, before), part_for(@second, before))
   match @shape {
     :universal => :quantified(:universal, @binder(), first)
-    :existential => :quantified(:existential, @binder(), first)
+    :existential => :quantified(:existential, Binder { ..@binder(), is_defined }, first)
     :implies => :joined(:implies, first, second)
     :equivalent => :joined(:equivalent, first, second)
     :both => :joined(:both, first, second)

@@ -8,7 +8,8 @@ pub type Quantifier = universal | existential
 pub type Connective = both | either | implies | equivalent
 
 // In "for every real number ε > 0", the name is "ε", the kind "real number" and the limit "> 0".
-pub data Binder { name: Name, kind: Text = "", limit: Text = "" }
+// `is_defined` says that the page wrote this "there exists" out from a definition.
+pub data Binder { name: Name, kind: Text = "", limit: Text = "", is_defined: Bool = false }
 
 // A statement with no logic left in it. `opposite` is how its negation reads, or is empty if
 // there's nothing better to say than that it's false. `is_typed` says that the person wrote it.

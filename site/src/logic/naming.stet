@@ -75,7 +75,9 @@ pub fn free_names(formula: Formula) -> List<Name> {
 }
 
 // The free names that somewhere stand for themselves, as f doesn't in f(x).
-pub fn unapplied_names(formula: Formula) -> List<Name> { free_mentions(formula, skips_applied: true) }
+pub fn unapplied_names(formula: Formula) -> List<Name> {
+  free_mentions(formula, skips_applied: true)
+}
 
 fn free_mentions(formula: Formula, skips_applied: Bool = false) -> List<Name> {
   match formula {
@@ -88,7 +90,9 @@ fn free_mentions(formula: Formula, skips_applied: Bool = false) -> List<Name> {
     :denied(inner) => free_mentions(inner, skips_applied)
     :joined(_, a, b) => free_mentions(a, skips_applied) + free_mentions(b, skips_applied)
     :quantified(_, binder, body) => {
-      mentions = mentions_in(binder.kind, skips_applied) + mentions_in(binder.limit, skips_applied) + free_mentions(body, skips_applied)
+      mentions = mentions_in(binder.kind, skips_applied)
+        + mentions_in(binder.limit, skips_applied)
+        + free_mentions(body, skips_applied)
       mentions.filter(name => name != binder.name)
     }
   }

@@ -40,11 +40,11 @@ fn counted_in_opposite(plain: Plain) -> List<Name> {
   if plain.opposite == "" { [] } else { counted_in(plain.text) + counted_in(plain.opposite) }
 }
 
-// Here `aliases` and `taken` have the binder's own variable too.
+// Here `aliases` and `taken` have the binder's own variable too. Who wrote it isn't shown.
 pub fn spelled_binder(binder: Binder, name: Str, aliases: [Alias], taken: [Name]) -> Binder {
   kind = respelled(binder.kind, counted_in(binder.kind), aliases, taken)
   limit = respelled(binder.limit, counted_in(binder.limit), aliases, taken)
-  Binder { name, kind: joined(kind), limit: joined(limit) }
+  Binder { name, kind: joined(kind), limit: joined(limit), is_defined: false }
 }
 
 // Every name is replaced at once, so one that's just been put in is never replaced again.

@@ -94,8 +94,7 @@ fn run_of(formula: Formula, quantifier: Quantifier, kind: Str) -> (List<Name>, F
 
   if formula is :quantified(found, binder, body)
       and found == quantifier
-      and binder.kind == kind
-      and binder.limit == "" {
+      and binder == Binder { name: binder.name, kind } {
     (names, inside) = run_of(body, quantifier, kind)
     return ([binder.name] + names, inside)
   }

@@ -33,7 +33,7 @@ pub view ShapeQuestion(claimed: Claim, path: Path, part: Formula) {
   }
 
   fn write_out(definition: Text) {
-    @draft = Draft.for_part(:unread(definition))
+    @draft = Draft.for_definition(definition)
     @mistake = ""
     Window.focus("question")
   }
