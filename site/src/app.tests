@@ -71,6 +71,13 @@ test "each screen fits a phone" {
   }
 }
 
+test "the question about letters fits a phone" {
+  set_time_limit(120s)
+  tab = guessed("If there is M with |f(x)| <= M + t, then there is K with |2f(x)| <= K")
+  tab.resize(360, 740)
+  expect tab.count(css(".adviser fieldset")) == 2 and not tab.overflows_horizontally(css("html"))
+}
+
 test "a full disk is reported, and the work on the screen goes on" {
   tab = open_tab("/")
   tab.set_storage_full(true)

@@ -33,7 +33,8 @@ pub live is_missing = @open_id is not none and @entry is none
 live open_proof = @entry?.proof
 
 pub live lines = @open_proof?.lines() else []
-pub live question = @entry.map(it => question_for(it.proof.claimed, @lines, @focus)) else :finished
+pub live doubts = @open_proof?.open_doubts() else []
+pub live question = @open_proof.map(it => question_for(it, @lines, @focus)) else :finished
 pub live writing_set_aside = @entry.map(it => set_aside(it.writing(), @lines)) else []
 pub live can_undo = @history.can_undo()
 pub live can_redo = @history.can_redo()
@@ -67,7 +68,12 @@ pub fn look_at(take wanted: Focus) {
 }
 
 pub fn set_claim(claimed: Claim) {
-  change(proof => proof.claimed = claimed)
+  change(proof => proof.set_claim(claimed))
+  look_at(:next)
+}
+
+pub fn set_proof(answered: Proof) {
+  change(proof => proof = answered)
   look_at(:next)
 }
 

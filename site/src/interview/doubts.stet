@@ -2,11 +2,30 @@
 // |a_n| < 1 whenever n ≥ N", the words don't say whether n is given before N is chosen.
 import ../logic/formula { Binder, Formula, Name, Quantifier }
 import ../logic/naming { free_names, reused_name, unapplied_names }
+import ../logic/wording { Phrase, listed, math, prose }
 import ../notation/counts { loose_names }
 import ./claims { Claim }
 
 // `values` has the variable of each "there exists" that a "for every" would follow.
 pub data Doubt { letter: Name, values: List<Name> }
+
+pub type Reading = given | for_every
+
+pub fn Doubt.phrase(self, reading: Reading) -> Phrase {
+  var names = List<Name>()
+  for name in @values {
+    if not names.has(name) { names.push(name) }
+  }
+
+  match reading {
+    :given =>
+      math(@letter) + prose(" is given first, and ") + listed(names) + prose(" may depend on it")
+    :for_every => {
+      verb = if names.size == 1 { "has" } else { "have" }
+      listed(names.map(name => "one {name}")) + prose(" {verb} to work for every ") + math(@letter)
+    }
+  }
+}
 
 // These are in order of first appearance.
 pub fn doubts_in(formula: Formula) -> List<Doubt> {

@@ -99,7 +99,7 @@ fn modeled_doubts(sketch: Sketch) -> List<Letter> {
 test "approaches and gaps are asked about just when no letter is in doubt" (sketch: Sketch) {
   claimed = Claim.from_stand_in(drawn(sketch)) else return
   proof = Proof { claimed }
-  question = question_for(proof.claimed, proof.lines(), :next)
+  question = question_for(proof, proof.lines(), :next)
   expect (question is :approach(_) | :gap(_)) == modeled_doubts(sketch).is_empty()
 }
 

@@ -178,7 +178,7 @@ fn Draft.plain(self) -> Plain fails Mistake {
   Plain { text, opposite: if is_typed { tidy(@opposite) } else { opposite_of(text) }, is_typed }
 }
 
-fn explained(refusal: Refusal, names_around: [Name]) -> Text {
+pub fn explained(refusal: Refusal, names_around: [Name]) -> Text {
   match refusal {
     :reused(name) => {
       other = fresh_name(name, names_around + [name])

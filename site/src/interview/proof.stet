@@ -1,5 +1,5 @@
 // Everything that the person has said about one claim. The outline is worked out from it afresh.
-import ../logic/formula { Formula }
+import ../logic/formula { Formula, Name }
 import ../notation/tidy { tidy }
 import ../outline/gaps { Answer, Answers, Gap }
 import ../outline/lines { Line, lines_for }
@@ -7,6 +7,7 @@ import ../outline/moves { Approach }
 import ../outline/outline { Plan }
 import ../outline/task { shown_claim }
 import ./claims { Claim }
+import ./doubts { Doubt, Reading, doubts_in, with_for_every }
 
 pub data Work { plan: Plan = Plan(), answers: Answers = Answers() }
 
@@ -16,9 +17,39 @@ pub data Proof {
   is_disproof: Bool = false,
   proving: Work = Work {},
   disproving: Work = Work {},
+  // The letters in doubt that the person has said are given first.
+  given: List<Name> = [],
 }
 
 pub fn Proof.of_words(words: Str) -> Proof { Proof { claimed: Claim.of_words(tidy(words)) } }
+
+// An answer lasts while its letter is in doubt, which can't be told until the claim is taken apart.
+pub fn Proof.set_claim(edit self, claimed: Claim) {
+  @claimed = claimed
+  if claimed.first_unread() is none and not @given.is_empty() {
+    doubts = doubts_in(claimed.formula)
+    @given.retain(letter => doubts.any(doubt => doubt.letter == letter))
+  }
+}
+
+// The letters that the person has still to be asked about.
+pub fn Proof.open_doubts(self) -> List<Doubt> {
+  doubts_in(@claimed.formula).filter(doubt => not @given.has(doubt.letter))
+}
+
+// A letter with no reading of its own is given first.
+pub fn Proof.settle_doubts(edit self, readings: Map<Name, Reading>) {
+  // No writing is touched, and nor is the claim unless some value has to work for a letter.
+  claim identical(self, Proof { ..old self, claimed: @claimed, given: @given })
+  claim if every _, reading in readings { reading == :given } {
+    succeeds and @claimed == old @claimed
+  }
+
+  letters = @open_doubts().map(doubt => doubt.letter)
+  varying = letters.filter(letter => readings.get(letter) == Reading.for_every)
+  if not varying.is_empty() { @claimed = with_for_every(copy @claimed, varying) }
+  @given += letters.filter(letter => not varying.has(letter))
+}
 
 // What the outline has to show.
 pub fn Proof.target(self) -> Formula {

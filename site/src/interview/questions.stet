@@ -1,26 +1,35 @@
 // Decides what the adviser asks next.
 import ../outline/lines { Line }
-import ./claims { Claim, Path }
+import ./claims { Path }
+import ./doubts { doubts_in }
 import ./offers { is_conditional }
+import ./proof { Proof }
 
 // What the person has asked to work on. `next` leaves that to the adviser.
 pub type Focus = next | part(Path) | approach(place: Text) | gap(key: Text)
 
 // An approach and a gap each have the position of their line.
-pub type Question = shape(Path) | approach(Size) | gap(Size) | finished
+pub type Question = shape(Path) | letters | approach(Size) | gap(Size) | finished
 
-// The claim is taken apart first, then the approaches are picked, and then the gaps are filled. A
-// focus on something that has since gone, as after an undo, counts as `next`.
-pub fn question_for(claimed: Claim, lines: [Line], focus: Focus) -> Question {
+// The claim is taken apart first, and its letters are settled. Then the approaches are picked, and
+// the gaps are filled. A focus on something that has since gone, as after an undo, counts as
+// `next`.
+pub fn question_for(proof: Proof, lines: [Line], focus: Focus) -> Question {
   claim if result is :approach(at) | :gap(at) { at < lines.size }
+
+  // Nobody picks an approach or a value until they've answered for every letter in doubt.
+  claim if result is :approach(_) | :gap(_) | :finished {
+    every doubt in doubts_in(proof.claimed.formula) { proof.given.has(doubt.letter) }
+  }
 
   // The page never says that it's finished while a gap is open.
   claim if result == :finished {
     every line in lines { line.gap?.is_open() != true }
   }
 
-  if focus is :part(path) and claimed.part_at(path) is not none { return :shape(path) }
-  if claimed.first_unread() is some(path) { return :shape(path) }
+  if focus is :part(path) and proof.claimed.part_at(path) is not none { return :shape(path) }
+  if proof.claimed.first_unread() is some(path) { return :shape(path) }
+  if not proof.open_doubts().is_empty() { return :letters }
   if focus is :approach(place) and decision_at(lines, place) is some(at) { return :approach(at) }
   if focus is :gap(key) and lines.find_where(line => line.gap?.key == key) is some(at) {
     return question_at(lines, at)

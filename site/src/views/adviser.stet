@@ -3,13 +3,14 @@ import ../desk
 import ../interview/proof { Proof }
 import ./approach_question { ApproachQuestion }
 import ./gap_question { GapQuestion }
+import ./letters_question { LettersQuestion }
 import ./shape_question { ShapeQuestion }
 
 const stages: List<Str> = ["Take it apart", "Pick an approach", "Fill the gaps"]
 
 pub view Adviser(proof: Proof) {
   live stage = match desk.question {
-    :shape(_) => 0
+    :shape(_) | :letters => 0
     :approach(_) => 1
     :gap(_) => 2
     :finished => 3
@@ -27,6 +28,7 @@ pub view Adviser(proof: Proof) {
       :shape(path) => if proof.claimed.part_at(path) is some(part) {
         <ShapeQuestion key={(path, copy part)} claimed={proof.claimed} path={path} part={part}/>
       }
+      :letters => <LettersQuestion key={desk.doubts} proof={proof} doubts={desk.doubts}/>
       :approach(at) => if desk.lines.get(at) is some(line) {
         <ApproachQuestion key={line.task} line={line} picked={proof.picked_at(line.task.place)}/>
       }

@@ -1,6 +1,7 @@
 import test_tabs { BrowserTab, css, open_tab, role }
 import ../app { guessed, outline }
 import ./approach_question { pick }
+import ./letters_question { confirm }
 
 with test_tabs
 
@@ -60,6 +61,7 @@ test "what's half typed outlasts a look at another gap, and a reload" {
 
 test "an object from the hypothesis keeps its name, and the one to choose gets another" {
   tab = guessed("if n = 2k for some integer k, then n^2 = 2k for some integer k")
+  confirm(tab)
   pick(tab, "Direct")
   expect outline(tab)[2..] == [
     "Take an integer k such that n = 2k.",
@@ -191,6 +193,7 @@ test "a value can't use a letter that a plain statement binds in some other way"
 
 test "nor can it use one that a typed opposite binds" {
   tab = guessed("There exists M such that f is bounded by M")
+  confirm(tab)
   tab.click("f is bounded by M")
   tab.type("Its opposite", "|f(x)| > M for some x")
   tab.click("That’s right")

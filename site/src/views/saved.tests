@@ -41,7 +41,7 @@ test "a saved claim that reuses a name isn't loaded" {
 }
 
 // Opens a proof that an earlier version of the page saved, given the JSON of its parts.
-fn saved_earlier(claimed: Str, plan: Str, answers: Str) -> BrowserTab {
+pub fn saved_earlier(claimed: Str, plan: Str, answers: Str) -> BrowserTab {
   proof = `{"claimed":[` + claimed + `],"proving":{"plan":` + plan + `,"answers":` + answers + `}}`
   tab = open_tab("/")
   tab.store(:local, "proofs", `{"entries":[{"id":1,"proof":` + proof + `}],"next_id":2}`)

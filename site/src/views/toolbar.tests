@@ -2,6 +2,7 @@ import test_tabs { css }
 import ../app { guessed }
 import ./approach_question { pick }
 import ./gap_question { fill, limit_outline }
+import ./letters_question { confirm }
 
 with test_tabs
 
@@ -9,6 +10,7 @@ test "the count follows the open gaps, and the copy marks each one" {
   tab = guessed(
     "for all eps > 0 there is delta > 0 such that for all x, if |x - a| < delta then |2x - 2a| < eps"
   )
+  confirm(tab)
   pick(tab, "Direct")
   expect tab.texts(css(".gap-count")) == ["3 open gaps"]
   tab.click("Skip for now")

@@ -72,7 +72,8 @@ view LiveSheet(proof: Proof) {
   <Key/>
 }
 
-// A gap waits until the whole claim has been taken apart, since its line may still change.
+// A gap waits until the whole claim has been taken apart and its letters are settled, since its
+// line may still change.
 view GapButton(line: Line, gap: Gap) {
   live is_current =
     desk.question is :gap(at) | :approach(at) and desk.lines.get(at)?.gap?.key == gap.key
@@ -81,7 +82,7 @@ view GapButton(line: Line, gap: Gap) {
     class="plain gap"
     class.is-open={gap.is_open()}
     aria-current={if @is_current { "true" }}
-    disabled={desk.entry?.proof.claimed.first_unread() is not none}
+    disabled={desk.entry?.proof.claimed.first_unread() is not none or not desk.doubts.is_empty()}
     on.click={desk.look_at(:gap(gap.key))}
   >
     <GapWords line={line} gap={gap}/>
