@@ -1,6 +1,6 @@
 // The claim that's being taken apart, and the ways to find and change its parts.
 import ../logic/formula { Formula, Name, Plain }
-import ../logic/naming { free_names, is_well_counted, is_well_named, recounted, reused_name }
+import ../logic/naming { free_names, inner_names, is_well_counted, is_well_named, recounted, reused_name }
 import ../logic/wording { sentence }
 import ../outline/task { shown_claim }
 import ../reading/opposites { opposite_of, was_suggested }
@@ -122,6 +122,14 @@ pub fn Claim.first_unread(self) -> Path? { unread_in(@formula) }
 // The names that are introduced in one part, and also used outside it. That's usually a slip.
 pub fn Claim.escaped_names(self) -> List<Name> {
   free_names(@formula).filter(name => reused_name(@formula, [name]) is not none)
+}
+
+// The fixed names such as x₁ whose letter the claim introduces too. They may be meant as its terms.
+pub fn Claim.lookalike_names(self) -> List<Name> {
+  free_names(@formula).filter(name => {
+    letter: Name = name.first_chars(1)
+    letter != name and (reused_name(@formula, [letter]) is not none or inner_names(@formula).has(letter))
+  })
 }
 
 pub fn parts_of(formula: Formula) -> List<Formula> {

@@ -52,6 +52,12 @@ pub fn in_small_digits(digits: Str, alphabet: Str) -> Text {
   digits.char_list().filter_map(c => small.get(try c.to_digit(10))).map(c => "{c}").join("")
 }
 
+// The x_{1} that's meant if x₁ was typed for a term of x.
+pub fn as_term(name: Str) -> Text {
+  digits = name.char_list().filter_map(c => subscript_digits.char_list().find(c))
+  "{name.first_chars(1)}_\{{digits.map(digit => "{digit}").join("")}}"
+}
+
 fn look_up(spellings: [(Str, Str)], word: Str) -> Text? {
   spellings.first_where(entry => entry.0 == word).map(entry => "{entry.1}")
 }

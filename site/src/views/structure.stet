@@ -3,10 +3,23 @@ import ../desk
 import ../interview/claims { Claim }
 import ../interview/layers { layers_of, outer_words }
 import ../logic/wording { listed }
-import ./typeset { Words }
+import ../notation/tidy { as_term }
+import ./typeset { Math, Words }
 
 pub view Structure(claimed: Claim) {
   <section class="structure">
+    for name in claimed.lookalike_names() {
+      <p class="alert warning lookalike">
+        <span>
+          <Math text={name}/>
+          " is a name of its own, and is unrelated to "
+          <Math text={name.first_chars(1)}/>
+          ". A term is written "
+          <code>{as_term(name)}</code>
+          "."
+        </span>
+      </p>
+    }
     <h2>"Your claim, layer by layer " <small>"Pick one to change it."</small></h2>
     <ol>
       for layer in layers_of(claimed.formula) key layer.path {

@@ -104,3 +104,36 @@ test "whatever is changed, what was written is in its gap or is set aside, and n
     or (tab.is_visible(css("textarea")) and tab.value("Your argument") == argument)
   expect tab.texts(css(".set-aside li")) == if is_in_gap { [] } else { [argument] }
 }
+
+test "a fixed x₁ beside an x that's introduced gets a note" {
+  (words, note) = each(
+    (
+      "there is M such that for every sequence x, x_1 <= M",
+      `x₁ is a name of its own, and is unrelated to x. A term is written x_{1}.`,
+    ),
+    (
+      "a_10 > 0 for infinitely many sequences a",
+      `a₁₀ is a name of its own, and is unrelated to a. A term is written a_{10}.`,
+    ),
+  )
+
+  expect guessed(words).texts(css(".lookalike")) == [note]
+}
+
+test "there's no note unless the name is fixed and its letter is introduced" {
+  words = each(
+    "x_0 < x",
+    "for all x and x_1, x_1 < x",
+    "for all x_2, x_1 < x_2",
+    "(P(k) for some k) and Q(k)",
+  )
+  expect not guessed(words).is_visible(css(".lookalike"))
+}
+
+test "a term that's written with braces uses its sequence" {
+  tab = guessed(`there is M such that for every sequence x, x_{1} <= M`)
+  expect not tab.is_visible(css(".lookalike"))
+  pick(tab, "Direct")
+  fill(tab, "Value of M", `x_{1}`)
+  expect tab.has_text(css("[role=alert]"), "M can’t depend on x")
+}
