@@ -1,6 +1,8 @@
 // The claim that's being taken apart, and the ways to find and change its parts.
 import ../logic/formula { Formula, Name, Plain }
-import ../logic/naming { free_names, inner_names, is_well_counted, is_well_named, recounted, reused_name }
+import ../logic/naming {
+  free_names, inner_names, is_well_counted, is_well_named, recounted, reused_name,
+}
 import ../logic/wording { sentence }
 import ../outline/task { shown_claim }
 import ../reading/opposites { opposite_of, was_suggested }
@@ -128,7 +130,8 @@ pub fn Claim.escaped_names(self) -> List<Name> {
 pub fn Claim.lookalike_names(self) -> List<Name> {
   free_names(@formula).filter(name => {
     letter: Name = name.first_chars(1)
-    letter != name and (reused_name(@formula, [letter]) is not none or inner_names(@formula).has(letter))
+    letter != name
+      and (reused_name(@formula, [letter]) is not none or inner_names(@formula).has(letter))
   })
 }
 

@@ -45,6 +45,11 @@ pub fn Proof.settle_doubts(edit self, readings: Map<Name, Reading>) {
     succeeds and @claimed == old @claimed
   }
 
+  // A letter isn't taken as given against the person's answer.
+  claim every letter in @given {
+    (old @given).has(letter) or readings.get(letter) != Reading.for_every
+  }
+
   letters = @open_doubts().map(doubt => doubt.letter)
   varying = letters.filter(letter => readings.get(letter) == Reading.for_every)
   if not varying.is_empty() { @claimed = with_for_every(copy @claimed, varying) }

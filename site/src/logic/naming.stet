@@ -62,9 +62,25 @@ pub fn inner_names(formula: Formula) -> List<Name> {
   }
 }
 
+// The formula uses the name somewhere that nothing has introduced it.
+pub spec fn is_free(formula: Formula, name: Name) -> Bool {
+  match formula {
+    :unread(_) => false
+    :plain(plain) => not introduced_in(plain.text).has(name)
+      and (loose_names(plain.text).has(name) or loose_names(plain.opposite).has(name))
+    :denied(inner) => is_free(inner, name)
+    :joined(_, a, b) => is_free(a, name) or is_free(b, name)
+    :quantified(_, binder, body) => name != binder.name
+      and (loose_names(binder.kind).has(name)
+        or loose_names(binder.limit).has(name)
+        or is_free(body, name))
+  }
+}
+
 // The names that nothing in the formula introduces, in the order that they first appear.
 pub fn free_names(formula: Formula) -> List<Name> {
   claim every later in 0..result.size { not result[..later].has(result[later]) }
+  claim every name: Name { result.has(name) == is_free(formula, name) }
 
   var found = List<Name>()
   for name in free_mentions(formula) {
@@ -80,6 +96,10 @@ pub fn unapplied_names(formula: Formula) -> List<Name> {
 }
 
 fn free_mentions(formula: Formula, skips_applied: Bool = false) -> List<Name> {
+  claim if not skips_applied {
+    every name: Name { result.has(name) == is_free(formula, name) }
+  }
+
   match formula {
     :unread(_) => []
     :plain(plain) => {
