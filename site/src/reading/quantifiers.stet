@@ -176,7 +176,9 @@ fn endings_for(quantifier: Quantifier) -> List<Str> {
 }
 
 fn singular(kind: Str) -> Text {
-  noun = after_opening("{kind} ", ["a ", "an ", "some "]) else kind
+  // The a of "a × b matrix" isn't an article.
+  articles: List<Str> = if opens_with_adjective(kind) { [] } else { ["a ", "an ", "some "] }
+  noun = after_opening("{kind} ", articles) else kind
   if ["ss", "is", "us", "ies"].any(ending => noun.ends_with(ending)) { return noun }
   if noun.strip_suffix("matrices") is some(start) { "{start}matrix" } else { noun.trim_suffix("s") }
 }

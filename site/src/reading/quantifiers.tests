@@ -234,6 +234,13 @@ test "an adjective doesn't hide the count that follows it" {
   }
 }
 
+test "the a of a size isn't an article" {
+  for words in ["for every a x b matrix M, P(M)", "there is an a × b matrix M such that P(M)"] {
+    expect parsed(words) is :quantified(_, binder, _)
+      and binder == Binder { name: "M", kind: "a × b matrix" }
+  }
+}
+
 test "a size inside a count has no variable x" {
   expect free_names(parsed("there is a unique n x n matrix B such that AB = I")) == ["n", "A", "I"]
 }
