@@ -5,7 +5,8 @@ questions, and writes an indented outline of what to assume, what to choose and 
 
 1. **Take it apart.** Type a claim in words or symbols, or leave the box empty. The page asks for
    its outermost shape, offers a guess, and works inward. It can also write out a definition, such
-   as that of "odd" or "divides".
+   as that of "odd" or "divides". If one value may have to work for a letter that nothing
+   introduces, the page asks whether that letter is given first.
 2. **Pick an approach.** Direct, contrapositive, case by case and contradiction are compared by the
    facts that each would give you.
 3. **Fill the gaps** with your own mathematics, and copy or print the result.
@@ -17,27 +18,9 @@ your mathematics**.
 It's written in Stet, whose pages are experimental and have been tried mostly in Chromium.
 
     stet run --watch    # serves it at http://127.0.0.1:8080, with Node 22.15 or later
-    stet test           # runs the tests, two of which need Chromium
+    stet test           # runs the tests, three of which need Chromium
     stet prove          # proves the claims
     stet release        # writes the site to site/dist
-
-## Open questions
-
-Each of these can give a wrong answer or lose some typing, and the spec doesn't settle it.
-
-- **Should the page ask about a letter that nothing introduces?** In "there is N such that |a_n| < 1
-  whenever n ≥ N", n is meant to be arbitrary. The page calls it fixed, and accepts N = n + 1. It
-  can't tell such a letter from a constant, but could ask "fixed, or for every?" about each one.
-- **Should x₁ count as using x?** In "there is M such that for every sequence x, x_1 ≤ M", x₁ is a
-  fixed name of its own, so M = x₁ is accepted. The page could warn when both are in one claim.
-- **Should "is" be denied only when no other words follow its adjective?** "f is zero at a point"
-  gets the opposite "f is not zero at a point", and both can be true. So it is with "at least once",
-  and "f is not zero on A". Saying "not (…)" would be safe, but would lose "f is not continuous on A".
-- **Should "<" be flipped between capitals?** "H ≤ G" gets "H > G", which is wrong for subgroups.
-- **Should the forms be saved as they're typed?** Text for a gap is. Text in the first box, a shape's
-  form or the cases is lost on a reload or a click elsewhere, until its button is pressed.
-- **Should each value at one place be kept?** A value for "Use a fact" is written over one that was
-  chosen on the same line before. The old one is shown in the box first, and Undo brings it back.
 
 ## The rules, and what's proved
 
@@ -76,6 +59,19 @@ value is accepted exactly when the names found in it are all in that scope (`out
 `interview/filling.stet`). It's proved too that no line shows a value that breaks this, even after
 the claim is edited (`outline/lines.stet`). Finding the names in typed text, and telling which of
 them are fixed, are only tested.
+
+**You're asked about every letter in doubt before you choose a value.** A fixed letter is in doubt
+if each use of it is in the "such that" of a "there exists" that you wrote, unless it's only applied.
+It's proved that just those letters are found, and that the adviser offers no approach or gap until
+each has an answer (`interview/doubts.stet`, `interview/questions.stet`). It's proved that answering
+changes none of your writing or approaches, and that "given first" leaves the claim as it is
+(`interview/proof.stet`). Finding the names, telling which are applied, and marking the quantifiers
+of a definition are only tested.
+
+**A value that has to work for every x can't use x.** It's proved that x is no longer fixed once its
+"for every" is put in, so the rules above on values and negation apply to it (`interview/doubts.stet`).
+That proof leaves out a claim where one of the letters is also a variable elsewhere. That case, and
+just where each "for every" goes, are tested against a plain model.
 
 **No name is reused within its scope.** It's proved that a change to the claim is refused exactly
 when a quantifier, or a phrase that was found such as "a unique y", would introduce a name inside that
@@ -116,9 +112,10 @@ proof here is about the claim as it was guessed. So read the claim at the top of
 ## What it takes for granted
 
 - A name is one letter, with an optional number: n, ε or x₁. So x₁ is a name of its own, and a
-  sequence's first term is written `x_{1}`. A prime isn't part of a name, so f′ counts as using f.
+  sequence's first term is written `x_{1}`. A note says so if x₁ is fixed and the claim introduces
+  x, but a value may still use that x₁. A prime isn't part of a name, so f′ counts as using f.
   A raised, lowered or italic letter, as in 2ᵏ or 𝑛, is read as a plain one.
-- "!=" is always ≠, so a factorial needs a space before an equals sign.
+- "!=" is always ≠, even in "0!=1", so a factorial needs a space before an equals sign.
 - A short run of letters in a formula is a product, so "ab" uses a and b. A longer run, or a common
   word, is a word. The outline shows each name in italics, so a wrong guess can be seen.
   - A value's products are found inside bars, brackets and a function's arguments just as outside
@@ -132,6 +129,17 @@ proof here is about the claim as it was guessed. So read the claim at the top of
 - A letter that nothing introduces is fixed throughout. So are π, e and i, unless the claim
   uses them as variables. A value can't use any other letter, even as a dummy index, so a limit or
   a maximum has to be described in words.
+- For a letter in doubt, "for every" goes right after the innermost "such that" that holds all its
+  uses, or after each of several that have none around them all.
+  - A letter is applied if a bracket or a subscript follows it directly, as in f(x), a_n, f′(x) or
+    f⁻¹(x). So the c of "c(x + 1)" raises no doubt, though the f of "f²(x)" does, and so does π.
+  - Only a "there exists" that's a layer of the claim raises a doubt. One that's left in a plain
+    statement doesn't, and nor does one that only the negation has.
+  - A definition's "there exists" counts as yours once you retype its words, and in a proof that was
+    saved before the page asked this question.
+  - A variable elsewhere with the same letter keeps the name that it was shown with, such as x₁.
+  - "Given first" is forgotten if an edit takes its letter out of doubt.
+  - In a hypothesis or under a "not", the negation keeps "for every x", as it should.
 - A "not", ¬ or ~ before a quantifier denies it. The quantifier then ends at the first connective
   after which its letters aren't used, or at the end if it has an "if". So "¬∀x P(x) → Q" is an
   if-then, and "¬∀x P(x) → Q(x)" is a denial. No other ~ is read as "not".
@@ -153,17 +161,20 @@ proof here is about the claim as it was guessed. So read the claim at the top of
     one that has no opposite here, such as ≈, ⊂, → or a bar with no partner. A statement with a ± isn't
     flipped, and nor is a symbol in one with a "lim".
   - The page doesn't know what words mean, so "f is positive on A" becomes "f is not positive on A",
-    which has to be read as denying the whole. Other words that hide a quantifier, as "nowhere" does,
+    which has to be read as denying the whole. "f is not zero at a point" has to be read so too, and
+    so does a denial with "at least once". Other words that hide a quantifier, as "nowhere" does,
     can make a suggestion with "is" or "divides" wrong.
   - A flip takes both sides to be defined. And the opposite of "<" is "≥", which is right for numbers
-    but not for every ordering, such as that of functions.
+    but not for every ordering, such as that of functions. So "H ≤ G" gets "H > G", which is wrong
+    for subgroups.
   - A saved proof loses a suggestion that breaks the rule, and the gaps that relied on it open again.
 - A plain statement, its opposite or an unread part gets brackets beside an "and", an "or" or an "if
   and only if" when it has logic of its own. That's a word such as "or", "if", "for" or "unique", a
   comma outside brackets, or an equation or inequality with words beside it, as in "f > 0 on A". After
   "if", only one with a condition of its own gets them.
   - A quantifier or a "then" reaches to the end of its sentence or its brackets.
-  - The person's own brackets are taken to pair up.
+  - The person's own brackets are taken to pair up. An unclosed one leaves the rest of a sentence
+    whole.
   - If a line of a saved proof gains brackets, a new name or the "an" of "an n × n matrix", the gaps
     under it open again.
 - A *count* says how many or how large: "a unique", "at most one", "there are three", "for no",
@@ -179,7 +190,8 @@ proof here is about the claim as it was guessed. So read the claim at the top of
     So are "for n ≥ 1", `max_n` and an integral's dn.
   - A count at the end covers an "and" or an "or" that uses its letter, but not an "if". A letter
     that's also used outside its statement is fixed out there, and the page warns of it.
-  - Two letters that are introduced in one plain statement aren't compared with each other.
+  - Two letters that are introduced in one plain statement aren't compared with each other, so a
+    letter that's bound twice there isn't refused.
   - A saved claim whose count reuses a name opens with that part to be answered again.
 - **No other way of binding a letter is noticed** in a plain statement, such as the k of
   `{2k : k ∈ ℤ}`, the j of `Σ_{i < j}`, or the x of "x ↦ x²". Such a letter is listed as fixed, and a
@@ -187,9 +199,14 @@ proof here is about the claim as it was guessed. So read the claim at the top of
 - There's a definition on offer for "a unique" and "exactly one", if it's about one variable. The
   others are offered only for single terms, and so not for "A ⊆ B ⊆ C". There's no outline for
   induction.
+- Text for a gap is saved as it's typed. Text in the first box, a shape's form or the cases is lost
+  on a reload or a click elsewhere until its button is pressed, and so are the readings of letters.
+- A value for "Use a fact" is written over one that was chosen on the same line before. The old one
+  is shown in the box first, and Undo brings it back.
 - If one saved proof can't be read, none can. The first screen says so, and the browser's storage
   keeps a copy under "proofs.unread".
-- A claim can have 120 parts, and the sides of an "if and only if" count twice.
+- A claim can have 120 parts, and the sides of an "if and only if" count twice. A "for every"
+  that you ask for is a part too, and is refused if there's no room.
 
 ## The code
 
