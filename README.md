@@ -7,8 +7,8 @@ questions, and writes an indented outline of what to assume, what to choose and 
    its outermost shape, offers a guess, and works inward. It can also write out a definition, such
    as that of "odd" or "divides". If one value may have to work for a letter that nothing
    introduces, the page asks whether that letter is given first.
-2. **Pick an approach.** Direct, contrapositive, case by case and contradiction are compared by the
-   facts that each would give you.
+2. **Pick an approach.** Direct, contrapositive, case by case, contradiction and induction are
+   compared by the facts that each would give you.
 3. **Fill the gaps** with your own mathematics, and copy or print the result.
 
 The Negation tab shows the opposite claim flip by flip, and can outline a disproof. Proofs are kept
@@ -197,8 +197,7 @@ proof here is about the claim as it was guessed. So read the claim at the top of
   `{2k : k ∈ ℤ}`, the j of `Σ_{i < j}`, or the x of "x ↦ x²". Such a letter is listed as fixed, and a
   value may use it, so check the proof's first line.
 - There's a definition on offer for "a unique" and "exactly one", if it's about one variable. The
-  others are offered only for single terms, and so not for "A ⊆ B ⊆ C". There's no outline for
-  induction.
+  others are offered only for single terms, and so not for "A ⊆ B ⊆ C".
 - Text for a gap is saved as it's typed. Text in the first box, a shape's form or the cases is lost
   on a reload or a click elsewhere until its button is pressed, and so are the readings of letters.
 - A value for "Use a fact" is written over one that was chosen on the same line before. The old one
@@ -207,6 +206,31 @@ proof here is about the claim as it was guessed. So read the claim at the top of
   keeps a copy under "proofs.unread".
 - A claim can have 120 parts, and the sides of an "if and only if" count twice. A "for every"
   that you ask for is a part too, and is refused if there's no room.
+
+## Induction, and its limits
+
+- It's offered under a "Let n" whose range is all the integers from some number on: a natural number
+  (or ∈ ℕ), a positive or nonnegative integer, or an integer (or ∈ ℤ) with a lower limit. Where
+  several of these give a start, the latest counts.
+  - The limit has to be a whole number in figures, as in "≥ 4", "> −3", "with 4 ≤ n" or "greater than
+    3". There's no offer for "≥ m", "> 2.5", "≥ 10²", "∈ ℤ⁺", a "whole number", any further
+    condition, or a number beyond about ±9·10¹⁸.
+  - An if-then isn't a limit. So "for every integer n, if n ≥ 4, then …" gets no offer.
+  - With no kind, or with "in N", only n, m and k get the offer, and picking it changes that one
+    quantifier of the claim. There's none if the claim introduces N itself.
+  - The step's own k gets no offer. A variable further in does.
+- You're asked whether the natural numbers start at 0 or 1 the first time that it changes a base
+  case. The answer holds for the proof and its disproof, and only Undo takes it back.
+- It's ordinary or strong, with one to four base cases. The step goes up by one, and there's no
+  downward or structural induction.
+- The step's letters are k and j, or others if the statement, a fact or a line above uses those.
+  Under the induction, n can't be used, and a fact's own n is introduced as n₁.
+- Writing a number in simplifies nothing. k + 1 or a negative number gets brackets unless it stands
+  alone, a number gets a "·" or brackets where it would run into its neighbour, and a subscript gets
+  braces. It goes by the names that are found, so an n that's taken for part of a word stays.
+- The page doesn't know what dots stand for. A base case with dots has a note that they may stand
+  for fewer terms than are written.
+- If an edit means that the induction no longer fits, n is arbitrary again.
 
 ## The code
 
