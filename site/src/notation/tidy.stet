@@ -31,8 +31,11 @@ const commands: List<(Str, Str)> = [
   ("le", "≤"), ("leq", "≤"), ("ge", "≥"), ("geq", "≥"), ("ne", "≠"), ("neq", "≠"), ("to", "→"),
   ("land", "∧"), ("lor", "∨"), ("neg", "¬"), ("implies", "⇒"), ("iff", "⇔"), ("cdot", "·"),
   ("mid", "∣"), ("equiv", "≡"), ("infty", "∞"), ("emptyset", "∅"), ("N", "ℕ"), ("Z", "ℤ"),
-  ("Q", "ℚ"), ("R", "ℝ"), ("C", "ℂ"),
+  ("Q", "ℚ"), ("R", "ℝ"), ("C", "ℂ"), ("sum", "Σ"), ("prod", "Π"),
 ]
+
+// Each of these has a command above, and is also typed as in `\mathbb{N}`.
+const number_sets = "N Z Q R C"
 
 // These follow a letter and a hyphen, as in "k-ary", and are short enough to look like products.
 const short_endings = "ary gon set net map cut"
@@ -43,7 +46,7 @@ pub const superscript_digits = "⁰¹²³⁴⁵⁶⁷⁸⁹"
 pub fn tidy(typed: Str) -> Text {
   var text = with_plain_letters(typed.words().list().join(" "))
   for (spelling, symbol) in operators { text = text.replace(spelling, symbol) }
-  with_minus_signs(with_small_digits(with_symbols(text)))
+  with_minus_signs(with_small_digits(with_symbols(with_number_sets(text))))
 }
 
 // Rewrites a run of digits in one of the two small alphabets above.
@@ -74,6 +77,16 @@ fn with_plain_letters(text: Str) -> Text {
   }
 
   output
+}
+
+fn with_number_sets(typed: Str) -> Text {
+  var text: Text = typed
+  for letter in number_sets.words() {
+    symbol = look_up(commands, letter) else panic("each set has a command")
+    text = text.replace("\\mathbb\{{letter}}", symbol)
+  }
+
+  text
 }
 
 fn with_symbols(text: Str) -> Text {
@@ -139,6 +152,14 @@ test "typed shorthand becomes notation" {
   expect tidy(`\forall n \in \N, n^10 != \delta`) == "∀ n ∈ ℕ, n¹⁰ ≠ δ"
   expect tidy("P <=> Q => R") == "P ⇔ Q ⇒ R"
   expect tidy("|x-a| is one-to-one") == "|x−a| is one-to-one"
+}
+
+test "LaTeX's sums, products and sets of numbers become symbols" {
+  expect tidy(`\sum_{k=1}^n k < \prod_{k=1}^n k`) == `Σ_{k=1}^n k < Π_{k=1}^n k`
+  expect tidy(`\mathbb{N} \mathbb{Z}/n\mathbb{Z} \mathbb{Q}x \mathbb{R}^2 \mathbb{C}`)
+    == "ℕ ℤ/nℤ ℚx ℝ² ℂ"
+  expect tidy(`the sum, a prod, \summit and \mathbb{F}`)
+    == `the sum, a prod, \summit and \mathbb{F}`
 }
 
 test "ordinary words are left alone" {
