@@ -14,6 +14,7 @@ pub fn glyphs(text: Str) -> List<Glyphs> {
 
   all = units.map(unit => unit.0)
   var found = List<Glyphs>(), level = Level.normal, depth = 0, is_in_bars = false
+  var shows_brackets = false
   for at, (unit, is_name) in units {
     if level == :normal and run_at(all, at + 1) is not "" | " " and unit is "_" | "^" {
       level = if unit == "_" { :lowered } else { :raised }
@@ -22,7 +23,16 @@ pub fn glyphs(text: Str) -> List<Glyphs> {
 
     change = if level == :normal or is_in_bars { 0 } else { depth_change(unit) }
     is_group_edge = (change == 1 and depth == 0) or (change == -1 and depth == 1)
-    if not is_group_edge { add(edit found, Glyphs { text: unit, is_name, level }) }
+
+    // Without its brackets, the exponent of "2^−(k + 1)" would read as 1 − k.
+    if is_group_edge and change == 1 {
+      shows_brackets = unit == "(" and run_at(all, at - 1) is "−" | "√"
+    }
+
+    if shows_brackets or not is_group_edge {
+      add(edit found, Glyphs { text: unit, is_name, level })
+    }
+
     depth = max(depth + change, 0)
     if level != :normal and depth == 0 and unit == "|" {
       is_in_bars = not is_in_bars and all[at + 1..].has("|")

@@ -31,3 +31,7 @@ test "an exponent is raised whole, and nothing after it is" (
     }
   }
 }
+
+test "brackets after a sign are drawn, and those around a whole exponent aren't" {
+  expect by_height("2^-(k + 1) + 3^(k + 1) + 4^√(k + 1)") == ("2 + 3 + 4", "−(k + 1)k + 1√(k + 1)")
+}
