@@ -11,6 +11,8 @@ pub type Place =
 const openers = "( [ \{ ⌊ ⌈ ⟨"
 pub const closers = ") ] } ⌋ ⌉ ⟩"
 
+pub fn is_opener(run: Str) -> Bool { is_among(run, openers) }
+
 // The place of each run.
 pub fn places(all: [Text]) -> List<Place> {
   claim result.size == all.size
