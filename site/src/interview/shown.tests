@@ -110,7 +110,11 @@ test "each letter that's shown stands for what it did in the claim" (
   for line in lines {
     scope = line.task.scope
     for statement in statements_in(line.task) {
-      written = statement.bindings.map(binding => (binding.written, "slot{binding.slot}"))
+      written = statement.bindings.map(binding => {
+        :variable(slot) = binding.term else panic("there's no induction here")
+        (binding.written, "slot{slot}")
+      })
+
       expect nameless(statement.shown(scope), in_scope(scope))
         == nameless(statement.formula.opened(), written)
     }

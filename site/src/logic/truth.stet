@@ -14,6 +14,9 @@ pub trait World {
   spec is_in_range(self, binder: Binder, values: [Value]) -> Bool
 }
 
+// The integers get the even numbers, in order, which leaves the odd ones for everything else.
+pub spec fn integer(value: Int) -> Int { 2 * value }
+
 pub spec fn standing_for(binder: Binder, object: Int) -> Value {
   Value { name: binder.name, object }
 }

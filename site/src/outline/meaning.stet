@@ -1,13 +1,24 @@
 // What tasks and moves mean. Nothing here runs: it's the standard that the moves are proved
 // against.
 import ../logic/formula { Name }
-import ../logic/truth { Value, World, admits, holds }
+import ../logic/truth { Value, World, admits, holds, integer }
 import ./moves { Move, Step }
-import ./task { Binding, Goal, Statement, Task, Variable }
+import ./task { Binding, Goal, Statement, Task, Term, Variable }
 
 // `objects` has an object for each name in scope. These are the ones that some bindings stand for.
 pub spec fn values_of(bindings: [Binding], objects: [Int]) -> [Value] {
-  bindings.map(binding => Value { name: binding.written, object: objects.get(binding.slot) else 0 })
+  bindings.map(binding => Value {
+    name: binding.written,
+    object: object_for(binding.term, objects),
+  })
+}
+
+pub spec fn object_for(term: Term, objects: [Int]) -> Int {
+  match term {
+    :variable(slot) => objects.get(slot) else 0
+    :next(slot) => (objects.get(slot) else 0) + integer(1)
+    :number(value) => integer(value)
+  }
 }
 
 // The same objects, under the names that the page shows.
@@ -83,11 +94,17 @@ pub spec fn is_faithful<W: World>(world: W, task: Task, move: Move, objects: [In
     })
 }
 
-// Each binding has a variable of the scope to itself.
+// Each binding that isn't a number has a variable of the scope to itself.
 pub spec fn are_bound(bindings: [Binding], scope_size: Int) -> Bool {
   every at, binding in bindings {
-    binding.slot < scope_size and every before in 0..at { bindings[before].slot < binding.slot }
+    if binding.term is :variable(slot) | :next(slot) {
+      slot < scope_size and every before in 0..at { is_before(bindings[before].term, slot) }
+    }
   }
+}
+
+pub spec fn is_before(term: Term, slot: Int) -> Bool {
+  if term is :variable(own) | :next(own) { own < slot }
 }
 
 // Nothing in the task mentions a variable that hasn't been introduced yet.

@@ -211,7 +211,8 @@ fn asks_later(formula: Formula) -> Bool {
 }
 
 fn introduce(task: Task, statement: Statement, binder: Binder) -> (Name, Variable) {
-  bindings = statement.bindings + [Binding { written: binder.name, slot: task.scope.size }]
+  bindings =
+    statement.bindings + [Binding { written: binder.name, term: :variable(task.scope.size) }]
   (fresh_name(binder.name, task.scope), Variable { binder, bindings })
 }
 

@@ -15,7 +15,7 @@ import ./meaning {
 import ./moves { Step, stays_grounded, step_is_grounded }
 import ./outline { Outline, Plan }
 import ./task {
-  Binding, Statement, Task, Variable, aliases, bindings_for, fixed_names, shown_claim,
+  Binding, Statement, Task, Variable, fixed_names, lettering, own_aliases, shown_claim,
 }
 
 // `givens` has an object for each name that's fixed throughout.
@@ -24,7 +24,7 @@ pub proof fn shown_claim_means_the_same<W: World>(world: W, formula: Formula, gi
 
   spec scope = fixed_names(formula)
 
-  require givens.size == scope.size, is_legible(formula, aliases(bindings_for(scope), scope), scope)
+  require givens.size == scope.size, is_legible(formula, own_aliases(scope), scope)
 
   spec fixed = in_sight(scope, givens)
   claim is_alike(shown_claim(formula), fixed, formula, fixed)
@@ -34,14 +34,7 @@ pub proof fn shown_claim_means_the_same<W: World>(world: W, formula: Formula, gi
   claim holds(world, shown_claim(formula).negated(), fixed) == not holds(world, formula, fixed)
 
   negation_is_opposite(world, shown_claim(formula), fixed)
-  spelling_keeps_the_meaning(
-    world,
-    formula,
-    aliases(bindings_for(scope), scope),
-    scope,
-    fixed,
-    fixed,
-  )
+  spelling_keeps_the_meaning(world, formula, own_aliases(scope), scope, fixed, fixed)
 }
 
 // `objects` has an object for each name in the line's scope, and `x` is the one that it introduces.
@@ -95,7 +88,11 @@ spec fn shows<W: World>(world: W, statement: Statement, scope: [Name], objects: 
   opaque
   if scope.size < Size.max_items()
       and statement.shown(scope) returns shown
-      and is_legible(statement.formula.opened(), aliases(statement.bindings, scope), scope) {
+      and is_legible(
+        statement.formula.opened(),
+        lettering(statement.bindings, scope).aliases,
+        scope,
+      ) {
     seen = in_sight(scope, objects)
     is_alike(shown, seen, statement.formula.opened(), values_of(statement.bindings, objects))
       and holds(world, shown, seen) == is_true(world, statement, objects)
@@ -106,7 +103,12 @@ spec fn shows_range<W: World>(world: W, variable: Variable, scope: [Name], objec
   opaque
   if scope.size < Size.max_items()
       and variable.shown(scope) returns shown
-      and is_legible_binder(variable.binder, shown.name, aliases(variable.bindings, scope), scope) {
+      and is_legible_binder(
+        variable.binder,
+        shown.name,
+        lettering(variable.bindings, scope).aliases,
+        scope,
+      ) {
     admits(world, shown, in_sight(scope, objects)) == is_in_range(world, variable, objects)
   }
 }
@@ -188,7 +190,11 @@ proof fn statement_is_shown<W: World>(
 
   if scope.size < Size.max_items()
       and statement.shown(scope) returns _
-      and is_legible(statement.formula.opened(), aliases(statement.bindings, scope), scope) {
+      and is_legible(
+        statement.formula.opened(),
+        lettering(statement.bindings, scope).aliases,
+        scope,
+      ) {
     meant = values_of(statement.bindings, objects)
 
     // The scope's names stand for the same objects as the statement's own.
@@ -197,7 +203,7 @@ proof fn statement_is_shown<W: World>(
     spelling_keeps_the_meaning(
       world,
       statement.formula.opened(),
-      aliases(statement.bindings, scope),
+      lettering(statement.bindings, scope).aliases,
       scope,
       in_sight(scope, objects),
       meant,
@@ -212,13 +218,18 @@ proof fn range_is_shown<W: World>(world: W, variable: Variable, scope: [Name], o
 
   if scope.size < Size.max_items()
       and variable.shown(scope) returns shown
-      and is_legible_binder(variable.binder, shown.name, aliases(variable.bindings, scope), scope) {
+      and is_legible_binder(
+        variable.binder,
+        shown.name,
+        lettering(variable.bindings, scope).aliases,
+        scope,
+      ) {
     bindings_link(variable.bindings, scope, objects)
     spelling_keeps_the_range(
       world,
       variable.binder,
       shown.name,
-      aliases(variable.bindings, scope),
+      lettering(variable.bindings, scope).aliases,
       scope,
       in_sight(scope, objects),
       values_of(variable.bindings, objects),
@@ -229,9 +240,9 @@ proof fn range_is_shown<W: World>(world: W, variable: Variable, scope: [Name], o
 // A binding's variable is found under the name that the scope has for it.
 proof fn bindings_link(bindings: List<Binding>, scope: List<Name>, objects: [Int]) {
   require are_bound(bindings, scope.size), are_distinct(scope), objects.size == scope.size
-  require aliases(bindings, scope) returns _
+  require lettering(bindings, scope) returns _
   claim are_linked(
-    aliases(bindings, scope),
+    lettering(bindings, scope).aliases,
     scope,
     in_sight(scope, objects),
     values_of(bindings, objects),

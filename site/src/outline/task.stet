@@ -1,19 +1,25 @@
 // A task is where a proof stands: the variables and facts that are in hand, and what's left to
 // show.
-import ../logic/formula { Binder, Connective, Formula, Name }
+import ../logic/formula { Binder, Connective, Formula, Name, Plain }
+import ../logic/instances { binder_instance, instance, instance_reuses_no_name }
 import ../logic/naming { free_names, inner_names, is_well_named, reused_name }
 import ../logic/spelling { Alias, spelled, spelled_binder, spelling_reuses_no_name }
+import ../notation/names { fresh_name }
+import ../notation/numbers { Number, Numeral }
 
-// Ties a variable, as the claim spells it, to a position in the task's scope. A formula is never
-// rewritten when one of its variables gets a new name, so renaming can't change what it means.
-pub data Binding { written: Name, slot: Size }
+// A slot is a position in the task's scope. `next` is one more than the variable that's there.
+pub type Term = variable(slot: Size) | next(slot: Size) | number(Int)
+
+// Ties a variable, as the claim spells it, to what it stands for. A formula is never rewritten when
+// one of its variables gets a new name or a number, so that can't change what it means.
+pub data Binding { written: Name, term: Term }
 
 // A part of the claim, with a binding for each variable around it.
 pub data Statement { formula: Formula, bindings: List<Binding> }
 
 // A variable that has just been introduced. It's the last of the bindings.
 pub data Variable { binder: Binder, bindings: List<Binding> }
-  where bindings.last()?.written == binder.name
+  where bindings.last() is some(own) and own.written == binder.name and own.term is :variable(_)
 
 pub type Goal =
   | show(Statement)
@@ -59,17 +65,23 @@ pub fn shown_claim(formula: Formula) -> Formula {
   claim is_well_named(result, fixed_names(formula))
 
   scope = fixed_names(formula)
-  around = aliases(bindings_for(scope), scope)
+  around = own_aliases(scope)
   proof spelling_reuses_no_name(formula, around, scope)
   spelled(formula, around, scope)
+}
+
+pub fn own_aliases(scope: [Name]) -> List<Alias> {
+  scope.map(name => Alias { written: name, shown: name })
 }
 
 // The bindings for words that were written with the scope's own names.
 pub fn bindings_for(scope: [Name]) -> List<Binding> {
   claim result.size == scope.size
-  claim every slot, binding in result { binding.slot == slot and binding.written == scope[slot] }
+  claim every slot, binding in result {
+    binding.term == :variable(slot) and binding.written == scope[slot]
+  }
 
-  List.filled_by(scope.size, slot => Binding { written: scope[slot], slot })
+  List.filled_by(scope.size, slot => Binding { written: scope[slot], term: :variable(slot) })
 }
 
 // Another statement about the same variables.
@@ -81,20 +93,66 @@ pub fn Statement.links(self, connective: Connective) -> List<Statement> {
   @formula.links(connective).map(link => @about(link))
 }
 
-// The statement in the names that it goes by in this scope, with no "not" on the outside.
+// The statement in the names that it goes by in this scope, with its numbers written in, and with
+// no "not" on the outside.
 pub fn Statement.shown(self, scope: [Name]) -> Formula {
   claim is_well_named(result, scope)
 
-  (formula, around) = (@formula.opened(), aliases(@bindings, scope))
-  proof spelling_reuses_no_name(formula, around, scope)
-  spelled(formula, around, scope)
+  (formula, names) = (@formula.opened(), lettering(@bindings, scope))
+  lettered = spelled(formula, names.aliases, names.taken)
+  proof spelling_reuses_no_name(formula, names.aliases, names.taken)
+  proof instance_reuses_no_name(lettered, names.numerals, names.taken, scope)
+  instance(lettered, names.numerals)
 }
 
 pub fn Variable.shown(self, scope: [Name]) -> Binder {
-  name = scope[@bindings[@bindings.size - 1].slot]
-  spelled_binder(@binder, name, aliases(@bindings, scope), scope)
+  names = lettering(@bindings, scope)
+  name = names.aliases[names.aliases.size - 1].shown
+  binder_instance(spelled_binder(@binder, name, names.aliases, names.taken), names.numerals)
 }
 
-pub fn aliases(bindings: [Binding], scope: [Name]) -> List<Alias> {
-  bindings.map(binding => Alias { written: binding.written, shown: scope[binding.slot] })
+// A variable that stands for a number is first given a letter that nothing else has. The numeral
+// then replaces just that letter. `taken` has those letters, after the scope's.
+pub data Lettering { aliases: List<Alias>, taken: List<Name>, numerals: List<Numeral> }
+
+pub fn lettering(bindings: [Binding], scope: [Name]) -> Lettering {
+  claim result.taken == scope + result.numerals.map(numeral => numeral.name)
+
+  last = bindings.last() else return Lettering { aliases: [], taken: scope, numerals: [] }
+  var names = lettering(bindings[..bindings.size - 1], scope)
+  number: Number = match last.term {
+    :variable(slot) => {
+      names.aliases.push(Alias { written: last.written, shown: scope[slot] })
+      return names
+    }
+    :next(slot) => :after(scope[slot])
+    :number(value) => :whole(value)
+  }
+
+  name = fresh_name(last.written, names.taken)
+  names.aliases.push(Alias { written: last.written, shown: name })
+  names.taken.push(name)
+  names.numerals.push(Numeral { name, number })
+  names
+}
+
+test "a number reaches kinds, limits and opposites, and no letter takes over its k" {
+  total = Formula.plain(Plain { text: `Σ_{k=1}^n k > x`, opposite: "x is at least 2n" })
+  formula = Formula.quantified(:universal, Binder { name: "x", kind: "n-gon", limit: "≤ n" }, total)
+  next = Statement { formula, bindings: [Binding { written: "n", term: :next(0) }] }
+  expect next.shown(["k"])
+    == :quantified(
+      :universal,
+      Binder { name: "x", kind: "(k + 1)-gon", limit: "≤ k + 1" },
+      :plain(Plain { text: `Σ_{k₁=1}^(k + 1) k₁ > x`, opposite: "x is at least 2(k + 1)" }),
+    )
+}
+
+test "a number replaces only its own n" {
+  formula = Formula.plain(Plain { text: "m < n" })
+  bindings = [
+    Binding { written: "m", term: :variable(0) },
+    Binding { written: "n", term: :number(4) },
+  ]
+  expect Statement { formula, bindings }.shown(["n"]) == :plain(Plain { text: "n < 4" })
 }
