@@ -2,7 +2,7 @@
 import ../logic/formula { Formula, Name }
 import ../logic/spelling { Alias, renamed, spelled_binder }
 import ../logic/wording { sentence }
-import ../notation/names { fresh_name, has_ordinary_word, names_in }
+import ../notation/names { has_ordinary_word, names_in, unused }
 import ../notation/runs { is_word, runs }
 import ../notation/vocabulary { is_function }
 import ../reading/clauses { has_logic }
@@ -66,11 +66,6 @@ fn uniqueness(text: Str, used: [Name]) -> Text? {
   )
   alone = Formula.quantified(:universal, spelled_binder(binder, other, aliases, [other]), rival)
   sentence(:quantified(:existential, binder, :joined(:both, :unread("({property})"), alone)))
-}
-
-fn unused(letters: Str, used: [Name]) -> Name {
-  names = letters.char_list().map(letter => "{letter}")
-  names.first_where(name => not used.has(name)) else fresh_name(names[0], used)
 }
 
 fn subject(text: Str, ending: Str) -> Text? {

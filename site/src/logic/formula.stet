@@ -1,6 +1,8 @@
 // The structure of a mathematical statement, and its negation. Only the logic is taken apart. The
 // mathematics inside it stays as the person's own words.
 
+import json { Json }
+
 part saving
 
 pub type Name = Text
@@ -8,8 +10,17 @@ pub type Quantifier = universal | existential
 pub type Connective = both | either | implies | equivalent
 
 // In "for every real number ε > 0", the name is "ε", the kind "real number" and the limit "> 0".
-// `is_defined` says that the page wrote this "there exists" out from a definition.
-pub data Binder { name: Name, kind: Text = "", limit: Text = "", is_defined: Bool = false }
+// `is_defined` says that the page wrote this "there exists" out from a definition. `letter` is
+// the j that strong induction shows in place of the name. No claim has one, so it isn't saved.
+pub data Binder {
+  name: Name,
+  kind: Text = "",
+  limit: Text = "",
+  is_defined: Bool = false,
+  letter: Name = "",
+}
+
+pub Binder is Json { skip letter }
 
 // A statement with no logic left in it. `opposite` is how its negation reads, or is empty if
 // there's nothing better to say than that it's false. `is_typed` says that the person wrote it.
@@ -23,6 +34,11 @@ pub type Formula =
   | quantified(Quantifier, Binder, Formula)
 
 pub fn Binder.is_restricted(self) -> Bool { @kind != "" or @limit != "" }
+
+// The name that the variable is shown with, unless that's taken.
+pub fn Binder.wanted_name(self) -> Str {
+  if @letter == "" { @name } else { @letter }
+}
 
 pub table flipped(quantifier: Quantifier) -> Quantifier {
   :universal   => :existential

@@ -124,8 +124,8 @@ pub spec fn is_legible(formula: Formula, aliases: [Alias], taken: [Name]) -> Boo
     :denied(inner) => is_legible(inner, aliases, taken)
     :joined(_, a, b) => is_legible(a, aliases, taken) and is_legible(b, aliases, taken)
     :quantified(_, binder, body) => {
-      if not (fresh_name(binder.name, taken) returns _) { return false }
-      name = fresh_name(binder.name, taken)
+      if not (fresh_name(binder.wanted_name(), taken) returns _) { return false }
+      name = fresh_name(binder.wanted_name(), taken)
       inside = aliases + [Alias { written: binder.name, shown: name }]
       is_legible_binder(binder, name, inside, taken + [name])
         and is_legible(body, inside, taken + [name])
@@ -217,7 +217,7 @@ pub proof fn spelling_reuses_no_name(formula: Formula, aliases: [Alias], taken: 
 
   if formula is :quantified(_, binder, body)
       and has_room(aliases, taken)
-      and fresh_name(binder.name, taken) returns name {
+      and fresh_name(binder.wanted_name(), taken) returns name {
     spelling_reuses_no_name(
       body,
       aliases + [Alias { written: binder.name, shown: name }],

@@ -1,6 +1,7 @@
 // Which names a formula uses, and whether it uses any twice.
 import ../notation/applications { unapplied_in }
 import ../notation/counts { counted_in, introduced_in, loose_names }
+import ../notation/names { names_in }
 import ./formula { Formula, Name }
 
 // No quantifier uses a name that's taken, or that a quantifier around it has introduced.
@@ -59,6 +60,20 @@ pub fn inner_names(formula: Formula) -> List<Name> {
     :denied(inner) => inner_names(inner)
     :joined(_, a, b) => inner_names(a) + inner_names(b)
     :quantified(_, binder, body) => introduced_in(binder.limit) + inner_names(body)
+  }
+}
+
+// Every letter that a formula has or is shown with, whatever introduces it.
+pub fn letters_in(formula: Formula) -> List<Name> {
+  match formula {
+    :unread(words) => names_in(words)
+    :plain(plain) => names_in(plain.text) + names_in(plain.opposite)
+    :denied(inner) => letters_in(inner)
+    :joined(_, a, b) => letters_in(a) + letters_in(b)
+    :quantified(_, binder, body) => {
+      own: List<Name> = [binder.name, binder.wanted_name()]
+      own + names_in(binder.kind) + names_in(binder.limit) + letters_in(body)
+    }
   }
 }
 

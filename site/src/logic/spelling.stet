@@ -21,7 +21,7 @@ pub fn spelled(formula: Formula, aliases: [Alias], taken: [Name]) -> Formula {
       :joined(connective, spelled(a, aliases, taken), spelled(b, aliases, taken))
     }
     :quantified(quantifier, binder, body) => {
-      name = fresh_name(binder.name, taken)
+      name = fresh_name(binder.wanted_name(), taken)
       inside = aliases + [Alias { written: binder.name, shown: name }]
       shown = spelled_binder(binder, name, inside, taken + [name])
       :quantified(quantifier, shown, spelled(body, inside, taken + [name]))
@@ -44,7 +44,7 @@ fn counted_in_opposite(plain: Plain) -> List<Name> {
 pub fn spelled_binder(binder: Binder, name: Str, aliases: [Alias], taken: [Name]) -> Binder {
   kind = respelled(binder.kind, counted_in(binder.kind), aliases, taken)
   limit = respelled(binder.limit, counted_in(binder.limit), aliases, taken)
-  Binder { name, kind: joined(kind), limit: joined(limit), is_defined: false }
+  Binder { name, kind: joined(kind), limit: joined(limit), is_defined: false, letter: "" }
 }
 
 // Every name is replaced at once, so one that's just been put in is never replaced again.

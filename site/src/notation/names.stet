@@ -64,6 +64,14 @@ pub fn fresh_name(wanted: Str, taken: [Text]) -> Text {
   name
 }
 
+// The first of the letters that's free, or else the first of them with a subscript.
+pub fn unused(letters: Str, used: [Text]) -> Text {
+  claim not used.has(result)
+
+  names = letters.char_list().map(letter => "{letter}")
+  names.first_where(name => not used.has(name)) else fresh_name(names[0], used)
+}
+
 // Whether a run is a variable, or a product of variables such as "ab".
 fn is_made_of_names(all: [Text], at: Int, place: Place) -> Bool {
   run = all[at]

@@ -15,6 +15,10 @@ const pauses = ", ; = ≠ < > ≤ ≥ ∈ ∉ ≡ ≢ ∣ ∤ is divides"
 
 const large_operators = "Σ ∑ Π ∏ ⋃ ⋂ ∫ sum prod"
 
+const dots: List<Str> = ["..", ". . .", "…", "⋯", "···", "· · ·", `\dots`, `\ldots`, `\cdots`]
+
+pub fn has_dots(text: Str) -> Bool { dots.any(it => text.contains(it)) }
+
 pub fn Number.text(self) -> Text {
   match self {
     :whole(value) => "{value}".replace("-", "−")

@@ -2,6 +2,7 @@
 import ../logic/formula { Formula, Name }
 import ../logic/naming { free_names, inner_names }
 import ../logic/wording { Phrase, math, requirement, text_of }
+import ../reading/ranges { Naturals }
 import ./gaps { Answers, Gap, gap_for, names_in_value }
 import ./moves { Step }
 import ./outline { Outline, Plan }
@@ -52,18 +53,24 @@ spec fn moves_in(outline: Outline) -> [(Task, Step)] {
   [(outline.task, outline.move.step)] + outline.parts.flat_map(part => moves_in(part))
 }
 
-pub fn lines_for(formula: Formula, plan: Plan, answers: Answers) -> List<Line> {
+pub fn lines_for(
+  formula: Formula,
+  plan: Plan,
+  answers: Answers,
+  naturals: Naturals? = none,
+) -> List<Line> {
   // There's a line for every move of the outline, in order, and no other.
-  claim result.map(line => (line.task, line.step)) == moves_in(Outline.of(formula, plan))
+  claim result.map(line => (line.task, line.step)) == moves_in(Outline.of(formula, plan, naturals))
 
   // A line's trail is its route from the top of the outline, as those lines stand now.
-  claim result.map(line => route_of(line.trail)) == routes_in(Outline.of(formula, plan), [])
+  claim result.map(line => route_of(line.trail))
+    == routes_in(Outline.of(formula, plan, naturals), [])
   claim are_traced(result, [])
   claim every line in result { is_answered_from(line, answers) }
 
   known = free_names(formula).map(name => Known { name, role: :given })
   lay_out(
-    Outline.of(formula, plan),
+    Outline.of(formula, plan, naturals),
     Above { depth: 0, known, settled: [], basis: "", trail: proof_only([]) },
     answers,
   )
@@ -142,7 +149,14 @@ fn settled_by(line: Line) -> List<Phrase> {
 }
 
 fn names_under(outline: Outline) -> List<Name> {
-  outline.move.step.new_names() + outline.parts.flat_map(part => names_under(part))
+  step = outline.move.step
+  own: List<Name> = if step is :begin(opening) and opening.heading is :base(name, _) {
+    [name]
+  } else {
+    step.new_names()
+  }
+
+  own + outline.parts.flat_map(part => names_under(part))
 }
 
 // The letters that are counted inside the goal that a value is chosen for.

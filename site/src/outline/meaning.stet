@@ -3,7 +3,7 @@
 import ../logic/formula { Name }
 import ../logic/truth { Value, World, admits, holds, integer }
 import ./moves { Move, Step }
-import ./task { Binding, Goal, Statement, Task, Term, Variable }
+import ./task { Binding, Goal, Ladder, Statement, Task, Term, Variable }
 
 // `objects` has an object for each name in scope. These are the ones that some bindings stand for.
 pub spec fn values_of(bindings: [Binding], objects: [Int]) -> [Value] {
@@ -38,7 +38,29 @@ pub spec fn is_reached<W: World>(world: W, goal: Goal, objects: [Int]) -> Bool {
   match goal {
     :show(statement) | :covers(statement) => is_true(world, statement, objects)
     :in_range(variable) => is_in_range(world, variable, objects)
+    :step(ladder) => every k: Int {
+      if k >= ladder.last and is_assumed(world, ladder, objects, k) {
+        holds_for(world, ladder, objects, k + 1)
+      }
+    }
     :contradiction => false
+  }
+}
+
+// What the claim says of one integer.
+pub spec fn holds_for<W: World>(world: W, ladder: Ladder, objects: [Int], n: Int) -> Bool {
+  own = Value { name: ladder.variable, object: integer(n) }
+  holds(world, ladder.statement.formula, values_of(ladder.statement.bindings, objects) + [own])
+}
+
+// What the step may assume, on its way to k + 1.
+pub spec fn is_assumed<W: World>(world: W, ladder: Ladder, objects: [Int], k: Int) -> Bool {
+  if ladder.is_strong {
+    every j: Int {
+      if ladder.first <= j <= k { holds_for(world, ladder, objects, j) }
+    }
+  } else {
+    holds_for(world, ladder, objects, k)
   }
 }
 
@@ -115,6 +137,7 @@ pub spec fn is_grounded(task: Task) -> Bool {
       are_bound(statement.bindings, size)
     })
     and (if task.goal is :in_range(variable) { are_bound(variable.bindings, size) })
+    and (if task.goal is :step(ladder) { are_bound(ladder.statement.bindings, size) })
     and (if task.opening?.premise is some(premise) { are_bound(premise.bindings, size) })
 }
 

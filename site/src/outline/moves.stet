@@ -2,9 +2,9 @@
 // it.
 import ../logic/formula { Binder, Formula, Name }
 import ../logic/naming { free_names }
-import ../notation/names { fresh_name }
 import ./task { Binding, Goal, Heading, Opening, Statement, Task, Variable, bindings_for }
 
+part induction
 part proofs/moves
 
 // "A or B" is proved as "if not A, then B", so it has a direct and a contrapositive approach too.
@@ -15,6 +15,7 @@ pub type Approach =
   | split(fact: Size)  // There's a case for each side of an "or" that's in hand.
   | cases(Formula)     // The cases are the person's own, joined by "or".
   | apply(fact: Size)  // This uses a "for every" or an if-then that's in hand.
+  | induction(Induction)
 
 pub type Step =
   | gap
@@ -39,10 +40,12 @@ pub fn Step.new_names(self) -> List<Name> {
 pub fn advance(task: Task, approach: Approach?) -> Move {
   claim every name in result.step.new_names() { not task.scope.has(name) }
   claim every next in result.next { next.scope == task.scope + result.step.new_names() }
+  claim every next in result.next { next.naturals == task.naturals }
   claim if result.step is :gap | :undecided { result.next.is_empty() }
 
   if task.opening is some(opening) { return begin(task, opening) }
   if task.goal is :in_range(_) | :covers(_) { return Move { step: :gap, next: [] } }
+  if task.goal is :step(ladder) { return climb(task, ladder) }
   if obtain(task) is some(move) { return move }
   if approach is some(picked) and detour(task, picked) is some(move) { return move }
   :show(goal) = task.goal else return Move { step: :gap, next: [] }
@@ -70,12 +73,13 @@ fn obtain(task: Task) -> Move? {
   }
 }
 
-// The approaches that work whatever the goal's shape is.
+// The approaches that leave the path that the goal's shape would take.
 fn detour(task: Task, approach: Approach) -> Move? {
   match approach {
     :direct | :contrapositive => none
     :contradiction => contradict(task)
     :apply(at) => apply(task, at)
+    :induction(induction) => induct(task, induction)
     :split(_) | :cases(_) if assume_first(task) is some(move) => move
     :split(at) => split(task, at)
     :cases(formula) => split_own(task, formula)
@@ -213,7 +217,7 @@ fn asks_later(formula: Formula) -> Bool {
 fn introduce(task: Task, statement: Statement, binder: Binder) -> (Name, Variable) {
   bindings =
     statement.bindings + [Binding { written: binder.name, term: :variable(task.scope.size) }]
-  (fresh_name(binder.name, task.scope), Variable { binder, bindings })
+  (task.name_for(binder), Variable { binder, bindings })
 }
 
 fn go_inside(task: Task, name: Name, variable: Variable, body: Formula) -> Task {

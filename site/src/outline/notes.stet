@@ -1,8 +1,10 @@
 // The remarks under a line, which say what a newcomer may and may not do there.
 import ../logic/formula { Name }
-import ../logic/wording { Phrase, listed, math, prose }
+import ../logic/wording { Phrase, listed, math, prose, sentence }
+import ../notation/numbers { has_dots }
 import ./lines { Line }
-import ./task { Variable }
+import ./phrasing { shown_goal }
+import ./task { Task, Variable }
 
 pub fn note_for(line: Line) -> Phrase {
   match line.step {
@@ -14,8 +16,16 @@ pub fn note_for(line: Line) -> Phrase {
         + renaming(name, variable)
     }
     :choose(name, variable, _) => dependence(line) + renaming(name, variable)
+    :begin(opening) if opening.heading is :base(_, _) => dots_note(line.task)
     else => []
   }
+}
+
+// "1 + 2 + … + 1" has just one term.
+fn dots_note(task: Task) -> Phrase {
+  goal = shown_goal(task) else return []
+  if not has_dots(sentence(goal)) { return [] }
+  prose("The dots may stand for fewer terms than are written here.")
 }
 
 // The variables that a value may depend on, and those that it may not.
@@ -33,7 +43,7 @@ fn dependence(line: Line) -> Phrase {
 }
 
 fn renaming(name: Str, variable: Variable) -> Phrase {
-  written = variable.binder.name
+  written = variable.binder.wanted_name()
   if name == written { return [] }
   prose("It’s called ") + math(name) + prose(" because ") + math(written) + prose(" is taken.")
 }

@@ -1,5 +1,6 @@
 // An outline is the tree of moves that a claim and a plan lead to.
 import ../logic/formula { Formula }
+import ../reading/ranges { Naturals }
 import ./moves { Approach, Move, advance }
 import ./task { Task }
 
@@ -20,10 +21,10 @@ pub type Outline {
   claim every part in @parts { part.task.scope == @task.scope + @move.step.new_names() }
   claim every name in @move.step.new_names() { not @task.scope.has(name) }
 
-pub fn Outline.of(formula: Formula, plan: Plan) -> Outline {
-  claim result.task == Task.for_claim(formula)
+pub fn Outline.of(formula: Formula, plan: Plan, naturals: Naturals? = none) -> Outline {
+  claim result.task == Task.for_claim(formula, naturals)
 
-  grow(Task.for_claim(formula), plan)
+  grow(Task.for_claim(formula, naturals), plan)
 }
 
 fn grow(task: Task, plan: Plan) -> Outline {

@@ -1,7 +1,9 @@
 // The sentence that each move is written as.
 import ../logic/formula { Binder, Formula, Name }
 import ../logic/wording { Phrase, Span, capitalized, label, math, one, prose, requirement, worded }
-import ./moves { Approach, Step }
+import ../notation/numbers { Number }
+import ../reading/ranges { needs_naturals }
+import ./moves { Approach, Induction, Step }
 import ./task { Opening, Statement, Task }
 
 pub fn phrase_for(task: Task, step: Step) -> Phrase {
@@ -57,6 +59,7 @@ fn asked_for(task: Task) -> Phrase {
     :show(goal) => prose("Show that ") + stated(goal, task.scope)
     :in_range(variable) => prose("Check that ") + requirement(variable.shown(task.scope))
     :covers(cases) => prose("Check that no case is missing: ") + stated(cases, task.scope)
+    :step(_) => panic("a step is never a gap")
     :contradiction => prose("Reach a contradiction")
   }
 }
@@ -71,6 +74,10 @@ fn opened_with(task: Task, opening: Opening) -> Phrase {
     :part(number) => label("Part {number}. ") + goal
     :forward => label("(⇒) ") + goal
     :backward => label("(⇐) ") + goal
+    :base(name, number) => {
+      label("Base case ") + math("{name} = {Number.whole(number).text()}") + prose(". ") + goal
+    }
+    :step => label("Inductive step")
   }
 }
 
@@ -89,7 +96,19 @@ fn argued(task: Task, approach: Approach) -> Phrase {
     (:split(at), _) => prose("Split into cases, since ") + stated(task.facts[at], task.scope)
     (:cases(_), _) => prose("Split into cases")
     (:apply(at), _) => prose("Use the fact that ") + stated(task.facts[at], task.scope)
+    (:induction(induction), _) => inducted(task, induction)
   }
+}
+
+fn inducted(task: Task, induction: Induction) -> Phrase {
+  binder = task.universal() else panic("induction is about a for-every")
+  words = prose("Use {if induction.is_strong { "strong " } else { "" }}induction on ")
+    + math(task.name_for(binder))
+  if task.naturals is some(naturals) and needs_naturals(binder) {
+    return words + prose(", where the natural numbers start at {Int(naturals)}")
+  }
+
+  words
 }
 
 // A limit such as "> 0" follows the name, and one such as "with x² < 2" follows the kind.

@@ -43,22 +43,24 @@ pub proof fn shown_line_means_the_same<W: World>(
   formula: Formula,
   plan: Plan,
   answers: Answers,
+  naturals: Naturals?,
   at: Size,
   objects: [Int],
   x: Int,
 ) {
-  require lines_for(formula, plan, answers) returns _, at < lines_for(formula, plan, answers).size
+  require lines_for(formula, plan, answers, naturals) returns _,
+    at < lines_for(formula, plan, answers, naturals).size
 
-  spec task = lines_for(formula, plan, answers)[at].task
-  spec step = lines_for(formula, plan, answers)[at].step
+  spec task = lines_for(formula, plan, answers, naturals)[at].task
+  spec step = lines_for(formula, plan, answers, naturals)[at].step
 
   require ignores_letters(world), objects.size == task.scope.size
 
   claim shows_task(world, task, objects)
   claim shows_step(world, step, task.scope, objects, x)
 
-  moves_are_in_scope(Outline.of(formula, plan))
-  prove moves_in(Outline.of(formula, plan))[at] == (task, step)
+  moves_are_in_scope(Outline.of(formula, plan, naturals))
+  prove moves_in(Outline.of(formula, plan, naturals))[at] == (task, step)
   task_is_shown(world, task, objects)
   step_is_shown(world, step, task.scope, objects, x)  // A reader needs this half too.
 }

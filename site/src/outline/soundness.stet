@@ -1,6 +1,7 @@
 // Proves that an outline leaves nothing out, and asks for nothing false.
 import ../logic/formula { Formula }
 import ../logic/truth { World, holds }
+import ../reading/ranges { Naturals }
 import ./meaning {
   are_done, in_sight, is_done, is_grounded, is_guess, is_in_range, is_true, values_of,
 }
@@ -42,9 +43,10 @@ pub proof fn outline_matches_claim<W: World>(
   world: W,
   formula: Formula,
   plan: Plan,
+  naturals: Naturals?,
   givens: [Int],
 ) {
-  spec outline = Outline.of(formula, plan)
+  spec outline = Outline.of(formula, plan, naturals)
   spec fixed = in_sight(outline.task.scope, givens)
 
   require givens.size == outline.task.scope.size

@@ -14,11 +14,13 @@ pub proof fn change_opens_the_gap(
   formula: Formula,
   plan: Plan,
   answers: Answers,
+  naturals: Naturals?,
   at: Size,
 ) {
-  require lines_for(formula, plan, answers) returns _, at < lines_for(formula, plan, answers).size
+  require lines_for(formula, plan, answers, naturals) returns _,
+    at < lines_for(formula, plan, answers, naturals).size
 
-  spec now = lines_for(formula, plan, answers)[at]
+  spec now = lines_for(formula, plan, answers, naturals)[at]
 
   require has_no_line_breaks(before), has_no_line_breaks(now)
 

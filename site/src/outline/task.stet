@@ -6,6 +6,7 @@ import ../logic/naming { free_names, inner_names, is_well_named, reused_name }
 import ../logic/spelling { Alias, spelled, spelled_binder, spelling_reuses_no_name }
 import ../notation/names { fresh_name }
 import ../notation/numbers { Number, Numeral }
+import ../reading/ranges { Naturals }
 
 // A slot is a position in the task's scope. `next` is one more than the variable that's there.
 pub type Term = variable(slot: Size) | next(slot: Size) | number(Int)
@@ -21,13 +22,26 @@ pub data Statement { formula: Formula, bindings: List<Binding> }
 pub data Variable { binder: Binder, bindings: List<Binding> }
   where bindings.last() is some(own) and own.written == binder.name and own.term is :variable(_)
 
+// What an induction is about. The statement's `variable` has no binding yet, and the base cases run
+// from `first` to `last`.
+pub data Ladder { variable: Name, statement: Statement, first: Int, last: Int, is_strong: Bool }
+
 pub type Goal =
   | show(Statement)
   | in_range(Variable)  // A chosen value is of the right kind, and within its limit.
   | covers(Statement)   // One of these cases always applies.
+  | step(Ladder)        // Each number past the base cases follows from what comes before it.
   | contradiction
 
-pub type Heading = assumption | consequence | case(Int) | part(Int) | forward | backward
+pub type Heading =
+  | assumption
+  | consequence
+  | case(Int)
+  | part(Int)
+  | forward
+  | backward
+  | base(Name, Int)
+  | step
 
 // A line that a task begins with. It may bring a new fact.
 pub data Opening { heading: Heading, premise: Statement? = none }
@@ -41,13 +55,31 @@ pub data Task {
   place: Text = "",
   // Whether an approach has been picked on that route.
   has_approach: Bool = false,
+  // The variables of the inductions on that route. They're out of scope, and their names aren't
+  // reused.
+  spent: List<Name> = [],
+  // Where the natural numbers start, if the person has said.
+  naturals: Naturals? = none,
 }
 
 pub const constants: List<Name> = ["π", "e", "i"]
 
-pub fn Task.for_claim(formula: Formula) -> Task {
+pub fn Task.for_claim(formula: Formula, naturals: Naturals? = none) -> Task {
   scope = fixed_names(formula)
-  Task { scope, facts: [], goal: :show(Statement { formula, bindings: bindings_for(scope) }) }
+  goal = Goal.show(Statement { formula, bindings: bindings_for(scope) })
+  Task { scope, facts: [], goal, naturals }
+}
+
+// The quantifier of a goal that says "for every".
+pub fn Task.universal(self) -> Binder? {
+  :show(goal) = @goal else return none
+  :quantified(:universal, binder, _) = goal.formula.opened() else return none
+  binder
+}
+
+// The name that a quantifier's variable would be introduced with here.
+pub fn Task.name_for(self, binder: Binder) -> Name {
+  fresh_name(binder.wanted_name(), @scope + @spent)
 }
 
 // The claim's free names are in scope from the start, and so is each constant whose letter the
@@ -87,6 +119,11 @@ pub fn bindings_for(scope: [Name]) -> List<Binding> {
 // Another statement about the same variables.
 pub fn Statement.about(self, formula: Formula) -> Statement {
   Statement { formula, bindings: @bindings }
+}
+
+// The statement for one number.
+pub fn Ladder.rung(self, term: Term) -> Statement {
+  Statement { ..@statement, bindings: @statement.bindings + [Binding { written: @variable, term }] }
 }
 
 pub fn Statement.links(self, connective: Connective) -> List<Statement> {

@@ -110,7 +110,7 @@ proof fn spelling_is_alike(
   }
 
   if formula is :quantified(quantifier, binder, body) {
-    name = fresh_name(binder.name, taken)
+    name = fresh_name(binder.wanted_name(), taken)
     alias = Alias { written: binder.name, shown: name }
     (inside, used) = (aliases + [alias], taken + [name])
     prove is_legible_binder(binder, name, inside, used) and is_legible(body, inside, used)
