@@ -11,10 +11,12 @@ import ../reading/opposites { opposite_of }
 import ./drafts { Mistake }
 import ./ease { ease_of }
 
-// There's a fact in `starts` for each case, and `aim` is none if it's a contradiction.
+// There's a fact in `starts` for each case, and `aim` is none if it's a contradiction. Only
+// an induction has `bases`.
 pub data Offer {
   approach: Approach,
   title: Text,
+  bases: List<Formula> = [],
   starts: List<Formula>,
   aim: Formula?,
   remark: Text,
@@ -93,7 +95,7 @@ fn any_of(texts: [Text]) -> Formula {
   if texts.size == 1 { first } else { :joined(:either, first, any_of(texts[1..])) }
 }
 
-fn premises(tasks: [Task]) -> List<Formula> {
+pub fn premises(tasks: [Task]) -> List<Formula> {
   tasks.filter_map(task => (try task.opening?.premise).shown(task.scope))
 }
 

@@ -1,0 +1,82 @@
+import ./drafts { taken_apart }
+import ./proof { Proof }
+
+pub fn proof_of(words: Str) -> Proof { Proof { claimed: taken_apart(words) } }
+
+// The inductions that are open at the last line.
+pub fn candidates_in(proof: Proof) -> List<Candidate> {
+  lines = proof.lines()
+  candidates_at(lines, lines[lines.size - 1].task.place)
+}
+
+fn titles(proof: Proof) -> List<Text> {
+  candidates_in(proof).map(it => it.offer(Induction {}).title)
+}
+
+fn summary(offer: Offer) -> List<Text> {
+  (offer.bases + offer.starts + [offer.aim else panic("no aim")]).map(it => sentence(it))
+}
+
+test "the offer shows the base cases, the assumption and what the step shows" {
+  [candidate] =
+    candidates_in(proof_of("For every integer n >= 4, 2^n >= n^2")) else panic("not one")
+  expect summary(candidate.offer(Induction {})) == ["2^4 ≥ 4²", "2^k ≥ k²", "2^(k + 1) ≥ (k + 1)²"]
+  expect summary(candidate.offer(Induction { is_strong: true, bases: 2 })) == [
+    "2^4 ≥ 4²",
+    "2^5 ≥ 5²",
+    "for every integer j with 4 ≤ j ≤ k, 2^j ≥ j²",
+    "2^(k + 1) ≥ (k + 1)²",
+  ]
+}
+
+test "the offer doesn't guess where the natural numbers start" {
+  [candidate] = candidates_in(proof_of("For every natural number n, P(n)")) else panic("not one")
+  expect candidate.asks_for_naturals()
+  expect summary(candidate.offer(Induction { is_strong: true })) == ["P(k)", "P(k + 1)"]
+  expect summary(candidate.offer(Induction {}, :one)) == ["P(1)", "P(k)", "P(k + 1)"]
+}
+
+test "there's no offer for any other range, or for a value that's chosen" {
+  for words in [
+    "For every integer n, n^2 >= n",
+    "For every even integer n >= 4, P(n)",
+    "For every integer n >= m, P(n)",
+    "For every real n >= 1, n^2 >= n",
+    "For every eps > 0, eps/2 < eps",
+    "There exists a positive integer n such that 2^n <= n",
+    "If for every positive integer n, P(n), then Q",
+    "(For every positive integer n, P(n)) and Q",
+  ] {
+    expect (words, titles(proof_of(words))) == (words, [])
+  }
+}
+
+test "each arbitrary integer above a line is offered, however far above" {
+  var proof = proof_of("For all positive integers m and n, if m < n, then P(m, n)")
+  expect titles(proof) == ["Induction on m", "Induction on n"]
+  proof.pick("/v/v", :contradiction)
+  expect titles(proof) == ["Induction on m", "Induction on n"]
+
+  // The step's own k isn't one of them.
+  proof.pick("", :induction(Induction {}))
+  expect titles(proof) == ["Induction on n"]
+  expect summary(candidates_in(proof)[0].offer(Induction {})) == [
+    "if k + 1 < 1, then P(k + 1, 1)",
+    "if k + 1 < r, then P(k + 1, r)",
+    "if k + 1 < r + 1, then P(k + 1, r + 1)",
+  ]
+}
+
+test "it looks easiest for an exponent, a subscript, a factorial or dots" {
+  for (statement, is_easiest) in [
+    ("2^n > 0", true), ("2^(2n+1) > 0", true), ("a_n > 0", true), (`a_{n+1} > 0`, true),
+    ("n! > 0", true), ("(2(n + 1))! > 0", true), ("1 + 2 + ... + n > 0", true),
+    ("1·2⋯n > 0", true), (`\sum_{k=1}^n k > 0`, true), ("for every x < 2^n, P(x)", true),
+    ("n^2 > 0", false), ("2^m + a_m + m! > n", false), ("n + (2m)! > 0", false),
+    ("n > 0.5", false),
+  ] {
+    offer =
+      candidates_in(proof_of("For every positive integer n, {statement}"))[0].offer(Induction {})
+    expect (statement, offer.score > 0) == (statement, is_easiest)
+  }
+}
