@@ -4,11 +4,13 @@ import router
 import storage
 import extra/undo
 import ./interview/claims { Claim }
+import ./interview/inductions { Candidate }
 import ./interview/proof { Proof }
 import ./interview/questions { Focus, focus_below, question_for }
 import ./interview/set_aside { Writing, set_aside }
 import ./outline/gaps { Gap }
-import ./outline/moves { Approach }
+import ./outline/moves { Approach, Induction }
+import ./reading/ranges { Naturals }
 
 // `unsaved` has what's been typed for a gap but not yet put in it, so that looking elsewhere loses
 // nothing.
@@ -79,6 +81,11 @@ pub fn set_proof(answered: Proof) {
 
 pub fn pick(place: Str, approach: Approach) {
   change(proof => proof.pick(place, approach))
+  look_at(:next)
+}
+
+pub fn induct(candidate: Candidate, induction: Induction, naturals: Naturals?) {
+  change(proof => proof.induct(candidate, induction, naturals))
   look_at(:next)
 }
 

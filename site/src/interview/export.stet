@@ -20,7 +20,10 @@ pub fn as_text(proof: Proof) -> Text {
 fn rows_for(line: Line) -> List<Text> {
   indent = "  ".repeat(line.depth)
   words = indent + line.words
-  gap = line.gap else return [words]
+
+  // A base case with dots could be misread without its note.
+  note = if line.step is :begin(_) { text_of(note_for(line)) } else { "" }
+  gap = line.gap else return [if note == "" { words } else { "{words} ({note})" }]
   [words] + gap_text(line, gap).lines().map(row => "{indent}  {row}")
 }
 

@@ -31,6 +31,10 @@ fn value_in(typed: Str, name: Str) -> Text {
 
 fn why_not(stray: Str, name: Str, line: Line) -> Text {
   if stray == name { return "{name} can’t be defined in terms of itself." }
+  if line.task.spent.has(stray) {
+    return "{name} can’t depend on {stray}, since the induction has put a number in its place."
+  }
+
   if line.later.has(stray) {
     return "{name} can’t depend on {stray}, which is introduced after it. The same {name} has to work whatever {stray} turns out to be."
   }

@@ -3,11 +3,13 @@ import ../logic/formula { Formula, Name }
 import ../notation/tidy { tidy }
 import ../outline/gaps { Answer, Answers, Gap }
 import ../outline/lines { Line, lines_for }
-import ../outline/moves { Approach }
+import ../outline/moves { Approach, Induction }
 import ../outline/outline { Plan }
 import ../outline/task { shown_claim }
+import ../reading/ranges { Naturals }
 import ./claims { Claim }
 import ./doubts { Doubt, Reading, doubts_in, with_for_every }
+import ./inductions { Candidate }
 
 pub data Work { plan: Plan = Plan(), answers: Answers = Answers() }
 
@@ -19,6 +21,8 @@ pub data Proof {
   disproving: Work = Work {},
   // The letters in doubt that the person has said are given first.
   given: List<Name> = [],
+  // Where the natural numbers start, once the person has been asked.
+  naturals: Naturals? = none,
 }
 
 pub fn Proof.of_words(words: Str) -> Proof { Proof { claimed: Claim.of_words(tidy(words)) } }
@@ -67,13 +71,30 @@ pub fn Proof.heading(self) -> Text {
 
 pub fn Proof.shown_target(self) -> Formula { shown_claim(@target()) }
 
-pub fn Proof.lines(self) -> List<Line> { lines_for(@target(), @work().plan, @work().answers) }
+pub fn Proof.lines(self) -> List<Line> {
+  lines_for(@target(), @work().plan, @work().answers, @naturals)
+}
 
 pub fn Proof.answers(self) -> read Answers { @work().answers }
 
 pub fn Proof.picked_at(self, place: Str) -> Approach? { @work().plan.get(place) }
 
+// The induction that was last picked at a place, or else the simplest.
+pub fn Proof.induction_at(self, place: Str) -> Induction {
+  if @picked_at(place) is some(:induction(induction)) { induction } else { Induction {} }
+}
+
 pub fn Proof.pick(edit self, place: Str, approach: Approach) { @work().plan[place] = approach }
+
+// `naturals` is the person's answer, if they've just been asked.
+pub fn Proof.induct(edit self, candidate: Candidate, induction: Induction, naturals: Naturals?) {
+  // The first answer stands, and no writing is touched.
+  claim @naturals == if old @naturals is none { naturals } else { old @naturals }
+  claim @proving.answers == old @proving.answers, @disproving.answers == old @disproving.answers
+
+  if @naturals is none { @naturals = naturals }
+  @pick(candidate.task.place, :induction(induction))
+}
 
 // Blank text opens the gap again.
 pub fn Proof.fill(edit self, gap: Gap, text: Str) {

@@ -155,7 +155,7 @@ pub data Lettering { aliases: List<Alias>, taken: List<Name>, numerals: List<Num
 pub fn lettering(bindings: [Binding], scope: [Name]) -> Lettering {
   claim result.taken == scope + result.numerals.map(numeral => numeral.name)
 
-  last = bindings.last() else return Lettering { aliases: [], taken: scope, numerals: [] }
+  last = bindings.last() else return Lettering { aliases: [], taken: copy scope, numerals: [] }
   var names = lettering(bindings[..bindings.size - 1], scope)
   number: Number = match last.term {
     :variable(slot) => {

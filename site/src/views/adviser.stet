@@ -30,7 +30,7 @@ pub view Adviser(proof: Proof) {
       }
       :letters => <LettersQuestion key={desk.doubts} proof={proof} doubts={desk.doubts}/>
       :approach(at) => if desk.lines.get(at) is some(line) {
-        <ApproachQuestion key={line.task} line={line} picked={proof.picked_at(line.task.place)}/>
+        <ApproachQuestion key={line.task} line={line} proof={proof}/>
       }
       :gap(at) => if desk.lines.get(at) is some(line) and line.gap is some(gap) {
         <GapQuestion key={gap} at={at} line={line} gap={gap}/>
