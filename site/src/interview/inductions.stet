@@ -1,27 +1,44 @@
 // The inductions that are open at a line: one for each arbitrary integer above it.
 import ../logic/formula { Binder, Formula, Name }
-import ../logic/wording { sentence }
+import ../logic/wording { described, sentence, text_of }
 import ../notation/glyphs { glyphs }
 import ../notation/numbers { has_dots, opener_of, units }
 import ../outline/lines { Line }
 import ../outline/moves { Induction, advance }
 import ../outline/phrasing { shown_goal }
-import ../outline/task { Task }
-import ../reading/ranges { Naturals, first_of, needs_naturals }
+import ../outline/task { Goal, Task }
+import ../reading/ranges { Naturals, as_integers, first_of, needs_naturals }
 import ./offers { Offer, premises }
 
-// A "for every" that induction could prove. `task` is where it's the goal.
-pub data Candidate { task: Task, binder: Binder }
+// A "for every" that induction could prove. `task` is where it's the goal. If `changes_claim`, then
+// the claim has still to be given the binder that's here.
+pub data Candidate { task: Task, binder: Binder, changes_claim: Bool }
 
 pub fn candidates_at(lines: [Line], place: Str) -> List<Candidate> {
   lines.filter_map(line => {
     is_above = line.step is :fix(_, _) and "{place}/".starts_with("{line.task.place}/v/")
     is_here = line.task.place == place and line.step is not :begin(_) | :obtain(_, _, _)
     if not is_above and not is_here { return none }
-    binder = try line.task.universal()
-    _ = try first_of(binder, :zero)
-    Candidate { task: line.task, binder }
+    candidate_for(line.task, fixed: lines[0].task.scope.size)
   })
+}
+
+// `fixed` is how many names of the scope are fixed throughout.
+fn candidate_for(task: Task, fixed: Int) -> Candidate? {
+  :show(goal) = task.goal else return none
+  :quantified(:universal, written, body) = goal.formula.opened() else return none
+  if first_of(written, :zero) is not none {
+    return Candidate { task, binder: written, changes_claim: false }
+  }
+
+  // An N that the claim introduces isn't the natural numbers.
+  binder = try as_integers(written)
+  set = goal.bindings.last_where(binding => binding.written == "N")
+  is_fixed = set?.term is some(:variable(slot)) and slot < fixed
+  if binder.limit != written.limit and not is_fixed { return none }
+
+  meant = Goal.show(goal.about(:quantified(:universal, binder, body)))
+  Candidate { task: Task { ..task, goal: meant }, binder, changes_claim: true }
 }
 
 pub fn Candidate.asks_for_naturals(self) -> Bool {
@@ -46,6 +63,11 @@ pub fn Candidate.offer(self, induction: Induction, naturals: Naturals? = none) -
     starts: premises(inside),
     aim: shown_goal(inside[0]),
     remark: reason else "It helps if each case can be built from the ones before it.",
+    warning: if @changes_claim {
+      "Picking this changes your claim to say “{text_of(described(@binder))}”."
+    } else {
+      ""
+    },
     score: if reason is none { 0 } else { 6 },
   }
 }

@@ -44,6 +44,8 @@ test "there's no offer for any other range, or for a value that's chosen" {
     "For every real n >= 1, n^2 >= n",
     "For every eps > 0, eps/2 < eps",
     "There exists a positive integer n such that 2^n <= n",
+    "For every x >= 1, P(x)",
+    "For every set N, for every n in N, P(n)",
     "If for every positive integer n, P(n), then Q",
     "(For every positive integer n, P(n)) and Q",
   ] {
@@ -78,5 +80,24 @@ test "it looks easiest for an exponent, a subscript, a factorial or dots" {
     offer =
       candidates_in(proof_of("For every positive integer n, {statement}"))[0].offer(Induction {})
     expect (statement, offer.score > 0) == (statement, is_easiest)
+  }
+}
+
+test "only the quantifier that the induction is on is changed" {
+  for (words, is_disproof, meant) in [
+    ("For all m, n >= 1, P(m, n)", false, "for every m ≥ 1, for every integer n ≥ 1, P(m, n)"),
+    ("For every n in N, P(n)", false, "for every n ∈ ℕ, P(n)"),
+    ("There is k > 0 such that P(k)", true, "there exists an integer k > 0 such that P(k)"),
+    (
+      "(For every n > 0, P(n)) and (for every n > 0, P(n))",
+      false,
+      "(for every n > 0, P(n)) and (for every integer n > 0, P(n))",
+    ),
+  ] {
+    var proof = Proof { ..proof_of(words), is_disproof }
+    candidate = candidates_in(proof).last() else panic("no offer")
+    proof.induct(candidate, Induction {}, :one)
+    expect sentence(proof.claimed.formula) == meant
+    expect proof.lines().any(line => line.step is :argue(:induction(_)))
   }
 }

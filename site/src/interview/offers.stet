@@ -12,7 +12,7 @@ import ./drafts { Mistake }
 import ./ease { ease_of }
 
 // There's a fact in `starts` for each case, and `aim` is none if it's a contradiction. Only
-// an induction has `bases`.
+// an induction has `bases` or a `warning`.
 pub data Offer {
   approach: Approach,
   title: Text,
@@ -20,6 +20,7 @@ pub data Offer {
   starts: List<Formula>,
   aim: Formula?,
   remark: Text,
+  warning: Text = "",
   score: Int,
 }
 

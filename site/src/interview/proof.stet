@@ -1,15 +1,16 @@
 // Everything that the person has said about one claim. The outline is worked out from it afresh.
-import ../logic/formula { Formula, Name }
+import ../logic/formula { Binder, Formula, Name }
 import ../notation/tidy { tidy }
 import ../outline/gaps { Answer, Answers, Gap }
 import ../outline/lines { Line, lines_for }
 import ../outline/moves { Approach, Induction }
-import ../outline/outline { Plan }
+import ../outline/outline { Outline, Plan }
 import ../outline/task { shown_claim }
-import ../reading/ranges { Naturals }
-import ./claims { Claim }
+import ../reading/ranges { Naturals, as_integers }
+import ./claims { Claim, Path }
 import ./doubts { Doubt, Reading, doubts_in, with_for_every }
 import ./inductions { Candidate }
+import ./layers { layers_of }
 
 pub data Work { plan: Plan = Plan(), answers: Answers = Answers() }
 
@@ -92,8 +93,40 @@ pub fn Proof.induct(edit self, candidate: Candidate, induction: Induction, natur
   claim @naturals == if old @naturals is none { naturals } else { old @naturals }
   claim @proving.answers == old @proving.answers, @disproving.answers == old @disproving.answers
 
+  // Nor is the claim, without a warning.
+  claim candidate.changes_claim or @claimed == old @claimed
+
+  if candidate.changes_claim { @set_claim(@claim_for(candidate)) }
   if @naturals is none { @naturals = naturals }
   @pick(candidate.task.place, :induction(induction))
+}
+
+// The claim with the candidate's binder. A claim may have several quantifiers that are alike, so
+// each is marked in turn, until the mark shows up in the candidate's place.
+fn Proof.claim_for(self, candidate: Candidate) -> Claim {
+  var trial = copy self
+  for layer in layers_of(@claimed.formula) {
+    :quantified(_, binder, _) = layer.formula else continue
+    if as_integers(binder) != candidate.binder { continue }
+    marked = Binder { ..binder, letter: binder.name }
+    trial.claimed = with_binder(copy @claimed, layer.path, marked)
+    if Outline.of(trial.target(), @work().plan, @naturals)
+        .has_universal(candidate.task.place, marked) {
+      return with_binder(@claimed, layer.path, candidate.binder)
+    }
+  }
+
+  panic("every “Let” comes from a quantifier of the claim")
+}
+
+fn with_binder(take claimed: Claim, path: Path, binder: Binder) -> Claim {
+  :quantified(quantifier, _, body) =
+    claimed.part_at(path) else panic("only a quantifier has a binder")
+  claimed.replace_part(path, :quantified(quantifier, binder, body)) catch _ {
+    panic("a range adds no name and no part")
+  }
+
+  claimed
 }
 
 // Blank text opens the gap again.

@@ -1,5 +1,5 @@
 // An outline is the tree of moves that a claim and a plan lead to.
-import ../logic/formula { Formula }
+import ../logic/formula { Binder, Formula }
 import ../reading/ranges { Naturals }
 import ./moves { Approach, Move, advance }
 import ./task { Task }
@@ -25,6 +25,12 @@ pub fn Outline.of(formula: Formula, plan: Plan, naturals: Naturals? = none) -> O
   claim result.task == Task.for_claim(formula, naturals)
 
   grow(Task.for_claim(formula, naturals), plan)
+}
+
+// Whether a "for every" with just this binder is the goal at a place.
+pub fn Outline.has_universal(self, place: Str, binder: Binder) -> Bool {
+  (@task.place == place and @task.universal() == binder)
+    or @parts.any(part => part.has_universal(place, binder))
 }
 
 fn grow(task: Task, plan: Plan) -> Outline {

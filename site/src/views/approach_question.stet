@@ -107,6 +107,7 @@ pub view Comparison(offer: Offer, is_best: Bool, known: List<Known>) {
     if offer.aim is some(aim) { <Sentence formula={aim} known={known}/> } else { "a contradiction" }
   </span>
   <span class="hint remark">{offer.remark}</span>
+  if offer.warning != "" { <span class="alert warning remark">{offer.warning}</span> }
 }
 
 view OwnCases(line: Line, picked: Approach?) {

@@ -111,3 +111,27 @@ test "an induction can be changed, left and undone" {
   tab.click("Undo")
   expect outline(tab)[0] == "Use strong induction on n."
 }
+
+test "a limit with no kind has a warning, and one Undo takes back the change with the induction" {
+  tab = guessed("For every n >= 1, n! >= 2^(n-1)")
+  expect tab.texts(css(".offer .warning"))
+    == ["Picking this changes your claim to say “integer n ≥ 1”."]
+  induct(tab)
+  expect tab.has_text(css(".statement"), "Claim. For every integer n ≥ 1, n!")
+  expect copied(tab)[1] == "Base case n = 1. 1! ≥ 2^(1−1)."
+  tab.click("Undo")
+  expect tab.has_text(css(".statement"), "Claim. For every n ≥ 1, n!")
+  expect outline(tab)[0] == "Let n ≥ 1 be arbitrary."
+}
+
+test "N becomes the natural numbers, and is no longer fixed" {
+  tab = guessed("For every n in N, 2^n > n")
+  expect tab.texts(css(".offer .warning")) == ["Picking this changes your claim to say “n ∈ ℕ”."]
+  induct(tab, ["At 0"])
+  expect tab.texts(css(".preamble")) == ["Proof."]
+  expect copied(tab)[1] == "Base case n = 0. 2^0 > 0."
+  tab.click("Undo")
+  expect tab.texts(css(".preamble")) == ["Proof. Throughout, N is fixed."]
+  pick(tab, "Induction on n")
+  expect tab.is_visible("At 0")
+}
