@@ -101,3 +101,59 @@ test "only the quantifier that the induction is on is changed" {
     expect proof.lines().any(line => line.step is :argue(:induction(_)))
   }
 }
+
+table Range | text: Str            | first: Int {
+  positive  | "positive integer #" | 1
+  natural   | "natural number #"   | 0
+  limited   | "integer # > -3"     | -2
+  unkinded  | "# >= 4"             | 4
+}
+
+// The arguments of a statement such as "P(3, k + 1)", where each letter has some value.
+fn arguments(text: Str, values: Map<Text, Int>) -> List<Int> {
+  text.trim_prefix("P(").trim_suffix(")").split_text(", ").list().map(term => {
+    (letter, more) = term.cut_text(" + ")
+    (letter.replace("−", "-").to_int() else values.get(letter) else panic("{term} is unknown"))
+      + (more?.to_int() else 0)
+  })
+}
+
+fn numbers(first: Int, last: Int) -> List<Int> {
+  List.filled_by(last - first + 1, at => first + at)
+}
+
+// This reads only what's shown. A number is reached if a base case or the step has it.
+test "the base cases and the step reach just the range, and each number relies on earlier ones" (
+  range: Range,
+  is_m: Bool,
+  induction: Induction,
+) {
+  letter = if is_m { "m" } else { "k" }
+  var proof = proof_of("For every {range.text.replace("#", letter)}, P({letter})")
+  proof.induct(candidates_in(proof)[0], induction, :zero)
+  lines = proof.lines()
+  gaps = lines.filter(line => line.gap is not none)
+  shown = gaps.map(line => line.words.trim_prefix("Show that ").trim_suffix("."))
+  expect gaps.map(line => line.task.facts.size) == List.filled(induction.bases, 0) + [1]
+
+  var reached = shown[..induction.bases].map(text => arguments(text, Map())[0])
+  opening = lines.first_where(line => line.words.starts_with("Let "))?.words else panic("no step")
+  [_, k, "≥", least, ..] = opening.words().list() else panic("no limit")
+  fact = sentence(gaps[induction.bases].task.facts[0].shown(gaps[induction.bases].task.scope))
+  for value in arguments(least, Map())[0]..20 {
+    values = Map.of([k], name => ("{name}", value))
+    assumed = match fact.words().list() {
+      ["for", "every", "integer", j, "with", low, "≤", middle, "≤", high, statement] => {
+        expect (middle, high, statement) == (j, "{k},", "P({j})")
+        numbers(arguments(low, values)[0], value)
+      }
+      else => arguments(fact, values)
+    }
+
+    expect assumed.all(number => reached.has(number))
+    expect assumed.size == if induction.is_strong { reached.size } else { 1 }
+    reached += arguments(shown[induction.bases], values)
+  }
+
+  expect reached == numbers(range.first, 20)
+}

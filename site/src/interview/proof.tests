@@ -5,6 +5,7 @@ import ../logic/wording { text_of }
 import ../notation/names { names_in }
 import ../outline/phrasing { stated }
 import ../outline/task { constants }
+import ./inductions { candidates_at }
 import ./layers { layers_of }
 import ./offers { offers_for, own_cases }
 
@@ -40,7 +41,13 @@ pub fn worked_on(formula: Formula, is_disproof: Bool, choices: [(u8, u8)]) -> Pr
     task = copy lines[Int(where_at) % lines.size].task
     approaches =
       offers_for(task).map(offer => offer.approach) + [own_cases(["π > 3", "π < 4"], task)]
-    proof.pick(task.place, approaches[Int(which) % approaches.size])
+    candidates = candidates_at(proof.lines(), task.place)
+    if which % 2 == 1 and not candidates.is_empty() {
+      induction = Induction { is_strong: which % 4 == 3, bases: 1 + Int(where_at) % 2 }
+      proof.induct(candidates[Int(which) / 4 % candidates.size], induction, none)
+    } else {
+      proof.pick(task.place, approaches[Int(which) / 2 % approaches.size])
+    }
   }
 
   proof
@@ -75,7 +82,14 @@ test "no line mentions a variable before it's introduced" (
       continue
     }
 
-    in_scope = line.task.scope + line.step.new_names()
+    // An induction names its variable, and so does the label of each base case.
+    own: List<Text> = match line.step {
+      :argue(:induction(_)) if line.task.universal() is some(binder) => [line.task.name_for(binder)]
+      :begin(opening) if opening.heading is :base(name, _) => [name]
+      else => line.step.new_names()
+    }
+
+    in_scope = line.task.scope + own
     mentioned = line.phrase.filter(span => span.tone == :math).flat_map(span => names_in(span.text))
     expect mentioned.all(name => in_scope.has(name))
   }
