@@ -88,7 +88,7 @@ test "induction has a base case, and a step that alone has the assumption" {
   expect by_induction(Binder { name: "n", kind: "integer", limit: "≥ 4" }, "2^n ≥ n²", Induction {})
     == [
       "Use induction on n.",
-      "Base case n = 4. 2^4 ≥ 4².",
+      "Base case (n = 4). 2^4 ≥ 4².",
       "  Show that 2^4 ≥ 4². GAP",
       "Inductive step.",
       "  Let k ≥ 4 be an arbitrary integer.",
@@ -101,9 +101,9 @@ test "strong induction assumes every number from the first, and its letters are 
   binder = Binder { name: "k", kind: "integer", limit: "> −2" }
   expect by_induction(binder, "P(j, k)", Induction { is_strong: true, bases: 2 }) == [
     "Use strong induction on k.",
-    "Base case k = −1. P(j, −1).",
+    "Base case (k = −1). P(j, −1).",
     "  Show that P(j, −1). GAP",
-    "Base case k = 0. P(j, 0).",
+    "Base case (k = 0). P(j, 0).",
     "  Show that P(j, 0). GAP",
     "Inductive step.",
     "  Let m ≥ 0 be an arbitrary integer.",
@@ -117,9 +117,9 @@ test "induction waits to hear where the natural numbers start, and says which" {
   expect by_induction(binder, "P(n)", Induction {})
     == ["Show that for every natural number n, P(n). GAP"]
   expect by_induction(binder, "P(n)", Induction {}, :zero)[..2]
-    == ["Use induction on n, where the natural numbers start at 0.", "Base case n = 0. P(0)."]
+    == ["Use induction on n, where the natural numbers start at 0.", "Base case (n = 0). P(0)."]
   expect by_induction(Binder { ..binder, limit: "≥ 2" }, "P(n)", Induction {}, :zero)[..2]
-    == ["Use induction on n.", "Base case n = 2. P(2)."]
+    == ["Use induction on n.", "Base case (n = 2). P(2)."]
 }
 
 test "an induction that doesn't fit leaves n arbitrary" {

@@ -75,7 +75,7 @@ fn opened_with(task: Task, opening: Opening) -> Phrase {
     :forward => label("(⇒) ") + goal
     :backward => label("(⇐) ") + goal
     :base(name, number) => {
-      label("Base case ") + math("{name} = {Number.whole(number).text()}") + prose(". ") + goal
+      label("Base case ") + math("({name} = {Number.whole(number).text()})") + prose(". ") + goal
     }
     :step => label("Inductive step")
   }

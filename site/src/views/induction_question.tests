@@ -35,7 +35,7 @@ test "induction looks easiest for a power, and each of its parts has its own app
   expect tab.texts(css(".facts li")) == []
   expect copied(tab) == [
     "Use induction on n.",
-    "Base case n = 4. 2^4 ≥ 4².",
+    "Base case (n = 4). 2^4 ≥ 4².",
     "Show that 2^4 ≥ 4².",
     "[GAP]",
     "Inductive step.",
@@ -66,7 +66,7 @@ test "I'm asked once where the natural numbers start, and a base case with dots 
   tab.click("Use this induction")
   expected: List<Text> = [
     "Use induction on n, where the natural numbers start at 1.",
-    "Base case n = 1. 1 + 2 + ... + 1 = 1(1+1)/2.",
+    "Base case (n = 1). 1 + 2 + ... + 1 = 1(1+1)/2.",
     "Show that 1 + 2 + ... + 1 = 1(1+1)/2.",
     "Inductive step.",
     "Let k ≥ 1 be an arbitrary integer.",
@@ -89,7 +89,7 @@ test "I'm not asked where it makes no difference" {
   expect not tab.is_visible("Looks easiest")
   induct(tab)
   expect outline(tab)[..3]
-    == ["Use induction on n.", "Base case n = 2. 2² > 2.", "Show that 2² > 2."]
+    == ["Use induction on n.", "Base case (n = 2). 2² > 2.", "Show that 2² > 2."]
   expect notes(tab) == []
 }
 
@@ -119,7 +119,7 @@ test "a limit with no kind has a warning, and one Undo takes back the change wit
     == ["Picking this changes your claim to say “integer n ≥ 1”."]
   induct(tab)
   expect tab.has_text(css(".statement"), "Claim. For every integer n ≥ 1, n!")
-  expect copied(tab)[1] == "Base case n = 1. 1! ≥ 2^(1−1)."
+  expect copied(tab)[1] == "Base case (n = 1). 1! ≥ 2^(1−1)."
   tab.click("Undo")
   expect tab.has_text(css(".statement"), "Claim. For every n ≥ 1, n!")
   expect outline(tab)[0] == "Let n ≥ 1 be arbitrary."
@@ -130,7 +130,7 @@ test "N becomes the natural numbers, and is no longer fixed" {
   expect tab.texts(css(".offer .warning")) == ["Picking this changes your claim to say “n ∈ ℕ”."]
   induct(tab, ["At 0"])
   expect tab.texts(css(".preamble")) == ["Proof."]
-  expect copied(tab)[1] == "Base case n = 0. 2^0 > 0."
+  expect copied(tab)[1] == "Base case (n = 0). 2^0 > 0."
   tab.click("Undo")
   expect tab.texts(css(".preamble")) == ["Proof. Throughout, N is fixed."]
   pick(tab, "Induction on n")
@@ -257,7 +257,7 @@ test "a variable inside n is in the assumption, and one outside it is taken once
   expect inducted("For every real x > -1, for every nonnegative integer n, (1+x)^n >= 1 + nx") == [
     "Let x > −1 be an arbitrary real.",
     "Use induction on n.",
-    "Base case n = 0. (1+x)^0 ≥ 1 + 0·x.",
+    "Base case (n = 0). (1+x)^0 ≥ 1 + 0·x.",
     "Show that (1+x)^0 ≥ 1 + 0·x.",
     "Inductive step.",
     "Let k ≥ 0 be an arbitrary integer.",
