@@ -35,10 +35,14 @@ pub fn with_numbers(text: Str, numerals: [Numeral]) -> Text {
     if number is some(it) { written[at] = fitted(it, all, at) }
   }
 
-  var output = ""
+  var output = "", start = 0, end = 0, is_wrapped = false
   for at, unit in written {
-    (start, end) = product_around(all, at)
-    is_wrapped = is_bare_argument(all, start, end) and numbers[start..end].any(it => it is not none)
+    if at == end {
+      (start, end) = product_around(all, at)
+      is_wrapped =
+        is_bare_argument(all, start, end) and numbers[start..end].any(it => it is not none)
+    }
+
     if at > 0 and (numbers[at - 1] is not none or numbers[at] is not none) {
       output.add(joint(all, written, at))
     }
