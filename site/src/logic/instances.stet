@@ -4,6 +4,8 @@ import ../notation/numbers { Numeral, with_numbers }
 import ./formula { Binder, Formula, Name, Plain }
 import ./naming { is_well_named }
 
+part numbering
+
 pub fn instance(formula: Formula, numerals: [Numeral]) -> Formula {
   claim if numerals.is_empty() { result == formula }
 
@@ -37,8 +39,10 @@ pub proof fn instance_reuses_no_name(
   fewer: [Name],
 ) {
   require is_well_named(formula, taken), every name in fewer { taken.has(name) }
-  claim if instance(formula, numerals) returns written { is_well_named(written, fewer) }
+  require not numerals.is_empty(), instance(formula, numerals) returns _
+  claim is_well_named(instance(formula, numerals), fewer)
 
+  unfold instance
   if formula is :denied(inner) { instance_reuses_no_name(inner, numerals, taken, fewer) }
   if formula is :joined(_, a, b) {
     instance_reuses_no_name(a, numerals, taken, fewer)

@@ -4,9 +4,9 @@ part of spelling
 // no more than that. Nothing here runs. `seen` has the variables under the names that are shown,
 // and `meant` has them under the names that were written.
 import ./naming { is_well_named }
-import ./truth { Value, World, admits, holds, standing_for }
+import ./truth { Object, Value, World, admits, holds, standing_for }
 
-pub spec fn object_of(name: Name, values: [Value]) -> Int? {
+pub spec fn object_of(name: Name, values: [Value]) -> Object? {
   values.last_where(value => value.name == name)?.object
 }
 
@@ -64,7 +64,7 @@ pub spec fn is_alike(shown: Formula, seen: [Value], formula: Formula, meant: [Va
       and is_alike(right, seen, b, meant)
     :quantified(quantifier, binder, body) => shown is :quantified(found, other, inside)
       and found == quantifier
-      and every x: Int {
+      and every x: Object {
         binds_alike(
           other,
           seen + [standing_for(other, x)],
@@ -86,7 +86,7 @@ spec fn states_alike(shown: Plain, seen: [Value], plain: Plain, meant: [Value]) 
     and reads_alike(shown.opposite, seen, plain.opposite, meant, counted_in_opposite(plain))
 }
 
-spec data Sights { seen: [Value], meant: [Value] }
+pub spec data Sights { seen: [Value], meant: [Value] }
 
 // Mathematics doesn't care which letters are used.
 pub spec fn ignores_letters<W: World>(world: W) -> Bool {

@@ -2,8 +2,12 @@
 // logic is proved against.
 import ./formula { Binder, Formula, Name }
 
-// A variable, and the object that it stands for. Each object is numbered.
-pub data Value { name: Name, object: Int }
+// An object is an integer, or something else that's numbered. The prover needs there to be finitely
+// many, so both stop at 64 bits.
+pub type Object = integer(Int) | other(Int)
+
+// A variable, and the object that it stands for.
+pub data Value { name: Name, object: Object }
 
 // A World decides the mathematics. The proofs hold for every World, so they don't depend on what
 // anyone's words mean. `values` has the enclosing variables, outermost first.
@@ -14,10 +18,18 @@ pub trait World {
   spec is_in_range(self, binder: Binder, values: [Value]) -> Bool
 }
 
-// The integers get the even numbers, in order, which leaves the odd ones for everything else.
-pub spec fn integer(value: Int) -> Int { 2 * value }
+pub spec fn is_from(x: Object, first: Int) -> Bool { x is :integer(n) and n >= first }
 
-pub spec fn standing_for(binder: Binder, object: Int) -> Value {
+pub spec fn is_between(x: Object, first: Int, last: Int) -> Bool {
+  x is :integer(n) and first <= n <= last
+}
+
+// One more than an integer. The largest integer, and any other object, stays as it is.
+pub spec fn successor(object: Object) -> Object {
+  if object is :integer(n) and n < Int.max_value() { :integer(n + 1) } else { object }
+}
+
+pub spec fn standing_for(binder: Binder, object: Object) -> Value {
   Value { name: binder.name, object }
 }
 
@@ -34,12 +46,12 @@ pub spec fn holds<W: World>(world: W, formula: Formula, values: [Value]) -> Bool
     :joined(:either, a, b) => holds(world, a, values) or holds(world, b, values)
     :joined(:implies, a, b) => not holds(world, a, values) or holds(world, b, values)
     :joined(:equivalent, a, b) => holds(world, a, values) == holds(world, b, values)
-    :quantified(:universal, binder, body) => every x: Int {
+    :quantified(:universal, binder, body) => every x: Object {
       if admits(world, binder, values + [standing_for(binder, x)]) {
         holds(world, body, values + [standing_for(binder, x)])
       }
     }
-    :quantified(:existential, binder, body) => any x: Int {
+    :quantified(:existential, binder, body) => any x: Object {
       admits(world, binder, values + [standing_for(binder, x)])
         and holds(world, body, values + [standing_for(binder, x)])
     }
@@ -57,7 +69,7 @@ pub proof fn negation_is_opposite<W: World>(world: W, formula: Formula, values: 
   }
 
   if formula is :quantified(_, binder, body) {
-    prove every x: Int {
+    prove every x: Object {
       holds(world, body.negated(), values + [standing_for(binder, x)])
         == not holds(world, body, values + [standing_for(binder, x)])
     } by {

@@ -5,6 +5,7 @@ import ../logic/naming { free_names }
 import ./task { Binding, Goal, Heading, Opening, Statement, Task, Variable, bindings_for }
 
 part induction
+part proofs/induction
 part proofs/moves
 
 // "A or B" is proved as "if not A, then B", so it has a direct and a contrapositive approach too.

@@ -3,14 +3,23 @@ part of lines
 // Proves that the claim and each line, in the names that they're shown with, mean what
 // soundness.stet takes them to mean.
 import ../logic/formula { Formula, Name }
+import ../logic/instances {
+  are_filled_in, are_integers, instance, instance_keeps_the_meaning, object_in, range_takes_numbers,
+  ranges_agree, takes_numbers, uses_only,
+}
 import ../logic/spelling {
+  Sights, links_one_more, object_of, spelled, spelled_binder, spelling_reuses_no_name, stays_linked,
   are_linked, ignores_letters, is_alike, is_legible, is_legible_binder, spelling_keeps_the_meaning,
   spelling_keeps_the_range,
 }
-import ../logic/truth { World, admits, holds, negation_is_opposite, opening_changes_nothing }
+import ../logic/truth {
+  Object, Value, World, admits, holds, negation_is_opposite, opening_changes_nothing,
+}
+import ../notation/numbers { Numeral }
 import ./gaps { Answers }
 import ./meaning {
-  are_bound, in_sight, is_grounded, is_in_range, is_true, speaks_in_scope, values_of,
+  are_bound, in_sight, is_before, is_grounded, object_for, is_in_range, is_true, speaks_in_scope,
+  values_of,
 }
 import ./moves { Step, stays_grounded, step_is_grounded }
 import ./outline { Outline, Plan }
@@ -19,7 +28,7 @@ import ./task {
 }
 
 // `givens` has an object for each name that's fixed throughout.
-pub proof fn shown_claim_means_the_same<W: World>(world: W, formula: Formula, givens: [Int]) {
+pub proof fn shown_claim_means_the_same<W: World>(world: W, formula: Formula, givens: [Object]) {
   require shown_claim(formula) returns _, ignores_letters(world)
 
   spec scope = fixed_names(formula)
@@ -45,8 +54,8 @@ pub proof fn shown_line_means_the_same<W: World>(
   answers: Answers,
   naturals: Naturals?,
   at: Size,
-  objects: [Int],
-  x: Int,
+  objects: [Object],
+  x: Object,
 ) {
   require lines_for(formula, plan, answers, naturals) returns _,
     at < lines_for(formula, plan, answers, naturals).size
@@ -66,7 +75,7 @@ pub proof fn shown_line_means_the_same<W: World>(
 }
 
 // This is a line's goal, and the facts that it can use.
-spec fn shows_task<W: World>(world: W, task: Task, objects: [Int]) -> Bool {
+spec fn shows_task<W: World>(world: W, task: Task, objects: [Object]) -> Bool {
   (if task.goal is :show(goal) | :covers(goal) { shows(world, goal, task.scope, objects) })
     and (if task.goal is :in_range(variable) { shows_range(world, variable, task.scope, objects) })
     and (if task.opening?.premise is some(premise) { shows(world, premise, task.scope, objects) })
@@ -74,7 +83,13 @@ spec fn shows_task<W: World>(world: W, task: Task, objects: [Int]) -> Bool {
 }
 
 // This is what a line assumes, or says of its new variable.
-spec fn shows_step<W: World>(world: W, step: Step, scope: [Name], objects: [Int], x: Int) -> Bool {
+spec fn shows_step<W: World>(
+  world: W,
+  step: Step,
+  scope: [Name],
+  objects: [Object],
+  x: Object,
+) -> Bool {
   (if step is :begin(opening) and opening.premise is some(premise) {
     shows(world, premise, scope, objects)
   })
@@ -86,33 +101,47 @@ spec fn shows_step<W: World>(world: W, step: Step, scope: [Name], objects: [Int]
     })
 }
 
-spec fn shows<W: World>(world: W, statement: Statement, scope: [Name], objects: [Int]) -> Bool {
+// Its letters are those of the scope, and then any numbers are written in.
+spec fn shows<W: World>(world: W, statement: Statement, scope: [Name], objects: [Object]) -> Bool {
   opaque
   if scope.size < Size.max_items()
       and statement.shown(scope) returns shown
-      and is_legible(
-        statement.formula.opened(),
-        lettering(statement.bindings, scope).aliases,
-        scope,
-      ) {
-    seen = in_sight(scope, objects)
-    is_alike(shown, seen, statement.formula.opened(), values_of(statement.bindings, objects))
-      and holds(world, shown, seen) == is_true(world, statement, objects)
+      and lettering(statement.bindings, scope) returns names
+      and is_legible(statement.formula.opened(), names.aliases, names.taken) {
+    (seen, meant) = (in_sight(scope, objects), values_of(statement.bindings, objects))
+    lettered = spelled(statement.formula.opened(), names.aliases, names.taken)
+    is_alike(lettered, with_letters(seen, names.numerals), statement.formula.opened(), meant)
+      and shown == instance(lettered, names.numerals)
+      and (if takes_numbers(world, lettered, names.numerals)
+          and are_integers(names.numerals, seen) {
+            holds(world, shown, seen) == is_true(world, statement, objects)
+          })
   }
 }
 
-spec fn shows_range<W: World>(world: W, variable: Variable, scope: [Name], objects: [Int]) -> Bool {
+spec fn shows_range<W: World>(
+  world: W,
+  variable: Variable,
+  scope: [Name],
+  objects: [Object],
+) -> Bool {
   opaque
   if scope.size < Size.max_items()
       and variable.shown(scope) returns shown
-      and is_legible_binder(
-        variable.binder,
-        shown.name,
-        lettering(variable.bindings, scope).aliases,
-        scope,
-      ) {
-    admits(world, shown, in_sight(scope, objects)) == is_in_range(world, variable, objects)
+      and lettering(variable.bindings, scope) returns names
+      and is_legible_binder(variable.binder, shown.name, names.aliases, names.taken) {
+    seen = in_sight(scope, objects)
+    lettered = spelled_binder(variable.binder, shown.name, names.aliases, names.taken)
+    if range_takes_numbers(world, lettered, names.numerals) and are_integers(names.numerals, seen) {
+      admits(world, shown, seen) == is_in_range(world, variable, objects)
+    }
   }
+}
+
+// The variables in sight, and after them the letters that numbers are about to replace.
+spec fn with_letters(seen: [Value], numerals: [Numeral]) -> [Value] {
+  seen
+    + numerals.map(numeral => Value { name: numeral.name, object: object_in(numeral.number, seen) })
 }
 
 spec fn are_distinct(names: [Name]) -> Bool {
@@ -141,7 +170,7 @@ proof fn moves_are_in_scope(outline: Outline) {
   }
 }
 
-proof fn task_is_shown<W: World>(world: W, task: Task, objects: [Int]) {
+proof fn task_is_shown<W: World>(world: W, task: Task, objects: [Object]) {
   require ignores_letters(world), is_grounded(task), are_distinct(task.scope)
   require objects.size == task.scope.size
   claim shows_task(world, task, objects)
@@ -162,7 +191,13 @@ proof fn task_is_shown<W: World>(world: W, task: Task, objects: [Int]) {
   }
 }
 
-proof fn step_is_shown<W: World>(world: W, step: Step, scope: [Name], objects: [Int], x: Int) {
+proof fn step_is_shown<W: World>(
+  world: W,
+  step: Step,
+  scope: [Name],
+  objects: [Object],
+  x: Object,
+) {
   require ignores_letters(world), speaks_in_scope(step, scope.size)
   require are_distinct(scope + step.new_names()), objects.size == scope.size
   claim shows_step(world, step, scope, objects, x)
@@ -184,69 +219,134 @@ proof fn statement_is_shown<W: World>(
   world: W,
   statement: Statement,
   scope: [Name],
-  objects: [Int],
+  objects: [Object],
 ) {
   require ignores_letters(world), are_bound(statement.bindings, scope.size)
   require are_distinct(scope), objects.size == scope.size
   claim shows(world, statement, scope, objects)
 
+  unfold shows
   if scope.size < Size.max_items()
       and statement.shown(scope) returns _
-      and is_legible(
-        statement.formula.opened(),
-        lettering(statement.bindings, scope).aliases,
-        scope,
-      ) {
-    meant = values_of(statement.bindings, objects)
+      and lettering(statement.bindings, scope) returns names
+      and is_legible(statement.formula.opened(), names.aliases, names.taken) {
+    (formula, seen) = (statement.formula.opened(), in_sight(scope, objects))
+    (wider, meant) = (with_letters(seen, names.numerals), values_of(statement.bindings, objects))
 
     // The scope's names stand for the same objects as the statement's own.
     bindings_link(statement.bindings, scope, objects)
     opening_changes_nothing(world, statement.formula, meant)
-    spelling_keeps_the_meaning(
-      world,
-      statement.formula.opened(),
-      lettering(statement.bindings, scope).aliases,
-      scope,
-      in_sight(scope, objects),
-      meant,
-    )
+    spelling_keeps_the_meaning(world, formula, names.aliases, names.taken, wider, meant)
+
+    lettered = spelled(formula, names.aliases, names.taken)
+    if names.numerals.is_empty() {
+      prove wider == seen
+    } else if takes_numbers(world, lettered, names.numerals)
+        and are_integers(names.numerals, seen) {
+      letters_are_filled_in(statement.bindings, scope, objects)
+      spelling_reuses_no_name(formula, names.aliases, names.taken)
+      instance_keeps_the_meaning(world, lettered, names.numerals, names.taken, seen, wider)
+    }
   }
 }
 
-proof fn range_is_shown<W: World>(world: W, variable: Variable, scope: [Name], objects: [Int]) {
+proof fn range_is_shown<W: World>(world: W, variable: Variable, scope: [Name], objects: [Object]) {
   require ignores_letters(world), are_bound(variable.bindings, scope.size)
   require are_distinct(scope), objects.size == scope.size
   claim shows_range(world, variable, scope, objects)
 
+  unfold shows_range
   if scope.size < Size.max_items()
       and variable.shown(scope) returns shown
-      and is_legible_binder(
-        variable.binder,
-        shown.name,
-        lettering(variable.bindings, scope).aliases,
-        scope,
-      ) {
+      and lettering(variable.bindings, scope) returns names
+      and is_legible_binder(variable.binder, shown.name, names.aliases, names.taken) {
+    seen = in_sight(scope, objects)
+    sights = Sights { seen, meant: with_letters(seen, names.numerals) }
     bindings_link(variable.bindings, scope, objects)
     spelling_keeps_the_range(
       world,
       variable.binder,
       shown.name,
-      lettering(variable.bindings, scope).aliases,
-      scope,
-      in_sight(scope, objects),
+      names.aliases,
+      names.taken,
+      sights.meant,
       values_of(variable.bindings, objects),
     )
+
+    lettered = spelled_binder(variable.binder, shown.name, names.aliases, names.taken)
+    if names.numerals.is_empty() {
+      prove sights.meant == seen
+    } else if range_takes_numbers(world, lettered, names.numerals)
+        and are_integers(names.numerals, seen) {
+      letters_are_filled_in(variable.bindings, scope, objects)
+      prove ranges_agree(world, lettered, names.numerals, sights.seen, sights.meant)
+    }
   }
 }
 
-// A binding's variable is found under the name that the scope has for it.
-proof fn bindings_link(bindings: List<Binding>, scope: List<Name>, objects: [Int]) {
+// A name of the scope is found in its slot, whatever letters come after the scope's.
+proof fn slot_is_in_sight(scope: [Name], objects: [Object], numerals: [Numeral], slot: Int) {
+  require are_distinct(scope), objects.size == scope.size, 0 <= slot < scope.size
+  require every numeral in numerals { not scope.has(numeral.name) }
+  claim object_of(scope[slot], in_sight(scope, objects)) == some(objects[slot])
+  claim object_of(scope[slot], with_letters(in_sight(scope, objects), numerals))
+    == some(objects[slot])
+}
+
+// A binding's variable is found under the name that the scope has for it, or under its own letter.
+proof fn bindings_link(bindings: List<Binding>, scope: List<Name>, objects: [Object]) {
   require are_bound(bindings, scope.size), are_distinct(scope), objects.size == scope.size
   require lettering(bindings, scope) returns _
+  decreases bindings.size
+
+  spec names = lettering(bindings, scope)
   claim are_linked(
-    lettering(bindings, scope).aliases,
-    scope,
-    in_sight(scope, objects),
+    names.aliases,
+    names.taken,
+    with_letters(in_sight(scope, objects), names.numerals),
     values_of(bindings, objects),
   )
+
+  unfold lettering
+  seen = in_sight(scope, objects)
+  if bindings.last() is some(last) {
+    rest = bindings[..bindings.size - 1]
+    bindings_link(rest, scope, objects)
+    before = lettering(rest, scope)
+    (wider, meant) = (with_letters(seen, before.numerals), values_of(rest, objects))
+    alias = names.aliases[rest.size]
+    object = object_for(last.term, objects)
+    prove names.aliases == before.aliases + [alias]
+    prove values_of(bindings, objects) == meant + [Value { name: alias.written, object }]
+    if last.term is :variable(slot) | :next(slot) {
+      slot_is_in_sight(scope, objects, before.numerals, slot)
+    }
+
+    if last.term is :variable(slot) {
+      prove every at in 0..rest.size { before.aliases[at].shown != alias.shown } by {
+        prove is_before(bindings[at].term, slot)
+      }
+
+      links_one_more(alias, object, before.aliases, before.taken, wider, meant)
+    } else {
+      prove with_letters(seen, names.numerals) == wider + [Value { name: alias.shown, object }]
+      stays_linked(alias, object, before.aliases, before.taken, wider, meant)
+    }
+  } else {
+    unfold are_linked
+  }
+}
+
+proof fn letters_are_filled_in(bindings: List<Binding>, scope: List<Name>, objects: [Object]) {
+  require lettering(bindings, scope) returns _
+
+  spec names = lettering(bindings, scope)
+  spec seen = in_sight(scope, objects)
+
+  require are_integers(names.numerals, seen)
+
+  claim are_filled_in(names.numerals, seen, with_letters(seen, names.numerals))
+  claim uses_only(names.numerals, names.taken)
+
+  unfold are_filled_in
 }

@@ -1,9 +1,10 @@
 // Proves that an outline leaves nothing out, and asks for nothing false.
 import ../logic/formula { Formula }
-import ../logic/truth { World, holds }
+import ../logic/truth { Object, World, holds }
 import ../reading/ranges { Naturals }
+import ./integers { knows_integers }
 import ./meaning {
-  are_done, in_sight, is_done, is_grounded, is_guess, is_in_range, is_true, values_of,
+  are_done, in_sight, is_done, is_grounded, is_guess, is_in_range, is_inductive, is_true, values_of,
 }
 import ./moves { advances_faithfully, stays_grounded }
 import ./outline { Outline, Plan }
@@ -12,23 +13,23 @@ import ./task { bindings_for }
 // Reads an outline as a mathematician would, and says whether all that its gaps ask for is true. A
 // chosen object is picked inside the variables above it and outside those below, so it can depend
 // only on the former.
-spec fn gaps_are_true<W: World>(world: W, outline: Outline, objects: [Int]) -> Bool {
+spec fn gaps_are_true<W: World>(world: W, outline: Outline, objects: [Object]) -> Bool {
   match outline.move.step {
     :gap | :undecided => is_done(world, outline.task, objects)
     :argue(_) => every part in outline.parts { gaps_are_true(world, part, objects) }
     :begin(opening) => (opening.premise is some(premise) and not is_true(world, premise, objects))
       or every part in outline.parts { gaps_are_true(world, part, objects) }
-    :fix(_, variable) => every x: Int {
+    :fix(_, variable) => every x: Object {
       if is_in_range(world, variable, objects + [x]) {
         every part in outline.parts { gaps_are_true(world, part, objects + [x]) }
       }
     }
-    :obtain(_, variable, such_that) => every x: Int {
+    :obtain(_, variable, such_that) => every x: Object {
       if is_in_range(world, variable, objects + [x]) and is_true(world, such_that, objects + [x]) {
         every part in outline.parts { gaps_are_true(world, part, objects + [x]) }
       }
     }
-    :choose(_, _, _) => any x: Int {
+    :choose(_, _, _) => any x: Object {
       every part in outline.parts { gaps_are_true(world, part, objects + [x]) }
     }
   }
@@ -38,18 +39,24 @@ spec fn has_no_guesses(outline: Outline) -> Bool {
   not is_guess(outline.move.step) and every part in outline.parts { has_no_guesses(part) }
 }
 
+spec fn has_no_induction(outline: Outline) -> Bool {
+  not is_inductive(outline.task, outline.move.step)
+    and every part in outline.parts { has_no_induction(part) }
+}
+
 // `givens` has an object for each of the claim's free names.
 pub proof fn outline_matches_claim<W: World>(
   world: W,
   formula: Formula,
   plan: Plan,
   naturals: Naturals?,
-  givens: [Int],
+  givens: [Object],
 ) {
   spec outline = Outline.of(formula, plan, naturals)
   spec fixed = in_sight(outline.task.scope, givens)
 
   require givens.size == outline.task.scope.size
+  require knows_integers(world, naturals) or has_no_induction(outline)
 
   // Whoever fills every gap has proved the claim, so no obligation is missing.
   claim if gaps_are_true(world, outline, givens) { holds(world, formula, fixed) }
@@ -63,15 +70,16 @@ pub proof fn outline_matches_claim<W: World>(
   part_matches_task(world, outline, givens)
 }
 
-spec fn matches_task<W: World>(world: W, outline: Outline, objects: [Int]) -> Bool {
+spec fn matches_task<W: World>(world: W, outline: Outline, objects: [Object]) -> Bool {
   (if gaps_are_true(world, outline, objects) { is_done(world, outline.task, objects) })
     and (if is_done(world, outline.task, objects) and has_no_guesses(outline) {
       gaps_are_true(world, outline, objects)
     })
 }
 
-proof fn part_matches_task<W: World>(world: W, outline: Outline, objects: [Int]) {
+proof fn part_matches_task<W: World>(world: W, outline: Outline, objects: [Object]) {
   require is_grounded(outline.task), objects.size == outline.task.scope.size
+  require knows_integers(world, outline.task.naturals) or has_no_induction(outline)
   claim matches_task(world, outline, objects)
 
   advances_faithfully(world, outline.task, outline.approach, objects)
@@ -81,7 +89,7 @@ proof fn part_matches_task<W: World>(world: W, outline: Outline, objects: [Int])
       part_matches_task(world, part, objects)
     }
   } else {
-    prove every x: Int { parts_match(world, outline, objects + [x]) } by {
+    prove every x: Object { parts_match(world, outline, objects + [x]) } by {
       prove every part in outline.parts { matches_task(world, part, objects + [x]) } by {
         part_matches_task(world, part, objects + [x])
       }
@@ -89,7 +97,7 @@ proof fn part_matches_task<W: World>(world: W, outline: Outline, objects: [Int])
   }
 }
 
-spec fn parts_match<W: World>(world: W, outline: Outline, objects: [Int]) -> Bool {
+spec fn parts_match<W: World>(world: W, outline: Outline, objects: [Object]) -> Bool {
   are_filled = every part in outline.parts { gaps_are_true(world, part, objects) }
   (if are_filled { are_done(world, outline.move.next, objects) })
     and (if are_done(world, outline.move.next, objects) and has_no_guesses(outline) { are_filled })

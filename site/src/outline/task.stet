@@ -138,8 +138,12 @@ pub fn Statement.shown(self, scope: [Name]) -> Formula {
   (formula, names) = (@formula.opened(), lettering(@bindings, scope))
   lettered = spelled(formula, names.aliases, names.taken)
   proof spelling_reuses_no_name(formula, names.aliases, names.taken)
-  proof instance_reuses_no_name(lettered, names.numerals, names.taken, scope)
-  instance(lettered, names.numerals)
+  shown = instance(lettered, names.numerals)
+  proof if not names.numerals.is_empty() {
+    instance_reuses_no_name(lettered, names.numerals, names.taken, scope)
+  }
+
+  shown
 }
 
 pub fn Variable.shown(self, scope: [Name]) -> Binder {
@@ -154,6 +158,22 @@ pub data Lettering { aliases: List<Alias>, taken: List<Name>, numerals: List<Num
 
 pub fn lettering(bindings: [Binding], scope: [Name]) -> Lettering {
   claim result.taken == scope + result.numerals.map(numeral => numeral.name)
+  claim if every binding in bindings { binding.term is :variable(_) } { result.numerals.is_empty() }
+  claim every at, numeral in result.numerals {
+    not scope.has(numeral.name)
+      and every before in 0..at { result.numerals[before].name != numeral.name }
+  }
+
+  claim result.aliases.size == bindings.size
+  claim every at, binding in bindings {
+    alias = result.aliases[at]
+    alias.written == binding.written
+      and if binding.term is :variable(slot) {
+        scope.get(slot) == alias.shown
+      } else {
+        not scope.has(alias.shown)
+      }
+  }
 
   last = bindings.last() else return Lettering { aliases: [], taken: copy scope, numerals: [] }
   var names = lettering(bindings[..bindings.size - 1], scope)

@@ -1,7 +1,7 @@
 part of tokens
 
 // Lemmas that each kind of formula is read back as it was written, whatever follows it.
-import ../truth { Value, World, holds, standing_for }
+import ../truth { Object, Value, World, holds, standing_for }
 
 // What the reader finds. It differs only in that "(A and B) and C" is read as "A and (B and C)".
 spec fn leaning(formula: Formula) -> Formula {
@@ -50,7 +50,7 @@ proof fn leaning_changes_nothing<W: World>(world: W, formula: Formula, values: [
   }
 
   if formula is :quantified(_, binder, body) {
-    prove every x: Int {
+    prove every x: Object {
       holds(world, leaning(body), values + [standing_for(binder, x)])
         == holds(world, body, values + [standing_for(binder, x)])
     } by {

@@ -1,7 +1,7 @@
 part of spelling
 
 // Lemmas that a renaming keeps each letter tied to its variable.
-import ../truth { Value, World, admits, holds, standing_for }
+import ../truth { Object, Value, World, admits, holds, standing_for }
 
 // No two variables are shown with one name, and each name that's shown is taken.
 spec fn are_apart(aliases: [Alias], taken: [Name]) -> Bool {
@@ -74,9 +74,9 @@ proof fn binder_is_alike(
 }
 
 // A new name hides no variable that's in sight.
-proof fn stays_linked(
+pub proof fn stays_linked(
   alias: Alias,
-  object: Int,
+  object: Object,
   aliases: [Alias],
   taken: [Name],
   seen: [Value],
@@ -89,6 +89,20 @@ proof fn stays_linked(
     seen + [Value { name: alias.shown, object }],
     meant + [Value { name: alias.written, object }],
   )
+}
+
+// Nor does one more alias for a variable that's in sight already.
+pub proof fn links_one_more(
+  alias: Alias,
+  object: Object,
+  aliases: [Alias],
+  taken: [Name],
+  seen: [Value],
+  meant: [Value],
+) {
+  require are_linked(aliases, taken, seen, meant), object_of(alias.shown, seen) == some(object)
+  require every other in aliases { other.shown != alias.shown }
+  claim are_linked(aliases + [alias], taken, seen, meant + [Value { name: alias.written, object }])
 }
 
 proof fn spelling_is_alike(
@@ -115,7 +129,7 @@ proof fn spelling_is_alike(
     (inside, used) = (aliases + [alias], taken + [name])
     prove is_legible_binder(binder, name, inside, used) and is_legible(body, inside, used)
     other = spelled_binder(binder, name, inside, used)
-    prove every x: Int {
+    prove every x: Object {
       binds_alike(other, seen + [standing_for(other, x)], binder, meant + [standing_for(binder, x)])
         and is_alike(
           spelled(body, inside, used),
@@ -179,7 +193,7 @@ proof fn likeness_keeps_truth<W: World>(
   }
 
   if formula is :quantified(_, binder, body) and shown is :quantified(_, other, inside) {
-    prove every x: Int {
+    prove every x: Object {
       admits(world, other, seen + [standing_for(other, x)])
           == admits(world, binder, meant + [standing_for(binder, x)])
         and holds(world, inside, seen + [standing_for(other, x)])

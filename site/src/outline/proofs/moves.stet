@@ -3,12 +3,13 @@ part of moves
 // Lemmas that each rule of inference is faithful to the task that it starts from. The simplest
 // rules need none.
 import ../../logic/truth {
-  World, admits, holds, links_make_the_chain, negation_is_opposite, opening_changes_nothing,
+  Object, World, admits, holds, links_make_the_chain, negation_is_opposite, opening_changes_nothing,
   standing_for,
 }
+import ../integers { knows_integers }
 import ../meaning {
-  are_bound, are_done, are_true, is_done, is_faithful, is_grounded, is_in_range, is_reached,
-  is_true, speaks_in_scope, values_of,
+  are_bound, are_done, are_true, is_done, is_faithful, is_grounded, is_in_range, is_inductive,
+  is_reached, is_true, speaks_in_scope, values_of,
 }
 
 pub proof fn stays_grounded(task: Task, approach: Approach?) {
@@ -21,7 +22,7 @@ pub proof fn step_is_grounded(task: Task, approach: Approach?) {
   claim if advance(task, approach) returns move { speaks_in_scope(move.step, task.scope.size) }
 }
 
-proof fn links_are_true<W: World>(world: W, statement: Statement, objects: [Int]) {
+proof fn links_are_true<W: World>(world: W, statement: Statement, objects: [Object]) {
   claim is_true(world, statement, objects) == are_true(world, statement.links(:both), objects)
   claim is_true(world, statement, objects)
     == any link in statement.links(:either) { is_true(world, link, objects) }
@@ -29,18 +30,23 @@ proof fn links_are_true<W: World>(world: W, statement: Statement, objects: [Int]
   links_make_the_chain(world, statement.formula, values_of(statement.bindings, objects))
 }
 
-proof fn facts_add_up<W: World>(world: W, first: [Statement], second: [Statement], objects: [Int]) {
+proof fn facts_add_up<W: World>(
+  world: W,
+  first: [Statement],
+  second: [Statement],
+  objects: [Object],
+) {
   claim are_true(world, first + second, objects)
     == (are_true(world, first, objects) and are_true(world, second, objects))
 }
 
-proof fn fact_comes_out<W: World>(world: W, facts: List<Statement>, at: Size, objects: [Int]) {
+proof fn fact_comes_out<W: World>(world: W, facts: List<Statement>, at: Size, objects: [Object]) {
   require at < facts.size
   claim are_true(world, facts, objects)
     == (is_true(world, facts[at], objects) and are_true(world, without(facts, at), objects))
 }
 
-proof fn facts_stay<W: World>(world: W, facts: [Statement], objects: [Int], x: Int) {
+proof fn facts_stay<W: World>(world: W, facts: [Statement], objects: [Object], x: Object) {
   require every fact in facts { are_bound(fact.bindings, objects.size) }
   claim are_true(world, facts, objects + [x]) == are_true(world, facts, objects)
 }
@@ -51,8 +57,8 @@ proof fn introduces<W: World>(
   task: Task,
   statement: Statement,
   binder: Binder,
-  objects: [Int],
-  x: Int,
+  objects: [Object],
+  x: Object,
 ) {
   require is_grounded(task),
     objects.size == task.scope.size,
@@ -63,14 +69,14 @@ proof fn introduces<W: World>(
   claim is_reached(world, task.goal, objects + [x]) == is_reached(world, task.goal, objects)
 }
 
-proof fn begins<W: World>(world: W, task: Task, opening: Opening, objects: [Int]) {
+proof fn begins<W: World>(world: W, task: Task, opening: Opening, objects: [Object]) {
   claim is_faithful(world, Task { ..task, opening }, begin(task, opening), objects)
 
   if opening.premise is some(premise) { links_are_true(world, premise, objects) }
 }
 
 // To refute a goal's negation is to prove the goal.
-proof fn contradicts<W: World>(world: W, task: Task, objects: [Int]) {
+proof fn contradicts<W: World>(world: W, task: Task, objects: [Object]) {
   require task.opening is none
   claim if contradict(task) is some(move) { is_faithful(world, task, move, objects) }
 
@@ -80,7 +86,7 @@ proof fn contradicts<W: World>(world: W, task: Task, objects: [Int]) {
   }
 }
 
-proof fn assumes_first<W: World>(world: W, task: Task, objects: [Int]) {
+proof fn assumes_first<W: World>(world: W, task: Task, objects: [Object]) {
   require task.opening is none
   claim if assume_first(task) is some(move) { is_faithful(world, task, move, objects) }
 
@@ -98,7 +104,7 @@ proof fn cases_are_done<W: World>(
   task: Task,
   cases: Statement,
   route: Str,
-  objects: [Int],
+  objects: [Object],
 ) {
   require task.opening is none
   claim are_done(world, cases_of(task, cases, route), objects)
@@ -108,7 +114,7 @@ proof fn cases_are_done<W: World>(
 }
 
 // The "there exists" is traded for a fact about the new object.
-proof fn obtains<W: World>(world: W, task: Task, objects: [Int]) {
+proof fn obtains<W: World>(world: W, task: Task, objects: [Object]) {
   require task.opening is none, is_grounded(task), objects.size == task.scope.size
   claim if obtain(task) is some(move) { is_faithful(world, task, move, objects) }
 
@@ -119,7 +125,7 @@ proof fn obtains<W: World>(world: W, task: Task, objects: [Int]) {
     others = without(task.facts, at)
     such_that = Statement { formula: body, bindings: introduce(task, fact, binder).1.bindings }
     fact_comes_out(world, task.facts, at, objects)
-    prove every x: Int {
+    prove every x: Object {
       are_done(world, move.next, objects + [x])
         == (is_reached(world, task.goal, objects)
           or not are_true(world, others, objects)
@@ -131,7 +137,7 @@ proof fn obtains<W: World>(world: W, task: Task, objects: [Int]) {
       facts_add_up(world, others, such_that.links(:both), objects + [x])
     }
 
-    prove every x: Int {
+    prove every x: Object {
       values_of(such_that.bindings, objects + [x])
         == values_of(fact.bindings, objects) + [standing_for(binder, x)]
     } by {
@@ -140,7 +146,7 @@ proof fn obtains<W: World>(world: W, task: Task, objects: [Int]) {
   }
 }
 
-proof fn splits<W: World>(world: W, task: Task, at: Size, objects: [Int]) {
+proof fn splits<W: World>(world: W, task: Task, at: Size, objects: [Object]) {
   require task.opening is none
   claim if split(task, at) is some(move) { is_faithful(world, task, move, objects) }
 
@@ -150,7 +156,7 @@ proof fn splits<W: World>(world: W, task: Task, at: Size, objects: [Int]) {
   }
 }
 
-proof fn splits_own<W: World>(world: W, task: Task, formula: Formula, objects: [Int]) {
+proof fn splits_own<W: World>(world: W, task: Task, formula: Formula, objects: [Object]) {
   require task.opening is none
   claim if split_own(task, formula) is some(move) { is_faithful(world, task, move, objects) }
 
@@ -163,13 +169,13 @@ proof fn splits_own<W: World>(world: W, task: Task, formula: Formula, objects: [
   )
 }
 
-proof fn applies<W: World>(world: W, task: Task, at: Size, objects: [Int]) {
+proof fn applies<W: World>(world: W, task: Task, at: Size, objects: [Object]) {
   require task.opening is none, is_grounded(task), objects.size == task.scope.size
   claim if apply(task, at) is some(move) { is_faithful(world, task, move, objects) }
 
   if apply(task, at) is some(move)
       and task.facts[at].formula is :quantified(:universal, binder, _) {
-    prove every x: Int {
+    prove every x: Object {
       if are_done(world, move.next, objects + [x]) { is_done(world, task, objects) }
     } by {
       introduces(world, task, task.facts[at], binder, objects, x)
@@ -177,7 +183,7 @@ proof fn applies<W: World>(world: W, task: Task, at: Size, objects: [Int]) {
   }
 }
 
-proof fn proves_each_part<W: World>(world: W, task: Task, goal: Statement, objects: [Int]) {
+proof fn proves_each_part<W: World>(world: W, task: Task, goal: Statement, objects: [Object]) {
   require task.opening is none,
     is_reached(world, task.goal, objects) == is_true(world, goal, objects)
   claim is_faithful(world, task, each_part(task, goal), objects)
@@ -191,7 +197,7 @@ proof fn fixes<W: World>(
   goal: Statement,
   binder: Binder,
   body: Formula,
-  objects: [Int],
+  objects: [Object],
 ) {
   require is_ready(world, task, goal, objects),
     goal.formula == :quantified(:universal, binder, body)
@@ -199,7 +205,7 @@ proof fn fixes<W: World>(
 
   if fix(task, goal, binder, body) returns move and move.step is :fix(_, variable) {
     values = values_of(goal.bindings, objects)
-    prove every x: Int {
+    prove every x: Object {
       is_in_range(world, variable, objects + [x])
           == admits(world, binder, values + [standing_for(binder, x)])
         and are_done(world, move.next, objects + [x])
@@ -218,7 +224,7 @@ proof fn chooses<W: World>(
   binder: Binder,
   body: Formula,
   is_picked: Bool,
-  objects: [Int],
+  objects: [Object],
 ) {
   require is_ready(world, task, goal, objects),
     goal.formula == :quantified(:existential, binder, body)
@@ -229,7 +235,7 @@ proof fn chooses<W: World>(
   if choose(task, goal, binder, body, is_picked) returns move
       and move.step is :choose(_, variable, _) {
     values = values_of(goal.bindings, objects)
-    prove every x: Int {
+    prove every x: Object {
       are_done(world, move.next, objects + [x])
         == ((admits(world, binder, values + [standing_for(binder, x)])
             and holds(world, body, values + [standing_for(binder, x)]))
@@ -241,7 +247,7 @@ proof fn chooses<W: World>(
 }
 
 // The task has begun, and `goal` is another way to put what it has to show.
-spec fn is_ready<W: World>(world: W, task: Task, goal: Statement, objects: [Int]) -> Bool {
+spec fn is_ready<W: World>(world: W, task: Task, goal: Statement, objects: [Object]) -> Bool {
   task.opening is none
     and is_grounded(task)
     and objects.size == task.scope.size
@@ -254,7 +260,7 @@ proof fn follows_shape<W: World>(
   task: Task,
   goal: Statement,
   approach: Approach?,
-  objects: [Int],
+  objects: [Object],
 ) {
   require is_ready(world, task, goal, objects)
   claim if follow_shape(task, goal, approach) returns move {
@@ -280,10 +286,13 @@ pub proof fn advances_faithfully<W: World>(
   world: W,
   task: Task,
   approach: Approach?,
-  objects: [Int],
+  objects: [Object],
 ) {
   require is_grounded(task), objects.size == task.scope.size
-  claim if advance(task, approach) returns move { is_faithful(world, task, move, objects) }
+  claim if advance(task, approach) returns move
+      and (knows_integers(world, task.naturals) or not is_inductive(task, move.step)) {
+    is_faithful(world, task, move, objects)
+  }
 
   if task.opening is some(opening) {
     begins(world, task, opening, objects)
@@ -294,6 +303,11 @@ pub proof fn advances_faithfully<W: World>(
     if approach is some(:split(at)) { splits(world, task, at, objects) }
     if approach is some(:cases(formula)) { splits_own(world, task, formula, objects) }
     if approach is some(:apply(at)) { applies(world, task, at, objects) }
+    if knows_integers(world, task.naturals) {
+      if approach is some(:induction(induction)) { inducts(world, task, induction, objects) }
+      if task.goal is :step(ladder) { climbs(world, task, ladder, objects) }
+    }
+
     if task.goal is :show(goal) {
       opening_changes_nothing(world, goal.formula, values_of(goal.bindings, objects))
       follows_shape(world, task, goal.about(goal.formula.opened()), approach, objects)
