@@ -71,7 +71,7 @@ pub spec fn range_takes_numbers<W: World>(world: W, binder: Binder, numerals: [N
     or every it: Sights { ranges_agree(world, binder, numerals, it.seen, it.meant) }
 }
 
-pub spec fn ranges_agree<W: World>(
+spec fn ranges_agree<W: World>(
   world: W,
   binder: Binder,
   numerals: [Numeral],
@@ -105,15 +105,6 @@ pub proof fn instance_keeps_the_meaning<W: World>(
   claim holds(world, instance(formula, numerals), seen) == holds(world, formula, meant)
 
   unfold instance
-  sights = Sights { seen, meant }
-  if formula is :unread(words) {
-    prove words_agree(world, words, numerals, sights.seen, sights.meant)
-  }
-
-  if formula is :plain(plain) {
-    prove words_agree(world, plain.text, numerals, sights.seen, sights.meant)
-  }
-
   if formula is :denied(inner) {
     instance_keeps_the_meaning(world, inner, numerals, taken, seen, meant)
   }
@@ -137,7 +128,6 @@ pub proof fn instance_keeps_the_meaning<W: World>(
       }
 
       stays_filled_in(numerals, taken, seen, meant, standing_for(binder, x))
-      prove ranges_agree(world, binder, numerals, inside.seen, inside.meant)
       instance_keeps_the_meaning(
         world,
         body,
@@ -161,12 +151,4 @@ proof fn stays_filled_in(
     uses_only(numerals, taken),
     not taken.has(value.name)
   claim are_filled_in(numerals, seen + [value], meant + [value])
-
-  unfold are_filled_in
-  prove every name: Name {
-    object_of(name, seen + [value])
-        == (if name == value.name { some(value.object) } else { object_of(name, seen) })
-      and object_of(name, meant + [value])
-        == (if name == value.name { some(value.object) } else { object_of(name, meant) })
-  }
 }

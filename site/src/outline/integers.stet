@@ -199,8 +199,6 @@ pub proof fn extra_changes_nothing<W: World>(
       })
 
       extra_changes_nothing(world, said, body, before, value, inside)
-      prove more + [standing_for(binder, x)] == before + [value] + inside
-      prove fewer + [standing_for(binder, x)] == before + inside
     }
   }
 }

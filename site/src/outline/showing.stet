@@ -5,11 +5,11 @@ part of lines
 import ../logic/formula { Formula, Name }
 import ../logic/instances {
   are_filled_in, are_integers, instance, instance_keeps_the_meaning, object_in, range_takes_numbers,
-  ranges_agree, takes_numbers, uses_only,
+  takes_numbers, uses_only,
 }
 import ../logic/spelling {
-  Sights, links_one_more, object_of, spelled, spelled_binder, spelling_reuses_no_name, stays_linked,
-  are_linked, ignores_letters, is_alike, is_legible, is_legible_binder, spelling_keeps_the_meaning,
+  object_of, spelled, spelled_binder, spelling_reuses_no_name, stays_linked, are_linked,
+  ignores_letters, is_alike, is_legible, is_legible_binder, spelling_keeps_the_meaning,
   spelling_keeps_the_range,
 }
 import ../logic/truth {
@@ -210,6 +210,7 @@ proof fn step_is_shown<W: World>(
     range_is_shown(world, variable, scope + [name], objects + [x])
   }
 
+  // What's said of an object that a fact hands over is shown in the wider scope too.
   if step is :obtain(name, _, such_that) {
     statement_is_shown(world, such_that, scope + [name], objects + [x])
   }
@@ -239,9 +240,8 @@ proof fn statement_is_shown<W: World>(
     spelling_keeps_the_meaning(world, formula, names.aliases, names.taken, wider, meant)
 
     lettered = spelled(formula, names.aliases, names.taken)
-    if names.numerals.is_empty() {
-      prove wider == seen
-    } else if takes_numbers(world, lettered, names.numerals)
+    if not names.numerals.is_empty()
+        and takes_numbers(world, lettered, names.numerals)
         and are_integers(names.numerals, seen) {
       letters_are_filled_in(statement.bindings, scope, objects)
       spelling_reuses_no_name(formula, names.aliases, names.taken)
@@ -261,7 +261,6 @@ proof fn range_is_shown<W: World>(world: W, variable: Variable, scope: [Name], o
       and lettering(variable.bindings, scope) returns names
       and is_legible_binder(variable.binder, shown.name, names.aliases, names.taken) {
     seen = in_sight(scope, objects)
-    sights = Sights { seen, meant: with_letters(seen, names.numerals) }
     bindings_link(variable.bindings, scope, objects)
     spelling_keeps_the_range(
       world,
@@ -269,17 +268,12 @@ proof fn range_is_shown<W: World>(world: W, variable: Variable, scope: [Name], o
       shown.name,
       names.aliases,
       names.taken,
-      sights.meant,
+      with_letters(seen, names.numerals),
       values_of(variable.bindings, objects),
     )
 
-    lettered = spelled_binder(variable.binder, shown.name, names.aliases, names.taken)
-    if names.numerals.is_empty() {
-      prove sights.meant == seen
-    } else if range_takes_numbers(world, lettered, names.numerals)
-        and are_integers(names.numerals, seen) {
+    if are_integers(names.numerals, seen) {
       letters_are_filled_in(variable.bindings, scope, objects)
-      prove ranges_agree(world, lettered, names.numerals, sights.seen, sights.meant)
     }
   }
 }
@@ -316,8 +310,6 @@ proof fn bindings_link(bindings: List<Binding>, scope: List<Name>, objects: [Obj
     (wider, meant) = (with_letters(seen, before.numerals), values_of(rest, objects))
     alias = names.aliases[rest.size]
     object = object_for(last.term, objects)
-    prove names.aliases == before.aliases + [alias]
-    prove values_of(bindings, objects) == meant + [Value { name: alias.written, object }]
     if last.term is :variable(slot) | :next(slot) {
       slot_is_in_sight(scope, objects, before.numerals, slot)
     }
@@ -326,10 +318,7 @@ proof fn bindings_link(bindings: List<Binding>, scope: List<Name>, objects: [Obj
       prove every at in 0..rest.size { before.aliases[at].shown != alias.shown } by {
         prove is_before(bindings[at].term, slot)
       }
-
-      links_one_more(alias, object, before.aliases, before.taken, wider, meant)
     } else {
-      prove with_letters(seen, names.numerals) == wider + [Value { name: alias.shown, object }]
       stays_linked(alias, object, before.aliases, before.taken, wider, meant)
     }
   } else {
@@ -347,6 +336,4 @@ proof fn letters_are_filled_in(bindings: List<Binding>, scope: List<Name>, objec
 
   claim are_filled_in(names.numerals, seen, with_letters(seen, names.numerals))
   claim uses_only(names.numerals, names.taken)
-
-  unfold are_filled_in
 }

@@ -91,20 +91,6 @@ pub proof fn stays_linked(
   )
 }
 
-// Nor does one more alias for a variable that's in sight already.
-pub proof fn links_one_more(
-  alias: Alias,
-  object: Object,
-  aliases: [Alias],
-  taken: [Name],
-  seen: [Value],
-  meant: [Value],
-) {
-  require are_linked(aliases, taken, seen, meant), object_of(alias.shown, seen) == some(object)
-  require every other in aliases { other.shown != alias.shown }
-  claim are_linked(aliases + [alias], taken, seen, meant + [Value { name: alias.written, object }])
-}
-
 proof fn spelling_is_alike(
   formula: Formula,
   aliases: [Alias],

@@ -42,7 +42,6 @@ pub proof fn bases_assume_nothing<W: World>(
       is_reached(world, move.next[at].goal, objects)
         == holds_for(world, ladder, objects, :integer(ladder.first + at))
     } by {
-      prove move.next[at].goal == :show(ladder.rung(:number(ladder.first + at)))
       prove values_of(ladder.rung(:number(ladder.first + at)).bindings, objects)
         == values_of(ladder.statement.bindings, objects)
           + [Value { name: ladder.variable, object: :integer(ladder.first + at) }]
@@ -71,7 +70,6 @@ pub proof fn step_assumes_only_earlier<W: World>(
     and is_true(world, premise, inside) == is_assumed(world, ladder, objects, k)
 
   values = values_of(ladder.statement.bindings, objects)
-  prove values_of(ladder.statement.bindings, inside) == values
   prove values_of(ladder.rung(:next(objects.size)).bindings, inside)
     == values + [Value { name: ladder.variable, object: successor(:integer(k)) }]
   if not ladder.is_strong {
@@ -152,7 +150,6 @@ proof fn ladder_reaches<W: World>(world: W, ladder: Ladder, objects: [Object], n
   if n > ladder.last {
     ladder_reaches(world, ladder, objects, n - 1)
     prove is_assumed(world, ladder, objects, n - 1)
-    prove holds_for(world, ladder, objects, successor(:integer(n - 1)))
   }
 }
 
@@ -191,7 +188,6 @@ proof fn inducts<W: World>(world: W, task: Task, induction: Induction, objects: 
       and move.next.last()?.goal is some(:step(ladder)) {
     ladder_is_the_goal(world, task, induction, ladder, objects)
     if are_done(world, move.next, objects) and are_true(world, task.facts, objects) {
-      prove is_done(world, move.next[induction.bases], objects)
       prove every x: Object {
         if is_between(x, ladder.first, ladder.last) { holds_for(world, ladder, objects, x) }
       } by {
@@ -205,11 +201,6 @@ proof fn inducts<W: World>(world: W, task: Task, induction: Induction, objects: 
       } by {
         if x is :integer(n) { ladder_reaches(world, ladder, objects, n) }
       }
-    }
-
-    if holds_from_first(world, ladder, objects) {
-      prove is_reached(world, :step(ladder), objects)
-      prove every at in 0..move.next.size { is_reached(world, move.next[at].goal, objects) }
     }
   }
 }
