@@ -111,6 +111,11 @@ fn stands_alone(all: [Text], at: Int) -> Bool {
 // Whether figures would run into a neighbour that no dot can keep them from. "1/2·3" and "sin 2·3²"
 // would cut a product in two, and "3·2 × 2 matrices" would make one.
 fn is_crowded(all: [Text], at: Int) -> Bool {
+  // Some people multiply with a full stop, which mustn't become a decimal point.
+  if [-1, 1].any(side => run_at(all, at + side) == "." and is_factor(run_at(all, at + 2 * side))) {
+    return true
+  }
+
   if run_at(all, at - 1) == "^" { return false }
   if run_at(all, at + 1) == " " and is_digit(run_at(all, at + 2)) { return true }
   follows_factor = is_factor(run_at(all, at - 2)) and past_scripts(all, at - 2) == at - 2

@@ -38,6 +38,8 @@ test "a number never runs into its neighbour" {
     ("(x+1)n", "(x+1)·1", "(x+1)(−2)", "(x+1)(k + 1)"),
     ("x^2n", "x²·1", "x²(−2)", "x²(k + 1)"),
     ("2^nx", "2^1·x", "2^(−2)x", "2^(k + 1)x"),
+    ("2.n + n.3", "2.(1) + (1).3", "2.(−2) + (−2).3", "2.(k + 1) + (k + 1).3"),
+    ("2^n.3", "2^(1).3", "2^(−2).3", "2^(k + 1).3"),
     ("2 n", "2 (1)", "2 (−2)", "2 (k + 1)"),
     ("2^n^2", `2^{(1)}²`, `2^{(−2)}²`, `2^{(k + 1)}²`),
     ("2^2^n", `2²^{(1)}`, `2²^{(−2)}`, `2²^{(k + 1)}`),
