@@ -157,3 +157,13 @@ test "the base cases and the step reach just the range, and each number relies o
 
   expect reached == numbers(range.first, 20)
 }
+
+test "a limit that's read as a part of the kind counts too" {
+  for words in [
+    "Every natural number greater than 1 has a prime factor",
+    "Let n be an integer greater than 1. Then n has a prime factor",
+  ] {
+    expect summary(candidates_in(proof_of(words))[0].offer(Induction {}))[0]
+      == "2 has a prime factor"
+  }
+}

@@ -1,6 +1,7 @@
 // Finds the variables that range over all the integers from some number on.
 import ../logic/formula { Binder }
 import ../notation/runs { is_among }
+import ./marks { marks }
 
 // Where the natural numbers start.
 pub type Naturals = zero | one
@@ -18,8 +19,11 @@ const spellings: List<(Str, Str)> = [
 
 // The first of the integers that a variable ranges over. It's none for any other range.
 pub fn first_of(binder: Binder, naturals: Naturals) -> First? {
-  var range = try range_of_kind(binder.kind.lower_ascii())
-  var limit = " {binder.limit}"
+  // "Every integer greater than 1 is …" has its limit in its kind.
+  start =
+    marks(binder.kind, [" greater ", " at least ", " >", " ≥"]).first()?.start else binder.kind.size
+  var range = try range_of_kind(binder.kind[..start].lower_ascii().trim_suffix("s"))
+  var limit = "{binder.kind[start..]}, {binder.limit}"
   for (words, sign) in spellings { limit = limit.replace(words, sign) }
   for condition in limit.split(',') {
     match condition.trim().trim_prefix(binder.name).trim() {

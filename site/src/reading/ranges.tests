@@ -37,6 +37,8 @@ test "a kind or a limit gives the first number, and the later of them counts" {
     ("integer n greater than or equal to 3", 3, 3),
     ("integer n with n > 1 and n >= 5", 5, 5),
     ("positive n ∈ ℤ", 1, 1),
+    ("natural number greater than 1", 2, 2),
+    ("integer >= 2", 2, 2),
   ] {
     expect (head, firsts(head)) == (head, (some(from_zero), some(from_one)))
     expect needs_naturals(binder_in(head)) == (from_zero != from_one)
@@ -46,13 +48,42 @@ test "a kind or a limit gives the first number, and the later of them counts" {
 
 test "no other range has a first number" {
   for head in [
-    "integer n", "n ∈ ℤ", "n", "even integer n >= 4", "positive even integer n", "prime n > 1",
-    "integer n >= m", "real n >= 1", "positive real n", "positive n", "eps > 0", "x >= 1", "x in N",
-    "integer n <= 4", "natural number n < 9", "natural number n != 3", "negative integer n",
-    "integer n with 1 <= n <= 9", "integer n >= 1 with n odd", "natural number n with m > 1",
-    "integer n > 2.5", "integer n >= 2^3", "integer n >= 2m", "integer n >= 1 + m", "n ∈ ℕ²",
-    "n in N_0", "n in N x N", "n >= m", "n > 0 in R", "n ∈ ℝ with n > 0", "natural number n in A",
-    "integer n > 9223372036854775807", "integer n >= 99999999999999999999", "n_1 >= 1",
+    "integer n",
+    "n ∈ ℤ",
+    "n",
+    "even integer n >= 4",
+    "positive even integer n",
+    "prime n > 1",
+    "integer n >= m",
+    "real n >= 1",
+    "positive real n",
+    "positive n",
+    "eps > 0",
+    "x >= 1",
+    "x in N",
+    "integer n <= 4",
+    "natural number n < 9",
+    "natural number n != 3",
+    "negative integer n",
+    "integer n with 1 <= n <= 9",
+    "integer n >= 1 with n odd",
+    "natural number n with m > 1",
+    "integer n > 2.5",
+    "integer n >= 2^3",
+    "integer n >= 2m",
+    "integer n >= 1 + m",
+    "n ∈ ℕ²",
+    "n in N_0",
+    "n in N x N",
+    "n >= m",
+    "n > 0 in R",
+    "n ∈ ℝ with n > 0",
+    "natural number n in A",
+    "integer n > 9223372036854775807",
+    "integer n >= 99999999999999999999",
+    "n_1 >= 1",
+    "integer greater than 1 and odd",
+    "real greater than 1",
   ] {
     expect (head, firsts(head), as_integers(binder_in(head))) == (head, (none, none), none)
   }
