@@ -78,6 +78,17 @@ test "the question about letters fits a phone" {
   expect tab.count(css(".adviser fieldset")) == 2 and not tab.overflows_horizontally(css("html"))
 }
 
+test "the question about an induction fits a phone" {
+  set_time_limit(120s)
+  tab = guessed("For every n in N, 1 + 2 + ... + n = n(n+1)/2")
+  tab.resize(360, 740)
+  tab.click(css(".offer strong", text: "Induction on n"))
+  for step in ["At 1", "Strong", "Use this induction"] {
+    tab.click(step)
+    expect not tab.overflows_horizontally(css("html"))
+  }
+}
+
 test "a full disk is reported, and the work on the screen goes on" {
   tab = open_tab("/")
   tab.set_storage_full(true)

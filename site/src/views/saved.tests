@@ -111,6 +111,19 @@ test "a flip past a side condition or a connective is withdrawn, unless the pers
   }
 }
 
+test "a finished proof from before there was induction opens finished" {
+  basis = `Let n be an arbitrary natural number. \nShow that \\sum_{k=1}^n k ≥ 0.`
+  tab = saved_earlier(
+    `{"plain":{"text":"\\sum_{k=1}^n k ≥ 0","opposite":""}},`
+      + `{"quantified":["universal",{"name":"n","kind":"natural number","limit":""}]}`,
+    plan: `{"/v":"direct"}`,
+    answers: `{"/v":{"text":"Clear.","basis":"` + basis + `"}}`,
+  )
+
+  expect tab.is_visible("Every gap is filled.")
+  expect outline(tab)[0] == "Let n be an arbitrary natural number."
+}
+
 test "a saved value that hid a later variable in bars is a gap again" {
   tab = saved_earlier(
     `{"plain":{"text":"|a_n| ≤ M","opposite":"|a_n| > M"}},`
