@@ -18,7 +18,7 @@ your mathematics**.
 It's written in Stet, whose pages are experimental and have been tried mostly in Chromium.
 
     stet run --watch    # serves it at http://127.0.0.1:8080, with Node 22.15 or later
-    stet test           # runs the tests, three of which need Chromium
+    stet test           # runs the tests, four of which need Chromium
     stet prove          # proves the claims
     stet release        # writes the site to site/dist
 
@@ -45,6 +45,19 @@ that no case is missing. Conversely, if the claim is true then so is every gap, 
 values, unless the person adds cases of their own or applies a fact. It's also proved that each step
 gets a line, that each obligation's line has a gap, and that the adviser never says it's finished,
 nor the count of gaps reaches 0, while one is open.
+
+**An induction reaches its whole range, and is never circular.** The proofs above cover an outline
+with inductions in it, so its base cases and its step prove the claim. It's proved too that a base
+case has no new fact in hand, and that the step for k + 1 gets just what the claim says of k, or of
+each number from the first up to k (`outline/proofs/induction.stet`). This takes three things for
+granted (`outline/integers.stet`): that a range is the integers from the first number that the page
+found, that the step's "k ≥ 4" and "4 ≤ j ≤ k" mean what they say, and that words don't depend on a
+letter that isn't found in them. Finding the first number, and wording those two limits, are only
+tested. The prover needs finitely many objects, so its integers stop at 64 bits.
+
+It's proved that picking an induction touches no writing, keeps an earlier answer about the natural
+numbers, and leaves the claim as it is unless the offer is one that changes it
+(`interview/proof.stet`). Where it's offered, its warning and the change itself are only tested.
 
 **An answer's gap opens again when something above it changes.** It's proved that an answer fills a
 gap only while the gap's own line, every line that leads to it, and the values chosen on those lines
@@ -80,7 +93,7 @@ that no line of the outline introduces a name that's in scope. Where two parts o
 the second becomes k₁. Finding those phrases is only tested. One in a kind or a typed opposite isn't
 refused, and its letter is renamed instead.
 
-**What's shown means what's proved.** This has two parts.
+**What's shown means what's proved.** This has three parts.
 
 - *Names.* It's proved that after any renaming, each letter stands for the variable that it did, and
   one that a statement keeps to itself has no name that's in scope (`logic/likeness.stet`). So the
@@ -88,6 +101,11 @@ refused, and its letter is renamed instead.
   (`outline/showing.stet`). The proof takes it that mathematics doesn't care which letters are used,
   and that the names are found again in the renamed words. Finding the names, before and after, is
   only tested, and a variable that's taken for a word isn't renamed.
+- *Numbers.* It's proved that a statement that's written out for a number, or for k + 1, is true just
+  when the claim's statement is true of that number, as long as each plain statement, kind and limit
+  in it is (`logic/numbering.stet`, `outline/showing.stet`). So the number replaces the right
+  variable in every part, and no quantifier takes over its k. Writing it into the words, with their
+  brackets, dots and braces, is only tested, partly against a calculator. So is reaching an opposite.
 - *Brackets.* A formula is written out as its connectives, quantifiers, brackets and plain statements.
   It's proved that a reader who gives up at any doubt, such as "A and B or C", can read it, and finds
   something that's true exactly when the formula is (`logic/grammar.stet`). That reader also gives up
@@ -199,7 +217,8 @@ proof here is about the claim as it was guessed. So read the claim at the top of
 - There's a definition on offer for "a unique" and "exactly one", if it's about one variable. The
   others are offered only for single terms, and so not for "A ⊆ B ⊆ C".
 - Text for a gap is saved as it's typed. Text in the first box, a shape's form or the cases is lost
-  on a reload or a click elsewhere until its button is pressed, and so are the readings of letters.
+  on a reload or a click elsewhere until its button is pressed, and so are the readings of letters
+  and the choices for an induction.
 - A value for "Use a fact" is written over one that was chosen on the same line before. The old one
   is shown in the box first, and Undo brings it back.
 - If one saved proof can't be read, none can. The first screen says so, and the browser's storage
@@ -215,30 +234,41 @@ proof here is about the claim as it was guessed. So read the claim at the top of
   - The limit has to be a whole number in figures, as in "≥ 4", "> −3", "with 4 ≤ n" or "greater than
     3". There's no offer for "≥ m", "> 2.5", "≥ 10²", "∈ ℤ⁺", a "whole number", any further
     condition, or a number beyond about ±9·10¹⁸.
-  - An if-then isn't a limit. So "for every integer n, if n ≥ 4, then …" gets no offer.
+  - An if-then isn't a limit. So "for every integer n, if n ≥ 4, then …" gets no offer. Nor does
+    "n ≥ m" in a base case of an induction on m, where it reads "n ≥ 1".
   - With no kind, or with "in N", only n, m and k get the offer, and picking it changes that one
     quantifier of the claim. There's none if the claim introduces N itself.
   - The step's own k gets no offer. A variable further in does.
 - You're asked whether the natural numbers start at 0 or 1 the first time that it changes a base
-  case. The answer holds for the proof and its disproof, and only Undo takes it back.
+  case, even if an edit is what makes it matter. The answer holds for the proof and its disproof, and
+  only Undo takes it back. Each induction that relies on it says so.
 - It's ordinary or strong, with one to four base cases. The step goes up by one, and there's no
   downward or structural induction.
 - The step's letters are k and j, or others if the statement, a fact or a line above uses those.
-  Under the induction, n can't be used, and a fact's own n is introduced as n₁.
+  Under the induction, n can't be used, and a fact's own n is introduced as n₁. Each base case and
+  the step ask for an approach of their own.
 - Writing a number in simplifies nothing. k + 1 or a negative number gets brackets unless it stands
   alone, a number gets a "·" or brackets where it would run into its neighbour, and a subscript gets
   braces. It goes by the names that are found, so an n that's taken for part of a word stays.
+  - A dot never cuts an argument or a divisor in two, so "cos nx" becomes "cos (1·x)", and "1/2n"
+    becomes "1/2(1)", which is as unclear as it was. A tower such as "2^2^n" is drawn on one level,
+    so bracket its exponent.
+  - English isn't adjusted, as in "an 3-gon" or "1 elements".
 - The page doesn't know what dots stand for. A base case with dots has a note that they may stand
-  for fewer terms than are written.
-- If an edit means that the induction no longer fits, n is arbitrary again.
+  for fewer terms than are written. Type them as "..." or "…", since `\cdots` stays as it's typed,
+  and its letters may be listed as fixed.
+- `\sum`, `\prod` and `\mathbb{N}` become Σ, Π and ℕ as they're typed, and likewise ℤ, ℚ, ℝ and ℂ. An
+  older proof keeps them as they were until that part is answered again.
+- If an edit means that the induction no longer fits, n is arbitrary again. The induction comes back
+  if a later edit makes it fit.
 
 ## The code
 
 | In site/src | |
 |-|-|
-| notation/ | Tidies typed mathematics, and finds its names, counts and indexes |
+| notation/ | Tidies typed mathematics, finds its names, counts and indexes, and writes numbers in |
 | logic/ | Formulas: their negation, their meaning, their names and their English |
-| reading/ | Guesses a sentence's shape and its opposite, and finds the logic left in it |
+| reading/ | Guesses a sentence's shape and its opposite, and finds the logic left in it and a range's first number |
 | outline/ | The rules of inference, the outline that they grow, and its proofs |
 | interview/ | The questions, and the checks on their answers |
 | desk.stet, views/ | The page's state, and what it draws |
