@@ -171,8 +171,8 @@ proof here is about the claim as it was guessed. So read the claim at the top of
   isn't an ordinary word, and nor is "mod", or a short run that's shown in italics as a product.
   A lone "is" or "divides" is denied, unless the statement
   says "somewhere", "everywhere" or "often", or has a word such as "every" or "or", or a subject in
-  words. Otherwise the page says "not (…)". An opposite that you type stays as you typed it, and
-  the page warns if you change its statement.
+  words. Otherwise the page says "not (…)". "Even" and "odd" have [a rule of their own](#even-and-odd).
+  An opposite that you type stays as you typed it, and the page warns if you change its statement.
   - Nothing is flipped in a statement with a logical sign, or with "implies", "iff", "nor" or
     "provided".
   - A relation in brackets counts, so "n! > 2^n (n ≥ 4)" has two, and so has "P(X > 0) = 1". So does
@@ -225,6 +225,34 @@ proof here is about the claim as it was guessed. So read the claim at the top of
   keeps a copy under "proofs.unread".
 - A claim can have 120 parts, and the sides of an "if and only if" count twice. A "for every"
   that you ask for is a part too, and is refused if there's no room.
+
+## Even and odd
+
+The opposite that's suggested for "n is even" is "n is odd", and for "n is odd" it's "n is even". The
+same goes for an expression, such as 3n + 2 or ab. No other word has an opposite of its own, and a
+statement that you wrote keeps its words, so the opposite of "n is not even" is "n is even".
+
+- **That's only for integers.** A function or a real number can be neither even nor odd, so there
+  "odd" would make the negation wrong. Where the page can't tell that it has an integer, it still
+  suggests "not even" or "not odd", and you can type the other word.
+  - A variable is an integer if its kind or its limit says so: an integer, a natural or whole number,
+    a prime, an even, odd or composite number, a perfect square, ∈ ℤ, ∈ ℕ or "in Z". So is an n, m or
+    k that has only a lower limit in figures, as for induction.
+  - An expression is an integer if it's made of those and of whole numbers, with + − · ! | |,
+    brackets, dots, gcd, lcm, min, max, mod and powers. An exponent can't have a minus, or a letter
+    that may be negative. So n/2, n(n + 1)/2, √n, f(n), a_n and 2^(n − 1) aren't known to be integers.
+- **A letter with no kind and no limit is taken for an integer,** as in "if n² is even, then n is
+  even". That's a guess, so correct the opposite if it's wrong. It's made for M, N and the small Latin
+  letters other than e, f, g, h, i and o. It isn't made for one that the claim uses as a function or a
+  sequence, as in p(x), y′ or a_n, though n(n + 1) is a product for n, m and k. Nor is it made for one
+  that shares a statement with a /, √, ℝ, ℚ, ℂ, R or Q, or with "real", "rational", "irrational",
+  "complex", "function" or "polynomial".
+- The suggestion follows the claim. Change "integer n" to "real number n", and "n is odd" goes back
+  to "n is not even". An opposite that you typed never changes.
+- A proof that was saved before this rule keeps each "not even" and "not odd" until you answer that
+  plain statement again. The gaps under a line that then reads differently open again.
+- The suggestion takes it as known that each integer is even or odd, and not both. To prove that
+  itself, type "n is not even" as the opposite.
 
 ## Induction, and its limits
 
