@@ -42,7 +42,7 @@ pub fn Draft.for_part(part: Formula, around: [Name] = []) -> Draft {
   match part {
     :unread(words) => Draft.for_part(read_outermost(words, around))
     :plain(plain) => {
-      is_suggested = plain.opposite == opposite_of(plain.text)
+      is_suggested = not plain.is_typed and plain.opposite == opposite_of(plain.text)
       Draft {
         shape: :plain,
         first: plain.text,
@@ -126,7 +126,7 @@ fn Draft.is_defined(self, claimed: Claim, path: Path) -> Bool {
 }
 
 fn Draft.formula_replacing(self, before: Formula, is_defined: Bool) -> Formula fails Mistake {
-  (first, second) = (part_for(@first, before), part_for(@second, before))
+  (first, second) = (part_for(@first, before, 0), part_for(@second, before, 1))
   match @shape {
     :universal => :quantified(:universal, @binder(), first)
     :existential => :quantified(:existential, Binder { ..@binder(), is_defined }, first)
@@ -139,10 +139,12 @@ fn Draft.formula_replacing(self, before: Formula, is_defined: Bool) -> Formula f
   }
 }
 
-// Words that haven't changed keep the answers that were already given about them.
-fn part_for(typed: Str, before: Formula) -> Formula {
-  words = tidy(typed)
-  (parts_of(before) + [before]).first_where(part => words_of(part) == words) else :unread(words)
+// Words that haven't changed keep the answers that were already given about them. Where both sides
+// read alike, each keeps its own.
+fn part_for(typed: Str, before: Formula, branch: Int) -> Formula {
+  (words, parts) = (tidy(typed), parts_of(before))
+  if parts.get(branch) is some(own) and words_of(own) == words { return own }
+  (parts + [before]).first_where(part => words_of(part) == words) else :unread(words)
 }
 
 fn Draft.binder(self) -> Binder fails Mistake {

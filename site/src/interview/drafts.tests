@@ -56,3 +56,16 @@ test "words that were typed into a blank part are sorted into the shape that's p
   typed = Draft { shape: :plain, first: "if P then Q" }
   expect typed.reshaped(:implies, :unread("")) == Draft { shape: :implies, first: "P", second: "Q" }
 }
+
+test "a typed opposite stays typed, even if it's the one that the page would suggest" {
+  typed =
+    Draft { shape: :plain, first: "x < 1", opposite: "x >= 1" }.applied(Claim.of_words(""), [])
+  expect Draft.for_part(typed.formula).opposite == "x ≥ 1"
+  expect Draft.for_part(typed.formula).applied(typed, []) == typed
+}
+
+test "two sides that read alike each keep their own opposite" {
+  typed =
+    Draft { shape: :plain, first: "P", opposite: "Q" }.applied(taken_apart("P or P"), [each(0, 1)])
+  expect Draft.for_part(typed.formula).applied(typed, []) == typed
+}
