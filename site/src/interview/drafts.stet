@@ -5,9 +5,10 @@ import ../logic/wording { sentence }
 import ../notation/names { fresh_name, is_name }
 import ../notation/tidy { tidy }
 import ../reading/adjectives { with_times_signs }
-import ../reading/opposites { opposite_of }
+import ../reading/opposites { opposite_of, parity_subject }
 import ../reading/reader { read_outermost }
 import ./claims { Claim, Path, Refusal, parts_of }
+import ./parities { with_parities }
 
 pub table Shape | label: Str        | symbol: Str | first_label: Str          | second_label: Str {
   universal     | "For every"       | "∀"         | "What’s claimed about it" | ""
@@ -42,7 +43,8 @@ pub fn Draft.for_part(part: Formula, around: [Name] = []) -> Draft {
   match part {
     :unread(words) => Draft.for_part(read_outermost(words, around))
     :plain(plain) => {
-      is_suggested = not plain.is_typed and plain.opposite == opposite_of(plain.text)
+      is_suggested =
+        not plain.is_typed and (plain.follows_kinds or plain.opposite == opposite_of(plain.text))
       Draft {
         shape: :plain,
         first: plain.text,
@@ -99,7 +101,15 @@ pub fn Draft.applied(self, take claimed: Claim, path: Path) -> Claim fails Mista
     fail Mistake { advice: explained(refusal, claimed.names_around(path)) }
   }
 
-  claimed
+  with_parities(claimed)
+}
+
+// The opposite that a plain statement gets if its box is left blank, or "" if there's none.
+pub fn Draft.suggested_opposite(self, claimed: Claim, path: Path) -> Text {
+  unanswered = opposite_of(tidy(@first))
+  if parity_subject(@statement()) is none { return unanswered }
+  answered = Draft { ..self, opposite: "" }.applied(claimed, path) catch _ { return unanswered }
+  if answered.part_at(path) is some(:plain(plain)) { plain.opposite } else { unanswered }
 }
 
 // Whether the form has a "there exists" that the page wrote, and that still says what it did.
@@ -176,8 +186,11 @@ fn Draft.plain(self) -> Plain fails Mistake {
     fail Mistake { advice: "Write the statement, such as “n is even” or “x < 1”." }
   }
 
-  is_typed = not @opposite.is_blank()
-  Plain { text, opposite: if is_typed { tidy(@opposite) } else { opposite_of(text) }, is_typed }
+  if not @opposite.is_blank() {
+    return Plain { text, opposite: tidy(@opposite), is_typed: true }
+  }
+
+  Plain { text, opposite: opposite_of(text), follows_kinds: parity_subject(text) is not none }
 }
 
 pub fn explained(refusal: Refusal, names_around: [Name]) -> Text {

@@ -11,6 +11,7 @@ import ./claims { Claim, Path }
 import ./doubts { Doubt, Reading, doubts_in, with_for_every }
 import ./inductions { Candidate }
 import ./layers { layers_of }
+import ./parities { with_parities }
 
 pub data Work { plan: Plan = Plan(), answers: Answers = Answers() }
 
@@ -96,7 +97,7 @@ pub fn Proof.induct(edit self, candidate: Candidate, induction: Induction, natur
   // Nor is the claim, without a warning.
   claim candidate.changes_claim or @claimed == old @claimed
 
-  if candidate.changes_claim { @set_claim(@claim_for(candidate)) }
+  if candidate.changes_claim { @set_claim(with_parities(@claim_for(candidate))) }
   if @naturals is none { @naturals = naturals }
   @pick(candidate.task.place, :induction(induction))
 }

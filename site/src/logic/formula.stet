@@ -24,7 +24,14 @@ pub Binder is Json { skip letter }
 
 // A statement with no logic left in it. `opposite` is how its negation reads, or is empty if
 // there's nothing better to say than that it's false. `is_typed` says that the person wrote it.
-pub data Plain { text: Text, opposite: Text = "", is_typed: Bool = false }
+// `follows_kinds` says that the page chooses between "odd" and "not even" for it, as the claim
+// changes. An older page's suggestion stays as it was saved.
+pub data Plain {
+  text: Text,
+  opposite: Text = "",
+  is_typed: Bool = false,
+  follows_kinds: Bool = false,
+}
 
 pub type Formula =
   | unread(Text)  // These words haven't been taken apart yet.

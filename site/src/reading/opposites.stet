@@ -33,7 +33,8 @@ const joining_words: List<Str> = ["implies", "iff", "nor", "provided"]
 const adverbs: List<Str> = ["somewhere", "everywhere", "often"]
 
 // Returns "" unless the statement has exactly one relation, which can be flipped safely.
-pub fn opposite_of(text: Str) -> Text {
+// `is_about_integer` says that its subject is one, and so is odd if it isn't even.
+pub fn opposite_of(text: Str, is_about_integer: Bool = false) -> Text {
   // A side condition, as in "n! > 2^n (n ≥ 4)", is a second relation, and so hides a quantifier.
   claim if result != "" {
     text.char_list().count(
@@ -54,6 +55,10 @@ pub fn opposite_of(text: Str) -> Text {
     return ""
   }
 
+  if is_about_integer and parity_subject(text) is some(subject) {
+    return "{subject} is {if text.ends_with("even") { "odd" } else { "even" }}"
+  }
+
   is_verb = text[mark.start..].starts_with(" ")
   is_safe = if is_verb {
     not has_wordy_subject(text, mark) and not runs(text).any(run => adverbs.has(run.lower_ascii()))
@@ -63,6 +68,11 @@ pub fn opposite_of(text: Str) -> Text {
   }
 
   if is_safe { flipped_at(text, mark) } else { "" }
+}
+
+// The "3n + 2" of "3n + 2 is even" or "3n + 2 is odd".
+pub fn parity_subject(text: Str) -> Str? {
+  text.strip_suffix(" is even") else try text.strip_suffix(" is odd")
 }
 
 // Whether this is the opposite that an older page suggested, which flipped more freely.

@@ -10,15 +10,14 @@ test "each approach shows what it gives, and the outline follows the one that's 
   expect tab.texts(css(".gap")) == ["Gap Pick an approach"]
   expect tab.texts(css(".offer .heading"))
     == ["Direct", "Contrapositive Looks easiest", "Contradiction"]
-  expect tab.texts(css(".offer .fact"))
-    == ["n² is even", "n is not even", "n² is even and n is not even"]
-  expect tab.texts(css(".offer .aim")) == ["n is even", "n² is not even", "a contradiction"]
+  expect tab.texts(css(".offer .fact")) == ["n² is even", "n is odd", "n² is even and n is odd"]
+  expect tab.texts(css(".offer .aim")) == ["n is even", "n² is odd", "a contradiction"]
   pick(tab, "Contrapositive")
   expect outline(tab) == [
     "Let n be an arbitrary integer.",
-    "Prove the contrapositive: if n is not even, then n² is not even.",
-    "Assume that n is not even.",
-    "Show that n² is not even.",
+    "Prove the contrapositive: if n is odd, then n² is odd.",
+    "Assume that n is odd.",
+    "Show that n² is odd.",
   ]
 
   tab.click(css(".change"))

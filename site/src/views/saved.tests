@@ -148,3 +148,71 @@ test "saved proofs that can't be read are reported, and a copy is kept" {
   tab.click("A limit")
   expect tab.stored(:local, "proofs.unread") == damaged
 }
+
+// The page saved just this, before it suggested "odd". `is_typed` is for the opposite of "n is
+// even".
+fn even_squares(is_typed: Bool = false) -> BrowserTab {
+  basis = `Let n be an arbitrary integer. \n`
+    + `Prove the contrapositive: if n is not even, then n² is not even. \n`
+    + `Assume that n is not even. \nShow that n² is not even.`
+  saved_earlier(
+    `{"plain":{"text":"n² is even","opposite":"n² is not even","is_typed":false}},`
+      + `{"plain":{"text":"n is even","opposite":"n is not even","is_typed":`
+      + "{is_typed}}},"
+      + `{"joined":"implies"},`
+      + `{"quantified":["universal",{"name":"n","kind":"integer","limit":"","is_defined":false}]}`,
+    plan: `{"/v":"contrapositive"}`,
+    answers: `{"/v/c":{"text":"Clear.","basis":"` + basis + `"}}`,
+  )
+}
+
+test "a finished proof that says not even opens finished, and stays so as other parts are answered" {
+  tab = even_squares()
+  expect tab.is_visible("Every gap is filled.")
+  expect outline(tab)[2..] == ["Assume that n is not even.", "Show that n² is not even."]
+  for label in [
+    "for every integer n, …",
+    "That’s right",
+    "if …, then …",
+    "That’s right",
+    "n is even",
+    "Cancel",
+  ] {
+    tab.click(label)
+  }
+
+  tab.reload()
+  expect tab.is_visible("Every gap is filled.")
+  expect outline(tab)[2..] == ["Assume that n is not even.", "Show that n² is not even."]
+}
+
+test "an older not even becomes odd when its part is answered again, unless it was typed" {
+  is_typed = each(false, true)
+  tab = even_squares(is_typed: is_typed)
+  tab.click("n is even")
+  expect tab.value("Its opposite") == if is_typed { "n is not even" } else { "" }
+  expect tab.attribute("Its opposite", "placeholder") == "n is odd"
+  tab.click("That’s right")
+  tab.reload()
+  expect outline(tab)[2..] == [
+    "Assume that n is {if is_typed { "not even" } else { "odd" }}.",
+    "Show that n² is not even.",
+  ]
+  expect tab.count(css(".gap.is-open")) == if is_typed { 0 } else { 1 }
+}
+
+test "an odd that was typed before the page marked such opposites is kept, whatever the kind" {
+  tab = saved_earlier(
+    `{"plain":{"text":"n is even","opposite":"n is odd"}},`
+      + `{"quantified":["universal",{"name":"n","kind":"integer","limit":""}]}`,
+    plan: `{"/v":"contradiction"}`,
+    answers: `{}`,
+  )
+
+  tab.click("for every integer n, …")
+  tab.type("Kind of thing", "permutation")
+  tab.click("That’s right")
+  expect outline(tab)[2] == "Assume that n is odd."
+  tab.click("n is even")
+  expect tab.value("Its opposite") == "n is odd"
+}

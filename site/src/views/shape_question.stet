@@ -6,7 +6,6 @@ import ../interview/drafts { Draft, Shape, objection_to, with_every_suggestion, 
 import ../logic/formula { Formula }
 import ../logic/naming { free_names }
 import ../notation/tidy { tidy }
-import ../reading/opposites { opposite_of }
 import ./typeset { Math }
 
 pub view ShapeQuestion(claimed: Claim, path: Path, part: Formula) {
@@ -61,7 +60,7 @@ pub view ShapeQuestion(claimed: Claim, path: Path, part: Formula) {
       if @is_suggested { <strong>"That’s my guess, so check it. "</strong> }
       {meaning_of(@draft.shape)}
     </p>
-    <Fields draft={edit @draft}/>
+    <Fields draft={edit @draft} claimed={claimed} path={path}/>
     if part is :plain(before) and @draft.has_old_opposite(before) {
       <p class="alert warning" role="status">
         "You wrote this opposite for “{before.text}”. Change it or clear it, unless it still fits."
@@ -90,7 +89,7 @@ pub view ShapeQuestion(claimed: Claim, path: Path, part: Formula) {
   </form>
 }
 
-view Fields(edit draft: Draft) {
+view Fields(edit draft: Draft, claimed: Claim, path: Path) {
   live shape = @draft.shape
 
   if @shape.is_quantifier() {
@@ -123,7 +122,7 @@ view Fields(edit draft: Draft) {
     </label>
   }
   if @shape == :plain {
-    suggestion = opposite_of(tidy(@draft.first))
+    suggestion = @draft.suggested_opposite(claimed, path)
     <label>
       "Its opposite"
       <input
