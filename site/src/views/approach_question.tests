@@ -107,3 +107,23 @@ test "cases of one's own can't be about a sufficiently large n" {
   expect tab.has_text(role(:alert), "can’t mention n")
   expect tab.texts(css(".gap")) == ["Gap Pick an approach"]
 }
+
+test "a contrapositive's facts and its copy say odd" {
+  tab = guessed("For all integers a and b, if ab is even, then a is even or b is even")
+  pick(tab, "Contrapositive")
+  expect outline(tab)[3..] == ["Assume that a is odd and b is odd.", "Show that ab is odd."]
+  expect tab.texts(css(".facts li"))
+    == ["a is an integer", "b is an integer", "a is odd", "b is odd"]
+  tab.click("Copy")
+  expect (tab.copied() else "").contains(
+    "Assume that a is odd and b is odd.\n    Show that ab is odd."
+  )
+}
+
+test "a not even that I wrote keeps my words" {
+  tab = guessed("For every integer n, if n is not even, then n is prime")
+  expect tab.texts(css(".statement"))
+    == ["Claim. For every integer n, if n is not even, then n is prime."]
+  pick(tab, "Contrapositive")
+  expect outline(tab)[2..] == ["Assume that n is not prime.", "Show that n is even."]
+}

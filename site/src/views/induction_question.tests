@@ -376,3 +376,26 @@ test "the largest first number is counted on from exactly" {
   induct(tab, ["4"])
   expect outline(tab).has("Show that P(9223372036854775802).")
 }
+
+test "a step by contradiction assumes that the next number's expression is odd" {
+  tab = guessed("For every positive integer n, n^2 + n is even")
+  induct(tab)
+  pick(tab, "Direct")
+  pick(tab, "Contradiction")
+  expect outline(tab)[5..] == [
+    "Assume that k² + k is even.",
+    "Argue by contradiction.",
+    "Assume that (k + 1)² + (k + 1) is odd.",
+    "Reach a contradiction.",
+  ]
+}
+
+test "an induction that makes n an integer makes odd the opposite of even" {
+  tab = guessed("For every n >= 1, n is even or 1/n > 0")
+  pick(tab, "Rule out the first side")
+  expect outline(tab).has("Assume that n is not even.")
+  tab.click(css(".change"))
+  induct(tab)
+  pick(tab, "Rule out the first side")
+  expect outline(tab).has("Assume that 1 is odd.")
+}

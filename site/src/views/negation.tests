@@ -1,5 +1,5 @@
 import test_tabs { BrowserTab, css }
-import ../app { guessed, outline }
+import ../app { guessed, outline, start_with }
 import ./approach_question { pick }
 import ./gap_question { fill }
 
@@ -203,4 +203,69 @@ test "it's kept inside a longer claim too" {
   expect both_sides(guessed("∃x ¬∀y R(x,y)"))[1] == "Negation. For all x and y, R(x,y)."
   expect both_sides(guessed("¬∀x P(x) ↔ ∃x ¬P(x)"))[0]
     == "Claim. Not (for every x, P(x)) if and only if (there exists x such that not (P(x)))."
+}
+
+test "the opposite of odd is even, in a negation and in a contrapositive" {
+  tab = guessed("For every integer n, if 3n + 2 is odd, then n is odd")
+  expect both_sides(tab)[1]
+    == "Negation. There exists an integer n such that 3n + 2 is odd and n is even."
+  pick(tab, "Contrapositive")
+  expect outline(tab)[2..] == ["Assume that n is even.", "Show that 3n + 2 is even."]
+}
+
+test "the last flip and the disproof say even for odd" {
+  tab = guessed("There exists n ∈ ℤ such that n^2 + n is odd")
+  tab.click("Negation")
+  expect tab.texts(css(".negation")) == ["Negation. For every n ∈ ℤ, n² + n is even."]
+  expect tab.texts(css(".flips .before")).last() == "n² + n is odd"
+  expect tab.texts(css(".flips .after")).last() == "n² + n is even"
+  tab.click("Disprove the claim instead")
+  pick(tab, "Direct")
+  expect outline(tab).last() == "Show that n² + n is even."
+}
+
+test "the box suggests odd, and what's typed over it outlasts a reload" {
+  tab = start_with("For every natural number n, n is even or n + 1 is even")
+  tab.click("That’s right")
+  tab.click("That’s right")
+  expect tab.attribute("Its opposite", "placeholder") == "n is odd"
+  tab.type("Its opposite", "2 does not divide n")
+  tab.click("That’s right")
+  expect tab.attribute("Its opposite", "placeholder") == "n + 1 is odd"
+  tab.click("That’s right")
+  expected =
+    "Negation. There exists a natural number n such that 2 does not divide n and n + 1 is odd."
+  expect both_sides(tab)[1] == expected
+  tab.reload()
+  expect both_sides(tab)[1] == expected
+}
+
+test "the box follows the statement as it's typed" {
+  tab = guessed("For every integer n, n/2 is even")
+  tab.click("n/2 is even")
+  for (statement, suggestion) in [
+    ("n/2 is even", "n/2 is not even"),
+    ("n^3 is odd.", "n³ is even"),
+    ("n > 1", "n ≤ 1"),
+    ("", "not (…)"),
+  ] {
+    tab.type("The statement", statement)
+    expect tab.attribute("Its opposite", "placeholder") == suggestion
+  }
+}
+
+// x + 1 is neither, so this claim is false, and its negation has to be true.
+test "a function that isn't even isn't said to be odd" {
+  expect negation_of("For every function f, f is even or f is odd")
+    == ["Negation. There exists a function f such that f is not even and f is not odd."]
+}
+
+test "odd is withdrawn once its variable isn't an integer, even after a reload" {
+  tab = guessed("For every integer n, n is even")
+  tab.reload()
+  expect both_sides(tab)[1] == "Negation. There exists an integer n such that n is odd."
+  tab.click("for every integer n, …")
+  tab.type("Kind of thing", "real number")
+  tab.click("That’s right")
+  expect both_sides(tab)[1] == "Negation. There exists a real number n such that n is not even."
 }
