@@ -5,7 +5,25 @@ import ../reading/opposites { opposite_of, parity_subject }
 import ../reading/parity { Setting, suspects_in }
 import ./claims { Claim }
 
+// Nothing differs but the opposites that the page is free to choose. One that the person typed is
+// the same, and so is one that an older page saved.
+spec fn keeps_answers(before: Formula, after: Formula) -> Bool {
+  before == after or match (before, after) {
+    (:plain(was), :plain(now)) => was.follows_kinds
+      and not was.is_typed
+      and now == Plain { ..was, opposite: now.opposite }
+    (:denied(was), :denied(now)) => keeps_answers(was, now)
+    (:joined(was, a, b), :joined(now, c, d)) =>
+      was == now and keeps_answers(a, c) and keeps_answers(b, d)
+    (:quantified(was, binder, a), :quantified(now, other, b)) =>
+      was == now and binder == other and keeps_answers(a, b)
+    else => false
+  }
+}
+
 pub fn with_parities(take claimed: Claim) -> Claim {
+  claim keeps_answers((old claimed).formula, result.formula)
+
   all = words_in(claimed.formula)
   if all.all(words => parity_subject(words) is none) { return claimed }
   setting = Setting { suspects: all.flat_map(words => suspects_in(words)) }
@@ -17,6 +35,8 @@ pub fn with_parities(take claimed: Claim) -> Claim {
 }
 
 fn resuggested(formula: Formula, setting: Setting) -> Formula {
+  claim keeps_answers(formula, result)
+
   match formula {
     :plain(plain) if plain.follows_kinds and not plain.is_typed => {
       is_about_integer = parity_subject(plain.text) is some(subject) and setting.is_integer(subject)

@@ -70,6 +70,13 @@ pub fn opposite_of(text: Str, is_about_integer: Bool = false) -> Text {
   if is_safe { flipped_at(text, mark) } else { "" }
 }
 
+// No other word gets an opposite of its own.
+pub proof fn only_parity_is_reworded(text: Str) {
+  claim if not text.ends_with(" is even") and not text.ends_with(" is odd") {
+    opposite_of(text, is_about_integer: true) == opposite_of(text)
+  }
+}
+
 // The "3n + 2" of "3n + 2 is even" or "3n + 2 is odd".
 pub fn parity_subject(text: Str) -> Str? {
   text.strip_suffix(" is even") else try text.strip_suffix(" is odd")
