@@ -75,7 +75,7 @@ fn is_arithmetic(text: Str) -> Bool {
 
 fn Setting.sort_of(self, name: Name) -> Sort {
   binder = @binders.last_where(it => it.name == name) else Binder { name }
-  stated = [sort_of_kind(binder.kind), @sort_of_limit(binder.limit), sort_of_range(binder)]
+  stated = [sort_of_kind(binder.kind), @sort_of_limit(binder), sort_of_range(binder)]
   if stated.has(:natural) { return :natural }
   if stated.has(:integer) { return :integer }
 
@@ -108,7 +108,8 @@ fn sort_of_kind(kind: Str) -> Sort {
 }
 
 // This reads "∈ ℤ" or "in N", with any condition after it, but not "∈ ℤ/3ℤ" or "∈ ℤ × ℤ".
-fn Setting.sort_of_limit(self, limit: Str) -> Sort {
+fn Setting.sort_of_limit(self, binder: Binder) -> Sort {
+  limit = binder.limit.trim_prefix("with {binder.name} ")
   rest = limit.strip_prefix("∈") else limit.strip_prefix("in ") else return :unknown
   end = marks(rest, [" with ", " and "]).first()?.start else rest.size
   set = rest[..end].trim()

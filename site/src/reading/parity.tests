@@ -14,6 +14,8 @@ test "a variable is an integer if its kind or its limit says so" {
     ("odd number", "", :integer),
     ("whole number", "", :integer),
     ("", "∈ ℤ", :integer),
+    ("", "with f ∈ ℤ", :integer),
+    ("", "with g ∈ ℤ", :unknown),
     ("", "in Z with f² > 4", :integer),
     ("integer", "> −1", :natural),
     ("positive odd integer", "", :natural),
