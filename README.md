@@ -37,7 +37,12 @@ Negation tab is right, and that following them in order gives the negation that'
 The wording of a plain statement's opposite, such as "x ≥ 1" for "x < 1", is a suggestion that the
 person can correct, and every proof here takes it to be right. It's proved that none is suggested for
 a statement with two of the signs = ≠ < > ≤ ≥ ∈ ∉ ⊆ ⊈ ≡ ≢ ∣ ∤, wherever they stand, or with
-any of ∀ ∃ ∄ ∧ ∨ ¬ & ⇒ ⇐ ⇔ ↔ ⟹ ⟸ ⟺ (`reading/opposites.stet`). The rest of its rule is only tested.
+any of ∀ ∃ ∄ ∧ ∨ ¬ & ⇒ ⇐ ⇔ ↔ ⟹ ⟸ ⟺ (`reading/opposites.stet`). It's proved too that knowing a subject
+to be an integer changes the suggestion only for "… is even" and "… is odd". And choosing between
+"odd" and "not even" changes nothing else in the claim: no statement's words, no opposite that's
+marked as typed, and none without the mark of this rule, which older proofs lack
+(`interview/parities.stet`). Setting those marks, telling what's an integer, and the rest of the
+rule are only tested.
 
 **Every open obligation appears as a gap.** It's proved that if what every gap asks for is true, so
 is the claim (`outline/soundness.stet`). That includes checking that a chosen value is in range, and
@@ -241,12 +246,16 @@ statement that you wrote keeps its words, so the opposite of "n is not even" is 
   - An expression is an integer if it's made of those and of whole numbers, with + − · ! | |,
     brackets, dots, gcd, lcm, min, max, mod and powers. An exponent can't have a minus, or a letter
     that may be negative. So n/2, n(n + 1)/2, √n, f(n), a_n and 2^(n − 1) aren't known to be integers.
+    Nor is a product that's read as a word, such as "by" or "amn" before "is".
 - **A letter with no kind and no limit is taken for an integer,** as in "if n² is even, then n is
-  even". That's a guess, so correct the opposite if it's wrong. It's made for M, N and the small Latin
-  letters other than e, f, g, h, i and o. It isn't made for one that the claim uses as a function or a
-  sequence, as in p(x), y′ or a_n, though n(n + 1) is a product for n, m and k. Nor is it made for one
-  that shares a statement with a /, √, ℝ, ℚ, ℂ, R or Q, or with "real", "rational", "irrational",
-  "complex", "function" or "polynomial".
+  even". That's a guess, so correct the opposite if it's wrong, as it is if "x³ is odd" is about the
+  function.
+  - It's made for M, N and the small Latin letters other than e, f, g, h, i and o, and also if the
+    kind is just "even" or "odd".
+  - It isn't made for a letter that the claim uses as a function or a sequence, as in p(x), y′ or a_n,
+    though n(n + 1) is a product for n, m and k. Nor is it made for one that shares a statement with a
+    /, √, ℝ, ℚ, ℂ, R or Q, or with "real", "rational", "irrational", "complex", "function" or
+    "polynomial". These hold for an n, m or k with only a lower limit too.
 - The suggestion follows the claim. Change "integer n" to "real number n", and "n is odd" goes back
   to "n is not even". An opposite that you typed never changes.
 - A proof that was saved before this rule keeps each "not even" and "not odd" until you answer that
@@ -296,7 +305,7 @@ statement that you wrote keeps its words, so the opposite of "n is not even" is 
 |-|-|
 | notation/ | Tidies typed mathematics, finds its names, counts and indexes, and writes numbers in |
 | logic/ | Formulas: their negation, their meaning, their names and their English |
-| reading/ | Guesses a sentence's shape and its opposite, and finds the logic left in it and a range's first number |
+| reading/ | Guesses a sentence's shape and its opposite, and finds the logic left in it, a range's first number and what's an integer |
 | outline/ | The rules of inference, the outline that they grow, and its proofs |
 | interview/ | The questions, and the checks on their answers |
 | desk.stet, views/ | The page's state, and what it draws |
