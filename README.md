@@ -24,9 +24,20 @@ It's written in Stet, whose pages are experimental and have been tried mostly in
 
 ## The rules, and what's proved
 
-The proofs are about a claim's structure, as the person's answers gave it, and about how that's
-shown. They hold whatever its plain statements mean, and cover the calls that return: nothing proves
-that the code never panics.
+The proofs are about a claim's structure, as the page has it after your answers, and about how that's
+shown. They hold whatever its plain statements mean. All of them share these gaps:
+
+- **Reading what you type is only tested.** That's turning it into symbols, and guessing its shape.
+  A wrong guess can keep your words, as when "greater than or equal to" is split at its "or". So read
+  both the claim at the top of the outline, and "Your claim, layer by layer" under it.
+- **Finding the letters in your words is only tested,** both before and after they're renamed. So is
+  telling which are fixed, which are functions, and which belong to a phrase such as "a unique y".
+  The rules below don't reach a letter that's missed, as the A of "A complement" is.
+- **A plain statement's opposite is taken to be right.** The page suggests one, such as "x ≥ 1" for
+  "x < 1", and you can correct it.
+- Nothing proves that the code never panics.
+
+[REVIEWS.md](REVIEWS.md) has the bugs that are known.
 
 **Negating a claim flips its quantifiers and connectives correctly.** It's proved that a negation is
 true exactly when the claim is false, that "for every" and "there exists" trade places, and that
@@ -34,103 +45,97 @@ true exactly when the claim is false, that "for every" and "there exists" trade 
 Negation tab is right, and that following them in order gives the negation that's shown
 (`interview/proofs/flips.stet`). The reason beside each step isn't covered.
 
-The wording of a plain statement's opposite, such as "x ≥ 1" for "x < 1", is a suggestion that the
-person can correct, and every proof here takes it to be right. It's proved that none is suggested for
-a statement with two of the signs = ≠ < > ≤ ≥ ∈ ∉ ⊆ ⊈ ≡ ≢ ∣ ∤, wherever they stand, or with
-any of ∀ ∃ ∄ ∧ ∨ ¬ & ⇒ ⇐ ⇔ ↔ ⟹ ⟸ ⟺ (`reading/opposites.stet`). It's proved too that knowing a subject
-to be an integer changes the suggestion only for "… is even" and "… is odd". And choosing between
-"odd" and "not even" changes nothing else in the claim: no statement's words, no opposite that's
-marked as typed, and none without the mark of this rule, which older proofs lack
-(`interview/parities.stet`). Setting those marks, telling what's an integer, and the rest of the
-rule are only tested.
+It's proved that no opposite is suggested for a statement with two of the signs
+= ≠ < > ≤ ≥ ∈ ∉ ⊆ ⊈ ≡ ≢ ∣ ∤, or with any of ∀ ∃ ∄ ∧ ∨ ¬ & ⇒ ⇐ ⇔ ↔ ⟹ ⟸ ⟺. It's proved too that being about
+an integer changes the suggestion only for "… is even" and "… is odd" (`reading/opposites.stet`).
+Telling what's an integer, and the rest of the suggestion, are only tested.
+
+**An opposite that you typed is never replaced.** Only a part of this is proved: choosing between
+"odd" and "not even" changes no statement's words, and no opposite that the page has recorded as
+typed or as coming from an older proof (`interview/parities.stet`). Recording that is only tested.
+Nothing is proved of your own edits, and today a typed opposite is lost if you change the words of a
+larger part that holds its statement.
 
 **Every open obligation appears as a gap.** It's proved that if what every gap asks for is true, so
 is the claim (`outline/soundness.stet`). That includes checking that a chosen value is in range, and
 that no case is missing. Conversely, if the claim is true then so is every gap, given the right
-values, unless the person adds cases of their own or applies a fact. It's also proved that each step
-gets a line, that each obligation's line has a gap, and that the adviser never says it's finished,
-nor the count of gaps reaches 0, while one is open.
+values, unless you add cases of your own or use "Use a fact". It's also proved that each step gets a
+line, that each obligation's line has a gap, and that the adviser never says it's finished, nor the
+count of gaps reaches 0, while one is open.
 
-**An induction reaches its whole range, and is never circular.** The proofs above cover an outline
-with inductions in it, so its base cases and its step prove the claim. It's proved too that a base
-case has no new fact in hand, and that the step for k + 1 gets just what the claim says of k, or of
-each number from the first up to k (`outline/proofs/induction.stet`). This takes three things for
-granted (`outline/integers.stet`): that a range is the integers from the first number that the page
-found, that the step's "k ≥ 4" and "4 ≤ j ≤ k" mean what they say, and that words don't depend on a
-letter that isn't found in them. Finding the first number, and wording those two limits, are only
-tested. The prover needs finitely many objects, so its integers stop at 64 bits.
+**An induction reaches its whole range, and is never circular.** It's proved that its base cases and
+its step are enough for the claim, that a base case has no new fact in hand, and that the step for
+k + 1 gets just what the claim says of k, or of each number from the first up to k
+(`outline/proofs/induction.stet`). Finding the first number is only tested, and so is writing the
+step's limits, such as "k ≥ 4" and "4 ≤ j ≤ k". The proof takes those to be right, and its integers
+stop at 64 bits (`outline/integers.stet`).
 
-It's proved that picking an induction touches no writing, keeps an earlier answer about the natural
-numbers, and leaves the claim as it is unless the offer is one that changes it
+It's proved that picking an induction changes nothing that you wrote in a gap, keeps your answer about
+where the natural numbers start, and leaves the claim as it is unless the offer is one that changes it
 (`interview/proof.stet`). Where it's offered, its warning and the change itself are only tested.
 
 **An answer's gap opens again when something above it changes.** It's proved that an answer fills a
 gap only while the gap's own line, every line that leads to it, and the values chosen on those lines
 all read as they did when it was written (`outline/staleness.stet`). It's proved too that an argument
-does fill its gap while they do (`outline/gaps.stet`). This goes by the lines' text, and takes each to
-have no line break, which is tested. That the text names every fact that an argument can use is only
-tested. Another case or part doesn't lead to a gap, so a change there leaves it filled.
+does fill its gap while they do (`outline/gaps.stet`). This goes by the lines' text. It's only tested
+that the text names every fact that an argument can use, and has no line break. Another case or part
+doesn't lead to a gap, so a change there leaves it filled.
 
-**A chosen value depends only on variables introduced before it.** It's proved that a line's scope
-holds just the names introduced above it, along with those that are fixed from the start, and that a
-value is accepted exactly when the names found in it are all in that scope (`outline/outline.stet`,
-`interview/filling.stet`). It's proved too that no line shows a value that breaks this, even after
-the claim is edited (`outline/lines.stet`). Finding the names in typed text, and telling which of
-them are fixed, are only tested.
+**A chosen value depends only on variables introduced before it.** It's proved that a value is
+accepted exactly when each name that's found in it is fixed from the start, or is introduced on a
+line that leads to it (`outline/outline.stet`, `interview/filling.stet`). It's proved too that no
+line shows a value that breaks this, even after the claim is edited (`outline/lines.stet`).
 
-**You're asked about every letter in doubt before you choose a value.** A fixed letter is in doubt
-if each use of it is in the "such that" of a "there exists" that you wrote, unless it's only applied.
-It's proved that just those letters are found, and that the adviser offers no approach or gap until
-each has an answer (`interview/doubts.stet`, `interview/questions.stet`). It's proved that answering
-changes none of your writing or approaches, and that "given first" leaves the claim as it is
-(`interview/proof.stet`). Finding the names, telling which are applied, and marking the quantifiers
-of a definition are only tested.
+**You're asked about every letter in doubt before you choose a value.** "There is M such that
+f(x) ≤ M" doesn't say whether x is given first, or one M has to work for every x. A letter is in doubt
+like this if nothing introduces it, and each use of it is in the "such that" of a "there exists" that
+you wrote. One that's only used as a function or a sequence, as f is here, isn't. It's proved that
+just those letters are found, and that the adviser offers no approach or gap until each has an answer
+(`interview/doubts.stet`, `interview/questions.stet`). It's proved that answering changes nothing that
+you wrote in a gap and no approach, and that "given first" leaves the claim as it is
+(`interview/proof.stet`). Telling your "there exists" from a definition's is only tested.
 
-**A value that has to work for every x can't use x.** It's proved that x is no longer fixed once its
-"for every" is put in, so the rules above on values and negation apply to it (`interview/doubts.stet`).
-That proof leaves out a claim where one of the letters is also a variable elsewhere. That case, and
-just where each "for every" goes, are tested against a plain model.
+**A value that has to work for every x can't use x.** What's proved is that x is no longer fixed
+after that answer, as long as x isn't also a variable elsewhere in the claim
+(`interview/doubts.stet`). The rule also needs "for every x" to go after the value's "there exists",
+and that's only tested.
 
 **No name is reused within its scope.** It's proved that a change to the claim is refused exactly
-when a quantifier, or a phrase that was found such as "a unique y", would introduce a name inside that
-name's own scope, or when the claim would be too large (`interview/claims.stet`). It's proved too
-that no line of the outline introduces a name that's in scope. Where two parts of a claim both say k,
-the second becomes k₁. Finding those phrases is only tested. One in a kind or a typed opposite isn't
-refused, and its letter is renamed instead.
+when a quantifier, or a phrase such as "a unique y", would introduce a name inside that name's own
+scope, or when the claim would be too large (`interview/claims.stet`). Such a phrase isn't refused in
+a typed opposite or in "Kind of thing", where its letter is renamed instead. It's proved too that no
+line of the outline introduces a name that's in scope. Where two parts of a claim both say k, the
+second becomes k₁.
 
 **What's shown means what's proved.** This has three parts.
 
-- *Names.* It's proved that after any renaming, each letter stands for the variable that it did, and
-  one that a statement keeps to itself has no name that's in scope (`logic/likeness.stet`). So the
-  claim, its negation, and each line's goal, facts, assumption and limit are as true as the originals
-  (`outline/showing.stet`). The proof takes it that mathematics doesn't care which letters are used,
-  and that the names are found again in the renamed words. Finding the names, before and after, is
-  only tested, and a variable that's taken for a word isn't renamed.
-- *Numbers.* It's proved that a statement that's written out for a number, or for k + 1, is true just
-  when the claim's statement is true of that number, as long as each plain statement, kind and limit
-  in it is (`logic/numbering.stet`, `outline/showing.stet`). So the number replaces the right
-  variable in every part, and no quantifier takes over its k. Writing it into the words, with their
-  brackets, dots and braces, is only tested, partly against a calculator. So is reaching an opposite.
-- *Brackets.* A formula is written out as its connectives, quantifiers, brackets and plain statements.
-  It's proved that a reader who gives up at any doubt, such as "A and B or C", can read it, and finds
-  something that's true exactly when the formula is (`logic/grammar.stet`). That reader also gives up
-  where a statement's own logic could run into the words around it. Finding that logic is only tested
-  (`reading/clauses.stet`). So are the English for each of those pieces, and the brackets in a limit.
+- *Names.* It's proved that after any renaming each letter stands for the variable that it did, and
+  no two variables are confused (`logic/likeness.stet`). So the claim, its negation, and each line's
+  goal, facts, assumption and limit mean what they did (`outline/showing.stet`).
+- *Numbers.* It's proved that an induction puts its number, or k + 1, in place of the right variable
+  in every part, and that no quantifier takes over its k (`logic/numbering.stet`,
+  `outline/showing.stet`). Writing the number into a plain statement, its opposite or a limit, with
+  the right brackets and dots, is only tested.
+- *Brackets.* It's proved that the brackets around connectives and quantifiers leave one way to read a
+  sentence, and that it's the right one. So the page never writes "A and B or C"
+  (`logic/grammar.stet`). Noticing that a plain statement needs brackets, as "x is 0 or 1" does, is
+  only tested (`reading/clauses.stet`). So are the English for each connective and quantifier, and
+  the brackets in a limit.
 
-It's proved that a line which asks for a part of the claim, or assumes one, ends with just that
-wording (`outline/phrasing.stet`). How the other lines are put together is only tested.
+It's proved that a line which says "Show that", "Assume that" or "It follows that" ends with just that
+wording (`outline/phrasing.stet`). The other lines, such as "Let", "Choose" and "Take", are only
+tested.
 
-It's also proved that a saved claim isn't turned away as long as its quantifiers reuse no name and it
-isn't too large, so the rule about counts locks no older proof out (`interview/claims.stet`).
+**A saved claim still opens.** It's proved that one isn't turned away as long as its quantifiers reuse
+no name and it isn't too large (`interview/claims.stet`). That it reads as it did, with its gaps still
+filled, is only tested.
 
-Writing that the outline no longer has a gap for is listed under it, as set aside. It's proved that
-each piece that's passed to that list is in it or has a gap (`interview/set_aside.stet`). Gathering
-the pieces is only tested.
+**Writing that no longer has a gap is listed under the outline, as set aside.** It's proved that the
+list drops nothing that it's given, unless that still has a gap (`interview/set_aside.stet`). That
+it's given all of your writing is only tested.
 
-Everything else is only tested: the guesses at a sentence's shape, the definitions, the advice on
-which approach looks easiest, the notes and the indenting of each line, the rest of saving, undo, and
-all that's drawn. A guess can be wrong, as it is for "for every degree n polynomial p", and every
-proof here is about the claim as it was guessed. So read the claim at the top of the outline.
+Everything else is only tested: the definitions, the advice on which approach looks easiest, the notes
+and the indenting of each line, the rest of saving, undo, what's copied, and all that's drawn.
 
 ## What it takes for granted
 
