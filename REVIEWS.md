@@ -85,3 +85,99 @@ README.md names each of these gaps. I tried them, and each could hurt a user.
   - `Every integer n >= 2 can be written as a product of primes` has all that follows n as its limit.
   - `If a_n -> L and b_n -> M, then …` assumes "if a_n → L and b_n, then M".
   - `Not both x > 0 and y > 0` asks you to show that y > 0.
+
+## 2027-01-09, a second review, at 749e617
+
+I looked where the first review didn't, in a build that ran in Chromium. The code is the same, so the
+bugs above still stand. I found nothing wrong in these:
+
+- **Printing** to PDF, from dark mode too, and with an argument that's longer than a page.
+- **Older saved data.** I finished 124 proofs in four older builds, and opened them in this one. The
+  64 from the last two builds opened finished, and read as they did. I looked at how those from the
+  earlier two differ, and saw only changes that README.md describes.
+- **About 8,700 random steps,** with definitions, cases of my own, "Use a fact", inductions,
+  disproofs, edits and undo. There was no panic, and each outline was the same after a reload.
+- Ctrl+Z in a text box, double clicks, and 200 saved proofs (the list opens in 0.6 s).
+
+I also tried 22 claims for their definitions, about 50 values, and about 70 more wordings. I tried no
+other browser.
+
+For each bug below, type the claim, press "Take it apart" and "Guess the rest for me", and pick
+Direct, unless it says otherwise. None of them gives a warning. Bugs 6, 8, 10 and 11 start with a
+wrong guess, which README.md allows in general. I count them because the wordings are ordinary, and
+the outline is of some other claim. The claim at the top does show each of those.
+
+### Bugs, worst first
+
+**6. Words before an "if …, then …" make the outline assume the theorem.**
+
+- Input: `For integers a and b, if ab is odd, then a is odd`.
+- Right: "Assume that ab is odd. Show that a is odd", or else a plain statement that's left whole.
+- Seen: "Assume that ab is odd, then a is odd. Show that For integers a and b." The theorem itself
+  is listed under "You can use". The negation is "(ab is odd, then a is odd) and not (For integers a
+  and b)".
+- So it is with `For an integer n, if n^2 is even, then n is even`,
+  `In any group, if ab = ac, then b = c`, `Prove or disprove: if n is prime, then n is odd` and
+  `For all x, x' in A, if f(x) = f(x'), then x = x'`.
+
+**7. "<==>" and "==>" are garbled, and an "if and only if" loses a direction.**
+
+- Input: `For every integer n, n is even <==> n^2 is even`.
+- Right: both directions, as for `<=>`, or else the arrow stays as it was typed. SPEC.md says that
+  every obligation appears as a gap.
+- Seen: the claim is "if n is even ≤, then n² is even", and e and v are fixed. There's one gap, and
+  once it's filled the page says "Every gap is filled", with the converse never asked for. `<-->`
+  loses the converse too, and `==>` gives "Assume that n is even =".
+- It isn't only the guess. In any gap, the argument `x = 1 <==> x + 1 = 2 ==> x > 0` is saved as
+  "x = 1 ≤⇒ x + 1 = 2 =⇒ x > 0".
+
+**8. A value can depend on a later variable that's called ℓ.**
+
+- Input: `There exists an integer M such that for every integer ℓ, ℓ < M`, with `ℓ + 1` for M.
+- Right: it's refused, as `n + 1` is for n, or else the name ℓ is. SPEC.md rules such a value out,
+  and ℓ is a usual name for an integer.
+- Seen: "M = ℓ + 1" is accepted, under "It can't depend on any variable", so a false claim is left
+  with only true things to show. The outline says "Let x be an arbitrary integer ℓ".
+- `There is delta > 0 such that for every Epsilon > 0, delta < Epsilon` accepts `Epsilon/2`. So does
+  the same claim with `eps`, which is read rightly. ϑ and ɛ are missed as ℓ is.
+
+**9. A long argument loses its end when it's pasted.**
+
+- Input: in the "Odd squares" example, paste an argument of 4,400 characters, and press "Fill the
+  gap".
+- Right: all of it is kept, or the page says that it's too long. Neither the page nor README.md
+  mentions a limit.
+- Seen: the first 4,000 characters are kept, and the page says "Every gap is filled". The box shows
+  only four lines at a time. A claim is cut at 600 characters in the same way, even inside a word.
+
+**10. A number with a comma in it is cut in two, which changes a variable's range.**
+
+- Input: `For every integer n >= 10,000, 2^n > n^100`, and pick the induction.
+- Right: the base case is n = 10,000, or there's no offer.
+- Seen: "Base case (n = 10)", "Let k ≥ 10", and each statement starts with "000,".
+- `There is an integer n > 1,000 such that n is prime` asks only for a check that n > 1.
+
+**11. A variable's name is cut out of a longer word or symbol, and the rest joins the statement.**
+
+- Input: `Every prime > 2 is odd`.
+- Right: let x be a prime > 2, and show that x is odd.
+- Seen: "Throughout, r, i, m and e are fixed. Let p be arbitrary. Show that rime > 2 is odd." Likewise
+  `for every tau > 0` introduces t, and `rho`, `Delta` and `\kappa` are cut up too, though `eps`,
+  `delta` and `sigma` are names.
+- `For every eps > 0 there exists N(eps) such that for all n >= N(eps), 1/n < eps` ends in "Show that
+  1/n < ε, (ε) such that", and `N_eps` does much the same.
+
+### For the owner to decide
+
+README.md names the rule behind each of the first three. I tried them, and each could hurt a user.
+
+- **A disproof can't choose its counterexample.** Type `If n is prime, then n is odd`, and press
+  "Disprove the claim instead" on the Negation tab. The outline is "Throughout, n is fixed", "Show that
+  n is prime" and "Show that n is even". Nothing asks for a value of n, or says that "for every n" is
+  missing.
+- **The second letter of "p < q" is fixed.** `There exist primes p < q such that q - p = 2` chooses
+  only p, with q given, and the page doesn't ask about q.
+- **A digit after a letter becomes a subscript in an argument too.** `k2^k` is saved as "k₂^k", and
+  `3x4 = 12` as "3x₄ = 12". A claim with `n2^n` gets a note about this, but an argument gets none.
+- **A derivative is drawn as a power.** `f^(n)(x)` is shown as fⁿ(x), with no brackets. README.md
+  doesn't mention this.
