@@ -149,3 +149,46 @@ test "an arbitrary x is taken to be between its bounds" {
   expect tab.count(css(".gap")) == 1
   expect tab.texts(css(".facts li")) == ["x is between 0 and 1"]
 }
+
+test "for with a kind and its letters means for all, so the theorem isn't assumed" {
+  tab = guessed("For integers a and b, if ab is odd, then a is odd")
+  pick(tab, "Direct")
+  expect tab.texts(css(".preamble")) == ["Proof."]
+  expect outline(tab) == [
+    "Let a be an arbitrary integer.",
+    "Let b be an arbitrary integer.",
+    "Argue directly.",
+    "Assume that ab is odd.",
+    "Show that a is odd.",
+  ]
+  expect both_sides(guessed("For integers a and b, ab = ba"))[1]
+    == "Negation. There exist integers a and b such that ab ≠ ba."
+}
+
+test "for an integer n covers both directions of an if and only if" {
+  tab = guessed("For an integer n, n^2 is even if and only if n is even")
+  pick(tab, "Direct")
+  pick(tab, "Direct")
+  expect outline(tab)[0] == "Let n be an arbitrary integer."
+  expect outline(tab).filter(line => line.starts_with("Show"))
+    == ["Show that n is even.", "Show that n² is even."]
+}
+
+test "words that the page can't read stay in one statement with what follows them" {
+  words = each(
+    "In any group, if ab = ac, then b = c",
+    "Prove or disprove: if n is prime, then n is odd",
+    "For a suitable N, 1/N < 1",
+  )
+
+  tab = guessed(words)
+  expect tab.texts(css(".structure button")) == [words]
+  expect both_sides(tab)[1] == "Negation. Not ({words})."
+}
+
+test "for some still chooses, and an if at the end is still the hypothesis" {
+  some_tab = guessed("For some integer n, n^2 = 4")
+  pick(some_tab, "Direct")
+  expect outline(some_tab)[0] == "Choose an integer n."
+  expect both_sides(guessed("n > 0 if n > 1"))[0] == "Claim. If n > 1, then n > 0."
+}
