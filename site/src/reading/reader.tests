@@ -226,3 +226,98 @@ test "they read back the same when a plain statement has logic of its own" (answ
 }
 
 test "any text gets a suggestion" (text: Text) { _ = read_outermost(text) }
+
+// The page can't read these, though some have an "and", an "or" or an arrow in them.
+table Lead   | text: Str {
+  place      | "In any group,"
+  no_comma   | "In any group"
+  task       | "Prove or disprove:"
+  heading    | "Claim:"
+  sentence   | "G is a group."
+  two_places | "In a group or in a ring,"
+  no_kind    | "For x > 0 and y > 0,"
+  signature  | "For f: A → B,"
+  suitable   | "For a suitable N,"
+  reason     | "Not surprisingly,"
+}
+
+test "an if-then stays in one statement with any words before it that can't be read" (
+  lead: Lead,
+  hypothesis: Sketch,
+  conclusion: Sketch,
+) {
+  words = "{lead.text} {sentence(drawn(:joined(:implies, hypothesis, conclusion)))}"
+  expect parsed(words) == said(words)
+  expect parsed("for every t, {words}")
+    == :quantified(:universal, Binder { name: "t" }, said(words))
+}
+
+test "so does one that has a second if, or a comma in place of its then" {
+  for lead in ["In any group,", "Prove or disprove:", "For x > 0,"] {
+    for rest in [
+      "if x < 1 and y < 1, xy < 1",
+      "whenever x < 1 and y < 1, xy < 1",
+      "if P and if Q, then R",
+      "if P if Q, then R",
+      "if P, then if Q, R",
+      "if for all t, P(t) whenever Q(t), then R",
+    ] {
+      words = "{lead} {rest}"
+      expect parsed(words) == said(words)
+    }
+  }
+}
+
+test "an if-then is still found after words that can be read" {
+  for (words, meant) in [
+    ("S and #", "S and (#)"),
+    ("S or for all t, #", "S or (for all t, #)"),
+    ("S → #", "S → (#)"),
+    ("S implies that #", "S implies (#)"),
+    ("S if and only if in any group, #", "S iff (in any group, #)"),
+    ("S only if #", "S only if (#)"),
+    ("S if for all t, #", "if (for all t, #), then S"),
+    ("S, if there is t such that #", "if (there is t such that #), then S"),
+    ("not #", "not (#)"),
+    ("Suppose S. #", "if S, then (#)"),
+  ] {
+    expect (words, shape(words.replace("#", "if P, then Q")))
+      == (words, shape(meant.replace("#", "if P, then Q")))
+  }
+
+  for words in ["xy > 0 if x > 0, y > 0", "xy > 0, if x > 0, y > 0"] {
+    expect shape(words) == "([x > 0, y > 0] implies [xy > 0])"
+  }
+}
+
+table Head  | text: Str {
+  several   | "integers a and b"
+  listed    | "real numbers x, y and z"
+  one       | "an integer n"
+  adjective | "positive x"
+  limited   | "a prime p > 2"
+  worded    | "integers n greater than or equal to 1"
+  condition | "sets A and B with A ⊆ B"
+  two_kinds | "an integer n and a real y"
+  mutual    | "distinct primes p and q"
+  sized     | "an n × n matrix A"
+}
+
+test "for with a kind and its letters reads as for all does" (head: Head, body: Sketch) {
+  rest = "{head.text}, {sentence(drawn(body))}"
+  for before in ["", "for every t, ", "S and ", "if S, then "] {
+    expect parsed("{before}For {rest}") == parsed("{before}for all {rest}")
+  }
+}
+
+test "for isn't for all if it picks something out, counts, or has no kind" {
+  for head in [
+    "a suitable N", "suitable integers n", "a certain integer n", "an appropriate real x",
+    "a well-chosen x", "a real x and a suitable N", "the integer n", "this prime p", "such x",
+    "one integer n", "two primes p", "at most one real x", "no integer n", "most integers n",
+    "infinitely many primes p", "a unique real x", "a large integer n", "integers n large enough",
+    "example x = 1", "n ≥ 1", "a δ > 0", "integers", "a function f(x) = x",
+  ] {
+    expect (head, parsed("For {head}, P") is :quantified(_, _, _)) == (head, false)
+  }
+}
