@@ -236,6 +236,16 @@ and the indenting of each line, the rest of saving, undo, what's copied, and all
 - A claim can have 120 parts, and the sides of an "if and only if" count twice. A "for every"
   that you ask for is a part too, and is refused if there's no room.
 
+## How a sentence is read
+
+- **An opening "For" with a kind and its letters means "For all",** as in "For integers a and b, …"
+  or "For a prime p > 2, …". It doesn't with "some", with a word that picks a value out, such as
+  "suitable", "certain" or "the", or with a count. Nor does it with no kind, as in "For n ≥ 1", or
+  for a letter that the claim has already introduced. Write "For every" if that's what you mean.
+- **An if-then stays in one plain statement with any words before it that the page can't read,** such
+  as "In any group," or "Prove or disprove:". To take it apart, leave those words out, or write "For
+  every group G, …". The "if" of "n > 0 if n > 1" has no "then", and starts the hypothesis.
+
 ## Even and odd
 
 The opposite that's suggested for "n is even" is "n is odd", and for "n is odd" it's "n is even". The

@@ -2,7 +2,7 @@
 import ../logic/formula { Binder, Formula, Quantifier }
 import ../logic/wording { listed, text_of }
 import ../notation/names { fresh_name, has_ordinary_word, names_in, pieces }
-import ../notation/runs { is_among }
+import ../notation/runs { is_among, runs }
 import ../notation/vocabulary { is_function }
 import ./adjectives { adjectives_in, opens_with_adjective }
 import ./clauses { has_logic }
@@ -25,6 +25,16 @@ const limit_openings: List<Str> = limit_signs + limit_words
 
 // These are said of several things together, so they aren't a kind that each one is of.
 const mutual_words = "distinct different coprime disjoint consecutive"
+
+// After a bare "for", these pick a value out, so it isn't every value that's meant.
+const picking_words =
+  "suitable suitably certain appropriate appropriately particular specific chosen"
+
+// Nor is it if one of these stands where the kind would.
+const other_determiners = """
+  the this that these those such which what one both other another most few several almost large
+  small big least greatest largest smallest example instance
+  """
 
 const separators: List<Str> = [
   ",", ":", " such that ", " satisfying ", " so that ", " for which ", " we have ",
@@ -73,6 +83,21 @@ pub fn read_quantified(quantifier: Quantifier, text: Str) -> Formula? {
   }
 
   several(quantifier, Binder { name, kind, limit }, others, body)
+}
+
+// What follows the "for" of "for integers a and b, …", if that's a kind and its letters.
+pub fn variables_after_for(text: Str) -> Text? {
+  rest = try after_opening(text, ["for an arbitrary ", "for arbitrary ", "for "])
+  (kind, name, tail) = first_variable(rest)
+  if name == "" or not has_ordinary_word(kind) or has_logic(kind) { return none }
+
+  end = try marks(" {tail}", separators + body_openings).first()
+  limit = end.before(" {tail}")
+  is_described =
+    limit == "" or after_opening(limit, limit_openings + conditions + ["and "]) is not none
+  is_picked = runs("{kind} {limit}".lower_ascii()).any(run => is_among(run, picking_words))
+    or runs(kind.lower_ascii()).any(run => is_among(run, other_determiners))
+  if is_described and not is_picked { some(rest) } else { none }
 }
 
 // The others share the first variable's kind and limit.

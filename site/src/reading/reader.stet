@@ -6,11 +6,13 @@ import ../notation/runs { is_one_letter, is_word, runs }
 import ../notation/tidy { tidy }
 import ../notation/vocabulary { is_number }
 import ./adjectives { opens_with_adjective, with_times_signs }
+import ./conditionals { end_of_hypothesis, inner_if }
 import ./denials { with_denials_bracketed, with_tildes_read }
 import ./marks { Mark, after_opening, inside_brackets, joining_marks, marks, outside_clauses }
 import ./opposites { opposite_of }
 import ./quantifiers {
   ends_in_denial, existential_openings, kind_and_limit, read_quantified, universal_openings,
+  variables_after_for,
 }
 
 const symbols: List<(Str, Str)> = [
@@ -24,6 +26,8 @@ const denying_openings: List<Str> = [
   "it is not true that ",
   "it is false that ",
 ]
+
+const implying_words: List<Str> = [" implies that ", " implies ", " only if "]
 
 const trailing_quantifiers: List<Str> = [
   " for some ", " for every ", " for all ", " for each ", " for any ",
@@ -41,19 +45,37 @@ const counting_words: List<Str> = [
 pub fn read_outermost(words: Str, around: [Name] = []) -> Formula {
   text = cleaned(words)
   if counts_things(text) { return :plain(Plain { text }) }
-  guess = read_shape(text)
+  guess = read_shape(text, around)
   if strands_a_letter(text, guess, around) { :plain(Plain { text }) } else { guess }
 }
 
-fn read_shape(text: Str) -> Formula {
+fn read_shape(text: Str, around: [Name]) -> Formula {
   read_opening(text)
+    else read_bare_for(text, around)
     else read_supposition(text)
     else read_connective(with_denials_bracketed(text))
     else :plain(Plain { text, opposite: opposite_of(text) })
 }
 
+// "For odd n" is about the n that's already there, if there is one.
+fn read_bare_for(text: Str, around: [Name]) -> Formula? {
+  rest = try variables_after_for(text)
+  if counts_things("for all {rest}") { return none }
+  guess = try read_quantified(:universal, rest)
+  if guess is :quantified(_, binder, _) and around.has(binder.name) { none } else { some(guess) }
+}
+
 fn read_connective(text: Str) -> Formula? {
-  read_implication(text)
+  // Words before an if-then may govern all of it, and have an "and" or an arrow of their own.
+  if inner_if(text) is some(mark) and mark.start < reach(text) {
+    if mark.before(text).equals_no_case_ascii("not") {
+      return :denied(:unread(text[mark.start..].trim()))
+    }
+
+    return read_implication(text, implying_words)
+  }
+
+  read_implication(text, implying_words + ["→"])
     else read_trailing_quantifier(text, only_if_alone: true)
     else split(text, :either, [" or "])
     else split(text, :both, [" and ", ", but "])
@@ -96,7 +118,7 @@ pub fn read_opening(text: Str) -> Formula? {
   }
 
   rest = try after_opening(text, ["if ", "whenever "])
-  mark = marks(rest, [" then "]).first() else try marks(rest, [","]).last()
+  mark = try end_of_hypothesis(rest)
   joined(:implies, mark.before(rest), mark.after(rest))
 }
 
@@ -153,11 +175,9 @@ fn read_supposition(text: Str) -> Formula? {
   joined(:implies, hypothesis, rest)
 }
 
-fn read_implication(text: Str) -> Formula? {
+fn read_implication(text: Str, arrows: [Str]) -> Formula? {
   if split(text, :equivalent, [" if and only if ", " iff "]) is some(found) { return found }
-  if split(text, :implies, [" implies that ", " implies ", " only if ", "→"]) is some(found) {
-    return found
-  }
+  if split(text, :implies, arrows) is some(found) { return found }
 
   mark = try first_split(text, [" whenever ", " if "])
   joined(:implies, mark.after(text), mark.before(text))
@@ -187,10 +207,11 @@ fn joined(connective: Connective, left: Str, right: Str) -> Formula {
 
 // The "and" of "a and b are even" doesn't split it, since "a" isn't a statement.
 fn first_split(text: Str, phrases: [Str]) -> Mark? {
-  end = reach(text)
+  (end, if_then) = (reach(text), inner_if(text)?.start else text.size)
   joining_marks(text, phrases).first_where(mark => {
     (left, right) = (mark.before(text), mark.after(text))
     mark.start <= end
+      and mark.start < if_then
       and is_statement(left)
       and is_statement(right)
       and not (left.size == 1 and right.contains(" are "))
@@ -202,8 +223,12 @@ fn first_split(text: Str, phrases: [Str]) -> Mark? {
 pub fn reach(text: Str) -> Int {
   openings = universal_openings + existential_openings + ["if "]
   connectives = marks(text, [" and ", " or ", " implies ", " if and only if ", " iff ", "→"])
-  connectives.first_where(mark => after_opening(mark.after(text), openings) is not none)?.start
-    else text.size
+  opener = connectives.first_where(mark => {
+    rest = mark.after(text)
+    after_opening(rest, openings) is not none or read_bare_for(rest, []) is not none
+  })
+
+  opener?.start else text.size
 }
 
 pub fn is_statement(text: Str) -> Bool {

@@ -279,6 +279,7 @@ test "an if-then is still found after words that can be read" {
     ("S if for all t, #", "if (for all t, #), then S"),
     ("S, if there is t such that #", "if (there is t such that #), then S"),
     ("not #", "not (#)"),
+    ("if S, #", "if S, then (#)"),
     ("Suppose S. #", "if S, then (#)"),
   ] {
     expect (words, shape(words.replace("#", "if P, then Q")))
@@ -320,4 +321,8 @@ test "for isn't for all if it picks something out, counts, or has no kind" {
   ] {
     expect (head, parsed("For {head}, P") is :quantified(_, _, _)) == (head, false)
   }
+}
+
+test "nor if its letter is already there" {
+  expect read_outermost("for odd n, P(n)", around: ["n"]) is :plain(_)
 }
