@@ -192,3 +192,32 @@ test "for some still chooses, and an if at the end is still the hypothesis" {
   expect outline(some_tab)[0] == "Choose an integer n."
   expect both_sides(guessed("n > 0 if n > 1"))[0] == "Claim. If n > 1, then n > 0."
 }
+
+test "the and of a sum doesn't split a fact in two" {
+  for (hypothesis, facts) in [
+    ("the sum of a and b is odd", "the sum of a and b is odd"),
+    ("the gcd of a and b is 1 and a divides bc", "the gcd of a and b is 1|a divides bc"),
+    ("n is odd and at least one of a or b is even", "n is odd|at least one of a or b is even"),
+    ("A is a subset of B and B is a subset of A", "A is a subset of B|B is a subset of A"),
+  ] {
+    tab = guessed("If {hypothesis}, then P")
+    pick(tab, "Direct")
+    expect tab.texts(css(".facts li")).join("|") == facts
+  }
+
+  tab = guessed("For all integers a and b, if the sum of a and b is odd, then ab is even")
+  pick(tab, "Direct")
+  expect tab.texts(css(".facts li"))
+    == ["a is an integer", "b is an integer", "the sum of a and b is odd"]
+}
+
+test "greater than or equal to is one relation" {
+  tab = guessed("For every real number x, x^2 is greater than or equal to 0")
+  expect both_sides(tab)[1]
+    == "Negation. There exists a real number x such that not (x² is greater than or equal to 0)."
+  pick(tab, "Direct")
+  expect outline(tab)[1..] == ["Show that x² is greater than or equal to 0."]
+  expect tab.count(css(".gap")) == 1
+  expect guessed("x is less than or equal to 0 or x > 0").texts(css(".structure button"))
+    == ["… or …", "x is less than or equal to 0", "x > 0"]
+}
