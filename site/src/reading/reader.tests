@@ -326,3 +326,43 @@ test "for isn't for all if it picks something out, counts, or has no kind" {
 test "nor if its letter is already there" {
   expect read_outermost("for odd n, P(n)", around: ["n"]) is :plain(_)
 }
+
+// Each of these is one statement about t, whatever "and" or "or" it has.
+table Phrased | text: Str {
+  sum         | "the sum of t and b is odd"
+  gcd         | "the gcd of 2t + 1 and f(a, b) divides c"
+  signed      | "the product of sin t and y > 0"
+  nested      | "the sum of t and the product of b and c is odd"
+  either      | "one of t or b is even"
+  at_least    | "t is greater than or equal to 0"
+  reversed    | "t is equal to or less than y"
+  both        | "the sum of t and b is less than or equal to c"
+  subset      | "t is a subset of B"
+  divisor     | "t divides the order of G"
+  order       | "t = the order of G"
+  root        | "t is greater than or equal to the root of y"
+  bounded     | "t is between 0 and the root of y"
+}
+
+test "a statement with an and or an or of its own is split just where a simple one would be" (
+  first: Phrased,
+  second: Phrased,
+) {
+  for around in [
+    "#", "# and %", "# or %", "#, and %", "#, but %", "S and # or % and T", "if # and %, then S",
+    "# if and only if %", "# implies %", "# if %", "# and % for all t", "not #", "neither # nor %",
+    "for all t > 0, # or %", "not for all t > 0, #", "not for all t, # and S",
+  ] {
+    words = around.replace("#", first.text).replace("%", second.text)
+    simple = shape(around.replace("#", "P(t)").replace("%", "Q(t)"))
+    expect (words, shape(words))
+      == (words, simple.replace("P(t)", first.text).replace("Q(t)", second.text))
+  }
+}
+
+test "a statement that ends in of and a term is still split off by a comma or an if" {
+  for (joint, connective) in [(", and", "both"), (" only if", "implies"), (" iff", "equivalent")] {
+    expect shape("x lies in the closure of A{joint} x > 0")
+      == "([x lies in the closure of A] {connective} [x > 0])"
+  }
+}
