@@ -28,7 +28,7 @@ The proofs are about a claim's structure, as the page has it after your answers,
 shown. They hold whatever its plain statements mean. All of them share these gaps:
 
 - **Reading what you type is only tested.** That's turning it into symbols, and guessing its shape.
-  A wrong guess can keep your words, as when "greater than or equal to" is split at its "or". So read
+  A wrong guess can keep your words, as when "the sum of a, b and c" is split at its "and". So read
   both the claim at the top of the outline, and "Your claim, layer by layer" under it.
 - **Finding the letters in your words is only tested,** both before and after they're renamed. So is
   telling which are fixed, which are functions, and which belong to a phrase such as "a unique y".
@@ -245,6 +245,15 @@ and the indenting of each line, the rest of saving, undo, what's copied, and all
 - **An if-then stays in one plain statement with any words before it that the page can't read,** such
   as "In any group," or "Prove or disprove:". To take it apart, leave those words out, or write "For
   every group G, …". The "if" of "n > 0 if n > 1" has no "then", and starts the hypothesis.
+- **A sentence isn't split at the "or" of "than or equal to" or "equal to or".** Nor is it split at an
+  "and" or an "or" right after words such as "the sum of a". Those are words that end in "of" and one
+  term, such as a or 2n + 1, and have had no "is", "divides" or sign such as = since the last
+  connective.
+  - Any other phrase can still be cut in two, which gives false facts: "the sum of a, b and c is odd",
+    "the sum of two integers a and b is odd", or "n is the sum of a and b and n > 0". Write it in
+    symbols, or pick that layer and make it a plain statement.
+  - The page knows no other verb, so "a and b are divisors of n and n > 0" isn't split. Put a comma
+    before the "and" that joins two statements.
 
 ## Even and odd
 

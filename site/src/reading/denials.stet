@@ -1,15 +1,11 @@
 // Works out how far the "not" of "not for all x" reaches.
 import ../notation/counts { counted_in, loose_names }
 import ./marks { after_opening, joining_marks, marks }
+import ./phrases { connectives, is_in_phrase }
 import ./quantifiers { existential_openings, universal_openings }
 import ./reader { is_statement, reach, read_opening }
 
 const openings: List<Str> = universal_openings + existential_openings
-
-const connectives: List<Str> = [
-  " and ", ", but ", " or ", " implies that ", " implies ", " only if ", "→", " if and only if ",
-  " iff ", " whenever ", " if ",
-]
 
 // A tilde before a quantifier is a "not". Any other may be a relation, as in "x ~ y".
 pub fn with_tildes_read(text: Str) -> Text {
@@ -44,7 +40,8 @@ fn end_of_quantified(text: Str) -> Int {
   for mark in joining_marks(text, connectives) {
     (left, right) = (mark.before(text), mark.after(text))
     next = marks(right, connectives).first()?.before(right) else right
-    if not is_statement(next) or not is_whole(left) { continue }
+    statement = statement_in(left) else continue
+    if not is_statement(next) or is_in_phrase(text, mark, statement) { continue }
 
     // A later quantifier may take the letter over, but only from there on.
     ahead = marks(right, openings).first()?.before(right) else ""
@@ -57,13 +54,14 @@ fn end_of_quantified(text: Str) -> Int {
   text.size
 }
 
-// A quantifier needs a statement, and an "if" takes all the rest of the sentence.
-fn is_whole(words: Str) -> Bool {
+// What's left after the quantifiers. It's none if that isn't a statement yet, or starts with an
+// "if", which takes all the rest of the sentence.
+fn statement_in(words: Str) -> Text? {
   text = past_denials(words)
-  if after_opening(text, ["if ", "whenever "]) is not none { return false }
+  if after_opening(text, ["if ", "whenever "]) is not none { return none }
   match read_opening(text) {
-    some(:quantified(_, _, :unread(body)) | :denied(:unread(body))) => is_whole(body)
-    else => is_statement(text)
+    some(:quantified(_, _, :unread(body)) | :denied(:unread(body))) => statement_in(body)
+    else => if is_statement(text) { some(text) } else { none }
   }
 }
 

@@ -10,6 +10,7 @@ import ./conditionals { end_of_hypothesis, inner_if }
 import ./denials { with_denials_bracketed, with_tildes_read }
 import ./marks { Mark, after_opening, inside_brackets, joining_marks, marks, outside_clauses }
 import ./opposites { opposite_of }
+import ./phrases { is_in_phrase }
 import ./quantifiers {
   ends_in_denial, existential_openings, kind_and_limit, read_quantified, universal_openings,
   variables_after_for,
@@ -215,6 +216,7 @@ fn first_split(text: Str, phrases: [Str]) -> Mark? {
       and is_statement(left)
       and is_statement(right)
       and not (left.size == 1 and right.contains(" are "))
+      and not is_in_phrase(text, mark, left)
   })
 }
 

@@ -1,0 +1,33 @@
+// Finds the "and" or "or" that belongs to a phrase, and so joins no statements.
+import ../notation/names { has_ordinary_word }
+import ./marks { Mark, after_opening, joining_marks, marks }
+import ./opposites { has_relation }
+
+pub const connectives: List<Str> = [
+  " and ", ", but ", " or ", " implies that ", " implies ", " only if ", "→", " if and only if ",
+  " iff ", " whenever ", " if ",
+]
+
+// `statement` is what the mark would end, without any quantifier in front of it.
+pub fn is_in_phrase(text: Str, mark: Mark, statement: Str) -> Bool {
+  text[mark.start..mark.end].lower_ascii() is " and " | " or "
+    and not text[..mark.start].ends_with(",")
+    and (is_in_comparison(text, mark) or awaits_second_term(statement))
+}
+
+// This is the "or" of "less than or equal to" and "equal to or less than".
+fn is_in_comparison(text: Str, mark: Mark) -> Bool {
+  before = " {text[..mark.start]}".lower_ascii()
+  text[mark.start..mark.end].equals_no_case_ascii(" or ")
+    and (before.ends_with(" equal to")
+      or (before.ends_with(" than") and after_opening(mark.after(text), ["equal to"]) is not none))
+}
+
+// "The sum of a" isn't a statement yet, though "A is a subset of B" is.
+fn awaits_second_term(text: Str) -> Bool {
+  of = marks(text, [" of "]).last() else return false
+  term = of.after(text)
+  if has_ordinary_word(term) or not marks(term, [","]).is_empty() { return false }
+  start = joining_marks(text, connectives).last_where(it => not is_in_comparison(text, it))?.end
+  not has_relation(text[(start else 0)..])
+}
