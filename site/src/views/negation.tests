@@ -269,3 +269,25 @@ test "odd is withdrawn once its variable isn't an integer, even after a reload" 
   tab.click("That’s right")
   expect both_sides(tab)[1] == "Negation. There exists a real number n such that n is not even."
 }
+
+test "there exist no isn't outlined as there exist" {
+  tab = guessed("There exist no integers a and b such that 18a + 6b = 1")
+  expect both_sides(tab)[1] == "Negation. There exist integers a and b such that 18a + 6b = 1."
+  pick(tab, "Direct")
+  expect outline(tab) == [
+    "Let a be an arbitrary integer.",
+    "Let b be an arbitrary integer.",
+    "Show that 18a + 6b ≠ 1.",
+  ]
+}
+
+test "nor is there's no, with either apostrophe" {
+  expect negation_of("There{each("'", "’")}s no real number x such that x^2 < 0")
+    == ["Negation. There exists a real number x such that x² < 0."]
+}
+
+test "there exist no denies inside a longer claim too" {
+  expect negation_of(
+    "For every integer n, there exist no integers a and b such that n < a < b < n + 1"
+  ) == ["Negation. There exist integers n, a and b such that n < a < b < n + 1."]
+}
