@@ -86,3 +86,27 @@ test "any other tilde is left alone" {
   expect parsed("x ~ y for all y") == parsed("for all y, x ~ y")
   expect parsed("x ~ y") is :plain(plain) and plain.text == "x ~ y"
 }
+
+test "a no after any way of saying there exists reads as there is no does" {
+  opening =
+    each(existential_openings.filter(it => it.starts_with("there")) + ["there’s ", "There’s "])
+  for rest in [
+    "real x such that P(x) and Q(x)",
+    "integers x and y with P(x) or Q(y)",
+    "prime x between t and 2t",
+  ] {
+    expect parsed("{opening}no {rest}") == :denied(parsed("there exists {rest}"))
+    for around in surroundings
+        + ["for all t and u #", "for all t with t > 0 #", "not ∀t P(t) ∧ #"] {
+      claimed = around.replace("#", "{opening}no {rest}")
+      usual = around.replace("#", "there is no {rest}")
+      expect (claimed, parsed(claimed)) == (claimed, parsed(usual))
+    }
+  }
+}
+
+test "a no that introduces no variable keeps its words" {
+  for words in ["There's no largest integer", "There’s no largest integer", "There exist no gaps"] {
+    expect parsed(words) is :plain(plain) and plain.text == words
+  }
+}
