@@ -245,6 +245,9 @@ and the indenting of each line, the rest of saving, undo, what's copied, and all
 - **An if-then stays in one plain statement with any words before it that the page can't read,** such
   as "In any group," or "Prove or disprove:". To take it apart, leave those words out, or write "For
   every group G, …". The "if" of "n > 0 if n > 1" has no "then", and starts the hypothesis.
+- **"There exist no" and "There's no" deny,** as "There are no" and "There is no" do. Before a
+  variable, "there's no" is written out as "there is no", with either apostrophe. Any other "there’s"
+  with a curly apostrophe isn't read, so write "there is".
 - **A sentence isn't split at the "or" of "than or equal to" or "equal to or".** Nor is it split at an
   "and" or an "or" right after words such as "the sum of a". Those are words that end in "of" and one
   term, such as a or 2n + 1, and have had no "is", "divides" or sign such as = since the last

@@ -2,7 +2,7 @@
 import ../notation/counts { counted_in, loose_names }
 import ./marks { after_opening, joining_marks, marks }
 import ./phrases { connectives, is_in_phrase }
-import ./quantifiers { existential_openings, universal_openings }
+import ./quantifiers { existential_openings, read_quantified, universal_openings }
 import ./reader { is_statement, reach, read_opening }
 
 const openings: List<Str> = universal_openings + existential_openings
@@ -13,6 +13,17 @@ pub fn with_tildes_read(text: Str) -> Text {
   rest = with_tildes_read(after)
   if after_opening(past_denials(rest), openings) is none { return "{before}~{rest}" }
   "{before.trim_end()} not {rest.trim()}".trim()
+}
+
+// Writes "there's no x" as "there is no x", which every later guess knows.
+pub fn with_denials_spelled_out(text: Str) -> Text {
+  var written: Text = text
+  for mark in reverse marks(text, ["there's no ", "there’s no "]) {
+    if read_quantified(:existential, mark.after(text)) is none { continue }
+    written = "{written[..mark.start + "there".size]} is no {written[mark.end..]}"
+  }
+
+  written
 }
 
 // Turns "not for all x, P(x) or Q" into "not (for all x, P(x)) or Q", so that no later guess cuts

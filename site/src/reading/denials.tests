@@ -110,3 +110,9 @@ test "a no that introduces no variable keeps its words" {
     expect parsed(words) is :plain(plain) and plain.text == words
   }
 }
+
+test "a there after a connective starts a statement, with an are or with a capital" {
+  expect parsed("S and there are no x with P(x)") == parsed("S and (there is no x with P(x))")
+  expect parsed("there is x with P(x) or There is no y with P(y)")
+    == parsed("there is x such that P(x) or (there is no y with P(y))")
+}

@@ -310,7 +310,7 @@ fn with_condition(quantifier: Quantifier, limit: Str, text: Str) -> (Text, Text)
   end = marks(text, endings + [" there "]).first()
 
   // In "there is C with f(n) ≤ C for all n", the condition is the statement.
-  is_cut = end is some(mark) and text[mark.start..mark.end] != " there "
+  is_cut = end is some(mark) and text[mark.start..mark.end].lower_ascii() != " there "
   if quantifier == :existential and not is_cut { return (limit, text) }
 
   found = if end is none { marks(text, body_openings).last() } else { end }

@@ -7,7 +7,7 @@ import ../notation/tidy { tidy }
 import ../notation/vocabulary { is_number }
 import ./adjectives { opens_with_adjective, with_times_signs }
 import ./conditionals { end_of_hypothesis, inner_if }
-import ./denials { with_denials_bracketed, with_tildes_read }
+import ./denials { with_denials_bracketed, with_denials_spelled_out, with_tildes_read }
 import ./marks { Mark, after_opening, inside_brackets, joining_marks, marks, outside_clauses }
 import ./opposites { opposite_of }
 import ./phrases { is_in_phrase }
@@ -90,6 +90,7 @@ fn cleaned(words: Str) -> Text {
   text = with_times_signs(with_tildes_read(text.words().list().join(" ").trim_suffix(".")))
   text = after_opening(text, ["prove that ", "show that ", "either "]) else text
   while inside_brackets(text) is some(inner) { text = inner }
+  text = with_denials_spelled_out(text)
   after_opening(text, ["there is at least one ", "there exists at least one "])
       .map(rest => "there exists {rest}")
     else text
@@ -97,7 +98,8 @@ fn cleaned(words: Str) -> Text {
 
 pub fn read_opening(text: Str) -> Formula? {
   if after_opening(text, denying_openings) is some(rest) { return :denied(:unread(rest)) }
-  if after_opening(text, ["there is no ", "there are no ", "there exists no "]) is some(rest) {
+  if after_opening(text, existential_openings) is some(described)
+      and after_opening(described, ["no "]) is some(rest) {
     _ = try read_quantified(:existential, rest)
     return :denied(:unread("there exists {rest}"))
   }
@@ -215,7 +217,7 @@ fn first_split(text: Str, phrases: [Str]) -> Mark? {
       and mark.start < if_then
       and is_statement(left)
       and is_statement(right)
-      and not (left.size == 1 and right.contains(" are "))
+      and not (left.size == 1 and right.contains(" are ") and after_opening(right, ["there "]) is none)
       and not is_in_phrase(text, mark, left)
   })
 }
