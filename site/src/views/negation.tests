@@ -291,3 +291,29 @@ test "there exist no denies inside a longer claim too" {
     "For every integer n, there exist no integers a and b such that n < a < b < n + 1"
   ) == ["Negation. There exist integers n, a and b such that n < a < b < n + 1."]
 }
+
+// For x = 1/2, the claim is false and x isn't odd.
+test "a letter isn't taken for an integer unless the claim says that it's one" {
+  expect negation_of("If 2x = 1 then x is even") == ["Negation. 2x = 1 and x is not even."]
+  expect negation_of("x^3 is odd") == ["Negation. x³ is not odd."]
+  for words in [
+    "If n^2 is even, then n is even",
+    "For every n > 0, if 2n = 1, then n is even",
+    "If n is an integer or n > 0, then n is even",
+  ] {
+    expect (words, negation_of(words)[0].ends_with(" n is not even.")) == (words, true)
+  }
+
+  tab = guessed("x^2 + x is even or x^2 + x is odd")
+  pick(tab, "Contradiction")
+  expect outline(tab)[1] == "Assume that x² + x is not even and x² + x is not odd."
+}
+
+test "a hypothesis can say that it's one" {
+  expect negation_of("If n is an integer, then n(n+1) is even")
+    == ["Negation. n is an integer and n(n+1) is odd."]
+  tab = guessed("Suppose x ∈ Z. If x^2 is even, then x is even")
+  pick(tab, "Direct")
+  pick(tab, "Contrapositive")
+  expect outline(tab)[3..] == ["Assume that x is odd.", "Show that x² is odd."]
+}

@@ -216,3 +216,18 @@ test "an odd that was typed before the page marked such opposites is kept, whate
   tab.click("n is even")
   expect tab.value("Its opposite") == "n is odd"
 }
+
+test "a finished proof that took its n for an integer opens as it was" {
+  basis = `Prove the contrapositive: if n is odd, then n² is odd. \n`
+    + `Assume that n is odd. \nShow that n² is odd.`
+  tab = saved_earlier(
+    `{"plain":{"text":"n² is even","opposite":"n² is odd","is_typed":false,"follows_kinds":true}},`
+      + `{"plain":{"text":"n is even","opposite":"n is odd","is_typed":false,"follows_kinds":true}},`
+      + `{"joined":"implies"}`,
+    plan: `{"":"contrapositive"}`,
+    answers: `{"/c":{"text":"Clear.","basis":"` + basis + `"}}`,
+  )
+
+  expect tab.is_visible("Every gap is filled.")
+  expect outline(tab)[1..] == ["Assume that n is odd.", "Show that n² is odd."]
+}
