@@ -1,3 +1,4 @@
+import ../logic/formula { Binder, Connective, Quantifier }
 import ../logic/wording { sentence }
 import ./drafts { Draft, taken_apart }
 import ./layers { layers_of }
@@ -96,5 +97,137 @@ test "a typed opposite outlasts every change of kind, and being answered again" 
     expect sentence(claimed.formula.negated()).ends_with("such that {opposite}")
     claimed = Draft.for_part(claimed.part_at([0]) else panic("it's gone")).applied(claimed, [0])
     expect last_opposite(claimed) == opposite
+  }
+}
+
+// The values that n and k are tried with, in halves.
+const halves: List<Int> = [-2, -1, 0, 1, 2, 3, 4]
+
+table Atom | text: Str {
+  even     | "n is even"
+  odd      | "n is odd"
+  sum      | "n + k is even"
+  whole    | "n is an integer"
+  member   | "n ∈ ℤ"
+  other    | "k is an integer"
+  pair     | "n and k are integers"
+  doubled  | "2n is an integer"
+  fraction | "n is not an integer"
+  hedged   | "n is an integer greater than 0 or a half"
+  positive | "n > 0"
+}
+
+fn Atom.is_true(self, n: Int, k: Int) -> Bool {
+  match self {
+    :even => n % 4 == 0
+    :odd => n.floor_mod(4) == 2
+    :sum => (n + k) % 4 == 0
+    :whole | :member => n % 2 == 0
+    :other => k % 2 == 0
+    :pair => n % 2 == 0 and k % 2 == 0
+    :doubled => true
+    :fraction => n % 2 != 0
+    :hedged => (n % 2 == 0 and n > 0) or n == 1
+    :positive => n > 0
+  }
+}
+
+table Range | kind: Str     | limit: Str | is_whole: Bool | least: Int {
+  anything  | ""            | ""         | false          | -2
+  real      | "real number" | ""         | false          | -2
+  from_one  | ""            | "≥ 1"      | false          | 2
+  integer   | "integer"     | ""         | true           | -2
+  member    | ""            | "∈ ℤ"      | true           | -2
+}
+
+// Each quantifier introduces n. One that's inside another is left out.
+type Sketch =
+  | atom(Atom)
+  | denied(Sketch)
+  | joined(Connective, Sketch, Sketch)
+  | quantified(Quantifier, Range, Sketch)
+
+fn drawn(sketch: Sketch, is_inside: Bool = false) -> Formula {
+  match sketch {
+    :atom(atom) => Draft { shape: :plain, first: atom.text }.applied(Claim.of_words(""), []).formula
+    :denied(inner) => :denied(drawn(inner, is_inside))
+    :joined(connective, a, b) => :joined(connective, drawn(a, is_inside), drawn(b, is_inside))
+    :quantified(_, _, body) if is_inside => drawn(body, true)
+    :quantified(quantifier, range, body) => :quantified(
+      quantifier,
+      Binder { name: "n", kind: range.kind, limit: range.limit },
+      drawn(body, true),
+    )
+  }
+}
+
+// With `as_shown`, a denied statement means what its opposite says.
+fn is_true(formula: Formula, n: Int, k: Int, as_shown: Bool) -> Bool {
+  match formula {
+    :unread(_) => panic("it isn't taken apart")
+    :plain(plain) => Atom.all.any(atom => atom.text == plain.text and atom.is_true(n, k))
+    :denied(:plain(plain)) if as_shown and plain.opposite == "n is odd" => Atom.odd.is_true(n, k)
+    :denied(:plain(plain)) if as_shown and plain.opposite == "n is even" => Atom.even.is_true(n, k)
+    :denied(:plain(plain)) if as_shown and plain.opposite == "n + k is odd" =>
+      Atom.odd.is_true(n + k, 0)
+    :denied(inner) => not is_true(inner, n, k, as_shown)
+    :joined(connective, a, b) => {
+      (left, right) = (is_true(a, n, k, as_shown), is_true(b, n, k, as_shown))
+      match connective {
+        :both => left and right
+        :either => left or right
+        :implies => not left or right
+        :equivalent => left == right
+      }
+    }
+    :quantified(quantifier, binder, body) => {
+      range = Range.all.first_where(it => it.kind == binder.kind and it.limit == binder.limit)
+        else panic("it has some other range")
+      values = halves.filter(it => it >= range.least and (it % 2 == 0 or not range.is_whole))
+      met = values.count(value => is_true(body, value, k, as_shown))
+      if quantifier == :universal { met == values.size } else { met > 0 }
+    }
+  }
+}
+
+fn expect_right_negation(sketch: Sketch) {
+  formula = with_parities(Claim.from_stand_in(drawn(sketch)) else return).formula
+  (negation, words) = (formula.negated(), sentence(formula))
+  for n in halves {
+    for k in [0, 1] {
+      meant = is_true(formula, n, k, as_shown: false)
+      shown = (is_true(formula, n, k, as_shown: true), is_true(negation, n, k, as_shown: true))
+      expect (words, n, k, shown) == (words, n, k, (meant, not meant))
+    }
+  }
+}
+
+test "the negation that's shown is true just when the claim is false, for fractions too" (
+  sketch: Sketch,
+) {
+  expect_right_negation(sketch)
+}
+
+test "so it is wherever a statement about n stands beside one about its parity" {
+  set_time_limit(120s)
+  (positive, even) = (Sketch.atom(:positive), Sketch.atom(:even))
+  for atom in Atom.all.map(it => Sketch.atom(it)) {
+    for left in [
+      atom,
+      Sketch.denied(atom),
+      Sketch.joined(:both, atom, Sketch.denied(even)),
+      Sketch.joined(:either, atom, positive),
+      Sketch.joined(:implies, atom, positive),
+      Sketch.quantified(:existential, :anything, atom),
+    ] {
+      for right in [
+        even,
+        Sketch.atom(:sum),
+        Sketch.quantified(:existential, :real, even),
+        Sketch.quantified(:universal, :from_one, even),
+      ] {
+        for connective in Connective.all { expect_right_negation(:joined(connective, left, right)) }
+      }
+    }
   }
 }
