@@ -48,7 +48,8 @@ Negation tab is right, and that following them in order gives the negation that'
 It's proved that no opposite is suggested for a statement with two of the signs
 = ≠ < > ≤ ≥ ∈ ∉ ⊆ ⊈ ≡ ≢ ∣ ∤, or with any of ∀ ∃ ∄ ∧ ∨ ¬ & ⇒ ⇐ ⇔ ↔ ⟹ ⟸ ⟺. It's proved too that being about
 an integer changes the suggestion only for "… is even" and "… is odd" (`reading/opposites.stet`).
-Telling what's an integer, and the rest of the suggestion, are only tested.
+Telling what's an integer, and the rest of the suggestion, are only tested. So is the rule that a
+suggested "odd" or "even" never makes a negation wrong, which is tried with whole numbers and halves.
 
 **An opposite that you typed is never replaced.** Only a part of this is proved: choosing between
 "odd" and "not even" changes no statement's words, and no opposite that the page has recorded as
@@ -264,29 +265,29 @@ The opposite that's suggested for "n is even" is "n is odd", and for "n is odd" 
 same goes for an expression, such as 3n + 2 or ab. No other word has an opposite of its own, and a
 statement that you wrote keeps its words, so the opposite of "n is not even" is "n is even".
 
-- **That's only for integers.** A function or a real number can be neither even nor odd, so there
-  "odd" would make the negation wrong. Where the page can't tell that it has an integer, it still
-  suggests "not even" or "not odd", and you can type the other word.
-  - A variable is an integer if its kind or its limit says so: an integer, a natural or whole number,
-    a prime, an even, odd or composite number, a perfect square, ∈ ℤ, ∈ ℕ or "in Z". So is an n, m or
-    k that has only a lower limit in figures, as for induction.
+- **That's only where your claim says that each letter is an integer.** A function or a real number
+  can be neither even nor odd, so there "odd" would make the negation wrong. The page never guesses.
+  So in "if n² is even, then n is even" it suggests "not even", and you can type the other word, or
+  start with "For every integer n".
+  - A letter's kind or limit can say so: an integer, a natural or whole number, a prime, an even, odd
+    or composite number, a perfect square, ∈ ℤ, ∈ ℕ or "in Z". A Z or an N that the claim doesn't
+    introduce is taken for ℤ or ℕ.
+  - So can a hypothesis, such as "If n is an integer", "If a and b are integers" or "Suppose x ∈ Z",
+    by itself or as a part of an "and". It counts on both sides of the if-then that has it, and nowhere
+    else.
+  - A bare lower limit such as "n ≥ 1" doesn't say so. Nor does one side of an "or", or an adjective
+    alone, as in "n is odd" or "p is prime".
   - An expression is an integer if it's made of those and of whole numbers, with + − · ! | |,
     brackets, dots, gcd, lcm, min, max, mod and powers. An exponent can't have a minus, or a letter
     that may be negative. So n/2, n(n + 1)/2, √n, f(n), a_n and 2^(n − 1) aren't known to be integers.
-    Nor is a product that's read as a word, such as "by" or "amn" before "is".
-- **A letter with no kind and no limit is taken for an integer,** as in "if n² is even, then n is
-  even". That's a guess, so correct the opposite if it's wrong, as it is if "x³ is odd" is about the
-  function.
-  - It's made for M, N and the small Latin letters other than e, f, g, h, i and o, and also if the
-    kind is just "even" or "odd".
-  - It isn't made for a letter that the claim uses as a function or a sequence, as in p(x), y′ or a_n,
-    though n(n + 1) is a product for n, m and k. Nor is it made for one that shares a statement with a
-    /, √, ℝ, ℚ, ℂ, R or Q, or with "real", "rational", "irrational", "complex", "function" or
-    "polynomial". These hold for an n, m or k with only a lower limit too.
+    Nor is a product that's read as a word, such as "by" or "amn" before "is". As with any flip, the
+    expression is taken to be defined, which n! isn't for a negative n.
 - The suggestion follows the claim. Change "integer n" to "real number n", and "n is odd" goes back
   to "n is not even". An opposite that you typed never changes.
-- A proof that was saved before this rule keeps each "not even" and "not odd" until you answer that
-  plain statement again. The gaps under a line that then reads differently open again.
+- A saved proof opens as it was. One from before "odd" was suggested keeps each "not even" and "not
+  odd" until you answer that plain statement again. One in which a letter was guessed to be an integer
+  keeps its "odd", even a wrong one, until you answer any layer again. The gaps under a line that then
+  reads differently open again.
 - The suggestion takes it as known that each integer is even or odd, and not both. To prove that
   itself, type "n is not even" as the opposite.
 

@@ -2,8 +2,8 @@
 // what the rest of the claim says of n, so it's chosen again after each change.
 import ../logic/formula { Formula, Plain }
 import ../reading/opposites { opposite_of, parity_subject }
-import ../reading/parity { Setting, suspects_in }
-import ./claims { Claim }
+import ../reading/parity { Setting }
+import ./claims { Claim, parts_of }
 
 // Nothing differs but the opposites that the page is free to choose. One that the person typed is
 // the same, and so is one that an older page saved.
@@ -24,10 +24,8 @@ spec fn keeps_answers(before: Formula, after: Formula) -> Bool {
 pub fn with_parities(take claimed: Claim) -> Claim {
   claim keeps_answers((old claimed).formula, result.formula)
 
-  all = words_in(claimed.formula)
-  if all.all(words => parity_subject(words) is none) { return claimed }
-  setting = Setting { suspects: all.flat_map(words => suspects_in(words)) }
-  claimed.replace_part([], resuggested(claimed.formula, setting)) catch _ {
+  if not has_parity(claimed.formula) { return claimed }
+  claimed.replace_part([], resuggested(claimed.formula, Setting {})) catch _ {
     panic("an opposite introduces no name, and adds no part")
   }
 
@@ -47,22 +45,18 @@ fn resuggested(formula: Formula, setting: Setting) -> Formula {
     }
     :unread(_) | :plain(_) => formula
     :denied(inner) => :denied(resuggested(inner, setting))
+    :joined(:implies, a, b) => {
+      inside = setting.assuming(a)
+      :joined(:implies, resuggested(a, inside), resuggested(b, inside))
+    }
     :joined(connective, a, b) =>
       :joined(connective, resuggested(a, setting), resuggested(b, setting))
-    :quantified(quantifier, binder, body) => {
-      inside = Setting { binders: copy setting.binders + [binder], suspects: copy setting.suspects }
-      :quantified(quantifier, binder, resuggested(body, inside))
-    }
+    :quantified(quantifier, binder, body) =>
+      :quantified(quantifier, binder, resuggested(body, setting.inside(binder)))
   }
 }
 
-// Each statement and each limit, as the person wrote it.
-fn words_in(formula: Formula) -> List<Text> {
-  match formula {
-    :unread(words) => [words]
-    :plain(plain) => [plain.text]
-    :denied(inner) => words_in(inner)
-    :joined(_, a, b) => words_in(a) + words_in(b)
-    :quantified(_, binder, body) => [binder.limit] + words_in(body)
-  }
+fn has_parity(formula: Formula) -> Bool {
+  if formula is :plain(plain) { return plain.follows_kinds }
+  parts_of(formula).any(part => has_parity(part))
 }

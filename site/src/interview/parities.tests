@@ -17,21 +17,31 @@ fn expect_opposites(rows: [(Str, Str)]) {
 
 test "an integer is odd if it isn't even, and even if it isn't odd" {
   expect_opposites([
-    ("n is even", "n is odd"),
-    ("3n + 2 is odd.", "3n + 2 is even"),
+    ("if n is an integer, then n is even", "n is odd"),
+    ("Suppose n ∈ Z. Then 3n + 2 is odd.", "3n + 2 is even"),
+    ("if a > 0 and a and b are integers, then for every c, P(c) or ab is even", "ab is odd"),
+    ("if n is an integer and n is even, then P(n) iff n is odd", "n is even"),
+    ("for every real x, if x is an integer, then x is even", "x is odd"),
+    ("for every x such that x is an integer, x is even", "x is odd"),
     ("for all integers a, b and c, abc is even", "abc is odd"),
     ("for all x, y ∈ ℤ, x(y + 1) is odd", "x(y + 1) is even"),
     ("Let f be an integer. Then f is even", "f is odd"),
-    ("for every n >= 1, 2^n - 1 is odd", "2^n − 1 is even"),
+    ("for every integer n >= 1, 2^n - 1 is odd", "2^n − 1 is even"),
     ("every prime greater than 2 is odd", "x is even"),
     ("for every integer n, if n/2 > 1, then n is even", "n is odd"),
-    ("for every real x, if x^n > 0, then n is even", "n is odd"),
     ("(for every function n, P(n)) or (for every integer n, n is odd)", "n is even"),
   ])
 }
 
 test "what may be neither even nor odd is only denied" {
   expect_opposites([
+    ("n is even", "n is not even"),
+    ("3n + 2 is odd.", "3n + 2 is not odd"),
+    ("for every n >= 1, 2^n - 1 is odd", "2^n − 1 is not odd"),
+    ("for every real x, if x^n > 0, then n is even", "n is not even"),
+    ("if a is an integer, then ab is even", "ab is not even"),
+    ("(if n is an integer, then P) and n is even", "n is not even"),
+    ("if n is an integer, then for every real n, n is even", "n is not even"),
     ("f is even", "f is not even"),
     ("cos x is even", ""),
     ("for every function u, u is odd", "u is not odd"),
@@ -72,10 +82,15 @@ test "a suggestion follows its variable's kind, there and back" {
   expect with_kind(changed, "integer") == claimed
 }
 
-test "a suggestion follows what another part says of a letter with no kind" {
-  claimed = taken_apart("if p > 2, then p is odd")
+test "a suggestion follows what its hypothesis says" {
+  claimed = taken_apart("if p is an integer, then p is odd")
   changed = Draft { shape: :plain, first: "p is a polynomial" }.applied(claimed, [0])
   expect (last_opposite(claimed), last_opposite(changed)) == ("p is even", "p is not odd")
+}
+
+test "a hypothesis counts for the rest of that hypothesis too" {
+  claimed = taken_apart("if n^2 is even and n is an integer, then n is even")
+  expect claimed.part_at([0, 0]) is some(:plain(plain)) and plain.opposite == "n² is odd"
 }
 
 table Kind | text: Str {

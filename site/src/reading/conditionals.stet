@@ -26,8 +26,9 @@ pub fn inner_if(text: Str) -> Mark? {
 pub fn end_of_hypothesis(text: Str) -> Mark? {
   then = marks(text, [" then "]).first() else return marks(text, [","]).last()
   second = inner_if(text) else return then
-  is_nested =
-    second.start < then.start and text[..second.start].ends_with(",") and after_opening(text, layer_openings) is none
+  is_nested = second.start < then.start
+    and text[..second.start].ends_with(",")
+    and after_opening(text, layer_openings) is none
   if is_nested { Mark { start: second.start, end: second.start } } else { then }
 }
 

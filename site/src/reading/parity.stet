@@ -1,36 +1,53 @@
 // "Odd" is the opposite of "even" only for an integer, since a function or a fraction can be
-// neither. This finds the expressions that are integers.
-import ../logic/formula { Binder, Name }
+// neither. This finds the expressions that a claim says are integers.
+import ../logic/formula { Binder, Formula, Name }
 import ../notation/glyphs { glyphs }
-import ../notation/names { names_in, pieces }
+import ../notation/names { is_name }
 import ../notation/runs { is_among, is_digit, runs }
 import ../notation/tidy { superscript_digits }
-import ./marks { marks }
-import ./ranges { as_integers, first_of }
+import ./clauses { has_condition }
+import ./marks { after_opening, marks }
+import ./ranges { first_of }
 
 // What a letter stands for. A natural number isn't negative, so it can be an exponent.
 type Sort = natural | integer | unknown
 
-// `binders` has the quantifiers around a statement. `suspects` has the letters that the claim uses
-// as it wouldn't use an integer, which matters only for a letter with no kind.
-pub data Setting { binders: List<Binder> = [], suspects: List<Name> = [] }
+// `binders` has the quantifiers around a statement. `assumed` has what the hypotheses around it say
+// of a letter, as a quantifier would put it.
+pub data Setting { binders: List<Binder> = [], assumed: List<Binder> = [] }
 
 // These go before a kind's noun. Any other word may change its meaning, as "Gaussian" does.
-const adjectives = "positive nonnegative non-negative negative nonzero non-zero even odd"
+const adjectives = """
+  positive nonnegative non-negative negative nonzero non-zero even odd distinct consecutive coprime
+  """
 
 // "Every integer greater than 1 is …" has its limit in its kind.
 const limit_openings: List<Str> = [
-  " greater ", " less ", " at ", " divisible ", " >", " ≥", " <", " ≤",
+  " greater ", " less ", " at ", " divisible ", " >", " ≥", " <", " ≤", " between ", " with ",
+  " such that ", " and ", ",",
 ]
-
-// With no kind, these are taken for integers. The rest are usually functions, sets or constants.
-const integer_letters = "a b c d j k l m n p q r s t u v w x y z M N"
 
 // These leave an integer an integer.
 const operations = "+ − - · * × ! | ( ) [ ] , … gcd lcm min max mod"
 
-const fractional_signs = "/ √ ℝ ℚ ℂ R Q"
-const other_kinds = "real rational irrational complex function polynomial"
+// The setting of a quantifier's body. What was assumed of its letter was about some other thing.
+pub fn Setting.inside(self, binder: Binder) -> Setting {
+  condition = " {binder.limit}".cut_text(" with ").1 else ""
+  Setting {
+    binders: @binders + [binder],
+    assumed: @assumed.filter(it => it.name != binder.name) + described_by(condition),
+  }
+}
+
+// The setting of both sides of an if-then. Where its hypothesis fails, neither side's wording can
+// change whether it's true.
+pub fn Setting.assuming(self, hypothesis: Formula) -> Setting {
+  match hypothesis {
+    :plain(plain) => Setting { binders: @binders, assumed: @assumed + described_by(plain.text) }
+    :joined(:both, a, b) => @assuming(a).assuming(b)
+    else => self
+  }
+}
 
 // Whether an expression is an integer for all values of its letters. In doubt, it says no.
 pub fn Setting.is_integer(self, expression: Str) -> Bool {
@@ -43,28 +60,33 @@ pub fn Setting.is_integer(self, expression: Str) -> Bool {
   })
 }
 
-// The letters in a statement that it gives some reason not to take for integers.
-pub fn suspects_in(statement: Str) -> List<Name> {
-  is_suspect = runs(statement).any(run => {
-    is_among(run, fractional_signs) or is_among(run.lower_ascii().trim_suffix("s"), other_kinds)
-  })
-
-  if is_suspect { return names_in(statement) }
-  all = pieces(statement)
-  var found = List<Name>()
-  for at, piece in all {
-    if piece is :name(name) and all.get(at + 1) is some(:words(next)) and is_applied(name, next) {
-      found.push(name)
-    }
+// This reads "n is an integer", "a and b are integers" or "x, y ∈ ℤ".
+fn described_by(statement: Str) -> List<Binder> {
+  mark = marks(statement, [" is a ", " is an ", " is in ", " are in ", " are ", " in ", "∈"])
+      .first()
+    else return []
+  (link, rest) = (statement[mark.start..mark.end], mark.after(statement))
+  names = mark.before(statement)
+    .replace(", and ", ",")
+    .replace(" and ", ",")
+    .split(',')
+    .list()
+    .map(name => "{name.trim()}")
+  is_hedged = has_alternative(rest) or has_condition(rest) or not marks(rest, [" for "]).is_empty()
+  if is_hedged or not names.all(name => is_name(name)) { return [] }
+  if link == "∈" or link.ends_with(" in ") {
+    return names.map(name => Binder { name, limit: "∈ {rest}" })
   }
 
-  found
+  // A bare adjective names no kind, since polynomials too "are prime".
+  if link == " are " and not noun_phrase(rest).ends_with("s") { return [] }
+  names.map(name => Binder { name, kind: rest })
 }
 
-// "p(x + 1)" may be a function's value, but "n(n + 1)" is a product.
-fn is_applied(name: Str, next: Str) -> Bool {
-  ["_", "′", "\u{2033}", "'", "’"].any(it => next.starts_with(it))
-    or (next.starts_with("(") and not is_among(name, "n m k"))
+// "An integer greater than 1 or a fraction" needn't be an integer.
+fn has_alternative(text: Str) -> Bool {
+  marks(text, [" or "])
+    .any(mark => after_opening(mark.after(text), ["equal ", "greater ", "less "]) is none)
 }
 
 fn is_arithmetic(text: Str) -> Bool {
@@ -74,18 +96,13 @@ fn is_arithmetic(text: Str) -> Bool {
 }
 
 fn Setting.sort_of(self, name: Name) -> Sort {
-  binder = @binders.last_where(it => it.name == name) else Binder { name }
-  stated = [sort_of_kind(binder.kind), @sort_of_limit(binder), sort_of_range(binder)]
-  if stated.has(:natural) { return :natural }
-  if stated.has(:integer) { return :integer }
-
-  // The claim doesn't say, so go by what the letter usually means.
-  if @suspects.has(name) or binder.kind is not "" | "even" | "odd" { return :unknown }
-  if binder.limit == "" and is_among(name.first_chars(1), integer_letters) { return :integer }
-
-  // An N that's still in question may be a set of the claim's own.
-  if binder.limit.contains("N") { return :unknown }
-  as_integers(binder).map(meant => sort_of_range(meant)) else :unknown
+  own = @binders.last_where(it => it.name == name) else Binder { name }
+  stated = (@assumed.filter(it => it.name == name) + [own]).flat_map(binder => [
+    sort_of_kind(binder.kind),
+    @sort_of_limit(binder),
+    sort_of_range(binder),
+  ])
+  if stated.has(:natural) { :natural } else if stated.has(:integer) { :integer } else { :unknown }
 }
 
 fn sort_of_range(binder: Binder) -> Sort {
@@ -94,8 +111,8 @@ fn sort_of_range(binder: Binder) -> Sort {
 }
 
 fn sort_of_kind(kind: Str) -> Sort {
-  end = marks(kind, limit_openings).first()?.start else kind.size
-  words = kind[..end].lower_ascii().trim_suffix("s").words().list().map(word => "{word}")
+  if has_alternative(kind) { return :unknown }
+  words = noun_phrase(kind).lower_ascii().trim_suffix("s").words().list().map(word => "{word}")
   noun = words.filter(word => not is_among(word, adjectives)).join(" ")
   is_unsigned = words.any(word => word is "positive" | "nonnegative" | "non-negative")
   match noun {
@@ -107,12 +124,17 @@ fn sort_of_kind(kind: Str) -> Sort {
   }
 }
 
+fn noun_phrase(kind: Str) -> Str {
+  kind[..marks(kind, limit_openings).first()?.start else kind.size]
+}
+
 // This reads "∈ ℤ" or "in N", with any condition after it, but not "∈ ℤ/3ℤ" or "∈ ℤ × ℤ".
 fn Setting.sort_of_limit(self, binder: Binder) -> Sort {
   limit = binder.limit.trim_prefix("with {binder.name} ")
   rest = limit.strip_prefix("∈") else limit.strip_prefix("in ") else return :unknown
-  end = marks(rest, [" with ", " and "]).first()?.start else rest.size
+  end = marks(rest, [" with ", " such that ", " and ", ","]).first()?.start else rest.size
   set = rest[..end].trim()
+  if has_alternative(rest.cut_text(" with ").0) { return :unknown }
   if @binders.any(it => it.name == set.first_chars(1)) { return :unknown }
   match set {
     "ℕ" | "N" | "ℕ₀" | "ℕ⁺" | "ℤ⁺" | "ℤ^+" | "Z^+" => :natural

@@ -1,10 +1,10 @@
+import ../logic/formula { Plain }
 import ../notation/tidy { tidy }
 
 fn setting_for(name: Str, kind: Str = "", limit: Str = "") -> Setting {
   Setting { binders: [Binder { name, kind, limit }] }
 }
 
-// An f with no kind is never taken for an integer, so only these words can make it one.
 test "a variable is an integer if its kind or its limit says so" {
   for (kind, limit, expected) in [
     ("integer", "", Sort.integer),
@@ -38,7 +38,7 @@ test "no letter is an integer if its kind or its limit allows something else" {
   for kind in [
     "function", "even function", "real number", "rational", "positive number", "number", "positive",
     "Gaussian integer", "algebraic integer", "half-integer", "non-integer", "integer polynomial",
-    "integer-valued function", "prime ideal", "graph",
+    "integer-valued function", "prime ideal", "graph", "integer greater than 1 or fraction",
   ] {
     expect (kind, setting_for(name, kind).is_integer(name)) == (kind, false)
     expect (kind, setting_for(name, kind, "≥ 1").is_integer(name)) == (kind, false)
@@ -46,7 +46,7 @@ test "no letter is an integer if its kind or its limit allows something else" {
 
   for limit in [
     "∈ ℝ", "in Q", "∈ S", "∈ [0, 1]", "∈ ℤ[t]", "∈ ℤ/3ℤ", "∈ ℤ × ℤ", "∈ ℕ or ℚ", "∉ ℤ", "⊆ ℕ",
-    ": ℤ → ℤ", "> 0.5", "between 0 and 1",
+    ": ℤ → ℤ", "> 0.5", "between 0 and 1", "∈ ℤ and < 0 or ∈ ℚ",
   ] {
     expect (limit, setting_for(name, "", limit).is_integer(name)) == (limit, false)
   }
@@ -57,35 +57,46 @@ test "an N that the claim introduces isn't the natural numbers" {
   expect not Setting { binders }.is_integer("n")
 }
 
-test "a letter with no kind goes by what it usually means" {
-  for text in ["n", "ab", "x + y", "n₁ − N"] { expect Setting {}.is_integer(text) }
-  for text in ["f", "g", "h", "e", "i", "π", "φ", "G", "2^n"] {
+test "a letter is no integer if it has no kind, or only a lower limit" {
+  for text in ["n", "ab", "x + y", "n₁ − N", "f", "g", "h", "e", "i", "π", "φ", "G", "2^n"] {
     expect (text, Setting {}.is_integer(text)) == (text, false)
   }
 
-  expect setting_for("n", "odd").is_integer("n")
-  expect setting_for("n", "", "≥ 1").is_integer("2^n")
-  expect not setting_for("x", "", "> 0").is_integer("x")
+  expect not setting_for("n", "odd").is_integer("n")
+  expect not setting_for(each("n", "x"), "", each("≥ 1", "> 0")).is_integer("n")
 }
 
-test "a suspect isn't an integer, unless its kind says so" {
-  expect not Setting { suspects: ["n"] }.is_integer("n")
-  expect not Setting { ..setting_for("n", "", "≥ 1"), suspects: ["n"] }.is_integer("n")
-  expect Setting { ..setting_for("n", "integer"), suspects: ["n"] }.is_integer("n")
-}
-
-test "a letter is suspect if it's applied, or is in a statement about other things than integers" {
+test "a hypothesis says what a kind or a limit would" {
   for (statement, expected) in [
-    ("p(−x) = p(x)", "pp"),
-    ("y′ = a_n", "ya"),
-    ("n(n + 1) is even", ""),
-    ("a and b are Reals", "ab"),
-    ("p is a polynomial", "p"),
-    ("x ∈ ℚ", "x"),
-    ("m = n/2", "mn"),
-    ("x is an integer", ""),
+    ("n is an integer", Sort.integer),
+    ("n is a positive integer", :natural),
+    ("n is an integer greater than or equal to 1", :natural),
+    ("n is an odd integer such that n² > 4", :integer),
+    ("n is a prime", :natural),
+    ("m and n are integers", :integer),
+    ("k, m, and n are distinct natural numbers", :natural),
+    ("n ∈ Z", :integer),
+    ("n∈ℕ", :natural),
+    ("m, n ∈ ℤ", :integer),
+    ("n is in Z", :integer),
+    ("n ∈ ℤ, n > 2.5", :integer),
+    ("m is an integer", :unknown),
+    ("2n is an integer", :unknown),
+    ("m + n ∈ ℤ", :unknown),
+    ("n is not an integer", :unknown),
+    ("n ∉ ℤ", :unknown),
+    ("n ∈ ℤ/2", :unknown),
+    ("n ≥ 1", :unknown),
+    ("n is odd", :unknown),
+    ("m and n are prime", :unknown),
+    ("n is an integer multiple of π", :unknown),
+    ("n is an integer or a half", :unknown),
+    ("n ∈ ℤ and n > 0 or n = 1/2", :unknown),
+    ("n is an integer greater than 1 unless P", :unknown),
+    ("n is an integer greater than k for some n", :unknown),
   ] {
-    expect (statement, suspects_in(statement).join("")) == (statement, expected)
+    setting = Setting {}.assuming(:plain(Plain { text: statement }))
+    expect (statement, setting.sort_of("n")) == (statement, expected)
   }
 }
 

@@ -217,7 +217,9 @@ fn first_split(text: Str, phrases: [Str]) -> Mark? {
       and mark.start < if_then
       and is_statement(left)
       and is_statement(right)
-      and not (left.size == 1 and right.contains(" are ") and after_opening(right, ["there "]) is none)
+      and not (left.size == 1
+        and right.contains(" are ")
+        and after_opening(right, ["there "]) is none)
       and not is_in_phrase(text, mark, left)
   })
 }

@@ -35,7 +35,7 @@ test "the person's own opposite is the one that's used" {
   tab.type("Its opposite", "H is not a subgroup of G")
   tab.click("That’s right")
   tab.click("Negation")
-  expect tab.texts(css(".negation")) == ["Negation. H is not a subgroup of G and n is odd."]
+  expect tab.texts(css(".negation")) == ["Negation. H is not a subgroup of G and n is not even."]
 }
 
 test "disproving swaps who chooses, and each side keeps its own work" {
