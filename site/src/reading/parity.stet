@@ -24,7 +24,7 @@ const adjectives = """
 // "Every integer greater than 1 is …" has its limit in its kind.
 const limit_openings: List<Str> = [
   " greater ", " less ", " at ", " divisible ", " >", " ≥", " <", " ≤", " between ", " with ",
-  " such that ", " and ", ",",
+  " such that ",
 ]
 
 // These leave an integer an integer.

@@ -36,9 +36,23 @@ test "a variable is an integer if its kind or its limit says so" {
 test "no letter is an integer if its kind or its limit allows something else" {
   name = each("n", "x", "f")
   for kind in [
-    "function", "even function", "real number", "rational", "positive number", "number", "positive",
-    "Gaussian integer", "algebraic integer", "half-integer", "non-integer", "integer polynomial",
-    "integer-valued function", "prime ideal", "graph", "integer greater than 1 or fraction",
+    "function",
+    "even function",
+    "real number",
+    "rational",
+    "positive number",
+    "number",
+    "positive",
+    "Gaussian integer",
+    "algebraic integer",
+    "half-integer",
+    "non-integer",
+    "integer polynomial",
+    "integer-valued function",
+    "prime ideal",
+    "graph",
+    "integer greater than 1 or fraction",
+    "integers and fraction",
   ] {
     expect (kind, setting_for(name, kind).is_integer(name)) == (kind, false)
     expect (kind, setting_for(name, kind, "≥ 1").is_integer(name)) == (kind, false)
