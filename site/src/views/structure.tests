@@ -1,7 +1,8 @@
-import test_tabs { css }
+import test_tabs { BrowserTab, css }
 import ../app { guessed, outline }
 import ./approach_question { pick }
 import ./gap_question { fill, limit_outline }
+import ./negation { both_sides }
 
 with test_tabs
 
@@ -136,4 +137,51 @@ test "a term that's written with braces uses its sequence" {
   pick(tab, "Direct")
   fill(tab, "Value of M", `x_{1}`)
   expect tab.has_text(css("[role=alert]"), "M can’t depend on x")
+}
+
+fn type_opposite(tab: BrowserTab, statement: Str, opposite: Str) {
+  tab.click(statement)
+  tab.type("Its opposite", opposite)
+  tab.click("That’s right")
+}
+
+// The typo has been corrected, so all that's under the top layer is to be taken apart again.
+fn with_typo_corrected() -> BrowserTab {
+  tab = guessed("For every subgroup H, if H <= G, then H is finte")
+  type_opposite(tab, "H ≤ G", "H is not a subgroup of G")
+  pick(tab, "Contrapositive")
+  tab.click("for every subgroup H, …")
+  tab.type("What’s claimed about it", "if H ≤ G, then H is finite")
+  tab.click("That’s right")
+  tab
+}
+
+test "a typed opposite outlasts an edit to the top layer, and a reload" {
+  tab = with_typo_corrected()
+  if each(false, true) { tab.reload() }
+  tab.click("Guess the rest for me")
+  expect outline(tab)[2..]
+    == ["Assume that H is not finite.", "Show that H is not a subgroup of G."]
+}
+
+test "it's in its box when each question is answered by hand, where it can still be cleared" {
+  (opposite, shown) = each(("H is not a subgroup of G", "H is not a subgroup of G"), ("", "H > G"))
+  tab = with_typo_corrected()
+  tab.click("That’s right")
+  expect tab.value("Its opposite") == "H is not a subgroup of G"
+  if opposite == "" { tab.type("Its opposite", "") }
+  tab.click("That’s right")
+  tab.click("That’s right")
+  expect outline(tab).last() == "Show that {shown}."
+}
+
+test "a statement that was changed gets a new suggestion, beside one that keeps its opposite" {
+  tab = guessed("For every natural number n, n is even or n + 2 is even")
+  type_opposite(tab, "n is even", "2 does not divide n")
+  tab.click("for every natural number n, …")
+  tab.type("What’s claimed about it", "n is even or n + 1 is even")
+  tab.click("That’s right")
+  tab.click("Guess the rest for me")
+  expect both_sides(tab)[1]
+    == "Negation. There exists a natural number n such that 2 does not divide n and n + 1 is odd."
 }
