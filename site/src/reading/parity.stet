@@ -34,7 +34,7 @@ const operations = "+ − - · * × ! | ( ) [ ] , … gcd lcm min max mod"
 pub fn Setting.inside(self, binder: Binder) -> Setting {
   condition = " {binder.limit}".cut_text(" with ").1 else ""
   Setting {
-    binders: @binders + [binder],
+    binders: copy @binders + [binder],
     assumed: @assumed.filter(it => it.name != binder.name) + described_by(condition),
   }
 }
@@ -42,11 +42,7 @@ pub fn Setting.inside(self, binder: Binder) -> Setting {
 // The setting of both sides of an if-then. Where its hypothesis fails, neither side's wording can
 // change whether it's true.
 pub fn Setting.assuming(self, hypothesis: Formula) -> Setting {
-  match hypothesis {
-    :plain(plain) => Setting { binders: @binders, assumed: @assumed + described_by(plain.text) }
-    :joined(:both, a, b) => @assuming(a).assuming(b)
-    else => self
-  }
+  Setting { binders: copy @binders, assumed: copy @assumed + assumed_by(hypothesis) }
 }
 
 // Whether an expression is an integer for all values of its letters. In doubt, it says no.
@@ -58,6 +54,14 @@ pub fn Setting.is_integer(self, expression: Str) -> Bool {
     (:raised, false) => is_arithmetic(part.text) and not runs(part.text).any(it => it is "−" | "-")
     (:lowered, _) => false
   })
+}
+
+fn assumed_by(hypothesis: Formula) -> List<Binder> {
+  match hypothesis {
+    :plain(plain) => described_by(plain.text)
+    :joined(:both, a, b) => assumed_by(a) + assumed_by(b)
+    else => []
+  }
 }
 
 // This reads "n is an integer", "a and b are integers" or "x, y ∈ ℤ".
