@@ -51,11 +51,13 @@ an integer changes the suggestion only for "… is even" and "… is odd" (`read
 Telling what's an integer, and the rest of the suggestion, are only tested. So is the rule that a
 suggested "odd" or "even" never makes a negation wrong, which is tried with whole numbers and halves.
 
-**An opposite that you typed is never replaced.** Only a part of this is proved: choosing between
-"odd" and "not even" changes no statement's words, and no opposite that the page has recorded as
-typed or as coming from an older proof (`interview/parities.stet`). Recording that is only tested.
-Nothing is proved of your own edits, and today a typed opposite is lost if you change the words of a
-larger part that holds its statement.
+**An opposite that you typed is never replaced while its statement's words stay the same.** Two parts
+of this are proved. Choosing between "odd" and "not even" changes no statement's words, and no
+opposite that the page has recorded as typed or as coming from an older proof
+(`interview/parities.stet`). And when an edit takes a statement out of the claim's layers, its typed
+opposite is held for as long as the claim has no statement with those words
+(`interview/corrections.stet`). Recording an opposite as typed, finding and comparing the statements,
+and giving the opposite back are only tested.
 
 **Every open obligation appears as a gap.** It's proved that if what every gap asks for is true, so
 is the claim (`outline/soundness.stet`). That includes checking that a chosen value is in range, and
@@ -258,6 +260,20 @@ and the indenting of each line, the rest of saving, undo, what's copied, and all
     symbols, or pick that layer and make it a plain statement.
   - The page knows no other verb, so "a and b are divisors of n and n > 0" isn't split. Put a comma
     before the "and" that joins two statements.
+
+## An opposite that you type
+
+It belongs to its statement's words. If you edit a layer above it, the words under that layer are
+taken apart again, and the statement gets its opposite back when it turns up, even after a reload.
+Only clearing the box, or Undo, brings the suggestion back.
+
+- Those words are guessed to be one plain statement again, even if the page would have split them.
+  If the guess leaves them inside a larger plain statement, split that, and the opposite returns.
+- A statement that you take out and later write again gets its opposite back too.
+- In a layer above it, a denied statement is shown as its opposite. After an edit there, those words
+  are the statement, and the old statement is their opposite.
+- Statements that read alike each keep their own while they stay in place. If they move, the typed
+  opposites are handed out in order, and one that had none gets one too.
 
 ## Even and odd
 

@@ -1,22 +1,26 @@
 // These take the steps that the question about a shape takes, in any order, on generated claims.
 import json { Json }
-import ../logic/formula { Binder, Connective, Formula, Plain, Quantifier }
-import ../reading/opposites { opposite_of }
-import ./claims { Claim, Path }
+import ../logic/formula { Binder, Connective, Quantifier }
 import ./drafts { Draft, Mistake, taken_apart, with_every_suggestion }
-import ./layers { layers_of }
 import ./proof { Proof }
 
 fn form_at(proof: Proof, path: Path) -> Draft {
   part = proof.claimed.part_at(path) else panic("there's no such layer")
-  Draft.for_part(part, proof.claimed.names_around(path))
+  Draft.for_part(
+    proof.corrections.recalled(proof.claimed, path, part),
+    proof.claimed.names_around(path),
+  )
 }
 
 fn answer(edit proof: Proof, path: Path, draft: Draft) {
-  proof.set_claim(draft.applied(proof.claimed, path))
+  proof.set_claim(
+    draft.completed(proof.claimed, path, proof.corrections).applied(proof.claimed, path)
+  )
 }
 
-fn guess_the_rest(edit proof: Proof) { proof.set_claim(with_every_suggestion(proof.claimed)) }
+fn guess_the_rest(edit proof: Proof) {
+  proof.set_claim(with_every_suggestion(proof.claimed, proof.corrections))
+}
 
 fn type_opposite(edit proof: Proof, path: Path, opposite: Text) {
   answer(edit proof, path, Draft { ..form_at(proof, path), opposite })

@@ -8,6 +8,7 @@ import ../reading/adjectives { with_times_signs }
 import ../reading/opposites { opposite_of, parity_subject }
 import ../reading/reader { read_outermost }
 import ./claims { Claim, Path, Refusal, parts_of }
+import ./corrections { Corrections, has_typed_opposite, reads_alike }
 import ./parities { with_parities }
 
 pub table Shape | label: Str        | symbol: Str | first_label: Str          | second_label: Str {
@@ -42,14 +43,10 @@ pub data Mistake { advice: Text }
 pub fn Draft.for_part(part: Formula, around: [Name] = []) -> Draft {
   match part {
     :unread(words) => Draft.for_part(read_outermost(words, around))
-    :plain(plain) => {
-      is_suggested =
-        not plain.is_typed and (plain.follows_kinds or plain.opposite == opposite_of(plain.text))
-      Draft {
-        shape: :plain,
-        first: plain.text,
-        opposite: if is_suggested { "" } else { plain.opposite },
-      }
+    :plain(plain) => Draft {
+      shape: :plain,
+      first: plain.text,
+      opposite: if has_typed_opposite(plain) { plain.opposite } else { "" },
     }
     :denied(inner) => Draft { shape: :denied, first: words_of(inner) }
     :joined(connective, a, b) => {
@@ -104,8 +101,24 @@ pub fn Draft.applied(self, take claimed: Claim, path: Path) -> Claim fails Mista
   with_parities(claimed)
 }
 
+// The form as it's submitted. A statement that has been retyped into words that had a typed
+// opposite gets that one, if its box is blank.
+pub fn Draft.completed(self, claimed: Claim, path: Path, corrections: Corrections) -> Draft {
+  if @shape != :plain or not @opposite.is_blank() { return self }
+  before = claimed.part_at(path) else return self
+  if reads_alike(@first, words_of(before)) { return self }
+  Draft { ..self, opposite: corrections.opposite_for(claimed, path, @first) }
+}
+
 // The opposite that a plain statement gets if its box is left blank, or "" if there's none.
-pub fn Draft.suggested_opposite(self, claimed: Claim, path: Path) -> Text {
+pub fn Draft.suggested_opposite(
+  self,
+  claimed: Claim,
+  path: Path,
+  corrections: Corrections,
+) -> Text {
+  typed = Draft { ..self, opposite: "" }.completed(claimed, path, corrections).opposite
+  if typed != "" { return typed }
   unanswered = opposite_of(tidy(@first))
   if parity_subject(@statement()) is none { return unanswered }
   answered = Draft { ..self, opposite: "" }.applied(claimed, path) catch _ { return unanswered }
@@ -211,18 +224,22 @@ table shape_of(connective: Connective) -> Shape {
 }
 
 // What's wrong with the suggestion for a part, or "" if it can be accepted.
-pub fn objection_to(claimed: Claim, path: Path) -> Text {
+pub fn objection_to(claimed: Claim, path: Path, corrections: Corrections) -> Text {
   :unread(words) = claimed.part_at(path) else return ""
   if words == "" { return "" }
-  draft = Draft.for_part(:unread(words), claimed.names_around(path))
+  draft =
+    Draft.for_part(corrections.recalled(claimed, path, :unread(words)), claimed.names_around(path))
   _ = draft.applied(claimed, path) catch e { return e.advice }
   ""
 }
 
 // Accepts each suggestion in turn, and stops at one that the person has to mend.
-pub fn with_every_suggestion(take claimed: Claim) -> Claim {
+pub fn with_every_suggestion(
+  take claimed: Claim,
+  corrections: Corrections = Corrections {},
+) -> Claim {
   while claimed.first_unread() is some(path) and claimed.part_at(path) is some(part) {
-    draft = Draft.for_part(part, claimed.names_around(path))
+    draft = Draft.for_part(corrections.recalled(claimed, path, part), claimed.names_around(path))
     claimed = draft.applied(copy claimed, path) catch _ { break }
   }
 

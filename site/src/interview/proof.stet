@@ -8,6 +8,7 @@ import ../outline/outline { Outline, Plan }
 import ../outline/task { shown_claim }
 import ../reading/ranges { Naturals, as_integers }
 import ./claims { Claim, Path }
+import ./corrections { Corrections }
 import ./doubts { Doubt, Reading, doubts_in, with_for_every }
 import ./inductions { Candidate }
 import ./layers { layers_of }
@@ -25,12 +26,15 @@ pub data Proof {
   given: List<Name> = [],
   // Where the natural numbers start, once the person has been asked.
   naturals: Naturals? = none,
+  // The typed opposites whose statements an edit has taken out of the claim's layers.
+  corrections: Corrections = Corrections {},
 }
 
 pub fn Proof.of_words(words: Str) -> Proof { Proof { claimed: Claim.of_words(tidy(words)) } }
 
 // An answer lasts while its letter is in doubt, which can't be told until the claim is taken apart.
 pub fn Proof.set_claim(edit self, claimed: Claim) {
+  @corrections.follow_change(@claimed, claimed)
   @claimed = claimed
   if claimed.first_unread() is none and not @given.is_empty() {
     doubts = doubts_in(claimed.formula)

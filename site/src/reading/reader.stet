@@ -84,7 +84,7 @@ fn read_connective(text: Str) -> Formula? {
     else :denied(:unread(try after_opening(text, ["not "])))
 }
 
-fn cleaned(words: Str) -> Text {
+pub fn cleaned(words: Str) -> Text {
   var text = tidy(words)
   for (symbol, spelling) in symbols { text = text.replace(symbol, spelling) }
   text = with_times_signs(with_tildes_read(text.words().list().join(" ").trim_suffix(".")))

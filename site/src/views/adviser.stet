@@ -26,7 +26,13 @@ pub view Adviser(proof: Proof) {
     </ol>
     match desk.question {
       :shape(path) => if proof.claimed.part_at(path) is some(part) {
-        <ShapeQuestion key={(path, copy part)} claimed={proof.claimed} path={path} part={part}/>
+        <ShapeQuestion
+          key={(path, copy part)}
+          claimed={proof.claimed}
+          corrections={proof.corrections}
+          path={path}
+          part={part}
+        />
       }
       :letters => <LettersQuestion key={desk.doubts} proof={proof} doubts={desk.doubts}/>
       :approach(at) => if desk.lines.get(at) is some(line) {

@@ -1,6 +1,7 @@
 // Asks for the outermost shape of one part of the claim.
 import ../desk
 import ../interview/claims { Claim, Path }
+import ../interview/corrections { Corrections }
 import ../interview/definitions { definition_of }
 import ../interview/drafts { Draft, Shape, objection_to, with_every_suggestion, words_of }
 import ../logic/formula { Formula }
@@ -8,26 +9,29 @@ import ../logic/naming { free_names }
 import ../notation/tidy { tidy }
 import ./typeset { Math }
 
-pub view ShapeQuestion(claimed: Claim, path: Path, part: Formula) {
-  var draft = Draft.for_part(part, claimed.names_around(path))
-  var mistake = objection_to(claimed, path)
+pub view ShapeQuestion(claimed: Claim, corrections: Corrections, path: Path, part: Formula) {
+  var draft = Draft.for_part(corrections.recalled(claimed, path, part), claimed.names_around(path))
+  var mistake = objection_to(claimed, path, corrections)
 
   live around = claimed.names_around(path)
+  live recalled = corrections.recalled(claimed, path, part)
   live words = words_of(part)
   live is_suggested =
-    part is :unread(_) and @words != "" and @draft.shape == Draft.for_part(part, @around).shape
+    part is :unread(_) and @words != "" and @draft.shape == Draft.for_part(@recalled, @around).shape
 
   fn submit(accepts_rest: Bool = false) {
-    answered = @draft.applied(claimed, path) catch e {
+    answered = @draft.completed(claimed, path, corrections).applied(claimed, path) catch e {
       @mistake = e.advice
       return
     }
 
-    desk.set_claim(if accepts_rest { with_every_suggestion(answered) } else { answered })
+    desk.set_claim(
+      if accepts_rest { with_every_suggestion(answered, corrections) } else { answered }
+    )
   }
 
   fn reshape(shape: Shape) {
-    @draft = @draft.reshaped(shape, part, @around)
+    @draft = @draft.reshaped(shape, @recalled, @around)
     @mistake = ""
   }
 
@@ -60,8 +64,8 @@ pub view ShapeQuestion(claimed: Claim, path: Path, part: Formula) {
       if @is_suggested { <strong>"That’s my guess, so check it. "</strong> }
       {meaning_of(@draft.shape)}
     </p>
-    <Fields draft={edit @draft} claimed={claimed} path={path}/>
-    if part is :plain(before) and @draft.has_old_opposite(before) {
+    <Fields draft={edit @draft} claimed={claimed} corrections={corrections} path={path}/>
+    if @recalled is :plain(before) and @draft.has_old_opposite(before) {
       <p class="alert warning" role="status">
         "You wrote this opposite for “{before.text}”. Change it or clear it, unless it still fits."
       </p>
@@ -89,7 +93,7 @@ pub view ShapeQuestion(claimed: Claim, path: Path, part: Formula) {
   </form>
 }
 
-view Fields(edit draft: Draft, claimed: Claim, path: Path) {
+view Fields(edit draft: Draft, claimed: Claim, corrections: Corrections, path: Path) {
   live shape = @draft.shape
 
   if @shape.is_quantifier() {
@@ -122,7 +126,7 @@ view Fields(edit draft: Draft, claimed: Claim, path: Path) {
     </label>
   }
   if @shape == :plain {
-    suggestion = @draft.suggested_opposite(claimed, path)
+    suggestion = @draft.suggested_opposite(claimed, path, corrections)
     <label>
       "Its opposite"
       <input
