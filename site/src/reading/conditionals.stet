@@ -8,6 +8,9 @@ import ./reader { is_statement }
 const layer_openings: List<Str> =
   universal_openings + existential_openings + ["if ", "whenever ", "given "]
 
+// An "if" after one of these starts a clause.
+const clause_endings: List<Str> = [",", " that", " then", " if"]
+
 // Words that start like this set a scene, and don't claim anything.
 const scene_openings: List<Str> = [
   "for ", "in ", "with ", "when ", "given ", "let ", "suppose ", "assume ",
@@ -15,10 +18,22 @@ const scene_openings: List<Str> = [
 
 // The first "if" in the middle of a sentence that has its conclusion still to come.
 pub fn inner_if(text: Str) -> Mark? {
-  ifs_in(text).first_where(mark => {
+  ifs = ifs_in(text)
+  if ifs.is_empty() { return none }
+  thens = marks(text, [" then "])
+  openers = ifs.filter(it => clause_endings.any(ending => text[..it.start].ends_with(ending)))
+  ifs.first_where(mark => {
     (lead, rest) = (text[..mark.start], mark.after(text))
-    if after_opening(rest, layer_openings) is not none { return has_spare_then(rest) }
-    not marks(rest, [" then "]).is_empty() or (sets_scene(lead) and has_second_clause(rest))
+    later = thens.filter(then => then.start >= mark.end)
+    if after_opening(rest, layer_openings) is none {
+      return not later.is_empty() or (sets_scene(lead) and has_second_clause(rest))
+    }
+
+    // In "P if for all x, if Q(x), then R(x)", the second "if" takes the "then".
+    later.any(then => {
+      openers.count(it => mark.start < it.start < then.start)
+        <= later.count(it => it.start < then.start)
+    })
   })
 }
 
@@ -34,24 +49,10 @@ pub fn end_of_hypothesis(text: Str) -> Mark? {
 
 // Those of "only if" and "if and only if" are left out.
 fn ifs_in(text: Str) -> List<Mark> {
+  lower = text.lower_ascii()
   marks(text, [" if ", " whenever "]).filter(mark => {
-    not text[..mark.start].lower_ascii().ends_with(" only")
-      and after_opening(mark.after(text), ["and only if "]) is none
+    not lower[..mark.start].ends_with(" only") and not lower[mark.end..].starts_with("and only if ")
   })
-}
-
-// There's none in "P if for all x, if Q(x), then R(x)", where the second "if" takes the "then".
-fn has_spare_then(rest: Str) -> Bool {
-  text = ", {rest}".lower_ascii()
-  openers = ifs_in(text).filter(mark => {
-    [",", " that", " then"].any(ending => text[..mark.start].ends_with(ending))
-  })
-
-  for earlier, then in marks(text, [" then "]) {
-    if openers.count(mark => mark.start < then.start) <= earlier { return true }
-  }
-
-  false
 }
 
 fn sets_scene(lead: Str) -> Bool {

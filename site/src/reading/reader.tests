@@ -278,6 +278,7 @@ test "an if-then is still found after words that can be read" {
     ("S only if #", "S only if (#)"),
     ("S if for all t, #", "if (for all t, #), then S"),
     ("S, if there is t such that #", "if (there is t such that #), then S"),
+    ("S if #", "if (#), then S"),
     ("not #", "not (#)"),
     ("if S, #", "if S, then (#)"),
     ("Suppose S. #", "if S, then (#)"),
