@@ -37,7 +37,7 @@ shown. They hold whatever its plain statements mean. All of them share these gap
   "x < 1", and you can correct it.
 - Nothing proves that the code never panics.
 
-[REVIEWS.md](REVIEWS.md) has the bugs that are known.
+The faults that are known are under [Limits that the reviews found](#limits-that-the-reviews-found).
 
 **Negating a claim flips its quantifiers and connectives correctly.** It's proved that a negation is
 true exactly when the claim is false, that "for every" and "there exists" trade places, and that
@@ -343,6 +343,35 @@ statement that you wrote keeps its words, so the opposite of "n is not even" is 
 - If an edit means that the induction no longer fits, n is arbitrary again. The induction comes back
   if a later edit makes it fit.
 
+## Limits that the reviews found
+
+The page doesn't warn of these. [REVIEWS.md](REVIEWS.md) has an input for each.
+
+| If you write | The page | Instead |
+|-|-|-|
+| "..." at the end of a statement, as in "x = 0.333..." | drops the dots | Type "…" |
+| "There exist arbitrarily large primes p …" | asks for just one p | Write "For every N, there exists a prime p > N …" |
+| `<==>`, `<-->` or `==>`, in a claim or an argument | garbles it, and never asks for the converse | Type `<=>` or `=>` |
+| A variable called ℓ, ϑ, ɛ or "Epsilon" | misses it, so an earlier value may use it | Use l, θ or "eps" |
+| A claim of over 600 characters, or an argument of over 4,000 | cuts off the rest | Keep it shorter, and prove a piece as a claim of its own |
+| A number with a comma, as in "n ≥ 10,000" | reads n ≥ 10 | Write 10000 |
+| "Every prime > 2 is odd" | takes the p of "prime" for the variable | Name it: "Every prime p > 2 is odd" |
+| "tau", "rho", "Delta" or `\kappa` for a variable | takes its first letter, and leaves the rest | Type τ, ρ, Δ or κ itself |
+| "there exists N(eps)" or "N_eps" | leaves the ε in the statement | Write N. The outline says what it may depend on |
+| A value such as "A complement" or "A union {0}" | takes the A for an article, so it may be a later variable | Write "the complement of A" or "A ∪ {0}" |
+| "0!=1", in a claim or an argument | writes 0≠1 | Write "0! = 1" |
+| "k2^k" or "3x4", in a claim or an argument | makes the digit a subscript | Write `k*2^k` or `3*4` |
+| A tower, such as "2^2^3" | writes 2²³ | Write "2^(2^3)" |
+| A derivative, such as "f^(n)(x)" | draws it as the power fⁿ(x) | Write `f^{(n)}(x)` |
+| "nln(x)" | takes it for a product, so an induction changes the n of "ln" | Write "n ln(x)" |
+| "H ≤ G" for subgroups | suggests the opposite "H > G" | Type the opposite yourself |
+| "For every integer n that is odd, …" | leaves "that is odd" in the statement | Write "For every odd integer n, …" |
+| "Every integer n ≥ 2 can be written …" | takes all that follows n for its limit | Write "For every integer n ≥ 2, n can be written …" |
+| "If a_n -> L and b_n -> M, then …" | reads an arrow as "implies" | Bracket each limit, or write "converges to" |
+| "Not both P and Q" | denies only P | Write "Not (P and Q)" |
+| "There exist primes p < q …" | chooses only p, and leaves q fixed | Write "There exist primes p and q such that p < q and …" |
+| "If n is prime, then n is odd", to disprove it | keeps n fixed, and asks for no counterexample | Start with "For every integer n" |
+
 ## The code
 
 | In site/src | |
@@ -351,7 +380,7 @@ statement that you wrote keeps its words, so the opposite of "n is not even" is 
 | logic/ | Formulas: their negation, their meaning, their names and their English |
 | reading/ | Guesses a sentence's shape and its opposite, and finds the logic left in it, a range's first number and what's an integer |
 | outline/ | The rules of inference, the outline that they grow, and its proofs |
-| interview/ | The questions, and the checks on their answers |
+| interview/ | The questions, the checks on their answers, and the opposites that are held through an edit |
 | desk.stet, views/ | The page's state, and what it draws |
 
 The page uses Stet's look, icons, tabs, dialog, toasts, shortcuts, storage and extra/undo. It leaves

@@ -1,5 +1,8 @@
 # Reviews
 
+Bugs 2, 3, 4 and 6 have since been fixed, and "x³ is odd" no longer gets "x³ is even". README.md gives
+each of the other findings as a limit, with what to do instead.
+
 ## 2027-01-09, at 6be8933
 
 I read the code and the claims, and read the outlines of about 100 textbook and awkward claims and
