@@ -272,8 +272,8 @@ Only clearing the box, or Undo, brings the suggestion back.
 - A statement that you take out and later write again gets its opposite back too.
 - In a layer above it, a denied statement is shown as its opposite. After an edit there, those words
   are the statement, and the old statement is their opposite.
-- Statements that read alike each keep their own while they stay in place. If they move, the typed
-  opposites are handed out in order, and one that had none gets one too.
+- Statements that read alike are told apart by their places in the claim. If an edit moves or removes
+  one of them, check their opposites, since one may get another's.
 
 ## Even and odd
 

@@ -74,10 +74,12 @@ fn chosen(statements: [Statement], claimed: Claim, path: Path, words: Str) -> Pl
   if typed.is_empty() { return none }
 
   used = statements_in(claimed.formula).map(it => (it.plain.text, it.plain.opposite))
-  found = alike.first_where(it => it.path == path)
-    else typed.first_where(it => not used.has((it.plain.text, it.plain.opposite)))
-    else typed[0]
-  if has_typed_opposite(found.plain) { some(found.plain) } else { none }
+  spare = typed.filter(it => not used.has((it.plain.text, it.plain.opposite)))
+  here = alike.first_where(it => it.path == path) else return (spare.first() else typed[0]).plain
+  if has_typed_opposite(here.plain) { return here.plain }
+
+  // This place had no opposite, but an earlier statement may have moved into it.
+  spare.first_where(it => it.path < path)?.plain
 }
 
 // A denied statement is shown as its opposite, so it's those words that would be read again.

@@ -152,6 +152,14 @@ test "they keep their order when they move" {
   expect opposites_in(proof) == ["", "A", "B"]
 }
 
+test "one keeps its opposite when it moves to the place of a later one that had none" {
+  var proof = Proof { claimed: taken_apart("for all x, P and P and Q") }
+  type_opposite(edit proof, [0, 0], "A")
+  retype(edit proof, [], "R and P and P and Q")
+  guess_the_rest(edit proof)
+  expect opposites_in(proof)[..2] == ["", "A"]
+}
+
 test "a statement keeps its opposite when it's all that's left of a layer" {
   var proof = Proof { claimed: taken_apart("if H <= G, then P") }
   type_opposite(edit proof, [0], "A")

@@ -185,3 +185,14 @@ test "a statement that was changed gets a new suggestion, beside one that keeps 
   expect both_sides(tab)[1]
     == "Negation. There exists a natural number n such that 2 does not divide n and n + 1 is odd."
 }
+
+test "a layer that's cut down to one of its statements offers that one's typed opposite" {
+  tab = guessed("if H <= G, then P")
+  type_opposite(tab, "H ≤ G", "H is not a subgroup of G")
+  tab.click("if …, then …")
+  tab.click("Plain statement")
+  tab.type("The statement", "H <= G")
+  expect tab.attribute("Its opposite", "placeholder") == "H is not a subgroup of G"
+  tab.click("That’s right")
+  expect both_sides(tab)[1] == "Negation. H is not a subgroup of G."
+}
