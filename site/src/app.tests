@@ -1,26 +1,11 @@
-import test_tabs { BrowserTab, css, open_tab, role }
+import test_tabs { css, open_tab, role }
+import ./page_steps { guessed, notes, outline, start_with }
 
 with test_tabs
 
-pub fn start_with(words: Str) -> BrowserTab {
-  tab = open_tab("/")
-  tab.type("What do you want to prove?", words)
-  tab.click("Take it apart")
-  tab
-}
-
-// Starts a proof, and accepts all of the adviser's guesses about its shape.
-pub fn guessed(words: Str) -> BrowserTab {
-  tab = start_with(words)
-  tab.click("Guess the rest for me")
-  tab
-}
-
-pub fn outline(tab: BrowserTab) -> List<Text> { tab.texts(css(".lines .words")) }
-
 test "the first screen shows an outline that's under way" {
   tab = open_tab("/")
-  expect tab.texts(css(".lines .words")) == [
+  expect outline(tab) == [
     "Let ε > 0 be arbitrary.",
     "Choose δ > 0.",
     "Check that δ > 0.",
@@ -29,7 +14,7 @@ test "the first screen shows an outline that's under way" {
     "Assume that |x − 2| < δ.",
     "Show that |3x − 6| < ε.",
   ]
-  expect tab.texts(css(".lines .note")) == ["It may depend on ε, but not on x."]
+  expect notes(tab) == ["It may depend on ε, but not on x."]
   expect tab.texts(css(".gap")) == ["δ = ε/3", "Gap Your argument", "Gap Your argument"]
 }
 

@@ -1,9 +1,7 @@
-import test_tabs { BrowserTab, css, role }
-import ../app { guessed, outline }
+import test_tabs { css, role }
+import ../page_steps { guessed, outline, pick }
 
 with test_tabs
-
-pub fn pick(tab: BrowserTab, title: Str) { tab.click(css(".offer strong", text: title)) }
 
 test "each approach shows what it gives, and the outline follows the one that's picked" {
   tab = guessed("for every integer n, if n^2 is even, then n is even")

@@ -1,22 +1,7 @@
-import test_tabs { BrowserTab, css, open_tab, role }
-import ../app { guessed, outline }
-import ./approach_question { pick }
-import ./letters_question { confirm }
+import test_tabs { css, open_tab, role }
+import ../page_steps { confirm, fill, guessed, limit_outline, notes, outline, pick, type_opposite }
 
 with test_tabs
-
-const limit = "for every eps > 0 there is N such that for all n >= N, 1/n < eps"
-
-pub fn fill(tab: BrowserTab, field: Str, text: Str) {
-  tab.type(field, text)
-  tab.click("Fill the gap")
-}
-
-pub fn limit_outline() -> BrowserTab {
-  tab = guessed(limit)
-  pick(tab, "Direct")
-  tab
-}
 
 test "a value can't depend on what comes later, on itself or on a stranger" {
   tab = limit_outline()
@@ -69,8 +54,7 @@ test "an object from the hypothesis keeps its name, and the one to choose gets a
     "Check that k₁ is an integer.",
     "Show that n² = 2k₁.",
   ]
-  expect tab.texts(css(".lines .note"))[1]
-    == "It may depend on n and k. It’s called k₁ because k is taken."
+  expect notes(tab)[1] == "It may depend on n and k. It’s called k₁ because k is taken."
   expect tab.texts(css(".facts li")) == ["k is an integer", "n = 2k"]
   expect tab.texts(css(".aim")) == ["n² = 2k₁"]
   fill(tab, "Value of k₁", "2k^2")
@@ -92,7 +76,7 @@ test "a for-every that was assumed can be applied, and hands over its object" {
     "Choose M.",
     "Show that aM < 1.",
   ]
-  expect tab.texts(css(".lines .note")).last() == "It may depend on a, ε and N."
+  expect notes(tab).last() == "It may depend on a, ε and N."
 }
 
 test "work on one approach is still there after trying another" {
@@ -138,7 +122,7 @@ test "a sufficiently large n isn't fixed, so a value can't use it" {
   tab = guessed("There exists C such that f(n) <= C g(n) for all sufficiently large n")
   pick(tab, "Direct")
   expect tab.texts(css(".preamble")) == ["Proof. Throughout, f and g are fixed."]
-  expect tab.texts(css(".lines .note")) == ["It may depend on f and g, but not on n."]
+  expect notes(tab) == ["It may depend on f and g, but not on n."]
   fill(tab, "Value of C", "f(n)/g(n)")
   expect tab.has_text(role(:alert), "C can’t depend on n, which is introduced after it.")
   fill(tab, "Value of C", "f(1) + 1")
@@ -194,9 +178,7 @@ test "a value can't use a letter that a plain statement binds in some other way"
 test "nor can it use one that a typed opposite binds" {
   tab = guessed("There exists M such that f is bounded by M")
   confirm(tab)
-  tab.click("f is bounded by M")
-  tab.type("Its opposite", "|f(x)| > M for some x")
-  tab.click("That’s right")
+  type_opposite(tab, "f is bounded by M", "|f(x)| > M for some x")
   pick(tab, "Direct")
   fill(tab, "Value of M", "|f(x)|")
   expect tab.has_text(role(:alert), "M can’t depend on x")

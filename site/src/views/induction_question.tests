@@ -1,23 +1,13 @@
 import test_tabs { BrowserTab, css, role }
-import ../app { guessed, outline }
-import ./approach_question { pick }
-import ./gap_question { fill }
+import ../page_steps { copied, disprove, edit_layer, fill, guessed, notes, outline, pick }
 
 with test_tabs
 
 // Each of `options` is the label of a choice in the form.
-pub fn induct(tab: BrowserTab, options: [Str] = [], letter: Str = "n") {
+fn induct(tab: BrowserTab, options: [Str] = [], letter: Str = "n") {
   pick(tab, "Induction on {letter}")
   for option in options { tab.click(option) }
   tab.click("Use this induction")
-}
-
-pub fn notes(tab: BrowserTab) -> List<Text> { tab.texts(css(".lines .note")) }
-
-// The outline as it's copied, where an exponent can be told from a factor.
-pub fn copied(tab: BrowserTab) -> List<Text> {
-  tab.click("Copy")
-  (tab.copied() else "").lines().map(row => "{row.trim()}")[3..]
 }
 
 test "induction looks easiest for a power, and each of its parts has its own approach" {
@@ -309,16 +299,9 @@ test "a fact's own n isn't taken for the induction's" {
 test "a disproof has the offer too" {
   tab = guessed("There exists a positive integer n such that 2^n <= n")
   expect tab.texts(css(".offer strong")) == ["Direct", "Contradiction"]
-  tab.click("Negation")
-  tab.click("Disprove the claim instead")
+  disprove(tab)
   induct(tab)
   expect copied(tab)[2] == "Show that 2^1 > 1."
-}
-
-fn edit_quantifier(tab: BrowserTab, field: Str, text: Str) {
-  tab.click(css(".structure li:first-child button"))
-  tab.type(field, text)
-  tab.click("That’s right")
 }
 
 test "an edit opens the gaps again, or sets their writing aside, until it's undone" {
@@ -329,12 +312,12 @@ test "an edit opens the gaps again, or sets their writing aside, until it's undo
   finished = copied(tab)
   expect finished.last() == "∎"
 
-  edit_quantifier(tab, "Limit", ">= 5")
+  edit_layer(tab, "for every integer n ≥ 4, …", "Limit", ">= 5")
   expect copied(tab).has("Show that 2^5 ≥ 5².")
     and copied(tab).has("Let k ≥ 5 be an arbitrary integer.")
   expect tab.texts(css(".gap-count")) == ["2 open gaps"] and not tab.is_visible(css(".set-aside"))
 
-  edit_quantifier(tab, "Kind of thing", "real")
+  edit_layer(tab, "for every integer n ≥ 5, …", "Kind of thing", "real")
   expect copied(tab) == ["Let n ≥ 5 be an arbitrary real.", "Show that 2^n ≥ n².", "[GAP]"]
   expect tab.texts(css(".offer strong")) == ["Direct", "Contradiction"]
   tab.click("Writing that’s set aside")
@@ -347,7 +330,7 @@ test "an edit opens the gaps again, or sets their writing aside, until it's undo
 test "I'm asked where the natural numbers start as soon as an edit makes it matter" {
   tab = guessed("For every natural number n >= 2, P(n)")
   induct(tab, ["Strong"])
-  edit_quantifier(tab, "Limit", "")
+  edit_layer(tab, "for every natural number n ≥ 2, …", "Limit", "")
   expect tab.texts(css(".gap")) == ["Gap Pick an approach"]
   tab.click("At 0")
   tab.click("Use this induction")

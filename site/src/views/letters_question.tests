@@ -1,9 +1,8 @@
 import test_tabs { BrowserTab, css, open_tab, role }
-import ../app { guessed, outline, start_with }
-import ./approach_question { pick }
-import ./gap_question { fill }
-import ./negation { both_sides }
-import ./saved { saved_earlier }
+import ../page_steps {
+  both_sides, confirm, disprove, edit_layer, fill, guessed, outline, pick, saved_earlier,
+  start_with,
+}
 
 with test_tabs
 
@@ -11,8 +10,6 @@ const continuity =
   "For every eps > 0 there is delta > 0 such that if |x - a| < delta then |f(x) - f(a)| < eps"
 
 const tail = "there is N such that |a_n| < 1 whenever n >= N"
-
-pub fn confirm(tab: BrowserTab) { tab.click("That’s what I mean") }
 
 fn asked(tab: BrowserTab) -> List<Text> { tab.texts(css(".adviser legend")) }
 
@@ -42,10 +39,11 @@ test "a δ that has to work for every x can't use it, and the negation finds an 
   tab.click("one δ has to work for every x")
   tab.click("a is given first, and δ may depend on it")
   confirm(tab)
-  expect both_sides(tab) == [
-    "Claim. For every ε > 0, there exists δ > 0 such that for every x, if |x − a| < δ, then |f(x) − f(a)| < ε.",
-    "Negation. There exists ε > 0 such that for every δ > 0, there exists x such that |x − a| < δ and |f(x) − f(a)| ≥ ε.",
-  ]
+  expect both_sides(tab)
+    == (
+      "Claim. For every ε > 0, there exists δ > 0 such that for every x, if |x − a| < δ, then |f(x) − f(a)| < ε.",
+      "Negation. There exists ε > 0 such that for every δ > 0, there exists x such that |x − a| < δ and |f(x) − f(a)| ≥ ε.",
+    )
   expect tab.texts(css(".preamble")) == ["Proof. Throughout, a and f are fixed."]
   pick(tab, "Direct")
   fill(tab, "Value of δ", "|x - a| + 1")
@@ -115,35 +113,26 @@ test "nor about the letter of a definition, even after a reload" {
   expect tab.texts(css("#question")) == ["Which facts seem easier to use?"]
 }
 
-fn restate(tab: BrowserTab, before: Str, after: Str) {
-  tab.click(css(".structure button", text: before))
-  tab.type("The statement", after)
-  tab.click("That’s right")
-}
-
 test "after an edit, only a letter that's newly in doubt is asked about" {
   tab = guessed("there is M such that s < M")
   confirm(tab)
-  restate(tab, "s < M", "s + t < M")
+  edit_layer(tab, "s < M", "The statement", "s + t < M")
   expect asked(tab) == ["t"]
   confirm(tab)
 
   // While the part is being taken apart again, its letters are out of sight.
-  tab.click("there exists M such that …")
-  tab.type("Such that", "s < M and t < M")
-  tab.click("That’s right")
+  edit_layer(tab, "there exists M such that …", "Such that", "s < M and t < M")
   tab.click("Guess the rest for me")
   expect asked(tab) == []
 
-  restate(tab, "t < M", "0 < M")
-  restate(tab, "0 < M", "t < M")
+  edit_layer(tab, "t < M", "The statement", "0 < M")
+  edit_layer(tab, "0 < M", "The statement", "t < M")
   expect asked(tab) == ["t"]
 }
 
 test "a disproof waits for the answer too, and the two sides share it" {
   tab = guessed(tail)
-  tab.click("Negation")
-  tab.click("Disprove the claim instead")
+  disprove(tab)
   tab.click("one N has to work for every n")
   confirm(tab)
   pick(tab, "Direct")

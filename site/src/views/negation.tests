@@ -1,7 +1,8 @@
 import test_tabs { BrowserTab, css }
-import ../app { guessed, outline, start_with }
-import ./approach_question { pick }
-import ./gap_question { fill }
+import ../page_steps {
+  both_sides, disprove, edit_layer, fill, guessed, negation_of, outline, pick, start_with,
+  type_opposite,
+}
 
 with test_tabs
 
@@ -31,19 +32,15 @@ test "the negation of continuity flips each layer but the hypothesis" {
 
 test "the person's own opposite is the one that's used" {
   tab = guessed("H <= G or n is even")
-  tab.click("H ≤ G")
-  tab.type("Its opposite", "H is not a subgroup of G")
-  tab.click("That’s right")
-  tab.click("Negation")
-  expect tab.texts(css(".negation")) == ["Negation. H is not a subgroup of G and n is not even."]
+  type_opposite(tab, "H ≤ G", "H is not a subgroup of G")
+  expect both_sides(tab).1 == "Negation. H is not a subgroup of G and n is not even."
 }
 
 test "disproving swaps who chooses, and each side keeps its own work" {
   tab = guessed("there is y such that for all x, x < y")
   pick(tab, "Direct")
   fill(tab, "Value of y", "1000")
-  tab.click("Negation")
-  tab.click("Disprove the claim instead")
+  disprove(tab)
   pick(tab, "Direct")
   expect outline(tab) == ["Let y be arbitrary.", "Choose x.", "Show that x ≥ y."]
   expect tab.texts(css(".statement"))
@@ -67,21 +64,14 @@ test "what's half typed for a proof doesn't turn up in the disproof" {
   tab = guessed("x < 1")
   pick(tab, "Direct")
   tab.type("Your argument", "Half a thought")
-  tab.click("Negation")
-  tab.click("Disprove the claim instead")
+  disprove(tab)
   pick(tab, "Direct")
   expect tab.value("Your argument") == ""
 }
 
-fn negation_of(words: Str) -> List<Text> {
-  tab = guessed(words)
-  tab.click("Negation")
-  tab.texts(css(".negation"))
-}
-
 test "an or inside a plain statement doesn't run into the negation's and" {
   expect negation_of("For every real x, if x is positive or negative then x^2 > 0")
-    == ["Negation. There exists a real x such that (x is positive or negative) and x² ≤ 0."]
+    == "Negation. There exists a real x such that (x is positive or negative) and x² ≤ 0."
 }
 
 test "a count shows how far it reaches" {
@@ -101,7 +91,7 @@ test "a statement whose words may hide a quantifier is only denied" {
     "a_n > 0 infinitely often",
     "f is zero somewhere",
   ] {
-    expect negation_of(words) == ["Negation. Not ({words.replace("_", "")})."]
+    expect negation_of(words) == "Negation. Not ({words.replace("_", "")})."
   }
 
   tab = guessed("f(x) > 0 on [0, 1]")
@@ -110,7 +100,7 @@ test "a statement whose words may hide a quantifier is only denied" {
 }
 
 test "a statement with a side condition in brackets is only denied" {
-  expect negation_of("n! > 2^n (n >= 4)") == ["Negation. Not (n! > 2n (n ≥ 4))."]
+  expect negation_of("n! > 2^n (n >= 4)") == "Negation. Not (n! > 2n (n ≥ 4))."
 }
 
 test "a function's name, a mod or an is doesn't stop a flip" {
@@ -120,45 +110,37 @@ test "a function's name, a mod or an is doesn't stop a flip" {
     ("x < sin y", "x ≥ sin y"),
     ("f is continuous on [0, 1]", "f is not continuous on [0, 1]"),
   ] {
-    expect negation_of(words) == ["Negation. {opposite}."]
+    expect negation_of(words) == "Negation. {opposite}."
   }
 }
 
 test "an opposite that was typed outlasts a reload, even if the page wouldn't suggest it" {
   tab = guessed("x > 0 in ℝ")
-  tab.click(css(".structure button"))
-  tab.type("Its opposite", "x <= 0 in ℝ")
-  tab.click("That’s right")
+  type_opposite(tab, "x > 0 in ℝ", "x <= 0 in ℝ")
   tab.reload()
-  tab.click("Negation")
-  expect tab.texts(css(".negation")) == ["Negation. x ≤ 0 in ℝ."]
+  expect both_sides(tab).1 == "Negation. x ≤ 0 in ℝ."
 }
 
 test "∃! isn't negated as a bare there exists" {
-  expect negation_of("∃!x (x^2 = 1)") == ["Negation. Not (there exists a unique x (x² = 1))."]
+  expect negation_of("∃!x (x^2 = 1)") == "Negation. Not (there exists a unique x (x² = 1))."
 }
 
 test "a group that's only mentioned isn't taken for the variable" {
   expect negation_of("Every subgroup of G is normal")
-    == ["Negation. There exists a subgroup x of G such that x is not normal."]
+    == "Negation. There exists a subgroup x of G such that x is not normal."
 }
 
 test "a flip doesn't reach past a connective or a quantifier that's left in a statement" {
-  expect negation_of("P & x > 0") == ["Negation. Not (P & x > 0)."]
+  expect negation_of("P & x > 0") == "Negation. Not (P & x > 0)."
 
   tab = guessed("P")
-  tab.click(css(".structure button"))
-  tab.type("The statement", "∃n n is even")
-  tab.click("That’s right")
-  tab.click("Negation")
-  expect tab.texts(css(".negation")) == ["Negation. Not (∃n n is even)."]
+  edit_layer(tab, "P", "The statement", "∃n n is even")
+  expect both_sides(tab).1 == "Negation. Not (∃n n is even)."
 }
 
 fn with_typed_opposite() -> BrowserTab {
   tab = guessed("H <= G")
-  tab.click("H ≤ G")
-  tab.type("Its opposite", "H is not a subgroup of G")
-  tab.click("That’s right")
+  type_opposite(tab, "H ≤ G", "H is not a subgroup of G")
   tab.click("H ≤ G")
   tab
 }
@@ -184,30 +166,22 @@ test "the warning is there just while a new statement has the old opposite, whic
   expect tab.value("Its opposite") == opposite
 }
 
-// The claim and its negation, as the Negation tab words them.
-pub fn both_sides(tab: BrowserTab) -> List<Text> {
-  tab.click("Negation")
-  shown = tab.texts(css(".paper > p"))
-  tab.click("Outline")
-  shown
-}
-
 test "a not before for all is kept, so the outline chooses its x" {
   tab = guessed(each("¬∀x P(x)", "~∀x P(x)", "not for all x, P(x)"))
-  expect both_sides(tab) == ["Claim. Not (for every x, P(x)).", "Negation. For every x, P(x)."]
+  expect both_sides(tab) == ("Claim. Not (for every x, P(x)).", "Negation. For every x, P(x).")
   pick(tab, "Direct")
   expect outline(tab) == ["Choose x.", "Show that not (P(x))."]
 }
 
 test "it's kept inside a longer claim too" {
-  expect both_sides(guessed("∃x ¬∀y R(x,y)"))[1] == "Negation. For all x and y, R(x,y)."
-  expect both_sides(guessed("¬∀x P(x) ↔ ∃x ¬P(x)"))[0]
+  expect negation_of("∃x ¬∀y R(x,y)") == "Negation. For all x and y, R(x,y)."
+  expect both_sides(guessed("¬∀x P(x) ↔ ∃x ¬P(x)")).0
     == "Claim. Not (for every x, P(x)) if and only if (there exists x such that not (P(x)))."
 }
 
 test "the opposite of odd is even, in a negation and in a contrapositive" {
   tab = guessed("For every integer n, if 3n + 2 is odd, then n is odd")
-  expect both_sides(tab)[1]
+  expect both_sides(tab).1
     == "Negation. There exists an integer n such that 3n + 2 is odd and n is even."
   pick(tab, "Contrapositive")
   expect outline(tab)[2..] == ["Assume that n is even.", "Show that 3n + 2 is even."]
@@ -235,9 +209,9 @@ test "the box suggests odd, and what's typed over it outlasts a reload" {
   tab.click("That’s right")
   expected =
     "Negation. There exists a natural number n such that 2 does not divide n and n + 1 is odd."
-  expect both_sides(tab)[1] == expected
+  expect both_sides(tab).1 == expected
   tab.reload()
-  expect both_sides(tab)[1] == expected
+  expect both_sides(tab).1 == expected
 }
 
 test "the box follows the statement as it's typed" {
@@ -257,22 +231,20 @@ test "the box follows the statement as it's typed" {
 // x + 1 is neither, so this claim is false, and its negation has to be true.
 test "a function that isn't even isn't said to be odd" {
   expect negation_of("For every function f, f is even or f is odd")
-    == ["Negation. There exists a function f such that f is not even and f is not odd."]
+    == "Negation. There exists a function f such that f is not even and f is not odd."
 }
 
 test "odd is withdrawn once its variable isn't an integer, even after a reload" {
   tab = guessed("For every integer n, n is even")
   tab.reload()
-  expect both_sides(tab)[1] == "Negation. There exists an integer n such that n is odd."
-  tab.click("for every integer n, …")
-  tab.type("Kind of thing", "real number")
-  tab.click("That’s right")
-  expect both_sides(tab)[1] == "Negation. There exists a real number n such that n is not even."
+  expect both_sides(tab).1 == "Negation. There exists an integer n such that n is odd."
+  edit_layer(tab, "for every integer n, …", "Kind of thing", "real number")
+  expect both_sides(tab).1 == "Negation. There exists a real number n such that n is not even."
 }
 
 test "there exist no isn't outlined as there exist" {
   tab = guessed("There exist no integers a and b such that 18a + 6b = 1")
-  expect both_sides(tab)[1] == "Negation. There exist integers a and b such that 18a + 6b = 1."
+  expect both_sides(tab).1 == "Negation. There exist integers a and b such that 18a + 6b = 1."
   pick(tab, "Direct")
   expect outline(tab) == [
     "Let a be an arbitrary integer.",
@@ -283,25 +255,25 @@ test "there exist no isn't outlined as there exist" {
 
 test "nor is there's no, with either apostrophe" {
   expect negation_of("There{each("'", "’")}s no real number x such that x^2 < 0")
-    == ["Negation. There exists a real number x such that x² < 0."]
+    == "Negation. There exists a real number x such that x² < 0."
 }
 
 test "there exist no denies inside a longer claim too" {
   expect negation_of(
     "For every integer n, there exist no integers a and b such that n < a < b < n + 1"
-  ) == ["Negation. There exist integers n, a and b such that n < a < b < n + 1."]
+  ) == "Negation. There exist integers n, a and b such that n < a < b < n + 1."
 }
 
 // For x = 1/2, the claim is false and x isn't odd.
 test "a letter isn't taken for an integer unless the claim says that it's one" {
-  expect negation_of("If 2x = 1 then x is even") == ["Negation. 2x = 1 and x is not even."]
-  expect negation_of("x^3 is odd") == ["Negation. x³ is not odd."]
+  expect negation_of("If 2x = 1 then x is even") == "Negation. 2x = 1 and x is not even."
+  expect negation_of("x^3 is odd") == "Negation. x³ is not odd."
   for words in [
     "If n^2 is even, then n is even",
     "For every n > 0, if 2n = 1, then n is even",
     "If n is an integer or n > 0, then n is even",
   ] {
-    expect (words, negation_of(words)[0].ends_with(" n is not even.")) == (words, true)
+    expect (words, negation_of(words).ends_with(" n is not even.")) == (words, true)
   }
 
   tab = guessed("x^2 + x is even or x^2 + x is odd")
@@ -311,7 +283,7 @@ test "a letter isn't taken for an integer unless the claim says that it's one" {
 
 test "a hypothesis can say that it's one" {
   expect negation_of("If n is an integer, then n(n+1) is even")
-    == ["Negation. n is an integer and n(n+1) is odd."]
+    == "Negation. n is an integer and n(n+1) is odd."
   tab = guessed("Suppose x ∈ Z. If x^2 is even, then x is even")
   pick(tab, "Direct")
   pick(tab, "Contrapositive")

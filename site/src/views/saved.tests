@@ -1,6 +1,5 @@
 import test_tabs { BrowserTab, css, open_tab, role }
-import ../app { outline }
-import ./gap_question { fill, limit_outline }
+import ../page_steps { edit_layer, fill, limit_outline, outline, saved_earlier }
 
 with test_tabs
 
@@ -38,15 +37,6 @@ test "a saved claim that reuses a name isn't loaded" {
   tab.store(:local, "proofs", saved.replace(`"name":"N"`, `"name":"n"`))
   tab.reload()
   expect tab.is_visible(css(".missing"))
-}
-
-// Opens a proof that an earlier version of the page saved, given the JSON of its parts.
-pub fn saved_earlier(claimed: Str, plan: Str, answers: Str) -> BrowserTab {
-  proof = `{"claimed":[` + claimed + `],"proving":{"plan":` + plan + `,"answers":` + answers + `}}`
-  tab = open_tab("/")
-  tab.store(:local, "proofs", `{"entries":[{"id":1,"proof":` + proof + `}],"next_id":2}`)
-  tab.visit("/?proof=1")
-  tab
 }
 
 test "a saved value that uses a sufficiently large n is a gap again" {
@@ -209,9 +199,7 @@ test "an odd that was typed before the page marked such opposites is kept, whate
     answers: `{}`,
   )
 
-  tab.click("for every integer n, …")
-  tab.type("Kind of thing", "permutation")
-  tab.click("That’s right")
+  edit_layer(tab, "for every integer n, …", "Kind of thing", "permutation")
   expect outline(tab)[2] == "Assume that n is odd."
   tab.click("n is even")
   expect tab.value("Its opposite") == "n is odd"

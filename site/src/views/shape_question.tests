@@ -1,7 +1,5 @@
 import test_tabs { css, role }
-import ../app { guessed, outline, start_with }
-import ./approach_question { pick }
-import ./negation { both_sides }
+import ../page_steps { both_sides, guessed, negation_of, notes, outline, pick, start_with }
 
 with test_tabs
 
@@ -66,7 +64,7 @@ test "a unique y isn't fixed, and its definition still has y chosen after x" {
   tab.click("Guess the rest for me")
   expect tab.texts(css(".preamble")) == ["Proof."]
   expect outline(tab)[..2] == ["Let x be an arbitrary nonzero real.", "Choose y."]
-  expect tab.texts(css(".lines .note")) == ["It may depend on x, but not on z."]
+  expect notes(tab) == ["It may depend on x, but not on z."]
 }
 
 test "a unique y is refused inside another y's scope, with another name to use" {
@@ -92,7 +90,7 @@ test "the a of there exists a δ isn't the variable" {
 test "a second variable with a limit of its own is introduced too" {
   tab = guessed("There exists C such that for all x > 0 and y > 0, if x < y then f(x, y) < C")
   expect tab.texts(css(".preamble")) == ["Proof. Throughout, f is fixed."]
-  expect tab.texts(css(".lines .note")) == ["It may depend on f, but not on x or y."]
+  expect notes(tab) == ["It may depend on f, but not on x or y."]
 }
 
 test "no definition is offered that would leave a part of the statement out" {
@@ -104,7 +102,7 @@ test "a size belongs to the kind, and isn't the variable" {
   tab = guessed("For every n × n matrix A, if A is invertible then det(A) ≠ 0")
   expect tab.texts(css(".preamble")) == ["Proof. Throughout, n is fixed."]
   expect outline(tab)[0] == "Let A be an arbitrary n × n matrix."
-  expect both_sides(tab)[1]
+  expect both_sides(tab).1
     == "Negation. There exists an n × n matrix A such that A is invertible and det(A) = 0."
 }
 
@@ -134,7 +132,7 @@ test "a size that's typed into the form has no x in it either" {
 test "between a and b is the variable's limit, which a chosen value has to meet" {
   tab = guessed("There exists c between a and b such that f(c) = 0")
   expect tab.texts(css(".preamble")) == ["Proof. Throughout, a, b and f are fixed."]
-  expect both_sides(tab)[1] == "Negation. For every c between a and b, f(c) ≠ 0."
+  expect both_sides(tab).1 == "Negation. For every c between a and b, f(c) ≠ 0."
   pick(tab, "Direct")
   expect outline(tab)
     == ["Choose c between a and b.", "Check that c is between a and b.", "Show that f(c) = 0."]
@@ -161,7 +159,7 @@ test "for with a kind and its letters means for all, so the theorem isn't assume
     "Assume that ab is odd.",
     "Show that a is odd.",
   ]
-  expect both_sides(guessed("For integers a and b, ab = ba"))[1]
+  expect negation_of("For integers a and b, ab = ba")
     == "Negation. There exist integers a and b such that ab ≠ ba."
 }
 
@@ -183,14 +181,14 @@ test "words that the page can't read stay in one statement with what follows the
 
   tab = guessed(words)
   expect tab.texts(css(".structure button")) == [words]
-  expect both_sides(tab)[1] == "Negation. Not ({words})."
+  expect both_sides(tab).1 == "Negation. Not ({words})."
 }
 
 test "for some still chooses, and an if at the end is still the hypothesis" {
   some_tab = guessed("For some integer n, n^2 = 4")
   pick(some_tab, "Direct")
   expect outline(some_tab)[0] == "Choose an integer n."
-  expect both_sides(guessed("n > 0 if n > 1"))[0] == "Claim. If n > 1, then n > 0."
+  expect both_sides(guessed("n > 0 if n > 1")).0 == "Claim. If n > 1, then n > 0."
 }
 
 test "the and of a sum doesn't split a fact in two" {
@@ -213,7 +211,7 @@ test "the and of a sum doesn't split a fact in two" {
 
 test "greater than or equal to is one relation" {
   tab = guessed("For every real number x, x^2 is greater than or equal to 0")
-  expect both_sides(tab)[1]
+  expect both_sides(tab).1
     == "Negation. There exists a real number x such that not (x² is greater than or equal to 0)."
   pick(tab, "Direct")
   expect outline(tab)[1..] == ["Show that x² is greater than or equal to 0."]

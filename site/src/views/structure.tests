@@ -1,8 +1,7 @@
 import test_tabs { BrowserTab, css }
-import ../app { guessed, outline }
-import ./approach_question { pick }
-import ./gap_question { fill, limit_outline }
-import ./negation { both_sides }
+import ../page_steps {
+  both_sides, edit_layer, fill, guessed, limit_outline, outline, pick, type_opposite,
+}
 
 with test_tabs
 
@@ -30,9 +29,7 @@ test "changing a layer opens the gaps that it touches, and cancelling changes no
   tab.click("Cancel")
   expect tab.is_visible("Every gap is filled.")
 
-  tab.click("1/n < ε")
-  tab.type("The statement", "1/n < eps^2")
-  tab.click("That’s right")
+  edit_layer(tab, "1/n < ε", "The statement", "1/n < eps^2")
   expect outline(tab).last() == "Show that 1/n < ε²."
   expect tab.texts(css(".gap"))
     == ["N = 2/ε", "Gap Something above has changed. Check your answer."]
@@ -139,20 +136,17 @@ test "a term that's written with braces uses its sequence" {
   expect tab.has_text(css("[role=alert]"), "M can’t depend on x")
 }
 
-fn type_opposite(tab: BrowserTab, statement: Str, opposite: Str) {
-  tab.click(statement)
-  tab.type("Its opposite", opposite)
-  tab.click("That’s right")
-}
-
 // The typo has been corrected, so all that's under the top layer is to be taken apart again.
 fn with_typo_corrected() -> BrowserTab {
   tab = guessed("For every subgroup H, if H <= G, then H is finte")
   type_opposite(tab, "H ≤ G", "H is not a subgroup of G")
   pick(tab, "Contrapositive")
-  tab.click("for every subgroup H, …")
-  tab.type("What’s claimed about it", "if H ≤ G, then H is finite")
-  tab.click("That’s right")
+  edit_layer(
+    tab,
+    "for every subgroup H, …",
+    "What’s claimed about it",
+    "if H ≤ G, then H is finite",
+  )
   tab
 }
 
@@ -178,11 +172,14 @@ test "it's in its box when each question is answered by hand, where it can still
 test "a statement that was changed gets a new suggestion, beside one that keeps its opposite" {
   tab = guessed("For every natural number n, n is even or n + 2 is even")
   type_opposite(tab, "n is even", "2 does not divide n")
-  tab.click("for every natural number n, …")
-  tab.type("What’s claimed about it", "n is even or n + 1 is even")
-  tab.click("That’s right")
+  edit_layer(
+    tab,
+    "for every natural number n, …",
+    "What’s claimed about it",
+    "n is even or n + 1 is even",
+  )
   tab.click("Guess the rest for me")
-  expect both_sides(tab)[1]
+  expect both_sides(tab).1
     == "Negation. There exists a natural number n such that 2 does not divide n and n + 1 is odd."
 }
 
@@ -194,5 +191,5 @@ test "a layer that's cut down to one of its statements offers that one's typed o
   tab.type("The statement", "H <= G")
   expect tab.attribute("Its opposite", "placeholder") == "H is not a subgroup of G"
   tab.click("That’s right")
-  expect both_sides(tab)[1] == "Negation. H is not a subgroup of G."
+  expect both_sides(tab).1 == "Negation. H is not a subgroup of G."
 }

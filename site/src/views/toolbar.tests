@@ -1,8 +1,5 @@
 import test_tabs { css }
-import ../app { guessed }
-import ./approach_question { pick }
-import ./gap_question { fill, limit_outline }
-import ./letters_question { confirm }
+import ../page_steps { confirm, fill, guessed, limit_outline, pick }
 
 with test_tabs
 
