@@ -128,7 +128,7 @@ test "every typed opposite outlasts any edits around its statement, and no other
     == typed.map(it => [it.text, it.opposite].sorted())
 }
 
-test "statements that read alike each keep their own" {
+test "statements that read alike each keep their own typed opposite" {
   (left, right) = each(("A", "B"), ("A", ""), ("", "B"))
   var proof = Proof { claimed: taken_apart("for all x, (P or P) and Q") }
   type_opposite(edit proof, [0, 0, 0], left)
@@ -143,7 +143,7 @@ test "statements that read alike each keep their own" {
   expect opposites_in(proof) == [left, right, ""]
 }
 
-test "they keep their order when they move" {
+test "the opposites of statements that read alike keep their order when they move" {
   var proof = Proof { claimed: taken_apart("for all x, P or P") }
   type_opposite(edit proof, [0, 0], "A")
   type_opposite(edit proof, [0, 1], "B")
@@ -152,7 +152,7 @@ test "they keep their order when they move" {
   expect opposites_in(proof) == ["", "A", "B"]
 }
 
-test "one keeps its opposite when it moves to the place of a later one that had none" {
+test "a statement keeps its opposite when it moves to the place of a later twin that had none" {
   var proof = Proof { claimed: taken_apart("for all x, P and P and Q") }
   type_opposite(edit proof, [0, 0], "A")
   retype(edit proof, [], "R and P and P and Q")
@@ -167,7 +167,7 @@ test "a statement keeps its opposite when it's all that's left of a layer" {
   expect opposites_in(proof) == ["A"]
 }
 
-test "it gets it back after being a part of a larger plain statement" {
+test "a statement gets its opposite back after being a part of a larger plain statement" {
   var proof = Proof { claimed: taken_apart("for all x, if H <= G, then P") }
   type_opposite(edit proof, [0, 0], "A")
   retype(edit proof, [], "in any group, if H ≤ G, then P")
@@ -188,7 +188,7 @@ test "an opposite that was cleared doesn't come back" {
   expect opposites_in(proof) == ["H > G"]
 }
 
-test "one that was typed before the page marked such opposites is kept too" {
+test "an opposite that was typed before the page marked such opposites outlasts an edit" {
   older = Formula.plain(Plain { text: "H ≤ G", opposite: "A" })
   var proof = Proof {
     claimed: Claim.from_stand_in(:quantified(:universal, Binder { name: "x" }, older))

@@ -36,7 +36,7 @@ test "the offer doesn't guess where the natural numbers start" {
   expect summary(candidate.offer(Induction {}, :one)) == ["P(1)", "P(k)", "P(k + 1)"]
 }
 
-test "there's no offer for any other range, or for a value that's chosen" {
+test "induction isn't offered for a range with no first integer, or for a value that's chosen" {
   for words in [
     "For every integer n, n^2 >= n",
     "For every even integer n >= 4, P(n)",
@@ -69,7 +69,7 @@ test "each arbitrary integer above a line is offered, however far above" {
   ]
 }
 
-test "it looks easiest for an exponent, a subscript, a factorial or dots" {
+test "induction looks easiest for an exponent, a subscript, a factorial or dots" {
   for (statement, is_easiest) in [
     ("2^n > 0", true), ("2^(2n+1) > 0", true), ("a_n > 0", true), (`a_{n+1} > 0`, true),
     ("n! > 0", true), ("(2(n + 1))! > 0", true), ("1 + 2 + ... + n > 0", true),

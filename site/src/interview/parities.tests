@@ -56,7 +56,7 @@ test "what may be neither even nor odd is only denied" {
   ])
 }
 
-test "no other statement gets a new opposite" {
+test "only “… is even” and “… is odd” get an opposite in other words" {
   expect_opposites([
     ("n is not even", "n is even"),
     ("n is not odd", "n is odd"),
@@ -223,7 +223,7 @@ test "the negation that's shown is true just when the claim is false, for fracti
   expect_right_negation(sketch)
 }
 
-test "so it is wherever a statement about n stands beside one about its parity" {
+test "the negation that's shown is right wherever a statement about n stands beside its parity" {
   set_time_limit(120s)
   (positive, even) = (Sketch.atom(:positive), Sketch.atom(:even))
   for atom in Atom.all.map(it => Sketch.atom(it)) {

@@ -8,7 +8,7 @@ test "a negation passes through every layer, and leaves a hypothesis as it was" 
     == :quantified(:existential, epsilon, :quantified(:universal, delta, broken))
 }
 
-test "and and or trade places, and two nots cancel" {
+test "“and” and “or” trade places, and two nots cancel" {
   (p, q) = (said("P"), said("Q"))
   expect Formula.joined(:both, p, :denied(q)).negated() == :joined(:either, :denied(p), q)
   expect Formula.joined(:either, p, q).negated() == :joined(:both, :denied(p), :denied(q))

@@ -34,7 +34,7 @@ test "a statement that has logic of its own is kept apart from the logic around 
     == "for every x with (a, b > x), Q"
 }
 
-test "it needs no brackets where nothing could run into it" {
+test "a statement with logic of its own needs no brackets where nothing could run into it" {
   either = said("x is positive or negative")
   expect sentence(either) == "x is positive or negative"
   expect sentence(:joined(:implies, either, either))

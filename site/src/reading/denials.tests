@@ -40,7 +40,7 @@ test "a not before a quantifier denies all that the quantifier says" {
   }
 }
 
-test "it stands in a longer claim as any other statement does" {
+test "a denied quantifier stands in a longer claim as any other statement does" {
   for around in surroundings {
     for words in quantified {
       // An "if" reaches to the end of the sentence.
@@ -82,12 +82,12 @@ test "a not isn't left behind in a limit or a condition" {
   }
 }
 
-test "any other tilde is left alone" {
+test "a tilde that isn't before a quantifier is left alone" {
   expect parsed("x ~ y for all y") == parsed("for all y, x ~ y")
   expect parsed("x ~ y") is :plain(plain) and plain.text == "x ~ y"
 }
 
-test "a no after any way of saying there exists reads as there is no does" {
+test "a “no” after any way of saying “there exists” reads as “there is no” does" {
   opening =
     each(existential_openings.filter(it => it.starts_with("there")) + ["there’s ", "There’s "])
   for rest in [
@@ -111,7 +111,7 @@ test "a no that introduces no variable keeps its words" {
   }
 }
 
-test "a there after a connective starts a statement, with an are or with a capital" {
+test "a “there” after a connective starts a statement, with an “are” or with a capital" {
   expect parsed("S and there are no x with P(x)") == parsed("S and (there is no x with P(x))")
   expect parsed("there is x with P(x) or There is no y with P(y)")
     == parsed("there is x such that P(x) or (there is no y with P(y))")

@@ -301,7 +301,7 @@ test "between and its two bounds are read as any other limit is" {
   }
 }
 
-test "it's the limit of a variable that's only let be" {
+test "“between” is the limit of a variable that “Let” introduces" {
   expect parsed("Let x be between a and b. Then P(x)") == parsed("for all x between a and b, P(x)")
 }
 

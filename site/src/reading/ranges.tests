@@ -46,7 +46,7 @@ test "a kind or a limit gives the first number, and the later of them counts" {
   }
 }
 
-test "no other range has a first number" {
+test "a range has no first number unless it's all the integers from some number on" {
   for head in [
     "integer n",
     "n ∈ ℤ",

@@ -130,7 +130,7 @@ test "a count doesn't reach out of the brackets around its clause" {
   }
 }
 
-test "there is no means not there is" {
+test "“there is no” denies “there is”" {
   expect shape("There is no rational r with r^2 = 2") == "not ∃r<rational|> [r² = 2]"
 }
 
@@ -218,7 +218,7 @@ fn held_and_meant(answered: Answered, depth: Int = 0) -> (Formula, Formula) {
   }
 }
 
-test "they read back the same when a plain statement has logic of its own" (answered: Answered) {
+test "the page's own sentences read back the same when a plain statement has logic of its own" (answered: Answered) {
   set_time_limit(120s)
   (held, meant) = held_and_meant(answered)
   expect (sentence(held), diagram(leaning_right(parsed(sentence(held)))))
@@ -252,7 +252,7 @@ test "an if-then stays in one statement with any words before it that can't be r
     == :quantified(:universal, Binder { name: "t" }, said(words))
 }
 
-test "so does one that has a second if, or a comma in place of its then" {
+test "an if-then with a second “if” or no “then” stays with the unreadable words before it" {
   for lead in ["In any group,", "Prove or disprove:", "For x > 0,"] {
     for rest in [
       "if x < 1 and y < 1, xy < 1",
@@ -305,14 +305,14 @@ table Head  | text: Str {
   sized     | "an n × n matrix A"
 }
 
-test "for with a kind and its letters reads as for all does" (head: Head, body: Sketch) {
+test "“for” with a kind and its letters reads as “for all” does" (head: Head, body: Sketch) {
   rest = "{head.text}, {sentence(drawn(body))}"
   for before in ["", "for every t, ", "S and ", "if S, then "] {
     expect parsed("{before}For {rest}") == parsed("{before}for all {rest}")
   }
 }
 
-test "for isn't for all if it picks something out, counts, or has no kind" {
+test "“for” isn't “for all” if it picks something out, counts, or has no kind" {
   for head in [
     "a suitable N", "suitable integers n", "a certain integer n", "an appropriate real x",
     "a well-chosen x", "a real x and a suitable N", "the integer n", "this prime p", "such x",
@@ -324,7 +324,7 @@ test "for isn't for all if it picks something out, counts, or has no kind" {
   }
 }
 
-test "nor if its letter is already there" {
+test "a bare “for” isn't “for all” if its letter is already introduced" {
   expect read_outermost("for odd n, P(n)", around: ["n"]) is :plain(_)
 }
 

@@ -24,7 +24,7 @@ test "each approach shows what it gives, and the outline follows the one that's 
   expect outline(tab)[1..] == ["Argue directly.", "Assume that n² is even.", "Show that n is even."]
 }
 
-test "an or in the hypothesis can be taken case by case, and that can be changed" {
+test "an “or” in the hypothesis can be taken case by case, and that can be changed" {
   tab = guessed("if x > 2 or x < -2, then x^2 > 4")
   pick(tab, "Case by case")
   expect outline(tab) == [
@@ -90,7 +90,7 @@ test "each direction of an equivalence gets its own approach" {
   ]
 }
 
-test "an or is proved by ruling out one side" {
+test "an “or” is proved by ruling out one side" {
   tab = guessed("x < 1 or x > 0")
   pick(tab, "Rule out the other side")
   expect outline(tab)[1..] == ["Assume that x ≤ 0.", "Show that x < 1."]
@@ -106,7 +106,7 @@ test "cases of one's own can't be about a sufficiently large n" {
   expect tab.texts(css(".gap")) == ["Gap Pick an approach"]
 }
 
-test "a contrapositive's facts and its copy say odd" {
+test "a contrapositive's facts and its copy say “odd” for the opposite of “even”" {
   tab = guessed("For all integers a and b, if ab is even, then a is even or b is even")
   pick(tab, "Contrapositive")
   expect outline(tab)[3..] == ["Assume that a is odd and b is odd.", "Show that ab is odd."]
@@ -118,7 +118,7 @@ test "a contrapositive's facts and its copy say odd" {
   )
 }
 
-test "a not even that I wrote keeps my words" {
+test "a “not even” that the person wrote keeps its words" {
   tab = guessed("For every integer n, if n is not even, then n is prime")
   expect tab.texts(css(".statement"))
     == ["Claim. For every integer n, if n is not even, then n is prime."]

@@ -129,7 +129,7 @@ test "a sufficiently large n isn't fixed, so a value can't use it" {
   expect tab.texts(css(".gap")) == ["C = f(1) + 1", "Gap Your argument"]
 }
 
-test "nor can a value use one of infinitely many n" {
+test "a value can't use the n of “for infinitely many n”" {
   tab = guessed("There exists c such that a_n > c for infinitely many n")
   pick(tab, "Direct")
   expect tab.texts(css(".preamble")) == ["Proof. Throughout, a is fixed."]
@@ -160,7 +160,7 @@ test "a letter before a function's name is a variable" {
   expect tab.texts(css(".gap")) == ["M = a number above 2", "Gap Your argument"]
 }
 
-test "a value can't use a letter that a plain statement binds in some other way" {
+test "a value can't use a letter that a plain statement binds with a “for” or a “lim”" {
   (words, value) = each(
     ("There exists C such that |f(h)| <= C|h| for all sufficiently small h", "|f(h)/h|"),
     ("There exists C such that |f(h)| <= C for any h", "|f(h)|"),
@@ -175,7 +175,7 @@ test "a value can't use a letter that a plain statement binds in some other way"
   expect tab.has_text(role(:alert), "C can’t depend on h, which is introduced after it.")
 }
 
-test "nor can it use one that a typed opposite binds" {
+test "a value can't use a letter that a typed opposite binds" {
   tab = guessed("There exists M such that f is bounded by M")
   confirm(tab)
   type_opposite(tab, "f is bounded by M", "|f(x)| > M for some x")
@@ -184,7 +184,7 @@ test "nor can it use one that a typed opposite binds" {
   expect tab.has_text(role(:alert), "M can’t depend on x")
 }
 
-test "neither a word after it nor the way that it's written hides a later variable" {
+test "a later variable is found in a value before a word, or as a raised or italic letter" {
   tab = guessed("There exists M such that for every a > 0, for every k, k ln a < M")
   pick(tab, "Direct")
   for (value, name) in [("a over 2", "a"), ("a cubed", "a"), ("2ᵏ", "k"), ("𝑘 + 1", "k")] {

@@ -48,7 +48,7 @@ test "induction looks easiest for a power, and each of its parts has its own app
   ]
 }
 
-test "I'm asked once where the natural numbers start, and a base case with dots has a note" {
+test "the page asks once where the natural numbers start, and a base case with dots has a note" {
   tab = guessed("For every natural number n, 1 + 2 + ... + n = n(n+1)/2")
   induct(tab)
   expect tab.has_text(role(:alert), "Say where the natural numbers start")
@@ -74,7 +74,7 @@ test "I'm asked once where the natural numbers start, and a base case with dots 
   expect not tab.is_visible("At 1")
 }
 
-test "I'm not asked where it makes no difference" {
+test "the page doesn't ask where the natural numbers start if that makes no difference" {
   tab = guessed("For every natural number n >= 2, n^2 > n")
   expect not tab.is_visible("Looks easiest")
   induct(tab)
@@ -103,7 +103,7 @@ test "an induction can be changed, left and undone" {
   expect outline(tab)[0] == "Use strong induction on n."
 }
 
-test "a limit with no kind has a warning, and one Undo takes back the change with the induction" {
+test "induction on a limit with no kind warns that it changes the claim, and one Undo takes both back" {
   tab = guessed("For every n >= 1, n! >= 2^(n-1)")
   expect tab.texts(css(".offer .warning"))
     == ["Picking this changes your claim to say “integer n ≥ 1”."]
@@ -115,7 +115,7 @@ test "a limit with no kind has a warning, and one Undo takes back the change wit
   expect outline(tab)[0] == "Let n ≥ 1 be arbitrary."
 }
 
-test "N becomes the natural numbers, and is no longer fixed" {
+test "induction on “n in N” makes N the natural numbers, so it's no longer fixed" {
   tab = guessed("For every n in N, 2^n > n")
   expect tab.texts(css(".offer .warning")) == ["Picking this changes your claim to say “n ∈ ℕ”."]
   induct(tab, ["At 0"])
@@ -132,7 +132,7 @@ fn refuses(tab: BrowserTab, name: Str, value: Str, advice: Str) -> Bool {
   tab.has_text(role(:alert), advice)
 }
 
-test "no value can use n, and one in the step can use what the assumption hands over" {
+test "no value can use an induction's n, and one in the step can use what the assumption hands over" {
   tab = guessed("For every positive integer n, there exists an integer k such that n^3 - n = 3k")
   induct(tab)
   pick(tab, "Direct")
@@ -159,7 +159,7 @@ test "no value can use n, and one in the step can use what the assumption hands 
   ]
 }
 
-test "no case can use n, and only one in the step can use k" {
+test "no case can use an induction's n, and only one in the step can use k" {
   tab = guessed("For every positive integer n, P(n)")
   induct(tab)
   for letters in [["n", "k"], ["n", "j"]] {
@@ -231,7 +231,7 @@ fn inducted(words: Str) -> List<Text> {
   copied(tab).filter(row => row != "[GAP]")
 }
 
-test "a variable inside n is in the assumption, and one outside it is taken once" {
+test "a variable inside an induction's n is in the assumption, and one outside it is taken once" {
   expect inducted("For every integer n > -3, n^2 + 2n >= -1")[2] == "Show that (−2)² + 2(−2) ≥ −1."
   expect inducted("For every nonnegative integer n, for every real x > -1, (1+x)^n >= 1 + nx")[2..]
     == [
@@ -273,7 +273,7 @@ test "a value that's chosen before the induction can use neither n nor k" {
     == [`Show that a_{1} ≤ M.`, `Show that a_{k + 1} ≤ M.`]
 }
 
-test "a sum keeps its letter, and the step takes another" {
+test "a sum keeps its letter, and the inductive step takes another" {
   tab = guessed(`For every positive integer n, \sum_{k=1}^n k = n(n+1)/2`)
   induct(tab)
   expect tab.texts(css(".preamble")) == ["Proof."]
@@ -296,7 +296,7 @@ test "a fact's own n isn't taken for the induction's" {
   expect notes(tab) == ["It may depend on a. It’s called n₁ because n is taken."]
 }
 
-test "a disproof has the offer too" {
+test "a disproof is offered induction" {
   tab = guessed("There exists a positive integer n such that 2^n <= n")
   expect tab.texts(css(".offer strong")) == ["Direct", "Contradiction"]
   disprove(tab)
@@ -304,7 +304,7 @@ test "a disproof has the offer too" {
   expect copied(tab)[2] == "Show that 2^1 > 1."
 }
 
-test "an edit opens the gaps again, or sets their writing aside, until it's undone" {
+test "an edit opens an induction's gaps again, or sets their writing aside, until it's undone" {
   tab = guessed("For every integer n >= 4, 2^n >= n^2")
   induct(tab)
   for _ in 0..2 { pick(tab, "Direct") }
@@ -327,7 +327,7 @@ test "an edit opens the gaps again, or sets their writing aside, until it's undo
   expect copied(tab) == finished
 }
 
-test "I'm asked where the natural numbers start as soon as an edit makes it matter" {
+test "the page asks where the natural numbers start as soon as an edit makes it matter" {
   tab = guessed("For every natural number n >= 2, P(n)")
   induct(tab, ["Strong"])
   edit_layer(tab, "for every natural number n ≥ 2, …", "Limit", "")
@@ -354,7 +354,7 @@ test "one answer about the natural numbers does for every induction" {
   ]
 }
 
-test "the largest first number is counted on from exactly" {
+test "the base cases count on exactly from the largest first number" {
   tab = guessed("For every integer n >= 9223372036854775799, P(n)")
   induct(tab, ["4"])
   expect outline(tab).has("Show that P(9223372036854775802).")
@@ -373,7 +373,7 @@ test "a step by contradiction assumes that the next number's expression is odd" 
   ]
 }
 
-test "an induction that makes n an integer makes odd the opposite of even" {
+test "an induction that makes n an integer makes “odd” the opposite of “even”" {
   tab = guessed("For every n >= 1, n is even or 1/n > 0")
   pick(tab, "Rule out the first side")
   expect outline(tab).has("Assume that n is not even.")

@@ -18,7 +18,7 @@ fn choose_value(tab: BrowserTab, name: Str, value: Str) {
   fill(tab, "Value of {name}", value)
 }
 
-test "x isn't taken to be fixed without a question" {
+test "a letter in doubt isn't taken to be fixed without a question" {
   tab = guessed(continuity)
   expect tab.texts(css("#question")) == ["Are these letters given first?"]
   expect tab.is_disabled(css(".gap", text: "Gap Your value for δ"))
@@ -52,7 +52,7 @@ test "a δ that has to work for every x can't use it, and the negation finds an 
   expect tab.texts(css(".gap"))[0] == "δ = ε/(2|a|+1)"
 }
 
-test "an answer can be undone, and outlasts a reload" {
+test "an answer about a letter in doubt can be undone, and outlasts a reload" {
   tab = guessed(tail)
   expect asked(tab) == ["n"]
   tab.click("one N has to work for every n")
@@ -71,7 +71,7 @@ test "an answer can be undone, and outlasts a reload" {
   expect tab.texts(css(".gap"))[0] == "N = n + 1"
 }
 
-test "a letter that two of them use is asked about once, and each gets its for every" {
+test "a letter under two “there exists” is asked about once, and each gets its “for every”" {
   tab = guessed(
     "If there exists M such that |f(x)| <= M, then there exists K such that |2f(x)| <= K"
   )
@@ -92,7 +92,7 @@ test "a letter that two of them use is asked about once, and each gets its for e
   expect tab.texts(css(".gap"))[0] == "K = 2M"
 }
 
-test "there's no question about a letter that's used outside, or only applied" {
+test "there's no question about a letter that's used outside a “there exists”, or only applied" {
   tab = guessed(
     each(
       "If x > 0 then there exists n such that 1/n < x",
@@ -104,7 +104,7 @@ test "there's no question about a letter that's used outside, or only applied" {
   expect tab.texts(css("#question")) == ["Which facts seem easier to use?"]
 }
 
-test "nor about the letter of a definition, even after a reload" {
+test "there's no question about the letter of a definition, even after a reload" {
   tab = start_with(each("n is even", "n is rational"))
   tab.click("Use the definition")
   tab.click("That’s right")
@@ -130,7 +130,7 @@ test "after an edit, only a letter that's newly in doubt is asked about" {
   expect asked(tab) == ["t"]
 }
 
-test "a disproof waits for the answer too, and the two sides share it" {
+test "a disproof waits for the answer about a letter in doubt, and shares it with the proof" {
   tab = guessed(tail)
   disprove(tab)
   tab.click("one N has to work for every n")
@@ -152,7 +152,7 @@ fn finished_earlier() -> BrowserTab {
   )
 }
 
-test "an older proof is asked too, and the first reading leaves it as it was" {
+test "an older proof's letter in doubt is asked about, and “given first” leaves the proof as it was" {
   tab = finished_earlier()
   expect asked(tab) == ["x"]
   expect tab.is_disabled(css(".gap", text: "Clear."))
@@ -161,7 +161,7 @@ test "an older proof is asked too, and the first reading leaves it as it was" {
   expect tab.is_visible("Every gap is filled.")
 }
 
-test "the second reading withdraws its value, and sets its argument aside" {
+test "“for every x” withdraws an older proof's value, and sets its argument aside" {
   tab = finished_earlier()
   tab.click("one M has to work for every x")
   confirm(tab)
@@ -171,7 +171,7 @@ test "the second reading withdraws its value, and sets its argument aside" {
   expect tab.texts(css(".set-aside li")) == ["Clear."]
 }
 
-test "an answer in one tab settles the question in another" {
+test "an answer in one tab settles the question about letters in another" {
   first = guessed(continuity)
   second = open_tab(first.address())
   first.click("one δ has to work for every a")
@@ -181,7 +181,7 @@ test "an answer in one tab settles the question in another" {
   expect first.texts(css(".preamble")) == ["Proof. Throughout, a and f are fixed."]
 }
 
-test "a claim with no room for another for every says so, and is still asked about" {
+test "a claim with no room for another “for every” says so, and is still asked about" {
   tab = guessed("there is M such that " + "not ".repeat(118) + "x < M")
   tab.click("one M has to work for every x")
   confirm(tab)

@@ -69,18 +69,9 @@ test "what's half typed for a proof doesn't turn up in the disproof" {
   expect tab.value("Your argument") == ""
 }
 
-test "an or inside a plain statement doesn't run into the negation's and" {
+test "an “or” inside a plain statement doesn't run into the negation's “and”" {
   expect negation_of("For every real x, if x is positive or negative then x^2 > 0")
     == "Negation. There exists a real x such that (x is positive or negative) and x² ≤ 0."
-}
-
-test "a count shows how far it reaches" {
-  for words in [
-    "(there is a unique x such that P(x)) and Q",
-    "there is a unique x such that P(x) and Q",
-  ] {
-    expect guessed(words).texts(css(".statement")) == ["Claim. {words}."]
-  }
 }
 
 test "a statement whose words may hide a quantifier is only denied" {
@@ -103,7 +94,7 @@ test "a statement with a side condition in brackets is only denied" {
   expect negation_of("n! > 2^n (n >= 4)") == "Negation. Not (n! > 2n (n ≥ 4))."
 }
 
-test "a function's name, a mod or an is doesn't stop a flip" {
+test "a function's name, a “mod” or an “is” doesn't stop a statement from being flipped" {
   for (words, opposite) in [
     ("gcd(a, b) = 1", "gcd(a, b) ≠ 1"),
     ("a ≡ b (mod n)", "a ≢ b (mod n)"),
@@ -119,15 +110,6 @@ test "an opposite that was typed outlasts a reload, even if the page wouldn't su
   type_opposite(tab, "x > 0 in ℝ", "x <= 0 in ℝ")
   tab.reload()
   expect both_sides(tab).1 == "Negation. x ≤ 0 in ℝ."
-}
-
-test "∃! isn't negated as a bare there exists" {
-  expect negation_of("∃!x (x^2 = 1)") == "Negation. Not (there exists a unique x (x² = 1))."
-}
-
-test "a group that's only mentioned isn't taken for the variable" {
-  expect negation_of("Every subgroup of G is normal")
-    == "Negation. There exists a subgroup x of G such that x is not normal."
 }
 
 test "a flip doesn't reach past a connective or a quantifier that's left in a statement" {
@@ -152,7 +134,7 @@ test "changing a statement warns that its typed opposite was for the old one" {
     == ["You wrote this opposite for “H ≤ G”. Change it or clear it, unless it still fits."]
 }
 
-test "the warning is there just while a new statement has the old opposite, which is kept" {
+test "an old typed opposite is kept, and is warned of just while its statement is a new one" {
   (statement, is_new) = each(("H <= G", false), (" H ≤ G.", false), ("G <= H", true))
   (opposite, is_old) =
     each(("H is not a subgroup of G", true), ("G is no subgroup of H", false), ("", false))
@@ -166,20 +148,7 @@ test "the warning is there just while a new statement has the old opposite, whic
   expect tab.value("Its opposite") == opposite
 }
 
-test "a not before for all is kept, so the outline chooses its x" {
-  tab = guessed(each("¬∀x P(x)", "~∀x P(x)", "not for all x, P(x)"))
-  expect both_sides(tab) == ("Claim. Not (for every x, P(x)).", "Negation. For every x, P(x).")
-  pick(tab, "Direct")
-  expect outline(tab) == ["Choose x.", "Show that not (P(x))."]
-}
-
-test "it's kept inside a longer claim too" {
-  expect negation_of("∃x ¬∀y R(x,y)") == "Negation. For all x and y, R(x,y)."
-  expect both_sides(guessed("¬∀x P(x) ↔ ∃x ¬P(x)")).0
-    == "Claim. Not (for every x, P(x)) if and only if (there exists x such that not (P(x)))."
-}
-
-test "the opposite of odd is even, in a negation and in a contrapositive" {
+test "the opposite of “odd” is “even”, in a negation and in a contrapositive" {
   tab = guessed("For every integer n, if 3n + 2 is odd, then n is odd")
   expect both_sides(tab).1
     == "Negation. There exists an integer n such that 3n + 2 is odd and n is even."
@@ -187,7 +156,7 @@ test "the opposite of odd is even, in a negation and in a contrapositive" {
   expect outline(tab)[2..] == ["Assume that n is even.", "Show that 3n + 2 is even."]
 }
 
-test "the last flip and the disproof say even for odd" {
+test "the last flip and the disproof say “even” for the opposite of “odd”" {
   tab = guessed("There exists n ∈ ℤ such that n^2 + n is odd")
   tab.click("Negation")
   expect tab.texts(css(".negation")) == ["Negation. For every n ∈ ℤ, n² + n is even."]
@@ -198,7 +167,7 @@ test "the last flip and the disproof say even for odd" {
   expect outline(tab).last() == "Show that n² + n is even."
 }
 
-test "the box suggests odd, and what's typed over it outlasts a reload" {
+test "the opposite's box suggests “odd”, and what's typed over it outlasts a reload" {
   tab = start_with("For every natural number n, n is even or n + 1 is even")
   tab.click("That’s right")
   tab.click("That’s right")
@@ -214,7 +183,7 @@ test "the box suggests odd, and what's typed over it outlasts a reload" {
   expect both_sides(tab).1 == expected
 }
 
-test "the box follows the statement as it's typed" {
+test "the suggested opposite follows the statement as it's typed" {
   tab = guessed("For every integer n, n/2 is even")
   tab.click("n/2 is even")
   for (statement, suggestion) in [
@@ -234,34 +203,12 @@ test "a function that isn't even isn't said to be odd" {
     == "Negation. There exists a function f such that f is not even and f is not odd."
 }
 
-test "odd is withdrawn once its variable isn't an integer, even after a reload" {
+test "a suggested “odd” is withdrawn once its variable isn't an integer, even after a reload" {
   tab = guessed("For every integer n, n is even")
   tab.reload()
   expect both_sides(tab).1 == "Negation. There exists an integer n such that n is odd."
   edit_layer(tab, "for every integer n, …", "Kind of thing", "real number")
   expect both_sides(tab).1 == "Negation. There exists a real number n such that n is not even."
-}
-
-test "there exist no isn't outlined as there exist" {
-  tab = guessed("There exist no integers a and b such that 18a + 6b = 1")
-  expect both_sides(tab).1 == "Negation. There exist integers a and b such that 18a + 6b = 1."
-  pick(tab, "Direct")
-  expect outline(tab) == [
-    "Let a be an arbitrary integer.",
-    "Let b be an arbitrary integer.",
-    "Show that 18a + 6b ≠ 1.",
-  ]
-}
-
-test "nor is there's no, with either apostrophe" {
-  expect negation_of("There{each("'", "’")}s no real number x such that x^2 < 0")
-    == "Negation. There exists a real number x such that x² < 0."
-}
-
-test "there exist no denies inside a longer claim too" {
-  expect negation_of(
-    "For every integer n, there exist no integers a and b such that n < a < b < n + 1"
-  ) == "Negation. There exist integers n, a and b such that n < a < b < n + 1."
 }
 
 // For x = 1/2, the claim is false and x isn't odd.
@@ -281,7 +228,7 @@ test "a letter isn't taken for an integer unless the claim says that it's one" {
   expect outline(tab)[1] == "Assume that x² + x is not even and x² + x is not odd."
 }
 
-test "a hypothesis can say that it's one" {
+test "a hypothesis can say that a letter is an integer" {
   expect negation_of("If n is an integer, then n(n+1) is even")
     == "Negation. n is an integer and n(n+1) is odd."
   tab = guessed("Suppose x ∈ Z. If x^2 is even, then x is even")

@@ -81,7 +81,7 @@ test "a wrong opposite that the page once suggested is withdrawn, and a typed on
   }
 }
 
-test "a flip past a side condition or a connective is withdrawn, unless the person typed it" {
+test "a saved flip past a side condition or a connective is withdrawn, unless the person typed it" {
   is_typed = each(false, true)
   for (text, opposite) in [
     ("n! > 2 (n ≥ 4)", "n! ≤ 2 (n ≥ 4)"),
@@ -156,7 +156,7 @@ fn even_squares(is_typed: Bool = false) -> BrowserTab {
   )
 }
 
-test "a finished proof that says not even opens finished, and stays so as other parts are answered" {
+test "a finished proof that says “not even” opens finished, and stays so as other parts are answered" {
   tab = even_squares()
   expect tab.is_visible("Every gap is filled.")
   expect outline(tab)[2..] == ["Assume that n is not even.", "Show that n² is not even."]
@@ -176,7 +176,7 @@ test "a finished proof that says not even opens finished, and stays so as other 
   expect outline(tab)[2..] == ["Assume that n is not even.", "Show that n² is not even."]
 }
 
-test "an older not even becomes odd when its part is answered again, unless it was typed" {
+test "an older “not even” becomes “odd” when its part is answered again, unless it was typed" {
   is_typed = each(false, true)
   tab = even_squares(is_typed: is_typed)
   tab.click("n is even")
@@ -191,7 +191,7 @@ test "an older not even becomes odd when its part is answered again, unless it w
   expect tab.count(css(".gap.is-open")) == if is_typed { 0 } else { 1 }
 }
 
-test "an odd that was typed before the page marked such opposites is kept, whatever the kind" {
+test "an “odd” that was typed before the page marked such opposites is kept, whatever the kind" {
   tab = saved_earlier(
     `{"plain":{"text":"n is even","opposite":"n is odd"}},`
       + `{"quantified":["universal",{"name":"n","kind":"integer","limit":""}]}`,

@@ -58,7 +58,7 @@ test "a name that has escaped its quantifier gets a warning, and the two are tol
   expect outline(tab)[2..] == ["Take k₁ such that n = 2k₁.", "Show that k < n."]
 }
 
-test "the a of a can be inverted is renamed with the others" {
+test "the first word of “a can be inverted” is renamed as a variable" {
   tab = guessed("if ab = 1 and a can be inverted for some a, then a > 0")
   expect tab.texts(css(".statement"))
     == ["Claim. If there exists a₁ such that a₁b = 1 and a₁ can be inverted, then a > 0."]
@@ -118,7 +118,7 @@ test "a fixed x₁ beside an x that's introduced gets a note" {
   expect guessed(words).texts(css(".lookalike")) == [note]
 }
 
-test "there's no note unless the name is fixed and its letter is introduced" {
+test "there's no note about a name such as x₁ unless it's fixed and its letter is introduced" {
   words = each(
     "x_0 < x",
     "for all x and x_1, x_1 < x",
@@ -158,7 +158,7 @@ test "a typed opposite outlasts an edit to the top layer, and a reload" {
     == ["Assume that H is not finite.", "Show that H is not a subgroup of G."]
 }
 
-test "it's in its box when each question is answered by hand, where it can still be cleared" {
+test "after an edit above it, a typed opposite is back in its box, where it can be cleared" {
   (opposite, shown) = each(("H is not a subgroup of G", "H is not a subgroup of G"), ("", "H > G"))
   tab = with_typo_corrected()
   tab.click("That’s right")

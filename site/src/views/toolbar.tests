@@ -3,7 +3,7 @@ import ../page_steps { confirm, fill, guessed, limit_outline, pick }
 
 with test_tabs
 
-test "the count follows the open gaps, and the copy marks each one" {
+test "the count of open gaps follows the outline, and the copy marks each one" {
   tab = guessed(
     "for all eps > 0 there is delta > 0 such that for all x, if |x - a| < delta then |2x - 2a| < eps"
   )
