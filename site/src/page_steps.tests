@@ -25,11 +25,18 @@ pub fn limit_outline() -> BrowserTab {
   tab
 }
 
+// The first screen, in a browser that has one saved proof. `fields` is the JSON of its entry.
+pub fn with_saved_entry(fields: Str) -> BrowserTab {
+  tab = open_tab("/")
+  tab.store(:local, "proofs", `{"entries":[{"id":1,` + fields + `}],"next_id":2}`)
+  tab.reload()
+  tab
+}
+
 // Opens a proof that an earlier version of the page saved, given the JSON of its parts.
 pub fn saved_earlier(claimed: Str, plan: Str, answers: Str) -> BrowserTab {
   proof = `{"claimed":[` + claimed + `],"proving":{"plan":` + plan + `,"answers":` + answers + `}}`
-  tab = open_tab("/")
-  tab.store(:local, "proofs", `{"entries":[{"id":1,"proof":` + proof + `}],"next_id":2}`)
+  tab = with_saved_entry(`"proof":` + proof)
   tab.visit("/?proof=1")
   tab
 }

@@ -125,3 +125,31 @@ test "a “not even” that the person wrote keeps its words" {
   pick(tab, "Contrapositive")
   expect outline(tab)[2..] == ["Assume that n is not prime.", "Show that n is even."]
 }
+
+test "each approach has a remark on how easy its fact is to use" {
+  tab = guessed("For every real number x, if x^3 != 0, then x != 0")
+  expect tab.texts(css(".offer .heading"))[..2] == ["Direct", "Contrapositive Looks easiest"]
+  expect tab.texts(css(".offer .remark"))[..2] == [
+    "It only says what isn’t so, which is hard to calculate with.",
+    "It’s about a single variable, so you can put it straight to work.",
+  ]
+}
+
+test "there are two to six cases of one's own, and a blank one is left out" {
+  tab = guessed("For every real number x, |x| >= x")
+  tab.click("Case by case, with cases of your own")
+  tab.type("Case 1", "x >= 0")
+  tab.click("Use these cases")
+  expect tab.texts(role(:alert)) == ["Write at least two cases, such as “x ≥ 0” and “x < 0”."]
+  for _ in 0..4 { tab.click("Add a case") }
+  expect tab.count(css(".adviser details input")) == 6 and tab.is_disabled("Add a case")
+  tab.type("Case 5", "x < 0")
+  tab.click("Use these cases")
+  expect outline(tab)[2..] == [
+    "Check that no case is missing: x ≥ 0 or x < 0.",
+    "Case 1. Assume that x ≥ 0.",
+    "Show that |x| ≥ x.",
+    "Case 2. Assume that x < 0.",
+    "Show that |x| ≥ x.",
+  ]
+}

@@ -192,3 +192,12 @@ test "a later variable is found in a value before a word, or as a raised or ital
     expect tab.has_text(role(:alert), "M can’t depend on {name}")
   }
 }
+
+test "an object that a fact hands over has a note that it isn't picked" {
+  tab = guessed(
+    "For every integer n, if there exists an integer k such that n = 4k, then n is even"
+  )
+  pick(tab, "Direct")
+  expect outline(tab)[3] == "Take an integer k such that n = 4k."
+  expect notes(tab) == ["You’re handed k, and don’t get to pick it."]
+}

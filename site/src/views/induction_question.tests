@@ -1,5 +1,7 @@
 import test_tabs { BrowserTab, css, role }
-import ../page_steps { copied, disprove, edit_layer, fill, guessed, notes, outline, pick }
+import ../page_steps {
+  both_sides, copied, disprove, edit_layer, fill, guessed, notes, outline, pick,
+}
 
 with test_tabs
 
@@ -381,4 +383,18 @@ test "an induction that makes n an integer makes “odd” the opposite of “ev
   induct(tab)
   pick(tab, "Rule out the first side")
   expect outline(tab).has("Assume that 1 is odd.")
+}
+
+test "a letter can be known to be an integer and get no induction, or the other way round" {
+  for (range, opposite, warnings) in [
+    ("whole number n", "odd", 0),
+    ("n ∈ ℤ⁺", "odd", 0),
+    ("n >= 1", "not even", 1),
+  ] {
+    tab = guessed("For every {range}, n^2 + n is even")
+    expect both_sides(tab).1.ends_with(" n² + n is {opposite}.")
+    expect tab.texts(css(".offer strong"))[2..] == List.filled(warnings, "Induction on n")
+    expect tab.texts(css(".offer .warning"))
+      == List.filled(warnings, "Picking this changes your claim to say “integer n ≥ 1”.")
+  }
 }

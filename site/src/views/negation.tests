@@ -236,3 +236,15 @@ test "a hypothesis can say that a letter is an integer" {
   pick(tab, "Contrapositive")
   expect outline(tab)[3..] == ["Assume that x is odd.", "Show that x² is odd."]
 }
+
+test "each flip has its reason beside it" {
+  tab = guessed("For every eps > 0, there exists a natural number N such that 1/N < eps or N = 1")
+  tab.click("Negation")
+  expect tab.texts(css(".flips small")) == [
+    "The quantifier flips, but its limit stays as it is.",
+    "Every candidate has to fail.",
+    "Both sides have to fail.",
+    "A plain statement becomes its opposite.",
+    "A plain statement becomes its opposite.",
+  ]
+}

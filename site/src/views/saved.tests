@@ -1,5 +1,8 @@
 import test_tabs { BrowserTab, css, open_tab, role }
-import ../page_steps { edit_layer, fill, limit_outline, outline, saved_earlier }
+import ../page_steps {
+  disprove, edit_layer, fill, guessed, limit_outline, outline, pick, saved_earlier,
+  with_saved_entry,
+}
 
 with test_tabs
 
@@ -218,4 +221,58 @@ test "a finished proof that took its n for an integer opens as it was" {
 
   expect tab.is_visible("Every gap is filled.")
   expect outline(tab)[1..] == ["Assume that n is odd.", "Show that n² is odd."]
+}
+
+const odd_primes = "For every integer n, if n is prime, then n is odd"
+
+// This is what the page saves for the steps of `half_disproved`, and what people already have.
+const saved_disproof = `"proof":{"claimed":[`
+  + `{"plain":{"text":"n is prime","opposite":"n is not prime","is_typed":false,"follows_kinds":false}},`
+  + `{"plain":{"text":"n is odd","opposite":"n is even","is_typed":false,"follows_kinds":true}},`
+  + `{"joined":"implies"},`
+  + `{"quantified":["universal",{"name":"n","kind":"integer","limit":"","is_defined":false}]}],`
+  + `"is_disproof":true,"proving":{"plan":{},"answers":{}},`
+  + `"disproving":{"plan":{"":"direct"},"answers":{"=":{"text":"2","basis":"Choose an integer n."}}},`
+  + `"given":[],"corrections":{"statements":[]}},"unsaved":{"true/v/r":"Half a thought"}`
+
+fn half_disproved() -> BrowserTab {
+  tab = guessed(odd_primes)
+  disprove(tab)
+  pick(tab, "Direct")
+  fill(tab, "Value of n", "2")
+  tab.type("Your argument", "Half a thought")
+  tab.click("New claim")
+  tab
+}
+
+test "a disproof is listed as one, and opens with what was half typed in it" {
+  tab = if each(false, true) { with_saved_entry(saved_disproof) } else { half_disproved() }
+  expect tab.texts(css(".saved .badge")) == ["Disproof", "3 open gaps"]
+  tab.reload()
+  tab.click(odd_primes)
+  expect tab.value("Your argument") == "Half a thought"
+}
+
+test "a disproof is saved in the form that earlier pages wrote" {
+  expect half_disproved().stored(:local, "proofs")
+    == `{"entries":[{"id":1,` + saved_disproof + `}],"next_id":2}`
+}
+
+test "a proof that was saved in the middle of an edit gets its typed opposite back" {
+  // The second is how one is held that was typed before the page marked such opposites.
+  is_typed = each("true", "false")
+  tab = with_saved_entry(
+    `"proof":{"claimed":[{"unread":"if H ≤ G, then H is finite"},`
+      + `{"quantified":["universal",{"name":"H","kind":"subgroup","limit":"","is_defined":false}]}],`
+      + `"is_disproof":false,"proving":{"plan":{},"answers":{}},"disproving":{"plan":{},"answers":{}},`
+      + `"given":[],"corrections":{"statements":[{"path":[0,0],"plain":{"text":"H ≤ G",`
+      + `"opposite":"H is not a subgroup of G","is_typed":`
+      + is_typed
+      + `,"follows_kinds":false}}]}},"unsaved":{}`
+  )
+
+  tab.click("For every subgroup H, if H ≤ G, then H is finite")
+  tab.click("Guess the rest for me")
+  pick(tab, "Contrapositive")
+  expect outline(tab).last() == "Show that H is not a subgroup of G."
 }
