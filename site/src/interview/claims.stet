@@ -1,11 +1,9 @@
 // The claim that's being taken apart, and the ways to find and change its parts.
-import ../logic/formula { Formula, Name, Plain }
-import ../logic/naming {
-  free_names, inner_names, is_well_counted, is_well_named, recounted, reused_name,
-}
-import ../logic/wording { sentence }
+import ../logic/formula { Formula, Name }
+import ../logic/naming { free_names, inner_names, is_well_counted, is_well_named, reused_name }
 import ../outline/task { shown_claim }
-import ../reading/opposites { opposite_of, was_suggested }
+
+part repairs
 
 // The branch to take at each level, from the outside in.
 pub type Path = List<Int>
@@ -28,65 +26,9 @@ pub Claim is StandIn {
     // Whatever an older page accepted still opens.
     claim if is_well_named(formula, []) and weight(formula) <= max_weight { result is not none }
 
-    proof opposites_change_no_names(formula, [])
     var claimed = Claim.of_words("")
-    claimed.replace_part([], reopened(with_safe_opposites(formula), [])) catch _ { return none }
+    claimed.replace_part([], repaired(formula)) catch _ { return none }
     claimed
-  }
-}
-
-// An older page saved suggestions that could be wrong, and didn't mark the opposites that were
-// typed.
-fn with_safe_opposites(formula: Formula) -> Formula {
-  claim weight(result) == weight(formula)
-
-  match formula {
-    :plain(plain) if not plain.is_typed and was_suggested(plain.text, plain.opposite) => {
-      :plain(Plain { ..plain, opposite: opposite_of(plain.text) })
-    }
-    :unread(_) | :plain(_) => formula
-    :denied(inner) => :denied(with_safe_opposites(inner))
-    :joined(connective, a, b) => :joined(connective, with_safe_opposites(a), with_safe_opposites(b))
-    :quantified(quantifier, binder, body) =>
-      :quantified(quantifier, binder, with_safe_opposites(body))
-  }
-}
-
-proof fn opposites_change_no_names(formula: Formula, taken: [Name]) {
-  claim if with_safe_opposites(formula) returns changed and is_well_named(formula, taken) {
-    is_well_named(changed, taken)
-  }
-
-  unfold with_safe_opposites
-  if formula is :denied(inner) { opposites_change_no_names(inner, taken) }
-  if formula is :joined(_, a, b) {
-    opposites_change_no_names(a, taken)
-    opposites_change_no_names(b, taken)
-  }
-
-  if formula is :quantified(_, binder, body) {
-    opposites_change_no_names(body, taken + [binder.name])
-  }
-}
-
-// An older page saved counts that reuse a name. Such a part is asked about again.
-fn reopened(formula: Formula, taken: [Name]) -> Formula {
-  claim is_well_counted(result, taken)
-  claim if is_well_named(formula, taken) { is_well_named(result, taken) }
-  claim weight(result) <= weight(formula)
-  claim if is_well_counted(formula, taken) { result == formula }
-
-  match formula {
-    :plain(plain) if recounted(plain.text, taken) is not none => :unread(plain.text)
-    :unread(_) | :plain(_) => formula
-    :denied(inner) => :denied(reopened(inner, taken))
-    :joined(connective, a, b) => :joined(connective, reopened(a, taken), reopened(b, taken))
-    :quantified(_, binder, _) if recounted(binder.limit, taken + [binder.name]) is not none => {
-      :unread(sentence(formula))
-    }
-    :quantified(quantifier, binder, body) => {
-      :quantified(quantifier, binder, reopened(body, taken + [binder.name]))
-    }
   }
 }
 

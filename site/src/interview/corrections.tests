@@ -1,6 +1,7 @@
 // These take the steps that the question about a shape takes, in any order, on generated claims.
 import json { Json }
 import ../logic/formula { Binder, Connective, Quantifier }
+import ../reading/opposites { opposite_of }
 import ./drafts { Draft, Mistake, taken_apart, with_every_suggestion }
 import ./proof { Proof }
 
@@ -60,7 +61,7 @@ fn drawn(sketch: Sketch, edit count: Int, depth: Int = 0) -> Formula {
       :plain(Plain {
         text,
         opposite: if is_typed { "T({number})" } else { opposite_of(text) },
-        is_typed,
+        origin: if is_typed { :typed } else { :suggested },
       })
     }
     _ if depth == 4 => drawn(:statement(:signed, true), edit count)
@@ -113,7 +114,7 @@ test "every typed opposite outlasts any edits around its statement, and no other
   var count = 0
   formula = Formula.quantified(:universal, Binder { name: "w" }, drawn(sketch, edit count))
   var proof = Proof { claimed: Claim.from_stand_in(formula) else return }
-  typed = plains_in(proof).filter(plain => plain.is_typed)
+  typed = plains_in(proof).filter(plain => plain.origin == :typed)
   for step in [Step.change(0, first)] + steps + [Step.guess_the_rest] {
     // An edit that makes the claim too large is refused.
     take_step(edit proof, step) catch Mistake(_) {}
@@ -123,7 +124,7 @@ test "every typed opposite outlasts any edits around its statement, and no other
 
   // A denied statement is shown as its opposite, so it's read back with the two the other way
   // round.
-  found = plains_in(proof).filter(plain => plain.is_typed)
+  found = plains_in(proof).filter(plain => plain.origin == :typed)
   expect found.map(it => [it.text, it.opposite].sorted())
     == typed.map(it => [it.text, it.opposite].sorted())
 }

@@ -187,7 +187,7 @@ test "a letter that's bound in a statement or its opposite is never fixed" (
 ) {
   for pattern in bindings + ["f(#) ≤ C for # in ℕ", "max_# f(#) = C"] {
     text = written(pattern, letter, kind, :simple)
-    for plain in [Plain { text }, Plain { text: "f is below C", opposite: text, is_typed: true }] {
+    for plain in [Plain { text }, Plain { text: "f is below C", opposite: text, origin: :typed }] {
       expect (text, free_names(chosen_for(plain))) == (text, ["f"])
     }
 

@@ -190,7 +190,7 @@ test "a letter in a kind, a limit or a typed opposite is a use like any other" {
     == "there exists C such that for every n, for every n × n matrix A, det(A) < C"
   expect doubts_in(taken_apart("there is N > n such that a_n < N").formula).is_empty()
 
-  plain = Plain { text: "f(0) is small", opposite: "f(0) > t", is_typed: true }
+  plain = Plain { text: "f(0) is small", opposite: "f(0) > t", origin: :typed }
   expect doubts_in(:quantified(:existential, Binder { name: "f" }, :plain(plain)))
     == [Doubt { letter: "t", values: ["f"] }]
 }

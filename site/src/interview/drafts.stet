@@ -1,5 +1,5 @@
 // A draft is the form that answers "What's the outermost shape?", while it's being filled in.
-import ../logic/formula { Binder, Connective, Formula, Name, Plain, Quantifier }
+import ../logic/formula { Binder, Connective, Formula, Name, Origin, Plain, Quantifier }
 import ../logic/spelling { Alias, renamed }
 import ../logic/wording { sentence }
 import ../notation/names { fresh_name, is_name }
@@ -8,7 +8,7 @@ import ../reading/adjectives { with_times_signs }
 import ../reading/opposites { opposite_of, parity_subject }
 import ../reading/reader { read_outermost }
 import ./claims { Claim, Path, Refusal, parts_of }
-import ./corrections { Corrections, has_typed_opposite, reads_alike }
+import ./corrections { Corrections, reads_alike }
 import ./parities { with_parities }
 
 pub table Shape | label: Str        | symbol: Str | first_label: Str          | second_label: Str {
@@ -46,7 +46,7 @@ pub fn Draft.for_part(part: Formula, around: [Name] = []) -> Draft {
     :plain(plain) => Draft {
       shape: :plain,
       first: plain.text,
-      opposite: if has_typed_opposite(plain) { plain.opposite } else { "" },
+      opposite: if plain.origin == :typed { plain.opposite } else { "" },
     }
     :denied(inner) => Draft { shape: :denied, first: words_of(inner) }
     :joined(connective, a, b) => {
@@ -200,10 +200,11 @@ fn Draft.plain(self) -> Plain fails Mistake {
   }
 
   if not @opposite.is_blank() {
-    return Plain { text, opposite: tidy(@opposite), is_typed: true }
+    return Plain { text, opposite: tidy(@opposite), origin: :typed }
   }
 
-  Plain { text, opposite: opposite_of(text), follows_kinds: parity_subject(text) is not none }
+  origin: Origin = if parity_subject(text) is none { :suggested } else { :follows_kinds }
+  Plain { text, opposite: opposite_of(text), origin }
 }
 
 pub fn explained(refusal: Refusal, names_around: [Name]) -> Text {

@@ -9,8 +9,7 @@ import ./claims { Claim, parts_of }
 // the same, and so is one that an older page saved.
 spec fn keeps_answers(before: Formula, after: Formula) -> Bool {
   before == after or match (before, after) {
-    (:plain(was), :plain(now)) => was.follows_kinds
-      and not was.is_typed
+    (:plain(was), :plain(now)) => was.origin == :follows_kinds
       and now == Plain { ..was, opposite: now.opposite }
     (:denied(was), :denied(now)) => keeps_answers(was, now)
     (:joined(was, a, b), :joined(now, c, d)) =>
@@ -36,7 +35,7 @@ fn resuggested(formula: Formula, setting: Setting) -> Formula {
   claim keeps_answers(formula, result)
 
   match formula {
-    :plain(plain) if plain.follows_kinds and not plain.is_typed => {
+    :plain(plain) if plain.origin == :follows_kinds => {
       is_about_integer = parity_subject(plain.text) is some(subject) and setting.is_integer(subject)
       :plain(Plain {
         ..plain,
@@ -57,6 +56,6 @@ fn resuggested(formula: Formula, setting: Setting) -> Formula {
 }
 
 fn has_parity(formula: Formula) -> Bool {
-  if formula is :plain(plain) { return plain.follows_kinds }
+  if formula is :plain(plain) { return plain.origin == :follows_kinds }
   parts_of(formula).any(part => has_parity(part))
 }

@@ -36,7 +36,7 @@ fn drawn(sketch: Sketch, around: [Letter] = []) -> Formula {
   match sketch {
     :unread(left, right) => :unread("{left.text} < {right.text}")
     :plain(words, opposite) => {
-      :plain(Plain { text: words.text(around), opposite: opposite.text(around), is_typed: true })
+      :plain(Plain { text: words.text(around), opposite: opposite.text(around), origin: :typed })
     }
     :denied(inner) => :denied(drawn(inner, around))
     :joined(connective, a, b) => :joined(connective, drawn(a, around), drawn(b, around))

@@ -22,16 +22,15 @@ pub data Binder {
 
 pub Binder is Json { skip letter }
 
+// Where a plain statement's opposite came from, which decides what may change it.
+pub type Origin =
+  | suggested      // The page wrote it, and it stays until the statement is answered again.
+  | follows_kinds  // The page chooses between "odd" and "not even" again after each change.
+  | typed          // The person wrote it, and only they can change it.
+
 // A statement with no logic left in it. `opposite` is how its negation reads, or is empty if
-// there's nothing better to say than that it's false. `is_typed` says that the person wrote it.
-// `follows_kinds` says that the page chooses between "odd" and "not even" for it, as the claim
-// changes. An older page's suggestion stays as it was saved.
-pub data Plain {
-  text: Text,
-  opposite: Text = "",
-  is_typed: Bool = false,
-  follows_kinds: Bool = false,
-}
+// there's nothing better to say than that it's false.
+pub data Plain { text: Text, opposite: Text = "", origin: Origin = :suggested }
 
 pub type Formula =
   | unread(Text)  // These words haven't been taken apart yet.

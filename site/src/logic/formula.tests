@@ -24,6 +24,15 @@ test "a saved formula reads back the same" (formula: Formula) {
   expect Formula.from_stand_in(formula.stand_in()) == formula
 }
 
+test "a saved statement reads back with its opposite's origin" (
+  text: Text,
+  opposite: Text,
+  origin: Origin,
+) {
+  plain = Plain { text, opposite, origin }
+  expect Plain.from_stand_in(plain.stand_in()) == plain
+}
+
 test "a damaged list of nodes isn't a formula" {
   expect Formula.from_stand_in([:denied]) is none
   expect Formula.from_stand_in([:unread("P"), :unread("Q")]) is none

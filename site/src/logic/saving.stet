@@ -41,3 +41,33 @@ fn nodes_of(formula: Formula) -> List<Node> {
     :quantified(quantifier, binder, body) => nodes_of(body) + [Node.quantified(quantifier, binder)]
   }
 }
+
+// An opposite's origin is saved as two flags, since that's how people's proofs already have it.
+pub data SavedPlain {
+  text: Text,
+  opposite: Text = "",
+  is_typed: Bool = false,
+  follows_kinds: Bool = false,
+}
+
+pub Plain is StandIn {
+  fn stand_in(self) -> SavedPlain {
+    SavedPlain {
+      text: @text,
+      opposite: @opposite,
+      is_typed: @origin == :typed,
+      follows_kinds: @origin == :follows_kinds,
+    }
+  }
+
+  fn from_stand_in(take saved: SavedPlain) -> Plain? {
+    origin = origin_of(saved.is_typed, saved.follows_kinds)
+    Plain { text: take saved.text, opposite: take saved.opposite, origin }
+  }
+}
+
+table origin_of(is_typed: Bool, follows_kinds: Bool) -> Origin {
+  true  | _     => :typed
+  false | true  => :follows_kinds
+  false | false => :suggested
+}

@@ -24,10 +24,8 @@ const other_relations = "≈≅∼~≃≪≫≺≻≼≽⩽⩾≮≯≰≱⊂⊃
 const logical_words: List<Str> = [
   "and", "or", "if", "every", "each", "all", "any", "some", "no", "for", "when", "whenever",
   "where", "but", "unless", "always", "never", "sometimes", "eventually", "either", "neither", "as",
+  "implies", "iff", "nor", "provided",
 ]
-
-// These join two statements too. They aren't among the words above, since older pages let them by.
-const joining_words: List<Str> = ["implies", "iff", "nor", "provided"]
 
 // "f is zero somewhere" and "f is not zero somewhere" can both be true.
 const adverbs: List<Str> = ["somewhere", "everywhere", "often"]
@@ -49,12 +47,9 @@ pub fn opposite_of(text: Str, is_about_integer: Bool = false) -> Text {
     }
   }
 
+  if has_logical_word(text) or has_alternatives(text) { return "" }
   mark = outer_relation(text) else return ""
-  if relations_in(text) != 1 or has_alternatives(text) { return "" }
-  if has_logical_sign(text) or runs(text).any(run => joining_words.has(run.lower_ascii())) {
-    return ""
-  }
-
+  if relations_in(text) != 1 or has_logical_sign(text) { return "" }
   if is_about_integer and parity_subject(text) is some(subject) {
     return "{subject} is {if text.ends_with("even") { "odd" } else { "even" }}"
   }
@@ -82,13 +77,6 @@ pub fn parity_subject(text: Str) -> Str? {
   text.strip_suffix(" is even") else try text.strip_suffix(" is odd")
 }
 
-// Whether this is the opposite that an older page suggested, which flipped more freely.
-pub fn was_suggested(text: Str, opposite: Str) -> Bool {
-  mark = outer_relation(text) else return false
-  is_left_alone = has_wordy_subject(text, mark) and has_ordinary_word(text)
-  not is_left_alone and opposite == flipped_at(text, mark)
-}
-
 pub fn has_relation(text: Str) -> Bool { relations_in(text) > 0 }
 
 // Those in brackets count too, and so does a bar without a partner, as in "d | n".
@@ -103,16 +91,17 @@ fn is_flippable(c: Char) -> Bool {
   c is '=' | '≠' | '<' | '>' | '≤' | '≥' | '∈' | '∉' | '⊆' | '⊈' | '≡' | '≢' | '∣' | '∤'
 }
 
-// "x = (1 ± √5)/2" is two statements in one, and so is "x > 0; P(x)".
-fn has_alternatives(text: Str) -> Bool {
-  text.contains("±") or text.contains("∓") or not marks(text, [";"]).is_empty()
+fn has_logical_word(text: Str) -> Bool {
+  runs(text).any(run => logical_words.has(run.lower_ascii()))
 }
 
-// The only relation that stands outside all brackets. Older pages went by this alone, so
-// `was_suggested` needs it to stay as it is.
+// "x = (1 ± √5)/2" is two statements in one, and so are "a, b > 0" and "x > 0; P(x)".
+fn has_alternatives(text: Str) -> Bool {
+  text.contains("±") or text.contains("∓") or not marks(text, [",", ";"]).is_empty()
+}
+
+// The relation to flip, if just one that has an opposite stands outside all brackets.
 fn outer_relation(text: Str) -> Mark? {
-  if runs(text).any(run => logical_words.has(run.lower_ascii())) { return none }
-  if ["±", "→", "⊂", ","].any(it => not marks(text, [it]).is_empty()) { return none }
   [mark] = marks(text, opposite_pairs.flat_map(pair => [pair.0, pair.1])) else return none
   if text[..mark.start].is_blank() { none } else { some(mark) }
 }

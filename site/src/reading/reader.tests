@@ -218,7 +218,9 @@ fn held_and_meant(answered: Answered, depth: Int = 0) -> (Formula, Formula) {
   }
 }
 
-test "the page's own sentences read back the same when a plain statement has logic of its own" (answered: Answered) {
+test "the page's own sentences read back the same when a plain statement has logic of its own" (
+  answered: Answered,
+) {
   set_time_limit(120s)
   (held, meant) = held_and_meant(answered)
   expect (sentence(held), diagram(leaning_right(parsed(sentence(held)))))
