@@ -1,22 +1,20 @@
-// These take the steps that the question about a shape takes, in any order, on generated claims.
+// These answer the question about a shape, in any order, on generated claims.
 import json { Json }
 import ../logic/formula { Binder, Connective, Quantifier }
 import ../reading/opposites { opposite_of }
-import ./drafts { Draft, Mistake, taken_apart, with_every_suggestion }
+import ./drafts { Draft, taken_apart }
+import ./inquiry { Inquiry, with_every_suggestion }
+import ./mistakes { Mistake }
 import ./proof { Proof }
 
-fn form_at(proof: Proof, path: Path) -> Draft {
-  part = proof.claimed.part_at(path) else panic("there's no such layer")
-  Draft.for_part(
-    proof.corrections.recalled(proof.claimed, path, part),
-    proof.claimed.names_around(path),
-  )
+fn asked(proof: Proof, path: Path) -> Inquiry {
+  proof.inquiry_at(path) else panic("there's no such layer")
 }
 
+fn form_at(proof: Proof, path: Path) -> Draft { asked(proof, path).first_draft() }
+
 fn answer(edit proof: Proof, path: Path, draft: Draft) {
-  proof.set_claim(
-    draft.completed(proof.claimed, path, proof.corrections).applied(proof.claimed, path)
-  )
+  proof.set_claim(asked(proof, path).answered(draft))
 }
 
 fn guess_the_rest(edit proof: Proof) {

@@ -4,8 +4,9 @@ import ../logic/formula { Binder, Formula, Plain }
 import ../logic/naming { free_names, recounted }
 import ../logic/wording { sentence }
 import ../outline/task { fixed_names }
-import ./drafts { Mistake, taken_apart }
+import ./drafts { taken_apart }
 import ./filling { accepted }
+import ./mistakes { Mistake }
 import ./offers { own_cases }
 import ./proof { Proof }
 

@@ -5,7 +5,8 @@ import ../logic/wording { sentence }
 import ../notation/tidy { tidy }
 import ./claims { Path }
 import ./definitions { definition_of }
-import ./drafts { Draft, taken_apart, with_every_suggestion }
+import ./drafts { Draft, taken_apart }
+import ./inquiry { with_every_suggestion }
 import ./layers { layers_of }
 import ./proof { Proof }
 import ./questions { question_for }

@@ -2,13 +2,13 @@
 import ../logic/formula { Binder, Connective, Formula, Name, Origin, Plain, Quantifier }
 import ../logic/spelling { Alias, renamed }
 import ../logic/wording { sentence }
-import ../notation/names { fresh_name, is_name }
+import ../notation/names { is_name }
 import ../notation/tidy { tidy }
 import ../reading/adjectives { with_times_signs }
 import ../reading/opposites { opposite_of, parity_subject }
 import ../reading/reader { read_outermost }
-import ./claims { Claim, Path, Refusal, parts_of }
-import ./corrections { Corrections, reads_alike }
+import ./claims { Claim, Path, parts_of }
+import ./mistakes { Mistake, explained }
 import ./parities { with_parities }
 
 pub table Shape | label: Str        | symbol: Str | first_label: Str          | second_label: Str {
@@ -34,9 +34,6 @@ pub data Draft {
   opposite: Text = "",
   definition: Text = "",
 }
-
-// `advice` says what's wrong, and how to mend it.
-pub data Mistake { advice: Text }
 
 // Unread words get the reader's suggestion, and any other part gets the answer that it has.
 // `around` has the names that are introduced around the part.
@@ -90,7 +87,15 @@ pub fn words_of(part: Formula) -> Text {
   if part is :unread(words) { words } else { sentence(part) }
 }
 
-// Returns the claim with the draft as the answer for one part.
+// The opposite that the page suggests for a plain statement, or "" if there's none.
+pub fn Draft.suggested_opposite(self, claimed: Claim, path: Path) -> Text {
+  unanswered = opposite_of(tidy(@first))
+  if parity_subject(@statement()) is none { return unanswered }
+  answered = Draft { ..self, opposite: "" }.applied(claimed, path) catch _ { return unanswered }
+  if answered.part_at(path) is some(:plain(plain)) { plain.opposite } else { unanswered }
+}
+
+// Returns the claim with the draft, just as it stands, as the answer for one part.
 pub fn Draft.applied(self, take claimed: Claim, path: Path) -> Claim fails Mistake {
   before = claimed.part_at(path) else return claimed
   answer = @formula_replacing(before, @is_defined(claimed, path))
@@ -99,30 +104,6 @@ pub fn Draft.applied(self, take claimed: Claim, path: Path) -> Claim fails Mista
   }
 
   with_parities(claimed)
-}
-
-// The form as it's submitted. A statement that has been retyped into words that had a typed
-// opposite gets that one, if its box is blank.
-pub fn Draft.completed(self, claimed: Claim, path: Path, corrections: Corrections) -> Draft {
-  if @shape != :plain or not @opposite.is_blank() { return self }
-  before = claimed.part_at(path) else return self
-  if reads_alike(@first, words_of(before)) { return self }
-  Draft { ..self, opposite: corrections.opposite_for(claimed, path, @first) }
-}
-
-// The opposite that a plain statement gets if its box is left blank, or "" if there's none.
-pub fn Draft.suggested_opposite(
-  self,
-  claimed: Claim,
-  path: Path,
-  corrections: Corrections,
-) -> Text {
-  typed = Draft { ..self, opposite: "" }.completed(claimed, path, corrections).opposite
-  if typed != "" { return typed }
-  unanswered = opposite_of(tidy(@first))
-  if parity_subject(@statement()) is none { return unanswered }
-  answered = Draft { ..self, opposite: "" }.applied(claimed, path) catch _ { return unanswered }
-  if answered.part_at(path) is some(:plain(plain)) { plain.opposite } else { unanswered }
 }
 
 // Whether the form has a "there exists" that the page wrote, and that still says what it did.
@@ -207,42 +188,9 @@ fn Draft.plain(self) -> Plain fails Mistake {
   Plain { text, opposite: opposite_of(text), origin }
 }
 
-pub fn explained(refusal: Refusal, names_around: [Name]) -> Text {
-  match refusal {
-    :reused(name) => {
-      other = fresh_name(name, names_around + [name])
-      "The name {name} would be introduced twice, one inside the other. Give this one a name of its own, such as {other}, and use that in what you say about it."
-    }
-    :too_large => "That’s more than one outline can hold. Try proving a piece of it first, as a claim of its own."
-  }
-}
-
 table shape_of(connective: Connective) -> Shape {
   :both       => :both
   :either     => :either
   :implies    => :implies
   :equivalent => :equivalent
-}
-
-// What's wrong with the suggestion for a part, or "" if it can be accepted.
-pub fn objection_to(claimed: Claim, path: Path, corrections: Corrections) -> Text {
-  :unread(words) = claimed.part_at(path) else return ""
-  if words == "" { return "" }
-  draft =
-    Draft.for_part(corrections.recalled(claimed, path, :unread(words)), claimed.names_around(path))
-  _ = draft.applied(claimed, path) catch e { return e.advice }
-  ""
-}
-
-// Accepts each suggestion in turn, and stops at one that the person has to mend.
-pub fn with_every_suggestion(
-  take claimed: Claim,
-  corrections: Corrections = Corrections {},
-) -> Claim {
-  while claimed.first_unread() is some(path) and claimed.part_at(path) is some(part) {
-    draft = Draft.for_part(corrections.recalled(claimed, path, part), claimed.names_around(path))
-    claimed = draft.applied(copy claimed, path) catch _ { break }
-  }
-
-  claimed
 }

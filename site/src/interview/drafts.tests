@@ -1,3 +1,5 @@
+import ./inquiry { with_every_suggestion }
+
 pub fn taken_apart(words: Str) -> Claim { with_every_suggestion(Claim.of_words(words)) }
 
 test "the questions work inward, and from left to right" {

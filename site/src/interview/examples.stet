@@ -1,6 +1,6 @@
 // Claims to try, each of which shows off a different kind of outline.
 import ../logic/wording { Phrase, capitalized, text_of, worded }
-import ./drafts { with_every_suggestion }
+import ./inquiry { with_every_suggestion }
 import ./proof { Proof }
 
 pub data Example { title: Str, words: Str }

@@ -2,7 +2,7 @@
 import ../notation/tidy { tidy }
 import ../outline/gaps { Gap, names_in_value, stray_name }
 import ../outline/lines { Line }
-import ./drafts { Mistake }
+import ./mistakes { Mistake }
 
 // Returns the text to keep. A value is refused just when it names something that isn't in scope
 // yet.

@@ -8,8 +8,8 @@ import ../outline/task { Task }
 import ../logic/wording { sentence }
 import ../notation/counts { loose_names }
 import ../reading/opposites { opposite_of }
-import ./drafts { Mistake }
 import ./ease { ease_of }
+import ./mistakes { Mistake }
 
 // There's a fact in `starts` for each case, and `aim` is none if it's a contradiction. Only
 // an induction has `bases` or a `warning`.

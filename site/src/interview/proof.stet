@@ -11,6 +11,7 @@ import ./claims { Claim, Path }
 import ./corrections { Corrections }
 import ./doubts { Doubt, Reading, doubts_in, with_for_every }
 import ./inductions { Candidate }
+import ./inquiry { Inquiry }
 import ./layers { layers_of }
 import ./parities { with_parities }
 
@@ -31,6 +32,12 @@ pub data Proof {
 }
 
 pub fn Proof.of_words(words: Str) -> Proof { Proof { claimed: Claim.of_words(tidy(words)) } }
+
+// The question about one part's shape. It's none if the claim has no such part.
+pub fn Proof.inquiry_at(self, path: Path) -> Inquiry? {
+  if @claimed.part_at(path) is none { return none }
+  Inquiry { claimed: @claimed, path, corrections: @corrections }
+}
 
 // An answer lasts while its letter is in doubt, which can't be told until the claim is taken apart.
 pub fn Proof.set_claim(edit self, claimed: Claim) {

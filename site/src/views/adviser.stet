@@ -25,14 +25,8 @@ pub view Adviser(proof: Proof) {
       }
     </ol>
     match desk.question {
-      :shape(path) => if proof.claimed.part_at(path) is some(part) {
-        <ShapeQuestion
-          key={(path, copy part)}
-          claimed={proof.claimed}
-          corrections={proof.corrections}
-          path={path}
-          part={part}
-        />
+      :shape(path) => if proof.inquiry_at(path) is some(inquiry) {
+        <ShapeQuestion key={(path, inquiry.part())} inquiry={inquiry}/>
       }
       :letters => <LettersQuestion key={desk.doubts} proof={proof} doubts={desk.doubts}/>
       :approach(at) => if desk.lines.get(at) is some(line) {

@@ -1,7 +1,7 @@
 // Asks, of each letter in doubt, whether it's fixed or has to be worked for.
 import ../desk
 import ../interview/doubts { Doubt, Reading }
-import ../interview/drafts { explained }
+import ../interview/mistakes { explained }
 import ../interview/proof { Proof }
 import ../logic/formula { Name }
 import ../logic/wording { capitalized, worded }

@@ -1,37 +1,37 @@
 // Asks for the outermost shape of one part of the claim.
 import ../desk
-import ../interview/claims { Claim, Path }
-import ../interview/corrections { Corrections }
 import ../interview/definitions { definition_of }
-import ../interview/drafts { Draft, Shape, objection_to, with_every_suggestion, words_of }
-import ../logic/formula { Formula }
+import ../interview/drafts { Draft, Shape, words_of }
+import ../interview/inquiry { Inquiry }
 import ../logic/naming { free_names }
 import ../notation/tidy { tidy }
 import ./typeset { Math }
 
-pub view ShapeQuestion(claimed: Claim, corrections: Corrections, path: Path, part: Formula) {
-  var draft = Draft.for_part(corrections.recalled(claimed, path, part), claimed.names_around(path))
-  var mistake = objection_to(claimed, path, corrections)
+pub view ShapeQuestion(inquiry: Inquiry) {
+  var draft = inquiry.first_draft()
+  var mistake = inquiry.objection()
 
-  live around = claimed.names_around(path)
-  live recalled = corrections.recalled(claimed, path, part)
-  live words = words_of(part)
-  live is_suggested =
-    part is :unread(_) and @words != "" and @draft.shape == Draft.for_part(@recalled, @around).shape
+  live part = inquiry.part()
+  live recalled = inquiry.recalled()
+  live around = inquiry.names_around()
+  live words = words_of(@part)
+  live guess = if @part is :unread(_) and @words != "" {
+    some(inquiry.first_draft().shape)
+  } else {
+    none
+  }
 
-  fn submit(accepts_rest: Bool = false) {
-    answered = @draft.completed(claimed, path, corrections).applied(claimed, path) catch e {
+  fn submit(guesses_rest: Bool = false) {
+    answered = inquiry.answered(@draft, guesses_rest: guesses_rest) catch e {
       @mistake = e.advice
       return
     }
 
-    desk.set_claim(
-      if accepts_rest { with_every_suggestion(answered, corrections) } else { answered }
-    )
+    desk.set_claim(answered)
   }
 
   fn reshape(shape: Shape) {
-    @draft = @draft.reshaped(shape, @recalled, @around)
+    @draft = inquiry.reshaped(@draft, shape)
     @mistake = ""
   }
 
@@ -43,7 +43,7 @@ pub view ShapeQuestion(claimed: Claim, corrections: Corrections, path: Path, par
 
   <form on.submit={submit()}>
     <h2 id="question" tabindex="-1">
-      "What’s the outermost shape of {if path.is_empty() { "your claim" } else { "this part" }}?"
+      "What’s the outermost shape of {if inquiry.path.is_empty() { "your claim" } else { "this part" }}?"
     </h2>
     if @words != "" { <blockquote><Math text={@words}/></blockquote> }
     <div class="shapes" role="group" aria-label="Shape">
@@ -61,16 +61,16 @@ pub view ShapeQuestion(claimed: Claim, corrections: Corrections, path: Path, par
       }
     </div>
     <p class="hint">
-      if @is_suggested { <strong>"That’s my guess, so check it. "</strong> }
+      if @draft.shape == @guess { <strong>"That’s my guess, so check it. "</strong> }
       {meaning_of(@draft.shape)}
     </p>
-    <Fields draft={edit @draft} claimed={claimed} corrections={corrections} path={path}/>
+    <Fields draft={edit @draft} inquiry={inquiry}/>
     if @recalled is :plain(before) and @draft.has_old_opposite(before) {
       <p class="alert warning" role="status">
         "You wrote this opposite for “{before.text}”. Change it or clear it, unless it still fits."
       </p>
     }
-    taken = @around + free_names(claimed.formula)
+    taken = @around + free_names(inquiry.claimed.formula)
     if @draft.shape == :plain and definition_of(tidy(@draft.first), taken) is some(definition) {
       <div class="definition">
         <p>"For numbers and sets, that usually means: " <Math text={definition}/> "."</p>
@@ -82,10 +82,10 @@ pub view ShapeQuestion(claimed: Claim, corrections: Corrections, path: Path, par
     if @mistake != "" { <p class="alert danger" role="alert">{@mistake}</p> }
     <div class="buttons">
       <button class="primary">"That’s right"</button>
-      if part is not :unread(_) {
+      if @part is not :unread(_) {
         <button type="button" class="ghost" on.click={desk.look_at(:next)}>"Cancel"</button>
       } else if @words != "" {
-        <button type="button" class="ghost" on.click={submit(accepts_rest: true)}>
+        <button type="button" class="ghost" on.click={submit(guesses_rest: true)}>
           "Guess the rest for me"
         </button>
       }
@@ -93,7 +93,7 @@ pub view ShapeQuestion(claimed: Claim, corrections: Corrections, path: Path, par
   </form>
 }
 
-view Fields(edit draft: Draft, claimed: Claim, corrections: Corrections, path: Path) {
+view Fields(edit draft: Draft, inquiry: Inquiry) {
   live shape = @draft.shape
 
   if @shape.is_quantifier() {
@@ -126,7 +126,7 @@ view Fields(edit draft: Draft, claimed: Claim, corrections: Corrections, path: P
     </label>
   }
   if @shape == :plain {
-    suggestion = @draft.suggested_opposite(claimed, path, corrections)
+    suggestion = inquiry.default_opposite(@draft)
     <label>
       "Its opposite"
       <input
