@@ -1,4 +1,6 @@
 // Finds the letters that a plain statement introduces for itself, as "for infinitely many n" does.
+// Whether a sentence that starts with a count is taken apart is up to ../reading/openings.stet,
+// which has looser words of its own, since it needs no letter.
 import ./indexes { index_at, may_have_index, possible_index_at }
 import ./names { is_name, names_in }
 import ./runs { is_among, is_digit, is_subscript, is_word, run_at, runs }

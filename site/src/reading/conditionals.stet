@@ -1,12 +1,11 @@
 // Tells the "if" of "in any group, if P, then Q" from that of "Q if P", which is turned around.
+import ./keywords { if_words, quantifier_openings }
 import ./marks { Mark, after_opening, marks }
 import ./opposites { has_relation }
-import ./quantifiers { existential_openings, universal_openings }
-import ./reader { is_statement }
+import ./phrases { is_statement }
 
 // A hypothesis that starts like this may have an if-then of its own.
-const layer_openings: List<Str> =
-  universal_openings + existential_openings + ["if ", "whenever ", "given "]
+const layer_openings: List<Str> = quantifier_openings + ["if ", "whenever ", "given "]
 
 // An "if" after one of these starts a clause.
 const clause_endings: List<Str> = [",", " that", " then", " if"]
@@ -50,7 +49,7 @@ pub fn end_of_hypothesis(text: Str) -> Mark? {
 // Those of "only if" and "if and only if" are left out.
 fn ifs_in(text: Str) -> List<Mark> {
   lower = text.lower_ascii()
-  marks(text, [" if ", " whenever "]).filter(mark => {
+  marks(text, if_words).filter(mark => {
     not lower[..mark.start].ends_with(" only") and not lower[mark.end..].starts_with("and only if ")
   })
 }

@@ -1,17 +1,16 @@
 // Works out how far the "not" of "not for all x" reaches.
 import ../notation/counts { counted_in, loose_names }
+import ./keywords { connectives, quantifier_openings }
 import ./marks { after_opening, joining_marks, marks }
-import ./phrases { connectives, is_in_phrase }
-import ./quantifiers { existential_openings, read_quantified, universal_openings }
-import ./reader { is_statement, reach, read_opening }
-
-const openings: List<Str> = universal_openings + existential_openings
+import ./openings { reach, read_opening }
+import ./phrases { is_in_phrase, is_statement }
+import ./quantifiers { read_quantified }
 
 // A tilde before a quantifier is a "not". Any other may be a relation, as in "x ~ y".
 pub fn with_tildes_read(text: Str) -> Text {
   (before, some(after)) = text.cut('~') else return text
   rest = with_tildes_read(after)
-  if after_opening(past_denials(rest), openings) is none { return "{before}~{rest}" }
+  if after_opening(past_denials(rest), quantifier_openings) is none { return "{before}~{rest}" }
   "{before.trim_end()} not {rest.trim()}".trim()
 }
 
@@ -30,7 +29,8 @@ pub fn with_denials_spelled_out(text: Str) -> Text {
 // the quantifier off from its "not", or from its statement.
 pub fn with_denials_bracketed(text: Str) -> Text {
   denial = marks(text, ["not "]).first_where(mark => {
-    after_opening(mark.after(text), openings) is not none and starts_clause(text[..mark.start])
+    after_opening(mark.after(text), quantifier_openings) is not none
+      and starts_clause(text[..mark.start])
   }) else return text
 
   // A later part of the sentence gets its own turn.
@@ -55,7 +55,7 @@ fn end_of_quantified(text: Str) -> Int {
     if not is_statement(next) or is_in_phrase(text, mark, statement) { continue }
 
     // A later quantifier may take the letter over, but only from there on.
-    ahead = marks(right, openings).first()?.before(right) else ""
+    ahead = marks(right, quantifier_openings).first()?.before(right) else ""
     own = counted_in(left)
     if not (loose_names(ahead) + loose_names(right)).any(name => own.has(name)) {
       return mark.start

@@ -1,5 +1,6 @@
 // Each sentence is built from its parts, so what its "not" covers is known without reading it.
 import ../logic/formula { Formula }
+import ./keywords { existential_openings }
 import ./reader { parsed }
 
 const signs: List<Str> = ["¬", "¬ ", "~", "~ ", "not ", "Not "]

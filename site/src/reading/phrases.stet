@@ -1,12 +1,20 @@
-// Finds the "and" or "or" that belongs to a phrase, and so joins no statements.
-import ../notation/names { has_ordinary_word }
-import ./marks { Mark, after_opening, joining_marks, marks }
+// Tells a statement from a phrase, and so finds the "and" or "or" that joins no statements.
+import ../notation/names { has_ordinary_word, names_in }
+import ../notation/runs { is_word, runs }
+import ./keywords { connectives }
+import ./marks { Mark, after_opening, inside_brackets, joining_marks, marks }
 import ./opposites { has_relation }
 
-pub const connectives: List<Str> = [
-  " and ", ", but ", " or ", " implies that ", " implies ", " only if ", "→", " if and only if ",
-  " iff ", " whenever ", " if ",
-]
+pub fn is_statement(text: Str) -> Bool {
+  parts = runs(text)
+  word_count = text.words().list().size
+  is_predicate = text.get(0) is some('A'..='Z') and (text.size == 1 or text[1] == '(')
+  is_predicate
+    or inside_brackets(text) is not none
+    or parts.any(part => "= ≠ < > ≤ ≥ ∈ ∉ ⊆ ⊂ ∣ ∤ ≡ →".words().any(it => it == part))
+    or (parts.any(part => is_word(part))
+      and word_count >= if names_in(text).is_empty() { 3 } else { 2 })
+}
 
 // `statement` is what the mark would end, without any quantifier in front of it.
 pub fn is_in_phrase(text: Str, mark: Mark, statement: Str) -> Bool {

@@ -8,12 +8,6 @@ import ./adjectives { adjectives_in, opens_with_adjective }
 import ./clauses { has_logic }
 import ./marks { Mark, after_opening, inside_brackets, joining_marks, marks }
 
-pub const universal_openings: List<Str> = ["for every ", "for all ", "for each ", "for any "]
-
-pub const existential_openings: List<Str> = [
-  "there exists ", "there exist ", "there is ", "there are ", "there's ", "for some ", "exists ",
-]
-
 const limit_signs: List<Str> = ["<", ">", "≤", "≥", "≠", "∈", "∉", "⊆", "⊂"]
 
 const betweens: List<Str> = ["between ", "strictly between "]

@@ -74,6 +74,16 @@ test "the direction of an implication is kept" {
   }
 }
 
+test "a quantifier reaches past an “iff” after “implies”, but not after “only if” or “if”" {
+  for (joint, expected) in [
+    ("implies", "([P] implies ∀x<|> ([Q(x)] equivalent [R(x)]))"),
+    ("only if", "(([P] implies ∀x<|> [Q(x)]) equivalent [R(x)])"),
+    ("if", "((∀x<|> [Q(x)] implies [P]) equivalent [R(x)])"),
+  ] {
+    expect shape("P {joint} for all x, Q(x) iff R(x)") == expected
+  }
+}
+
 test "an and or an arrow inside a plain statement doesn't split it" {
   for words in [
     "a and b are even",
