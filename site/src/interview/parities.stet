@@ -1,8 +1,8 @@
 // Chooses between "n is odd" and "n is not even" as the opposite of "n is even". That depends on
 // what the rest of the claim says of n, so it's chosen again after each change.
 import ../logic/formula { Formula, Plain }
+import ../reading/known_integers { Setting }
 import ../reading/opposites { opposite_of, parity_subject }
-import ../reading/parity { Setting }
 import ./claims { Claim, parts_of }
 
 // Nothing differs but the opposites that the page is free to choose. One that the person typed is

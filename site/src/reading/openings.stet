@@ -28,8 +28,9 @@ const counting_words: List<Str> = [
   "large enough ",
 ]
 
-// These are left out of `reach`, and that changes how a sentence is read. "P only if for all x, Q(x)
-// iff R(x)" is split at its "iff", though with "implies" the quantifier would take all the rest.
+// These are left out of `reach`, and that changes how a sentence is read. "P only if for all x,
+// Q(x) iff R(x)" is split at its "iff", though with "implies" the quantifier would take all the
+// rest.
 const weak_connectives: List<Str> = [", but ", " implies that ", " only if "] + if_words
 
 const reaching_connectives: List<Str> = connectives.filter(it => not weak_connectives.has(it))

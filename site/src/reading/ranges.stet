@@ -1,7 +1,7 @@
 // Finds the variables that range over all the integers from some number on.
 import ../logic/formula { Binder }
 import ../notation/runs { is_among }
-import ./marks { marks }
+import ./kinds { Numbers, cut_at_limit, in_singular, least_for, numbers_called, numbers_in }
 
 // Where the natural numbers start.
 pub type Naturals = zero | one
@@ -19,18 +19,20 @@ const spellings: List<(Str, Str)> = [
 
 // The first of the integers that a variable ranges over. It's none for any other range.
 pub fn first_of(binder: Binder, naturals: Naturals) -> First? {
-  // "Every integer greater than 1 is …" has its limit in its kind.
-  start =
-    marks(binder.kind, [" greater ", " at least ", " >", " ≥"]).first()?.start else binder.kind.size
-  var range = try range_of_kind(binder.kind[..start].lower_ascii().trim_suffix("s"))
-  var limit = "{binder.kind[start..]}, {binder.limit}"
+  (noun, own_limit) = cut_at_limit(binder.kind)
+
+  // A "with" gives a first number only in the limit, so the kind "integer with n > 3" has none.
+  if own_limit.starts_with(" with ") { return none }
+
+  var range = try range_of_kind(in_singular(noun))
+  var limit = "{own_limit}, {binder.limit}"
   for (words, sign) in spellings { limit = limit.replace(words, sign) }
   for condition in limit.split(',') {
-    match condition.trim().trim_prefix(binder.name).trim() {
-      "" => {}
-      "∈ ℕ" | "∈ℕ" => range.is_natural = true
-      "∈ ℤ" | "∈ℤ" => range.is_integer = true
-      else => range.start_at(try least_allowed(condition.trim(), binder.name))
+    said = condition.trim().trim_prefix(binder.name).trim()
+    if said.strip_prefix("∈") is some(set) {
+      range = try range.within(try numbers_in(set.trim()))
+    } else if said != "" {
+      range.start_at(try least_allowed(condition.trim(), binder.name))
     }
   }
 
@@ -55,20 +57,20 @@ pub fn as_integers(binder: Binder) -> Binder? {
 
 fn Range.start_at(edit self, first: First) { @least = max(first, @least else first) }
 
-fn range_of_kind(kind: Str) -> Range? {
-  (adjective, noun) = kind.cut(' ')
-  least: First? = match adjective {
-    "positive" => 1
-    "nonnegative" | "non-negative" => 0
-    else => none
+fn Range.within(self, numbers: Numbers) -> Range? {
+  match numbers {
+    :naturals => Range { ..self, is_natural: true }
+    :integers => Range { ..self, is_integer: true }
+    :some_naturals | :some_integers => none
   }
+}
 
-  match if least is none { kind } else { noun else "" } {
-    "" => Range { least }
-    "integer" => Range { is_integer: true, least }
-    "natural" | "natural number" => Range { is_natural: true, least }
-    else => none
-  }
+// Only a sign may come before the noun, since an adjective such as "even" leaves gaps.
+fn range_of_kind(kind: Str) -> Range? {
+  (adjective, rest) = kind.cut(' ')
+  range = Range { least: least_for(adjective).map(it => Int(it)) }
+  noun = if range.least is none { kind } else { rest else "" }
+  if noun == "" { range } else { range.within(try numbers_called(noun)) }
 }
 
 // This reads "≥ 4", "n > 3" or "4 ≤ n".

@@ -54,6 +54,9 @@ test "a range has no first number unless it's all the integers from some number 
     "even integer n >= 4",
     "positive even integer n",
     "prime n > 1",
+    "whole number n >= 1",
+    "n ∈ ℤ⁺",
+    "n ∈ Z with n >= 1",
     "integer n >= m",
     "real n >= 1",
     "positive real n",
@@ -87,6 +90,11 @@ test "a range has no first number unless it's all the integers from some number 
   ] {
     expect (head, firsts(head), as_integers(binder_in(head))) == (head, (none, none), none)
   }
+}
+
+test "a “with” gives a first number in a limit, but not in a kind" {
+  expect first_of(Binder { name: "n", kind: "integer", limit: "with n > 3" }, :zero) == 4
+  expect first_of(Binder { name: "n", kind: "integer with n > 3" }, :zero) is none
 }
 
 test "n, m and k are taken for integers if they have only a limit, or are in N" {

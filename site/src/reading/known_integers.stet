@@ -6,6 +6,7 @@ import ../notation/names { is_name }
 import ../notation/runs { is_among, is_digit, runs }
 import ../notation/tidy { superscript_digits }
 import ./clauses { has_condition }
+import ./kinds { Numbers, cut_at_limit, in_singular, least_for, numbers_called, numbers_in }
 import ./marks { after_opening, marks }
 import ./ranges { first_of }
 
@@ -20,12 +21,6 @@ pub data Setting { binders: List<Binder> = [], assumed: List<Binder> = [] }
 const adjectives = """
   positive nonnegative non-negative negative nonzero non-zero even odd distinct consecutive coprime
   """
-
-// "Every integer greater than 1 is …" has its limit in its kind.
-const limit_openings: List<Str> = [
-  " greater ", " less ", " at ", " divisible ", " >", " ≥", " <", " ≤", " between ", " with ",
-  " such that ",
-]
 
 // These leave an integer an integer.
 const operations = "+ − - · * × ! | ( ) [ ] , … gcd lcm min max mod"
@@ -83,7 +78,7 @@ fn described_by(statement: Str) -> List<Binder> {
   }
 
   // A bare adjective names no kind, since polynomials too "are prime".
-  if link == " are " and not noun_phrase(rest).ends_with("s") { return [] }
+  if link == " are " and not cut_at_limit(rest).0.ends_with("s") { return [] }
   names.map(name => Binder { name, kind: rest })
 }
 
@@ -116,20 +111,11 @@ fn sort_of_range(binder: Binder) -> Sort {
 
 fn sort_of_kind(kind: Str) -> Sort {
   if has_alternative(kind) { return :unknown }
-  words = noun_phrase(kind).lower_ascii().trim_suffix("s").words().list().map(word => "{word}")
+  words = in_singular(cut_at_limit(kind).0).words().list().map(word => "{word}")
   noun = words.filter(word => not is_among(word, adjectives)).join(" ")
-  is_unsigned = words.any(word => word is "positive" | "nonnegative" | "non-negative")
-  match noun {
-    "natural" | "natural number" | "prime" | "prime number" | "prime integer" => :natural
-    "composite" | "composite number" | "composite integer" | "perfect square" => :natural
-    "number" if not words.any(word => word is "even" | "odd") => :unknown
-    "integer" | "whole number" | "number" => if is_unsigned { :natural } else { :integer }
-    else => :unknown
-  }
-}
-
-fn noun_phrase(kind: Str) -> Str {
-  kind[..marks(kind, limit_openings).first()?.start else kind.size]
+  is_even_or_odd = noun == "number" and words.any(word => word is "even" | "odd")
+  sort: Sort = if is_even_or_odd { :integer } else { sort_among(numbers_called(noun)) }
+  if sort == :integer and words.any(word => least_for(word) is not none) { :natural } else { sort }
 }
 
 // This reads "∈ ℤ" or "in N", with any condition after it, but not "∈ ℤ/3ℤ" or "∈ ℤ × ℤ".
@@ -140,9 +126,13 @@ fn Setting.sort_of_limit(self, binder: Binder) -> Sort {
   set = rest[..end].trim()
   if has_alternative(rest.cut_text(" with ").0) { return :unknown }
   if @binders.any(it => it.name == set.first_chars(1)) { return :unknown }
-  match set {
-    "ℕ" | "N" | "ℕ₀" | "ℕ⁺" | "ℤ⁺" | "ℤ^+" | "Z^+" => :natural
-    "ℤ" | "Z" => :integer
-    else => :unknown
+  sort_among(numbers_in(set))
+}
+
+fn sort_among(numbers: Numbers?) -> Sort {
+  match numbers {
+    some(:naturals | :some_naturals) => :natural
+    some(:integers | :some_integers) => :integer
+    none => :unknown
   }
 }
