@@ -13,7 +13,7 @@ import ./outline/moves { Approach, Induction }
 import ./reading/ranges { Naturals }
 
 // `unsaved` has what's been typed for a gap but not yet put in it, so that looking elsewhere loses
-// nothing.
+// nothing. Its keys come from `unsaved_key`.
 pub data Entry { key id: Int, proof: Proof, unsaved: Map<Text, Text> = Map() }
 
 data Notebook { entries: List<Entry> = [], next_id: Int = 1 }
@@ -136,13 +136,20 @@ fn change_entry(make_change: pure fn(edit Entry)) {
   })
 }
 
-fn unsaved_key(gap: Gap) -> Text { "{@entry?.proof.is_disproof == true}{gap.key}" }
+// A proof and its disproof can have gaps with the same key, so a key in `unsaved` starts with its
+// side. Saved proofs have these words, so they can't be changed.
+table side_prefix(is_disproof: Bool) -> Str {
+  false => "false"
+  true  => "true"
+}
+
+fn unsaved_key(gap: Gap) -> Text { side_prefix(@entry?.proof.is_disproof == true) + gap.key }
 
 // All that's been typed for the side that's being worked on.
 fn Entry.writing(self) -> List<Writing> {
   var found = @proof.answers().map((key, answer) => Writing { key, text: answer.text })
   for side_and_key, text in @unsaved {
-    key = side_and_key.strip_prefix("{@proof.is_disproof}") else continue
+    key = side_and_key.strip_prefix(side_prefix(@proof.is_disproof)) else continue
     found.push(Writing { key, text })
   }
 

@@ -114,16 +114,15 @@ pub fn Proof.induct(edit self, candidate: Candidate, induction: Induction, natur
 }
 
 // The claim with the candidate's binder. A claim may have several quantifiers that are alike, so
-// each is marked in turn, until the mark shows up in the candidate's place.
+// each is marked in turn, until the mark shows up in the candidate's place. Trying the new binder
+// itself wouldn't do, since it can change the outline above that place.
 fn Proof.claim_for(self, candidate: Candidate) -> Claim {
   var trial = copy self
   for layer in layers_of(@claimed.formula) {
     :quantified(_, binder, _) = layer.formula else continue
     if as_integers(binder) != candidate.binder { continue }
-    marked = Binder { ..binder, letter: binder.name }
-    trial.claimed = with_binder(copy @claimed, layer.path, marked)
-    if Outline.of(trial.target(), @work().plan, @naturals)
-        .has_universal(candidate.task.place, marked) {
+    trial.claimed = with_binder(copy @claimed, layer.path, Binder { ..binder, is_sought: true })
+    if Outline.of(trial.target(), @work().plan, @naturals).is_sought_at(candidate.task.place) {
       return with_binder(@claimed, layer.path, candidate.binder)
     }
   }

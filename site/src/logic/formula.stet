@@ -10,17 +10,23 @@ pub type Quantifier = universal | existential
 pub type Connective = both | either | implies | equivalent
 
 // In "for every real number ε > 0", the name is "ε", the kind "real number" and the limit "> 0".
-// `is_defined` says that the page wrote this "there exists" out from a definition. `letter` is
-// the j that strong induction shows in place of the name. No claim has one, so it isn't saved.
 pub data Binder {
   name: Name,
   kind: Text = "",
   limit: Text = "",
+  // The page wrote this "there exists" out from a definition.
   is_defined: Bool = false,
+  // The j that strong induction shows in place of the name.
   letter: Name = "",
+  // This marks one quantifier in a trial copy of a claim, to find where it turns up in the outline.
+  is_sought: Bool = false,
 }
 
-pub Binder is Json { skip letter }
+// The person's own claim never has either of these.
+pub Binder is Json {
+  skip letter
+  skip is_sought
+}
 
 // Where a plain statement's opposite came from, which decides what may change it.
 pub type Origin =

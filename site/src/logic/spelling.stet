@@ -44,7 +44,14 @@ fn counted_in_opposite(plain: Plain) -> List<Name> {
 pub fn spelled_binder(binder: Binder, name: Str, aliases: [Alias], taken: [Name]) -> Binder {
   kind = respelled(binder.kind, counted_in(binder.kind), aliases, taken)
   limit = respelled(binder.limit, counted_in(binder.limit), aliases, taken)
-  Binder { name, kind: joined(kind), limit: joined(limit), is_defined: false, letter: "" }
+  Binder {
+    name,
+    kind: joined(kind),
+    limit: joined(limit),
+    is_defined: false,
+    letter: "",
+    is_sought: false,
+  }
 }
 
 // Every name is replaced at once, so one that's just been put in is never replaced again.

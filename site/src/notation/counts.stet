@@ -3,7 +3,7 @@
 // which has looser words of its own, since it needs no letter.
 import ./indexes { index_at, may_have_index, possible_index_at }
 import ./names { is_name, names_in }
-import ./runs { is_among, is_digit, is_subscript, is_word, run_at, runs }
+import ./runs { is_among, is_digit, is_same_case, is_subscript, is_word, run_at, runs }
 import ./vocabulary { ends_in_s, is_number, sizes }
 
 const counts: List<Str> = [
@@ -272,7 +272,7 @@ fn letters_from(all: [Text], first: Int) -> (List<Text>, Int) {
   var names: List<Text> = [run_at(all, first)], listed = 1, at = first + 1, end = first + 1
   while after_phrase(all, at, [",", "and", ", and"]) is some(next)
       and is_name(run_at(all, next))
-      and is_lower(run_at(all, next)) == is_lower(run_at(all, first)) {
+      and is_same_case(run_at(all, next), run_at(all, first)) {
     names.push(run_at(all, next))
     at = next + 1
     if ends_list(all, at) {
@@ -292,5 +292,3 @@ fn ends_list(all: [Text], at: Int) -> Bool {
 }
 
 fn is_one_of(token: Str, words: Str) -> Bool { is_among(token.lower_ascii(), words) }
-
-fn is_lower(name: Str) -> Bool { name.lower_ascii() == name }

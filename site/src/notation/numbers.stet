@@ -134,7 +134,7 @@ fn joint(all: [Text], written: [Text], at: Int) -> Str {
   // Nothing is multiplied in "the nth term", or in "log₂n".
   if all[at..] is ["t", "h", " ", noun, ..] and could_be_noun(noun) { return "-" }
   base = past_scripts(all, at - 1)
-  if base < at - 1 and is_operator(run_at(all, base)) { return " " }
+  if base < at - 1 and takes_scripts(run_at(all, base)) { return " " }
 
   // A letter before a bracket would look like a function.
   if right.starts_with("(") {
@@ -196,4 +196,5 @@ fn is_factor(unit: Str) -> Bool { is_digit(unit) or is_letter(unit) }
 
 fn is_raised(unit: Str) -> Bool { unit != "" and superscript_digits.contains(unit) }
 
-fn is_operator(unit: Str) -> Bool { is_function(unit) or is_among(unit, large_operators) }
+// A subscript or an exponent on one of these, as in log₂ or Σ_k, ends no factor.
+fn takes_scripts(unit: Str) -> Bool { is_function(unit) or is_among(unit, large_operators) }

@@ -33,6 +33,9 @@ pub fn is_word(run: Str) -> Bool { run.char_count() > 1 }
 
 pub fn is_digit(run: Str) -> Bool { run.char_list() is ['0'..='9'] }
 
+// The names of a list such as "m, n and k" are all small letters, or all capitals.
+pub fn is_same_case(a: Str, b: Str) -> Bool { (a.lower_ascii() == a) == (b.lower_ascii() == b) }
+
 pub fn is_among(run: Str, words: Str) -> Bool {
   words.contains(run) and words.words().any(word => word == run)
 }

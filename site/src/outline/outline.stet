@@ -1,5 +1,5 @@
 // An outline is the tree of moves that a claim and a plan lead to.
-import ../logic/formula { Binder, Formula }
+import ../logic/formula { Formula }
 import ../reading/ranges { Naturals }
 import ./moves { Approach, Move, advance }
 import ./task { Task }
@@ -27,10 +27,10 @@ pub fn Outline.of(formula: Formula, plan: Plan, naturals: Naturals? = none) -> O
   grow(Task.for_claim(formula, naturals), plan)
 }
 
-// Whether a "for every" with just this binder is the goal at a place.
-pub fn Outline.has_universal(self, place: Str, binder: Binder) -> Bool {
-  (@task.place == place and @task.universal() == binder)
-    or @parts.any(part => part.has_universal(place, binder))
+// Whether the goal at a place is the "for every" whose binder is sought.
+pub fn Outline.is_sought_at(self, place: Str) -> Bool {
+  (@task.place == place and @task.universal()?.is_sought == true)
+    or @parts.any(part => part.is_sought_at(place))
 }
 
 fn grow(task: Task, plan: Plan) -> Outline {

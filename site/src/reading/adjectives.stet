@@ -39,12 +39,12 @@ fn sizes_in(text: Str) -> List<Mark> {
   while first < words.size {
     var last = first
     while run_at(words, last + 1) is "×" | "x"
-        and is_factor(words[last])
-        and is_factor(run_at(words, last + 2)) {
+        and could_be_dimension(words[last])
+        and could_be_dimension(run_at(words, last + 2)) {
       last += 2
     }
 
-    is_product = last > first or (words[first].contains("×") and is_factor(words[first]))
+    is_product = last > first or (words[first].contains("×") and could_be_dimension(words[first]))
     next = run_at(words, last + 1)
     if is_product and (is_hyphenated(next) or could_be_noun(run_at(runs(next), 0))) {
       found.push(Mark { start: places[first].start, end: places[last].end })
@@ -56,7 +56,8 @@ fn sizes_in(text: Str) -> List<Mark> {
   found
 }
 
-fn is_factor(word: Str) -> Bool {
+// This is the m or the "(n + 1)" of "an m × (n + 1) matrix".
+fn could_be_dimension(word: Str) -> Bool {
   word != "" and not has_ordinary_word(word) and marks(word, relations).is_empty()
 }
 

@@ -2,7 +2,7 @@
 import ../logic/formula { Binder, Formula, Quantifier }
 import ../logic/wording { listed, text_of }
 import ../notation/names { fresh_name, has_ordinary_word, names_in, pieces }
-import ../notation/runs { is_among, runs }
+import ../notation/runs { is_among, is_same_case, runs }
 import ../notation/vocabulary { is_function }
 import ./adjectives { adjectives_in, opens_with_adjective }
 import ./clauses { has_logic }
@@ -138,8 +138,6 @@ fn with_subject(name: Str, said: Str) -> Text {
   if after_opening(" {said}", verbs) is none { said } else { "{name} {said}" }
 }
 
-fn is_lower(name: Str) -> Bool { name.lower_ascii() == name }
-
 fn quantified(quantifier: Quantifier, binder: Binder, body: Str) -> Formula {
   :quantified(quantifier, binder, :unread(body))
 }
@@ -210,7 +208,7 @@ fn more_names(quantifier: Quantifier, first: Str, text: Str) -> (List<Text>, Tex
     tail: Text = next[name.size..].trim()
     is_listed = after_opening(" {tail}", [" ,", " such that ", " there "]) is not none
       or after_opening(tail, conditions) is not none
-      or (tail.starts_with("and ") and is_lower(name) == is_lower(first))
+      or (tail.starts_with("and ") and is_same_case(name, first))
       or (after_opening(tail, limit_openings) is not none
         and not marks(tail, endings_for(quantifier)).is_empty())
     if not is_listed or name == first or names.has(name) { break }
