@@ -7,6 +7,7 @@ import ../outline/lines { Line }
 import ../outline/moves { Induction, advance }
 import ../outline/phrasing { shown_goal }
 import ../outline/task { Goal, Task }
+import ../outline/turns { after_turn, is_within }
 import ../reading/ranges { Naturals, as_integers, first_of, needs_naturals }
 import ./offers { Offer, premises }
 
@@ -16,7 +17,7 @@ pub data Candidate { task: Task, binder: Binder, changes_claim: Bool }
 
 pub fn candidates_at(lines: [Line], place: Str) -> List<Candidate> {
   lines.filter_map(line => {
-    is_above = line.step is :fix(_, _) and "{place}/".starts_with("{line.task.place}/v/")
+    is_above = line.step is :fix(_, _) and is_within(place, after_turn(line.task.place, :variable))
     is_here = line.task.place == place and line.step is not :begin(_) | :obtain(_, _, _)
     if not is_above and not is_here { return none }
     candidate_for(line.task, fixed: lines[0].task.scope.size)

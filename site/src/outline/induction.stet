@@ -33,14 +33,14 @@ fn induct(task: Task, induction: Induction) -> Move? {
   name = task.name_for(binder)
   inside = Task { ..task, spent: task.spent + [name], has_approach: false }
   bases = List.filled_by(induction.bases, at => {
-    part(inside, "i{at}", ladder.rung(:number(first + at)), :base(name, first + at))
+    part(inside, :base_case(at), ladder.rung(:number(first + at)), :base(name, first + at))
   })
 
   step = Task {
     ..inside,
     goal: :step(ladder),
     opening: Opening { heading: :step },
-    place: "{task.place}/i",
+    place: after_turn(task.place, :inductive_step),
   }
 
   Move { step: :argue(:induction(induction)), next: bases + [step] }
@@ -63,7 +63,7 @@ fn climb(task: Task, ladder: Ladder) -> Move {
     scope: task.scope + [name],
     goal: :show(ladder.rung(:next(slot))),
     opening: Opening { heading: :assumption, premise },
-    place: "{task.place}/v",
+    place: after_turn(task.place, :variable),
   }
 
   Move {

@@ -3,6 +3,7 @@
 import ../logic/formula { Binder, Formula, Name }
 import ../logic/naming { free_names }
 import ./task { Binding, Goal, Heading, Opening, Statement, Task, Variable, bindings_for }
+import ./turns { Turn, after_turn }
 
 part induction
 part proofs/induction
@@ -90,7 +91,7 @@ fn detour(task: Task, approach: Approach) -> Move? {
 fn contradict(task: Task) -> Move? {
   :show(goal) = task.goal else return none
   opening = Opening { heading: :assumption, premise: goal.about(goal.formula.negated()) }
-  Move { step: :argue(:contradiction), next: [branch(task, "x", :contradiction, opening)] }
+  Move { step: :argue(:contradiction), next: [branch(task, :contradiction, :contradiction, opening)] }
 }
 
 // The hypothesis is assumed before the cases begin. The place stays the same, so the next task
@@ -106,7 +107,7 @@ fn split(task: Task, at: Size) -> Move? {
   fact = try task.facts.get(at)
   if fact.formula is not :joined(:either, _, _) { return none }
   rest = Task { ..task, facts: without(task.facts, at) }
-  Move { step: :argue(:split(at)), next: cases_of(rest, fact, "s{at}.") }
+  Move { step: :argue(:split(at)), next: cases_of(rest, fact, at) }
 }
 
 // Cases that mentioned a later variable would let a value be chosen differently for each of its
@@ -114,14 +115,14 @@ fn split(task: Task, at: Size) -> Move? {
 fn split_own(task: Task, formula: Formula) -> Move? {
   if not free_names(formula).all(name => task.scope.has(name)) { return none }
   cases = Statement { formula, bindings: bindings_for(task.scope) }
-  coverage = branch(task, "k", :covers(cases), none)
-  Move { step: :argue(:cases(formula)), next: [coverage] + cases_of(task, cases, "k") }
+  coverage = branch(task, :coverage, :covers(cases), none)
+  Move { step: :argue(:cases(formula)), next: [coverage] + cases_of(task, cases, none) }
 }
 
-fn cases_of(task: Task, cases: Statement, route: Str) -> List<Task> {
+fn cases_of(task: Task, cases: Statement, fact: Size?) -> List<Task> {
   sides = cases.links(:either)
   List.filled_by(sides.size, at => {
-    branch(task, "{route}{at}", task.goal, Opening { heading: :case(at + 1), premise: sides[at] })
+    branch(task, :case(fact, at), task.goal, Opening { heading: :case(at + 1), premise: sides[at] })
   })
 }
 
@@ -132,13 +133,13 @@ fn apply(task: Task, at: Size) -> Move? {
       (name, variable) = introduce(task, fact, binder)
       inside = Task { ..task, scope: task.scope + [name] }
       premise = Statement { formula: body, bindings: variable.bindings }
-      rest = branch(inside, "a{at}", task.goal, Opening { heading: :consequence, premise })
+      rest = branch(inside, :consequence(at), task.goal, Opening { heading: :consequence, premise })
       Move { step: :choose(name, variable, at), next: range_check(rest, variable) + [rest] }
     }
     :joined(:implies, hypothesis, conclusion) => {
       opening = Opening { heading: :consequence, premise: fact.about(conclusion) }
-      first = branch(task, "h{at}", :show(fact.about(hypothesis)), none)
-      Move { step: :argue(:apply(at)), next: [first, branch(task, "a{at}", task.goal, opening)] }
+      first = branch(task, :hypothesis(at), :show(fact.about(hypothesis)), none)
+      Move { step: :argue(:apply(at)), next: [first, branch(task, :consequence(at), task.goal, opening)] }
     }
     else => none
   }
@@ -164,12 +165,12 @@ fn conditional(task: Task, given: Statement, wanted: Statement, approach: Approa
   match approach {
     some(:direct) => {
       opening = Opening { heading: :assumption, premise: given }
-      Move { step: :argue(:direct), next: [branch(task, "d", :show(wanted), opening)] }
+      Move { step: :argue(:direct), next: [branch(task, :direct, :show(wanted), opening)] }
     }
     some(:contrapositive) => {
       opening = Opening { heading: :assumption, premise: wanted.about(wanted.formula.negated()) }
       goal = Goal.show(given.about(given.formula.negated()))
-      Move { step: :argue(:contrapositive), next: [branch(task, "c", goal, opening)] }
+      Move { step: :argue(:contrapositive), next: [branch(task, :contrapositive, goal, opening)] }
     }
     else => Move { step: :undecided, next: [] }
   }
@@ -177,13 +178,13 @@ fn conditional(task: Task, given: Statement, wanted: Statement, approach: Approa
 
 fn each_part(task: Task, goal: Statement) -> Move {
   parts = goal.links(:both)
-  next = List.filled_by(parts.size, at => part(task, "p{at}", parts[at], :part(at + 1)))
+  next = List.filled_by(parts.size, at => part(task, :part(at), parts[at], :part(at + 1)))
   Move { step: :argue(:direct), next }
 }
 
 fn each_direction(task: Task, goal: Statement, a: Formula, b: Formula) -> Move {
-  forward = part(task, "f", goal.about(:joined(:implies, a, b)), :forward)
-  backward = part(task, "b", goal.about(:joined(:implies, b, a)), :backward)
+  forward = part(task, :forward, goal.about(:joined(:implies, a, b)), :forward)
+  backward = part(task, :backward, goal.about(:joined(:implies, b, a)), :backward)
   Move { step: :argue(:direct), next: [forward, backward] }
 }
 
@@ -201,7 +202,7 @@ fn choose(task: Task, goal: Statement, binder: Binder, body: Formula, is_picked:
 
 fn range_check(task: Task, variable: Variable) -> List<Task> {
   if not variable.binder.is_restricted() { return [] }
-  [branch(task, "r", :in_range(variable), none)]
+  [branch(task, :range_check, :in_range(variable), none)]
 }
 
 // Whether the question of approach is better left until further inside.
@@ -223,15 +224,15 @@ fn introduce(task: Task, statement: Statement, binder: Binder) -> (Name, Variabl
 
 fn go_inside(task: Task, name: Name, variable: Variable, body: Formula) -> Task {
   goal = Goal.show(Statement { formula: body, bindings: variable.bindings })
-  Task { ..task, scope: task.scope + [name], goal, place: "{task.place}/v" }
+  Task { ..task, scope: task.scope + [name], goal, place: after_turn(task.place, :variable) }
 }
 
-fn part(task: Task, route: Str, goal: Statement, heading: Heading) -> Task {
-  Task { ..task, goal: :show(goal), opening: Opening { heading }, place: "{task.place}/{route}" }
+fn part(task: Task, turn: Turn, goal: Statement, heading: Heading) -> Task {
+  Task { ..task, goal: :show(goal), opening: Opening { heading }, place: after_turn(task.place, turn) }
 }
 
-fn branch(task: Task, route: Str, goal: Goal, opening: Opening?) -> Task {
-  Task { ..task, goal, opening, place: "{task.place}/{route}", has_approach: true }
+fn branch(task: Task, turn: Turn, goal: Goal, opening: Opening?) -> Task {
+  Task { ..task, goal, opening, place: after_turn(task.place, turn), has_approach: true }
 }
 
 fn without(facts: [Statement], at: Size) -> List<Statement> {

@@ -51,7 +51,8 @@ pub data Task {
   facts: List<Statement>,
   goal: Goal,
   opening: Opening? = none,
-  // The route from the start of the proof, under which decisions and answers are kept.
+  // The route from the start of the proof, under which decisions and answers are saved. turns.stet
+  // says how it's written.
   place: Text = "",
   // Whether an approach has been picked on that route.
   has_approach: Bool = false,

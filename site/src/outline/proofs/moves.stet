@@ -103,11 +103,11 @@ proof fn cases_are_done<W: World>(
   world: W,
   task: Task,
   cases: Statement,
-  route: Str,
+  fact: Size?,
   objects: [Object],
 ) {
   require task.opening is none
-  claim are_done(world, cases_of(task, cases, route), objects)
+  claim are_done(world, cases_of(task, cases, fact), objects)
     == (is_done(world, task, objects) or not is_true(world, cases, objects))
 
   links_are_true(world, cases, objects)
@@ -152,7 +152,7 @@ proof fn splits<W: World>(world: W, task: Task, at: Size, objects: [Object]) {
 
   if at < task.facts.size {
     rest = Task { ..task, facts: without(task.facts, at) }
-    cases_are_done(world, rest, task.facts[at], "s{at}.", objects)
+    cases_are_done(world, rest, task.facts[at], at, objects)
   }
 }
 
@@ -164,7 +164,7 @@ proof fn splits_own<W: World>(world: W, task: Task, formula: Formula, objects: [
     world,
     task,
     Statement { formula, bindings: bindings_for(task.scope) },
-    "k",
+    none,
     objects,
   )
 }
