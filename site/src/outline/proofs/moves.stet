@@ -14,7 +14,9 @@ import ../meaning {
 
 pub proof fn stays_grounded(task: Task, approach: Approach?) {
   require is_grounded(task)
-  claim every next in advance(task, approach).next { is_grounded(next) }
+  claim if advance(task, approach) returns move {
+    every next in move.next { is_grounded(next) }
+  }
 }
 
 pub proof fn step_is_grounded(task: Task, approach: Approach?) {
