@@ -68,7 +68,7 @@ pub fn gap_for(task: Task, step: Step, basis: Str, answers: Answers) -> Gap? {
     else => return none
   }
 
-  // The "=" keeps a value apart from an argument that was written at the same place. It's saved too.
+  // The "=" keeps a value apart from an argument at the same place, in saved proofs too.
   key = if need is :value(_) { "{task.place}=" } else { task.place }
   Gap { key, basis, need, status: status_of(answers.get(key), need, basis, task.scope) }
 }

@@ -91,7 +91,10 @@ fn detour(task: Task, approach: Approach) -> Move? {
 fn contradict(task: Task) -> Move? {
   :show(goal) = task.goal else return none
   opening = Opening { heading: :assumption, premise: goal.about(goal.formula.negated()) }
-  Move { step: :argue(:contradiction), next: [branch(task, :contradiction, :contradiction, opening)] }
+  Move {
+    step: :argue(:contradiction),
+    next: [branch(task, :contradiction, :contradiction, opening)],
+  }
 }
 
 // The hypothesis is assumed before the cases begin. The place stays the same, so the next task
@@ -139,7 +142,10 @@ fn apply(task: Task, at: Size) -> Move? {
     :joined(:implies, hypothesis, conclusion) => {
       opening = Opening { heading: :consequence, premise: fact.about(conclusion) }
       first = branch(task, :hypothesis(at), :show(fact.about(hypothesis)), none)
-      Move { step: :argue(:apply(at)), next: [first, branch(task, :consequence(at), task.goal, opening)] }
+      Move {
+        step: :argue(:apply(at)),
+        next: [first, branch(task, :consequence(at), task.goal, opening)],
+      }
     }
     else => none
   }
@@ -228,7 +234,12 @@ fn go_inside(task: Task, name: Name, variable: Variable, body: Formula) -> Task 
 }
 
 fn part(task: Task, turn: Turn, goal: Statement, heading: Heading) -> Task {
-  Task { ..task, goal: :show(goal), opening: Opening { heading }, place: after_turn(task.place, turn) }
+  Task {
+    ..task,
+    goal: :show(goal),
+    opening: Opening { heading },
+    place: after_turn(task.place, turn),
+  }
 }
 
 fn branch(task: Task, turn: Turn, goal: Goal, opening: Opening?) -> Task {
